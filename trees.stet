@@ -1,0 +1,83 @@
+// The shape of a system: its supervisors, and the actors under them. A tree doesn't change while
+// the system runs, so every thread reads it without a lock.
+
+import ./policies { Policy }
+
+// Names an actor, and can be copied into states and messages. Actors are numbered from 0 in the
+// order they're added. Nothing ties an address to its tree, so use it only with that one.
+pub type Address { pub readonly index: u32 }
+
+// Names a supervisor. They're numbered in the order they're added, and the root is 0.
+pub type Supervisor { pub readonly index: u32 }
+
+pub Address is Shown {
+  fn text(self) -> LogLine { "actor {@index}" }
+}
+
+pub Supervisor is Shown {
+  fn text(self) -> LogLine { "supervisor {@index}" }
+}
+
+// How many messages may wait in a mailbox.
+pub type Capacity = u32 where it >= 1
+
+internal type Child = actor(Address) | supervisor(Supervisor)
+
+// Where a child is among its supervisor's children.
+internal data Place { parent: Supervisor, position: u32 }
+
+internal data ActorEntry<Role: Owned> { role: Role, capacity: Capacity, place: Place }
+internal data SupervisorEntry { policy: Policy, place: Place?, children: List<Child> = [] }
+
+// A Role is whatever the caller needs in order to start an actor, or to start it again.
+pub type Tree<Role: Owned> {
+  internal actors: List<ActorEntry<Role>>,
+  internal supervisors: List<SupervisorEntry>,
+}
+
+// Returns a tree that has only its root supervisor.
+pub fn Tree.new(policy: Policy = Policy {}) -> Tree<Role> {
+  Tree { actors: [], supervisors: [SupervisorEntry { policy, place: none }] }
+}
+
+pub fn Tree.root(self) -> Supervisor { Supervisor { index: 0 } }
+
+// Adds a supervisor as the last child of `parent`.
+pub fn Tree.add_supervisor(edit self, parent: Supervisor, policy: Policy) -> Supervisor {
+  supervisor = Supervisor { index: u32(@supervisors.size) }
+  place = @adopt(parent, :supervisor(supervisor))
+  @supervisors.push(SupervisorEntry { policy, place })
+  supervisor
+}
+
+// Adds an actor as the last child of `parent`. A large capacity costs nothing until it's used.
+pub fn Tree.add_actor(
+  edit self,
+  parent: Supervisor,
+  take role: Role,
+  capacity: Capacity = 1024,
+) -> Address {
+  actor = Address { index: u32(@actors.size) }
+  place = @adopt(parent, :actor(actor))
+  @actors.push(ActorEntry { role, capacity, place })
+  actor
+}
+
+fn Tree.adopt(edit self, parent: Supervisor, child: Child) -> Place {
+  edit entry = @supervisors.get(parent.index) else panic("the parent is from another tree")
+  entry.children.push(child)
+  Place { parent, position: u32(entry.children.size - 1) }
+}
+
+// Returns `children` and everything below them, with each supervisor just before its own children.
+internal fn Tree.with_descendants(self, children: [Child]) -> List<Child> {
+  var found = List<Child>(), to_visit = children.reversed()
+  while to_visit.pop() is some(child) {
+    found.push(child)
+    if child is :supervisor(supervisor) {
+      for below in reverse @supervisors[supervisor.index].children { to_visit.push(below) }
+    }
+  }
+
+  found
+}

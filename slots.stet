@@ -17,6 +17,7 @@ internal type Slot<State: Owned, Message: Owned> {
   pub readonly restarts: Size = 0,
   pub readonly life: Life = :starting,
   pub readonly is_running: Bool = false,
+  pub is_queued: Bool = false,  // For its shard, which keeps it here to use up the padding.
 }
 
 // The right to run an actor for one batch. If the actor fails, it comes back with no state.

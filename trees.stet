@@ -81,3 +81,9 @@ internal fn Tree.with_descendants(self, children: [Child]) -> List<Child> {
 
   found
 }
+
+internal fn Tree.address_at(self, index: Size) -> Address {
+  require index < @actors.size
+
+  Address { index: u32(index) }
+}

@@ -1,0 +1,207 @@
+// The state that threads share. Actors are dealt out to shards, each of which has its own lock and
+// its own queue of actors that are ready. So a send takes one lock, and so does a change of turn.
+
+import tasks
+import ./slots { Slot, Turn }
+import ./trees { Address, Tree }
+
+// Actors that were added together tend to talk to each other, so they're dealt out in blocks.
+const block_size = 16
+
+// A thread that's out of work looks in every shard, so more of them isn't always faster.
+const max_shards = 32
+
+// - `full`: the mailbox had no room.
+// - `stopped`: the system stopped before the actor got to the message.
+// - `no_such_actor`: the address is from another tree.
+pub type Reason = full | stopped | no_such_actor
+
+// A message that its actor will never get.
+pub data Undelivered<Message: Owned> { to: Address, message: Message, reason: Reason }
+
+pub Undelivered<Message> is Shown {
+  fn text(self) -> LogLine {
+    match @reason {
+      :full => "the mailbox of {@to} is full"
+      :stopped => "{@to} has stopped"
+      :no_such_actor => "there is no {@to}"
+    }
+  }
+}
+
+// What a task can wait for in a shard: an actor to run, room in a mailbox, or all to be idle.
+internal type Awaited = work | room(Address) | quiet
+
+// A wake costs more than the rest of a send, so it's only made if a task has asked for one.
+type Signal { notify: tasks.Notify, is_wanted: Bool = false }
+
+fn Signal.raise(edit self) {
+  if @is_wanted { @notify.wake_all() }
+  @is_wanted = false
+}
+
+internal data Layout { shard_count: Size, actor_count: Size } where shard_count >= 1
+
+// One shard. The first argument of each method is the key that picked it from the port's list.
+pub port type Shard<State: Owned, Message: Owned> {
+  layout: Layout,
+  slots: List<Slot<State, Message>> = [],
+  ready: Deque<Address> = Deque(),  // It may also have actors that were paused as they waited.
+  busy_count: Size = 0,             // How many actors aren't idle.
+  activations: Size = 0,            // How often an actor has stopped being idle.
+  is_closed: Bool = false,
+  work: Signal,
+  room: Signal,
+  quiet: Signal,
+}
+
+// Returns the key of an actor's shard. The port takes it modulo the number of shards.
+internal fn key_of(actor: Address) -> Int { actor.index / block_size }
+
+// Returns the shards for a tree, with every actor waiting to be started.
+internal fn of_tree<State: Owned, Message: Owned, Role: Owned>(
+  tree: Tree<Role>,
+) -> List<Shard<State, Message>> {
+  block_count = tree.actors.size.ceil_div(block_size)
+  layout = Layout { shard_count: block_count.clamp(1, max_shards), actor_count: tree.actors.size }
+
+  // A thread waits for work in any shard, so they share that Notify.
+  work = Signal { notify: tasks.Notify.new() }
+  var shards = List.filled_by(layout.shard_count, _ => Shard<State, Message> {
+    layout,
+    work,
+    room: Signal { notify: tasks.Notify.new() },
+    quiet: Signal { notify: tasks.Notify.new() },
+  })
+
+  for edit shard in shards {
+    shard.slots.reserve(block_count.ceil_div(layout.shard_count) * block_size)
+  }
+
+  for index, entry in tree.actors {
+    actor = tree.address_at(index)
+    shards[key_of(actor) % layout.shard_count].add(actor, Slot.new(entry.capacity))
+  }
+
+  shards
+}
+
+fn Shard.add(edit self, actor: Address, take slot: Slot<State, Message>) {
+  @slots.push(slot)
+  @reschedule(actor, was_idle: true)
+}
+
+fn Shard.position_of(self, actor: Address) -> Size {
+  key_of(actor) / max_shards * block_size + actor.index % block_size
+}
+
+// Brings the queue and the counts up to date, after a change to an actor's slot.
+fn Shard.reschedule(edit self, actor: Address, was_idle: Bool) {
+  edit slot = @slots[@position_of(actor)]
+  if slot.is_ready() and not slot.is_queued {
+    slot.is_queued = true
+    @ready.push_back(actor)
+  }
+
+  if was_idle and not slot.is_idle() {
+    @busy_count += 1
+    @activations += 1
+  } else if not was_idle and slot.is_idle() {
+    @busy_count -= 1
+    if @busy_count == 0 { @quiet.raise() }
+  }
+}
+
+fn Shard.offer_work(edit self) {
+  if not @ready.is_empty() { @work.raise() }
+}
+
+internal fn Shard.get_layout(self, _key: Int) -> Layout { @layout }
+
+// Puts a message in an actor's mailbox, or else returns it.
+internal fn Shard.deliver(
+  edit self,
+  _key: Int,
+  to: Address,
+  take message: Message,
+) -> Undelivered<Message>? uses tasks {
+  if to.index >= @layout.actor_count { return Undelivered { to, message, reason: :no_such_actor } }
+  if @is_closed { return Undelivered { to, message, reason: :stopped } }
+  edit slot = @slots[@position_of(to)]
+  if not slot.has_room() { return Undelivered { to, message, reason: :full } }
+
+  was_idle = slot.is_idle()
+  slot.accept(message)
+  @reschedule(to, was_idle)
+  @offer_work()
+  none
+}
+
+// Ends the caller's last turn, if it has one, and begins that of the actor that has waited longest.
+internal fn Shard.next_turn(
+  edit self,
+  _key: Int,
+  take last: Turn<State, Message>?,
+  batch_size: Size,
+) -> Turn<State, Message>? uses tasks {
+  if take last is some(turn) { @take_back(turn) }
+  while not @is_closed and @ready.pop_front() is some(actor) {
+    edit slot = @slots[@position_of(actor)]
+    slot.is_queued = false
+    if not slot.is_ready() { continue }
+
+    if not slot.has_room() { @room.raise() }
+    turn = slot.begin_turn(actor, batch_size)
+    @offer_work()
+    return turn
+  }
+
+  none
+}
+
+internal fn Shard.end_turn(edit self, _key: Int, take turn: Turn<State, Message>) uses tasks {
+  @take_back(turn)
+  @offer_work()
+}
+
+fn Shard.take_back(edit self, take turn: Turn<State, Message>) {
+  actor = turn.actor
+  @slots[@position_of(actor)].end_turn(turn)
+  @reschedule(actor, was_idle: false)
+}
+
+internal fn Shard.notify_for(self, _key: Int, awaited: Awaited) -> tasks.Notify {
+  match awaited {
+    :work => @work.notify
+    :room(_) => @room.notify
+    :quiet => @quiet.notify
+  }
+}
+
+// Returns whether a wait is over, as all are once the shard is closed. If not, it asks for a wake.
+internal fn Shard.poll(edit self, _key: Int, awaited: Awaited) -> Bool {
+  if @is_closed { return true }
+  match awaited {
+    :work if @ready.is_empty() => @work.is_wanted = true
+    :room(actor) if not @slots[@position_of(actor)].has_room() => @room.is_wanted = true
+    :quiet if @busy_count > 0 => @quiet.is_wanted = true
+    else => return true
+  }
+
+  false
+}
+
+// Returns a number that grows whenever an idle actor gets work, or none if one has work now.
+internal fn Shard.quiet_stamp(self, _key: Int) -> Size? {
+  if @busy_count == 0 { @activations } else { none }
+}
+
+internal fn Shard.has_closed(self, _key: Int) -> Bool { @is_closed }
+
+// From now on, no message is accepted and no turn begins.
+internal fn Shard.close(edit self, _key: Int) uses tasks {
+  @is_closed = true
+  @work.raise()
+  @room.raise()
+  @quiet.raise()
+}

@@ -1,0 +1,66 @@
+// Returns one shard whose actors have all been started, and their addresses.
+fn started(count: Size) -> (Shard<Int, Text>, List<Address>) {
+  var tree = Tree<Int>.new()
+  addresses = List.filled_by(count, _ => tree.add_actor(tree.root(), 0, capacity: 3))
+  var all = of_tree<Int, Text, Int>(tree)
+  var shard = all.remove(0)
+  while take shard.next_turn(0, none, 1) is some(begun) {
+    var turn = take begun
+    turn.state = 0
+    shard.end_turn(0, turn)
+  }
+
+  (shard, addresses)
+}
+
+test "an actor with mail left goes to the back of the queue" {
+  var (shard, actors) = started(2)
+  for word in ["a", "b", "c"] { expect shard.deliver(0, actors[0], word) is none }
+  expect shard.deliver(0, actors[1], "d") is none
+
+  var turns = List<(Address, Int)>(), last: Turn<Int, Text>? = none
+  while take shard.next_turn(0, last.take(), 2) is some(turn) {
+    expect shard.quiet_stamp(0) is none
+    turns.push((turn.actor, turn.batch.size()))
+    var drained = take turn
+    while drained.batch.pop() is not none {}
+    last = drained
+  }
+
+  expect turns == [(actors[0], 2), (actors[1], 1), (actors[0], 1)]
+  expect shard.quiet_stamp(0) == 4
+}
+
+test "an actor that's running isn't given to a second thread" {
+  var (shard, actors) = started(1)
+  expect shard.deliver(0, actors[0], "a") is none
+  turn = shard.next_turn(0, none, 1) else panic("it has mail")
+  expect shard.deliver(0, actors[0], "b") is none
+  expect not shard.poll(0, :work) and shard.next_turn(0, none, 1) is none
+  shard.end_turn(0, turn)
+  expect shard.poll(0, :work)
+}
+
+test "a message that's refused comes back with the reason" {
+  var (shard, actors) = started(1)
+  to = actors[0]
+  stranger = started(2).1[1]
+  for word in ["a", "b", "c"] { expect shard.deliver(0, to, word) is none }
+  expect shard.deliver(0, to, "d") == Undelivered<Text> { to, message: "d", reason: :full }
+  expect shard.deliver(0, stranger, "e")?.reason == :no_such_actor
+  shard.close(0)
+  expect shard.deliver(0, to, "f")?.reason == :stopped
+  expect shard.next_turn(0, none, 1) is none
+}
+
+test "every actor has a slot of its own, however many shards there are" {
+  all_shards = block_size * max_shards
+  count = each(0, 1, block_size, block_size + 1, all_shards, all_shards + 1, 2 * all_shards + 5)
+  var tree = Tree<Int>.new()
+  actors = List.filled_by(count, _ => tree.add_actor(tree.root(), 0, capacity: 1))
+  var shards = of_tree<Int, Int, Int>(tree)
+  for actor in actors {
+    edit shard = shards[key_of(actor) % shards.size]
+    expect shard.deliver(0, actor, 1) is none and shard.deliver(0, actor, 2)?.reason == :full
+  }
+}

@@ -1,9 +1,7 @@
 // The state that threads share. Actors are dealt out to shards, each of which has its own lock and
 // its own queue of actors that are ready. So a send takes one lock, and so does a change of turn.
 
-import tasks
-import ./slots { Slot, Turn }
-import ./trees { Address, Tree }
+part of actors
 
 // Actors that were added together tend to talk to each other, so they're dealt out in blocks.
 const block_size = 16
@@ -56,12 +54,12 @@ pub port type Shard<State: Owned, Message: Owned> {
 }
 
 // Returns the key of an actor's shard. The port takes it modulo the number of shards.
-internal fn key_of(actor: Address) -> Int { actor.index / block_size }
+fn key_of(actor: Address) -> Int { actor.index / block_size }
 
-// Returns the shards for a tree, with every actor waiting to be started.
-internal fn of_tree<State: Owned, Message: Owned, Role: Owned>(
+// Returns an empty mailbox for each of the tree's actors. They serve for one call of `run`.
+pub fn Shard.of<State: Owned, Message: Owned, Role: Owned>(
   tree: Tree<Role>,
-) -> List<Shard<State, Message>> {
+) -> List<Mailboxes<State, Message>> uses tasks {
   block_count = tree.actors.size.ceil_div(block_size)
   layout = Layout { shard_count: block_count.clamp(1, max_shards), actor_count: tree.actors.size }
 

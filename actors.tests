@@ -1,0 +1,170 @@
+import sim
+
+data Note { sender: Int, number: Int }
+
+type Letter =
+  | note(Note)
+  | slow_note(Note)  // The actor waits in the middle of this one.
+  | relay(Note, List<Address>)  // It goes on to each of these actors, from last to first.
+  | spin_until_heard(Int)  // The actor sends this to itself until that many notes have been heard.
+
+type Memory { heard: Int = 0 }
+data Hearing { actor: Address, note: Note }
+
+// What the actors did, as seen from outside the runtime.
+type Record {
+  running: Set<Address> = Set(),
+  overlaps: Int = 0,
+  starts: List<Address> = [],
+  hearings: List<Hearing> = [],
+}
+
+fn Record.enter(edit self, actor: Address) {
+  if @running.has(actor) { @overlaps += 1 }
+  @running.add(actor)
+}
+
+fn Record.leave(edit self, actor: Address) { _ = @running.swap_remove(actor) }
+fn Record.started(edit self, actor: Address) { @starts.push(actor) }
+fn Record.heard(edit self, hearing: Hearing) { @hearings.push(hearing) }
+fn Record.so_far(self) -> Record { self }
+
+locked port Witness = Record { enter, leave, started, heard, so_far }
+locked port Mail = Mailboxes<Memory, Letter>
+
+fn start(me: Address, _role: Int) -> Memory {
+  Witness.enter(me)
+  Witness.started(me)
+  Witness.leave(me)
+  Memory {}
+}
+
+fn receive(me: Address, edit memory: Memory, take letter: Letter) {
+  Witness.enter(me)
+  act_on(me, edit memory, letter) catch _ { panic("these tests leave room for what actors send") }
+  Witness.leave(me)
+}
+
+fn act_on(me: Address, edit memory: Memory, letter: Letter) {
+  match letter {
+    :note(note) => hear(me, edit memory, note)
+    :slow_note(note) => {
+      _ = tasks.sleep(1s)
+      hear(me, edit memory, note)
+    }
+    :relay(note, route) => if route.last() is some(next) {
+      send(Mail, next, :relay(note, route[..route.size - 1]))
+    } else {
+      hear(me, edit memory, note)
+    }
+    :spin_until_heard(count) => if Witness.so_far().hearings.size < count { send(Mail, me, letter) }
+  }
+}
+
+fn hear(me: Address, edit memory: Memory, note: Note) {
+  memory.heard += 1
+  Witness.heard(Hearing { actor: me, note })
+}
+
+fn numbered(number: Int) -> Note { Note { sender: 0, number } }
+
+fn numbers_heard(actor: Address, sender: Int = 0) -> List<Int> {
+  Witness.so_far().hearings
+    .filter(it => it.actor == actor and it.note.sender == sender)
+    .map(it => it.note.number)
+}
+
+fn flat_tree(
+  count: Size,
+  policy: Policy = Policy {},
+  capacity: Capacity = 99,
+) -> (Tree<Int>, List<Address>) {
+  var tree = Tree<Int>.new(policy)
+  actors = List.filled_by(count, _ => tree.add_actor(tree.root(), 0, capacity))
+  (tree, actors)
+}
+
+// Runs a system whose threads interleave differently in each run of the test.
+fn run_system<E>(tree: Tree<Int>, threads: ThreadCount = 3, body: concurrent fn() fails E) fails E {
+  simulate(
+    only: [],
+    () => run(Mail, tree, Options { threads, batch_size: 2 }, start, receive, body),
+  )
+}
+
+with Witness = Record {}
+
+test "a run starts every actor, handles all the mail, and returns its body's result" {
+  (tree, actors) = flat_tree(each(0, 1, 40))
+  with Mail = Mailboxes<Memory, Letter>.of(tree) {
+    for actor in actors { send(Mail, actor, :note(numbered(1))) }
+    answer = run(Mail, tree, start, receive, () => {
+      for actor in actors { send(Mail, actor, :note(numbered(2))) }
+      42
+    })
+
+    expect answer == 42 and Witness.so_far().starts.sorted_by(actor => actor.index) == actors
+    for actor in actors {
+      expect numbers_heard(actor) == [1, 2]
+      expect send(Mail, actor, :note(numbered(3))) fails Undelivered { reason: :stopped, .. }
+    }
+  }
+}
+
+test "an actor runs on one thread at a time, and hears each sender in order" {
+  (tree, actors) = flat_tree(18)
+  target = actors[0]
+  with Mail = Mailboxes<Memory, Letter>.of(tree) {
+    // Sender 0 writes to the target itself, and the others are actors in two shards.
+    run_system(tree, () => tasks.each_index(3, sender => {
+      for number in 0..4 {
+        note = Note { sender, number }
+        if sender == 0 {
+          send(Mail, target, :slow_note(note))
+        } else {
+          send(Mail, actors[14 + sender], :relay(note, [target]))
+        }
+
+        _ = tasks.sleep(300ms * number)
+      }
+    }))
+  }
+
+  expect Witness.so_far().overlaps == 0
+  for sender in 0..3 { expect numbers_heard(target, sender) == [0, 1, 2, 3] }
+}
+
+test "the system isn't idle while a message is passing between shards" {
+  (tree, actors) = flat_tree(33)
+  route = [0, 32, 0, 16, 0, 16].map(at => actors[at])
+  with Mail = Mailboxes<Memory, Letter>.of(tree) {
+    run_system(tree, () => {
+      expect wait_until_idle(Mail)
+      send(Mail, actors[32], :relay(numbered(1), route))
+      expect wait_until_idle(Mail) and numbers_heard(actors[0]) == [1]
+    })
+  }
+}
+
+test "an actor that always has mail doesn't starve its own shard or another" {
+  (tree, actors) = flat_tree(17)
+  with Mail = Mailboxes<Memory, Letter>.of(tree) {
+    send(Mail, actors[0], :spin_until_heard(2))
+    for at in [1, 16] { send(Mail, actors[at], :note(numbered(1))) }
+    run_system(tree, threads: 1, () => {})
+  }
+
+  expect Witness.so_far().hearings.size == 2
+}
+
+test "sleeping threads wake to share out slow work" {
+  (tree, actors) = flat_tree(3)
+  sim.set_max_delay(0ms)
+  with Mail = Mailboxes<Memory, Letter>.of(tree) {
+    run_system(tree, () => {
+      _ = tasks.sleep(1m)
+      for actor in actors { send(Mail, actor, :slow_note(numbered(1))) }
+      expect tasks.limit_waits(1500ms, () => wait_until_idle(Mail))
+    })
+  }
+}

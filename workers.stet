@@ -1,0 +1,74 @@
+// What each thread of the pool does.
+
+part of actors
+
+// A thread stays with a shard for this many turns, which keeps the shard in its cache. Then it
+// moves on even if there's more to do, so that a busy shard can't starve the others.
+const turns_per_visit = 64
+
+// Goes round the shards, from `first_key` on, and passes each turn to `play`. It sleeps while there
+// are none, and returns once the shards are closed or the task is canceled.
+fn work<State: Owned, Message: Owned>(
+  mail: port Shard<State, Message>,
+  first_key: Size,
+  batch_size: Size,
+  play: fn(edit Turn<State, Message>),
+) {
+  shard_count = mail.get_layout(0).shard_count
+  work_arrived = mail.notify_for(0, :work)
+  var key = first_key, empty_visits = 0
+  while tasks.yield_now() {
+    empty_visits = if visit(mail, key, batch_size, play) { 0 } else { empty_visits + 1 }
+    key = (key + 1) % shard_count
+    if empty_visits == shard_count {
+      if mail.has_closed(0) { return }
+      _ = work_arrived.wait_until(() => any_has_work(mail, shard_count))
+      empty_visits = 0
+    }
+  }
+}
+
+// Returns whether the shard had anything to do.
+fn visit<State: Owned, Message: Owned>(
+  mail: port Shard<State, Message>,
+  key: Int,
+  batch_size: Size,
+  play: fn(edit Turn<State, Message>),
+) -> Bool {
+  var turn = mail.next_turn(key, none, batch_size) else return false
+  play(edit turn)
+  for _ in 1..turns_per_visit {
+    turn = mail.next_turn(key, turn, batch_size) else return true
+    play(edit turn)
+  }
+
+  mail.end_turn(key, turn)
+  true
+}
+
+// If this is false, every shard has been asked to wake the threads when it next has work.
+fn any_has_work<State: Owned, Message: Owned>(
+  mail: port Shard<State, Message>,
+  shard_count: Size,
+) -> Bool {
+  for key in 0..shard_count {
+    if mail.poll(key, :work) { return true }
+  }
+
+  false
+}
+
+// Runs an actor for one turn. If that fails, the turn is left with no state, and with the messages
+// that the actor didn't get to.
+fn play<Role: Owned, State: Owned, Message: Owned, Failure>(
+  edit turn: Turn<State, Message>,
+  tree: Tree<Role>,
+  start: fn(Address, Role) -> State fails Failure,
+  receive: fn(Address, edit State, take Message) fails Failure,
+) fails Failure {
+  // The old state goes first, in case it holds something that the new one needs.
+  if turn.must_start { turn.state = none }
+  var state = turn.state.take() else start(turn.actor, tree.actors[turn.actor.index].role)
+  while take turn.batch.pop() is some(message) { receive(turn.actor, edit state, message) }
+  turn.state = state
+}

@@ -3,10 +3,11 @@
 
 pub module
 
-part shards, workers
+part shards, supervisors, workers
 
 import cores
 import tasks
+import ./mailboxes { Mailbox }
 import ./policies
 import ./slots { Slot, Turn }
 import ./supervision
@@ -75,37 +76,55 @@ fn wait_for_quiet<State: Owned, Message: Owned>(
   none
 }
 
-// Runs the tree's actors on a pool of threads, and `body` on the caller's. Once `body` has returned
-// and all of the actors are idle, it stops them and returns `body`'s result.
-pub fn run<Role: Owned, State: Owned, Message: Owned, Result: Owned, E>(
+// Waits until the actors are idle, and then ends `run`. If that wait is canceled or runs out of
+// time, each running actor just finishes its batch, and the messages that are left are reported.
+pub fn shut_down<State: Owned, Message: Owned>(mail: port Mailboxes<State, Message>) uses tasks {
+  _ = wait_until_idle(mail)
+  close_all(mail)
+}
+
+// Runs the tree's actors on a pool of threads, until `shut_down`. Only main's own task can start
+// threads, so make this the first function of a `tasks.all`, and send messages from the others.
+//
+// - `start` makes an actor's state from its role, at first and after each restart.
+// - `receive` handles one message. If it or `start` fails, the actor's supervisor is told.
+// - `report` is given each Event, one at a time. Restarts wait for it, so keep it quick.
+//
+// If the root supervisor gives up or the task is canceled, the actors' waits are canceled, the
+// messages that are left are reported, and this fails.
+pub fn run<Role: Owned, State: Owned, Message: Owned, Failure: Copy + Owned>(
   mail: port Mailboxes<State, Message>,
   tree: Tree<Role>,
+  start: concurrent fn(Address, Role) -> State fails Failure,
+  receive: concurrent fn(Address, edit State, take Message) fails Failure,
+  report: concurrent fn(take Event<Message, Failure>),
   options: Options = Options {},
-  start: concurrent fn(Address, Role) -> State,
-  receive: concurrent fn(Address, edit State, take Message),
-  body: concurrent fn() -> Result fails E,
-) -> Result fails E uses tasks {
+) fails GaveUp | tasks.CancelReason uses tasks, Clock.monotonic {
   layout = mail.get_layout(0)
   if layout.actor_count != tree.actors.size { panic("the mailboxes were made from another tree") }
 
-  (_, outcome) = tasks.all(
-    // Core 0 is the caller's thread, which is left to `body`.
-    () => cores.each(1 + options.threads, core => if core > 0 {
-      first_key = (core - 1) * layout.shard_count / options.threads
-      work(
-        mail,
-        first_key,
-        options.batch_size,
-        (edit turn) => play(edit turn, tree, start, receive),
-      )
-    }),
-    () => {
-      value = body()
-      _ = wait_until_idle(mail)
-      for key in 0..layout.shard_count { mail.close(key) }
-      value
-    },
-  )
+  news = tasks.Notify.new()
+  with Incidents = IncidentQueue<Failure> { added: news } {
+    cores.each(2 + options.threads, core => match core {
+      0 => {}  // This is the caller's thread, which is left to its other tasks.
+      1 => supervise(mail, tree, news, report)
+      else => {
+        first_key = (core - 2) * layout.shard_count / options.threads
+        work(mail, first_key, options.batch_size, (edit turn) => {
+          play(edit turn, tree, start, receive) catch failure {
+            Incidents<Failure>.add(Incident { actor: turn.actor, restarts: turn.restarts, failure })
+          }
+        })
 
-  outcome
+        news.wake_all()
+      }
+    }) catch gave_up {
+      as_cleanup(() => wind_down(mail, tree, report))
+      fail gave_up
+    }
+
+    as_cleanup(() => wind_down(mail, tree, report))
+  }
+
+  if tasks.cancel_reason() is some(reason) { fail reason }
 }

@@ -5,11 +5,16 @@ data Note { sender: Int, number: Int }
 type Letter =
   | note(Note)
   | slow_note(Note)  // The actor waits in the middle of this one.
+  | poison(Duration)  // The actor fails after this long.
   | relay(Note, List<Address>)  // It goes on to each of these actors, from last to first.
   | spin_until_heard(Int)  // The actor sends this to itself until that many notes have been heard.
 
+// A greeter sends a note as it starts, and a dud fails to start.
+type Role = plain | greeter(Address) | dud
+type Trouble = poisoned | cannot_start
+
 type Memory { heard: Int = 0 }
-data Hearing { actor: Address, note: Note }
+data Hearing { actor: Address, note: Note, remembered: Int }
 
 // What the actors did, as seen from outside the runtime.
 type Record {
@@ -17,6 +22,7 @@ type Record {
   overlaps: Int = 0,
   starts: List<Address> = [],
   hearings: List<Hearing> = [],
+  events: List<Event<Letter, Trouble>> = [],
 }
 
 fn Record.enter(edit self, actor: Address) {
@@ -27,22 +33,30 @@ fn Record.enter(edit self, actor: Address) {
 fn Record.leave(edit self, actor: Address) { _ = @running.swap_remove(actor) }
 fn Record.started(edit self, actor: Address) { @starts.push(actor) }
 fn Record.heard(edit self, hearing: Hearing) { @hearings.push(hearing) }
+fn Record.reported(edit self, take event: Event<Letter, Trouble>) { @events.push(event) }
 fn Record.so_far(self) -> Record { self }
 
-locked port Witness = Record { enter, leave, started, heard, so_far }
+locked port Witness = Record { enter, leave, started, heard, reported, so_far }
 locked port Mail = Mailboxes<Memory, Letter>
 
-fn start(me: Address, _role: Int) -> Memory {
+fn start(me: Address, role: Role) -> Memory {
   Witness.enter(me)
   Witness.started(me)
   Witness.leave(me)
+  if role is :dud { fail Trouble.cannot_start }
+  if role is :greeter(friend) { pass_on(friend, :note(numbered(0))) }
   Memory {}
 }
 
 fn receive(me: Address, edit memory: Memory, take letter: Letter) {
   Witness.enter(me)
-  act_on(me, edit memory, letter) catch _ { panic("these tests leave room for what actors send") }
+  act_on(me, edit memory, letter)
   Witness.leave(me)
+  if letter is :poison(_) { fail Trouble.poisoned }
+}
+
+fn pass_on(to: Address, letter: Letter) {
+  send(Mail, to, letter) catch _ { panic("these tests leave room for what actors send") }
 }
 
 fn act_on(me: Address, edit memory: Memory, letter: Letter) {
@@ -52,18 +66,19 @@ fn act_on(me: Address, edit memory: Memory, letter: Letter) {
       _ = tasks.sleep(1s)
       hear(me, edit memory, note)
     }
+    :poison(delay) => _ = tasks.sleep(delay)
     :relay(note, route) => if route.last() is some(next) {
-      send(Mail, next, :relay(note, route[..route.size - 1]))
+      pass_on(next, :relay(note, route[..route.size - 1]))
     } else {
       hear(me, edit memory, note)
     }
-    :spin_until_heard(count) => if Witness.so_far().hearings.size < count { send(Mail, me, letter) }
+    :spin_until_heard(count) => if Witness.so_far().hearings.size < count { pass_on(me, letter) }
   }
 }
 
 fn hear(me: Address, edit memory: Memory, note: Note) {
+  Witness.heard(Hearing { actor: me, note, remembered: memory.heard })
   memory.heard += 1
-  Witness.heard(Hearing { actor: me, note })
 }
 
 fn numbered(number: Int) -> Note { Note { sender: 0, number } }
@@ -78,32 +93,38 @@ fn flat_tree(
   count: Size,
   policy: Policy = Policy {},
   capacity: Capacity = 99,
-) -> (Tree<Int>, List<Address>) {
-  var tree = Tree<Int>.new(policy)
-  actors = List.filled_by(count, _ => tree.add_actor(tree.root(), 0, capacity))
+) -> (Tree<Role>, List<Address>) {
+  var tree = Tree<Role>.new(policy)
+  actors = List.filled_by(count, _ => tree.add_actor(tree.root(), :plain, capacity))
   (tree, actors)
 }
 
 // Runs a system whose threads interleave differently in each run of the test.
-fn run_system<E>(tree: Tree<Int>, threads: ThreadCount = 3, body: concurrent fn() fails E) fails E {
-  simulate(
+fn run_system<E>(tree: Tree<Role>, threads: ThreadCount = 3, body: concurrent fn() fails E)
+    fails E | GaveUp | tasks.CancelReason {
+  _ = simulate(
     only: [],
-    () => run(Mail, tree, Options { threads, batch_size: 2 }, start, receive, body),
+    () => tasks.all(
+      () => run(Mail, tree, start, receive, Witness.reported, Options { threads, batch_size: 2 }),
+      () => {
+        body()
+        shut_down(Mail)
+      },
+    ),
   )
 }
 
 with Witness = Record {}
 
-test "a run starts every actor, handles all the mail, and returns its body's result" {
+test "a run starts every actor, and handles all the mail before it shuts down" {
   (tree, actors) = flat_tree(each(0, 1, 40))
   with Mail = Mailboxes<Memory, Letter>.of(tree) {
     for actor in actors { send(Mail, actor, :note(numbered(1))) }
-    answer = run(Mail, tree, start, receive, () => {
+    run_system(tree, () => {
       for actor in actors { send(Mail, actor, :note(numbered(2))) }
-      42
     })
 
-    expect answer == 42 and Witness.so_far().starts.sorted_by(actor => actor.index) == actors
+    expect Witness.so_far().starts.sorted_by(actor => actor.index) == actors
     for actor in actors {
       expect numbers_heard(actor) == [1, 2]
       expect send(Mail, actor, :note(numbered(3))) fails Undelivered { reason: :stopped, .. }

@@ -89,13 +89,15 @@ fn Shard.add(edit self, actor: Address, take slot: Slot<State, Message>) {
   @reschedule(actor, was_idle: true)
 }
 
-fn Shard.position_of(self, actor: Address) -> Size {
+// Returns where an actor is among its shard's slots. A system with fewer than `max_shards` shards
+// has just one block in each.
+fn position_of(actor: Address) -> Size {
   key_of(actor) / max_shards * block_size + actor.index % block_size
 }
 
 // Brings the queue and the counts up to date, after a change to an actor's slot.
 fn Shard.reschedule(edit self, actor: Address, was_idle: Bool) {
-  edit slot = @slots[@position_of(actor)]
+  edit slot = @slots[position_of(actor)]
   if slot.is_ready() and not slot.is_queued {
     slot.is_queued = true
     @ready.push_back(actor)
@@ -125,7 +127,7 @@ internal fn Shard.deliver(
 ) -> Undelivered<Message>? uses tasks {
   if to.index >= @layout.actor_count { return Undelivered { to, message, reason: :no_such_actor } }
   if @is_closed { return Undelivered { to, message, reason: :stopped } }
-  edit slot = @slots[@position_of(to)]
+  edit slot = @slots[position_of(to)]
   if not slot.has_room() { return Undelivered { to, message, reason: :full } }
 
   was_idle = slot.is_idle()
@@ -144,7 +146,7 @@ internal fn Shard.next_turn(
 ) -> Turn<State, Message>? uses tasks {
   if take last is some(turn) { @take_back(turn) }
   while not @is_closed and @ready.pop_front() is some(actor) {
-    edit slot = @slots[@position_of(actor)]
+    edit slot = @slots[position_of(actor)]
     slot.is_queued = false
     if not slot.is_ready() { continue }
 
@@ -164,8 +166,31 @@ internal fn Shard.end_turn(edit self, _key: Int, take turn: Turn<State, Message>
 
 fn Shard.take_back(edit self, take turn: Turn<State, Message>) {
   actor = turn.actor
-  @slots[@position_of(actor)].end_turn(turn)
+  @slots[position_of(actor)].end_turn(turn)
   @reschedule(actor, was_idle: false)
+}
+
+internal fn Shard.restarts_of(self, _key: Int, actor: Address) -> Size {
+  @slots[position_of(actor)].restarts
+}
+
+internal fn Shard.pause(edit self, _key: Int, actor: Address) uses tasks {
+  edit slot = @slots[position_of(actor)]
+  was_idle = slot.is_idle()
+  slot.pause()
+  @reschedule(actor, was_idle)
+}
+
+internal fn Shard.restart(edit self, _key: Int, actor: Address) uses tasks {
+  edit slot = @slots[position_of(actor)]
+  was_idle = slot.is_idle()
+  slot.restart()
+  @reschedule(actor, was_idle)
+  @offer_work()
+}
+
+internal fn Shard.vacate(edit self, _key: Int, actor: Address) -> (State?, Mailbox<Message>) {
+  @slots[position_of(actor)].vacate()
 }
 
 internal fn Shard.notify_for(self, _key: Int, awaited: Awaited) -> tasks.Notify {
@@ -181,7 +206,7 @@ internal fn Shard.poll(edit self, _key: Int, awaited: Awaited) -> Bool {
   if @is_closed { return true }
   match awaited {
     :work if @ready.is_empty() => @work.is_wanted = true
-    :room(actor) if not @slots[@position_of(actor)].has_room() => @room.is_wanted = true
+    :room(actor) if not @slots[position_of(actor)].has_room() => @room.is_wanted = true
     :quiet if @busy_count > 0 => @quiet.is_wanted = true
     else => return true
   }

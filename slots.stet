@@ -83,4 +83,6 @@ internal fn Slot.restart(edit self) {
   @restarts += 1
 }
 
-internal fn Slot.take_mail(edit self) -> Mailbox<Message> { replace(edit @mailbox, Mailbox.new()) }
+internal fn Slot.vacate(edit self) -> (State?, Mailbox<Message>) {
+  (@state.take(), replace(edit @mailbox, Mailbox.new()))
+}

@@ -38,6 +38,7 @@ fn visit<State: Owned, Message: Owned>(
   var turn = mail.next_turn(key, none, batch_size) else return false
   play(edit turn)
   for _ in 1..turns_per_visit {
+    if tasks.is_canceled() { break }
     turn = mail.next_turn(key, turn, batch_size) else return true
     play(edit turn)
   }

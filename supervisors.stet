@@ -1,0 +1,109 @@
+// The thread that acts for all of the supervisors. It takes failures one at a time, so restarts
+// never overlap, and reports come in the order that things were decided.
+
+part of actors
+
+// What `run` reports.
+//
+// - `failed`: an actor failed as it started or handled a message.
+// - `gave_up`: a supervisor had spent its allowance, and passed that failure upward.
+// - `restarted`: a supervisor dealt with the failure.
+// - `undelivered`: a message was still in its mailbox when the system stopped.
+pub type Event<Message: Owned, Failure: Owned> =
+  | failed(Address, Failure)
+  | gave_up(Supervisor)
+  | restarted(Restart)
+  | undelivered(Undelivered<Message>)
+
+// The system stopped, because a failure of `actor` reached the root after its allowance was spent.
+pub data GaveUp { actor: Address }
+
+pub GaveUp is Shown {
+  fn text(self) -> LogLine { "the root supervisor gave up after {@actor} failed" }
+}
+
+// `restarts` is how often the actor had been restarted when the turn that failed began.
+data Incident<Failure: Owned> { actor: Address, restarts: Size, failure: Failure }
+
+port Incidents<Failure: Owned> {
+  add(take incident: Incident<Failure>)
+  next() -> Incident<Failure>?
+}
+
+// The queue needs no limit, since an actor that has failed can't fail again until it's restarted.
+locked type IncidentQueue<Failure: Owned> {
+  added: tasks.Notify,
+  waiting: Deque<Incident<Failure>> = Deque(),
+}
+
+IncidentQueue<Failure> is Incidents<Failure> {
+  fn add(edit self, take incident: Incident<Failure>) {
+    @waiting.push_back(incident)
+    @added.wake_all()
+  }
+
+  fn next(edit self) -> Incident<Failure>? { @waiting.pop_front() }
+}
+
+// Deals with failures until the shards are closed, the task is canceled or the root gives up.
+// `news` is woken for each incident, and after the shards are closed.
+fn supervise<Role: Owned, State: Owned, Message: Owned, Failure: Owned>(
+  mail: port Shard<State, Message>,
+  tree: Tree<Role>,
+  news: tasks.Notify,
+  report: fn(take Event<Message, Failure>),
+) fails GaveUp {
+  var supervisors = supervision.Supervision.new(tree)
+  while tasks.may_wait() and not mail.has_closed(0) {
+    Incident { actor, restarts, failure } = Incidents<Failure>.next() else {
+      _ = news.wait()
+      continue
+    }
+
+    // If two siblings fail together and the first failure restarts both, the second needs nothing.
+    if mail.restarts_of(key_of(actor), actor) != restarts {
+      report(:failed(actor, failure))
+      continue
+    }
+
+    // No actor is restarted until all of them are paused. Otherwise one could start and write to a
+    // sibling, whose old state would handle the message and then be dropped.
+    verdict = supervisors.judge(tree, actor, Clock.monotonic())
+    if verdict.restart is some(planned) {
+      for named in planned.actors { mail.pause(key_of(named), named) }
+    } else {
+      close_all(mail)
+    }
+
+    // The reports come before the restarts, so the system is never idle with them still to come.
+    report(:failed(actor, failure))
+    for supervisor in verdict.gave_up { report(:gave_up(supervisor)) }
+    restart = verdict.restart else fail GaveUp { actor }
+    report(:restarted(restart))
+    for named in restart.actors { mail.restart(key_of(named), named) }
+  }
+}
+
+fn close_all<State: Owned, Message: Owned>(mail: port Shard<State, Message>) {
+  for key in 0..mail.get_layout(0).shard_count { mail.close(key) }
+}
+
+// Once the threads have ended, this drops the actors' states, and reports whatever was left.
+fn wind_down<Role: Owned, State: Owned, Message: Owned, Failure: Owned>(
+  mail: port Shard<State, Message>,
+  tree: Tree<Role>,
+  report: fn(take Event<Message, Failure>),
+) {
+  close_all(mail)
+  while take Incidents<Failure>.next() is some(Incident { actor, failure, .. }) {
+    report(:failed(actor, failure))
+  }
+
+  for index in 0..tree.actors.size {
+    to = tree.address_at(index)
+    var (_, unread) = mail.vacate(key_of(to), to)
+    while take unread.pop() is some(message) {
+      report(:undelivered(Undelivered { to, message, reason: :stopped }))
+    }
+  }
+}

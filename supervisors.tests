@@ -1,0 +1,163 @@
+// These use the actors and helpers of actors.tests.
+
+import sim
+
+fn start_counts(actors: [Address]) -> List<Int> {
+  actors.map(actor => Witness.so_far().starts.count(started => started == actor))
+}
+
+// Returns the numbers of the notes that were reported as undelivered.
+fn numbers_returned() -> List<Int> {
+  Witness.so_far().events.filter_map(event => {
+    :undelivered(Undelivered { message: :note(note), reason: :stopped, .. }) =
+      event else return none
+    some(note.number)
+  })
+}
+
+with Witness = Record {}
+
+test "each strategy gives a new state to just the actors that it names" {
+  strategy = each(Strategy.all)
+  (tree, actors) = flat_tree(3, Policy { strategy })
+  named = match strategy {
+    :one_for_one => actors[1..2]
+    :rest_for_one => actors[1..]
+    :one_for_all => actors[..]
+  }
+
+  with Mail = Mailboxes<Memory, Letter>.of(tree) {
+    run_system(tree, () => {
+      for actor in actors { send(Mail, actor, :note(numbered(1))) }
+      expect wait_until_idle(Mail)
+      send(Mail, actors[1], :poison(0s))
+      expect wait_until_idle(Mail) and Witness.so_far().events.size == 2
+      for actor in actors { send(Mail, actor, :note(numbered(2))) }
+    })
+  }
+
+  record = Witness.so_far()
+  restart = Restart { supervisor: tree.root(), actors: named }
+  expect record.events == [:failed(actors[1], :poisoned), :restarted(restart)]
+  expect start_counts(actors) == actors.map(actor => if named.has(actor) { 2 } else { 1 })
+  for hearing in record.hearings[3..6] {
+    expect (hearing.remembered == 0) == named.has(hearing.actor)
+  }
+}
+
+test "mail stays in order through restarts, and a new state never runs beside an old one" {
+  (tree, actors) = flat_tree(2, Policy { strategy: :one_for_all })
+  with Mail = Mailboxes<Memory, Letter>.of(tree) {
+    run_system(tree, () => {
+      for number in 0..5 {
+        if number % 2 == 0 { send(Mail, actors[0], :poison(300ms)) }
+        send(Mail, actors[0], :note(numbered(number)))
+        send(Mail, actors[1], :slow_note(numbered(number)))
+      }
+    })
+  }
+
+  expect Witness.so_far().overlaps == 0 and start_counts(actors)[0] == 4
+  for actor in actors { expect numbers_heard(actor) == [0, 1, 2, 3, 4] }
+}
+
+test "what a restarted actor sends as it starts reaches its sibling's new state" {
+  // The greeter is restarted first, as its supervisor is the first child.
+  var tree = Tree<Role>.new(Policy { strategy: :one_for_all })
+  front = tree.add_supervisor(tree.root(), Policy {})
+  host = tree.add_actor(tree.root(), :plain)
+  flaky = tree.add_actor(tree.root(), :plain)
+  _ = tree.add_actor(front, :greeter(host))
+  with Mail = Mailboxes<Memory, Letter>.of(tree) {
+    run_system(tree, () => {
+      expect wait_until_idle(Mail)
+      send(Mail, flaky, :poison(0s))
+    })
+  }
+
+  expect Witness.so_far().hearings.map(hearing => hearing.remembered) == [0, 0]
+}
+
+test "siblings that fail together are both reported, and spend one restart" {
+  (tree, actors) = flat_tree(2, Policy { strategy: :one_for_all, max_restarts: 1 })
+  sim.set_max_delay(0ms)
+  with Mail = Mailboxes<Memory, Letter>.of(tree) {
+    run_system(tree, () => {
+      send(Mail, actors[0], :poison(1s))
+      send(Mail, actors[1], :poison(2s))
+    })
+  }
+
+  expect start_counts(actors) == [2, 2]
+  expect Witness.so_far().events == [
+    :failed(actors[0], :poisoned),
+    :restarted(Restart { supervisor: tree.root(), actors }),
+    :failed(actors[1], :poisoned),
+  ]
+}
+
+test "an actor that can't start wears out each supervisor above it" {
+  policy = Policy { max_restarts: 1, period: forever }
+  var tree = Tree<Role>.new(policy)
+  root = tree.root()
+  group = tree.add_supervisor(root, policy)
+  dud = tree.add_actor(group, :dud)
+  with Mail = Mailboxes<Memory, Letter>.of(tree) {
+    send(Mail, dud, :note(numbered(1)))
+    expect run_system(tree, () => { expect tasks.sleep(24h) == :canceled }) fails GaveUp { .. }
+  }
+
+  failed: Event<Letter, Trouble> = :failed(dud, :cannot_start)
+  by_group: Event<Letter, Trouble> = :restarted(Restart { supervisor: group, actors: [dud] })
+  round = [failed, by_group, failed, :gave_up(group)].list()
+  returned = Undelivered<Letter> { to: dud, message: :note(numbered(1)), reason: :stopped }
+  expect Witness.so_far().events
+    == round
+      + [:restarted(Restart { supervisor: root, actors: [dud] })]
+      + round
+      + [:gave_up(root), :undelivered(returned)]
+}
+
+test "failures that are far enough apart never spend the allowance" {
+  (tree, actors) = flat_tree(1, Policy { max_restarts: 1, period: 5s })
+  with Mail = Mailboxes<Memory, Letter>.of(tree) {
+    run_system(tree, () => {
+      for _ in 0..3 {
+        send(Mail, actors[0], :poison(0s))
+        expect wait_until_idle(Mail) and tasks.sleep(5s) == :woke
+      }
+    })
+  }
+
+  expect start_counts(actors) == [4]
+}
+
+test "when the root gives up, every message that was accepted is either heard or reported" {
+  (tree, actors) = flat_tree(2, Policy { max_restarts: 0 })
+  with Mail = Mailboxes<Memory, Letter>.of(tree) {
+    send(Mail, actors[0], :poison(0s))
+    for number in 0..6 { send(Mail, actors[1], :note(numbered(number))) }
+    expect run_system(tree, () => { expect not wait_until_idle(Mail) }) fails GaveUp { .. }
+    expect send(Mail, actors[1], :note(numbered(6))) fails Undelivered { reason: :stopped, .. }
+  }
+
+  expect numbers_heard(actors[1]) + numbers_returned() == [0, 1, 2, 3, 4, 5]
+}
+
+test "a cancel or a deadline stops the actors after their batches" {
+  (tree, actors) = flat_tree(1)
+  sim.set_max_delay(0ms)
+  with Mail = Mailboxes<Memory, Letter>.of(tree) {
+    send(Mail, actors[0], :slow_note(numbered(0)))
+    for number in 1..5 { send(Mail, actors[0], :note(numbered(number))) }
+    if each(true, false) {
+      expect tasks.limit_waits(500ms, () => run_system(tree, () => {})) fails :timed_out
+    } else {
+      expect run_system(tree, () => {
+        if tasks.sleep(500ms) is :woke { fail NoAnswer {} }
+      }) fails NoAnswer {}
+    }
+  }
+
+  expect numbers_heard(actors[0]) == [0, 1] and numbers_returned() == [2, 3, 4]
+}

@@ -44,6 +44,29 @@ pub fn send<State: Owned, Message: Owned>(
   if take mail.deliver(key_of(to), to, message) is some(refused) { fail refused }
 }
 
+// Like `send`, but if the mailbox is full, it waits up to `timeout` for room. If the time runs out
+// or the task is canceled, it fails with the reason `:full`.
+//
+// Careful: an actor keeps its thread while it waits here. If every thread is kept, nothing makes
+// room until one of them times out.
+pub fn send_when_room<State: Owned, Message: Owned>(
+  mail: port Mailboxes<State, Message>,
+  to: Address,
+  take message: Message,
+  timeout: Duration,
+) fails Undelivered<Message> uses tasks, Clock.monotonic {
+  key = key_of(to)
+  var refused = mail.deliver(key, to, message) else return
+  deadline = Clock.monotonic() + timeout
+  room = mail.notify_for(key, :room(to))
+  while refused.reason is :full
+      and room.wait_until(deadline - Clock.monotonic(), () => mail.poll(key, :room(to))) {
+    refused = mail.deliver(key, to, take refused.message) else return
+  }
+
+  fail refused
+}
+
 // Waits for a moment when every actor has started and has no message left to handle. Returns false
 // if the system stops first, or the task is canceled. An actor that called it would wait for
 // itself.

@@ -189,3 +189,68 @@ test "sleeping threads wake to share out slow work" {
     })
   }
 }
+
+test "senders that wait for room all get through a mailbox of one, in order" {
+  (tree, actors) = flat_tree(1, capacity: 1)
+  with Mail = Mailboxes<Memory, Letter>.of(tree) {
+    run_system(tree, () => tasks.each_index(3, sender => {
+      for number in 0..3 {
+        send_when_room(Mail, actors[0], :note(Note { sender, number }), 1h)
+      }
+    }))
+  }
+
+  for sender in 0..3 { expect numbers_heard(actors[0], sender) == [0, 1, 2] }
+}
+
+test "a waiting sender goes on as soon as there's room, or gets its message back" {
+  (tree, actors) = flat_tree(1, capacity: 1)
+  to = actors[0]
+  message = Letter.slow_note(numbered(1))
+  sim.set_max_delay(0ms)
+  with Mail = Mailboxes<Memory, Letter>.of(tree) {
+    run_system(tree, () => {
+      began = Clock.monotonic()
+      for _ in 0..2 { send_when_room(Mail, to, message, 1h) }
+      expect send(Mail, to, message) fails Undelivered { reason: :full, message: :slow_note(_), .. }
+      expect send_when_room(Mail, to, message, 300ms) fails Undelivered {
+        reason: :full,
+        message: :slow_note(_),
+        ..,
+      }
+
+      expect Clock.monotonic() - began == 300ms
+      send_when_room(Mail, to, message, 1h)
+      expect Clock.monotonic() - began == 1s
+    })
+  }
+
+  expect numbers_heard(to).size == 3
+}
+
+test "a sender doesn't wait for an actor that has stopped, or that doesn't exist" {
+  (tree, actors) = flat_tree(1, capacity: 1)
+  stranger = flat_tree(99).1[98]
+  message = Letter.note(numbered(1))
+  sim.set_max_delay(0ms)
+  began = Clock.monotonic()
+  with Mail = Mailboxes<Memory, Letter>.of(tree) {
+    expect send_when_room(Mail, stranger, message, 1h) fails Undelivered {
+      reason: :no_such_actor,
+      ..,
+    }
+
+    send(Mail, actors[0], message)
+    _ = tasks.all(
+      () => {
+        expect send_when_room(Mail, actors[0], message, 1h) fails Undelivered {
+          reason: :stopped,
+          ..,
+        }
+      },
+      () => tasks.limit_waits(1s, () => shut_down(Mail)),
+    )
+  }
+
+  expect Clock.monotonic() - began == 1s
+}

@@ -1,0 +1,81 @@
+// Times the runtime on loads that each stress one part of it. Name loads to run only those.
+
+import actors { Address, Tree }
+import tasks
+
+// - `idle`: a million actors are started, and each gets one message.
+// - `ping_pong`: two actors pass one token back and forth.
+// - `ring`: one token goes round a thousand actors.
+// - `busy_ring`: a thousand tokens go round them.
+// - `scatter`: tokens jump at random among a hundred thousand actors.
+// - `batches`: every mailbox has enough mail to fill a batch.
+// - `compute`: every message takes some microseconds of work.
+table Load  | actors: Size | tokens: Size | hops: Size {
+  idle      | 1_000_000    | 1_000_000    | 1
+  ping_pong | 2            | 1            | 2_000_000
+  ring      | 1000         | 1            | 2_000_000
+  busy_ring | 1000         | 1000         | 10_000
+  scatter   | 100_000      | 10_000       | 500
+  batches   | 1000         | 100_000      | 200
+  compute   | 1000         | 1000         | 100
+}
+
+data Token { hops_left: Size, seed: u64 }
+
+locked port Mail = actors.Mailboxes<Int, Token>
+
+fn scrambled(seed: u64) -> u64 { (seed ^ (seed >> 29)) *% 6364136223846793005 +% 1 }
+
+fn forward(load: Load, everyone: [Address], me: Address, token: Token) {
+  var seed = scrambled(token.seed)
+  if load is :compute {
+    for _ in 0..5000 { seed = scrambled(seed) }
+  }
+
+  if token.hops_left == 0 { return }
+  next = if load is :scatter { Int(seed >> 33) } else { me.index + 1 }
+  actors.send(Mail, everyone[next % everyone.size], Token { hops_left: token.hops_left - 1, seed })
+}
+
+// Returns how long the load takes, including the time to start and stop its actors.
+fn time(load: Load, threads: actors.ThreadCount) -> Duration {
+  began = Clock.monotonic()
+  var tree = Tree<Bool>.new(actors.Policy { max_restarts: 0 })
+  everyone = List.filled_by(load.actors, _ => tree.add_actor(tree.root(), true, u32(load.tokens)))
+  with Mail = actors.Mailboxes<Int, Token>.of(tree) {
+    _ = tasks.all(
+      () => actors.run(
+        Mail,
+        tree,
+        (_, _) => 0,
+        (me, edit handled, take token) => {
+          handled += 1
+          forward(load, everyone, me, token)
+        },
+        _ => Log.line("an actor failed"),
+        actors.Options { threads },
+      ),
+      () => {
+        for number in 0..load.tokens {
+          token = Token { hops_left: load.hops - 1, seed: u64(number) }
+          actors.send(Mail, everyone[number % everyone.size], token)
+        }
+
+        actors.shut_down(Mail)
+      },
+    )
+  }
+
+  Clock.monotonic() - began
+}
+
+fn main() {
+  names = Env.args()
+  for load in Load.all {
+    if not names.is_empty() and not names.any(name => name == load.name) { continue }
+    for threads in [1, 4] {
+      nanos = time(load, threads).micros() * 1000 / (load.tokens * load.hops)
+      Console.print("{load.name} on {threads.with_noun("thread", "threads")}: {nanos} ns a message")
+    }
+  }
+}

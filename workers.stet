@@ -6,6 +6,10 @@ part of actors
 // moves on even if there's more to do, so that a busy shard can't starve the others.
 const turns_per_visit = 64
 
+// A thread that was woken for nothing stays away this long before it asks to be woken again. The
+// others are evidently keeping up, and it would only fight them for their locks.
+const nap = 50us
+
 // Goes round the shards, from `first_key` on, and passes each turn to `play`. It sleeps while there
 // are none, and returns once the shards are closed or the task is canceled.
 fn work<State: Owned, Message: Owned>(
@@ -16,15 +20,18 @@ fn work<State: Owned, Message: Owned>(
 ) {
   shard_count = mail.get_layout(0).shard_count
   work_arrived = mail.notify_for(0, :work)
-  var key = first_key, empty_visits = 0
-  while tasks.yield_now() {
-    empty_visits = if visit(mail, key, batch_size, play) { 0 } else { empty_visits + 1 }
-    key = (key + 1) % shard_count
-    if empty_visits == shard_count {
-      if mail.has_closed(0) { return }
-      _ = work_arrived.wait_until(() => any_has_work(mail, shard_count))
-      empty_visits = 0
+  var key = first_key
+  while tasks.yield_now() and not mail.has_closed(key) {
+    var empty_visits = 0, found_work = false
+    while empty_visits < shard_count and tasks.yield_now() {
+      had_work = visit(mail, key, batch_size, play)
+      found_work = found_work or had_work
+      empty_visits = if had_work { 0 } else { empty_visits + 1 }
+      key = (key + 1) % shard_count
     }
+
+    if not found_work { _ = tasks.sleep(nap) }
+    _ = work_arrived.wait_until(() => any_has_work(mail, shard_count))
   }
 }
 

@@ -1,0 +1,53 @@
+// Checks what a million idle actors cost, before and after each has had some mail.
+
+import actors { Tree }
+import runtime
+import tasks
+
+const actor_count = 1_000_000
+
+// Scripts get a development build, whose slots are larger. It takes 104 bytes, and a release 74.
+const max_bytes_each = 112
+
+locked port Mail = actors.Mailboxes<Int, Int>
+
+fn resident_bytes() -> Int {
+  _ = tasks.sleep(50ms)  // The runtime only samples this.
+  runtime.read(:resident) else panic("a native program knows its memory")
+}
+
+fn check_cost(baseline: Int) {
+  if not actors.wait_until_idle(Mail) { panic("the system stopped") }
+  bytes_each = (resident_bytes() - baseline) / actor_count
+  Console.print("{bytes_each} bytes for each idle actor")
+  if bytes_each > max_bytes_each { panic("idle actors take too much memory") }
+}
+
+fn main() {
+  baseline = resident_bytes()
+  var tree = Tree<Int>.new()
+  everyone = List.filled_by(actor_count, _ => tree.add_actor(tree.root(), 0))
+  with Mail = actors.Mailboxes<Int, Int>.of(tree) {
+    _ = tasks.all(
+      () => actors.run(
+        Mail,
+        tree,
+        (_, initial) => initial,
+        (_, edit total, take amount) => { total += amount },
+        (take _event: actors.Event<Int, NoAnswer>) => panic("nothing fails"),
+      ),
+      () => {
+        check_cost(baseline)
+
+        // The mail goes in waves, since memory that was just freed still counts as resident.
+        for wave in everyone.chunks(10_000) {
+          for actor in wave { actors.send(Mail, actor, 1) }
+          _ = actors.wait_until_idle(Mail)
+        }
+
+        check_cost(baseline)
+        actors.shut_down(Mail)
+      },
+    )
+  }
+}

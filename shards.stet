@@ -98,10 +98,7 @@ fn position_of(actor: Address) -> Size {
 // Brings the queue and the counts up to date, after a change to an actor's slot.
 fn Shard.reschedule(edit self, actor: Address, was_idle: Bool) {
   edit slot = @slots[position_of(actor)]
-  if slot.is_ready() and not slot.is_queued {
-    slot.is_queued = true
-    @ready.push_back(actor)
-  }
+  if slot.join_queue() { @ready.push_back(actor) }
 
   if was_idle and not slot.is_idle() {
     @busy_count += 1
@@ -147,7 +144,7 @@ internal fn Shard.next_turn(
   if take last is some(turn) { @take_back(turn) }
   while not @is_closed and @ready.pop_front() is some(actor) {
     edit slot = @slots[position_of(actor)]
-    slot.is_queued = false
+    slot.leave_queue()
     if not slot.is_ready() { continue }
 
     if not slot.has_room() { @room.raise() }

@@ -17,8 +17,12 @@ internal type Slot<State: Owned, Message: Owned> {
   pub readonly restarts: Size = 0,
   pub readonly life: Life = :starting,
   pub readonly is_running: Bool = false,
-  pub is_queued: Bool = false,  // For its shard, which keeps it here to use up the padding.
+  is_queued: Bool = false,  // Whether it's in its shard's queue.
 }
+  claim every method except [begin_turn, end_turn] { @is_running == old @is_running }
+  claim every method except [accept, begin_turn, end_turn, vacate] {
+    identical(@waiting(), (old self).waiting())
+  }
 
 // The right to run an actor for one batch. If the actor fails, it comes back with no state.
 internal unique type Turn<State: Owned, Message: Owned> {
@@ -43,16 +47,39 @@ internal fn Slot.is_idle(self) -> Bool {
   not @is_running and @life is :live and @mailbox.size() == 0
 }
 
-internal fn Slot.has_room(self) -> Bool { @mailbox.size() < @capacity }
+internal fn Slot.has_room(self) -> Bool {
+  claim result == (@waiting().size < @capacity)
+
+  @mailbox.size() < @capacity
+}
 
 internal fn Slot.accept(edit self, take message: Message) {
   require @has_room()
 
+  claim identical(@waiting(), (old self).waiting() + [old message])
+  claim @waiting().size <= @capacity
+
   @mailbox.push(message)
 }
 
+// Returns whether the caller has to queue the actor, because it's ready and isn't queued yet.
+internal fn Slot.join_queue(edit self) -> Bool {
+  if @is_queued or not @is_ready() { return false }
+  @is_queued = true
+  true
+}
+
+internal fn Slot.leave_queue(edit self) { @is_queued = false }
+
 internal fn Slot.begin_turn(edit self, actor: Address, batch_size: Size) -> Turn<State, Message> {
   require @is_ready()
+
+  // A turn never begins during another, and it leaves no state behind to run a second one with.
+  claim not old @is_running and @is_running
+  claim @state is none and identical(result.state, old @state)
+
+  claim identical(result.batch.messages() + @waiting(), (old self).waiting())
+  claim result.batch.messages().size == min(batch_size, (old self).waiting().size)
 
   must_start = @life is :starting
   @life = :live
@@ -69,6 +96,9 @@ internal fn Slot.begin_turn(edit self, actor: Address, batch_size: Size) -> Turn
 internal fn Slot.end_turn(edit self, take turn: Turn<State, Message>) {
   require @is_running
 
+  claim identical(@waiting(), (old turn).batch.messages() + (old self).waiting())
+  claim not @is_running and identical(@state, (old turn).state)
+
   // If a restart was ordered during the turn, that deals with its failure too.
   if turn.state is none and @life is :live { @life = :paused }
   @state = take turn.state
@@ -84,5 +114,10 @@ internal fn Slot.restart(edit self) {
 }
 
 internal fn Slot.vacate(edit self) -> (State?, Mailbox<Message>) {
+  claim identical(result.1.messages(), (old self).waiting()) and @waiting().size == 0
+
   (@state.take(), replace(edit @mailbox, Mailbox.new()))
 }
+
+// The messages that haven't been lent to a turn, oldest first.
+internal spec fn Slot.waiting(self) -> [Message] { @mailbox.messages() }

@@ -41,14 +41,23 @@ internal fn Policy.spend_restart(
   edit recent: Deque<MonotonicTime>,
   now: MonotonicTime,
 ) -> Bool {
-  claim if result {
-    1 <= recent.size <= @max_restarts and recent[recent.size - 1] == now
+  spec before = (old recent).items()
+  spec counted = before[(before.find_where(time => now - time < @period) else before.size)..]
+
+  // The restarts that count begin with the first that's less than a period old.
+  claim result == (counted.size < @max_restarts)
+  claim recent.items() == if result { counted + [now] } else { counted }
+
+  // However fast the failures come, the allowance is never overdrawn.
+  claim if result { recent.size <= @max_restarts }
+
+  while recent.first() is some(oldest) and now - oldest >= @period {
+    invariant recent.size <= before.size and recent.items() == before[before.size - recent.size..]
+    invariant every at in 0..before.size - recent.size { now - before[at] >= @period }
+
+    recent.pop_front()
   }
 
-  claim if not result { recent.size >= @max_restarts }
-  claim if not result and recent.size > 0 { now - recent[0] < @period }
-
-  while recent.first() is some(oldest) and now - oldest >= @period { recent.pop_front() }
   if recent.size >= @max_restarts { return false }
   recent.push_back(now)
   true

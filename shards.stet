@@ -122,6 +122,18 @@ internal fn Shard.deliver(
   to: Address,
   take message: Message,
 ) -> Undelivered<Message>? uses tasks {
+  spec at = position_of(to)
+
+  claim (result is none)
+    == (to.index < @layout.actor_count and not @is_closed and (old @slots)[at].has_room())
+  claim if result is some(refused) {
+    refused.to == to and identical(refused.message, old message) and identical(self, old self)
+  } else {
+    identical(@slots[at].waiting(), (old @slots)[at].waiting() + [old message])
+  }
+
+  claim every other, slot in old @slots { other == at or identical(@slots[other], slot) }
+
   if to.index >= @layout.actor_count { return Undelivered { to, message, reason: :no_such_actor } }
   if @is_closed { return Undelivered { to, message, reason: :stopped } }
   edit slot = @slots[position_of(to)]

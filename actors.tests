@@ -178,6 +178,27 @@ test "an actor that always has mail doesn't starve its own shard or another" {
   expect Witness.so_far().hearings.size == 2
 }
 
+test "two busy actors take a batch each in turn, in one shard or in two" {
+  (tree, actors) = flat_tree(17)
+  pair = [actors[0], actors[each(1, 16)]]
+  with Mail = Mailboxes<Memory, Letter>.of(tree) {
+    sim.set_max_delay(0ms)
+    run_system(tree, threads: 1, () => {
+      expect wait_until_idle(Mail)  // Otherwise the turns that start actors would come between.
+
+      // This keeps the only thread busy while the mail piles up.
+      send(Mail, actors[2], :slow_note(numbered(0)))
+      expect tasks.sleep(500ms) == :woke
+      for actor in pair {
+        for number in 0..4 { send(Mail, actor, :note(numbered(number))) }
+      }
+    })
+  }
+
+  numbers = Witness.so_far().hearings[1..].map(hearing => hearing.note.number)
+  expect numbers == [0, 1, 0, 1, 2, 3, 2, 3]
+}
+
 test "sleeping threads wake to share out slow work" {
   (tree, actors) = flat_tree(3)
   sim.set_max_delay(0ms)

@@ -2,10 +2,6 @@
 
 part of actors
 
-// A thread stays with a shard for this many turns, which keeps the shard in its cache. Then it
-// moves on even if there's more to do, so that a busy shard can't starve the others.
-const turns_per_visit = 64
-
 // A thread that was woken for nothing stays away this long before it asks to be woken again. The
 // others are evidently keeping up, and it would only fight them for their locks.
 const nap = 50us
@@ -35,7 +31,8 @@ fn work<State: Owned, Message: Owned>(
   }
 }
 
-// Returns whether the shard had anything to do.
+// Plays a shard's turns until they add up to a batch, and returns whether it had any. Staying for
+// several short turns keeps the shard in this thread's cache, and leaving then is fair to the rest.
 fn visit<State: Owned, Message: Owned>(
   mail: port Shard<State, Message>,
   key: Int,
@@ -43,11 +40,12 @@ fn visit<State: Owned, Message: Owned>(
   play: fn(edit Turn<State, Message>),
 ) -> Bool {
   var turn = mail.next_turn(key, none, batch_size) else return false
-  play(edit turn)
-  for _ in 1..turns_per_visit {
-    if tasks.is_canceled() { break }
-    turn = mail.next_turn(key, turn, batch_size) else return true
+  var played = 0
+  loop {
+    played += max(1, turn.batch.size())  // A turn that only starts its actor counts too.
     play(edit turn)
+    if played >= batch_size or tasks.is_canceled() { break }
+    turn = mail.next_turn(key, turn, batch_size) else return true
   }
 
   mail.end_turn(key, turn)

@@ -12,3 +12,16 @@
 5. A supervisor restarts exactly the children its policy names.
 6. A supervisor never restarts more often than its allowance, and passes the failure upward once that is spent.
 7. An actor with mail gets its turn, however busy the others are, and an idle one costs very little memory.
+
+## Other rules that a user would notice
+- The message that an actor fails on counts as delivered, and isn't tried again.
+- Capacity counts the messages that are waiting, and not the batch that's being handled. The rest of a batch goes back after a failure, so a mailbox can then be over its capacity by less than one batch.
+- A sibling that's running when it's named for a restart finishes its batch with its old state. But nothing that a restarted actor sends reaches an old state from the same restart.
+- Actors start, and restart, in no particular order. Mail waits for an actor that hasn't started, even before `run`.
+- One failure spends one restart, however many children are restarted. A restart stops counting once it's exactly one period old.
+- A supervisor that's restarted gets its whole allowance back, as do those below it.
+- If an actor fails when a restart has already named it, the failure is reported and spends nothing.
+- An actor that's named twice before it gets a thread starts once.
+- Threads go round groups of actors, giving each group about a batch. So under overload, an actor in a busy group waits longer than one in a quiet group.
+- When the root gives up, a sender beside `run` may fail with `:stopped` before `run` fails with `GaveUp`. `report` is told the cause either way.
+- Mailboxes serve one run. After it, every send fails with `:stopped`, and another `run` returns at once.

@@ -51,12 +51,7 @@ internal fn Policy.spend_restart(
   // However fast the failures come, the allowance is never overdrawn.
   claim if result { recent.size <= @max_restarts }
 
-  while recent.first() is some(oldest) and now - oldest >= @period {
-    invariant recent.size <= before.size and recent.items() == before[before.size - recent.size..]
-    invariant every at in 0..before.size - recent.size { now - before[at] >= @period }
-
-    recent.pop_front()
-  }
+  while recent.first() is some(oldest) and now - oldest >= @period { recent.pop_front() }
 
   if recent.size >= @max_restarts { return false }
   recent.push_back(now)

@@ -64,3 +64,12 @@ test "every actor has a slot of its own, however many shards there are" {
     expect shard.deliver(0, actor, 1) is none and shard.deliver(0, actor, 2)?.reason == :full
   }
 }
+
+test "an actor that's paused in the queue gets no turn until it's restarted" {
+  var (shard, actors) = started(1)
+  expect shard.deliver(0, actors[0], "a") is none
+  shard.pause(0, actors[0])
+  expect shard.next_turn(0, none, 1) is none and shard.quiet_stamp(0) is none
+  shard.restart(0, actors[0])
+  expect shard.next_turn(0, none, 1) is some(turn) and turn.must_start and turn.batch.size() == 1
+}

@@ -161,3 +161,16 @@ test "a cancel or a deadline stops the actors after their batches" {
 
   expect numbers_heard(actors[0]) == [0, 1] and numbers_returned() == [2, 3, 4]
 }
+
+test "a failure after a shutdown's deadline is reported, with the rest of its batch" {
+  (tree, actors) = flat_tree(1)
+  sim.set_max_delay(0ms)
+  with Mail = Mailboxes<Memory, Letter>.of(tree) {
+    send(Mail, actors[0], :poison(1s))
+    for number in 0..2 { send(Mail, actors[0], :note(numbered(number))) }
+    run_system(tree, () => tasks.limit_waits(500ms, () => shut_down(Mail)))
+  }
+
+  expect Witness.so_far().events[0] == :failed(actors[0], :poisoned)
+  expect numbers_returned() == [0, 1] and start_counts(actors) == [1]
+}

@@ -15,6 +15,17 @@ pub type Event<Message: Owned, Failure: Owned> =
   | restarted(Restart)
   | undelivered(Undelivered<Message>)
 
+pub Event<Message, Failure: Shown> is Shown {
+  fn text(self) -> LogLine {
+    match self {
+      :failed(actor, failure) => "{actor} failed: {failure}"
+      :gave_up(supervisor) => "{supervisor} gave up"
+      :restarted(restart) => "{restart.supervisor} restarted {restart.actors.size} of its actors"
+      :undelivered(letter) => "a message wasn't delivered: {letter}"
+    }
+  }
+}
+
 // The system stopped, because a failure of `actor` reached the root after its allowance was spent.
 pub data GaveUp { actor: Address }
 

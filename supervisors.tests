@@ -174,3 +174,20 @@ test "a failure after a shutdown's deadline is reported, with the rest of its ba
   expect Witness.so_far().events[0] == :failed(actors[0], :poisoned)
   expect numbers_returned() == [0, 1] and start_counts(actors) == [1]
 }
+
+test "events can be logged as they are, and leave out what a message says" {
+  (tree, actors) = flat_tree(2)
+  events: List<Event<Text, Trouble>> = [
+    :failed(actors[1], :poisoned),
+    :gave_up(tree.root()),
+    :restarted(Restart { supervisor: tree.root(), actors }),
+    :undelivered(Undelivered { to: actors[0], message: "private", reason: :stopped }),
+  ]
+
+  expect events.map(event => "{event}") == [
+    "actor 1 failed: poisoned",
+    "supervisor 0 gave up",
+    "supervisor 0 restarted 2 of its actors",
+    "a message wasn't delivered: actor 0 has stopped",
+  ]
+}

@@ -81,7 +81,7 @@ An idle actor whose role and state are Ints takes 74 bytes, including its place 
 
 Each proof is about one step, for the message and state types that this repository's programs use.
 
-- A send succeeds exactly when the actor exists, the system hasn't stopped and the mailbox has room. The message then goes to the back of the mailbox, and otherwise it's handed back.
+- A message is accepted exactly when the actor exists, the system hasn't stopped and the mailbox has room. The message then goes to the back of the mailbox, and otherwise it's handed back.
 - Taking a batch, reading it, and putting the rest of it back neither lose, repeat nor reorder messages.
 - A turn takes the actor's only state with it, and the actor is marked as running until that turn ends.
 - Each strategy picks exactly the children that it names, among one supervisor's children.
@@ -92,5 +92,5 @@ That a turn never begins while the actor is marked as running is checked on ever
 ## What's only tested
 
 - Passing a failure upward, finding the actors below a restarted supervisor, and keeping each supervisor's record are compared with a plain model, on random trees.
-- How the steps fit together across threads is tested in simulated orders: finding an actor's mailbox, one thread at a time, each sender's order, carrying out restarts, fair turns, waking, shutting down and reporting leftover mail. test/stress.stet checks exclusion, order and restarts on real threads too.
+- How the steps fit together across threads is tested in simulated orders: taking a send to the right mailbox, one thread at a time, each sender's order, carrying out restarts, fair turns, waking, shutting down and reporting leftover mail. test/stress.stet checks exclusion, order and restarts on real threads too.
 - test/memory.stet measures a million idle actors.

@@ -24,4 +24,5 @@
 - An actor that's named twice before it gets a thread starts once.
 - Threads go round groups of actors, giving each group about a batch. So under overload, an actor in a busy group waits longer than one in a quiet group.
 - When the root gives up, a sender beside `run` may fail with `:stopped` before `run` fails with `GaveUp`. `report` is told the cause either way.
+- Once any call has found the system stopped, every later send fails with `:stopped`. A send that overlaps the stop may still be accepted, and its message is then handled or reported like any other. A `wait_until_idle` that returns false because its own task was canceled stops nothing.
 - Mailboxes serve one run. After it, every send fails with `:stopped`, and another `run` returns at once.

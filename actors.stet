@@ -41,7 +41,9 @@ pub fn send<State: Owned, Message: Owned>(
   to: Address,
   take message: Message,
 ) fails Undelivered<Message> {
-  if take mail.deliver(key_of(to), to, message) is some(refused) { fail refused }
+  refused = mail.deliver(key_of(to), to, message) else return
+  if refused.reason is :stopped { close_all(mail) }
+  fail refused
 }
 
 // Like `send`, but if the mailbox is full, it waits up to `timeout` for room. If the time runs out
@@ -64,6 +66,7 @@ pub fn send_when_room<State: Owned, Message: Owned>(
     refused = mail.deliver(key, to, take refused.message) else return
   }
 
+  if refused.reason is :stopped { close_all(mail) }
   fail refused
 }
 
@@ -91,7 +94,12 @@ fn wait_for_quiet<State: Owned, Message: Owned>(
   key: Int,
 ) -> Size? {
   quiet = mail.notify_for(key, :quiet)
-  while tasks.may_wait() and not mail.has_closed(key) {
+  while tasks.may_wait() {
+    if mail.has_closed(key) {
+      close_all(mail)
+      break
+    }
+
     if mail.quiet_stamp(key) is some(stamp) { return stamp }
     _ = quiet.wait_until(() => mail.poll(key, :quiet))
   }

@@ -95,8 +95,12 @@ fn supervise<Role: Owned, State: Owned, Message: Owned, Failure: Owned>(
   }
 }
 
+// Shards close one at a time, from first to last. So whoever finds one closed calls this before it
+// says that the system has stopped, or its caller could go on to find another still open.
 fn close_all<State: Owned, Message: Owned>(mail: port Shard<State, Message>) {
-  for key in 0..mail.get_layout(0).shard_count { mail.close(key) }
+  shard_count = mail.get_layout(0).shard_count
+  if mail.has_closed(shard_count - 1) { return }
+  for key in 0..shard_count { mail.close(key) }
 }
 
 // Once the threads have ended, this drops the actors' states, and reports whatever was left.

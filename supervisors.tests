@@ -6,12 +6,12 @@ fn start_counts(actors: [Address]) -> List<Int> {
   actors.map(actor => Witness.so_far().starts.count(started => started == actor))
 }
 
-// Returns the numbers of the notes that were reported as undelivered.
-fn numbers_returned() -> List<Int> {
+// Returns the numbers of the notes that were reported as undelivered, to one actor or to any.
+fn numbers_returned(actor: Address? = none) -> List<Int> {
   Witness.so_far().events.filter_map(event => {
-    :undelivered(Undelivered { message: :note(note), reason: :stopped, .. }) =
+    :undelivered(Undelivered { to, message: :note(note), reason: :stopped }) =
       event else return none
-    some(note.number)
+    if actor is none or actor == to { some(note.number) } else { none }
   })
 }
 
@@ -142,6 +142,72 @@ test "when the root gives up, every message that was accepted is either heard or
   }
 
   expect numbers_heard(actors[1]) + numbers_returned() == [0, 1, 2, 3, 4, 5]
+}
+
+test "once any caller is told that the system has stopped, every shard refuses mail" {
+  (tree, actors) = flat_tree(3 * block_size + 1, Policy { max_restarts: 0 })
+  (first, last) = (actors[0], actors[actors.size - 1])
+  message = Letter.note(numbered(0))
+  learns_by_sending = each(false, true)
+  with Mail = Mailboxes<Memory, Letter>.of(tree) {
+    expect run_system(tree, threads: 1, () => as_cleanup(() => {
+      send(Mail, first, :poison(0s))
+      if learns_by_sending {
+        loop {
+          send_when_room(Mail, first, message, 1h) catch _ { break }
+        }
+      } else {
+        expect not wait_until_idle(Mail)
+      }
+
+      expect send(Mail, last, message) fails Undelivered { reason: :stopped, .. }
+    })) fails GaveUp { .. }
+  }
+}
+
+test "a send that finds the shards half closed closes the rest" {
+  (tree, actors) = flat_tree(2 * block_size + 1)
+  with Mail = Mailboxes<Memory, Letter>.of(tree) {
+    Mail.close(0)
+    for actor in actors {
+      expect send(Mail, actor, :note(numbered(0))) fails Undelivered { reason: :stopped, .. }
+    }
+  }
+}
+
+// Sends up to four notes, and returns the numbers of those that were accepted.
+fn send_until_stopped(to: Address) -> List<Int> {
+  var accepted = List<Int>()
+  for number in 0..4 {
+    send_when_room(Mail, to, :note(numbered(number)), 1h) catch _ { break }
+    accepted.push(number)
+  }
+
+  accepted
+}
+
+test "mail that's sent to any shard as the root gives up is heard, reported or handed back" {
+  (tree, actors) = flat_tree(2 * block_size + 1, Policy { max_restarts: 0 }, capacity: 2)
+  targets = [1, block_size, 2 * block_size].map(at => actors[at])
+  with Mail = Mailboxes<Memory, Letter>.of(tree) {
+    (_, accepted) = simulate(
+      only: [],
+      () => tasks.all(
+        () => {
+          expect run(Mail, tree, start, receive, Witness.reported) fails GaveUp { .. }
+        },
+        () => {
+          expect wait_until_idle(Mail)
+          pass_on(actors[0], :poison(0s))
+          tasks.map(targets, send_until_stopped)
+        },
+      ),
+    )
+
+    for at, target in targets {
+      expect numbers_heard(target) + numbers_returned(target) == accepted[at]
+    }
+  }
 }
 
 test "a cancel or a deadline stops the actors after their batches" {

@@ -11,17 +11,36 @@ import ./trees { Address, Capacity }
 internal type Life = starting | live | paused
 
 internal type Slot<State: Owned, Message: Owned> {
-  state: State? = none,
+  pub readonly state: State? = none,
   mailbox: Mailbox<Message>,
-  capacity: Capacity,
+  pub readonly capacity: Capacity,
   pub readonly restarts: Size = 0,
   pub readonly life: Life = :starting,
   pub readonly is_running: Bool = false,
-  is_queued: Bool = false,  // Whether it's in its shard's queue.
+  pub readonly is_queued: Bool = false,  // Whether it's in its shard's queue.
 }
+  // While an actor runs, there's no state here to run it with. Between turns, a live one has one.
+  claim if @is_running { @state is none } else if @life is :live { @state is not none }
+
+  claim every method { @capacity == old @capacity }
   claim every method except [begin_turn, end_turn] { @is_running == old @is_running }
+  claim every method except [begin_turn, end_turn, vacate] { identical(@state, old @state) }
   claim every method except [accept, begin_turn, end_turn, vacate] {
     identical(@waiting(), (old self).waiting())
+  }
+
+  // Only a restart ends a pause, or makes an actor start again.
+  claim every method except [restart] { @restarts == old @restarts }
+  claim every method except [restart] {
+    if old @life is :paused { @life is :paused }
+  }
+  claim every method except [restart] {
+    if @life is :starting { old @life is :starting }
+  }
+
+  // An actor that has to start can't become live without a turn.
+  claim every method except [begin_turn] {
+    if @life is :live { old @life is :live }
   }
 
 // The right to run an actor for one batch. If the actor fails, it comes back with no state.
@@ -34,16 +53,22 @@ internal unique type Turn<State: Owned, Message: Owned> {
 }
 
 internal fn Slot.new(capacity: Capacity) -> Slot<State, Message> {
+  claim result.life is :starting and result.waiting().size == 0 and result.capacity == capacity
+
   Slot { mailbox: Mailbox.new(), capacity }
 }
 
 // Whether the actor is waiting for a thread.
 internal fn Slot.is_ready(self) -> Bool {
+  claim result == not (@is_running or @life is :paused or @is_idle())
+
   not @is_running and (@life is :starting or (@life is :live and @mailbox.size() > 0))
 }
 
 // Whether the actor will do nothing more until it's sent a message.
 internal fn Slot.is_idle(self) -> Bool {
+  claim result == (@life is :live and @state is not none and @waiting().size == 0)
+
   not @is_running and @life is :live and @mailbox.size() == 0
 }
 
@@ -55,6 +80,7 @@ internal fn Slot.has_room(self) -> Bool {
 
 internal fn Slot.accept(edit self, take message: Message) {
   require @has_room()
+  proved require @has_room()
 
   claim identical(@waiting(), (old self).waiting() + [old message])
   claim @waiting().size <= @capacity
@@ -73,10 +99,17 @@ internal fn Slot.leave_queue(edit self) { @is_queued = false }
 
 internal fn Slot.begin_turn(edit self, actor: Address, batch_size: Size) -> Turn<State, Message> {
   require @is_ready()
+  proved require @is_ready()
 
   // A turn never begins during another, and it leaves no state behind to run a second one with.
   claim not old @is_running and @is_running
   claim @state is none and identical(result.state, old @state)
+
+  // A paused actor gets no turn, and the first turn after a restart starts the actor.
+  claim old @life is not :paused and @life is :live
+  claim result.must_start == (old @life is :starting)
+  claim result.must_start or result.state is not none
+  claim result.actor == actor and result.restarts == @restarts
 
   claim identical(result.batch.messages() + @waiting(), (old self).waiting())
   claim result.batch.messages().size == min(batch_size, (old self).waiting().size)
@@ -99,6 +132,10 @@ internal fn Slot.end_turn(edit self, take turn: Turn<State, Message>) {
   claim identical(@waiting(), (old turn).batch.messages() + (old self).waiting())
   claim not @is_running and identical(@state, (old turn).state)
 
+  // An actor that failed waits for a restart, and a turn never undoes one that was ordered.
+  claim (@life is :starting) == (old @life is :starting)
+  claim (@life is :live) == (old @life is :live and (old turn).state is not none)
+
   // If a restart was ordered during the turn, that deals with its failure too.
   if turn.state is none and @life is :live { @life = :paused }
   @state = take turn.state
@@ -106,16 +143,24 @@ internal fn Slot.end_turn(edit self, take turn: Turn<State, Message>) {
   @is_running = false
 }
 
-internal fn Slot.pause(edit self) { @life = :paused }
+internal fn Slot.pause(edit self) {
+  claim @life is :paused
+
+  @life = :paused
+}
 
 internal fn Slot.restart(edit self) {
+  claim @life is :starting and @restarts == old @restarts + 1
+
   @life = :starting
   @restarts += 1
 }
 
+// Takes away the actor's state and mail, which leaves it paused.
 internal fn Slot.vacate(edit self) -> (State?, Mailbox<Message>) {
   claim identical(result.1.messages(), (old self).waiting()) and @waiting().size == 0
 
+  @life = :paused
   (@state.take(), replace(edit @mailbox, Mailbox.new()))
 }
 

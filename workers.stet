@@ -72,9 +72,73 @@ fn play<Role: Owned, State: Owned, Message: Owned, Failure>(
   start: fn(Address, Role) -> State fails Failure,
   receive: fn(Address, edit State, take Message) fails Failure,
 ) fails Failure {
+  spec mail = (old turn).batch.messages()
+
+  // An actor that has to start gets a state from its own role. Any other keeps the one it had.
+  claim make_state.calls.size == Int(old turn.must_start or old turn.state is none)
+  claim before make_state<State, Role>(actor, role, _) {
+    actor == old turn.actor and identical(role, tree.actors[actor.index].role)
+  }
+
+  claim before hand_over<State>(actor, state, _, _) {
+    actor == old turn.actor and is_latest(state, old turn)
+  }
+
+  claim if succeeds {
+    turn.state is some(state) and is_latest(state, old turn)
+  } else {
+    turn.state is none
+  }
+
+  // Each message is handed over once and in order, or else stays in the batch.
+  claim before hand_over<State, Message>(_, _, message, _) {
+    hand_over.calls.size < mail.size and identical(message, mail[hand_over.calls.size])
+  }
+
+  claim identical(turn.batch.messages(), mail[hand_over.calls.size..])
+  claim if succeeds { turn.batch.messages().size == 0 }
+
   // The old state goes first, in case it holds something that the new one needs.
   if turn.must_start { turn.state = none }
-  var state = turn.state.take() else start(turn.actor, tree.actors[turn.actor.index].role)
-  while take turn.batch.pop() is some(message) { receive(turn.actor, edit state, message) }
+  var state =
+    turn.state.take() else make_state(turn.actor, tree.actors[turn.actor.index].role, start)
+  while take turn.batch.pop() is some(message) {
+    invariant turn.state is none and turn.actor == old turn.actor and is_latest(state, old turn)
+    invariant hand_over.calls.size <= mail.size
+    invariant identical(turn.batch.messages(), mail[hand_over.calls.size..])
+
+    hand_over(turn.actor, edit state, message, receive)
+  }
+
   turn.state = state
+}
+
+// Whether `state` is what the actor's behavior last left in this turn, or else what the turn
+// brought.
+spec fn is_latest<State: Owned, Message: Owned>(state: State, turn: Turn<State, Message>) -> Bool {
+  if hand_over.calls.size > 0 {
+    last hand_over<State>(_, left) returned _ and identical(state, left)
+  } else if turn.state is some(kept) and not turn.must_start {
+    identical(state, kept)
+  } else {
+    any make_state<State> returned fresh { identical(state, fresh) }
+  }
+}
+
+// A claim can't name a parameter's calls, so `play` calls the behavior through these two.
+fn make_state<State: Owned, Role: Owned, Failure>(
+  actor: Address,
+  role: Role,
+  start: fn(Address, Role) -> State fails Failure,
+) -> State fails Failure {
+  start(actor, role)
+}
+
+fn hand_over<State: Owned, Message: Owned, Failure>(
+  actor: Address,
+  edit state: State,
+  take message: Message,
+  receive: fn(Address, edit State, take Message) fails Failure,
+) fails Failure {
+  receive(actor, edit state, message)
 }

@@ -3,7 +3,7 @@
 
 pub module
 
-part shards, supervisors, workers
+part schedules, shards, supervisors, workers
 
 import cores
 import tasks

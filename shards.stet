@@ -30,27 +30,15 @@ pub Undelivered<Message> is Shown {
 // What a task can wait for in a shard: an actor to run, room in a mailbox, or all to be idle.
 internal type Awaited = work | room(Address) | quiet
 
-// A wake costs more than the rest of a send, so it's only made if a task has asked for one.
-type Signal { notify: tasks.Notify, is_wanted: Bool = false }
-
-fn Signal.raise(edit self) {
-  if @is_wanted { @notify.wake_all() }
-  @is_wanted = false
-}
-
 internal data Layout { shard_count: Size, actor_count: Size } where shard_count >= 1
 
 // One shard. The first argument of each method is the key that picked it from the port's list.
 pub port type Shard<State: Owned, Message: Owned> {
   layout: Layout,
   slots: List<Slot<State, Message>> = [],
-  ready: Deque<Address> = Deque(),  // It may also have actors that were paused as they waited.
-  busy_count: Size = 0,             // How many actors aren't idle.
-  activations: Size = 0,            // How often an actor has stopped being idle.
+  schedule: Schedule,
   is_closed: Bool = false,
-  work: Signal,
   room: Signal,
-  quiet: Signal,
 }
 
 // Returns the key of an actor's shard. The port takes it modulo the number of shards.
@@ -67,9 +55,8 @@ pub fn Shard.of<State: Owned, Message: Owned, Role: Owned>(
   work = Signal { notify: tasks.Notify.new() }
   var shards = List.filled_by(layout.shard_count, _ => Shard<State, Message> {
     layout,
-    work,
+    schedule: Schedule { work, quiet: Signal { notify: tasks.Notify.new() } },
     room: Signal { notify: tasks.Notify.new() },
-    quiet: Signal { notify: tasks.Notify.new() },
   })
 
   for edit shard in shards {
@@ -86,31 +73,13 @@ pub fn Shard.of<State: Owned, Message: Owned, Role: Owned>(
 
 fn Shard.add(edit self, actor: Address, take slot: Slot<State, Message>) {
   @slots.push(slot)
-  @reschedule(actor, was_idle: true)
+  @schedule.update(edit @slots[position_of(actor)], actor, was_idle: true)
 }
 
 // Returns where an actor is among its shard's slots. A system with fewer than `max_shards` shards
 // has just one block in each.
 fn position_of(actor: Address) -> Size {
   key_of(actor) / max_shards * block_size + actor.index % block_size
-}
-
-// Brings the queue and the counts up to date, after a change to an actor's slot.
-fn Shard.reschedule(edit self, actor: Address, was_idle: Bool) {
-  edit slot = @slots[position_of(actor)]
-  if slot.join_queue() { @ready.push_back(actor) }
-
-  if was_idle and not slot.is_idle() {
-    @busy_count += 1
-    @activations += 1
-  } else if not was_idle and slot.is_idle() {
-    @busy_count -= 1
-    if @busy_count == 0 { @quiet.raise() }
-  }
-}
-
-fn Shard.offer_work(edit self) {
-  if not @ready.is_empty() { @work.raise() }
 }
 
 internal fn Shard.get_layout(self, _key: Int) -> Layout { @layout }
@@ -141,8 +110,8 @@ internal fn Shard.deliver(
 
   was_idle = slot.is_idle()
   slot.accept(message)
-  @reschedule(to, was_idle)
-  @offer_work()
+  @schedule.update(edit slot, to, was_idle)
+  @schedule.offer_work()
   none
 }
 
@@ -153,15 +122,15 @@ internal fn Shard.next_turn(
   take last: Turn<State, Message>?,
   batch_size: Size,
 ) -> Turn<State, Message>? uses tasks {
-  if take last is some(turn) { @take_back(turn) }
-  while not @is_closed and @ready.pop_front() is some(actor) {
+  if take last is some(turn) { @schedule.take_back(edit @slots, turn) }
+  while not @is_closed and @schedule.ready.pop_front() is some(actor) {
     edit slot = @slots[position_of(actor)]
     slot.leave_queue()
     if not slot.is_ready() { continue }
 
     if not slot.has_room() { @room.raise() }
     turn = slot.begin_turn(actor, batch_size)
-    @offer_work()
+    @schedule.offer_work()
     return turn
   }
 
@@ -169,14 +138,8 @@ internal fn Shard.next_turn(
 }
 
 internal fn Shard.end_turn(edit self, _key: Int, take turn: Turn<State, Message>) uses tasks {
-  @take_back(turn)
-  @offer_work()
-}
-
-fn Shard.take_back(edit self, take turn: Turn<State, Message>) {
-  actor = turn.actor
-  @slots[position_of(actor)].end_turn(turn)
-  @reschedule(actor, was_idle: false)
+  @schedule.take_back(edit @slots, turn)
+  @schedule.offer_work()
 }
 
 internal fn Shard.restarts_of(self, _key: Int, actor: Address) -> Size {
@@ -187,15 +150,15 @@ internal fn Shard.pause(edit self, _key: Int, actor: Address) uses tasks {
   edit slot = @slots[position_of(actor)]
   was_idle = slot.is_idle()
   slot.pause()
-  @reschedule(actor, was_idle)
+  @schedule.update(edit slot, actor, was_idle)
 }
 
 internal fn Shard.restart(edit self, _key: Int, actor: Address) uses tasks {
   edit slot = @slots[position_of(actor)]
   was_idle = slot.is_idle()
   slot.restart()
-  @reschedule(actor, was_idle)
-  @offer_work()
+  @schedule.update(edit slot, actor, was_idle)
+  @schedule.offer_work()
 }
 
 internal fn Shard.vacate(edit self, _key: Int, actor: Address) -> (State?, Mailbox<Message>) {
@@ -204,9 +167,9 @@ internal fn Shard.vacate(edit self, _key: Int, actor: Address) -> (State?, Mailb
 
 internal fn Shard.notify_for(self, _key: Int, awaited: Awaited) -> tasks.Notify {
   match awaited {
-    :work => @work.notify
+    :work => @schedule.work.notify
     :room(_) => @room.notify
-    :quiet => @quiet.notify
+    :quiet => @schedule.quiet.notify
   }
 }
 
@@ -214,9 +177,9 @@ internal fn Shard.notify_for(self, _key: Int, awaited: Awaited) -> tasks.Notify 
 internal fn Shard.poll(edit self, _key: Int, awaited: Awaited) -> Bool {
   if @is_closed { return true }
   match awaited {
-    :work if @ready.is_empty() => @work.is_wanted = true
+    :work if @schedule.ready.is_empty() => @schedule.work.is_wanted = true
     :room(actor) if not @slots[position_of(actor)].has_room() => @room.is_wanted = true
-    :quiet if @busy_count > 0 => @quiet.is_wanted = true
+    :quiet if @schedule.busy_count > 0 => @schedule.quiet.is_wanted = true
     else => return true
   }
 
@@ -225,7 +188,7 @@ internal fn Shard.poll(edit self, _key: Int, awaited: Awaited) -> Bool {
 
 // Returns a number that grows whenever an idle actor gets work, or none if one has work now.
 internal fn Shard.quiet_stamp(self, _key: Int) -> Size? {
-  if @busy_count == 0 { @activations } else { none }
+  if @schedule.busy_count == 0 { @schedule.activations } else { none }
 }
 
 internal fn Shard.has_closed(self, _key: Int) -> Bool { @is_closed }
@@ -233,7 +196,7 @@ internal fn Shard.has_closed(self, _key: Int) -> Bool { @is_closed }
 // From now on, no message is accepted and no turn begins.
 internal fn Shard.close(edit self, _key: Int) uses tasks {
   @is_closed = true
-  @work.raise()
+  @schedule.work.raise()
   @room.raise()
-  @quiet.raise()
+  @schedule.quiet.raise()
 }

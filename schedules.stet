@@ -1,0 +1,55 @@
+// Which of a shard's actors have work, and who's waiting to hear of that.
+//
+// A Shard's claims have to hold whenever one of its methods is called. So the steps that come
+// partway through a change are a Schedule's methods.
+
+part of actors
+
+// A wake costs more than the rest of a send, so it's only made if a task has asked for one.
+type Signal { notify: tasks.Notify, is_wanted: Bool = false }
+
+fn Signal.raise(edit self) {
+  if @is_wanted { @notify.wake_all() }
+  @is_wanted = false
+}
+
+type Schedule {
+  ready: Deque<Address> = Deque(),  // It may also have actors that were paused as they waited.
+  busy_count: Size = 0,             // How many actors aren't idle.
+  activations: Size = 0,            // How often an actor has stopped being idle.
+  work: Signal,
+  quiet: Signal,
+}
+
+// Brings the queue and the counts up to date, after a change to an actor's slot.
+fn Schedule.update<State: Owned, Message: Owned>(
+  edit self,
+  edit slot: Slot<State, Message>,
+  actor: Address,
+  was_idle: Bool,
+) {
+  if slot.join_queue() { @ready.push_back(actor) }
+
+  if was_idle and not slot.is_idle() {
+    @busy_count += 1
+    @activations += 1
+  } else if not was_idle and slot.is_idle() {
+    @busy_count -= 1
+    if @busy_count == 0 { @quiet.raise() }
+  }
+}
+
+fn Schedule.take_back<State: Owned, Message: Owned>(
+  edit self,
+  edit slots: [Slot<State, Message>],
+  take turn: Turn<State, Message>,
+) {
+  actor = turn.actor
+  edit slot = slots[position_of(actor)]
+  slot.end_turn(turn)
+  @update(edit slot, actor, was_idle: false)
+}
+
+fn Schedule.offer_work(edit self) {
+  if not @ready.is_empty() { @work.raise() }
+}

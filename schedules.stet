@@ -53,3 +53,8 @@ fn Schedule.take_back<State: Owned, Message: Owned>(
 fn Schedule.offer_work(edit self) {
   if not @ready.is_empty() { @work.raise() }
 }
+
+// How often the actor at this position among the shard's slots is in the queue.
+spec fn Schedule.times_queued(self, position: Int) -> Int {
+  @ready.items().count(actor => position_of(actor) == position)
+}

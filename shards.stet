@@ -40,6 +40,14 @@ pub port type Shard<State: Owned, Message: Owned> {
   is_closed: Bool = false,
   room: Signal,
 }
+  // An actor that's ready is in the queue exactly once, and none is there twice.
+  claim every actor in @schedule.ready { position_of(actor) < @slots.size }
+  claim every at, slot in @slots { @schedule.times_queued(at) == Int(slot.is_queued) }
+  claim every slot in @slots {
+    if slot.is_ready() { slot.is_queued }
+  }
+
+  claim @schedule.busy_count == @slots.count(slot => not slot.is_idle())
 
 // Returns the key of an actor's shard. The port takes it modulo the number of shards.
 fn key_of(actor: Address) -> Int { actor.index / block_size }
@@ -48,6 +56,19 @@ fn key_of(actor: Address) -> Int { actor.index / block_size }
 pub fn Shard.of<State: Owned, Message: Owned, Role: Owned>(
   tree: Tree<Role>,
 ) -> List<Mailboxes<State, Message>> uses tasks {
+  // Every actor has a slot where its address leads, with the capacity that it was given.
+  claim result.size == shard_count_for(tree.actors.size)
+  claim every shard in result {
+    shard.layout.shard_count == result.size
+      and shard.layout.actor_count == tree.actors.size
+      and not shard.is_closed
+  }
+
+  claim every key, shard in result { shard.slots.size == slot_count(tree.actors.size, key) }
+  claim every index, entry in tree.actors {
+    has_new_slot(result, tree.address_at(index), entry.capacity)
+  }
+
   block_count = tree.actors.size.ceil_div(block_size)
   layout = Layout { shard_count: block_count.clamp(1, max_shards), actor_count: tree.actors.size }
 
@@ -64,6 +85,13 @@ pub fn Shard.of<State: Owned, Message: Owned, Role: Owned>(
   }
 
   for index, entry in tree.actors {
+    invariant shards.size == layout.shard_count
+    invariant every shard in shards { shard.layout == layout and not shard.is_closed }
+    invariant every key, shard in shards { shard.slots.size == slot_count(index, key) }
+    invariant every done in 0..index {
+      has_new_slot(shards, tree.address_at(done), tree.actors[done].capacity)
+    }
+
     actor = tree.address_at(index)
     shards[key_of(actor) % layout.shard_count].add(actor, Slot.new(entry.capacity))
   }
@@ -72,6 +100,8 @@ pub fn Shard.of<State: Owned, Message: Owned, Role: Owned>(
 }
 
 fn Shard.add(edit self, actor: Address, take slot: Slot<State, Message>) {
+  proved require position_of(actor) == @slots.size and not slot.is_queued
+
   @slots.push(slot)
   @schedule.update(edit @slots[position_of(actor)], actor, was_idle: true)
 }
@@ -80,6 +110,41 @@ fn Shard.add(edit self, actor: Address, take slot: Slot<State, Message>) {
 // has just one block in each.
 fn position_of(actor: Address) -> Size {
   key_of(actor) / max_shards * block_size + actor.index % block_size
+}
+
+spec fn shard_count_for(actor_count: Int) -> Int {
+  actor_count.ceil_div(block_size).clamp(1, max_shards)
+}
+
+// How many of the first `actor_count` actors are in the shard with this key.
+spec fn slot_count(actor_count: Int, key: Int) -> Int {
+  round = block_size * max_shards
+  actor_count / round * block_size + (actor_count % round - key * block_size).clamp(0, block_size)
+}
+
+spec fn has_new_slot<State: Owned, Message: Owned>(
+  shards: [Shard<State, Message>],
+  actor: Address,
+  capacity: Capacity,
+) -> Bool {
+  shards.get(key_of(actor) % max_shards) is some(shard)
+    and shard.slots.get(position_of(actor)) is some(slot)
+    and slot.capacity == capacity
+    and slot.life is :starting
+    and not slot.is_running
+    and slot.waiting().size == 0
+}
+
+// Two of a tree's addresses never share a slot.
+pub proof fn slots_are_apart(actor_count: Size, a: Address, b: Address) {
+  spec shard_count = shard_count_for(actor_count)
+
+  require a.index < actor_count, b.index < actor_count
+
+  claim key_of(a) % shard_count == key_of(a) % max_shards
+  claim if key_of(a) % shard_count == key_of(b) % shard_count and position_of(a) == position_of(b) {
+    a == b
+  }
 }
 
 internal fn Shard.get_layout(self, _key: Int) -> Layout { @layout }
@@ -161,8 +226,13 @@ internal fn Shard.restart(edit self, _key: Int, actor: Address) uses tasks {
   @schedule.offer_work()
 }
 
-internal fn Shard.vacate(edit self, _key: Int, actor: Address) -> (State?, Mailbox<Message>) {
-  @slots[position_of(actor)].vacate()
+internal fn Shard.vacate(edit self, _key: Int, actor: Address) -> (State?, Mailbox<Message>)
+    uses tasks {
+  edit slot = @slots[position_of(actor)]
+  was_idle = slot.is_idle()
+  contents = slot.vacate()
+  @schedule.update(edit slot, actor, was_idle)
+  contents
 }
 
 internal fn Shard.notify_for(self, _key: Int, awaited: Awaited) -> tasks.Notify {

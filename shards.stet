@@ -49,6 +49,27 @@ pub port type Shard<State: Owned, Message: Owned> {
 
   claim @schedule.busy_count == @slots.count(slot => not slot.is_idle())
 
+  // Nobody jumps the queue, and a shard that has closed stays so.
+  claim every method except [next_turn] {
+    (old @schedule).ready.items().is_prefix_of(@schedule.ready.items())
+  }
+  claim every method except [close] { @is_closed == old @is_closed }
+  claim every method { @layout == old @layout }
+  claim every method except [add] { @slots.size == old @slots.size }
+
+  // Only `restart` ends a pause, or makes an actor start again.
+  claim every method except [restart] {
+    every at, before in old @slots {
+      (before.life is not :paused or @slots[at].life is :paused)
+        and (before.life is :starting or @slots[at].life is not :starting)
+    }
+  }
+
+  // Each of these methods says what it does to the slots.
+  claim every method except [add, deliver, next_turn, end_turn, pause, restart, vacate] {
+    identical(@slots, old @slots)
+  }
+
 // Returns the key of an actor's shard. The port takes it modulo the number of shards.
 fn key_of(actor: Address) -> Int { actor.index / block_size }
 
@@ -166,7 +187,17 @@ internal fn Shard.deliver(
     identical(@slots[at].waiting(), (old @slots)[at].waiting() + [old message])
   }
 
-  claim every other, slot in old @slots { other == at or identical(@slots[other], slot) }
+  claim if result is some(refused) {
+    match refused.reason {
+      :no_such_actor => to.index >= @layout.actor_count
+      :stopped => to.index < @layout.actor_count and @is_closed
+      :full => to.index < @layout.actor_count and not @is_closed and not @slots[at].has_room()
+    }
+  } else {
+    @slots[at].life == (old @slots)[at].life and @slots[at].has_state_of((old @slots)[at])
+  }
+
+  claim differ_only_at(at, @slots, old @slots)
 
   if to.index >= @layout.actor_count { return Undelivered { to, message, reason: :no_such_actor } }
   if @is_closed { return Undelivered { to, message, reason: :stopped } }
@@ -187,8 +218,59 @@ internal fn Shard.next_turn(
   take last: Turn<State, Message>?,
   batch_size: Size,
 ) -> Turn<State, Message>? uses tasks {
+  // A turn never begins during another, for a paused actor, or once the shard has closed.
+  claim if result is some(turn) {
+    before = (old @slots)[position_of(turn.actor)]
+    (not before.is_running or is_turn_at(position_of(turn.actor), old last))
+      and before.life is not :paused
+      and not @is_closed
+      and turn.must_start == (before.life is :starting)
+      and (turn.must_start or turn.state is not none)
+      and turn.restarts == before.restarts
+  }
+
+  // Mail and states only move between an actor's slot and its own turn.
+  claim every at, before in old @slots {
+    identical(mail_at(at, @slots[at], result), mail_at(at, before, old last))
+  }
+
+  claim every at, before in old @slots {
+    identical(state_at(at, @slots[at], result), state_at(at, before, old last))
+  }
+
+  claim every at, before in old @slots {
+    @slots[at].is_running
+      == (is_turn_at(at, result) or (before.is_running and not is_turn_at(at, old last)))
+  }
+
+  // A turn gets a whole batch, if there's that much mail, and never more.
+  claim if result is some(turn) {
+    at = position_of(turn.actor)
+    turn.batch.messages().size == min(batch_size, mail_at(at, @slots[at], result).size)
+  }
+
+  // While the shard is open, each actor that's ready gets this turn or moves up the queue.
+  claim if result is none and not @is_closed {
+    every slot in @slots { not slot.is_ready() }
+  }
+
+  claim every place, actor in (old @schedule).ready.items() {
+    if (old @slots)[position_of(actor)].is_ready() and not @is_closed {
+      result?.actor == actor or @schedule.ready.items().first_items(place).has(actor)
+    }
+  }
+
   if take last is some(turn) { @schedule.take_back(edit @slots, turn) }
+  spec queue = @schedule.ready.items()
+  spec slots = @slots
+  spec var passed = 0
   while not @is_closed and @schedule.ready.pop_front() is some(actor) {
+    // Only actors that aren't ready are passed over.
+    invariant 0 <= passed <= queue.size
+      and @schedule.ready.items() == queue[passed..]
+      and every place in 0..passed { not slots[position_of(queue[place])].is_ready() }
+
+    spec passed += 1
     edit slot = @slots[position_of(actor)]
     slot.leave_queue()
     if not slot.is_ready() { continue }
@@ -196,6 +278,12 @@ internal fn Shard.next_turn(
     if not slot.has_room() { @room.raise() }
     turn = slot.begin_turn(actor, batch_size)
     @schedule.offer_work()
+
+    // The others have all moved up.
+    prove every place in passed..queue.size {
+      @schedule.ready.items().first_items(place)[place - passed] == queue[place]
+    }
+
     return turn
   }
 
@@ -203,6 +291,12 @@ internal fn Shard.next_turn(
 }
 
 internal fn Shard.end_turn(edit self, _key: Int, take turn: Turn<State, Message>) uses tasks {
+  spec at = position_of(old turn.actor)
+
+  claim identical(@slots[at].waiting(), (old turn).batch.messages() + (old @slots)[at].waiting())
+  claim identical(@slots[at].state, old turn.state) and not @slots[at].is_running
+  claim differ_only_at(at, @slots, old @slots)
+
   @schedule.take_back(edit @slots, turn)
   @schedule.offer_work()
 }
@@ -212,6 +306,12 @@ internal fn Shard.restarts_of(self, _key: Int, actor: Address) -> Size {
 }
 
 internal fn Shard.pause(edit self, _key: Int, actor: Address) uses tasks {
+  spec at = position_of(actor)
+
+  claim @slots[at].life is :paused and @slots[at].has_state_of((old @slots)[at])
+  claim identical(@slots[at].waiting(), (old @slots)[at].waiting())
+  claim differ_only_at(at, @slots, old @slots)
+
   edit slot = @slots[position_of(actor)]
   was_idle = slot.is_idle()
   slot.pause()
@@ -219,6 +319,12 @@ internal fn Shard.pause(edit self, _key: Int, actor: Address) uses tasks {
 }
 
 internal fn Shard.restart(edit self, _key: Int, actor: Address) uses tasks {
+  spec at = position_of(actor)
+
+  claim @slots[at].life is :starting and @slots[at].has_state_of((old @slots)[at])
+  claim identical(@slots[at].waiting(), (old @slots)[at].waiting())
+  claim differ_only_at(at, @slots, old @slots)
+
   edit slot = @slots[position_of(actor)]
   was_idle = slot.is_idle()
   slot.restart()
@@ -228,6 +334,12 @@ internal fn Shard.restart(edit self, _key: Int, actor: Address) uses tasks {
 
 internal fn Shard.vacate(edit self, _key: Int, actor: Address) -> (State?, Mailbox<Message>)
     uses tasks {
+  spec at = position_of(actor)
+
+  claim identical(result.1.messages(), (old @slots)[at].waiting())
+    and @slots[at].waiting().size == 0
+  claim differ_only_at(at, @slots, old @slots)
+
   edit slot = @slots[position_of(actor)]
   was_idle = slot.is_idle()
   contents = slot.vacate()
@@ -265,8 +377,46 @@ internal fn Shard.has_closed(self, _key: Int) -> Bool { @is_closed }
 
 // From now on, no message is accepted and no turn begins.
 internal fn Shard.close(edit self, _key: Int) uses tasks {
+  claim @is_closed
+
   @is_closed = true
   @schedule.work.raise()
   @room.raise()
   @schedule.quiet.raise()
+}
+
+spec fn differ_only_at<State: Owned, Message: Owned>(
+  at: Int,
+  after: [Slot<State, Message>],
+  before: [Slot<State, Message>],
+) -> Bool {
+  after.size == before.size
+    and every other, slot in before { other == at or identical(after[other], slot) }
+}
+
+// Whether there's a turn, and it's that of the actor at this position.
+spec fn is_turn_at<State: Owned, Message: Owned>(at: Int, turn: Turn<State, Message>?) -> Bool {
+  turn is some(lent) and position_of(lent.actor) == at
+}
+
+// The mail of the actor whose slot is at this position, including any that's in `turn`.
+spec fn mail_at<State: Owned, Message: Owned>(
+  at: Int,
+  slot: Slot<State, Message>,
+  turn: Turn<State, Message>?,
+) -> [Message] {
+  if turn is some(lent) and is_turn_at(at, turn) {
+    lent.batch.messages() + slot.waiting()
+  } else {
+    slot.waiting()
+  }
+}
+
+// That actor's state, wherever it is.
+spec fn state_at<State: Owned, Message: Owned>(
+  at: Int,
+  slot: Slot<State, Message>,
+  turn: Turn<State, Message>?,
+) -> State? {
+  if turn is some(lent) and is_turn_at(at, turn) { lent.state } else { slot.state }
 }

@@ -166,3 +166,8 @@ internal fn Slot.vacate(edit self) -> (State?, Mailbox<Message>) {
 
 // The messages that haven't been lent to a turn, oldest first.
 internal spec fn Slot.waiting(self) -> [Message] { @mailbox.messages() }
+
+// Whether the two hold the same state, or have both lent theirs to a turn.
+internal spec fn Slot.has_state_of(self, other: Slot<State, Message>) -> Bool {
+  identical(@state, other.state) and @is_running == other.is_running
+}

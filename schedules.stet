@@ -13,6 +13,14 @@ fn Signal.raise(edit self) {
   @is_wanted = false
 }
 
+// Whether a request for a wake, if there was one, still stands or its signal was raised.
+spec fn is_answered(before: Signal, after: Signal) -> Bool {
+  after.notify == before.notify
+    and (not before.is_wanted
+      or after.is_wanted
+      or any Signal.raise(raised) returned _ { raised.notify == before.notify })
+}
+
 type Schedule {
   ready: Deque<Address> = Deque(),  // It may also have actors that were paused as they waited.
   busy_count: Size = 0,             // How many actors aren't idle.

@@ -49,6 +49,23 @@ pub port type Shard<State: Owned, Message: Owned> {
 
   claim @schedule.busy_count == @slots.count(slot => not slot.is_idle())
 
+  // A request for a wake never stands once what it waits for has come, or the shard has closed.
+  claim if @schedule.work.is_wanted { @schedule.ready.size == 0 and not @is_closed }
+  claim if @schedule.quiet.is_wanted { @schedule.busy_count > 0 and not @is_closed }
+  claim if @room.is_wanted { not @is_closed }
+  claim every method except [vacate] {
+    if @room.is_wanted {
+      every at, before in old @slots { before.has_room() or not @slots[at].has_room() }
+    }
+  }
+
+  // And only a wake ends such a request.
+  claim every method {
+    is_answered((old @schedule).work, @schedule.work)
+      and is_answered((old @schedule).quiet, @schedule.quiet)
+      and is_answered(old @room, @room)
+  }
+
   // Nobody jumps the queue, and a shard that has closed stays so.
   claim every method except [next_turn] {
     (old @schedule).ready.items().is_prefix_of(@schedule.ready.items())
@@ -108,6 +125,7 @@ pub fn Shard.of<State: Owned, Message: Owned, Role: Owned>(
   for index, entry in tree.actors {
     invariant shards.size == layout.shard_count
     invariant every shard in shards { shard.layout == layout and not shard.is_closed }
+    invariant every shard in shards { not shard.schedule.work.is_wanted }
     invariant every key, shard in shards { shard.slots.size == slot_count(index, key) }
     invariant every done in 0..index {
       has_new_slot(shards, tree.address_at(done), tree.actors[done].capacity)
@@ -122,6 +140,7 @@ pub fn Shard.of<State: Owned, Message: Owned, Role: Owned>(
 
 fn Shard.add(edit self, actor: Address, take slot: Slot<State, Message>) {
   proved require position_of(actor) == @slots.size and not slot.is_queued
+  proved require not @schedule.work.is_wanted
 
   @slots.push(slot)
   @schedule.update(edit @slots[position_of(actor)], actor, was_idle: true)
@@ -348,6 +367,8 @@ internal fn Shard.vacate(edit self, _key: Int, actor: Address) -> (State?, Mailb
 }
 
 internal fn Shard.notify_for(self, _key: Int, awaited: Awaited) -> tasks.Notify {
+  claim result == @signal_for(awaited).notify
+
   match awaited {
     :work => @schedule.work.notify
     :room(_) => @room.notify
@@ -357,6 +378,15 @@ internal fn Shard.notify_for(self, _key: Int, awaited: Awaited) -> tasks.Notify 
 
 // Returns whether a wait is over, as all are once the shard is closed. If not, it asks for a wake.
 internal fn Shard.poll(edit self, _key: Int, awaited: Awaited) -> Bool {
+  claim result
+    == (@is_closed or match awaited {
+      :work => @schedule.ready.size > 0
+      :room(actor) => @slots[position_of(actor)].has_room()
+      :quiet => every slot in @slots { slot.is_idle() }
+    })
+
+  claim result or @signal_for(awaited).is_wanted
+
   if @is_closed { return true }
   match awaited {
     :work if @schedule.ready.is_empty() => @schedule.work.is_wanted = true
@@ -370,6 +400,8 @@ internal fn Shard.poll(edit self, _key: Int, awaited: Awaited) -> Bool {
 
 // Returns a number that grows whenever an idle actor gets work, or none if one has work now.
 internal fn Shard.quiet_stamp(self, _key: Int) -> Size? {
+  claim (result is not none) == every slot in @slots { slot.is_idle() }
+
   if @schedule.busy_count == 0 { @schedule.activations } else { none }
 }
 
@@ -383,6 +415,14 @@ internal fn Shard.close(edit self, _key: Int) uses tasks {
   @schedule.work.raise()
   @room.raise()
   @schedule.quiet.raise()
+}
+
+spec fn Shard.signal_for(self, awaited: Awaited) -> Signal {
+  match awaited {
+    :work => @schedule.work
+    :room(_) => @room
+    :quiet => @schedule.quiet
+  }
 }
 
 spec fn differ_only_at<State: Owned, Message: Owned>(

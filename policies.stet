@@ -34,26 +34,68 @@ internal spec fn Strategy.names(self, failed: Int, sibling: Int) -> Bool {
   sibling == failed or self is :one_for_all or (self is :rest_for_one and sibling > failed)
 }
 
-// Spends one restart of the allowance, or returns false if there's none left. `recent` has the
-// times of the earlier restarts that may still count, oldest first.
-internal fn Policy.spend_restart(
-  self,
-  edit recent: Deque<MonotonicTime>,
-  now: MonotonicTime,
-) -> Bool {
-  spec before = (old recent).items()
-  spec counted = before[(before.find_where(time => now - time < @period) else before.size)..]
+// One supervisor's restarts, since it was last restarted itself.
+internal type Allowance {
+  pub readonly policy: Policy,
+  pub readonly history: ProofOnly<List<MonotonicTime>> = proof_only([]),
+  recent: Deque<MonotonicTime> = Deque(),  // Those that may still count, oldest first.
+}
+  claim every later in 0..@history.size {
+    every earlier in 0..later { @history[earlier] <= @history[later] }
+  }
 
-  // The restarts that count begin with the first that's less than a period old.
-  claim result == (counted.size < @max_restarts)
-  claim recent.items() == if result { counted + [now] } else { counted }
+  // However fast the failures come, no period has more than `max_restarts` restarts.
+  claim every at in @policy.max_restarts..@history.size {
+    @history[at] - @history[at - @policy.max_restarts] >= @policy.period
+  }
 
-  // However fast the failures come, the allowance is never overdrawn.
-  claim if result { recent.size <= @max_restarts }
+  // A restart is only forgotten once there's another that's a period newer.
+  claim @recent.size <= @history.size
+    and @recent.items() == @history[@history.size - @recent.size..]
+  claim every at in 0..@history.size - @recent.size {
+    @history[@history.size - 1] - @history[at] >= @policy.period
+  }
+  claim @recent.size <= @policy.max_restarts
 
-  while recent.first() is some(oldest) and now - oldest >= @period { recent.pop_front() }
+internal fn Allowance.new(policy: Policy) -> Allowance {
+  claim result.policy == policy and result.history.size == 0
 
-  if recent.size >= @max_restarts { return false }
-  recent.push_back(now)
+  Allowance { policy }
+}
+
+// Whether there have been fewer than `max_restarts` restarts in the period that ends at `now`.
+internal spec fn Allowance.has_some_left(self, now: MonotonicTime) -> Bool {
+  @history.count(time => now - time < @policy.period) < @policy.max_restarts
+}
+
+// Spends one restart, or returns false if there's none left.
+internal fn Allowance.spend(edit self, now: MonotonicTime) -> Bool {
+  require (@recent.last() else now) <= now
+
+  claim result == (old self).has_some_left(now)
+  claim if result { @history == old @history + [now] } else { identical(@history, old @history) }
+  claim @policy == old @policy
+
+  while @recent.first() is some(oldest) and now - oldest >= @policy.period {
+    invariant @recent.size <= old @recent.size
+      and @recent.items() == @history[@history.size - @recent.size..]
+    invariant every at in 0..@history.size - @recent.size { now - @history[at] >= @policy.period }
+
+    @recent.pop_front()
+  }
+
+  spec forgotten = @history.size - @recent.size
+  prove @history[..forgotten].count(time => now - time < @policy.period) == 0
+  prove @history[forgotten..].count(time => now - time < @policy.period) == @recent.size
+
+  if @recent.size >= @policy.max_restarts { return false }
+  @recent.push_back(now)
+  @history = proof_only(@history + [now])
   true
+}
+
+internal fn Allowance.renew(edit self) {
+  claim @history.size == 0 and @policy == old @policy
+
+  self = Allowance.new(@policy)
 }

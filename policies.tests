@@ -8,8 +8,8 @@ test Strategy.span {
 // Returns whether the policy allows a restart at each of these times.
 fn answers(policy: Policy, times: [Duration]) -> List<Bool> {
   start = Clock.monotonic()
-  var recent = Deque<MonotonicTime>()
-  times.map(time => policy.spend_restart(edit recent, start + time))
+  var allowance = Allowance.new(policy)
+  times.map(time => allowance.spend(start + time))
 }
 
 test "a restart stops counting when it's exactly one period old" {

@@ -1,9 +1,10 @@
 // Decides what a failure leads to. It knows nothing of threads or mailboxes.
 
+import ./policies { Allowance }
 import ./trees { Address, Place, Supervisor, Tree }
 
-// The recent restarts of each of a tree's supervisors.
-internal type Supervision { recent: List<Deque<MonotonicTime>> }
+// The allowance of each of a tree's supervisors.
+internal type Supervision { allowances: List<Allowance> }
 
 // `gave_up` lists the supervisors that passed the failure upward, lowest first. `restart` is none
 // if even the root did.
@@ -13,7 +14,7 @@ internal data Verdict { gave_up: List<Supervisor>, restart: Restart? }
 pub data Restart { supervisor: Supervisor, actors: List<Address> }
 
 internal fn Supervision.new<Role: Owned>(tree: Tree<Role>) -> Supervision {
-  Supervision { recent: tree.supervisors.map(_ => Deque<MonotonicTime>()) }
+  Supervision { allowances: tree.supervisors.map(entry => Allowance.new(entry.policy)) }
 }
 
 // Takes an actor's failure up the tree, until it reaches a supervisor that has a restart to spend.
@@ -26,7 +27,7 @@ internal fn Supervision.judge<Role: Owned>(
   var place = tree.actors[failed.index].place, gave_up = List<Supervisor>()
   loop {
     supervisor = tree.supervisors[place.parent.index]
-    if supervisor.policy.spend_restart(edit @recent[place.parent.index], now) {
+    if @allowances[place.parent.index].spend(now) {
       return Verdict { gave_up, restart: @restart_for(tree, place) }
     }
 
@@ -43,7 +44,7 @@ fn Supervision.restart_for<Role: Owned>(edit self, tree: Tree<Role>, failed: Pla
   for child in tree.with_descendants(parent.children[first..end]) {
     match child {
       :actor(actor) => actors.push(actor)
-      :supervisor(supervisor) => @recent[supervisor.index].clear()
+      :supervisor(supervisor) => @allowances[supervisor.index].renew()
     }
   }
 

@@ -103,11 +103,29 @@ fn adopt(edit supervisors: [SupervisorEntry], parent: Supervisor, child: Child) 
 
 // Returns `children` and everything below them, with each supervisor just before its own children.
 internal fn Tree.with_descendants(self, children: [Child]) -> List<Child> {
+  claim every node: Child { result.count_of(node) == @times_within(node, children) }
+
   var found = List<Child>(), to_visit = children.reversed()
   while to_visit.pop() is some(child) {
+    invariant every node: Child {
+      found.count_of(node) + @times_within(node, to_visit) == @times_within(node, children)
+    }
+
     found.push(child)
     if child is :supervisor(supervisor) {
-      for below in reverse @supervisors[supervisor.index].children { to_visit.push(below) }
+      below = @supervisors[supervisor.index].children
+      prove every node: Child {
+        @times_within(node, below) == Int(@is_below(node, supervisor))
+      } by {
+        siblings_are_apart(self, node, supervisor, 0, below.size)
+      }
+
+      proof lower_is_newer(self, supervisor, supervisor)
+      spec rest = to_visit
+      to_visit.append(below.reversed())
+      prove every node: Child {
+        @times_within(node, to_visit) == @times_within(node, rest) + @times_within(node, below)
+      }
     }
   }
 
@@ -142,4 +160,87 @@ spec fn Tree.has_grown_from(self, before: Tree<Role>, parent: Supervisor, added:
     and place.position == above.children.size
     and (every other: Child { other == added or @place_of(other) == before.place_of(other) })
     and every index, entry in before.supervisors { @supervisors.get(index)?.policy == entry.policy }
+}
+
+// Follows the links up from `node`, and returns the position among `above`'s children of the one
+// that it passes through. That's none if the node isn't below that supervisor.
+internal spec fn Tree.branch_of(self, node: Child, above: Supervisor) -> Int? {
+  decreases if node is :supervisor(supervisor) { Int(supervisor.index) } else { 1 << 32 }
+
+  claim if result is some(branch) {
+    above.index < @supervisors.size and 0 <= branch < @supervisors[above.index].children.size
+  }
+
+  place = try @place_of(node)
+  if place.parent == above {
+    Int(place.position)
+  } else {
+    @branch_of(:supervisor(place.parent), above)
+  }
+}
+
+internal spec fn Tree.is_below(self, node: Child, above: Supervisor) -> Bool {
+  @branch_of(node, above) is not none
+}
+
+spec fn Tree.is_within(self, node: Child, top: Child) -> Bool {
+  node == top or (top is :supervisor(above) and @is_below(node, above))
+}
+
+// How many of `tops` are this node or above it.
+internal spec fn Tree.times_within(self, node: Child, tops: [Child]) -> Int {
+  tops.count(top => @is_within(node, top))
+}
+
+internal proof fn lower_is_newer<Role: Owned>(
+  tree: Tree<Role>,
+  lower: Supervisor,
+  above: Supervisor,
+) {
+  decreases lower.index
+
+  claim if tree.is_below(:supervisor(lower), above) { lower.index > above.index }
+
+  if tree.place_of(:supervisor(lower)) is some(place) { lower_is_newer(tree, place.parent, above) }
+}
+
+proof fn is_within_its_branch<Role: Owned>(
+  tree: Tree<Role>,
+  node: Child,
+  top: Child,
+  place: Place,
+) {
+  require tree.place_of(top) == place
+  decreases if node is :supervisor(supervisor) { Int(supervisor.index) } else { 1 << 32 }
+
+  claim tree.is_within(node, top) == (tree.branch_of(node, place.parent) == Int(place.position))
+
+  if top is :supervisor(above) { lower_is_newer(tree, place.parent, above) }
+  if tree.place_of(node) is some(up) {
+    is_within_its_branch(tree, :supervisor(up.parent), top, place)
+  }
+}
+
+// A node is within at most one of a supervisor's children.
+internal proof fn siblings_are_apart<Role: Owned>(
+  tree: Tree<Role>,
+  node: Child,
+  parent: Supervisor,
+  first: Int,
+  end: Int,
+) {
+  spec children = tree.supervisors[parent.index].children
+
+  require parent.index < tree.supervisors.size, 0 <= first <= end <= children.size
+  decreases end - first
+
+  claim tree.times_within(node, children[first..end])
+    == Int(tree.branch_of(node, parent) is some(branch) and first <= branch < end)
+
+  if first < end {
+    siblings_are_apart(tree, node, parent, first, end - 1)
+    if tree.place_of(children[end - 1]) is some(place) {
+      is_within_its_branch(tree, node, children[end - 1], place)
+    }
+  }
 }

@@ -73,7 +73,7 @@ internal fn Allowance.spend(edit self, now: MonotonicTime) -> Bool {
   require (@recent.last() else now) <= now
 
   claim result == (old self).has_some_left(now)
-  claim if result { @history == old @history + [now] } else { identical(@history, old @history) }
+  claim if result { @history == old @history + [now] } else { identical(self, old self) }
   claim @policy == old @policy
 
   while @recent.first() is some(oldest) and now - oldest >= @policy.period {

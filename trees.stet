@@ -120,7 +120,6 @@ internal fn Tree.with_descendants(self, children: [Child]) -> List<Child> {
         siblings_are_apart(self, node, supervisor, 0, below.size)
       }
 
-      proof lower_is_newer(self, supervisor, supervisor)
       spec rest = to_visit
       to_visit.append(below.reversed())
       prove every node: Child {
@@ -171,6 +170,9 @@ internal spec fn Tree.branch_of(self, node: Child, above: Supervisor) -> Int? {
     above.index < @supervisors.size and 0 <= branch < @supervisors[above.index].children.size
   }
 
+  // Of two supervisors on one path, the lower has the larger index.
+  claim if result is not none and node is :supervisor(lower) { lower.index > above.index }
+
   place = try @place_of(node)
   if place.parent == above {
     Int(place.position)
@@ -192,18 +194,6 @@ internal spec fn Tree.times_within(self, node: Child, tops: [Child]) -> Int {
   tops.count(top => @is_within(node, top))
 }
 
-internal proof fn lower_is_newer<Role: Owned>(
-  tree: Tree<Role>,
-  lower: Supervisor,
-  above: Supervisor,
-) {
-  decreases lower.index
-
-  claim if tree.is_below(:supervisor(lower), above) { lower.index > above.index }
-
-  if tree.place_of(:supervisor(lower)) is some(place) { lower_is_newer(tree, place.parent, above) }
-}
-
 proof fn is_within_its_branch<Role: Owned>(
   tree: Tree<Role>,
   node: Child,
@@ -215,7 +205,6 @@ proof fn is_within_its_branch<Role: Owned>(
 
   claim tree.is_within(node, top) == (tree.branch_of(node, place.parent) == Int(place.position))
 
-  if top is :supervisor(above) { lower_is_newer(tree, place.parent, above) }
   if tree.place_of(node) is some(up) {
     is_within_its_branch(tree, :supervisor(up.parent), top, place)
   }

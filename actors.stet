@@ -10,7 +10,7 @@ import tasks
 import ./mailboxes { Mailbox }
 import ./policies
 import ./slots { Slot, Turn }
-import ./supervision
+import ./supervision { Supervision }
 import ./trees
 
 pub type Period = policies.Period

@@ -64,7 +64,28 @@ fn supervise<Role: Owned, State: Owned, Message: Owned, Failure: Owned>(
   news: tasks.Notify,
   report: fn(take Event<Message, Failure>),
 ) fails GaveUp {
-  var supervisors = supervision.Supervision.new(tree)
+  // Each verdict is carried out once, on just the actors that it names.
+  claim before pause_each(_, actors) {
+    last Supervision.judge returned verdict
+      and verdict.restart is some(restart)
+      and restart.actors == actors
+  }
+
+  claim before Supervision.judge { restart_each.calls.size == Supervision.judge.calls.size }
+  claim if succeeds { restart_each.calls.size == Supervision.judge.calls.size }
+  claim if fails {
+    last Supervision.judge returned verdict and verdict.restart is none
+  }
+
+  // No actor is restarted until all of them are paused. Otherwise one could start and write to a
+  // sibling, whose old state would handle the message and then be dropped.
+  claim before restart_each(_, actors) {
+    pause_each.calls.size == restart_each.calls.size + 1
+      and last pause_each(_, paused) returned _
+      and paused == actors
+  }
+
+  var supervisors = Supervision.new(tree)
   while tasks.may_wait() and not mail.has_closed(0) {
     Incident { actor, restarts, failure } = Incidents<Failure>.next() else {
       _ = news.wait()
@@ -77,11 +98,9 @@ fn supervise<Role: Owned, State: Owned, Message: Owned, Failure: Owned>(
       continue
     }
 
-    // No actor is restarted until all of them are paused. Otherwise one could start and write to a
-    // sibling, whose old state would handle the message and then be dropped.
     verdict = supervisors.judge(tree, actor, Clock.monotonic())
     if verdict.restart is some(planned) {
-      for named in planned.actors { mail.pause(key_of(named), named) }
+      pause_each(mail, planned.actors)
     } else {
       close_all(mail)
     }
@@ -91,8 +110,17 @@ fn supervise<Role: Owned, State: Owned, Message: Owned, Failure: Owned>(
     for supervisor in verdict.gave_up { report(:gave_up(supervisor)) }
     restart = verdict.restart else fail GaveUp { actor }
     report(:restarted(restart))
-    for named in restart.actors { mail.restart(key_of(named), named) }
+    restart_each(mail, restart.actors)
   }
+}
+
+// A claim can't name a port parameter's operations, so `supervise` calls them through these two.
+fn pause_each<State: Owned, Message: Owned>(mail: port Shard<State, Message>, actors: [Address]) {
+  for actor in actors { mail.pause(key_of(actor), actor) }
+}
+
+fn restart_each<State: Owned, Message: Owned>(mail: port Shard<State, Message>, actors: [Address]) {
+  for actor in actors { mail.restart(key_of(actor), actor) }
 }
 
 // Shards close one at a time, from first to last. So whoever finds one closed calls this before it

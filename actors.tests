@@ -225,8 +225,8 @@ test "senders that wait for room all get through a mailbox of one, in order" {
 }
 
 test "a waiting sender goes on as soon as there's room, or gets its message back" {
-  (tree, actors) = flat_tree(1, capacity: 1)
-  to = actors[0]
+  (tree, actors) = flat_tree(each(1, block_size + 1), capacity: 1)
+  to = actors[actors.size - 1]
   message = Letter.slow_note(numbered(1))
   sim.set_max_delay(0ms)
   with Mail = Mailboxes<Memory, Letter>.of(tree) {
@@ -274,4 +274,59 @@ test "a sender doesn't wait for an actor that has stopped, or that doesn't exist
   }
 
   expect Clock.monotonic() - began == 1s
+}
+
+test "a sender that loses a race for room keeps its first deadline" {
+  (tree, actors) = flat_tree(1, capacity: 1)
+  (to, message) = (actors[0], Letter.note(numbered(1)))
+  sim.set_max_delay(0ms)
+  began = Clock.monotonic()
+  with Mail = Mailboxes<Memory, Letter>.of(tree) {
+    send(Mail, to, message)
+    _ = tasks.all(
+      () => {
+        expect send_when_room(Mail, to, message, 2s) fails Undelivered { reason: :full, .. }
+      },
+      () => {
+        // The sender is told that there's room, and then finds none.
+        _ = tasks.sleep(1s)
+        Mail.poll.answer_next(true)
+        Mail.notify_for(0, :room(to)).wake_all()
+      },
+    )
+  }
+
+  expect Clock.monotonic() - began == 2s
+}
+
+test "mail for the last shard wakes a thread, and then every task that waits for it to be handled" {
+  (tree, actors) = flat_tree(block_size * max_shards)
+  last = actors[actors.size - 1]
+  sim.set_max_delay(0ms)
+  with Mail = Mailboxes<Memory, Letter>.of(tree) {
+    _ = tasks.all(
+      () => run(Mail, tree, start, receive, Witness.reported),
+      () => {
+        _ = tasks.sleep(1m)
+        sent_at = Clock.monotonic()
+        send(Mail, last, :slow_note(numbered(1)))
+        tasks.each_index(3, _ => {
+          expect wait_until_idle(Mail) and Clock.monotonic() - sent_at == 1s
+        })
+
+        shut_down(Mail)
+      },
+    )
+  }
+
+  expect numbers_heard(last) == [1]
+}
+
+test "a shard whose actors are starting doesn't hold up another" {
+  (tree, actors) = flat_tree(block_size + 1)
+  with Mail = Mailboxes<Memory, Letter>.of(tree) {
+    run_system(tree, threads: 1, () => {})
+  }
+
+  expect Witness.so_far().starts[..3] == [actors[0], actors[1], actors[block_size]]
 }

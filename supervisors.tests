@@ -241,6 +241,108 @@ test "a failure after a shutdown's deadline is reported, with the rest of its ba
   expect numbers_returned() == [0, 1] and start_counts(actors) == [1]
 }
 
+// Like `run_system`, but each report takes a second, so that a test can act partway through one.
+fn run_with_slow_reports<E>(tree: Tree<Role>, body: concurrent fn() fails E)
+    fails E | GaveUp | tasks.CancelReason {
+  sim.set_max_delay(0ms)
+  _ = tasks.all(
+    () => run(Mail, tree, start, receive, (take event) => {
+      if tasks.sleep(1s) is :woke { Witness.reported(event) }
+    }),
+    () => {
+      body()
+      shut_down(Mail)
+    },
+  )
+}
+
+test "mail that's sent during a restart reaches the new states, in every shard" {
+  (strategy, remembered) = each(
+    (Strategy.one_for_one, [1, 0, 1]),
+    (Strategy.rest_for_one, [1, 0, 0]),
+    (Strategy.one_for_all, [0, 0, 0]),
+  )
+  (tree, actors) = flat_tree(2 * block_size + 1, Policy { strategy })
+  trio = [0, block_size, 2 * block_size].map(at => actors[at])
+  with Mail = Mailboxes<Memory, Letter>.of(tree) {
+    simulate(only: [], () => run_with_slow_reports(tree, () => {
+      // This failure leaves the actors with different counts of restarts.
+      send(Mail, trio[1], :poison(0s))
+      expect wait_until_idle(Mail)
+      for actor in trio { send(Mail, actor, :note(numbered(1))) }
+      send(Mail, trio[1], :poison(1s))
+      _ = tasks.sleep(1500ms)
+      for actor in trio { send(Mail, actor, :note(numbered(2))) }
+    }))
+  }
+
+  second_notes = Witness.so_far().hearings[3..].sorted_by(hearing => hearing.actor.index)
+  expect second_notes.map(hearing => hearing.remembered) == remembered
+}
+
+test "failures that pile up are dealt with in the order that they happened" {
+  (tree, actors) = flat_tree(3)
+  with Mail = Mailboxes<Memory, Letter>.of(tree) {
+    for at, actor in actors { send(Mail, actor, :poison(100ms * at)) }
+    run_with_slow_reports(tree, () => {})
+  }
+
+  for at, actor in actors {
+    expect Witness.so_far().events[2 * at] == :failed(actor, :poisoned)
+  }
+}
+
+test "the system stops as the root gives up, without waiting for the reports" {
+  (tree, actors) = flat_tree(2, Policy { max_restarts: 0 })
+  with Mail = Mailboxes<Memory, Letter>.of(tree) {
+    send(Mail, actors[0], :poison(0s))
+    expect run_with_slow_reports(tree, () => {
+      expect tasks.sleep(500ms) == :woke
+      expect send(Mail, actors[1], :note(numbered(0))) fails Undelivered { reason: :stopped, .. }
+    }) fails GaveUp { .. }
+  }
+}
+
+test "a run that's out of time begins no more turns, lets `report` wait, and then refuses mail" {
+  (tree, actors) = flat_tree(1)
+  with Mail = Mailboxes<Memory, Letter>.of(tree) {
+    send(Mail, actors[0], :slow_note(numbered(0)))
+    expect tasks.limit_waits(500ms, () => run_with_slow_reports(tree, () => {
+      _ = tasks.sleep(100ms)
+      send(Mail, actors[0], :note(numbered(1)))
+
+      // Until this returns, nothing but `run` can have closed the shards.
+      as_cleanup(() => { _ = tasks.sleep(2s) })
+      expect send(Mail, actors[0], :note(numbered(2))) fails Undelivered { reason: :stopped, .. }
+    })) fails :timed_out
+  }
+
+  expect numbers_heard(actors[0]) == [0] and numbers_returned() == [1]
+}
+
+test "a slow `report` gets the leftover mail when the root gives up just before a deadline" {
+  (tree, actors) = flat_tree(1, Policy { max_restarts: 0 })
+  with Mail = Mailboxes<Memory, Letter>.of(tree) {
+    send(Mail, actors[0], :poison(0s))
+    send(Mail, actors[0], :note(numbered(1)))
+    expect tasks.limit_waits(500ms, () => run_with_slow_reports(tree, () => {})) fails GaveUp { .. }
+  }
+
+  expect numbers_returned() == [1]
+}
+
+test "the mail of every actor in a large tree is reported once, even if `run` is called again" {
+  (tree, actors) = flat_tree(block_size * max_shards + 1)
+  with Mail = Mailboxes<Memory, Letter>.of(tree) {
+    for at, actor in actors { send(Mail, actor, :note(numbered(at))) }
+    tasks.limit_waits(0s, () => shut_down(Mail))
+    for _ in 0..2 { run(Mail, tree, start, receive, Witness.reported) }
+  }
+
+  expect Witness.so_far().starts.is_empty()
+  expect numbers_returned() == List.filled_by(actors.size, at => at)
+}
+
 test "events can be logged as they are, and leave out what a message says" {
   (tree, actors) = flat_tree(2)
   events: List<Event<Text, Trouble>> = [

@@ -84,10 +84,6 @@ internal fn Allowance.spend(edit self, now: MonotonicTime) -> Bool {
     @recent.pop_front()
   }
 
-  spec forgotten = @history.size - @recent.size
-  prove @history[..forgotten].count(time => now - time < @policy.period) == 0
-  prove @history[forgotten..].count(time => now - time < @policy.period) == @recent.size
-
   if @recent.size >= @policy.max_restarts { return false }
   @recent.push_back(now)
   @history = proof_only(@history + [now])

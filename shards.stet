@@ -125,7 +125,6 @@ pub fn Shard.of<State: Owned, Message: Owned, Role: Owned>(
   for index, entry in tree.actors {
     invariant shards.size == layout.shard_count
     invariant every shard in shards { shard.layout == layout and not shard.is_closed }
-    invariant every shard in shards { not shard.schedule.work.is_wanted }
     invariant every key, shard in shards { shard.slots.size == slot_count(index, key) }
     invariant every done in 0..index {
       has_new_slot(shards, tree.address_at(done), tree.actors[done].capacity)

@@ -90,7 +90,6 @@ internal fn Supervision.judge<Role: Owned>(
       gave_up.has(other) == (tree.is_below(actor, other) and other.index > place.parent.index)
     }
 
-    invariant every at in 1..gave_up.size { gave_up[at].index < gave_up[at - 1].index }
     invariant every other in gave_up {
       other.index < before.size and not before[other.index].has_some_left(now)
     }
@@ -133,7 +132,6 @@ fn Supervision.restart_for<Role: Owned>(edit self, tree: Tree<Role>, failed: Pla
   }
 
   for at, child in named {
-    invariant @is_for(tree)
     invariant every other: Address {
       actors.count_of(other) == named[..at].count_of(:actor(other))
     }

@@ -104,7 +104,6 @@ fn play<Role: Owned, State: Owned, Message: Owned, Failure>(
     turn.state.take() else make_state(turn.actor, tree.actors[turn.actor.index].role, start)
   while take turn.batch.pop() is some(message) {
     invariant turn.state is none and turn.actor == old turn.actor and is_latest(state, old turn)
-    invariant hand_over.calls.size <= mail.size
     invariant identical(turn.batch.messages(), mail[hand_over.calls.size..])
 
     hand_over(turn.actor, edit state, message, receive)

@@ -330,3 +330,21 @@ test "a shard whose actors are starting doesn't hold up another" {
 
   expect Witness.so_far().starts[..3] == [actors[0], actors[1], actors[block_size]]
 }
+
+test "room in one mailbox wakes its sender, though others in the shard have waited longer" {
+  (tree, actors) = flat_tree(3, capacity: 1)
+  message = Letter.note(numbered(1))
+  sim.set_max_delay(0ms)
+  with Mail = Mailboxes<Memory, Letter>.of(tree) {
+    run_system(tree, () => {
+      began = Clock.monotonic()
+      tasks.each_index(3, at => {
+        busy_for = [3s, 1s, 2s][at]
+        send(Mail, actors[at], :poison(busy_for))
+        _ = tasks.sleep(100ms * (at + 1))
+        for _ in 0..2 { send_when_room(Mail, actors[at], message, 1h) }
+        expect Clock.monotonic() - began == busy_for
+      })
+    })
+  }
+}

@@ -79,18 +79,40 @@ An idle actor whose role and state are Ints takes 74 bytes, including its place 
 
 ## What's proved
 
-Each proof is about one step, for the message and state types that this repository's programs use.
+The proofs are for the message and state types that this repository's programs use. Each is about one thread's work, or one step under a lock. None is about how threads interleave.
 
-- A message is accepted exactly when the actor exists, the system hasn't stopped and the mailbox has room. The message then goes to the back of the mailbox, and otherwise it's handed back.
-- Taking a batch, reading it, and putting the rest of it back neither lose, repeat nor reorder messages.
-- A turn takes the actor's only state with it, and the actor is marked as running until that turn ends.
-- Each strategy picks exactly the children that it names, among one supervisor's children.
-- A restart is allowed exactly when the supervisor has fewer than `max_restarts` on record in the last `period`, given that its record is in order of time.
+**Supervisors** (policies.stet, trees.stet, supervision.stet, supervisors.stet)
+- A tree has the parents, the order of children and the policies that it was built with.
+- A failure is dealt with by the lowest supervisor above the actor that has allowance left. Those on the way give up, lowest first, and if none has any left, they all do.
+- That supervisor names exactly the children that its strategy says, and every actor below them, each once. The actor that failed is always among them.
+- That spends one of its restarts, renews the allowances of the supervisors that it names, and leaves all the others alone.
+- A supervisor has allowance left exactly when it has made fewer than `max_restarts` restarts in the last `period`, so no period ever has more. Both count from when it was last restarted itself.
+- The actors that were named are passed on to be paused, and then to be restarted, before the next failure is judged. The two loops that take each one to its shard are only tested.
 
-That a turn never begins while the actor is marked as running is checked on every turn.
+**Mail** (mailboxes.stet, slots.stet, shards.stet, workers.stet). Actors are kept in groups called shards, each with its own lock and its own queue.
+- Each of a tree's actors has a mailbox of its own, with the capacity that it was given.
+- A shard accepts a message exactly when the actor exists, the shard hasn't closed and the mailbox has room. The message then goes to the back of the mailbox. Otherwise it's handed back, with the first of those reasons that applies.
+- Beginning or ending a turn, pausing an actor, restarting it and emptying its mailbox neither lose, repeat nor reorder any actor's mail.
+- A turn hands over its messages once each, in order. If the actor fails, the rest stay in the batch.
+
+**Turns** (slots.stet, shards.stet, workers.stet)
+- A turn never begins during another of the same actor's, and it takes the actor's only state with it.
+- An actor that has failed or been paused gets no turn until it's restarted.
+- The first turn after a restart makes a new state from the actor's role. Every other turn but the actor's very first goes on with the state that the last one left.
+- An actor that's ready is in its shard's queue exactly once. Whenever a thread asks an open shard for a turn, that actor gets it or moves up the queue. A turn has at most one batch.
+- A shard counts as quiet exactly when all of its actors are idle.
+- If a task has asked a shard to signal work, room or quiet, the step that brings it raises that signal, and so does closing.
+
+## What's checked at run time
+
+These panic if they're false.
+- A turn is only handed back for an actor that's running.
+- The clock hasn't gone back since a supervisor's last restart, which the proof of its allowance relies on.
+- `run` is given a tree with as many actors as the mailboxes have.
 
 ## What's only tested
 
-- Passing a failure upward, finding the actors below a restarted supervisor, and keeping each supervisor's record are compared with a plain model, on random trees.
-- How the steps fit together across threads is tested in simulated orders: taking a send to the right mailbox, one thread at a time, each sender's order, carrying out restarts, fair turns, waking, shutting down and reporting leftover mail. test/stress.stet checks exclusion, order and restarts on real threads too.
-- test/memory.stet measures a million idle actors.
+- **How the steps fit together across threads,** in simulation. That covers taking each send, pause, restart and finished turn to the right shard, each sender's order, getting a failure to the supervisors, skipping one that a restart has already dealt with, and what `report` is told. It also covers going round the shards fairly, that a signal wakes its tasks, finding the whole system idle, stopping all of it, and reporting leftover mail.
+- **The order of the actors in a `Restart`** is compared with a plain model, on random trees, along with the rest of each decision.
+- **On real threads,** test/stress.stet checks exclusion, order, restarts, each actor's state and waiting for room. test/stopping.stet stops a busy system 600 times, by spent allowances or a deadline, while senders are still sending. Every message that was accepted has to be heard or reported, once and in order, and none may be accepted after its sender has found the system stopped.
+- **Memory.** test/memory.stet measures a million idle actors.

@@ -11,7 +11,7 @@ type Letter =
 
 // A greeter sends a note as it starts, and a dud fails to start.
 type Role = plain | greeter(Address) | dud
-type Trouble = poisoned | cannot_start
+type Trouble = poisoned | cannot_start | cut_off
 
 type Memory { heard: Int = 0 }
 data Hearing { actor: Address, note: Note, remembered: Int }

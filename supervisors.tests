@@ -241,6 +241,30 @@ test "a failure after a shutdown's deadline is reported, with the rest of its ba
   expect numbers_returned() == [0, 1] and start_counts(actors) == [1]
 }
 
+// Sends its letter to itself again, and so fails once the system has stopped.
+fn echo(me: Address, edit _memory: Memory, take letter: Letter) {
+  send(Mail, me, letter) catch _ { fail Trouble.cut_off }
+}
+
+test "a send that a shutdown refuses doesn't make the root give up" {
+  (tree, actors) = flat_tree(1, Policy { max_restarts: 0 })
+  with Mail = Mailboxes<Memory, Letter>.of(tree) {
+    send(Mail, actors[0], :note(numbered(0)))
+    _ = simulate(
+      only: [],
+      () => tasks.all(
+        () => run(Mail, tree, start, echo, Witness.reported, Options { threads: 1 }),
+        () => {
+          _ = tasks.sleep(0s)
+          tasks.limit_waits(0s, () => shut_down(Mail))
+        },
+      ),
+    )
+  }
+
+  expect not Witness.so_far().events.has(:gave_up(tree.root()))
+}
+
 // Like `run_system`, but each report takes a second, so that a test can act partway through one.
 fn run_with_slow_reports<E>(tree: Tree<Role>, body: concurrent fn() fails E)
     fails E | GaveUp | tasks.CancelReason {

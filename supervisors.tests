@@ -265,6 +265,56 @@ test "a send that a shutdown refuses doesn't make the root give up" {
   expect not Witness.so_far().events.has(:gave_up(tree.root()))
 }
 
+type Stop = cancel | deadline | shutdown_deadline
+
+// Calls `system`, stops it in this way after `delay`, and expects it to end as that calls for.
+fn Stop.bring_about(self, delay: Duration, system: fn() fails GaveUp | tasks.CancelReason) {
+  match self {
+    :cancel => {
+      expect tasks.cancel_when(system, () => { _ = tasks.sleep(delay) }) fails :by_sibling
+    }
+    :deadline => { expect tasks.limit_waits(delay, system) fails :timed_out }
+    :shutdown_deadline => _ = tasks.all(system, () => {
+      _ = tasks.sleep(delay)
+      tasks.limit_waits(0s, () => shut_down(Mail))
+    })
+  }
+}
+
+// What an actor can be doing when it finds that the system is stopping.
+type Errand = send | wait_for_room | sleep
+
+fn Errand.run(self, me: Address, edit memory: Memory, take letter: Letter) {
+  match self {
+    :send => echo(me, edit memory, letter)
+    :wait_for_room => loop {
+      send_when_room(Mail, me, letter, forever) catch _ { fail Trouble.cut_off }
+    }
+    :sleep => if tasks.sleep(1h) is not :woke { fail Trouble.cut_off }
+  }
+}
+
+test "however a system is stopped, no supervisor acts on the failures that the stop causes" {
+  (stop, errand) = (each(Stop.all), each(Errand.all))
+  (tree, actors) = flat_tree(1, Policy { max_restarts: each(0, 1) }, capacity: 1)
+  delay = if stop is :deadline { 1ms } else { 0s }
+  with Mail = Mailboxes<Memory, Letter>.of(tree) {
+    send(Mail, actors[0], :note(numbered(0)))
+    simulate(only: [], () => stop.bring_about(delay, () => {
+      run(
+        Mail,
+        tree,
+        start,
+        (me, edit memory, take letter) => errand.run(me, edit memory, letter),
+        Witness.reported,
+        Options { threads: 1 },
+      )
+    }))
+  }
+
+  expect Witness.so_far().events.all(event => event is :failed(_, _) | :undelivered(_))
+}
+
 // Like `run_system`, but each report takes a second, so that a test can act partway through one.
 fn run_with_slow_reports<E>(tree: Tree<Role>, body: concurrent fn() fails E)
     fails E | GaveUp | tasks.CancelReason {

@@ -143,6 +143,8 @@ pub fn run<Role: Owned, State: Owned, Message: Owned, Failure: Copy + Owned>(
         first_key = (core - 2) * layout.shard_count / options.threads
         work(mail, first_key, options.batch_size, (edit turn) => {
           play(edit turn, tree, start, receive) catch failure {
+            // The supervisors' thread may not have heard of the cancel that caused this.
+            if tasks.is_canceled() { close_all(mail) }
             Incidents<Failure>.add(Incident { actor: turn.actor, restarts: turn.restarts, failure })
           }
         })

@@ -92,8 +92,9 @@ fn supervise<Role: Owned, State: Owned, Message: Owned, Failure: Owned>(
       continue
     }
 
-    // If two siblings fail together and the first failure restarts both, the second needs nothing.
-    if mail.restarts_of(key_of(actor), actor) != restarts {
+    // A stop makes actors fail, and may have come since this loop last looked. And if two siblings
+    // fail together and the first failure restarts both, the second needs nothing.
+    if mail.has_closed(0) or mail.restarts_of(key_of(actor), actor) != restarts {
       report(:failed(actor, failure))
       continue
     }

@@ -377,6 +377,19 @@ test "the system stops as the root gives up, without waiting for the reports" {
   }
 }
 
+test "a slow `report` learns why the root gave up, though a sender's failure cancels `run`" {
+  (tree, actors) = flat_tree(1, Policy { max_restarts: 0 })
+  with Mail = Mailboxes<Memory, Letter>.of(tree) {
+    send(Mail, actors[0], :poison(0s))
+    expect run_with_slow_reports(tree, () => {
+      _ = tasks.sleep(500ms)
+      send(Mail, actors[0], :note(numbered(0)))
+    }) fails Undelivered { reason: :stopped, .. }
+  }
+
+  expect Witness.so_far().events == [:failed(actors[0], :poisoned), :gave_up(tree.root())]
+}
+
 test "a run that's out of time begins no more turns, lets `report` wait, and then refuses mail" {
   (tree, actors) = flat_tree(1)
   with Mail = Mailboxes<Memory, Letter>.of(tree) {

@@ -390,6 +390,35 @@ test "a slow `report` learns why the root gave up, though a sender's failure can
   expect Witness.so_far().events == [:failed(actors[0], :poisoned), :gave_up(tree.root())]
 }
 
+test "whenever and however a system is stopped, `report` can wait to record every event" {
+  (stop, delay) = (each(Stop.all), 100ms * each(0..12))
+
+  // The first failure is passed upward, and the second comes when a restart has already named it.
+  var tree = Tree<Role>.new(Policy { strategy: :one_for_all })
+  group = tree.add_supervisor(tree.root(), Policy { max_restarts: 0 })
+  (first, second) = (tree.add_actor(group, :plain), tree.add_actor(group, :plain))
+  logger = tree.add_actor(tree.root(), :plain, capacity: 1)
+
+  // A `report` that writes to an actor may be stuck until the stop, since restarts wait for it.
+  writes_to_logger = each(false, true)
+  sim.set_max_delay(0ms)
+  with Mail = Mailboxes<Memory, Letter>.of(tree) {
+    send(Mail, first, :poison(50ms))
+    send(Mail, second, :poison(150ms))
+    for number in 0..3 { send(Mail, first, :note(numbered(number))) }
+    stop.bring_about(delay, () => run(Mail, tree, start, receive, (take event) => {
+      if writes_to_logger and event is not :undelivered(_) {
+        send_when_room(Mail, logger, :note(numbered(0)), forever) catch _ {}
+      }
+
+      expect tasks.sleep(220ms) == :woke
+      Witness.reported(event)
+    }))
+  }
+
+  expect numbers_heard(first) + numbers_returned(first) == [0, 1, 2]
+}
+
 test "a run that's out of time begins no more turns, lets `report` wait, and then refuses mail" {
   (tree, actors) = flat_tree(1)
   with Mail = Mailboxes<Memory, Letter>.of(tree) {

@@ -26,5 +26,5 @@
 - When the root gives up, a sender beside `run` may fail with `:stopped` before `run` fails with `GaveUp`. `report` is told the cause either way.
 - A failure that comes once the system is stopping is reported, but restarts nothing and can't make the root give up.
 - Once any call has found the system stopped, every later send fails with `:stopped`. A send that overlaps the stop may still be accepted, and its message is then handled or reported like any other. A `wait_until_idle` that returns false because its own task was canceled stops nothing.
-- If `run` is canceled or runs out of time, `report` is still given all the leftover mail, but its own waits only work for 5 s more.
+- If `run` is canceled or runs out of time, `report` is still given every failure and all the leftover mail, but its own waits only work for 5 s more.
 - Mailboxes serve one run. After it, every send fails with `:stopped`, and another `run` returns at once.

@@ -122,7 +122,7 @@ pub fn shut_down<State: Owned, Message: Owned>(mail: port Mailboxes<State, Messa
 // - `report` is given each Event, one at a time. Restarts wait for it, so keep it quick.
 //
 // If the root supervisor gives up or the task is canceled, the actors' waits are canceled, the
-// messages that are left are reported, and this fails.
+// messages that are left are reported, and this fails. `report` can wait for 5 s after a cancel.
 pub fn run<Role: Owned, State: Owned, Message: Owned, Failure: Copy + Owned>(
   mail: port Mailboxes<State, Message>,
   tree: Tree<Role>,
@@ -138,17 +138,18 @@ pub fn run<Role: Owned, State: Owned, Message: Owned, Failure: Copy + Owned>(
   with Incidents = IncidentQueue<Failure> { added: news } {
     cores.each(2 + options.threads, core => match core {
       0 => {}  // This is the caller's thread, which is left to its other tasks.
-      1 => supervise(mail, tree, news, report)
+      1 => as_cleanup(() => supervise(mail, tree, news, report))  // So `report` outlasts a cancel.
       else => {
         first_key = (core - 2) * layout.shard_count / options.threads
         work(mail, first_key, options.batch_size, (edit turn) => {
           play(edit turn, tree, start, receive) catch failure {
-            // The supervisors' thread may not have heard of the cancel that caused this.
+            // If a cancel caused this, the supervisors have to hear of that first.
             if tasks.is_canceled() { close_all(mail) }
             Incidents<Failure>.add(Incident { actor: turn.actor, restarts: turn.restarts, failure })
           }
         })
 
+        close_all(mail)  // This is how the supervisors hear of a cancel.
         news.wake_all()
       }
     }) catch gave_up {

@@ -56,8 +56,8 @@ IncidentQueue<Failure> is Incidents<Failure> {
   fn next(edit self) -> Incident<Failure>? { @waiting.pop_front() }
 }
 
-// Deals with failures until the shards are closed, the task is canceled or the root gives up.
-// `news` is woken for each incident, and after the shards are closed.
+// Deals with failures until the shards are closed, the task can't wait any more or the root gives
+// up. `news` is woken for each incident, and after the shards are closed.
 fn supervise<Role: Owned, State: Owned, Message: Owned, Failure: Owned>(
   mail: port Shard<State, Message>,
   tree: Tree<Role>,

@@ -118,6 +118,25 @@ test "an actor that can't start wears out each supervisor above it" {
       + [:gave_up(root), :undelivered(returned)]
 }
 
+test "a mailbox of one doesn't keep growing while its actor fails to start" {
+  var tree = Tree<Role>.new(Policy { max_restarts: 50, period: forever })
+  dud = tree.add_actor(tree.root(), :dud, capacity: 1)
+  with Mail = Mailboxes<Memory, Letter>.of(tree) {
+    expect tasks.all(
+      () => run(Mail, tree, (me, role) => {
+        _ = tasks.sleep(10ms)
+        start(me, role)
+      }, receive, Witness.reported),
+      () => loop {
+        send_when_room(Mail, dud, :note(numbered(0)), forever) catch _ { break }
+      },
+    ) fails GaveUp { .. }
+  }
+
+  // One was in the turn that failed, and the other came during it.
+  expect numbers_returned().size == 2
+}
+
 test "failures that are far enough apart never spend the allowance" {
   (tree, actors) = flat_tree(1, Policy { max_restarts: 1, period: 5s })
   with Mail = Mailboxes<Memory, Letter>.of(tree) {

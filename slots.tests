@@ -68,3 +68,20 @@ test "a slot agrees with a count of what was sent, lent and handled" (_seed: u32
     expect slot.is_idle() == (turn is none and not is_down and not has_work)
   }
 }
+
+test "however often an actor fails, it holds no more mail than a healthy one can" (_seed: u32) {
+  (capacity, batch_size) = (1 + Sim.below(6), 1 + Sim.below(12))
+  var slot = Slot<Int, Int>.new(u32(capacity))
+  for _ in 0..40 {
+    while slot.has_room() { slot.accept(0) }
+    var turn = slot.begin_turn(some_address(), batch_size)
+    while slot.has_room() { slot.accept(0) }
+
+    // That's a full mailbox, and one batch that came out of it.
+    expect slot.mailbox.size() + turn.batch.size() <= capacity + min(capacity, batch_size)
+
+    for _ in 0..Sim.below(3) { _ = turn.batch.pop() }
+    slot.end_turn(turn)
+    slot.restart()
+  }
+}

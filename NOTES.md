@@ -15,7 +15,7 @@
 
 ## Other rules that a user would notice
 - The message that an actor fails on counts as delivered, and isn't tried again.
-- Capacity counts the messages that are waiting, and not the batch that's being handled. The rest of a batch goes back after a failure, so a mailbox can then be over its capacity by less than one batch.
+- Capacity counts the messages that are waiting, and not the batch that's being handled. The rest of a batch goes back after a failure, so a mailbox can then be over its capacity by at most one batch. A batch is never larger than the capacity.
 - A sibling that's running when it's named for a restart finishes its batch with its old state. But nothing that a restarted actor sends reaches an old state from the same restart.
 - Actors start, and restart, in no particular order. Mail waits for an actor that hasn't started, even before `run`.
 - One failure spends one restart, however many children are restarted. A restart stops counting once it's exactly one period old.

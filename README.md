@@ -99,7 +99,7 @@ The proofs are for the message and state types that this repository's programs u
 - A turn never begins during another of the same actor's, and it takes the actor's only state with it.
 - An actor that has failed or been paused gets no turn until it's restarted.
 - The first turn after a restart makes a new state from the actor's role. Every other turn but the actor's very first goes on with the state that the last one left.
-- An actor that's ready is in its shard's queue exactly once. Whenever a thread asks an open shard for a turn, that actor gets it or moves up the queue. A turn has at most one batch.
+- An actor that's ready is in its shard's queue exactly once. Whenever a thread asks an open shard for a turn, that actor gets it or moves up the queue. A turn has at most one batch, and no more messages than the mailbox's capacity.
 - A shard counts as quiet exactly when all of its actors are idle.
 - If a task has asked a shard to signal work, room or quiet, the step that brings it raises that signal, and so does closing.
 

@@ -264,7 +264,8 @@ internal fn Shard.next_turn(
   // A turn gets a whole batch, if there's that much mail, and never more.
   claim if result is some(turn) {
     at = position_of(turn.actor)
-    turn.batch.messages().size == min(batch_size, mail_at(at, @slots[at], result).size)
+    whole_batch = min(batch_size, @slots[at].capacity)
+    turn.batch.messages().size == min(whole_batch, mail_at(at, @slots[at], result).size)
   }
 
   // While the shard is open, each actor that's ready gets this turn or moves up the queue.

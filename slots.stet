@@ -112,7 +112,9 @@ internal fn Slot.begin_turn(edit self, actor: Address, batch_size: Size) -> Turn
   claim result.actor == actor and result.restarts == @restarts
 
   claim identical(result.batch.messages() + @waiting(), (old self).waiting())
-  claim result.batch.messages().size == min(batch_size, (old self).waiting().size)
+
+  // A failure puts its batch back, so one larger than the capacity would grow with each failure.
+  claim result.batch.messages().size == min(min(batch_size, @capacity), (old self).waiting().size)
 
   must_start = @life is :starting
   @life = :live
@@ -122,7 +124,7 @@ internal fn Slot.begin_turn(edit self, actor: Address, batch_size: Size) -> Turn
     restarts: @restarts,
     must_start,
     state: @state.take(),
-    batch: @mailbox.take_batch(batch_size),
+    batch: @mailbox.take_batch(min(batch_size, @capacity)),
   }
 }
 

@@ -249,6 +249,29 @@ test "a waiting sender goes on as soon as there's room, or gets its message back
   expect numbers_heard(to).size == 3
 }
 
+test "a sender that always finds room doesn't keep another task from shutting down" {
+  (tree, actors) = flat_tree(1, capacity: 100_000)
+  with Mail = Mailboxes<Memory, Letter>.of(tree) {
+    (refusal, _) = tasks.all(
+      () => {
+        for number in 0..100_000 {
+          send_when_room(Mail, actors[0], :note(numbered(number)), 1h) catch refused {
+            return some(refused.reason)
+          }
+        }
+
+        none
+      },
+      () => {
+        _ = tasks.sleep(0s)
+        tasks.limit_waits(0s, () => shut_down(Mail))
+      },
+    )
+
+    expect refusal == :stopped
+  }
+}
+
 test "a sender doesn't wait for an actor that has stopped, or that doesn't exist" {
   (tree, actors) = flat_tree(1, capacity: 1)
   stranger = flat_tree(99).1[98]

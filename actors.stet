@@ -47,7 +47,8 @@ pub fn send<State: Owned, Message: Owned>(
 }
 
 // Like `send`, but if the mailbox is full, it waits up to `timeout` for room. If the time runs out
-// or the task is canceled, it fails with the reason `:full`.
+// or the task is canceled, it fails with the reason `:full`. A cancel only ends the wait, so a
+// canceled task can still send to a mailbox that has room.
 //
 // Careful: an actor keeps its thread while it waits here. If every thread is kept, nothing makes
 // room until one of them times out.
@@ -57,6 +58,9 @@ pub fn send_when_room<State: Owned, Message: Owned>(
   take message: Message,
   timeout: Duration,
 ) fails Undelivered<Message> uses tasks, Clock.monotonic {
+  // Otherwise a loop of these would keep the thread's other tasks waiting while there's room.
+  _ = tasks.yield_now()
+
   key = key_of(to)
   var refused = mail.deliver(key, to, message) else return
   deadline = Clock.monotonic() + timeout

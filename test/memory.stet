@@ -25,7 +25,7 @@ fn check_cost(baseline: Int) {
 
 fn main() {
   baseline = resident_bytes()
-  var tree = Tree<Int>.new()
+  var tree = Tree<Int>.new(actors.Policy { max_restarts: 0 })
   everyone = List.filled_by(actor_count, _ => tree.add_actor(tree.root(), 0))
   with Mail = actors.Mailboxes<Int, Int>.of(tree) {
     _ = tasks.all(
@@ -34,7 +34,9 @@ fn main() {
         tree,
         (_, initial) => initial,
         (_, edit total, take amount) => { total += amount },
-        (take _event: actors.Event<Int, NoAnswer>) => panic("nothing fails"),
+        (take event: actors.Event<Int, NoAnswer>) => if event is :undelivered(_) {
+          panic("mail was left over")
+        },
       ),
       () => {
         check_cost(baseline)

@@ -53,7 +53,7 @@ It prints 105 and then 101, since the failure in between gave the actor a fresh 
 | `wait_until_idle(Mail)` | Waits until no actor has anything to do. |
 | `shut_down(Mail)` | Does that, and then ends `run`. For a deadline, call it inside `tasks.limit_waits`. |
 
-`run` has to be in main's own task, which includes the first function of a `tasks.all`. The last two calls are for other tasks: in `start`, `receive` or `report` they'd wait for themselves. States and messages are moved, so they may be large or `unique`, but the compiler refuses a type with a `cleanup`.
+`run` has to be in main's own task, which includes the first function of a `tasks.all`. The last two calls are for other tasks: in `start`, `receive` or `report` they'd wait for themselves. States and messages are moved, so they may be large or `unique`, but the compiler refuses a type with a `cleanup`. An actor's failure can't be `unique`, so an actor that sends `unique` messages has to catch `Undelivered`.
 
 ## Failures
 

@@ -371,3 +371,39 @@ test "room in one mailbox wakes its sender, though others in the shard have wait
     })
   }
 }
+
+unique type Ticket { number: Int }
+
+locked port TicketMail = Mailboxes<Ticket?, Ticket>
+
+// It keeps each ticket until the next comes, and then passes it on.
+fn hold_ticket(to: Address, edit held: Ticket?, take ticket: Ticket) {
+  earlier = replace(edit held, ticket) else return
+  send(TicketMail, to, earlier) catch _ { fail Trouble.cut_off }
+}
+
+test "states and messages can be unique" {
+  var tree = Tree<Role>.new()
+  (holder, last) = (tree.add_actor(tree.root(), :plain), tree.add_actor(tree.root(), :plain))
+  with TicketMail = Mailboxes<Ticket?, Ticket>.of(tree) {
+    for number in 0..3 { send(TicketMail, holder, Ticket { number }) }
+    _ = tasks.all(
+      () => run(
+        TicketMail,
+        tree,
+        (_, _) => none,
+        (me, edit held, take ticket) => {
+          if me == holder {
+            hold_ticket(last, edit held, ticket)
+          } else {
+            Witness.heard(Hearing { actor: me, note: numbered(ticket.number), remembered: 0 })
+          }
+        },
+        (take _event: Event<Ticket, Trouble>) => panic("nothing fails or is left over"),
+      ),
+      () => shut_down(TicketMail),
+    )
+  }
+
+  expect numbers_heard(last) == [0, 1]
+}

@@ -3,6 +3,12 @@
 ## Open questions
 - **Is a panic a "reported failure"?** Taken as no. An actor reports a failure with `fail`, and a panic ends the program. Containing every panic would mean copying an actor's state for each batch. A behavior can put risky work in `tasks.isolated`, which turns a panic into a failure.
 - **Can actors be added while the system runs?** The spec doesn't ask for it, so the tree is built first and then stays fixed.
+- **Should a waiting actor give up its thread?** Taken as no. So four actors that wait for room in one mailbox stall a pool of four until they time out, and rule 7 depends on behaviors returning. Yes would mean a task for each waiting actor.
+- **Should a restart or a stop interrupt a batch?** Taken as no. So a sibling that's named for a restart may handle 31 more messages with a state that's then dropped, and a slow batch can use up the 5 s that `report` has after a cancel. Yes would cost a check for each message.
+- **Should `report` get more than 5 s after a cancel?** Taken as no, so that a stuck one can't keep the program from ending. One that saves the leftover mail may then not finish, unless it uses `tasks.uncanceled`.
+- **Should an address, a supervisor or a set of mailboxes be tied to its tree?** Taken as no, so one from another tree is accepted if its number or size fits. Yes would make every address larger.
+- **Should `wait_until_idle` wait for every report?** Taken as no for a failure that a restart already covered, so a `report` that passes that one to an actor may find the system shut down. Yes would add a count to each shard.
+- **Should a second `run` fail?** Taken as no, so a retry after `GaveUp` succeeds without running anything.
 
 ## Rules that must always hold
 1. An actor never runs on two threads at once.
@@ -27,4 +33,5 @@
 - A failure that comes once the system is stopping is reported, but restarts nothing and can't make the root give up.
 - Once any call has found the system stopped, every later send fails with `:stopped`. A send that overlaps the stop may still be accepted, and its message is then handled or reported like any other. A `wait_until_idle` that returns false because its own task was canceled stops nothing.
 - If `run` is canceled or runs out of time, `report` is still given every failure and all the leftover mail, but its own waits only work for 5 s more.
+- A cancel only ends a wait for room, so a canceled task can still send to a mailbox that has some.
 - Mailboxes serve one run. After it, every send fails with `:stopped`, and another `run` returns at once.

@@ -55,6 +55,11 @@ It prints 105 and then 101, since the failure in between gave the actor a fresh 
 
 `run` has to be in main's own task, which includes the first function of a `tasks.all`. The last two calls are for other tasks: in `start`, `receive` or `report` they'd wait for themselves. States and messages are moved, so they may be large or `unique`, but the compiler refuses a type with a `cleanup`. An actor's failure can't be `unique`, so an actor that sends `unique` messages has to catch `Undelivered`.
 
+Three things to watch for:
+- `run` only begins once the functions beside it have waited or ended, and `send` never waits. So to send more than a mailbox holds, use `send_when_room`.
+- An actor keeps its thread while it waits, even in `send_when_room`. If as many actors wait for room as there are threads, nobody makes room until one of them times out.
+- An address is only a number. One from another tree reaches this tree's actor with that number.
+
 ## Failures
 
 When `start` or `receive` fails, the actor's supervisor restarts that child (`:one_for_one`), that child and its later siblings (`:rest_for_one`), or the whole group (`:one_for_all`). A restarted actor gets a new state, and keeps its address and its mail.
@@ -93,7 +98,7 @@ The proofs are for the message and state types that this repository's programs u
 - Each of a tree's actors has a mailbox of its own, with the capacity that it was given.
 - A shard accepts a message exactly when the actor exists, the shard hasn't closed and the mailbox has room. The message then goes to the back of the mailbox. Otherwise it's handed back, with the first of those reasons that applies.
 - Beginning or ending a turn, pausing an actor, restarting it and emptying its mailbox neither lose, repeat nor reorder any actor's mail.
-- A turn hands over its messages once each, in order. If the actor fails, the rest stay in the batch.
+- A turn hands over its messages once each, in order. If the actor fails, the rest stay in the batch. The two helpers that then call your `start` and `receive` are only tested.
 
 **Turns** (slots.stet, shards.stet, workers.stet)
 - A turn never begins during another of the same actor's, and it takes the actor's only state with it.
@@ -112,7 +117,8 @@ These panic if they're false.
 
 ## What's only tested
 
-- **How the steps fit together across threads,** in simulation. That covers taking each send, pause, restart and finished turn to the right shard, each sender's order, getting a failure to the supervisors, skipping one that a restart has already dealt with, and what `report` is told. It also covers going round the shards fairly, that a signal wakes its tasks, finding the whole system idle, stopping all of it, and reporting leftover mail.
+- **How the steps fit together across threads,** in simulation. That covers taking each send, pause, restart and finished turn to the right shard, each sender's order, getting a failure to the supervisors, skipping one that a restart has already dealt with or that a stop caused, what `report` is told, and that it can wait during a stop. It also covers going round the shards fairly, that a signal wakes its tasks, finding the whole system idle, stopping all of it, and reporting leftover mail.
+- **The most mail that an actor can hold,** which is a full mailbox and one batch, however often it fails. The proofs only limit what's accepted, and the size of a batch.
 - **The order of the actors in a `Restart`** is compared with a plain model, on random trees, along with the rest of each decision.
 - **On real threads,** test/stress.stet checks exclusion, order, restarts, each actor's state and waiting for room. test/stopping.stet stops a busy system 600 times, by spent allowances or a deadline, while senders are still sending. Every message that was accepted has to be heard or reported, once and in order, and none may be accepted after its sender has found the system stopped.
 - **Memory.** test/memory.stet measures a million idle actors.

@@ -11,7 +11,7 @@ const max_shards = 32
 
 // - `full`: the mailbox had no room.
 // - `stopped`: the system stopped before the actor got to the message.
-// - `no_such_actor`: the address is from another tree.
+// - `no_such_actor`: the address is from another tree, and this one has no actor with its number.
 pub type Reason = full | stopped | no_such_actor
 
 // A message that its actor will never get.

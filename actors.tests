@@ -359,14 +359,15 @@ test "room in one mailbox wakes its sender, though others in the shard have wait
   message = Letter.note(numbered(1))
   sim.set_max_delay(0ms)
   with Mail = Mailboxes<Memory, Letter>.of(tree) {
+    // These go before the run, so that none of them has to wait for a thread's nap to end.
+    busy_for = [3s, 1s, 2s]
+    for at, actor in actors { send(Mail, actor, :poison(busy_for[at])) }
     run_system(tree, () => {
       began = Clock.monotonic()
       tasks.each_index(3, at => {
-        busy_for = [3s, 1s, 2s][at]
-        send(Mail, actors[at], :poison(busy_for))
         _ = tasks.sleep(100ms * (at + 1))
         for _ in 0..2 { send_when_room(Mail, actors[at], message, 1h) }
-        expect Clock.monotonic() - began == busy_for
+        expect Clock.monotonic() - began == busy_for[at]
       })
     })
   }

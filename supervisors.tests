@@ -260,8 +260,11 @@ test "a failure after a shutdown's deadline is reported, with the rest of its ba
   expect numbers_returned() == [0, 1] and start_counts(actors) == [1]
 }
 
-// Sends its letter to itself again, and so fails once the system has stopped.
-fn echo(me: Address, edit _memory: Memory, take letter: Letter) {
+// Sends its letter to itself again, and so fails once the system has stopped. It gives up in the
+// end, since a simulation may put the stop off for longer than it lets a task spin.
+fn echo(me: Address, edit memory: Memory, take letter: Letter) {
+  memory.heard += 1
+  if memory.heard > 200 { return }
   send(Mail, me, letter) catch _ { fail Trouble.cut_off }
 }
 

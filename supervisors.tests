@@ -481,6 +481,23 @@ test "the mail of every actor in a large tree is reported once, even if `run` is
   expect numbers_returned() == List.filled_by(actors.size, at => at)
 }
 
+test "a retry after the root gave up fails, and one on fresh mailboxes works" {
+  (tree, actors) = flat_tree(1, Policy { max_restarts: 0 })
+  with Mail = Mailboxes<Memory, Letter>.of(tree) {
+    send(Mail, actors[0], :poison(0s))
+    expect run(Mail, tree, start, receive, Witness.reported) fails GaveUp { .. }
+    record = Witness.so_far()
+    expect run(Mail, tree, start, receive, Witness.reported) fails _
+    expect Witness.so_far() == record
+  }
+
+  with Mail = Mailboxes<Memory, Letter>.of(tree) {
+    run_system(tree, () => send(Mail, actors[0], :note(numbered(1))))
+  }
+
+  expect numbers_heard(actors[0]) == [1]
+}
+
 test "events can be logged as they are, and leave out what a message says" {
   (tree, actors) = flat_tree(2)
   events: List<Event<Text, Trouble>> = [

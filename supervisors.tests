@@ -498,6 +498,29 @@ test "a retry after the root gave up fails, and one on fresh mailboxes works" {
   expect numbers_heard(actors[0]) == [1]
 }
 
+// Expects a `run` to fail without waiting, and without calling any of its functions.
+fn expect_run_refused(tree: Tree<Role>) {
+  (record, began) = (Witness.so_far(), Clock.monotonic())
+  expect run(Mail, tree, start, receive, Witness.reported) fails _
+  expect Witness.so_far() == record and Clock.monotonic() == began
+}
+
+test "however a run ends, no later one can use its mailboxes" {
+  (tree, actors) = flat_tree(each(0, 1, block_size + 1))
+  stop = each(none, some(Stop.cancel), some(Stop.deadline), some(Stop.shutdown_deadline))
+  sim.set_max_delay(0ms)
+  with Mail = Mailboxes<Memory, Letter>.of(tree) {
+    for actor in actors { send(Mail, actor, :slow_note(numbered(1))) }
+    if stop is some(early) {
+      early.bring_about(each(0s, 500ms), () => run(Mail, tree, start, receive, Witness.reported))
+    } else {
+      run_system(tree, () => {})
+    }
+
+    for _ in 0..2 { expect_run_refused(tree) }
+  }
+}
+
 test "events can be logged as they are, and leave out what a message says" {
   (tree, actors) = flat_tree(2)
   events: List<Event<Text, Trouble>> = [

@@ -8,7 +8,6 @@
 - **Should `report` get more than 5 s after a cancel?** Taken as no, so that a stuck one can't keep the program from ending. One that saves the leftover mail may then not finish, unless it uses `tasks.uncanceled`.
 - **Should an address, a supervisor or a set of mailboxes be tied to its tree?** Taken as no, so one from another tree is accepted if its number or size fits. Yes would make every address larger.
 - **Should `wait_until_idle` wait for every report?** Taken as no for a failure that a restart already covered, so a `report` that passes that one to an actor may find the system shut down. Yes would add a count to each shard.
-- **Should a second `run` fail?** Taken as no, so a retry after `GaveUp` succeeds without running anything.
 
 ## Rules that must always hold
 1. An actor never runs on two threads at once.
@@ -34,4 +33,4 @@
 - Once any call has found the system stopped, every later send fails with `:stopped`. A send that overlaps the stop may still be accepted, and its message is then handled or reported like any other. A `wait_until_idle` that returns false because its own task was canceled stops nothing.
 - If `run` is canceled or runs out of time, `report` is still given every failure and all the leftover mail, but its own waits only work for 5 s more.
 - A cancel only ends a wait for room, so a canceled task can still send to a mailbox that has some.
-- Mailboxes serve one run. After it, every send fails with `:stopped`, and another `run` returns at once.
+- Mailboxes serve one run. After it, every send fails with `:stopped`, and another `run` fails with `AlreadyRun`, as does one that's called while the first is still going. A first `run` on mailboxes that were already stopped starts nothing, reports their mail and succeeds.

@@ -64,7 +64,7 @@ Three things to watch for:
 
 When `start` or `receive` fails, the actor's supervisor restarts that child (`:one_for_one`), that child and its later siblings (`:rest_for_one`), or the whole group (`:one_for_all`). A restarted actor gets a new state, and keeps its address and its mail.
 
-A supervisor that has made `max_restarts` restarts within `period` passes the failure to its parent instead. If the root does, the system stops and `run` fails with `GaveUp`.
+A supervisor that has made `max_restarts` restarts within `period` passes the failure to its parent instead. If the root does, the system stops and `run` fails with `GaveUp`. To try again, make new mailboxes from the same tree: a second `run` on the old ones fails with `AlreadyRun`, however the first ended.
 
 A panic ends the program. To have one count as a failure, put the risky part of a behavior in `tasks.isolated`.
 

@@ -35,6 +35,13 @@ pub type BatchSize = Size where it >= 1
 // `batch_size` is the most messages that an actor handles before it gives up its thread.
 pub data Options { threads: ThreadCount = 4, batch_size: BatchSize = 32 }
 
+// `run` was given mailboxes that an earlier `run` has used. To try again, make new ones.
+pub data AlreadyRun {}
+
+pub AlreadyRun is Shown {
+  fn text(self) -> LogLine { "these mailboxes have already been run" }
+}
+
 // Puts a message in an actor's mailbox, without waiting. If it can't, the failure has the message.
 pub fn send<State: Owned, Message: Owned>(
   mail: port Mailboxes<State, Message>,
@@ -127,6 +134,8 @@ pub fn shut_down<State: Owned, Message: Owned>(mail: port Mailboxes<State, Messa
 //
 // If the root supervisor gives up or the task is canceled, the actors' waits are canceled, the
 // messages that are left are reported, and this fails. `report` can wait for 5 s after a cancel.
+//
+// Mailboxes serve one run. A second fails at once with AlreadyRun, however the first one ended.
 pub fn run<Role: Owned, State: Owned, Message: Owned, Failure: Copy + Owned>(
   mail: port Mailboxes<State, Message>,
   tree: Tree<Role>,
@@ -134,7 +143,8 @@ pub fn run<Role: Owned, State: Owned, Message: Owned, Failure: Copy + Owned>(
   receive: concurrent fn(Address, edit State, take Message) fails Failure,
   report: concurrent fn(take Event<Message, Failure>),
   options: Options = Options {},
-) fails GaveUp | tasks.CancelReason uses tasks, Clock.monotonic {
+) fails GaveUp | AlreadyRun | tasks.CancelReason uses tasks, Clock.monotonic {
+  if not mail.begin_run(0) { fail AlreadyRun {} }
   layout = mail.get_layout(0)
   if layout.actor_count != tree.actors.size { panic("the mailboxes were made from another tree") }
 

@@ -101,7 +101,7 @@ fn flat_tree(
 
 // Runs a system whose threads interleave differently in each run of the test.
 fn run_system<E>(tree: Tree<Role>, threads: ThreadCount = 3, body: concurrent fn() fails E)
-    fails E | GaveUp | tasks.CancelReason {
+    fails E | GaveUp | AlreadyRun | tasks.CancelReason {
   _ = simulate(
     only: [],
     () => tasks.all(

@@ -38,6 +38,7 @@ pub port type Shard<State: Owned, Message: Owned> {
   slots: List<Slot<State, Message>> = [],
   schedule: Schedule,
   is_closed: Bool = false,
+  is_used: Bool = false,  // Whether a run has begun. Only the first shard is asked.
   room: Signal,
 }
   // An actor that's ready is in the queue exactly once, and none is there twice.
@@ -71,6 +72,7 @@ pub port type Shard<State: Owned, Message: Owned> {
     (old @schedule).ready.items().is_prefix_of(@schedule.ready.items())
   }
   claim every method except [close] { @is_closed == old @is_closed }
+  claim every method except [begin_run] { @is_used == old @is_used }
   claim every method { @layout == old @layout }
   claim every method except [add] { @slots.size == old @slots.size }
 
@@ -100,6 +102,7 @@ pub fn Shard.of<State: Owned, Message: Owned, Role: Owned>(
     shard.layout.shard_count == result.size
       and shard.layout.actor_count == tree.actors.size
       and not shard.is_closed
+      and not shard.is_used
   }
 
   claim every key, shard in result { shard.slots.size == slot_count(tree.actors.size, key) }
@@ -124,7 +127,10 @@ pub fn Shard.of<State: Owned, Message: Owned, Role: Owned>(
 
   for index, entry in tree.actors {
     invariant shards.size == layout.shard_count
-    invariant every shard in shards { shard.layout == layout and not shard.is_closed }
+    invariant every shard in shards {
+      shard.layout == layout and not shard.is_closed and not shard.is_used
+    }
+
     invariant every key, shard in shards { shard.slots.size == slot_count(index, key) }
     invariant every done in 0..index {
       has_new_slot(shards, tree.address_at(done), tree.actors[done].capacity)
@@ -187,6 +193,13 @@ pub proof fn slots_are_apart(actor_count: Size, a: Address, b: Address) {
 }
 
 internal fn Shard.get_layout(self, _key: Int) -> Layout { @layout }
+
+// Returns true the first time, and false ever after.
+internal fn Shard.begin_run(edit self, _key: Int) -> Bool {
+  claim result == not old @is_used and @is_used
+
+  not replace(edit @is_used, true)
+}
 
 // Puts a message in an actor's mailbox, or else returns it.
 internal fn Shard.deliver(

@@ -290,7 +290,11 @@ test "a send that a shutdown refuses doesn't make the root give up" {
 type Stop = cancel | deadline | shutdown_deadline
 
 // Calls `system`, stops it in this way after `delay`, and expects it to end as that calls for.
-fn Stop.bring_about(self, delay: Duration, system: fn() fails GaveUp | tasks.CancelReason) {
+fn Stop.bring_about(
+  self,
+  delay: Duration,
+  system: fn() fails GaveUp | AlreadyRun | tasks.CancelReason,
+) {
   match self {
     :cancel => {
       expect tasks.cancel_when(system, () => { _ = tasks.sleep(delay) }) fails :by_sibling
@@ -339,7 +343,7 @@ test "however a system is stopped, no supervisor acts on the failures that the s
 
 // Like `run_system`, but each report takes a second, so that a test can act partway through one.
 fn run_with_slow_reports<E>(tree: Tree<Role>, body: concurrent fn() fails E)
-    fails E | GaveUp | tasks.CancelReason {
+    fails E | GaveUp | AlreadyRun | tasks.CancelReason {
   sim.set_max_delay(0ms)
   _ = tasks.all(
     () => run(Mail, tree, start, receive, (take event) => {
@@ -474,7 +478,8 @@ test "the mail of every actor in a large tree is reported once, even if `run` is
   with Mail = Mailboxes<Memory, Letter>.of(tree) {
     for at, actor in actors { send(Mail, actor, :note(numbered(at))) }
     tasks.limit_waits(0s, () => shut_down(Mail))
-    for _ in 0..2 { run(Mail, tree, start, receive, Witness.reported) }
+    run(Mail, tree, start, receive, Witness.reported)
+    expect_run_refused(tree)
   }
 
   expect Witness.so_far().starts.is_empty()
@@ -486,9 +491,7 @@ test "a retry after the root gave up fails, and one on fresh mailboxes works" {
   with Mail = Mailboxes<Memory, Letter>.of(tree) {
     send(Mail, actors[0], :poison(0s))
     expect run(Mail, tree, start, receive, Witness.reported) fails GaveUp { .. }
-    record = Witness.so_far()
-    expect run(Mail, tree, start, receive, Witness.reported) fails _
-    expect Witness.so_far() == record
+    expect_run_refused(tree)
   }
 
   with Mail = Mailboxes<Memory, Letter>.of(tree) {
@@ -501,7 +504,7 @@ test "a retry after the root gave up fails, and one on fresh mailboxes works" {
 // Expects a `run` to fail without waiting, and without calling any of its functions.
 fn expect_run_refused(tree: Tree<Role>) {
   (record, began) = (Witness.so_far(), Clock.monotonic())
-  expect run(Mail, tree, start, receive, Witness.reported) fails _
+  expect run(Mail, tree, start, receive, Witness.reported) fails AlreadyRun {}
   expect Witness.so_far() == record and Clock.monotonic() == began
 }
 
@@ -519,6 +522,20 @@ test "however a run ends, no later one can use its mailboxes" {
 
     for _ in 0..2 { expect_run_refused(tree) }
   }
+}
+
+test "a second run during the first fails, and leaves it running" {
+  (tree, actors) = flat_tree(1)
+  sim.set_max_delay(0ms)
+  with Mail = Mailboxes<Memory, Letter>.of(tree) {
+    run_system(tree, () => {
+      expect wait_until_idle(Mail)
+      expect_run_refused(tree)
+      send(Mail, actors[0], :note(numbered(1)))
+    })
+  }
+
+  expect numbers_heard(actors[0]) == [1]
 }
 
 test "events can be logged as they are, and leave out what a message says" {

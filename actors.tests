@@ -83,6 +83,8 @@ fn hear(me: Address, edit memory: Memory, note: Note) {
 
 fn numbered(number: Int) -> Note { Note { sender: 0, number } }
 
+fn counting(from: Int, end: Int) -> List<Int> { List.filled_by(end - from, at => from + at) }
+
 fn numbers_heard(actor: Address, sender: Int = 0) -> List<Int> {
   Witness.so_far().hearings
     .filter(it => it.actor == actor and it.note.sender == sender)

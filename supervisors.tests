@@ -341,6 +341,45 @@ test "however a system is stopped, no supervisor acts on the failures that the s
   expect Witness.so_far().events.all(event => event is :failed(_, _) | :undelivered(_))
 }
 
+// Like `receive`, but each note takes 100 ms.
+fn plod(me: Address, edit memory: Memory, take letter: Letter) {
+  if letter is :note(_) { _ = tasks.sleep(100ms) }
+  receive(me, edit memory, letter)
+}
+
+// How many notes the actor's state had heard, as it heard each one.
+fn memories() -> List<Int> { Witness.so_far().hearings.map(hearing => hearing.remembered) }
+
+test "a sibling's failure leaves the rest of a batch to the new state" {
+  (tree, actors) = flat_tree(2, Policy { strategy: :one_for_all })
+  sim.set_max_delay(0ms)
+  with Mail = Mailboxes<Memory, Letter>.of(tree) {
+    for number in 1..=40 { send(Mail, actors[0], :note(numbered(number))) }
+    send(Mail, actors[1], :poison(250ms))
+    _ = tasks.all(() => run(Mail, tree, start, plod, Witness.reported), () => shut_down(Mail))
+  }
+
+  expect numbers_heard(actors[0]) == counting(1, 41)
+  expect memories() == counting(0, 3) + counting(0, 37)
+  expect Witness.so_far().events.count(event => event is :restarted(_)) == 1
+}
+
+test "a shutdown's deadline only waits for the message in hand" {
+  (tree, actors) = flat_tree(1)
+  sim.set_max_delay(0ms)
+  began = Clock.monotonic()
+  with Mail = Mailboxes<Memory, Letter>.of(tree) {
+    for number in 1..=40 { send(Mail, actors[0], :note(numbered(number))) }
+    _ = tasks.all(
+      () => run(Mail, tree, start, plod, Witness.reported),
+      () => tasks.limit_waits(250ms, () => shut_down(Mail)),
+    )
+  }
+
+  expect numbers_heard(actors[0]) == [1, 2, 3] and numbers_returned() == counting(4, 41)
+  expect Clock.monotonic() - began == 300ms
+}
+
 // Like `run_system`, but each report takes a second, so that a test can act partway through one.
 fn run_with_slow_reports<E>(tree: Tree<Role>, body: concurrent fn() fails E)
     fails E | GaveUp | AlreadyRun | tasks.CancelReason {

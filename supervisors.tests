@@ -380,6 +380,72 @@ test "a shutdown's deadline only waits for the message in hand" {
   expect Clock.monotonic() - began == 300ms
 }
 
+// Like `start`, but it takes 100 ms.
+fn start_slowly(me: Address, role: Role) -> Memory {
+  _ = tasks.sleep(100ms)
+  start(me, role)
+}
+
+test "whenever an actor is named for a restart, its old state begins nothing more" {
+  (begun, batch_size) = (each(0..6), each(1, 3, 32))
+  var tree = Tree<Role>.new(Policy { strategy: each(Strategy.rest_for_one, Strategy.one_for_all) })
+  flaky = tree.add_actor(tree.root(), :plain)
+  busy = tree.add_actor(tree.add_supervisor(tree.root(), Policy {}), :plain)
+  report_time = each(0ms, 200ms)  // With a slow report, it's still paused when its message ends.
+  sim.set_max_delay(0ms)
+  with Mail = Mailboxes<Memory, Letter>.of(tree) {
+    for number in 0..6 { send(Mail, busy, :note(numbered(number))) }
+    send(Mail, flaky, :poison(100ms * begun + 50ms))
+    _ = tasks.all(
+      () => run(
+        Mail,
+        tree,
+        (me, role) => if me == busy { start_slowly(me, role) } else { start(me, role) },
+        plod,
+        (take _event) => { _ = tasks.sleep(report_time) },
+        Options { batch_size },
+      ),
+      () => {
+        _ = tasks.sleep(100ms * begun + 25ms)
+        send(Mail, busy, :note(numbered(6)))
+        shut_down(Mail)
+      },
+    )
+  }
+
+  expect numbers_heard(busy) == counting(0, 7)
+  expect memories() == counting(0, begun) + counting(0, 7 - begun)
+}
+
+test "whenever and however a system is stopped, an actor begins nothing more" {
+  (stop, begun, batch_size) = (each(Stop.all), each(0..6), each(1, 3, 32))
+  (tree, actors) = flat_tree(1)
+  sim.set_max_delay(0ms)
+  with Mail = Mailboxes<Memory, Letter>.of(tree) {
+    for number in 0..6 { send(Mail, actors[0], :note(numbered(number))) }
+    stop.bring_about(100ms * begun + 50ms, () => {
+      run(Mail, tree, start_slowly, plod, Witness.reported, Options { batch_size })
+    })
+  }
+
+  expect numbers_heard(actors[0]) == counting(0, begun) and numbers_returned() == counting(begun, 6)
+}
+
+test "an actor begins nothing more once the root gives up, though `report` is still busy" {
+  (tree, actors) = flat_tree(2, Policy { max_restarts: 0 })
+  sim.set_max_delay(0ms)
+  with Mail = Mailboxes<Memory, Letter>.of(tree) {
+    for number in 0..6 { send(Mail, actors[0], :note(numbered(number))) }
+    send(Mail, actors[1], :poison(250ms))
+    expect run(Mail, tree, start, plod, (take event) => {
+      if event is :gave_up(_) { _ = tasks.sleep(1s) }
+      Witness.reported(event)
+    }) fails GaveUp { .. }
+  }
+
+  expect numbers_heard(actors[0]) == [0, 1, 2] and numbers_returned() == [3, 4, 5]
+}
+
 // Like `run_system`, but each report takes a second, so that a test can act partway through one.
 fn run_with_slow_reports<E>(tree: Tree<Role>, body: concurrent fn() fails E)
     fails E | GaveUp | AlreadyRun | tasks.CancelReason {

@@ -4,13 +4,12 @@
 - **Is a panic a "reported failure"?** Taken as no. An actor reports a failure with `fail`, and a panic ends the program. Containing every panic would mean copying an actor's state for each batch. A behavior can put risky work in `tasks.isolated`, which turns a panic into a failure.
 - **Can actors be added while the system runs?** The spec doesn't ask for it, so the tree is built first and then stays fixed.
 - **Should a waiting actor give up its thread?** Taken as no. So four actors that wait for room in one mailbox stall a pool of four until they time out, and rule 7 depends on behaviors returning. Yes would mean a task for each waiting actor.
-- **Should a restart or a stop interrupt a batch?** Taken as no. So a sibling that's named for a restart may handle 31 more messages with a state that's then dropped, and a slow batch can use up the 5 s that `report` has after a cancel. Yes would cost a check for each message.
 - **Should `report` get more than 5 s after a cancel?** Taken as no, so that a stuck one can't keep the program from ending. One that saves the leftover mail may then not finish, unless it uses `tasks.uncanceled`.
 - **Should an address, a supervisor or a set of mailboxes be tied to its tree?** Taken as no, so one from another tree is accepted if its number or size fits. Yes would make every address larger.
 - **Should `wait_until_idle` wait for every report?** Taken as no for a failure that a restart already covered, so a `report` that passes that one to an actor may find the system shut down. Yes would add a count to each shard.
 
 ## Rules that must always hold
-1. An actor never runs on two threads at once.
+1. An actor never runs on two threads at once. It handles one message at a time, and never with an old state once it has finished the message that was in hand at its restart.
 2. Messages from one sender arrive in the order they were sent, even across a restart.
 3. No message vanishes or arrives twice: each is handed to its actor once, or reported as undeliverable.
 4. A mailbox takes a message when it has room, and never when it's full.
@@ -20,8 +19,8 @@
 
 ## Other rules that a user would notice
 - The message that an actor fails on counts as delivered, and isn't tried again.
-- Capacity counts the messages that are waiting, and not the batch that's being handled. The rest of a batch goes back after a failure, so a mailbox can then be over its capacity by at most one batch. A batch is never larger than the capacity.
-- A sibling that's running when it's named for a restart finishes its batch with its old state. But nothing that a restarted actor sends reaches an old state from the same restart.
+- Capacity counts the messages that are waiting, and not the batch that's being handled. The rest of a batch goes back after a failure or a restart, so a mailbox can then be over its capacity by at most one batch. A batch is never larger than the capacity.
+- Nothing that a restarted actor sends reaches an old state from the same restart.
 - Actors start, and restart, in no particular order. Mail waits for an actor that hasn't started, even before `run`.
 - One failure spends one restart, however many children are restarted. A restart stops counting once it's exactly one period old.
 - A supervisor that's restarted gets its whole allowance back, as do those below it.

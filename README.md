@@ -62,7 +62,7 @@ Three things to watch for:
 
 ## Failures
 
-When `start` or `receive` fails, the actor's supervisor restarts that child (`:one_for_one`), that child and its later siblings (`:rest_for_one`), or the whole group (`:one_for_all`). A restarted actor gets a new state, and keeps its address and its mail.
+When `start` or `receive` fails, the actor's supervisor restarts that child (`:one_for_one`), that child and its later siblings (`:rest_for_one`), or the whole group (`:one_for_all`). A restarted actor gets a new state, and keeps its address and its mail. If it was running, it first finishes the message in hand, or its `start`, and the rest of its batch waits for the new state. A stop or a cancel ends a batch in the same way, and the rest is reported as undelivered.
 
 A supervisor that has made `max_restarts` restarts within `period` passes the failure to its parent instead. If the root does, the system stops and `run` fails with `GaveUp`. To try again, make new mailboxes from the same tree: a second `run` on the old ones fails with `AlreadyRun`, however the first ended.
 

@@ -119,7 +119,7 @@ fn wait_for_quiet<State: Owned, Message: Owned>(
 }
 
 // Waits until the actors are idle, and then ends `run`. If that wait is canceled or runs out of
-// time, each running actor just finishes its batch, and the messages that are left are reported.
+// time, each running actor just finishes the message in hand, and the rest are reported.
 pub fn shut_down<State: Owned, Message: Owned>(mail: port Mailboxes<State, Message>) uses tasks {
   _ = wait_until_idle(mail)
   close_all(mail)
@@ -151,19 +151,25 @@ pub fn run<Role: Owned, State: Owned, Message: Owned, Failure: Copy + Owned>(
   news = tasks.Notify.new()
   with Incidents = IncidentQueue<Failure> { added: news } {
     cores.each(2 + options.threads, core => match core {
-      0 => {}  // This is the caller's thread, which is left to its other tasks.
+      // This is the caller's thread, which is left to its other tasks. A thread that's computing
+      // doesn't hear of a cancel, so this one closes the shards for it.
+      0 => {
+        _ = news.wait_until(() => mail.has_closed(0))
+        close_all(mail)
+        news.wake_all()
+      }
       1 => as_cleanup(() => supervise(mail, tree, news, report))  // So `report` outlasts a cancel.
       else => {
         first_key = (core - 2) * layout.shard_count / options.threads
         work(mail, first_key, options.batch_size, (edit turn) => {
-          play(edit turn, tree, start, receive) catch failure {
+          play(mail, edit turn, tree, start, receive) catch failure {
             // If a cancel caused this, the supervisors have to hear of that first.
             if tasks.is_canceled() { close_all(mail) }
             Incidents<Failure>.add(Incident { actor: turn.actor, restarts: turn.restarts, failure })
           }
         })
 
-        close_all(mail)  // This is how the supervisors hear of a cancel.
+        close_all(mail)
         news.wake_all()
       }
     }) catch gave_up {

@@ -333,6 +333,14 @@ internal fn Shard.end_turn(edit self, _key: Int, take turn: Turn<State, Message>
   @schedule.offer_work()
 }
 
+// This is false from the moment that a restart names the actor until its next turn begins, and once
+// the shard has closed.
+internal fn Shard.is_in_service(self, _key: Int, actor: Address) -> Bool {
+  claim result == (@slots[position_of(actor)].life is :live and not @is_closed)
+
+  not @is_closed and @slots[position_of(actor)].life is :live
+}
+
 internal fn Shard.restarts_of(self, _key: Int, actor: Address) -> Size {
   @slots[position_of(actor)].restarts
 }

@@ -229,7 +229,7 @@ test "mail that's sent to any shard as the root gives up is heard, reported or h
   }
 }
 
-test "a cancel or a deadline stops the actors after their batches" {
+test "a cancel or a deadline stops the actors after the messages in hand" {
   (tree, actors) = flat_tree(1)
   sim.set_max_delay(0ms)
   with Mail = Mailboxes<Memory, Letter>.of(tree) {
@@ -244,7 +244,7 @@ test "a cancel or a deadline stops the actors after their batches" {
     }
   }
 
-  expect numbers_heard(actors[0]) == [0, 1] and numbers_returned() == [2, 3, 4]
+  expect numbers_heard(actors[0]) == [0] and numbers_returned() == [1, 2, 3, 4]
 }
 
 test "a failure after a shutdown's deadline is reported, with the rest of its batch" {

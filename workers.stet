@@ -64,15 +64,16 @@ fn any_has_work<State: Owned, Message: Owned>(
   false
 }
 
-// Runs an actor for one turn. If that fails, the turn is left with no state, and with the messages
-// that the actor didn't get to.
+// Runs an actor for one turn, which is left with the messages that the actor didn't get to. If it
+// fails, the turn is left with no state.
 fn play<Role: Owned, State: Owned, Message: Owned, Failure>(
+  mail: port Shard<State, Message>,
   edit turn: Turn<State, Message>,
   tree: Tree<Role>,
   start: fn(Address, Role) -> State fails Failure,
   receive: fn(Address, edit State, take Message) fails Failure,
 ) fails Failure {
-  spec mail = (old turn).batch.messages()
+  spec batch = (old turn).batch.messages()
 
   // An actor that has to start gets a state from its own role. Any other keeps the one it had.
   claim make_state.calls.size == Int(old turn.must_start or old turn.state is none)
@@ -92,24 +93,46 @@ fn play<Role: Owned, State: Owned, Message: Owned, Failure>(
 
   // Each message is handed over once and in order, or else stays in the batch.
   claim before hand_over<State, Message>(_, _, message, _) {
-    hand_over.calls.size < mail.size and identical(message, mail[hand_over.calls.size])
+    hand_over.calls.size < batch.size and identical(message, batch[hand_over.calls.size])
   }
 
-  claim identical(turn.batch.messages(), mail[hand_over.calls.size..])
-  claim if succeeds { turn.batch.messages().size == 0 }
+  claim identical(turn.batch.messages(), batch[hand_over.calls.size..])
+
+  // After each start or message it asks before it goes on, and only a no ends the turn early.
+  claim before hand_over {
+    may_go_on.calls.size == make_state.calls.size + hand_over.calls.size
+      and not may_go_on returned false
+  }
+
+  claim before may_go_on(_, actor) { actor == old turn.actor }
+  claim if succeeds {
+    turn.batch.messages().size == 0 or last may_go_on returned false
+  }
 
   // The old state goes first, in case it holds something that the new one needs.
   if turn.must_start { turn.state = none }
+  var must_ask = turn.state is none  // Otherwise, being given the turn answers for one message.
   var state =
     turn.state.take() else make_state(turn.actor, tree.actors[turn.actor.index].role, start)
-  while take turn.batch.pop() is some(message) {
+  while turn.batch.size() > 0
+      and (not must_ask or may_go_on(mail, turn.actor))
+      and take turn.batch.pop() is some(message) {
     invariant turn.state is none and turn.actor == old turn.actor and is_latest(state, old turn)
-    invariant identical(turn.batch.messages(), mail[hand_over.calls.size..])
+    invariant identical(turn.batch.messages(), batch[hand_over.calls.size..])
 
     hand_over(turn.actor, edit state, message, receive)
+    must_ask = true
   }
 
   turn.state = state
+}
+
+// Whether an actor that's in a turn may begin another message.
+fn may_go_on<State: Owned, Message: Owned>(
+  mail: port Shard<State, Message>,
+  actor: Address,
+) -> Bool {
+  not tasks.is_canceled() and mail.is_in_service(key_of(actor), actor)
 }
 
 // Whether `state` is what the actor's behavior last left in this turn, or else what the turn

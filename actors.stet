@@ -7,6 +7,7 @@ part schedules, shards, supervisors, workers
 
 import cores
 import tasks
+import ./interruptions
 import ./mailboxes { Mailbox }
 import ./policies
 import ./slots { Slot, Turn }
@@ -161,8 +162,8 @@ pub fn run<Role: Owned, State: Owned, Message: Owned, Failure: Copy + Owned>(
       1 => as_cleanup(() => supervise(mail, tree, news, report))  // So `report` outlasts a cancel.
       else => {
         first_key = (core - 2) * layout.shard_count / options.threads
-        work(mail, first_key, options.batch_size, (edit turn) => {
-          play(mail, edit turn, tree, start, receive) catch failure {
+        work(mail, first_key, options.batch_size, (edit turn, interruption_count) => {
+          play(mail, edit turn, interruption_count, tree, start, receive) catch failure {
             // If a cancel caused this, the supervisors have to hear of that first.
             if tasks.is_canceled() { close_all(mail) }
             Incidents<Failure>.add(Incident { actor: turn.actor, restarts: turn.restarts, failure })

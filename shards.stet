@@ -84,6 +84,14 @@ pub port type Shard<State: Owned, Message: Owned> {
     }
   }
 
+  // A turn can rely on the count of interruptions to tell it when to look.
+  claim every method except [next_turn, end_turn, vacate] {
+    interruptions.add called
+      or (@is_closed == old @is_closed and every at, before in old @slots {
+        not before.is_running or @slots[at].life == before.life
+      })
+  }
+
   // Each of these methods says what it does to the slots.
   claim every method except [add, deliver, next_turn, end_turn, pause, restart, vacate] {
     identical(@slots, old @slots)
@@ -354,6 +362,7 @@ internal fn Shard.pause(edit self, _key: Int, actor: Address) uses tasks {
 
   edit slot = @slots[position_of(actor)]
   was_idle = slot.is_idle()
+  if slot.is_running { interruptions.add() }
   slot.pause()
   @schedule.update(edit slot, actor, was_idle)
 }
@@ -367,6 +376,7 @@ internal fn Shard.restart(edit self, _key: Int, actor: Address) uses tasks {
 
   edit slot = @slots[position_of(actor)]
   was_idle = slot.is_idle()
+  if slot.is_running { interruptions.add() }
   slot.restart()
   @schedule.update(edit slot, actor, was_idle)
   @schedule.offer_work()
@@ -433,6 +443,7 @@ internal fn Shard.close(edit self, _key: Int) uses tasks {
   claim @is_closed
 
   @is_closed = true
+  interruptions.add()
   @schedule.work.raise()
   @room.raise()
   @schedule.quiet.raise()

@@ -12,7 +12,7 @@ fn work<State: Owned, Message: Owned>(
   mail: port Shard<State, Message>,
   first_key: Size,
   batch_size: Size,
-  play: fn(edit Turn<State, Message>),
+  play: fn(edit Turn<State, Message>, Int),
 ) {
   shard_count = mail.get_layout(0).shard_count
   work_arrived = mail.notify_for(0, :work)
@@ -37,13 +37,14 @@ fn visit<State: Owned, Message: Owned>(
   mail: port Shard<State, Message>,
   key: Int,
   batch_size: Size,
-  play: fn(edit Turn<State, Message>),
+  play: fn(edit Turn<State, Message>, Int),
 ) -> Bool {
+  interruption_count = interruptions.count()  // Read any later, it could miss one during the turn.
   var turn = mail.next_turn(key, none, batch_size) else return false
   var played = 0
   loop {
     played += max(1, turn.batch.size())  // A turn that only starts its actor counts too.
-    play(edit turn)
+    play(edit turn, interruption_count)
     if played >= batch_size or tasks.is_canceled() { break }
     turn = mail.next_turn(key, turn, batch_size) else return true
   }
@@ -69,6 +70,7 @@ fn any_has_work<State: Owned, Message: Owned>(
 fn play<Role: Owned, State: Owned, Message: Owned, Failure>(
   mail: port Shard<State, Message>,
   edit turn: Turn<State, Message>,
+  interruption_count: Int,
   tree: Tree<Role>,
   start: fn(Address, Role) -> State fails Failure,
   receive: fn(Address, edit State, take Message) fails Failure,
@@ -104,7 +106,10 @@ fn play<Role: Owned, State: Owned, Message: Owned, Failure>(
       and not may_go_on returned false
   }
 
-  claim before may_go_on(_, actor) { actor == old turn.actor }
+  claim before may_go_on(_, actor, count) {
+    actor == old turn.actor and count == interruption_count
+  }
+
   claim if succeeds {
     turn.batch.messages().size == 0 or last may_go_on returned false
   }
@@ -115,7 +120,7 @@ fn play<Role: Owned, State: Owned, Message: Owned, Failure>(
   var state =
     turn.state.take() else make_state(turn.actor, tree.actors[turn.actor.index].role, start)
   while turn.batch.size() > 0
-      and (not must_ask or may_go_on(mail, turn.actor))
+      and (not must_ask or may_go_on(mail, turn.actor, interruption_count))
       and take turn.batch.pop() is some(message) {
     invariant turn.state is none and turn.actor == old turn.actor and is_latest(state, old turn)
     invariant identical(turn.batch.messages(), batch[hand_over.calls.size..])
@@ -127,12 +132,15 @@ fn play<Role: Owned, State: Owned, Message: Owned, Failure>(
   turn.state = state
 }
 
-// Whether an actor that's in a turn may begin another message.
+// Whether an actor that's in a turn may begin another message. `interruption_count` has to be from
+// before the turn began.
 fn may_go_on<State: Owned, Message: Owned>(
   mail: port Shard<State, Message>,
   actor: Address,
+  interruption_count: Int,
 ) -> Bool {
-  not tasks.is_canceled() and mail.is_in_service(key_of(actor), actor)
+  not tasks.is_canceled()
+    and (interruptions.count() == interruption_count or mail.is_in_service(key_of(actor), actor))
 }
 
 // Whether `state` is what the actor's behavior last left in this turn, or else what the turn

@@ -14,7 +14,7 @@ type Role = plain | greeter(Address) | dud
 type Trouble = poisoned | cannot_start | cut_off
 
 type Memory { heard: Int = 0 }
-data Hearing { actor: Address, note: Note, remembered: Int }
+data Hearing { actor: Address, note: Note, remembered: Int, at: MonotonicTime }
 
 // What the actors did, as seen from outside the runtime.
 type Record {
@@ -77,7 +77,7 @@ fn act_on(me: Address, edit memory: Memory, letter: Letter) {
 }
 
 fn hear(me: Address, edit memory: Memory, note: Note) {
-  Witness.heard(Hearing { actor: me, note, remembered: memory.heard })
+  Witness.heard(Hearing { actor: me, note, remembered: memory.heard, at: Clock.monotonic() })
   memory.heard += 1
 }
 
@@ -399,7 +399,8 @@ test "states and messages can be unique" {
           if me == holder {
             hold_ticket(last, edit held, ticket)
           } else {
-            Witness.heard(Hearing { actor: me, note: numbered(ticket.number), remembered: 0 })
+            var memory = Memory {}
+            hear(me, edit memory, numbered(ticket.number))
           }
         },
         (take _event: Event<Ticket, Trouble>) => panic("nothing fails or is left over"),

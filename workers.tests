@@ -113,3 +113,113 @@ test "of two actors that wait for room in each other's mailboxes, the first time
 
   expect numbers_heard(a) == [1, 2] and numbers_heard(b) == [1]
 }
+
+type Wait = sleep | room | wake | other_tasks
+
+// Waits for this long, unless it's canceled.
+fn Wait.take_time(self, time: Duration) {
+  match self {
+    :sleep => _ = tasks.sleep(time)
+    :room => {
+      (tree, actors) = flat_tree(1, capacity: 1)
+      with Mail = Mailboxes<Memory, Letter>.of(tree) { send_notes(actors[0], actors[0], 2, time) }
+    }
+    :wake => _ = tasks.Notify.new().wait(time)
+    :other_tasks => tasks.each_index(2, _ => { _ = tasks.sleep(time) })
+  }
+}
+
+type Tenths = Int where 0 <= it <= 9
+type Pick = Int where 0 <= it < 2 * block_size + 2
+type FewThreads = Int where 1 <= it <= 3
+
+// After `pause`, a note is sent to an actor, which waits for `length` before it hears it.
+data Job { pause: Tenths, to: Pick, wait: Wait, length: Tenths }
+
+test "however actors wait, each keeps the times that a thread of its own would" (
+  jobs: List<Job>,
+  threads: FewThreads,
+  start_wait: Wait,
+  start_length: Tenths,
+) {
+  (tree, actors) = flat_tree(2 * block_size + 2, capacity: u32(jobs.size + 1))
+  began = Clock.monotonic()
+
+  var expected = List<(Address, Duration)>(), sent_at = 0s
+  var free_at = List.filled(actors.size, 100ms * start_length)
+  for job in jobs {
+    sent_at += 10ms * job.pause
+    free_at[job.to] = max(free_at[job.to], sent_at) + 100ms * job.length
+    expected.push((actors[job.to], free_at[job.to]))
+  }
+
+  sim.set_max_delay(0ms)
+  with Mail = Mailboxes<Memory, Letter>.of(tree) {
+    _ = tasks.all(
+      () => run(
+        Mail,
+        tree,
+        (me, role) => {
+          start_wait.take_time(100ms * start_length)
+          start(me, role)
+        },
+        (me, edit memory, take letter) => if letter is :note(note) {
+          Witness.enter(me)
+          jobs[note.number].wait.take_time(100ms * jobs[note.number].length)
+          hear(me, edit memory, note)
+          Witness.leave(me)
+        },
+        Witness.reported,
+        Options { threads },
+      ),
+      () => {
+        for number, job in jobs {
+          if job.pause > 0 { _ = tasks.sleep(10ms * job.pause) }
+          send(Mail, actors[job.to], :note(numbered(number)))
+        }
+
+        shut_down(Mail)
+      },
+    )
+  }
+
+  expect Witness.so_far().overlaps == 0
+  expect times_heard(began).sorted_by(it => it.0.index) == expected.sorted_by(it => it.0.index)
+}
+
+test "a cancel, or the root giving up, ends every actor's wait" {
+  (wait, threads, gives_up) = (each(Wait.all), each(1, 3), each(false, true))
+  (tree, actors) = flat_tree(40, Policy { max_restarts: 0 }, capacity: 2)
+  began = Clock.monotonic()
+  with Mail = Mailboxes<Memory, Letter>.of(tree) {
+    for actor in actors[1..] { send(Mail, actor, cue) }
+    if gives_up { send(Mail, actors[0], :poison(1s)) }
+    outcome = tasks.limit_waits(2s, () => {
+      run_chores(
+        tree,
+        threads,
+        me => {
+          for _ in 0..2 { pass_on(me, :note(numbered(1))) }
+          wait.take_time(1h)
+          var memory = Memory {}
+          hear(me, edit memory, numbered(0))
+        },
+        () => { _ = tasks.sleep(1h) },
+      ) catch failure {
+        return some(failure)
+      }
+
+      none
+    })
+
+    expect if gives_up {
+      outcome is some(GaveUp(_))
+    } else {
+      outcome is some(tasks.CancelReason(_))
+    }
+  }
+
+  stopped_at = if gives_up { 1s } else { 2s }
+  expect times_heard(began).sorted_by(it => it.0.index) == actors[1..].map(it => (it, stopped_at))
+  expect Witness.so_far().events.count(event => event is :undelivered(_)) == 2 * 39
+}

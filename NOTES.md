@@ -3,7 +3,6 @@
 ## Open questions
 - **Is a panic a "reported failure"?** Taken as no. An actor reports a failure with `fail`, and a panic ends the program. Containing every panic would mean copying an actor's state for each batch. A behavior can put risky work in `tasks.isolated`, which turns a panic into a failure.
 - **Can actors be added while the system runs?** The spec doesn't ask for it, so the tree is built first and then stays fixed.
-- **Should a waiting actor give up its thread?** Taken as no. So four actors that wait for room in one mailbox stall a pool of four until they time out, and rule 7 depends on behaviors returning. Yes would mean a task for each waiting actor.
 - **Should `report` get more than 5 s after a cancel?** Taken as no, so that a stuck one can't keep the program from ending. One that saves the leftover mail may then not finish, unless it uses `tasks.uncanceled`.
 - **Should an address, a supervisor or a set of mailboxes be tied to its tree?** Taken as no, so one from another tree is accepted if its number or size fits. Yes would make every address larger.
 - **Should `wait_until_idle` wait for every report?** Taken as no for a failure that a restart already covered, so a `report` that passes that one to an actor may find the system shut down. Yes would add a count to each shard.
@@ -15,7 +14,7 @@
 4. A mailbox takes a message when it has room, and never when it's full.
 5. A supervisor restarts exactly the children its policy names.
 6. A supervisor never restarts more often than its allowance, and passes the failure upward once that is spent.
-7. An actor with mail gets its turn, however busy the others are, and an idle one costs very little memory.
+7. An actor with mail gets its turn, however busy the others are and however many of them are waiting, and an idle one costs very little memory.
 
 ## Other rules that a user would notice
 - The message that an actor fails on counts as delivered, and isn't tried again.
@@ -26,6 +25,7 @@
 - A supervisor that's restarted gets its whole allowance back, as do those below it.
 - If an actor fails when a restart has already named it, the failure is reported and spends nothing. That report may come after `wait_until_idle` has returned.
 - An actor that's named twice before it gets a thread starts once.
+- A waiting actor goes on with its turn on the thread where it began. So it's late if another actor is computing there when its wait ends, even if other threads are free.
 - Threads go round groups of actors, giving each group about a batch. So under overload, an actor in a busy group waits longer than one in a quiet group.
 - When the root gives up, a sender beside `run` may fail with `:stopped` before `run` fails with `GaveUp`. `report` is told the cause either way.
 - A failure that comes once the system is stopping is reported, but restarts nothing and can't make the root give up.

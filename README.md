@@ -57,7 +57,7 @@ It prints 105 and then 101, since the failure in between gave the actor a fresh 
 
 Three things to watch for:
 - `run` only begins once the functions beside it have waited or ended, and `send` never waits. So to send more than a mailbox holds, use `send_when_room`.
-- An actor keeps its thread while it waits, even in `send_when_room`. If as many actors wait for room as there are threads, nobody makes room until one of them times out.
+- While an actor waits, its thread serves others, but the actor itself is given no mail. So if actors wait for room in each other's mailboxes, nobody makes any until one of them times out. Computing keeps the thread, and so does a call that blocks it, as most calls on files do.
 - An address is only a number. One from another tree reaches this tree's actor with that number.
 
 ## Failures

@@ -10,6 +10,7 @@ import tasks
 import ./interruptions
 import ./mailboxes { Mailbox }
 import ./policies
+import ./shifts { Duty, Roster, Shift }
 import ./slots { Slot, Turn }
 import ./supervision { Supervision }
 import ./trees
@@ -58,8 +59,8 @@ pub fn send<State: Owned, Message: Owned>(
 // or the task is canceled, it fails with the reason `:full`. A cancel only ends the wait, so a
 // canceled task can still send to a mailbox that has room.
 //
-// Careful: an actor keeps its thread while it waits here. If every thread is kept, nothing makes
-// room until one of them times out.
+// Careful: an actor is given no mail while it waits here. So if actors wait for room in each
+// other's mailboxes, nothing makes any until one of them times out.
 pub fn send_when_room<State: Owned, Message: Owned>(
   mail: port Mailboxes<State, Message>,
   to: Address,
@@ -132,6 +133,8 @@ pub fn shut_down<State: Owned, Message: Owned>(mail: port Mailboxes<State, Messa
 // - `start` makes an actor's state from its role, at first and after each restart.
 // - `receive` handles one message. If it or `start` fails, the actor's supervisor is told.
 // - `report` is given each Event, one at a time. Restarts wait for it, so keep it quick.
+//
+// While `start` or `receive` waits, its thread serves other actors.
 //
 // If the root supervisor gives up or the task is canceled, the actors' waits are canceled, the
 // messages that are left are reported, and this fails. `report` can wait for 5 s after a cancel.

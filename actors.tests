@@ -7,6 +7,7 @@ type Letter =
   | slow_note(Note)  // The actor waits in the middle of this one.
   | poison(Duration)  // The actor fails after this long.
   | relay(Note, List<Address>)  // It goes on to each of these actors, from last to first.
+  | deal(Int, List<Address>)  // The actor sends this many notes to each of these.
   | spin_until_heard(Int)  // The actor sends this to itself until that many notes have been heard.
 
 // A greeter sends a note as it starts, and a dud fails to start.
@@ -71,6 +72,9 @@ fn act_on(me: Address, edit memory: Memory, letter: Letter) {
       pass_on(next, :relay(note, route[..route.size - 1]))
     } else {
       hear(me, edit memory, note)
+    }
+    :deal(count, actors) => for actor in actors {
+      for number in 0..count { pass_on(actor, :note(numbered(number))) }
     }
     :spin_until_heard(count) => if Witness.so_far().hearings.size < count { pass_on(me, letter) }
   }
@@ -188,16 +192,12 @@ test "two busy actors take a batch each in turn, in one shard or in two" {
     run_system(tree, threads: 1, () => {
       expect wait_until_idle(Mail)  // Otherwise the turns that start actors would come between.
 
-      // This keeps the only thread busy while the mail piles up.
-      send(Mail, actors[2], :slow_note(numbered(0)))
-      expect tasks.sleep(500ms) == :woke
-      for actor in pair {
-        for number in 0..4 { send(Mail, actor, :note(numbered(number))) }
-      }
+      // An actor sends the mail, so that the only thread is busy while it piles up.
+      send(Mail, actors[2], :deal(4, pair))
     })
   }
 
-  numbers = Witness.so_far().hearings[1..].map(hearing => hearing.note.number)
+  numbers = Witness.so_far().hearings.map(hearing => hearing.note.number)
   expect numbers == [0, 1, 0, 1, 2, 3, 2, 3]
 }
 

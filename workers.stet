@@ -7,27 +7,41 @@ part of actors
 const nap = 50us
 
 // Goes round the shards, from `first_key` on, and passes each turn to `play`. It sleeps while there
-// are none, and returns once the shards are closed or the task is canceled.
+// are none. Once the shards are closed or the task is canceled, it returns when its turns have
+// ended.
 fn work<State: Owned, Message: Owned>(
   mail: port Shard<State, Message>,
   first_key: Size,
+  batch_size: Size,
+  play: concurrent fn(edit Turn<State, Message>, Int),
+) {
+  with Duty = Roster.new(first_key) {
+    shifts.in_shifts(shift => work_shift(mail, shift, batch_size, play))
+  }
+}
+
+// One task's part of that, which ends early if one of its turns waits.
+fn work_shift<State: Owned, Message: Owned>(
+  mail: port Shard<State, Message>,
+  shift: Shift,
   batch_size: Size,
   play: fn(edit Turn<State, Message>, Int),
 ) {
   shard_count = mail.get_layout(0).shard_count
   work_arrived = mail.notify_for(0, :work)
-  var key = first_key
-  while tasks.yield_now() and not mail.has_closed(key) {
-    var empty_visits = 0, found_work = false
+  var was_woken_for_nothing = false
+  while tasks.yield_now() and not mail.has_closed(0) {
+    var empty_visits = 0
     while empty_visits < shard_count and tasks.yield_now() {
-      had_work = visit(mail, key, batch_size, play)
-      found_work = found_work or had_work
+      had_work = visit(mail, Duty.next_key(shard_count), shift, batch_size, play)
+      if not Duty.is_on(shift) { return }
+      if had_work { was_woken_for_nothing = false }
       empty_visits = if had_work { 0 } else { empty_visits + 1 }
-      key = (key + 1) % shard_count
     }
 
-    if not found_work { _ = tasks.sleep(nap) }
+    if was_woken_for_nothing { _ = tasks.sleep(nap) }
     _ = work_arrived.wait_until(() => any_has_work(mail, shard_count))
+    was_woken_for_nothing = true
   }
 }
 
@@ -36,6 +50,7 @@ fn work<State: Owned, Message: Owned>(
 fn visit<State: Owned, Message: Owned>(
   mail: port Shard<State, Message>,
   key: Int,
+  shift: Shift,
   batch_size: Size,
   play: fn(edit Turn<State, Message>, Int),
 ) -> Bool {
@@ -44,8 +59,10 @@ fn visit<State: Owned, Message: Owned>(
   var played = 0
   loop {
     played += max(1, turn.batch.size())  // A turn that only starts its actor counts too.
+    Duty.begin_turn()
     play(edit turn, interruption_count)
-    if played >= batch_size or tasks.is_canceled() { break }
+    Duty.end_turn(shift)
+    if played >= batch_size or not Duty.is_on(shift) or tasks.is_canceled() { break }
     turn = mail.next_turn(key, turn, batch_size) else return true
   }
 

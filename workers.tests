@@ -223,3 +223,30 @@ test "a cancel, or the root giving up, ends every actor's wait" {
   expect times_heard(began).sorted_by(it => it.0.index) == actors[1..].map(it => (it, stopped_at))
   expect Witness.so_far().events.count(event => event is :undelivered(_)) == 2 * 39
 }
+
+test "no sender waits for room longer than one message from each of the others takes" {
+  (sender_count, capacity, threads) = (each(2, 7, 20), each(1, 4), each(1, 3))
+  (tree, actors) = flat_tree(1 + sender_count, capacity: u32(capacity))
+  with Mail = Mailboxes<Memory, Letter>.of(tree) {
+    for sender in actors[1..] { send(Mail, sender, cue) }
+    run_chores(
+      tree,
+      threads,
+      me => for number in 0..12 {
+        // Each takes a second, and room only comes once the batch in hand is done.
+        timeout = 1s * (sender_count + capacity)
+        send_when_room(
+          Mail,
+          actors[0],
+          :slow_note(Note { sender: me.index, number }),
+          timeout,
+        ) catch _ {}
+      },
+      () => {},
+    )
+  }
+
+  for sender in actors[1..] {
+    expect numbers_heard(actors[0], sender.index) == counting(0, 12)
+  }
+}

@@ -31,5 +31,6 @@
 - A failure that comes once the system is stopping is reported, but restarts nothing and can't make the root give up.
 - Once any call has found the system stopped, every later send fails with `:stopped`. A send that overlaps the stop may still be accepted, and its message is then handled or reported like any other. A `wait_until_idle` that returns false because its own task was canceled stops nothing.
 - If `run` is canceled or runs out of time, `report` is still given every failure and all the leftover mail, but its own waits only work for 5 s more.
+- Senders that wait for room get it in the order that they began to wait, at the moment that it's made. So while any are waiting, a plain `send` finds the mailbox full.
 - A cancel only ends a wait for room, so a canceled task can still send to a mailbox that has some.
 - Mailboxes serve one run. After it, every send fails with `:stopped`, and another `run` fails with `AlreadyRun`, as does one that's called while the first is still going. A first `run` on mailboxes that were already stopped starts nothing, reports their mail and succeeds.

@@ -8,6 +8,7 @@ part schedules, shards, supervisors, workers
 import cores
 import tasks
 import ./interruptions
+import ./lines { Lines }
 import ./mailboxes { Mailbox }
 import ./policies
 import ./shifts { Duty, Roster, Shift }
@@ -55,9 +56,9 @@ pub fn send<State: Owned, Message: Owned>(
   fail refused
 }
 
-// Like `send`, but if the mailbox is full, it waits up to `timeout` for room. If the time runs out
-// or the task is canceled, it fails with the reason `:full`. A cancel only ends the wait, so a
-// canceled task can still send to a mailbox that has room.
+// Like `send`, but if the mailbox is full, it waits up to `timeout` for room, which goes to whoever
+// has waited longest. If the time runs out or the task is canceled, it fails with the reason
+// `:full`. A cancel only ends the wait, so a canceled task can still send to a mailbox with room.
 //
 // Careful: an actor is given no mail while it waits here. So if actors wait for room in each
 // other's mailboxes, nothing makes any until one of them times out.
@@ -66,17 +67,19 @@ pub fn send_when_room<State: Owned, Message: Owned>(
   to: Address,
   take message: Message,
   timeout: Duration,
-) fails Undelivered<Message> uses tasks, Clock.monotonic {
+) fails Undelivered<Message> uses tasks {
   // Otherwise a loop of these would keep the thread's other tasks waiting while there's room.
   _ = tasks.yield_now()
 
   key = key_of(to)
-  var refused = mail.deliver(key, to, message) else return
-  deadline = Clock.monotonic() + timeout
-  room = mail.notify_for(key, :room(to))
-  while refused.reason is :full
-      and room.wait_until(deadline - Clock.monotonic(), () => mail.poll(key, :room(to))) {
-    refused = mail.deliver(key, to, take refused.message) else return
+  refused = match take mail.deliver_or_join_line(key, to, message) {
+    :accepted => return
+    :refused(letter) => letter
+    :in_line(ticket) => {
+      in_time = ticket.notify.wait_until(timeout, () => mail.is_wait_over(key, ticket))
+      unsent = mail.leave_line(key, ticket) else return
+      Undelivered { to, message: unsent, reason: if in_time { :stopped } else { :full } }
+    }
   }
 
   if refused.reason is :stopped { close_all(mail) }

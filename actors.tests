@@ -301,27 +301,31 @@ test "a sender doesn't wait for an actor that has stopped, or that doesn't exist
   expect Clock.monotonic() - began == 1s
 }
 
-test "a sender that loses a race for room keeps its first deadline" {
+test "room goes to the sender that has waited longest, and the others keep their deadlines" {
   (tree, actors) = flat_tree(1, capacity: 1)
-  (to, message) = (actors[0], Letter.note(numbered(1)))
+  to = actors[0]
   sim.set_max_delay(0ms)
   began = Clock.monotonic()
   with Mail = Mailboxes<Memory, Letter>.of(tree) {
-    send(Mail, to, message)
-    _ = tasks.all(
-      () => {
-        expect send_when_room(Mail, to, message, 2s) fails Undelivered { reason: :full, .. }
-      },
-      () => {
-        // The sender is told that there's room, and then finds none.
-        _ = tasks.sleep(1s)
-        Mail.poll.answer_next(true)
-        Mail.notify_for(0, :room(to)).wake_all()
-      },
-    )
+    send(Mail, to, :slow_note(numbered(0)))
+    run_system(tree, () => {
+      // Room comes each second. Senders 3 and 5 give up, from the middle and the front of the line.
+      deadlines = [1h, 1h, 500ms, 1h, 2500ms, 1h]
+      outcomes = tasks.map_index(deadlines.size, at => {
+        _ = tasks.sleep(10ms * (at + 1))
+        timeout = deadlines[at] - 10ms * (at + 1)
+        send_when_room(Mail, to, :slow_note(numbered(at + 1)), timeout) catch refused {
+          expect refused.reason == :full and refused.message == :slow_note(numbered(at + 1))
+        }
+
+        Clock.monotonic() - began
+      })
+
+      expect outcomes == [10ms, 1s, 500ms, 2s, 2500ms, 3s]
+    })
   }
 
-  expect Clock.monotonic() - began == 2s
+  expect numbers_heard(to) == [0, 1, 2, 4, 6]
 }
 
 test "mail for the last shard wakes a thread, and then every task that waits for it to be handled" {

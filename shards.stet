@@ -27,8 +27,14 @@ pub Undelivered<Message> is Shown {
   }
 }
 
-// What a task can wait for in a shard: an actor to run, room in a mailbox, or all to be idle.
-internal type Awaited = work | room(Address) | quiet
+// What a task can wait for in a shard: an actor to run, or all to be idle.
+internal type Awaited = work | quiet
+
+// What became of a message whose sender is willing to wait for room.
+internal type Delivery<Message: Owned> =
+  | accepted
+  | refused(Undelivered<Message>)
+  | in_line(lines.Ticket)
 
 internal data Layout { shard_count: Size, actor_count: Size } where shard_count >= 1
 
@@ -39,7 +45,7 @@ pub port type Shard<State: Owned, Message: Owned> {
   schedule: Schedule,
   is_closed: Bool = false,
   is_used: Bool = false,  // Whether a run has begun. Only the first shard is asked.
-  room: Signal,
+  lines: Lines<Message>,
 }
   // An actor that's ready is in the queue exactly once, and none is there twice.
   claim every actor in @schedule.ready { position_of(actor) < @slots.size }
@@ -53,18 +59,11 @@ pub port type Shard<State: Owned, Message: Owned> {
   // A request for a wake never stands once what it waits for has come, or the shard has closed.
   claim if @schedule.work.is_wanted { @schedule.ready.size == 0 and not @is_closed }
   claim if @schedule.quiet.is_wanted { @schedule.busy_count > 0 and not @is_closed }
-  claim if @room.is_wanted { not @is_closed }
-  claim every method except [vacate] {
-    if @room.is_wanted {
-      every at, before in old @slots { before.has_room() or not @slots[at].has_room() }
-    }
-  }
 
   // And only a wake ends such a request.
   claim every method {
     is_answered((old @schedule).work, @schedule.work)
       and is_answered((old @schedule).quiet, @schedule.quiet)
-      and is_answered(old @room, @room)
   }
 
   // Nobody jumps the queue, and a shard that has closed stays so.
@@ -93,9 +92,16 @@ pub port type Shard<State: Owned, Message: Owned> {
   }
 
   // Each of these methods says what it does to the slots.
-  claim every method except [add, deliver, next_turn, end_turn, pause, restart, vacate] {
-    identical(@slots, old @slots)
-  }
+  claim every method except [
+    add,
+    deliver,
+    deliver_or_join_line,
+    next_turn,
+    end_turn,
+    pause,
+    restart,
+    vacate,
+  ] { identical(@slots, old @slots) }
 
 // Returns the key of an actor's shard. The port takes it modulo the number of shards.
 fn key_of(actor: Address) -> Int { actor.index / block_size }
@@ -126,7 +132,7 @@ pub fn Shard.of<State: Owned, Message: Owned, Role: Owned>(
   var shards = List.filled_by(layout.shard_count, _ => Shard<State, Message> {
     layout,
     schedule: Schedule { work, quiet: Signal { notify: tasks.Notify.new() } },
-    room: Signal { notify: tasks.Notify.new() },
+    lines: Lines.new(),
   })
 
   for edit shard in shards {
@@ -250,6 +256,28 @@ internal fn Shard.deliver(
   none
 }
 
+// Like `deliver`, but if the mailbox is full, the message waits in its line.
+internal fn Shard.deliver_or_join_line(
+  edit self,
+  key: Int,
+  to: Address,
+  take message: Message,
+) -> Delivery<Message> uses tasks {
+  refused = @deliver(key, to, message) else return :accepted
+  if refused.reason is not :full { return :refused(refused) }
+  :in_line(@lines.join(position_of(to), take refused.message))
+}
+
+// Whether a sender's message has gone into the mailbox, or never will.
+internal fn Shard.is_wait_over(self, _key: Int, ticket: lines.Ticket) -> Bool {
+  @is_closed or @lines.has_passed(ticket)
+}
+
+// Returns a sender's message, unless it has gone into the mailbox.
+internal fn Shard.leave_line(edit self, _key: Int, ticket: lines.Ticket) -> Message? {
+  @lines.leave(ticket)
+}
+
 // Ends the caller's last turn, if it has one, and begins that of the actor that has waited longest.
 internal fn Shard.next_turn(
   edit self,
@@ -315,8 +343,9 @@ internal fn Shard.next_turn(
     slot.leave_queue()
     if not slot.is_ready() { continue }
 
-    if not slot.has_room() { @room.raise() }
+    was_full = not slot.has_room()
     turn = slot.begin_turn(actor, batch_size)
+    if was_full { @lines.admit(position_of(actor), edit slot) }
     @schedule.offer_work()
 
     // The others have all moved up.
@@ -402,7 +431,6 @@ internal fn Shard.notify_for(self, _key: Int, awaited: Awaited) -> tasks.Notify 
 
   match awaited {
     :work => @schedule.work.notify
-    :room(_) => @room.notify
     :quiet => @schedule.quiet.notify
   }
 }
@@ -412,7 +440,6 @@ internal fn Shard.poll(edit self, _key: Int, awaited: Awaited) -> Bool {
   claim result
     == (@is_closed or match awaited {
       :work => @schedule.ready.size > 0
-      :room(actor) => @slots[position_of(actor)].has_room()
       :quiet => every slot in @slots { slot.is_idle() }
     })
 
@@ -421,7 +448,6 @@ internal fn Shard.poll(edit self, _key: Int, awaited: Awaited) -> Bool {
   if @is_closed { return true }
   match awaited {
     :work if @schedule.ready.is_empty() => @schedule.work.is_wanted = true
-    :room(actor) if not @slots[position_of(actor)].has_room() => @room.is_wanted = true
     :quiet if @schedule.busy_count > 0 => @schedule.quiet.is_wanted = true
     else => return true
   }
@@ -445,14 +471,13 @@ internal fn Shard.close(edit self, _key: Int) uses tasks {
   @is_closed = true
   interruptions.add()
   @schedule.work.raise()
-  @room.raise()
+  @lines.wake_all()
   @schedule.quiet.raise()
 }
 
 spec fn Shard.signal_for(self, awaited: Awaited) -> Signal {
   match awaited {
     :work => @schedule.work
-    :room(_) => @room
     :quiet => @schedule.quiet
   }
 }

@@ -66,6 +66,15 @@ pub port type Shard<State: Owned, Message: Owned> {
       and is_answered((old @schedule).quiet, @schedule.quiet)
   }
 
+  // No sender waits for room that's there, and only these methods change the lines.
+  claim every at, slot in @slots {
+    @lines.senders(at).size == 0 or not slot.has_room() or @is_closed
+  }
+  claim every at: Size { at < @slots.size or @lines.senders(at).size == 0 }
+  claim every method except [deliver_or_join_line, leave_line, next_turn] {
+    identical(@lines, old @lines)
+  }
+
   // Nobody jumps the queue, and a shard that has closed stays so.
   claim every method except [next_turn] {
     (old @schedule).ready.items().is_prefix_of(@schedule.ready.items())
@@ -263,6 +272,32 @@ internal fn Shard.deliver_or_join_line(
   to: Address,
   take message: Message,
 ) -> Delivery<Message> uses tasks {
+  spec at = position_of(to)
+  spec is_open = to.index < old @layout.actor_count and not old @is_closed
+
+  claim match result {
+    :accepted => is_open
+      and (old @slots)[at].has_room()
+      and identical(@slots[at].waiting(), (old @slots)[at].waiting() + [old message])
+      and identical(@lines, old @lines)
+    :in_line(ticket) => is_open
+      and not @slots[at].has_room()
+      and ticket.at == at
+      and identical(
+        @lines.senders(at),
+        (old @lines).senders(at) + [lines.Sender { ticket, message: old message }],
+      )
+      and identical(@slots, old @slots)
+    :refused(refused) => not is_open
+      and refused.to == to
+      and identical(refused.message, old message)
+      and refused.reason
+        == (if to.index < @layout.actor_count { Reason.stopped } else { Reason.no_such_actor })
+      and identical(self, old self)
+  }
+
+  claim differ_only_at(at, @slots, old @slots) and @lines.differs_only_at(at, old @lines)
+
   refused = @deliver(key, to, message) else return :accepted
   if refused.reason is not :full { return :refused(refused) }
   :in_line(@lines.join(position_of(to), take refused.message))
@@ -270,11 +305,17 @@ internal fn Shard.deliver_or_join_line(
 
 // Whether a sender's message has gone into the mailbox, or never will.
 internal fn Shard.is_wait_over(self, _key: Int, ticket: lines.Ticket) -> Bool {
+  claim result
+    == (@is_closed
+      or every sender in @lines.senders(ticket.at) { sender.ticket.number > ticket.number })
+
   @is_closed or @lines.has_passed(ticket)
 }
 
 // Returns a sender's message, unless it has gone into the mailbox.
 internal fn Shard.leave_line(edit self, _key: Int, ticket: lines.Ticket) -> Message? {
+  claim @lines.has_given_back(result, ticket, old @lines)
+
   @lines.leave(ticket)
 }
 
@@ -296,9 +337,12 @@ internal fn Shard.next_turn(
       and turn.restarts == before.restarts
   }
 
-  // Mail and states only move between an actor's slot and its own turn.
+  // Mail and states only move between an actor's line, its slot and its own turn.
   claim every at, before in old @slots {
-    identical(mail_at(at, @slots[at], result), mail_at(at, before, old last))
+    identical(
+      mail_at(at, @slots[at], result) + @lines.messages(at),
+      mail_at(at, before, old last) + (old @lines).messages(at),
+    )
   }
 
   claim every at, before in old @slots {
@@ -310,11 +354,14 @@ internal fn Shard.next_turn(
       == (is_turn_at(at, result) or (before.is_running and not is_turn_at(at, old last)))
   }
 
+  // Each sender that's served is woken.
+  claim every at in 0..@slots.size { @lines.has_served(at, old @lines) }
+
   // A turn gets a whole batch, if there's that much mail, and never more.
   claim if result is some(turn) {
     at = position_of(turn.actor)
     whole_batch = min(batch_size, @slots[at].capacity)
-    turn.batch.messages().size == min(whole_batch, mail_at(at, @slots[at], result).size)
+    turn.batch.messages().size == min(whole_batch, mail_at(at, (old @slots)[at], old last).size)
   }
 
   // While the shard is open, each actor that's ready gets this turn or moves up the queue.
@@ -373,8 +420,6 @@ internal fn Shard.end_turn(edit self, _key: Int, take turn: Turn<State, Message>
 // This is false from the moment that a restart names the actor until its next turn begins, and once
 // the shard has closed.
 internal fn Shard.is_in_service(self, _key: Int, actor: Address) -> Bool {
-  claim result == (@slots[position_of(actor)].life is :live and not @is_closed)
-
   not @is_closed and @slots[position_of(actor)].life is :live
 }
 
@@ -414,6 +459,8 @@ internal fn Shard.restart(edit self, _key: Int, actor: Address) uses tasks {
 internal fn Shard.vacate(edit self, _key: Int, actor: Address) -> (State?, Mailbox<Message>)
     uses tasks {
   spec at = position_of(actor)
+
+  require @is_closed
 
   claim identical(result.1.messages(), (old @slots)[at].waiting())
     and @slots[at].waiting().size == 0
@@ -467,6 +514,9 @@ internal fn Shard.has_closed(self, _key: Int) -> Bool { @is_closed }
 // From now on, no message is accepted and no turn begins.
 internal fn Shard.close(edit self, _key: Int) uses tasks {
   claim @is_closed
+  claim every at: Size {
+    every sender in @lines.senders(at) { lines.was_woken(sender) }
+  }
 
   @is_closed = true
   interruptions.add()

@@ -72,6 +72,7 @@ internal fn in_shifts(work: concurrent fn(Shift)) { cover(1, Size.largest(), wor
 // A task can't outlive the call that started it. So if each shift started the next, none could be
 // freed before the last had ended. Splitting the range makes a tree instead, in which a shift
 // that's still waiting keeps only the few tasks above it.
+// allow(may-not-terminate): each call doubles `first` or halves the range, so it's at most 112 deep.
 fn cover(first: Shift, end: Shift, work: concurrent fn(Shift)) {
   if end - first == 1 {
     work(first)

@@ -173,3 +173,11 @@ internal spec fn Slot.waiting(self) -> [Message] { @mailbox.messages() }
 internal spec fn Slot.has_state_of(self, other: Slot<State, Message>) -> Bool {
   identical(@state, other.state) and @is_running == other.is_running
 }
+
+internal spec fn Slot.differs_only_in_mail(self, other: Slot<State, Message>) -> Bool {
+  @has_state_of(other)
+    and @capacity == other.capacity
+    and @restarts == other.restarts
+    and @life == other.life
+    and @is_queued == other.is_queued
+}

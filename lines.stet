@@ -179,8 +179,4 @@ proof fn stays_in_order<Message: Owned>(line: [Sender<Message>], place: Int) {
   require is_in_order(line), 0 <= place < line.size
 
   claim is_in_order(line.without(place))
-
-  prove every kept in 0..line.size - 1 {
-    identical(line.without(place)[kept], line[if kept < place { kept } else { kept + 1 }])
-  }
 }

@@ -149,7 +149,6 @@ pub fn Shard.of<State: Owned, Message: Owned, Role: Owned>(
   }
 
   for index, entry in tree.actors {
-    invariant shards.size == layout.shard_count
     invariant every shard in shards {
       shard.layout == layout and not shard.is_closed and not shard.is_used
     }

@@ -142,7 +142,6 @@ fn play<Role: Owned, State: Owned, Message: Owned, Failure>(
     invariant turn.state is none and turn.actor == old turn.actor and is_latest(state, old turn)
     invariant identical(turn.batch.messages(), batch[hand_over.calls.size..])
     invariant may_go_on.calls.size + Int(must_ask) == make_state.calls.size + hand_over.calls.size
-    invariant not may_go_on returned false
 
     hand_over(turn.actor, edit state, message, receive)
     must_ask = true

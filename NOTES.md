@@ -1,36 +1,37 @@
 # Notes
 
 ## Open questions
-- **Is a panic a "reported failure"?** Taken as no. An actor reports a failure with `fail`, and a panic ends the program. Containing every panic would mean copying an actor's state for each batch. A behavior can put risky work in `tasks.isolated`, which turns a panic into a failure.
-- **Can actors be added while the system runs?** The spec doesn't ask for it, so the tree is built first and then stays fixed.
-- **Should `report` get more than 5 s after a cancel?** Taken as no, so that a stuck one can't keep the program from ending. One that saves the leftover mail may then not finish, unless it uses `tasks.uncanceled`.
-- **Should an address, a supervisor or a set of mailboxes be tied to its tree?** Taken as no, so one from another tree is accepted if its number or size fits. Yes would make every address larger.
-- **Should `wait_until_idle` wait for every report?** Taken as no for a failure that a restart already covered, so a `report` that passes that one to an actor may find the system shut down. Yes would add a count to each shard.
+None.
 
 ## Rules that must always hold
 1. An actor never runs on two threads at once. It handles one message at a time, and never with an old state once it has finished the message that was in hand at its restart.
 2. Messages from one sender arrive in the order they were sent, even across a restart.
-3. No message vanishes or arrives twice: each is handed to its actor once, or reported as undeliverable.
+3. No message vanishes or arrives twice: each that was accepted is handed to its actor once, or reported as undeliverable.
 4. A mailbox takes a message when it has room, and never when it's full.
 5. A supervisor restarts exactly the children its policy names.
 6. A supervisor never restarts more often than its allowance, and passes the failure upward once that is spent.
 7. An actor with mail gets its turn, however busy the others are and however many of them are waiting, and an idle one costs very little memory.
 
 ## Other rules that a user would notice
+- A panic isn't a reported failure, and ends the program.
+- The tree is built first, and stays fixed during a run.
+- An address, a supervisor or a set of mailboxes isn't tied to its tree. One from another tree is accepted if its number or size fits.
+- An actor that sends `unique` messages has to catch `Undelivered`.
 - The message that an actor fails on counts as delivered, and isn't tried again.
 - Capacity counts the messages that are waiting, and not the batch that's being handled. The rest of a batch goes back after a failure or a restart, so a mailbox can then be over its capacity by at most one batch. A batch is never larger than the capacity.
 - Nothing that a restarted actor sends reaches an old state from the same restart.
 - Actors start, and restart, in no particular order. Mail waits for an actor that hasn't started, even before `run`.
 - One failure spends one restart, however many children are restarted. A restart stops counting once it's exactly one period old.
 - A supervisor that's restarted gets its whole allowance back, as do those below it.
-- If an actor fails when a restart has already named it, the failure is reported and spends nothing. That report may come after `wait_until_idle` has returned.
+- If an actor fails when a restart has already named it, the failure is reported and spends nothing. `wait_until_idle` needn't wait for that report, so a `report` that passes it to an actor may find the system shut down.
 - An actor that's named twice before it gets a thread starts once.
+- A waiting actor is in the middle of its message, so it isn't idle. A cancel or the root giving up ends its wait. A `shut_down` that runs out of time only ends waits for room.
 - A waiting actor goes on with its turn on the thread where it began. So it's late if another actor is computing there when its wait ends, even if other threads are free.
 - Threads go round groups of actors, giving each group about a batch. So under overload, an actor in a busy group waits longer than one in a quiet group.
 - When the root gives up, a sender beside `run` may fail with `:stopped` before `run` fails with `GaveUp`. `report` is told the cause either way.
 - A failure that comes once the system is stopping is reported, but restarts nothing and can't make the root give up.
 - Once any call has found the system stopped, every later send fails with `:stopped`. A send that overlaps the stop may still be accepted, and its message is then handled or reported like any other. A `wait_until_idle` that returns false because its own task was canceled stops nothing.
-- If `run` is canceled or runs out of time, `report` is still given every failure and all the leftover mail, but its own waits only work for 5 s more.
+- If `run` is canceled or runs out of time, `report` is still given every failure and all the leftover mail, but its own waits only work for 5 s more, unless it uses `tasks.uncanceled`.
 - Senders that wait for room get it in the order that they began to wait, at the moment that it's made. So while any are waiting, a plain `send` finds the mailbox full.
 - A cancel only ends a wait for room, so a canceled task can still send to a mailbox that has some.
 - Mailboxes serve one run. After it, every send fails with `:stopped`, and another `run` fails with `AlreadyRun`, as does one that's called while the first is still going. A first `run` on mailboxes that were already stopped starts nothing, reports their mail and succeeds.

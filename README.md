@@ -49,7 +49,7 @@ It prints 105 and then 101, since the failure in between gave the actor a fresh 
 | `Mailboxes<State, Message>.of(tree)` | Makes the mailboxes, to provide your locked port with. |
 | `run(Mail, tree, start, receive, report, options)` | Runs the actors until `shut_down`, by default on 4 threads in batches of 32 messages. The supervisors share one more thread. |
 | `send(Mail, to, message)` | Sends without waiting, from an actor or any other task. |
-| `send_when_room(Mail, to, message, timeout)` | Waits if the mailbox is full. |
+| `send_when_room(Mail, to, message, timeout)` | Waits if the mailbox is full. Room goes to whoever has waited longest. |
 | `wait_until_idle(Mail)` | Waits until no actor has anything to do. |
 | `shut_down(Mail)` | Does that, and then ends `run`. For a deadline, call it inside `tasks.limit_waits`. |
 
@@ -72,15 +72,19 @@ An undeliverable message is handed back in an `Undelivered`, with the reason. If
 
 ## Speed and memory
 
-An idle actor whose role and state are Ints takes 74 bytes, including its place in the tree, whatever its capacity. These are nanoseconds a message on four cores, from `stet build bench/main.stet -o tmp/bench && tmp/bench`.
+An idle actor whose role and state are Ints takes 74 bytes, including its place in the tree, whatever its capacity.
+
+A waiting actor takes about 3.4 KB more, besides what its behavior holds, and that's freed for reuse when its turn ends. It can be about 16 KB for one that goes on waiting while thousands of other waits come and go on its thread. Only memory limits their number, and a million at once took 3.2 GB. But a sender that gives up waiting for room takes time in proportion to those ahead of it. So canceling 10,000 that wait for one mailbox took under 0.1 s, and 100,000 took 5 s.
+
+These are nanoseconds a message on four cores, as the median of nine runs of `stet build bench/main.stet -o tmp/bench && tmp/bench`. A turn that waits costs about 1,500 more.
 
 | Load | 1 thread | 4 threads |
 |-|-:|-:|
-| A thousand actors, with full batches | 95 | 35 |
-| A thousand tokens on a ring | 116 | 42 |
-| Random sends among 100,000 actors | 440 | 239 |
-| Two actors passing one token | 242 | 368 |
-| Messages that take real work | 18,750 | 4,580 |
+| A thousand actors, with full batches | 82 | 30 |
+| A thousand tokens on a ring | 82 | 39 |
+| Random sends among 100,000 actors | 335 | 198 |
+| Two actors passing one token | 191 | 269 |
+| Messages that take real work | 13,970 | 3,460 |
 
 ## What's proved
 
@@ -94,19 +98,23 @@ The proofs are for the message and state types that this repository's programs u
 - A supervisor has allowance left exactly when it has made fewer than `max_restarts` restarts in the last `period`, so no period ever has more. Both count from when it was last restarted itself.
 - The actors that were named are passed on to be paused, and then to be restarted, before the next failure is judged. The two loops that take each one to its shard are only tested.
 
-**Mail** (mailboxes.stet, slots.stet, shards.stet, workers.stet). Actors are kept in groups called shards, each with its own lock and its own queue.
+**Mail** (mailboxes.stet, lines.stet, slots.stet, shards.stet, workers.stet). Actors are kept in groups called shards, each with its own lock and its own queue.
 - Each of a tree's actors has a mailbox of its own, with the capacity that it was given.
 - A shard accepts a message exactly when the actor exists, the shard hasn't closed and the mailbox has room. The message then goes to the back of the mailbox. Otherwise it's handed back, with the first of those reasons that applies.
+- A message whose sender will wait for room goes to the back of that mailbox's line instead, exactly when it would be refused as full. While the shard is open, nobody is in line for a mailbox that has room.
+- A line moves into its mailbox in order, and never past the capacity. Each sender that's served is woken, and closing wakes them all. One that leaves gets its own message back, exactly when that was still in the line.
 - Beginning or ending a turn, pausing an actor, restarting it and emptying its mailbox neither lose, repeat nor reorder any actor's mail.
-- A turn hands over its messages once each, in order. If the actor fails, the rest stay in the batch. The two helpers that then call your `start` and `receive` are only tested.
+- A turn hands over its messages once each, in order. If the actor fails or is told to stop, the rest stay in the batch, and nothing else ends a turn early. The two helpers that then call your `start` and `receive` are only tested.
 
 **Turns** (slots.stet, shards.stet, workers.stet)
 - A turn never begins during another of the same actor's, and it takes the actor's only state with it.
 - An actor that has failed or been paused gets no turn until it's restarted.
+- After a `start` or a message, a turn asks whether it may go on before it begins another, and begins none after a no. That the answer is no after a restart, a stop or a cancel is only tested.
 - The first turn after a restart makes a new state from the actor's role. Every other turn but the actor's very first goes on with the state that the last one left.
 - An actor that's ready is in its shard's queue exactly once. Whenever a thread asks an open shard for a turn, that actor gets it or moves up the queue. A turn has at most one batch, and no more messages than the mailbox's capacity.
 - A shard counts as quiet exactly when all of its actors are idle.
-- If a task has asked a shard to signal work, room or quiet, the step that brings it raises that signal, and so does closing.
+- If a task has asked a shard to signal work or quiet, the step that brings it raises that signal, and so does closing.
+- A shard agrees to begin a run the first time that it's asked, and never again. That `run` asks is only tested.
 
 ## What's checked at run time
 
@@ -114,11 +122,14 @@ These panic if they're false.
 - A turn is only handed back for an actor that's running.
 - The clock hasn't gone back since a supervisor's last restart, which the proof of its allowance relies on.
 - `run` is given a tree with as many actors as the mailboxes have.
+- Mailboxes are only emptied once their shard has closed.
+- The process has a counter to spare, of the 4,096 that Stet allows. All systems share one, to hear of restarts and stops without a lock.
 
 ## What's only tested
 
 - **How the steps fit together across threads,** in simulation. That covers taking each send, pause, restart and finished turn to the right shard, each sender's order, getting a failure to the supervisors, skipping one that a restart has already dealt with or that a stop caused, what `report` is told, and that it can wait during a stop. It also covers going round the shards fairly, that a signal wakes its tasks, finding the whole system idle, stopping all of it, and reporting leftover mail.
+- **That a thread serves other actors while one waits** (shifts.stet). Actors that wait in drawn ways have to keep the times that a thread each would give them, and a cancel or the root giving up has to end every wait. The waits are sleeps, and waits for room, for a wake and for other tasks. No test uses a socket.
 - **The most mail that an actor can hold,** which is a full mailbox and one batch, however often it fails. The proofs only limit what's accepted, and the size of a batch.
 - **The order of the actors in a `Restart`** is compared with a plain model, on random trees, along with the rest of each decision.
-- **On real threads,** test/stress.stet checks exclusion, order, restarts, each actor's state and waiting for room. test/stopping.stet stops a busy system 600 times, by spent allowances or a deadline, while senders are still sending. Every message that was accepted has to be heard or reported, once and in order, and none may be accepted after its sender has found the system stopped.
-- **Memory.** test/memory.stet measures a million idle actors.
+- **On real threads,** test/stress.stet checks exclusion, order, restarts, each actor's state and waiting for room. test/stopping.stet stops a busy system 600 times, by spent allowances or a deadline, while senders are still sending. Every message that was accepted has to be heard or reported, once and in order, and none may be accepted after its sender has found the system stopped. test/interrupting.stet restarts, stops and cancels an actor that never waits, and test/crowds.stet has 10,000 actors wait at once.
+- **Memory.** test/memory.stet measures a million idle actors, and test/crowds.stet measures waiting ones.

@@ -1,8 +1,7 @@
 // Keeps a thread at work while its actors wait.
 //
 // One task at a time is on duty, and looks for turns to play. If one of those waits, a relief takes
-// over the thread, and the task only finishes that turn. So a turn that doesn't wait starts no
-// task.
+// over the thread, and the task only finishes that turn. A turn that doesn't wait starts no task.
 //
 // Nothing tells us of a wait. But a thread only switches tasks at one, so the relief is woken as a
 // turn begins, and if it finds that turn still in play when it runs, the turn must be waiting.
@@ -72,7 +71,7 @@ internal fn in_shifts(work: concurrent fn(Shift)) { cover(1, Size.largest(), wor
 // A task can't outlive the call that started it. So if each shift started the next, none could be
 // freed before the last had ended. Splitting the range makes a tree instead, in which a shift
 // that's still waiting keeps only the few tasks above it.
-// allow(may-not-terminate): each call doubles `first` or halves the range, so it's at most 112 deep.
+// allow(may-not-terminate): each call doubles `first` or halves the range.
 fn cover(first: Shift, end: Shift, work: concurrent fn(Shift)) {
   if end - first == 1 {
     work(first)

@@ -7,8 +7,7 @@ part of actors
 const nap = 50us
 
 // Goes round the shards, from `first_key` on, and passes each turn to `play`. It sleeps while there
-// are none. Once the shards are closed or the task is canceled, it returns when its turns have
-// ended.
+// are none. Once the shards are closed or the task is canceled, it returns as its last turn ends.
 fn work<State: Owned, Message: Owned>(
   mail: port Shard<State, Message>,
   first_key: Size,

@@ -6,15 +6,16 @@ import tasks
 
 const crowd_size = 10_000
 const notes_each = 10
+const doze_count = 200_000
 
-// Scripts get a development build, which takes about 4,300 bytes. A release takes 3,500.
+// Scripts get a development build, which takes about 4,300 bytes. A release takes 3,400.
 const max_bytes_each = 5000
 
 // Each check takes well under a second, unless its cost grows with the square of the crowd.
 const time_limit = 10s
 
 // A note has its sender's number, and how many that sender had sent before it.
-type Message = send_notes(Address) | note(Int, Int) | sleep
+type Message = send_notes(Address) | note(Int, Int) | sleep | doze(Int)
 data Refused {}
 
 data Tally { heard: Map<Int, Int> = Map(), sleepers: Int = 0 }
@@ -41,6 +42,10 @@ fn receive(me: Address, edit _state: Int, message: Message) {
     :sleep => {
       Witness.add_sleeper()
       _ = tasks.sleep(1h)
+    }
+    :doze(times) => {
+      _ = tasks.sleep(0s)
+      if times > 1 { post(me, :doze(times - 1)) }
     }
   }
 }
@@ -83,7 +88,16 @@ fn check_senders(crowd: [Address], receiver: Address) {
   Console.print("the senders took {Clock.monotonic() - began}")
 }
 
-type Check = sleepers | senders
+// Some actor is always waiting, so this fails if a wait that has ended is kept for a later one.
+fn check_dozers(dozers: [Address]) {
+  baseline = resident_bytes()
+  for actor in dozers { post(actor, :doze(doze_count / dozers.size)) }
+  if not actors.wait_until_idle(Mail) { panic("the dozers took too long") }
+  bytes_each = (resident_bytes() - baseline) / doze_count
+  if bytes_each > max_bytes_each / 20 { panic("waits that have ended still take memory") }
+}
+
+type Check = sleepers | dozers | senders
 
 // The end of a check cancels the run, which has to end every sleep.
 fn Check.run(self, threads: actors.ThreadCount) {
@@ -98,6 +112,7 @@ fn Check.run(self, threads: actors.ThreadCount) {
         () => actors.run(Mail, tree, (_, role) => role, receive, report, options) catch _ {},
         () => match self {
           :sleepers => check_sleepers(crowd, receiver)
+          :dozers => check_dozers(crowd[..100])
           :senders => check_senders(crowd, receiver)
         },
       ),
@@ -107,5 +122,6 @@ fn Check.run(self, threads: actors.ThreadCount) {
 
 fn main() {
   Check.sleepers.run(4)  // This goes first, since memory that was freed still counts as resident.
+  Check.dozers.run(1)
   for threads in [1, 4] { Check.senders.run(threads) }
 }

@@ -278,6 +278,8 @@ internal fn Shard.deliver_or_join_line(
     :accepted => is_open
       and (old @slots)[at].has_room()
       and identical(@slots[at].waiting(), (old @slots)[at].waiting() + [old message])
+      and @slots[at].life == (old @slots)[at].life
+      and @slots[at].has_state_of((old @slots)[at])
       and identical(@lines, old @lines)
     :in_line(ticket) => is_open
       and not @slots[at].has_room()

@@ -1,20 +1,29 @@
 # Notes
 
 ## Open questions
-None.
+- Does a temporary actor that fails once the system is stopping get an end? The ticket says that it's finished by the time its failure is reported, and also that nothing can be finished in a stopped system. For now it does: its mail is reported as finished, and then its end.
 
 ## Rules that must always hold
 1. An actor never runs on two threads at once. It handles one message at a time, and never with an old state once it has finished the message that was in hand at its restart.
 2. Messages from one sender arrive in the order they were sent, even across a restart.
 3. No message vanishes or arrives twice: each that was accepted is handed to its actor once, or reported as undeliverable.
 4. A mailbox takes a message when it has room, and never when it's full.
-5. A supervisor restarts exactly the children its policy names.
+5. A restart covers exactly the children that the policy names, among those that the supervisor has at that moment.
 6. A supervisor never restarts more often than its allowance, and passes the failure upward once that is spent.
-7. An actor with mail gets its turn, however busy the others are and however many of them are waiting, and an idle one costs very little memory.
+7. An actor with mail gets its turn, however busy the others are and however many of them are waiting, and an idle one, built or added, costs under 128 bytes.
+8. An address never reaches any actor but its own, and no two actors of one system ever have equal ones.
+9. A finished actor begins nothing after what it has in hand, and no restart brings it back. Its remaining mail is reported in order, and then its end, once, even if the system stops.
+10. An add or a finish that overlaps a restart or a stop counts as wholly before it or wholly after.
+11. Memory follows the most actors that there have been at once, and an add or a finish takes about as long however many siblings there are.
 
 ## Other rules that a user would notice
 - A panic isn't a reported failure, and ends the program.
-- The tree is built first, and stays fixed during a run.
+- Supervisors are built first, and stay fixed. Actors can be added and finished once the mailboxes exist, which leaves the tree as it was built.
+- A supervisor's limit counts the actors that were added directly under it. A finished one counts until just before its end is reported, so a slow `report` holds up adds.
+- A finish that comes after an actor's failure, but before its supervisor has dealt with that, leaves the failure only reported.
+- A restart is decided before its first report. So an actor that's added during those reports isn't in it, and one that's finished then is still listed, but doesn't start again.
+- A finished actor's failure is reported before its mail and its end. Ends that are still due at a stop are reported once every actor has completed what it had in hand.
+- A sender that was waiting for room when the actor was finished is refused as finished, even if the system stops before it wakes.
 - An address, a supervisor or a set of mailboxes isn't tied to its tree. One from another tree is accepted if its number or size fits.
 - An actor that sends `unique` messages has to catch `Undelivered`.
 - The message that an actor fails on counts as delivered, and isn't tried again.

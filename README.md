@@ -13,7 +13,7 @@ import tasks
 data Overdrawn {}
 
 // Each actor's state is a balance, and each message is an amount to add to it.
-locked port Mail = actors.Mailboxes<Int, i32>
+locked port Mail = actors.Mailboxes<Int, Int, i32>
 
 fn receive(_me: Address, edit balance: Int, take amount: i32) {
   balance += amount
@@ -27,7 +27,7 @@ fn main() {
   var tree = Tree<Int>.new(Policy { strategy: :one_for_one, max_restarts: 3, period: 5s })
   account = tree.add_actor(tree.root(), role: 100, capacity: 16)
 
-  with Mail = actors.Mailboxes<Int, i32>.of(tree) {
+  with Mail = actors.Mailboxes<Int, Int, i32>.of(tree) {
     _ = tasks.all(
       () => actors.run(Mail, tree, (_, opening_balance) => opening_balance, receive, report),
       () => {
@@ -46,7 +46,7 @@ It prints 105 and then 101, since the failure in between gave the actor a fresh 
 | `Tree.new(policy)` | Makes a tree with a root supervisor. |
 | `tree.add_supervisor(parent, policy)` | Adds a supervisor below another. |
 | `tree.add_actor(parent, role, capacity)` | Adds an actor, and returns its address. The role is any value that you can start it from. |
-| `Mailboxes<State, Message>.of(tree)` | Makes the mailboxes, to provide your locked port with. |
+| `Mailboxes<Role, State, Message>.of(tree)` | Makes the mailboxes, to provide your locked port with. |
 | `run(Mail, tree, start, receive, report, options)` | Runs the actors until `shut_down`, by default on 4 threads in batches of 32 messages. The supervisors share one more thread. |
 | `send(Mail, to, message)` | Sends without waiting, from an actor or any other task. |
 | `send_when_room(Mail, to, message, timeout)` | Waits if the mailbox is full. Room goes to whoever has waited longest. |

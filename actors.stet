@@ -11,9 +11,10 @@ import ./interruptions
 import ./lines { Lines }
 import ./mailboxes { Mailbox }
 import ./policies
+import ./registers { Register }
 import ./shifts { Duty, Roster, Shift }
 import ./slots { Slot, Turn }
-import ./supervision { Supervision }
+import ./supervision { Verdict }
 import ./trees
 
 pub type Period = policies.Period
@@ -29,7 +30,7 @@ pub type Restart = supervision.Restart
 
 // Holds the actors' states and messages. Make a locked port from it, provide that with `of`,
 // and pass the port to this module's functions.
-pub type Mailboxes<State: Owned, Message: Owned> = Shard<State, Message>
+pub type Mailboxes<Role: Owned, State: Owned, Message: Owned> = Shard<Role, State, Message>
 
 // A program can have 256 threads, and the pool isn't given the caller's or the supervisors'.
 pub type ThreadCount = Int where 1 <= it <= 254
@@ -46,8 +47,8 @@ pub AlreadyRun is Shown {
 }
 
 // Puts a message in an actor's mailbox, without waiting. If it can't, the failure has the message.
-pub fn send<State: Owned, Message: Owned>(
-  mail: port Mailboxes<State, Message>,
+pub fn send<Role: Owned, State: Owned, Message: Owned>(
+  mail: port Mailboxes<Role, State, Message>,
   to: Address,
   take message: Message,
 ) fails Undelivered<Message> {
@@ -62,8 +63,8 @@ pub fn send<State: Owned, Message: Owned>(
 //
 // Careful: an actor is given no mail while it waits here. So if actors wait for room in each
 // other's mailboxes, nothing makes any until one of them times out.
-pub fn send_when_room<State: Owned, Message: Owned>(
-  mail: port Mailboxes<State, Message>,
+pub fn send_when_room<Role: Owned, State: Owned, Message: Owned>(
+  mail: port Mailboxes<Role, State, Message>,
   to: Address,
   take message: Message,
   timeout: Duration,
@@ -89,8 +90,9 @@ pub fn send_when_room<State: Owned, Message: Owned>(
 // Waits for a moment when every actor has started and has no message left to handle. Returns false
 // if the system stops first, or the task is canceled. An actor that called it would wait for
 // itself.
-pub fn wait_until_idle<State: Owned, Message: Owned>(mail: port Mailboxes<State, Message>) -> Bool
-    uses tasks {
+pub fn wait_until_idle<Role: Owned, State: Owned, Message: Owned>(
+  mail: port Mailboxes<Role, State, Message>,
+) -> Bool uses tasks {
   // A message can pass from a shard that's yet to be looked at into one that has been. But if two
   // passes in a row find the same stamps, nothing moved between them.
   var last_total: Int? = none
@@ -105,8 +107,8 @@ pub fn wait_until_idle<State: Owned, Message: Owned>(mail: port Mailboxes<State,
   }
 }
 
-fn wait_for_quiet<State: Owned, Message: Owned>(
-  mail: port Mailboxes<State, Message>,
+fn wait_for_quiet<Role: Owned, State: Owned, Message: Owned>(
+  mail: port Mailboxes<Role, State, Message>,
   key: Int,
 ) -> Size? {
   quiet = mail.notify_for(key, :quiet)
@@ -125,7 +127,9 @@ fn wait_for_quiet<State: Owned, Message: Owned>(
 
 // Waits until the actors are idle, and then ends `run`. If that wait is canceled or runs out of
 // time, each running actor just finishes the message in hand, and the rest are reported.
-pub fn shut_down<State: Owned, Message: Owned>(mail: port Mailboxes<State, Message>) uses tasks {
+pub fn shut_down<Role: Owned, State: Owned, Message: Owned>(
+  mail: port Mailboxes<Role, State, Message>,
+) uses tasks {
   _ = wait_until_idle(mail)
   close_all(mail)
 }
@@ -144,14 +148,14 @@ pub fn shut_down<State: Owned, Message: Owned>(mail: port Mailboxes<State, Messa
 //
 // Mailboxes serve one run. A second fails at once with AlreadyRun, however the first one ended.
 pub fn run<Role: Owned, State: Owned, Message: Owned, Failure: Copy + Owned>(
-  mail: port Mailboxes<State, Message>,
+  mail: port Mailboxes<Role, State, Message>,
   tree: Tree<Role>,
   start: concurrent fn(Address, Role) -> State fails Failure,
   receive: concurrent fn(Address, edit State, take Message) fails Failure,
   report: concurrent fn(take Event<Message, Failure>),
   options: Options = Options {},
 ) fails GaveUp | AlreadyRun | tasks.CancelReason uses tasks, Clock.monotonic {
-  if not mail.begin_run(0) { fail AlreadyRun {} }
+  if not mail.begin_run(0, tree) { fail AlreadyRun {} }
   layout = mail.get_layout(0)
   if layout.actor_count != tree.actors.size { panic("the mailboxes were made from another tree") }
 

@@ -38,7 +38,7 @@ fn Record.reported(edit self, take event: Event<Letter, Trouble>) { @events.push
 fn Record.so_far(self) -> Record { self }
 
 locked port Witness = Record { enter, leave, started, heard, reported, so_far }
-locked port Mail = Mailboxes<Memory, Letter>
+locked port Mail = Mailboxes<Role, Memory, Letter>
 
 fn start(me: Address, role: Role) -> Memory {
   Witness.enter(me)
@@ -124,7 +124,7 @@ with Witness = Record {}
 
 test "a run starts every actor, and handles all the mail before it shuts down" {
   (tree, actors) = flat_tree(each(0, 1, 40))
-  with Mail = Mailboxes<Memory, Letter>.of(tree) {
+  with Mail = Mailboxes<Role, Memory, Letter>.of(tree) {
     for actor in actors { send(Mail, actor, :note(numbered(1))) }
     run_system(tree, () => {
       for actor in actors { send(Mail, actor, :note(numbered(2))) }
@@ -141,7 +141,7 @@ test "a run starts every actor, and handles all the mail before it shuts down" {
 test "an actor runs on one thread at a time, and hears each sender in order" {
   (tree, actors) = flat_tree(18)
   target = actors[0]
-  with Mail = Mailboxes<Memory, Letter>.of(tree) {
+  with Mail = Mailboxes<Role, Memory, Letter>.of(tree) {
     // Sender 0 writes to the target itself, and the others are actors in two shards.
     run_system(tree, () => tasks.each_index(3, sender => {
       for number in 0..4 {
@@ -164,7 +164,7 @@ test "an actor runs on one thread at a time, and hears each sender in order" {
 test "the system isn't idle while a message is passing between shards" {
   (tree, actors) = flat_tree(33)
   route = [0, 32, 0, 16, 0, 16].map(at => actors[at])
-  with Mail = Mailboxes<Memory, Letter>.of(tree) {
+  with Mail = Mailboxes<Role, Memory, Letter>.of(tree) {
     run_system(tree, () => {
       expect wait_until_idle(Mail)
       send(Mail, actors[32], :relay(numbered(1), route))
@@ -175,7 +175,7 @@ test "the system isn't idle while a message is passing between shards" {
 
 test "an actor that always has mail doesn't starve its own shard or another" {
   (tree, actors) = flat_tree(17)
-  with Mail = Mailboxes<Memory, Letter>.of(tree) {
+  with Mail = Mailboxes<Role, Memory, Letter>.of(tree) {
     send(Mail, actors[0], :spin_until_heard(2))
     for at in [1, 16] { send(Mail, actors[at], :note(numbered(1))) }
     run_system(tree, threads: 1, () => {})
@@ -187,7 +187,7 @@ test "an actor that always has mail doesn't starve its own shard or another" {
 test "two busy actors take a batch each in turn, in one shard or in two" {
   (tree, actors) = flat_tree(17)
   pair = [actors[0], actors[each(1, 16)]]
-  with Mail = Mailboxes<Memory, Letter>.of(tree) {
+  with Mail = Mailboxes<Role, Memory, Letter>.of(tree) {
     sim.set_max_delay(0ms)
     run_system(tree, threads: 1, () => {
       expect wait_until_idle(Mail)  // Otherwise the turns that start actors would come between.
@@ -204,7 +204,7 @@ test "two busy actors take a batch each in turn, in one shard or in two" {
 test "sleeping threads wake to share out slow work" {
   (tree, actors) = flat_tree(3)
   sim.set_max_delay(0ms)
-  with Mail = Mailboxes<Memory, Letter>.of(tree) {
+  with Mail = Mailboxes<Role, Memory, Letter>.of(tree) {
     run_system(tree, () => {
       _ = tasks.sleep(1m)
       for actor in actors { send(Mail, actor, :slow_note(numbered(1))) }
@@ -215,7 +215,7 @@ test "sleeping threads wake to share out slow work" {
 
 test "senders that wait for room all get through a mailbox of one, in order" {
   (tree, actors) = flat_tree(1, capacity: 1)
-  with Mail = Mailboxes<Memory, Letter>.of(tree) {
+  with Mail = Mailboxes<Role, Memory, Letter>.of(tree) {
     run_system(tree, () => tasks.each_index(3, sender => {
       for number in 0..3 {
         send_when_room(Mail, actors[0], :note(Note { sender, number }), 1h)
@@ -231,7 +231,7 @@ test "a waiting sender goes on as soon as there's room, or gets its message back
   to = actors[actors.size - 1]
   message = Letter.slow_note(numbered(1))
   sim.set_max_delay(0ms)
-  with Mail = Mailboxes<Memory, Letter>.of(tree) {
+  with Mail = Mailboxes<Role, Memory, Letter>.of(tree) {
     run_system(tree, () => {
       began = Clock.monotonic()
       for _ in 0..2 { send_when_room(Mail, to, message, 1h) }
@@ -253,7 +253,7 @@ test "a waiting sender goes on as soon as there's room, or gets its message back
 
 test "a sender that always finds room doesn't keep another task from shutting down" {
   (tree, actors) = flat_tree(1, capacity: 100_000)
-  with Mail = Mailboxes<Memory, Letter>.of(tree) {
+  with Mail = Mailboxes<Role, Memory, Letter>.of(tree) {
     (refusal, _) = tasks.all(
       () => {
         for number in 0..100_000 {
@@ -280,7 +280,7 @@ test "a sender doesn't wait for an actor that has stopped, or that doesn't exist
   message = Letter.note(numbered(1))
   sim.set_max_delay(0ms)
   began = Clock.monotonic()
-  with Mail = Mailboxes<Memory, Letter>.of(tree) {
+  with Mail = Mailboxes<Role, Memory, Letter>.of(tree) {
     expect send_when_room(Mail, stranger, message, 1h) fails Undelivered {
       reason: :no_such_actor,
       ..,
@@ -306,7 +306,7 @@ test "room goes to the sender that has waited longest, and the others keep their
   to = actors[0]
   sim.set_max_delay(0ms)
   began = Clock.monotonic()
-  with Mail = Mailboxes<Memory, Letter>.of(tree) {
+  with Mail = Mailboxes<Role, Memory, Letter>.of(tree) {
     send(Mail, to, :slow_note(numbered(0)))
     run_system(tree, () => {
       // Room comes each second. Senders 3 and 5 give up, from the middle and the front of the line.
@@ -332,7 +332,7 @@ test "mail for the last shard wakes a thread, and then every task that waits for
   (tree, actors) = flat_tree(block_size * max_shards)
   last = actors[actors.size - 1]
   sim.set_max_delay(0ms)
-  with Mail = Mailboxes<Memory, Letter>.of(tree) {
+  with Mail = Mailboxes<Role, Memory, Letter>.of(tree) {
     _ = tasks.all(
       () => run(Mail, tree, start, receive, Witness.reported),
       () => {
@@ -353,7 +353,7 @@ test "mail for the last shard wakes a thread, and then every task that waits for
 
 test "a shard whose actors are starting doesn't hold up another" {
   (tree, actors) = flat_tree(block_size + 1)
-  with Mail = Mailboxes<Memory, Letter>.of(tree) {
+  with Mail = Mailboxes<Role, Memory, Letter>.of(tree) {
     run_system(tree, threads: 1, () => {})
   }
 
@@ -364,7 +364,7 @@ test "room in one mailbox wakes its sender, though others in the shard have wait
   (tree, actors) = flat_tree(3, capacity: 1)
   message = Letter.note(numbered(1))
   sim.set_max_delay(0ms)
-  with Mail = Mailboxes<Memory, Letter>.of(tree) {
+  with Mail = Mailboxes<Role, Memory, Letter>.of(tree) {
     // These go before the run, so that none of them has to wait for a thread's nap to end.
     busy_for = [3s, 1s, 2s]
     for at, actor in actors { send(Mail, actor, :poison(busy_for[at])) }
@@ -381,7 +381,7 @@ test "room in one mailbox wakes its sender, though others in the shard have wait
 
 unique type Ticket { number: Int }
 
-locked port TicketMail = Mailboxes<Ticket?, Ticket>
+locked port TicketMail = Mailboxes<Role, Ticket?, Ticket>
 
 // It keeps each ticket until the next comes, and then passes it on.
 fn hold_ticket(to: Address, edit held: Ticket?, take ticket: Ticket) {
@@ -392,7 +392,7 @@ fn hold_ticket(to: Address, edit held: Ticket?, take ticket: Ticket) {
 test "states and messages can be unique" {
   var tree = Tree<Role>.new()
   (holder, last) = (tree.add_actor(tree.root(), :plain), tree.add_actor(tree.root(), :plain))
-  with TicketMail = Mailboxes<Ticket?, Ticket>.of(tree) {
+  with TicketMail = Mailboxes<Role, Ticket?, Ticket>.of(tree) {
     for number in 0..3 { send(TicketMail, holder, Ticket { number }) }
     _ = tasks.all(
       () => run(

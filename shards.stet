@@ -39,13 +39,14 @@ internal type Delivery<Message: Owned> =
 internal data Layout { shard_count: Size, actor_count: Size } where shard_count >= 1
 
 // One shard. The first argument of each method is the key that picked it from the port's list.
-pub port type Shard<State: Owned, Message: Owned> {
+pub port type Shard<Role: Owned, State: Owned, Message: Owned> {
   layout: Layout,
   slots: List<Slot<State, Message>> = [],
   schedule: Schedule,
   is_closed: Bool = false,
   is_used: Bool = false,  // Whether a run has begun. Only the first shard is asked.
   lines: Lines<Message>,
+  register: Register,  // Only the first shard's is used.
 }
   // An actor that's ready is in the queue exactly once, and none is there twice.
   claim every actor in @schedule.ready { position_of(actor) < @slots.size }
@@ -79,7 +80,7 @@ pub port type Shard<State: Owned, Message: Owned> {
   claim every method except [next_turn] {
     (old @schedule).ready.items().is_prefix_of(@schedule.ready.items())
   }
-  claim every method except [close] { @is_closed == old @is_closed }
+  claim every method except [close, judge] { @is_closed == old @is_closed }
   claim every method except [begin_run] { @is_used == old @is_used }
   claim every method { @layout == old @layout }
   claim every method except [add] { @slots.size == old @slots.size }
@@ -116,9 +117,9 @@ pub port type Shard<State: Owned, Message: Owned> {
 fn key_of(actor: Address) -> Int { actor.index / block_size }
 
 // Returns an empty mailbox for each of the tree's actors. They serve for one call of `run`.
-pub fn Shard.of<State: Owned, Message: Owned, Role: Owned>(
+pub fn Shard.of<Role: Owned, State: Owned, Message: Owned>(
   tree: Tree<Role>,
-) -> List<Mailboxes<State, Message>> uses tasks {
+) -> List<Mailboxes<Role, State, Message>> uses tasks {
   // Every actor has a slot where its address leads, with the capacity that it was given.
   claim result.size == shard_count_for(tree.actors.size)
   claim every shard in result {
@@ -138,10 +139,11 @@ pub fn Shard.of<State: Owned, Message: Owned, Role: Owned>(
 
   // A thread waits for work in any shard, so they share that Notify.
   work = Signal { notify: tasks.Notify.new() }
-  var shards = List.filled_by(layout.shard_count, _ => Shard<State, Message> {
+  var shards = List.filled_by(layout.shard_count, _ => Shard<Role, State, Message> {
     layout,
     schedule: Schedule { work, quiet: Signal { notify: tasks.Notify.new() } },
     lines: Lines.new(),
+    register: Register.new(),
   })
 
   for edit shard in shards {
@@ -189,8 +191,8 @@ spec fn slot_count(actor_count: Int, key: Int) -> Int {
   actor_count / round * block_size + (actor_count % round - key * block_size).clamp(0, block_size)
 }
 
-spec fn has_new_slot<State: Owned, Message: Owned>(
-  shards: [Shard<State, Message>],
+spec fn has_new_slot<Role: Owned, State: Owned, Message: Owned>(
+  shards: [Shard<Role, State, Message>],
   actor: Address,
   capacity: Capacity,
 ) -> Bool {
@@ -217,10 +219,29 @@ pub proof fn slots_are_apart(actor_count: Size, a: Address, b: Address) {
 internal fn Shard.get_layout(self, _key: Int) -> Layout { @layout }
 
 // Returns true the first time, and false ever after.
-internal fn Shard.begin_run(edit self, _key: Int) -> Bool {
+internal fn Shard.begin_run(edit self, _key: Int, tree: Tree<Role>) -> Bool {
   claim result == not old @is_used and @is_used
 
-  not replace(edit @is_used, true)
+  if replace(edit @is_used, true) { return false }
+  @register.begin_run(tree)
+  true
+}
+
+// Decides what an actor's failure leads to, which is nothing once the system is stopping.
+internal fn Shard.judge(
+  edit self,
+  key: Int,
+  tree: Tree<Role>,
+  failed: Address,
+  now: MonotonicTime,
+) -> Verdict? uses tasks {
+  claim if old @is_closed { result is none and identical(self, old self) }
+  claim @is_closed == (old @is_closed or (result is some(verdict) and verdict.restart is none))
+
+  if @is_closed { return none }
+  verdict = @register.judge(tree, failed, now)
+  if verdict.restart is none { @close(key) }
+  verdict
 }
 
 // Puts a message in an actor's mailbox, or else returns it.

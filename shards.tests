@@ -1,8 +1,8 @@
 // Returns one shard whose actors have all been started, and their addresses.
-fn started(count: Size) -> (Shard<Int, Text>, List<Address>) {
+fn started(count: Size) -> (Shard<Int, Int, Text>, List<Address>) {
   var tree = Tree<Int>.new()
   addresses = List.filled_by(count, _ => tree.add_actor(tree.root(), 0, capacity: 3))
-  var all = Shard<Int, Text>.of(tree)
+  var all = Shard<Int, Int, Text>.of(tree)
   var shard = all.remove(0)
   while take shard.next_turn(0, none, 1) is some(begun) {
     var turn = take begun
@@ -58,7 +58,7 @@ test "every actor has a slot of its own, however many shards there are" {
   count = each(0, 1, block_size, block_size + 1, all_shards, all_shards + 1, 2 * all_shards + 5)
   var tree = Tree<Int>.new()
   actors = List.filled_by(count, _ => tree.add_actor(tree.root(), 0, capacity: 1))
-  var shards = Shard<Int, Int>.of(tree)
+  var shards = Shard<Int, Int, Int>.of(tree)
   for actor in actors {
     edit shard = shards[key_of(actor) % shards.size]
     expect shard.deliver(0, actor, 1) is none and shard.deliver(0, actor, 2)?.reason == :full

@@ -4,7 +4,7 @@ import ./policies { Allowance }
 import ./trees { Address, Child, Place, Supervisor, Tree }
 
 // The allowance of each of a tree's supervisors.
-internal type Supervision { allowances: List<Allowance> }
+internal type Supervision { pub readonly allowances: List<Allowance> }
 
 // `gave_up` lists the supervisors that passed the failure upward, lowest first. `restart` is none
 // if even the root did.
@@ -12,6 +12,8 @@ internal data Verdict { gave_up: List<Supervisor>, restart: Restart? }
 
 // A supervisor restarted some children, and these are all the actors among them and below them.
 pub data Restart { supervisor: Supervisor, actors: List<Address> }
+
+internal fn Supervision.empty() -> Supervision { Supervision { allowances: [] } }
 
 internal fn Supervision.new<Role: Owned>(tree: Tree<Role>) -> Supervision {
   claim result.is_for(tree) and every allowance in result.allowances { allowance.history.size == 0 }
@@ -29,9 +31,9 @@ internal fn Supervision.judge<Role: Owned>(
   spec before = old @allowances
   spec actor = Child.actor(failed)
 
-  proved require @is_for(tree)
+  require @allowances.size == tree.supervisors.size
 
-  claim @is_for(tree)
+  claim if (old self).is_for(tree) { @is_for(tree) }
 
   // The supervisor that restarts is above the actor, and had a restart left.
   claim if result.restart is some(restart) {
@@ -108,9 +110,10 @@ internal fn Supervision.judge<Role: Owned>(
 
 // A supervisor that's among those restarted gets its whole allowance back.
 fn Supervision.restart_for<Role: Owned>(edit self, tree: Tree<Role>, failed: Place) -> Restart {
-  proved require @is_for(tree)
+  proved require @allowances.size == tree.supervisors.size
 
-  claim @is_for(tree) and result.supervisor == failed.parent
+  claim if (old self).is_for(tree) { @is_for(tree) }
+  claim result.supervisor == failed.parent
   claim every other: Address {
     result.actors.count_of(other) == Int(goes_with(tree, failed, :actor(other)))
   }

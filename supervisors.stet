@@ -59,74 +59,95 @@ IncidentQueue<Failure> is Incidents<Failure> {
 // Deals with failures until the shards are closed, the task can't wait any more or the root gives
 // up. `news` is woken for each incident, and after the shards are closed.
 fn supervise<Role: Owned, State: Owned, Message: Owned, Failure: Owned>(
-  mail: port Shard<State, Message>,
+  mail: port Shard<Role, State, Message>,
   tree: Tree<Role>,
   news: tasks.Notify,
   report: fn(take Event<Message, Failure>),
 ) fails GaveUp {
-  // Each verdict is carried out once, on just the actors that it names.
-  claim before pause_each(_, actors) {
-    last Supervision.judge returned verdict
-      and verdict.restart is some(restart)
-      and restart.actors == actors
+  // Each verdict is carried out once, before the next failure is judged.
+  claim before carry_out(_, verdict, _, _, _) {
+    last judge returned some(latest) and latest == verdict
   }
 
-  claim before Supervision.judge { restart_each.calls.size == Supervision.judge.calls.size }
-  claim if succeeds { restart_each.calls.size == Supervision.judge.calls.size }
+  claim before judge {
+    carry_out.calls.size == judge.calls.count(call => call.result is not none)
+  }
+
+  claim carry_out.calls.size == judge.calls.count(call => call.result is not none)
   claim if fails {
-    last Supervision.judge returned verdict and verdict.restart is none
+    last judge returned some(verdict) and verdict.restart is none
   }
 
-  // No actor is restarted until all of them are paused. Otherwise one could start and write to a
-  // sibling, whose old state would handle the message and then be dropped.
-  claim before restart_each(_, actors) {
-    pause_each.calls.size == restart_each.calls.size + 1
-      and last pause_each(_, paused) returned _
-      and paused == actors
-  }
-
-  var supervisors = Supervision.new(tree)
   while tasks.may_wait() and not mail.has_closed(0) {
     Incident { actor, restarts, failure } = Incidents<Failure>.next() else {
       _ = news.wait()
       continue
     }
 
-    // A stop makes actors fail, and may have come since this loop last looked. And if two siblings
-    // fail together and the first failure restarts both, the second needs nothing.
-    if mail.has_closed(0) or mail.restarts_of(key_of(actor), actor) != restarts {
-      report(:failed(actor, failure))
-      continue
-    }
-
-    verdict = supervisors.judge(tree, actor, Clock.monotonic())
-    if verdict.restart is some(planned) {
-      pause_each(mail, planned.actors)
+    if judge(mail, tree, actor, restarts) is some(verdict) {
+      carry_out(mail, verdict, actor, failure, report)
     } else {
-      close_all(mail)
+      report(:failed(actor, failure))
     }
-
-    // The reports come before the restarts, so the system is never idle with them still to come.
-    report(:failed(actor, failure))
-    for supervisor in verdict.gave_up { report(:gave_up(supervisor)) }
-    restart = verdict.restart else fail GaveUp { actor }
-    report(:restarted(restart))
-    restart_each(mail, restart.actors)
   }
 }
 
-// A claim can't name a port parameter's operations, so `supervise` calls them through these two.
-fn pause_each<State: Owned, Message: Owned>(mail: port Shard<State, Message>, actors: [Address]) {
+// Returns none if the failure is only to be reported.
+fn judge<Role: Owned, State: Owned, Message: Owned>(
+  mail: port Shard<Role, State, Message>,
+  tree: Tree<Role>,
+  failed: Address,
+  restarts: Size,
+) -> Verdict? {
+  // If two siblings fail together and the first failure restarts both, the second needs nothing.
+  if mail.restarts_of(key_of(failed), failed) != restarts { return none }
+  mail.judge(0, tree, failed, Clock.monotonic())
+}
+
+fn carry_out<Role: Owned, State: Owned, Message: Owned, Failure: Owned>(
+  mail: port Shard<Role, State, Message>,
+  verdict: Verdict,
+  actor: Address,
+  take failure: Failure,
+  report: fn(take Event<Message, Failure>),
+) fails GaveUp {
+  // It acts once, on just the actors that the verdict names.
+  claim fails == (verdict.restart is none)
+  claim restart_each.calls.size == Int(succeeds) and pause_each.calls.size == Int(succeeds)
+  claim before pause_each(_, actors) { verdict.restart?.actors == actors }
+
+  // No actor is restarted until all of them are paused. Otherwise one could start and write to a
+  // sibling, whose old state would handle the message and then be dropped.
+  claim before restart_each(_, actors) { pause_each(_, actors) returned _ }
+
+  if verdict.restart is some(planned) { pause_each(mail, planned.actors) } else { close_all(mail) }
+
+  // The reports come before the restarts, so the system is never idle with them still to come.
+  report(:failed(actor, failure))
+  for supervisor in verdict.gave_up { report(:gave_up(supervisor)) }
+  restart = verdict.restart else fail GaveUp { actor }
+  report(:restarted(restart))
+  restart_each(mail, restart.actors)
+}
+
+// A claim can't name a port parameter's operations, so `carry_out` calls them through these two.
+fn pause_each<Role: Owned, State: Owned, Message: Owned>(
+  mail: port Shard<Role, State, Message>,
+  actors: [Address],
+) {
   for actor in actors { mail.pause(key_of(actor), actor) }
 }
 
-fn restart_each<State: Owned, Message: Owned>(mail: port Shard<State, Message>, actors: [Address]) {
+fn restart_each<Role: Owned, State: Owned, Message: Owned>(
+  mail: port Shard<Role, State, Message>,
+  actors: [Address],
+) {
   for actor in actors { mail.restart(key_of(actor), actor) }
 }
 
 // Shards close one at a time, from first to last. So whoever finds one closed calls this before it
 // says that the system has stopped, or its caller could go on to find another still open.
-fn close_all<State: Owned, Message: Owned>(mail: port Shard<State, Message>) {
+fn close_all<Role: Owned, State: Owned, Message: Owned>(mail: port Shard<Role, State, Message>) {
   shard_count = mail.get_layout(0).shard_count
   if mail.has_closed(shard_count - 1) { return }
   for key in 0..shard_count { mail.close(key) }
@@ -134,7 +155,7 @@ fn close_all<State: Owned, Message: Owned>(mail: port Shard<State, Message>) {
 
 // Once the threads have ended, this drops the actors' states, and reports whatever was left.
 fn wind_down<Role: Owned, State: Owned, Message: Owned, Failure: Owned>(
-  mail: port Shard<State, Message>,
+  mail: port Shard<Role, State, Message>,
   tree: Tree<Role>,
   report: fn(take Event<Message, Failure>),
 ) {

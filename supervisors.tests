@@ -26,7 +26,7 @@ test "each strategy gives a new state to just the actors that it names" {
     :one_for_all => actors[..]
   }
 
-  with Mail = Mailboxes<Memory, Letter>.of(tree) {
+  with Mail = Mailboxes<Role, Memory, Letter>.of(tree) {
     run_system(tree, () => {
       for actor in actors { send(Mail, actor, :note(numbered(1))) }
       expect wait_until_idle(Mail)
@@ -47,7 +47,7 @@ test "each strategy gives a new state to just the actors that it names" {
 
 test "mail stays in order through restarts, and a new state never runs beside an old one" {
   (tree, actors) = flat_tree(2, Policy { strategy: :one_for_all })
-  with Mail = Mailboxes<Memory, Letter>.of(tree) {
+  with Mail = Mailboxes<Role, Memory, Letter>.of(tree) {
     run_system(tree, () => {
       for number in 0..5 {
         if number % 2 == 0 { send(Mail, actors[0], :poison(300ms)) }
@@ -68,7 +68,7 @@ test "what a restarted actor sends as it starts reaches its sibling's new state"
   host = tree.add_actor(tree.root(), :plain)
   flaky = tree.add_actor(tree.root(), :plain)
   _ = tree.add_actor(front, :greeter(host))
-  with Mail = Mailboxes<Memory, Letter>.of(tree) {
+  with Mail = Mailboxes<Role, Memory, Letter>.of(tree) {
     run_system(tree, () => {
       expect wait_until_idle(Mail)
       send(Mail, flaky, :poison(0s))
@@ -81,7 +81,7 @@ test "what a restarted actor sends as it starts reaches its sibling's new state"
 test "siblings that fail together are both reported, and spend one restart" {
   (tree, actors) = flat_tree(2, Policy { strategy: :one_for_all, max_restarts: 1 })
   sim.set_max_delay(0ms)
-  with Mail = Mailboxes<Memory, Letter>.of(tree) {
+  with Mail = Mailboxes<Role, Memory, Letter>.of(tree) {
     run_system(tree, () => {
       send(Mail, actors[0], :poison(1s))
       send(Mail, actors[1], :poison(2s))
@@ -102,7 +102,7 @@ test "an actor that can't start wears out each supervisor above it" {
   root = tree.root()
   group = tree.add_supervisor(root, policy)
   dud = tree.add_actor(group, :dud)
-  with Mail = Mailboxes<Memory, Letter>.of(tree) {
+  with Mail = Mailboxes<Role, Memory, Letter>.of(tree) {
     send(Mail, dud, :note(numbered(1)))
     expect run_system(tree, () => { expect tasks.sleep(24h) == :canceled }) fails GaveUp { .. }
   }
@@ -121,7 +121,7 @@ test "an actor that can't start wears out each supervisor above it" {
 test "a mailbox of one doesn't keep growing while its actor fails to start" {
   var tree = Tree<Role>.new(Policy { max_restarts: 50, period: forever })
   dud = tree.add_actor(tree.root(), :dud, capacity: 1)
-  with Mail = Mailboxes<Memory, Letter>.of(tree) {
+  with Mail = Mailboxes<Role, Memory, Letter>.of(tree) {
     expect tasks.all(
       () => run(Mail, tree, (me, role) => {
         _ = tasks.sleep(10ms)
@@ -139,7 +139,7 @@ test "a mailbox of one doesn't keep growing while its actor fails to start" {
 
 test "failures that are far enough apart never spend the allowance" {
   (tree, actors) = flat_tree(1, Policy { max_restarts: 1, period: 5s })
-  with Mail = Mailboxes<Memory, Letter>.of(tree) {
+  with Mail = Mailboxes<Role, Memory, Letter>.of(tree) {
     run_system(tree, () => {
       for _ in 0..3 {
         send(Mail, actors[0], :poison(0s))
@@ -153,7 +153,7 @@ test "failures that are far enough apart never spend the allowance" {
 
 test "when the root gives up, every message that was accepted is either heard or reported" {
   (tree, actors) = flat_tree(2, Policy { max_restarts: 0 })
-  with Mail = Mailboxes<Memory, Letter>.of(tree) {
+  with Mail = Mailboxes<Role, Memory, Letter>.of(tree) {
     send(Mail, actors[0], :poison(0s))
     for number in 0..6 { send(Mail, actors[1], :note(numbered(number))) }
     expect run_system(tree, () => { expect not wait_until_idle(Mail) }) fails GaveUp { .. }
@@ -168,7 +168,7 @@ test "once any caller is told that the system has stopped, every shard refuses m
   (first, last) = (actors[0], actors[actors.size - 1])
   message = Letter.note(numbered(0))
   learns_by_sending = each(false, true)
-  with Mail = Mailboxes<Memory, Letter>.of(tree) {
+  with Mail = Mailboxes<Role, Memory, Letter>.of(tree) {
     expect run_system(tree, threads: 1, () => as_cleanup(() => {
       send(Mail, first, :poison(0s))
       if learns_by_sending {
@@ -186,7 +186,7 @@ test "once any caller is told that the system has stopped, every shard refuses m
 
 test "a send that finds the shards half closed closes the rest" {
   (tree, actors) = flat_tree(2 * block_size + 1)
-  with Mail = Mailboxes<Memory, Letter>.of(tree) {
+  with Mail = Mailboxes<Role, Memory, Letter>.of(tree) {
     Mail.close(0)
     for actor in actors {
       expect send(Mail, actor, :note(numbered(0))) fails Undelivered { reason: :stopped, .. }
@@ -208,7 +208,7 @@ fn send_until_stopped(to: Address) -> List<Int> {
 test "mail that's sent to any shard as the root gives up is heard, reported or handed back" {
   (tree, actors) = flat_tree(2 * block_size + 1, Policy { max_restarts: 0 }, capacity: 2)
   targets = [1, block_size, 2 * block_size].map(at => actors[at])
-  with Mail = Mailboxes<Memory, Letter>.of(tree) {
+  with Mail = Mailboxes<Role, Memory, Letter>.of(tree) {
     (_, accepted) = simulate(
       only: [],
       () => tasks.all(
@@ -232,7 +232,7 @@ test "mail that's sent to any shard as the root gives up is heard, reported or h
 test "a cancel or a deadline stops the actors after the messages in hand" {
   (tree, actors) = flat_tree(1)
   sim.set_max_delay(0ms)
-  with Mail = Mailboxes<Memory, Letter>.of(tree) {
+  with Mail = Mailboxes<Role, Memory, Letter>.of(tree) {
     send(Mail, actors[0], :slow_note(numbered(0)))
     for number in 1..5 { send(Mail, actors[0], :note(numbered(number))) }
     if each(true, false) {
@@ -250,7 +250,7 @@ test "a cancel or a deadline stops the actors after the messages in hand" {
 test "a failure after a shutdown's deadline is reported, with the rest of its batch" {
   (tree, actors) = flat_tree(1)
   sim.set_max_delay(0ms)
-  with Mail = Mailboxes<Memory, Letter>.of(tree) {
+  with Mail = Mailboxes<Role, Memory, Letter>.of(tree) {
     send(Mail, actors[0], :poison(1s))
     for number in 0..2 { send(Mail, actors[0], :note(numbered(number))) }
     run_system(tree, () => tasks.limit_waits(500ms, () => shut_down(Mail)))
@@ -270,7 +270,7 @@ fn echo(me: Address, edit memory: Memory, take letter: Letter) {
 
 test "a send that a shutdown refuses doesn't make the root give up" {
   (tree, actors) = flat_tree(1, Policy { max_restarts: 0 })
-  with Mail = Mailboxes<Memory, Letter>.of(tree) {
+  with Mail = Mailboxes<Role, Memory, Letter>.of(tree) {
     send(Mail, actors[0], :note(numbered(0)))
     _ = simulate(
       only: [],
@@ -324,7 +324,7 @@ test "however a system is stopped, no supervisor acts on the failures that the s
   (stop, errand) = (each(Stop.all), each(Errand.all))
   (tree, actors) = flat_tree(1, Policy { max_restarts: each(0, 1) }, capacity: 1)
   delay = if stop is :deadline { 1ms } else { 0s }
-  with Mail = Mailboxes<Memory, Letter>.of(tree) {
+  with Mail = Mailboxes<Role, Memory, Letter>.of(tree) {
     send(Mail, actors[0], :note(numbered(0)))
     simulate(only: [], () => stop.bring_about(delay, () => {
       run(
@@ -353,7 +353,7 @@ fn memories() -> List<Int> { Witness.so_far().hearings.map(hearing => hearing.re
 test "a sibling's failure leaves the rest of a batch to the new state" {
   (tree, actors) = flat_tree(2, Policy { strategy: :one_for_all })
   sim.set_max_delay(0ms)
-  with Mail = Mailboxes<Memory, Letter>.of(tree) {
+  with Mail = Mailboxes<Role, Memory, Letter>.of(tree) {
     for number in 1..=40 { send(Mail, actors[0], :note(numbered(number))) }
     send(Mail, actors[1], :poison(250ms))
     _ = tasks.all(() => run(Mail, tree, start, plod, Witness.reported), () => shut_down(Mail))
@@ -368,7 +368,7 @@ test "a shutdown's deadline only waits for the message in hand" {
   (tree, actors) = flat_tree(1)
   sim.set_max_delay(0ms)
   began = Clock.monotonic()
-  with Mail = Mailboxes<Memory, Letter>.of(tree) {
+  with Mail = Mailboxes<Role, Memory, Letter>.of(tree) {
     for number in 1..=40 { send(Mail, actors[0], :note(numbered(number))) }
     _ = tasks.all(
       () => run(Mail, tree, start, plod, Witness.reported),
@@ -393,7 +393,7 @@ test "whenever an actor is named for a restart, its old state begins nothing mor
   busy = tree.add_actor(tree.add_supervisor(tree.root(), Policy {}), :plain)
   report_time = each(0ms, 200ms)  // With a slow report, it's still paused when its message ends.
   sim.set_max_delay(0ms)
-  with Mail = Mailboxes<Memory, Letter>.of(tree) {
+  with Mail = Mailboxes<Role, Memory, Letter>.of(tree) {
     for number in 0..6 { send(Mail, busy, :note(numbered(number))) }
     send(Mail, flaky, :poison(100ms * begun + 50ms))
     _ = tasks.all(
@@ -421,7 +421,7 @@ test "whenever and however a system is stopped, an actor begins nothing more" {
   (stop, begun, batch_size) = (each(Stop.all), each(0..6), each(1, 3, 32))
   (tree, actors) = flat_tree(1)
   sim.set_max_delay(0ms)
-  with Mail = Mailboxes<Memory, Letter>.of(tree) {
+  with Mail = Mailboxes<Role, Memory, Letter>.of(tree) {
     for number in 0..6 { send(Mail, actors[0], :note(numbered(number))) }
     stop.bring_about(100ms * begun + 50ms, () => {
       run(Mail, tree, start_slowly, plod, Witness.reported, Options { batch_size })
@@ -434,7 +434,7 @@ test "whenever and however a system is stopped, an actor begins nothing more" {
 test "an actor begins nothing more once the root gives up, though `report` is still busy" {
   (tree, actors) = flat_tree(2, Policy { max_restarts: 0 })
   sim.set_max_delay(0ms)
-  with Mail = Mailboxes<Memory, Letter>.of(tree) {
+  with Mail = Mailboxes<Role, Memory, Letter>.of(tree) {
     for number in 0..6 { send(Mail, actors[0], :note(numbered(number))) }
     send(Mail, actors[1], :poison(250ms))
     expect run(Mail, tree, start, plod, (take event) => {
@@ -469,7 +469,7 @@ test "mail that's sent during a restart reaches the new states, in every shard" 
   )
   (tree, actors) = flat_tree(2 * block_size + 1, Policy { strategy })
   trio = [0, block_size, 2 * block_size].map(at => actors[at])
-  with Mail = Mailboxes<Memory, Letter>.of(tree) {
+  with Mail = Mailboxes<Role, Memory, Letter>.of(tree) {
     simulate(only: [], () => run_with_slow_reports(tree, () => {
       // This failure leaves the actors with different counts of restarts.
       send(Mail, trio[1], :poison(0s))
@@ -487,7 +487,7 @@ test "mail that's sent during a restart reaches the new states, in every shard" 
 
 test "failures that pile up are dealt with in the order that they happened" {
   (tree, actors) = flat_tree(3)
-  with Mail = Mailboxes<Memory, Letter>.of(tree) {
+  with Mail = Mailboxes<Role, Memory, Letter>.of(tree) {
     for at, actor in actors { send(Mail, actor, :poison(100ms * at)) }
     run_with_slow_reports(tree, () => {})
   }
@@ -499,7 +499,7 @@ test "failures that pile up are dealt with in the order that they happened" {
 
 test "the system stops as the root gives up, without waiting for the reports" {
   (tree, actors) = flat_tree(2, Policy { max_restarts: 0 })
-  with Mail = Mailboxes<Memory, Letter>.of(tree) {
+  with Mail = Mailboxes<Role, Memory, Letter>.of(tree) {
     send(Mail, actors[0], :poison(0s))
     expect run_with_slow_reports(tree, () => {
       expect tasks.sleep(500ms) == :woke
@@ -510,7 +510,7 @@ test "the system stops as the root gives up, without waiting for the reports" {
 
 test "a slow `report` learns why the root gave up, though a sender's failure cancels `run`" {
   (tree, actors) = flat_tree(1, Policy { max_restarts: 0 })
-  with Mail = Mailboxes<Memory, Letter>.of(tree) {
+  with Mail = Mailboxes<Role, Memory, Letter>.of(tree) {
     send(Mail, actors[0], :poison(0s))
     expect run_with_slow_reports(tree, () => {
       _ = tasks.sleep(500ms)
@@ -533,7 +533,7 @@ test "whenever and however a system is stopped, `report` can wait to record ever
   // A `report` that writes to an actor may be stuck until the stop, since restarts wait for it.
   writes_to_logger = each(false, true)
   sim.set_max_delay(0ms)
-  with Mail = Mailboxes<Memory, Letter>.of(tree) {
+  with Mail = Mailboxes<Role, Memory, Letter>.of(tree) {
     send(Mail, first, :poison(50ms))
     send(Mail, second, :poison(150ms))
     for number in 0..3 { send(Mail, first, :note(numbered(number))) }
@@ -552,7 +552,7 @@ test "whenever and however a system is stopped, `report` can wait to record ever
 
 test "a run that's out of time begins no more turns, lets `report` wait, and then refuses mail" {
   (tree, actors) = flat_tree(1)
-  with Mail = Mailboxes<Memory, Letter>.of(tree) {
+  with Mail = Mailboxes<Role, Memory, Letter>.of(tree) {
     send(Mail, actors[0], :slow_note(numbered(0)))
     expect tasks.limit_waits(500ms, () => run_with_slow_reports(tree, () => {
       _ = tasks.sleep(100ms)
@@ -569,7 +569,7 @@ test "a run that's out of time begins no more turns, lets `report` wait, and the
 
 test "a slow `report` gets the leftover mail when the root gives up just before a deadline" {
   (tree, actors) = flat_tree(1, Policy { max_restarts: 0 })
-  with Mail = Mailboxes<Memory, Letter>.of(tree) {
+  with Mail = Mailboxes<Role, Memory, Letter>.of(tree) {
     send(Mail, actors[0], :poison(0s))
     send(Mail, actors[0], :note(numbered(1)))
     expect tasks.limit_waits(500ms, () => run_with_slow_reports(tree, () => {})) fails GaveUp { .. }
@@ -580,7 +580,7 @@ test "a slow `report` gets the leftover mail when the root gives up just before 
 
 test "the mail of every actor in a large tree is reported once, even if `run` is called again" {
   (tree, actors) = flat_tree(block_size * max_shards + 1)
-  with Mail = Mailboxes<Memory, Letter>.of(tree) {
+  with Mail = Mailboxes<Role, Memory, Letter>.of(tree) {
     for at, actor in actors { send(Mail, actor, :note(numbered(at))) }
     tasks.limit_waits(0s, () => shut_down(Mail))
     run(Mail, tree, start, receive, Witness.reported)
@@ -593,13 +593,13 @@ test "the mail of every actor in a large tree is reported once, even if `run` is
 
 test "a retry after the root gave up fails, and one on fresh mailboxes works" {
   (tree, actors) = flat_tree(1, Policy { max_restarts: 0 })
-  with Mail = Mailboxes<Memory, Letter>.of(tree) {
+  with Mail = Mailboxes<Role, Memory, Letter>.of(tree) {
     send(Mail, actors[0], :poison(0s))
     expect run(Mail, tree, start, receive, Witness.reported) fails GaveUp { .. }
     expect_run_refused(tree)
   }
 
-  with Mail = Mailboxes<Memory, Letter>.of(tree) {
+  with Mail = Mailboxes<Role, Memory, Letter>.of(tree) {
     run_system(tree, () => send(Mail, actors[0], :note(numbered(1))))
   }
 
@@ -617,7 +617,7 @@ test "however a run ends, no later one can use its mailboxes" {
   (tree, actors) = flat_tree(each(0, 1, block_size + 1))
   stop = each(none, some(Stop.cancel), some(Stop.deadline), some(Stop.shutdown_deadline))
   sim.set_max_delay(0ms)
-  with Mail = Mailboxes<Memory, Letter>.of(tree) {
+  with Mail = Mailboxes<Role, Memory, Letter>.of(tree) {
     for actor in actors { send(Mail, actor, :slow_note(numbered(1))) }
     if stop is some(early) {
       early.bring_about(each(0s, 500ms), () => run(Mail, tree, start, receive, Witness.reported))
@@ -632,7 +632,7 @@ test "however a run ends, no later one can use its mailboxes" {
 test "a second run during the first fails, and leaves it running" {
   (tree, actors) = flat_tree(1)
   sim.set_max_delay(0ms)
-  with Mail = Mailboxes<Memory, Letter>.of(tree) {
+  with Mail = Mailboxes<Role, Memory, Letter>.of(tree) {
     run_system(tree, () => {
       expect wait_until_idle(Mail)
       expect_run_refused(tree)

@@ -8,8 +8,8 @@ const nap = 50us
 
 // Goes round the shards, from `first_key` on, and passes each turn to `play`. It sleeps while there
 // are none. Once the shards are closed or the task is canceled, it returns as its last turn ends.
-fn work<State: Owned, Message: Owned>(
-  mail: port Shard<State, Message>,
+fn work<Role: Owned, State: Owned, Message: Owned>(
+  mail: port Shard<Role, State, Message>,
   first_key: Size,
   batch_size: Size,
   play: concurrent fn(edit Turn<State, Message>, Int),
@@ -20,8 +20,8 @@ fn work<State: Owned, Message: Owned>(
 }
 
 // One task's part of that, which ends early if one of its turns waits.
-fn work_shift<State: Owned, Message: Owned>(
-  mail: port Shard<State, Message>,
+fn work_shift<Role: Owned, State: Owned, Message: Owned>(
+  mail: port Shard<Role, State, Message>,
   shift: Shift,
   batch_size: Size,
   play: fn(edit Turn<State, Message>, Int),
@@ -46,8 +46,8 @@ fn work_shift<State: Owned, Message: Owned>(
 
 // Plays a shard's turns until they add up to a batch, and returns whether it had any. Staying for
 // several short turns keeps the shard in this thread's cache, and leaving then is fair to the rest.
-fn visit<State: Owned, Message: Owned>(
-  mail: port Shard<State, Message>,
+fn visit<Role: Owned, State: Owned, Message: Owned>(
+  mail: port Shard<Role, State, Message>,
   key: Int,
   shift: Shift,
   batch_size: Size,
@@ -70,8 +70,8 @@ fn visit<State: Owned, Message: Owned>(
 }
 
 // If this is false, every shard has been asked to wake the threads when it next has work.
-fn any_has_work<State: Owned, Message: Owned>(
-  mail: port Shard<State, Message>,
+fn any_has_work<Role: Owned, State: Owned, Message: Owned>(
+  mail: port Shard<Role, State, Message>,
   shard_count: Size,
 ) -> Bool {
   for key in 0..shard_count {
@@ -84,7 +84,7 @@ fn any_has_work<State: Owned, Message: Owned>(
 // Runs an actor for one turn, which is left with the messages that the actor didn't get to. If it
 // fails, the turn is left with no state.
 fn play<Role: Owned, State: Owned, Message: Owned, Failure>(
-  mail: port Shard<State, Message>,
+  mail: port Shard<Role, State, Message>,
   edit turn: Turn<State, Message>,
   interruption_count: Int,
   tree: Tree<Role>,
@@ -151,8 +151,8 @@ fn play<Role: Owned, State: Owned, Message: Owned, Failure>(
 
 // Whether an actor that's in a turn may begin another message. `interruption_count` has to be from
 // before the turn began.
-fn may_go_on<State: Owned, Message: Owned>(
-  mail: port Shard<State, Message>,
+fn may_go_on<Role: Owned, State: Owned, Message: Owned>(
+  mail: port Shard<Role, State, Message>,
   actor: Address,
   interruption_count: Int,
 ) -> Bool {

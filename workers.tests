@@ -51,7 +51,7 @@ test "actors that wait for room don't keep the receiver from making it" {
   (threads, sender_count, capacity, count, timeout) = each((1, 1, 1, 3, 2s), (4, 8, 4, 100, 200ms))
   (tree, actors) = flat_tree(1 + sender_count, capacity: u32(capacity))
   began = Clock.monotonic()
-  with Mail = Mailboxes<Memory, Letter>.of(tree) {
+  with Mail = Mailboxes<Role, Memory, Letter>.of(tree) {
     for sender in actors[1..] { send(Mail, sender, cue) }
     run_chores(tree, threads, me => send_notes(me, actors[0], count, timeout), () => {})
   }
@@ -66,7 +66,7 @@ test "actors that wait for room don't keep the receiver from making it" {
 test "sleeping actors hold up only their own mail, and aren't idle" {
   (tree, actors) = flat_tree(17)
   began = Clock.monotonic()
-  with Mail = Mailboxes<Memory, Letter>.of(tree) {
+  with Mail = Mailboxes<Role, Memory, Letter>.of(tree) {
     for sleeper in actors[..16] { send(Mail, sleeper, cue) }
     run_chores(
       tree,
@@ -88,7 +88,7 @@ test "of two actors that wait for room in each other's mailboxes, the first time
   (tree, actors) = flat_tree(2, capacity: 1)
   (a, b) = (actors[0], actors[1])
   began = Clock.monotonic()
-  with Mail = Mailboxes<Memory, Letter>.of(tree) {
+  with Mail = Mailboxes<Role, Memory, Letter>.of(tree) {
     for actor in actors { send(Mail, actor, cue) }
     run_chores(
       tree,
@@ -122,7 +122,9 @@ fn Wait.take_time(self, time: Duration) {
     :sleep => _ = tasks.sleep(time)
     :room => {
       (tree, actors) = flat_tree(1, capacity: 1)
-      with Mail = Mailboxes<Memory, Letter>.of(tree) { send_notes(actors[0], actors[0], 2, time) }
+      with Mail = Mailboxes<Role, Memory, Letter>.of(tree) {
+        send_notes(actors[0], actors[0], 2, time)
+      }
     }
     :wake => _ = tasks.Notify.new().wait(time)
     :other_tasks => tasks.each_index(2, _ => { _ = tasks.sleep(time) })
@@ -154,7 +156,7 @@ test "however actors wait, each keeps the times that a thread of its own would" 
   }
 
   sim.set_max_delay(0ms)
-  with Mail = Mailboxes<Memory, Letter>.of(tree) {
+  with Mail = Mailboxes<Role, Memory, Letter>.of(tree) {
     _ = tasks.all(
       () => run(
         Mail,
@@ -191,7 +193,7 @@ test "a cancel, or the root giving up, ends every actor's wait" {
   (wait, threads, gives_up) = (each(Wait.all), each(1, 3), each(false, true))
   (tree, actors) = flat_tree(40, Policy { max_restarts: 0 }, capacity: 2)
   began = Clock.monotonic()
-  with Mail = Mailboxes<Memory, Letter>.of(tree) {
+  with Mail = Mailboxes<Role, Memory, Letter>.of(tree) {
     for actor in actors[1..] { send(Mail, actor, cue) }
     if gives_up { send(Mail, actors[0], :poison(1s)) }
     outcome = tasks.limit_waits(2s, () => {
@@ -227,7 +229,7 @@ test "a cancel, or the root giving up, ends every actor's wait" {
 test "no sender waits for room longer than one message from each of the others takes" {
   (sender_count, capacity, threads) = (each(2, 7, 20), each(1, 4), each(1, 3))
   (tree, actors) = flat_tree(1 + sender_count, capacity: u32(capacity))
-  with Mail = Mailboxes<Memory, Letter>.of(tree) {
+  with Mail = Mailboxes<Role, Memory, Letter>.of(tree) {
     for sender in actors[1..] { send(Mail, sender, cue) }
     run_chores(
       tree,

@@ -22,7 +22,7 @@ table Load  | actors: Size | tokens: Size | hops: Size {
 
 data Token { hops_left: Size, seed: u64 }
 
-locked port Mail = actors.Mailboxes<Int, Token>
+locked port Mail = actors.Mailboxes<Bool, Int, Token>
 
 fn scrambled(seed: u64) -> u64 { (seed ^ (seed >> 29)) *% 6364136223846793005 +% 1 }
 
@@ -42,7 +42,7 @@ fn time(load: Load, threads: actors.ThreadCount) -> Duration {
   began = Clock.monotonic()
   var tree = Tree<Bool>.new(actors.Policy { max_restarts: 0 })
   everyone = List.filled_by(load.actors, _ => tree.add_actor(tree.root(), true, u32(load.tokens)))
-  with Mail = actors.Mailboxes<Int, Token>.of(tree) {
+  with Mail = actors.Mailboxes<Bool, Int, Token>.of(tree) {
     _ = tasks.all(
       () => actors.run(
         Mail,

@@ -9,7 +9,7 @@ type Clerk = parser(Address) | till(Int)
 type Message = line(Text) | amount(u32)
 type Trouble = not_an_amount(Text) | till_unreachable | wrong_clerk
 
-locked port Mail = actors.Mailboxes<Clerk, Message>
+locked port Mail = actors.Mailboxes<Clerk, Clerk, Message>
 
 fn parse_amount(text: Str) -> u32? { u32.of(try text.to_int()) }
 
@@ -42,7 +42,7 @@ fn main() {
   till = tree.add_actor(tree.root(), :till(0))
   parser = tree.add_actor(tree.root(), :parser(till), capacity: 2)
 
-  with Mail = actors.Mailboxes<Clerk, Message>.of(tree) {
+  with Mail = actors.Mailboxes<Clerk, Clerk, Message>.of(tree) {
     _ = tasks.all(
       () => actors.run(Mail, tree, (_, role) => role, receive, report),
       () => {

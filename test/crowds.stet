@@ -31,7 +31,7 @@ fn Tally.sleeper_count(self) -> Int { @sleepers }
 fn Tally.note_count(self) -> Int { @heard.values().sum() }
 
 locked port Witness = Tally { hear, add_sleeper, sleeper_count, note_count }
-locked port Mail = actors.Mailboxes<Int, Message>
+locked port Mail = actors.Mailboxes<Int, Int, Message>
 
 fn receive(me: Address, edit _state: Int, message: Message) {
   match message {
@@ -105,7 +105,7 @@ fn Check.run(self, threads: actors.ThreadCount) {
   receiver = tree.add_actor(tree.root(), 0, capacity: 4)
   crowd = List.filled_by(crowd_size, _ => tree.add_actor(tree.root(), 0))
   options = actors.Options { threads }
-  with Witness = Tally {}, Mail = actors.Mailboxes<Int, Message>.of(tree) {
+  with Witness = Tally {}, Mail = actors.Mailboxes<Int, Int, Message>.of(tree) {
     tasks.limit_waits(
       time_limit,
       () => tasks.cancel_when(

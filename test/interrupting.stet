@@ -27,7 +27,7 @@ fn Journal.interrupt(edit self) { @was_interrupted = true }
 fn Journal.so_far(self) -> Journal { self }
 
 locked port Witness = Journal { hear, give_back, interrupt, so_far }
-locked port Mail = actors.Mailboxes<Int, Message>
+locked port Mail = actors.Mailboxes<Int, Int, Message>
 
 fn receive(_me: Address, edit count: Int, message: Message) {
   :note(number) = message else fail Poisoned {}
@@ -64,7 +64,7 @@ fn check(interruption: Interruption) {
   max_restarts = Int(interruption is :restart)
   var tree = Tree<Int>.new(Policy { strategy: :one_for_all, max_restarts })
   (busy, flaky) = (tree.add_actor(tree.root(), 0), tree.add_actor(tree.root(), 0))
-  with Witness = Journal {}, Mail = actors.Mailboxes<Int, Message>.of(tree) {
+  with Witness = Journal {}, Mail = actors.Mailboxes<Int, Int, Message>.of(tree) {
     for number in 0..message_count { actors.send(Mail, busy, :note(number)) }
 
     // Without a second actor to run, one thread will do, and then every thread is computing.

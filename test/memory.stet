@@ -9,7 +9,7 @@ const actor_count = 1_000_000
 // Scripts get a development build, whose slots are larger. It takes 104 bytes, and a release 74.
 const max_bytes_each = 112
 
-locked port Mail = actors.Mailboxes<Int, Int>
+locked port Mail = actors.Mailboxes<Int, Int, Int>
 
 fn resident_bytes() -> Int {
   _ = tasks.sleep(50ms)  // The runtime only samples this.
@@ -27,7 +27,7 @@ fn main() {
   baseline = resident_bytes()
   var tree = Tree<Int>.new(actors.Policy { max_restarts: 0 })
   everyone = List.filled_by(actor_count, _ => tree.add_actor(tree.root(), 0))
-  with Mail = actors.Mailboxes<Int, Int>.of(tree) {
+  with Mail = actors.Mailboxes<Int, Int, Int>.of(tree) {
     _ = tasks.all(
       () => actors.run(
         Mail,

@@ -43,7 +43,7 @@ fn Journal.so_far(self) -> Journal { self }
 
 locked port Accounts = Account { next_number, accept, settle, so_far }
 locked port Reports = Journal { add, so_far }
-locked port Mail = actors.Mailboxes<Role, Message>
+locked port Mail = actors.Mailboxes<Role, Role, Message>
 
 // Sends each target more notes than its mailbox holds, unless it has to wait too long for room.
 // Returns false once the system has stopped.
@@ -175,7 +175,9 @@ fn System.run(self, options: actors.Options) -> Ending {
 // Stops the system after about `delay`, and returns how many notes were left in its mailboxes.
 fn System.stop_once(self, ending: Ending, delay: Duration, options: actors.Options) -> Int {
   accounts = List.filled(@targets[@targets.size - 1].index + 1, Account {})
-  with Accounts = accounts, Reports = Journal {}, Mail = actors.Mailboxes<Role, Message>.of(@tree) {
+  with Accounts = accounts,
+      Reports = Journal {},
+      Mail = actors.Mailboxes<Role, Role, Message>.of(@tree) {
     for sender in @senders { go_on(sender) }
     (ended, _, _) = tasks.limit_waits(
       1m,

@@ -60,7 +60,7 @@ fn Tally.so_far(self, _actor: Int) -> Tally { self }
 locked port Tallies = Tally { set_running, hear, started, failed, restarted, so_far }
 
 // An actor's state is how many notes it has sent or heard.
-locked port Mail = actors.Mailboxes<Int, Message>
+locked port Mail = actors.Mailboxes<Role, Int, Message>
 
 fn start(me: Address, role: Role) -> Int {
   Tallies.set_running(me.index, true)
@@ -126,7 +126,7 @@ fn flood(options: actors.Options) {
   senders = List.filled_by(sender_count, _ => tree.add_actor(tree.root(), :sender, capacity: 1))
 
   tallies = List.filled(receiver_count + sender_count, Tally {})
-  with Tallies = tallies, Mail = actors.Mailboxes<Int, Message>.of(tree) {
+  with Tallies = tallies, Mail = actors.Mailboxes<Role, Int, Message>.of(tree) {
     _ = tasks.limit_waits(
       2m,
       () => tasks.all(

@@ -3,7 +3,7 @@
 
 pub module
 
-part schedules, shards, supervisors, workers
+part endings, schedules, shards, supervisors, workers
 
 import cores
 import tasks
@@ -79,7 +79,15 @@ pub fn send_when_room<Role: Owned, State: Owned, Message: Owned>(
     :in_line(ticket) => {
       in_time = ticket.notify.wait_until(timeout, () => mail.is_wait_over(key, ticket))
       unsent = mail.leave_line(key, ticket) else return
-      Undelivered { to, message: unsent, reason: if in_time { :stopped } else { :full } }
+      reason: Reason = if not in_time {
+        :full
+      } else if mail.is_struck_off(0, to) {
+        :finished
+      } else {
+        :stopped
+      }
+
+      Undelivered { to, message: unsent, reason }
     }
   }
 
@@ -87,9 +95,9 @@ pub fn send_when_room<Role: Owned, State: Owned, Message: Owned>(
   fail refused
 }
 
-// Waits for a moment when every actor has started and has no message left to handle. Returns false
-// if the system stops first, or the task is canceled. An actor that called it would wait for
-// itself.
+// Waits for a moment when every actor has started and has no message left to handle, and every end
+// has been reported. Returns false if the system stops first, or the task is canceled. An actor
+// that called it would wait for itself.
 pub fn wait_until_idle<Role: Owned, State: Owned, Message: Owned>(
   mail: port Mailboxes<Role, State, Message>,
 ) -> Bool uses tasks {
@@ -159,13 +167,13 @@ pub fn run<Role: Owned, State: Owned, Message: Owned, Failure: Copy + Owned>(
   layout = mail.get_layout(0)
   if layout.actor_count != tree.actors.size { panic("the mailboxes were made from another tree") }
 
-  news = tasks.Notify.new()
+  (news, workers_left) = (mail.notify_for(0, :end), tasks.Notify.new())
   with Incidents = IncidentQueue<Failure> { added: news } {
     cores.each(2 + options.threads, core => match core {
       // This is the caller's thread, which is left to its other tasks. A thread that's computing
       // doesn't hear of a cancel, so this one closes the shards for it.
       0 => {
-        _ = news.wait_until(() => mail.has_closed(0))
+        _ = workers_left.wait_until(() => mail.has_closed(0))
         close_all(mail)
         news.wake_all()
       }
@@ -176,12 +184,17 @@ pub fn run<Role: Owned, State: Owned, Message: Owned, Failure: Copy + Owned>(
           play(mail, edit turn, interruption_count, tree, start, receive) catch failure {
             // If a cancel caused this, the supervisors have to hear of that first.
             if tasks.is_canceled() { close_all(mail) }
-            Incidents<Failure>.add(Incident { actor: turn.actor, restarts: turn.restarts, failure })
+            Incidents<Failure>.add_fault(Fault {
+              actor: turn.actor,
+              restarts: turn.restarts,
+              failure,
+            })
           }
         })
 
         close_all(mail)
         news.wake_all()
+        workers_left.wake_all()
       }
     }) catch gave_up {
       as_cleanup(() => wind_down(mail, tree, report))

@@ -120,6 +120,66 @@ fn run_system<E>(tree: Tree<Role>, threads: ThreadCount = 3, body: concurrent fn
   )
 }
 
+fn start_counts(actors: [Address]) -> List<Int> {
+  actors.map(actor => Witness.so_far().starts.count(started => started == actor))
+}
+
+// When each note was heard, and by whom.
+fn times_heard(began: MonotonicTime) -> List<(Address, Duration)> {
+  Witness.so_far().hearings.map(hearing => (hearing.actor, hearing.at - began))
+}
+
+// Like `receive`, but each note takes 100 ms.
+fn plod(me: Address, edit memory: Memory, take letter: Letter) {
+  if letter is :note(_) { _ = tasks.sleep(100ms) }
+  receive(me, edit memory, letter)
+}
+
+fn returned(to: Address, number: Int, reason: Reason = :finished) -> Event<Letter, Trouble> {
+  :undelivered(Undelivered { to, message: :note(numbered(number)), reason })
+}
+
+// Sends a note, and returns why it was refused, if it was.
+fn refusal_of(to: Address, number: Int = 0) -> Reason? {
+  send(Mail, to, :note(numbered(number))) catch refused { return refused.reason }
+  none
+}
+
+// Like `run_system`, but each report takes a second, so that a test can act partway through one.
+fn run_with_slow_reports<E>(tree: Tree<Role>, body: concurrent fn() fails E)
+    fails E | GaveUp | AlreadyRun | tasks.CancelReason {
+  sim.set_max_delay(0ms)
+  _ = tasks.all(
+    () => run(Mail, tree, start, receive, (take event) => {
+      if tasks.sleep(1s) is :woke { Witness.reported(event) }
+    }),
+    () => {
+      body()
+      shut_down(Mail)
+    },
+  )
+}
+
+type Stop = cancel | deadline | shutdown_deadline
+
+// Calls `system`, stops it in this way after `delay`, and expects it to end as that calls for.
+fn Stop.bring_about(
+  self,
+  delay: Duration,
+  system: fn() fails GaveUp | AlreadyRun | tasks.CancelReason,
+) {
+  match self {
+    :cancel => {
+      expect tasks.cancel_when(system, () => { _ = tasks.sleep(delay) }) fails :by_sibling
+    }
+    :deadline => { expect tasks.limit_waits(delay, system) fails :timed_out }
+    :shutdown_deadline => _ = tasks.all(system, () => {
+      _ = tasks.sleep(delay)
+      tasks.limit_waits(0s, () => shut_down(Mail))
+    })
+  }
+}
+
 with Witness = Record {}
 
 test "a run starts every actor, and handles all the mail before it shuts down" {

@@ -72,6 +72,8 @@ internal fn Lines.admit<Message: Owned, State: Owned>(
 ) uses tasks {
   spec mail = (old slot).waiting() + (old self).messages(at)
 
+  proved require not slot.is_finished()
+
   claim @has_served(at, old self) and @differs_only_at(at, old self)
   claim identical(slot.waiting() + @messages(at), mail) and slot.differs_only_in_mail(old slot)
   claim @senders(at).size == 0 or not slot.has_room()
@@ -85,6 +87,12 @@ internal fn Lines.admit<Message: Owned, State: Owned>(
     slot.accept(message)
     ticket.wake()
   }
+}
+
+internal fn Lines.wake(self, at: Size) uses tasks {
+  claim every sender in @senders(at) { was_woken(sender) }
+
+  if @by_slot.get(at) is some(line) { wake_each(line) }
 }
 
 internal fn Lines.wake_all(self) uses tasks {

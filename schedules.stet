@@ -25,9 +25,14 @@ type Schedule {
   ready: Deque<Address> = Deque(),  // It may also have actors that were paused as they waited.
   busy_count: Size = 0,             // How many actors aren't idle.
   activations: Size = 0,            // How often an actor has stopped being idle.
+  ends: List<Address> = [],         // Those that are due to end, until the supervisors take them.
+  reporting: Size = 0,              // How many are gone, but their ends are still being reported.
   work: Signal,
   quiet: Signal,
+  end: Signal,
 }
+
+fn Schedule.is_quiet(self) -> Bool { @busy_count == 0 and @reporting == 0 }
 
 // Brings the queue and the counts up to date, after a change to an actor's slot.
 fn Schedule.update<State: Owned, Message: Owned>(
@@ -43,7 +48,7 @@ fn Schedule.update<State: Owned, Message: Owned>(
     @activations += 1
   } else if not was_idle and slot.is_idle() {
     @busy_count -= 1
-    if @busy_count == 0 { @quiet.raise() }
+    if @is_quiet() { @quiet.raise() }
   }
 }
 
@@ -56,6 +61,12 @@ fn Schedule.take_back<State: Owned, Message: Owned>(
   edit slot = slots[position_of(actor)]
   slot.end_turn(turn)
   @update(edit slot, actor, was_idle: false)
+  if slot.is_due_to_end() { @offer_end(actor) }
+}
+
+fn Schedule.offer_end(edit self, actor: Address) {
+  @ends.push(actor)
+  @end.raise()
 }
 
 fn Schedule.offer_work(edit self) {
@@ -65,4 +76,9 @@ fn Schedule.offer_work(edit self) {
 // How often the actor at this position among the shard's slots is in the queue.
 spec fn Schedule.times_queued(self, position: Int) -> Int {
   @ready.items().count(actor => position_of(actor) == position)
+}
+
+// How often it's among those that are due to end.
+spec fn Schedule.times_offered(self, position: Int) -> Int {
+  @ends.count(actor => position_of(actor) == position)
 }

@@ -12,7 +12,8 @@ const max_shards = 32
 // - `full`: the mailbox had no room.
 // - `stopped`: the system stopped before the actor got to the message.
 // - `no_such_actor`: the address is from another tree, and this one has no actor with its number.
-pub type Reason = full | stopped | no_such_actor
+// - `finished`: the actor was finished before it got to the message.
+pub type Reason = full | stopped | no_such_actor | finished
 
 // A message that its actor will never get.
 pub data Undelivered<Message: Owned> { to: Address, message: Message, reason: Reason }
@@ -23,12 +24,13 @@ pub Undelivered<Message> is Shown {
       :full => "the mailbox of {@to} is full"
       :stopped => "{@to} has stopped"
       :no_such_actor => "there is no {@to}"
+      :finished => "{@to} is finished"
     }
   }
 }
 
-// What a task can wait for in a shard: an actor to run, or all to be idle.
-internal type Awaited = work | quiet
+// What a task can wait for in a shard: an actor to run, all to be idle, or an end to report.
+internal type Awaited = work | quiet | end
 
 // What became of a message whose sender is willing to wait for room.
 internal type Delivery<Message: Owned> =
@@ -59,17 +61,32 @@ pub port type Shard<Role: Owned, State: Owned, Message: Owned> {
 
   // A request for a wake never stands once what it waits for has come, or the shard has closed.
   claim if @schedule.work.is_wanted { @schedule.ready.size == 0 and not @is_closed }
-  claim if @schedule.quiet.is_wanted { @schedule.busy_count > 0 and not @is_closed }
+  claim if @schedule.quiet.is_wanted { not @schedule.is_quiet() and not @is_closed }
+  claim if @schedule.end.is_wanted { @schedule.ends.size == 0 and not @is_closed }
 
   // And only a wake ends such a request.
   claim every method {
     is_answered((old @schedule).work, @schedule.work)
       and is_answered((old @schedule).quiet, @schedule.quiet)
+      and is_answered((old @schedule).end, @schedule.end)
+  }
+
+  // An actor is offered to the supervisors as it becomes due to end, and at no other time.
+  claim every method except [take_ends] {
+    every at, before in old @slots {
+      @schedule.times_offered(at)
+        == (old @schedule).times_offered(at)
+          + Int(@slots[at].is_due_to_end() and not before.is_due_to_end())
+    }
+  }
+
+  claim every method except [begin_end, complete_end] {
+    @schedule.reporting == (old @schedule).reporting
   }
 
   // No sender waits for room that's there, and only these methods change the lines.
   claim every at, slot in @slots {
-    @lines.senders(at).size == 0 or not slot.has_room() or @is_closed
+    @lines.senders(at).size == 0 or not slot.has_room() or slot.is_finished() or @is_closed
   }
   claim every at: Size { at < @slots.size or @lines.senders(at).size == 0 }
   claim every method except [deliver_or_join_line, leave_line, next_turn] {
@@ -85,8 +102,13 @@ pub port type Shard<Role: Owned, State: Owned, Message: Owned> {
   claim every method { @layout == old @layout }
   claim every method except [add] { @slots.size == old @slots.size }
 
+  // Only `finish` finishes an actor, and nothing brings one back.
+  claim every method except [finish] {
+    every at, before in old @slots { @slots[at].is_finished() == before.is_finished() }
+  }
+
   // Only `restart` ends a pause, or makes an actor start again.
-  claim every method except [restart] {
+  claim every method except [restart, finish] {
     every at, before in old @slots {
       (before.life is not :paused or @slots[at].life is :paused)
         and (before.life is :starting or @slots[at].life is not :starting)
@@ -94,7 +116,7 @@ pub port type Shard<Role: Owned, State: Owned, Message: Owned> {
   }
 
   // A turn can rely on the count of interruptions to tell it when to look.
-  claim every method except [next_turn, end_turn, vacate] {
+  claim every method except [next_turn, end_turn] {
     interruptions.add called
       or (@is_closed == old @is_closed and every at, before in old @slots {
         not before.is_running or @slots[at].life == before.life
@@ -110,6 +132,8 @@ pub port type Shard<Role: Owned, State: Owned, Message: Owned> {
     end_turn,
     pause,
     restart,
+    finish,
+    begin_end,
     vacate,
   ] { identical(@slots, old @slots) }
 
@@ -137,15 +161,17 @@ pub fn Shard.of<Role: Owned, State: Owned, Message: Owned>(
   block_count = tree.actors.size.ceil_div(block_size)
   layout = Layout { shard_count: block_count.clamp(1, max_shards), actor_count: tree.actors.size }
 
-  // A thread waits for work in any shard, so they share that Notify.
+  // A thread waits for work in any shard, and the supervisors for an end, so they share those.
   work = Signal { notify: tasks.Notify.new() }
+  end = Signal { notify: tasks.Notify.new() }
   var shards = List.filled_by(layout.shard_count, _ => Shard<Role, State, Message> {
     layout,
-    schedule: Schedule { work, quiet: Signal { notify: tasks.Notify.new() } },
+    schedule: Schedule { work, quiet: Signal { notify: tasks.Notify.new() }, end },
     lines: Lines.new(),
-    register: Register.new(),
+    register: Register.empty(),
   })
 
+  shards[0].register = Register.of(tree)
   for edit shard in shards {
     shard.slots.reserve(block_count.ceil_div(layout.shard_count) * block_size)
   }
@@ -239,9 +265,34 @@ internal fn Shard.judge(
   claim @is_closed == (old @is_closed or (result is some(verdict) and verdict.restart is none))
 
   if @is_closed { return none }
-  verdict = @register.judge(tree, failed, now)
+  verdict = try @register.judge(tree, failed, now)
   if verdict.restart is none { @close(key) }
   verdict
+}
+
+// Decides that an actor is finished, and returns whether that's new. Its shard has yet to be told.
+internal fn Shard.strike_off(edit self, _key: Int, actor: Address) -> Bool {
+  claim result == (not @is_closed and (old @register).has(actor))
+  claim if not result { identical(self, old self) }
+
+  not @is_closed and @register.strike_off(actor)
+}
+
+internal fn Shard.is_struck_off(self, _key: Int, actor: Address) -> Bool {
+  @register.is_struck_off(actor)
+}
+
+// Returns why a message for this address would be refused however much room there was.
+fn Shard.bar_to(self, to: Address) -> Reason? {
+  claim (result is :no_such_actor) == (to.index >= @layout.actor_count)
+  claim (result is :stopped) == (result is not :no_such_actor and @is_closed)
+  claim (result is :finished)
+    == (result is not :no_such_actor | :stopped and @slots[position_of(to)].is_finished())
+  claim result is not :full
+
+  if to.index >= @layout.actor_count { return :no_such_actor }
+  if @is_closed { return :stopped }
+  if @slots[position_of(to)].is_finished() { :finished } else { none }
 }
 
 // Puts a message in an actor's mailbox, or else returns it.
@@ -253,8 +304,7 @@ internal fn Shard.deliver(
 ) -> Undelivered<Message>? uses tasks {
   spec at = position_of(to)
 
-  claim (result is none)
-    == (to.index < @layout.actor_count and not @is_closed and (old @slots)[at].has_room())
+  claim (result is none) == ((old self).bar_to(to) is none and (old @slots)[at].has_room())
   claim if result is some(refused) {
     refused.to == to and identical(refused.message, old message) and identical(self, old self)
   } else {
@@ -262,19 +312,14 @@ internal fn Shard.deliver(
   }
 
   claim if result is some(refused) {
-    match refused.reason {
-      :no_such_actor => to.index >= @layout.actor_count
-      :stopped => to.index < @layout.actor_count and @is_closed
-      :full => to.index < @layout.actor_count and not @is_closed and not @slots[at].has_room()
-    }
+    refused.reason == (@bar_to(to) else Reason.full)
   } else {
     @slots[at].life == (old @slots)[at].life and @slots[at].has_state_of((old @slots)[at])
   }
 
   claim differ_only_at(at, @slots, old @slots)
 
-  if to.index >= @layout.actor_count { return Undelivered { to, message, reason: :no_such_actor } }
-  if @is_closed { return Undelivered { to, message, reason: :stopped } }
+  if @bar_to(to) is some(reason) { return Undelivered { to, message, reason } }
   edit slot = @slots[position_of(to)]
   if not slot.has_room() { return Undelivered { to, message, reason: :full } }
 
@@ -293,7 +338,7 @@ internal fn Shard.deliver_or_join_line(
   take message: Message,
 ) -> Delivery<Message> uses tasks {
   spec at = position_of(to)
-  spec is_open = to.index < old @layout.actor_count and not old @is_closed
+  spec is_open = (old self).bar_to(to) is none
 
   claim match result {
     :accepted => is_open
@@ -313,8 +358,7 @@ internal fn Shard.deliver_or_join_line(
     :refused(refused) => not is_open
       and refused.to == to
       and identical(refused.message, old message)
-      and refused.reason
-        == (if to.index < @layout.actor_count { Reason.stopped } else { Reason.no_such_actor })
+      and @bar_to(to) == refused.reason
       and identical(self, old self)
   }
 
@@ -329,9 +373,10 @@ internal fn Shard.deliver_or_join_line(
 internal fn Shard.is_wait_over(self, _key: Int, ticket: lines.Ticket) -> Bool {
   claim result
     == (@is_closed
+      or @slots[ticket.at].is_finished()
       or every sender in @lines.senders(ticket.at) { sender.ticket.number > ticket.number })
 
-  @is_closed or @lines.has_passed(ticket)
+  @is_closed or @slots[ticket.at].is_finished() or @lines.has_passed(ticket)
 }
 
 // Returns a sender's message, unless it has gone into the mailbox.
@@ -348,11 +393,12 @@ internal fn Shard.next_turn(
   take last: Turn<State, Message>?,
   batch_size: Size,
 ) -> Turn<State, Message>? uses tasks {
-  // A turn never begins during another, for a paused actor, or once the shard has closed.
+  // A turn never begins during another, for a paused or finished actor, or once the shard has
+  // closed.
   claim if result is some(turn) {
     before = (old @slots)[position_of(turn.actor)]
     (not before.is_running or is_turn_at(position_of(turn.actor), old last))
-      and before.life is not :paused
+      and before.life is :starting | :live
       and not @is_closed
       and turn.must_start == (before.life is :starting)
       and (turn.must_start or turn.state is not none)
@@ -440,7 +486,7 @@ internal fn Shard.end_turn(edit self, _key: Int, take turn: Turn<State, Message>
 }
 
 // This is false from the moment that a restart names the actor until its next turn begins, and once
-// the shard has closed.
+// it's finished or the shard has closed.
 internal fn Shard.is_in_service(self, _key: Int, actor: Address) -> Bool {
   not @is_closed and @slots[position_of(actor)].life is :live
 }
@@ -452,11 +498,13 @@ internal fn Shard.restarts_of(self, _key: Int, actor: Address) -> Size {
 internal fn Shard.pause(edit self, _key: Int, actor: Address) uses tasks {
   spec at = position_of(actor)
 
-  claim @slots[at].life is :paused and @slots[at].has_state_of((old @slots)[at])
+  claim @slots[at].life is :paused or (old @slots)[at].is_finished()
+  claim @slots[at].has_state_of((old @slots)[at])
   claim identical(@slots[at].waiting(), (old @slots)[at].waiting())
   claim differ_only_at(at, @slots, old @slots)
 
   edit slot = @slots[position_of(actor)]
+  if slot.is_finished() { return }
   was_idle = slot.is_idle()
   if slot.is_running { interruptions.add() }
   slot.pause()
@@ -466,16 +514,73 @@ internal fn Shard.pause(edit self, _key: Int, actor: Address) uses tasks {
 internal fn Shard.restart(edit self, _key: Int, actor: Address) uses tasks {
   spec at = position_of(actor)
 
-  claim @slots[at].life is :starting and @slots[at].has_state_of((old @slots)[at])
+  claim @slots[at].life is :starting or (old @slots)[at].is_finished()
+  claim @slots[at].has_state_of((old @slots)[at])
+  claim if (old @slots)[at].is_finished() { identical(self, old self) }
   claim identical(@slots[at].waiting(), (old @slots)[at].waiting())
   claim differ_only_at(at, @slots, old @slots)
 
   edit slot = @slots[position_of(actor)]
+  if slot.is_finished() { return }
   was_idle = slot.is_idle()
   if slot.is_running { interruptions.add() }
   slot.restart()
   @schedule.update(edit slot, actor, was_idle)
   @schedule.offer_work()
+}
+
+// From now on the actor takes no mail and begins nothing. Only the first call does anything.
+internal fn Shard.finish(edit self, _key: Int, actor: Address) uses tasks {
+  spec at = position_of(actor)
+
+  claim @slots[at].is_finished() and @slots[at].has_state_of((old @slots)[at])
+  claim identical(@slots[at].waiting(), (old @slots)[at].waiting())
+  claim differ_only_at(at, @slots, old @slots)
+  claim if (old @slots)[at].is_finished() {
+    identical(self, old self)
+  } else {
+    every sender in @lines.senders(at) { lines.was_woken(sender) }
+  }
+
+  edit slot = @slots[position_of(actor)]
+  if slot.is_finished() { return }
+  was_idle = slot.is_idle()
+  slot.finish()
+  if slot.is_running { interruptions.add() } else { @schedule.offer_end(actor) }
+  @schedule.update(edit slot, actor, was_idle)
+  @lines.wake(position_of(actor))
+}
+
+// Returns the actors that have become due to end since the last call.
+internal fn Shard.take_ends(edit self, _key: Int) -> List<Address> {
+  claim result == (old @schedule).ends and @schedule.ends.size == 0
+
+  replace(edit @schedule.ends, [])
+}
+
+// Takes away a finished actor's state and mail. The shard isn't quiet until `complete_end`.
+internal fn Shard.begin_end(edit self, _key: Int, actor: Address) -> (State?, Mailbox<Message>)
+    uses tasks {
+  spec at = position_of(actor)
+
+  require @slots[position_of(actor)].is_due_to_end()
+
+  claim identical(result.1.messages(), (old @slots)[at].waiting()) and @slots[at].life is :gone
+  claim differ_only_at(at, @slots, old @slots)
+  claim @schedule.reporting == (old @schedule).reporting + 1
+
+  edit slot = @slots[position_of(actor)]
+  contents = slot.vacate()
+  @schedule.reporting += 1
+  @schedule.update(edit slot, actor, was_idle: false)
+  contents
+}
+
+internal fn Shard.complete_end(edit self, _key: Int) uses tasks {
+  claim @schedule.reporting == (old @schedule).reporting - 1
+
+  @schedule.reporting -= 1
+  if @schedule.is_quiet() { @schedule.quiet.raise() }
 }
 
 internal fn Shard.vacate(edit self, _key: Int, actor: Address) -> (State?, Mailbox<Message>)
@@ -501,6 +606,7 @@ internal fn Shard.notify_for(self, _key: Int, awaited: Awaited) -> tasks.Notify 
   match awaited {
     :work => @schedule.work.notify
     :quiet => @schedule.quiet.notify
+    :end => @schedule.end.notify
   }
 }
 
@@ -509,7 +615,8 @@ internal fn Shard.poll(edit self, _key: Int, awaited: Awaited) -> Bool {
   claim result
     == (@is_closed or match awaited {
       :work => @schedule.ready.size > 0
-      :quiet => every slot in @slots { slot.is_idle() }
+      :quiet => @is_quiet()
+      :end => @schedule.ends.size > 0
     })
 
   claim result or @signal_for(awaited).is_wanted
@@ -517,7 +624,8 @@ internal fn Shard.poll(edit self, _key: Int, awaited: Awaited) -> Bool {
   if @is_closed { return true }
   match awaited {
     :work if @schedule.ready.is_empty() => @schedule.work.is_wanted = true
-    :quiet if @schedule.busy_count > 0 => @schedule.quiet.is_wanted = true
+    :quiet if not @schedule.is_quiet() => @schedule.quiet.is_wanted = true
+    :end if @schedule.ends.is_empty() => @schedule.end.is_wanted = true
     else => return true
   }
 
@@ -526,9 +634,9 @@ internal fn Shard.poll(edit self, _key: Int, awaited: Awaited) -> Bool {
 
 // Returns a number that grows whenever an idle actor gets work, or none if one has work now.
 internal fn Shard.quiet_stamp(self, _key: Int) -> Size? {
-  claim (result is not none) == every slot in @slots { slot.is_idle() }
+  claim (result is not none) == @is_quiet()
 
-  if @schedule.busy_count == 0 { @schedule.activations } else { none }
+  if @schedule.is_quiet() { @schedule.activations } else { none }
 }
 
 internal fn Shard.has_closed(self, _key: Int) -> Bool { @is_closed }
@@ -545,12 +653,18 @@ internal fn Shard.close(edit self, _key: Int) uses tasks {
   @schedule.work.raise()
   @lines.wake_all()
   @schedule.quiet.raise()
+  @schedule.end.raise()
+}
+
+spec fn Shard.is_quiet(self) -> Bool {
+  @schedule.reporting == 0 and every slot in @slots { slot.is_idle() }
 }
 
 spec fn Shard.signal_for(self, awaited: Awaited) -> Signal {
   match awaited {
     :work => @schedule.work
     :quiet => @schedule.quiet
+    :end => @schedule.end
   }
 }
 

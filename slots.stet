@@ -8,7 +8,9 @@ import ./trees { Address, Capacity }
 
 // - `starting`: its next turn drops its state, and makes a new one.
 // - `paused`: it gets no turn until it's restarted. It failed, or a supervisor has named it.
-internal type Life = starting | live | paused
+// - `finished`: it gets no more turns, and its end is still to be reported.
+// - `gone`: it was finished, and its state and mail have been taken away.
+internal type Life = starting | live | paused | finished | gone
 
 internal type Slot<State: Owned, Message: Owned> {
   pub readonly state: State? = none,
@@ -21,6 +23,7 @@ internal type Slot<State: Owned, Message: Owned> {
 }
   // While an actor runs, there's no state here to run it with. Between turns, a live one has one.
   claim if @is_running { @state is none } else if @life is :live { @state is not none }
+  claim if @life is :gone { not @is_running and @state is none and @waiting().size == 0 }
 
   claim every method { @capacity == old @capacity }
   claim every method except [begin_turn, end_turn] { @is_running == old @is_running }
@@ -31,12 +34,15 @@ internal type Slot<State: Owned, Message: Owned> {
 
   // Only a restart ends a pause, or makes an actor start again.
   claim every method except [restart] { @restarts == old @restarts }
-  claim every method except [restart] {
+  claim every method except [restart, finish] {
     if old @life is :paused { @life is :paused }
   }
   claim every method except [restart] {
     if @life is :starting { old @life is :starting }
   }
+
+  // Nothing brings a finished actor back.
+  claim every method except [finish] { @is_finished() == (old self).is_finished() }
 
   // An actor that has to start can't become live without a turn.
   claim every method except [begin_turn] {
@@ -60,17 +66,23 @@ internal fn Slot.new(capacity: Capacity) -> Slot<State, Message> {
 
 // Whether the actor is waiting for a thread.
 internal fn Slot.is_ready(self) -> Bool {
-  claim result == not (@is_running or @life is :paused or @is_idle())
+  claim result == not (@is_running or @life is :paused or @is_finished() or @is_idle())
 
   not @is_running and (@life is :starting or (@life is :live and @mailbox.size() > 0))
 }
 
 // Whether the actor will do nothing more until it's sent a message.
 internal fn Slot.is_idle(self) -> Bool {
-  claim result == (@life is :live and @state is not none and @waiting().size == 0)
+  claim result
+    == (@life is :gone or (@life is :live and @state is not none and @waiting().size == 0))
 
-  not @is_running and @life is :live and @mailbox.size() == 0
+  not @is_running and @life is :live | :gone and @mailbox.size() == 0
 }
+
+internal fn Slot.is_finished(self) -> Bool { @life is :finished | :gone }
+
+// Whether the actor is finished and has nothing in hand, so that its end can be reported.
+internal fn Slot.is_due_to_end(self) -> Bool { @life is :finished and not @is_running }
 
 internal fn Slot.has_room(self) -> Bool {
   claim result == (@waiting().size < @capacity)
@@ -80,7 +92,7 @@ internal fn Slot.has_room(self) -> Bool {
 
 internal fn Slot.accept(edit self, take message: Message) {
   require @has_room()
-  proved require @has_room()
+  proved require @has_room() and not @is_finished()
 
   claim identical(@waiting(), (old self).waiting() + [old message])
   claim @waiting().size <= @capacity
@@ -105,8 +117,8 @@ internal fn Slot.begin_turn(edit self, actor: Address, batch_size: Size) -> Turn
   claim not old @is_running and @is_running
   claim @state is none and identical(result.state, old @state)
 
-  // A paused actor gets no turn, and the first turn after a restart starts the actor.
-  claim old @life is not :paused and @life is :live
+  // A paused or finished actor gets no turn, and the first turn after a restart starts the actor.
+  claim old @life is :starting | :live and @life is :live
   claim result.must_start == (old @life is :starting)
   claim result.must_start or result.state is not none
   claim result.actor == actor and result.restarts == @restarts
@@ -146,24 +158,40 @@ internal fn Slot.end_turn(edit self, take turn: Turn<State, Message>) {
 }
 
 internal fn Slot.pause(edit self) {
+  proved require not @is_finished()
+
   claim @life is :paused
 
   @life = :paused
 }
 
 internal fn Slot.restart(edit self) {
+  proved require not @is_finished()
+
   claim @life is :starting and @restarts == old @restarts + 1
 
   @life = :starting
   @restarts += 1
 }
 
-// Takes away the actor's state and mail, which leaves it paused.
-internal fn Slot.vacate(edit self) -> (State?, Mailbox<Message>) {
-  claim identical(result.1.messages(), (old self).waiting()) and @waiting().size == 0
+internal fn Slot.finish(edit self) {
+  proved require not @is_finished()
 
-  @life = :paused
-  (@state.take(), replace(edit @mailbox, Mailbox.new()))
+  claim @life is :finished
+
+  @life = :finished
+}
+
+// Takes away the actor's state and mail, which leaves it paused, or gone if it was finished.
+internal fn Slot.vacate(edit self) -> (State?, Mailbox<Message>) {
+  require not @is_running
+
+  claim identical(result.1.messages(), (old self).waiting()) and @waiting().size == 0
+  claim @life == if (old self).is_finished() { Life.gone } else { Life.paused }
+
+  contents = (@state.take(), replace(edit @mailbox, Mailbox.new()))
+  @life = if @is_finished() { :gone } else { :paused }
+  contents
 }
 
 // The messages that haven't been lent to a turn, oldest first.

@@ -10,7 +10,8 @@ internal type Supervision { pub readonly allowances: List<Allowance> }
 // if even the root did.
 internal data Verdict { gave_up: List<Supervisor>, restart: Restart? }
 
-// A supervisor restarted some children, and these are all the actors among them and below them.
+// A supervisor restarted some children, and these are the actors among them and below them, apart
+// from any that are finished.
 pub data Restart { supervisor: Supervisor, actors: List<Address> }
 
 internal fn Supervision.empty() -> Supervision { Supervision { allowances: [] } }

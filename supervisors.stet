@@ -8,12 +8,15 @@ part of actors
 // - `failed`: an actor failed as it started or handled a message.
 // - `gave_up`: a supervisor had spent its allowance, and passed that failure upward.
 // - `restarted`: a supervisor dealt with the failure.
-// - `undelivered`: a message was still in its mailbox when the system stopped.
+// - `undelivered`: a message was still in its mailbox when the system stopped, or when its actor
+//   was finished.
+// - `ended`: a finished actor's state is dropped, and all of its mail has been reported.
 pub type Event<Message: Owned, Failure: Owned> =
   | failed(Address, Failure)
   | gave_up(Supervisor)
   | restarted(Restart)
   | undelivered(Undelivered<Message>)
+  | ended(Address)
 
 pub Event<Message, Failure: Shown> is Shown {
   fn text(self) -> LogLine {
@@ -22,6 +25,7 @@ pub Event<Message, Failure: Shown> is Shown {
       :gave_up(supervisor) => "{supervisor} gave up"
       :restarted(restart) => "{restart.supervisor} restarted {restart.actors.size} of its actors"
       :undelivered(letter) => "a message wasn't delivered: {letter}"
+      :ended(actor) => "{actor} ended"
     }
   }
 }
@@ -34,30 +38,41 @@ pub GaveUp is Shown {
 }
 
 // `restarts` is how often the actor had been restarted when the turn that failed began.
-data Incident<Failure: Owned> { actor: Address, restarts: Size, failure: Failure }
+data Fault<Failure: Owned> { actor: Address, restarts: Size, failure: Failure }
+
+// A fault is queued before its turn is handed back. So it's always ahead of its actor's end.
+type Incident<Failure: Owned> = fault(Fault<Failure>) | end(Address)
 
 port Incidents<Failure: Owned> {
-  add(take incident: Incident<Failure>)
+  add_fault(take fault: Fault<Failure>)
+  add_ends(actors: [Address])
+  count() -> Size
   next() -> Incident<Failure>?
 }
 
-// The queue needs no limit, since an actor that has failed can't fail again until it's restarted.
+// The queue needs no limit, since an actor ends once, and one that has failed can't fail again
+// until it's restarted.
 locked type IncidentQueue<Failure: Owned> {
   added: tasks.Notify,
   waiting: Deque<Incident<Failure>> = Deque(),
 }
 
 IncidentQueue<Failure> is Incidents<Failure> {
-  fn add(edit self, take incident: Incident<Failure>) {
-    @waiting.push_back(incident)
+  fn add_fault(edit self, take fault: Fault<Failure>) {
+    @waiting.push_back(:fault(fault))
     @added.wake_all()
   }
 
+  fn add_ends(edit self, actors: [Address]) {
+    for actor in actors { @waiting.push_back(:end(actor)) }
+  }
+
+  fn count(self) -> Size { @waiting.size }
   fn next(edit self) -> Incident<Failure>? { @waiting.pop_front() }
 }
 
-// Deals with failures until the shards are closed, the task can't wait any more or the root gives
-// up. `news` is woken for each incident, and after the shards are closed.
+// Deals with incidents until the shards are closed, the task can't wait any more or the root gives
+// up. `news` is woken for each of them, and after the shards are closed.
 fn supervise<Role: Owned, State: Owned, Message: Owned, Failure: Owned>(
   mail: port Shard<Role, State, Message>,
   tree: Tree<Role>,
@@ -78,16 +93,29 @@ fn supervise<Role: Owned, State: Owned, Message: Owned, Failure: Owned>(
     last judge returned some(verdict) and verdict.restart is none
   }
 
+  // The shards are asked for ends once in each pass over the queue, so failures can't starve those.
+  var left_in_pass = 0
   while tasks.may_wait() and not mail.has_closed(0) {
-    Incident { actor, restarts, failure } = Incidents<Failure>.next() else {
+    if left_in_pass == 0 {
+      gather_ends(mail, Incidents<Failure>.add_ends)
+      left_in_pass = Incidents<Failure>.count()
+    }
+
+    if left_in_pass == 0 {
       _ = news.wait()
       continue
     }
 
-    if judge(mail, tree, actor, restarts) is some(verdict) {
-      carry_out(mail, verdict, actor, failure, report)
-    } else {
-      report(:failed(actor, failure))
+    left_in_pass -= 1
+    match take Incidents<Failure>.next() else panic("only this task takes incidents") {
+      :end(actor) => report_end(mail, actor, report)
+      :fault(Fault { actor, restarts, failure }) => {
+        if judge(mail, tree, actor, restarts) is some(verdict) {
+          carry_out(mail, verdict, actor, failure, report)
+        } else {
+          report(:failed(actor, failure))
+        }
+      }
     }
   }
 }
@@ -160,15 +188,24 @@ fn wind_down<Role: Owned, State: Owned, Message: Owned, Failure: Owned>(
   report: fn(take Event<Message, Failure>),
 ) {
   close_all(mail)
-  while take Incidents<Failure>.next() is some(Incident { actor, failure, .. }) {
-    report(:failed(actor, failure))
+
+  // A finish that came just before the stop may not have reached its shard yet.
+  for index in 0..tree.actors.size {
+    actor = tree.address_at(index)
+    if mail.is_struck_off(0, actor) { mail.finish(key_of(actor), actor) }
+  }
+
+  gather_ends(mail, Incidents<Failure>.add_ends)
+  while take Incidents<Failure>.next() is some(incident) {
+    match take incident {
+      :end(actor) => report_end(mail, actor, report)
+      :fault(Fault { actor, failure, .. }) => report(:failed(actor, failure))
+    }
   }
 
   for index in 0..tree.actors.size {
-    to = tree.address_at(index)
-    var (_, unread) = mail.vacate(key_of(to), to)
-    while take unread.pop() is some(message) {
-      report(:undelivered(Undelivered { to, message, reason: :stopped }))
-    }
+    actor = tree.address_at(index)
+    (_, unread) = mail.vacate(key_of(actor), actor)
+    report_unread(actor, unread, :stopped, report)
   }
 }

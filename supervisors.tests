@@ -2,10 +2,6 @@
 
 import sim
 
-fn start_counts(actors: [Address]) -> List<Int> {
-  actors.map(actor => Witness.so_far().starts.count(started => started == actor))
-}
-
 // Returns the numbers of the notes that were reported as undelivered, to one actor or to any.
 fn numbers_returned(actor: Address? = none) -> List<Int> {
   Witness.so_far().events.filter_map(event => {
@@ -287,26 +283,6 @@ test "a send that a shutdown refuses doesn't make the root give up" {
   expect not Witness.so_far().events.has(:gave_up(tree.root()))
 }
 
-type Stop = cancel | deadline | shutdown_deadline
-
-// Calls `system`, stops it in this way after `delay`, and expects it to end as that calls for.
-fn Stop.bring_about(
-  self,
-  delay: Duration,
-  system: fn() fails GaveUp | AlreadyRun | tasks.CancelReason,
-) {
-  match self {
-    :cancel => {
-      expect tasks.cancel_when(system, () => { _ = tasks.sleep(delay) }) fails :by_sibling
-    }
-    :deadline => { expect tasks.limit_waits(delay, system) fails :timed_out }
-    :shutdown_deadline => _ = tasks.all(system, () => {
-      _ = tasks.sleep(delay)
-      tasks.limit_waits(0s, () => shut_down(Mail))
-    })
-  }
-}
-
 // What an actor can be doing when it finds that the system is stopping.
 type Errand = send | wait_for_room | sleep
 
@@ -339,12 +315,6 @@ test "however a system is stopped, no supervisor acts on the failures that the s
   }
 
   expect Witness.so_far().events.all(event => event is :failed(_, _) | :undelivered(_))
-}
-
-// Like `receive`, but each note takes 100 ms.
-fn plod(me: Address, edit memory: Memory, take letter: Letter) {
-  if letter is :note(_) { _ = tasks.sleep(100ms) }
-  receive(me, edit memory, letter)
 }
 
 // How many notes the actor's state had heard, as it heard each one.
@@ -444,21 +414,6 @@ test "an actor begins nothing more once the root gives up, though `report` is st
   }
 
   expect numbers_heard(actors[0]) == [0, 1, 2] and numbers_returned() == [3, 4, 5]
-}
-
-// Like `run_system`, but each report takes a second, so that a test can act partway through one.
-fn run_with_slow_reports<E>(tree: Tree<Role>, body: concurrent fn() fails E)
-    fails E | GaveUp | AlreadyRun | tasks.CancelReason {
-  sim.set_max_delay(0ms)
-  _ = tasks.all(
-    () => run(Mail, tree, start, receive, (take event) => {
-      if tasks.sleep(1s) is :woke { Witness.reported(event) }
-    }),
-    () => {
-      body()
-      shut_down(Mail)
-    },
-  )
 }
 
 test "mail that's sent during a restart reaches the new states, in every shard" {
@@ -650,6 +605,8 @@ test "events can be logged as they are, and leave out what a message says" {
     :gave_up(tree.root()),
     :restarted(Restart { supervisor: tree.root(), actors }),
     :undelivered(Undelivered { to: actors[0], message: "private", reason: :stopped }),
+    :undelivered(Undelivered { to: actors[0], message: "private", reason: :finished }),
+    :ended(actors[0]),
   ]
 
   expect events.map(event => "{event}") == [
@@ -657,5 +614,7 @@ test "events can be logged as they are, and leave out what a message says" {
     "supervisor 0 gave up",
     "supervisor 0 restarted 2 of its actors",
     "a message wasn't delivered: actor 0 has stopped",
+    "a message wasn't delivered: actor 0 is finished",
+    "actor 0 ended",
   ]
 }

@@ -42,11 +42,6 @@ fn send_notes(me: Address, to: Address, count: Int, timeout: Duration) {
   }
 }
 
-// When each note was heard, and by whom.
-fn times_heard(began: MonotonicTime) -> List<(Address, Duration)> {
-  Witness.so_far().hearings.map(hearing => (hearing.actor, hearing.at - began))
-}
-
 test "actors that wait for room don't keep the receiver from making it" {
   (threads, sender_count, capacity, count, timeout) = each((1, 1, 1, 3, 2s), (4, 8, 4, 100, 200ms))
   (tree, actors) = flat_tree(1 + sender_count, capacity: u32(capacity))

@@ -34,6 +34,7 @@ fn report(take event: Event<Message, Trouble>) {
     :restarted(restart) => Log.line("{restart.supervisor} restarted {restart.actors}")
     :gave_up(supervisor) => Log.line("{supervisor} gave up")
     :undelivered(letter) => Log.line("{letter.message} wasn't delivered: {letter}")
+    :ended(actor) => Log.line("{actor} ended")
   }
 }
 

@@ -109,6 +109,7 @@ fn report(take event: Event<Message, Poisoned>) {
     :failed(actor, _) => Tallies.failed(actor.index)
     :restarted(restart) => for actor in restart.actors { Tallies.restarted(actor.index) }
     :gave_up(_) | :undelivered(_) => panic("the allowance is never spent")
+    :ended(_) => panic("no actor is finished")
   }
 }
 

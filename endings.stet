@@ -1,0 +1,54 @@
+// How an actor is finished. The register strikes it off, its shard stops giving it mail and turns,
+// and once it has nothing in hand, the supervisors' thread reports what's left.
+
+part of actors
+
+// Finishes an actor, without waiting. Its address takes no more mail, and it completes the start or
+// the message in hand and begins nothing else. Then the rest of its mail is reported, and its end.
+//
+// Returns false if it was already finished, there's no such actor, or the system has stopped.
+pub fn finish<Role: Owned, State: Owned, Message: Owned>(
+  mail: port Mailboxes<Role, State, Message>,
+  actor: Address,
+) -> ignorable Bool {
+  took_effect = mail.strike_off(0, actor)
+
+  // If another task struck it off, that one may not have told the shard yet.
+  if took_effect or mail.is_struck_off(0, actor) { mail.finish(key_of(actor), actor) }
+  if not took_effect and mail.has_closed(0) { close_all(mail) }
+  took_effect
+}
+
+// Passes on the actors that are due to end. A shard that has none is asked to signal the next.
+fn gather_ends<Role: Owned, State: Owned, Message: Owned>(
+  mail: port Shard<Role, State, Message>,
+  keep: fn([Address]),
+) {
+  for key in 0..mail.get_layout(0).shard_count {
+    if mail.poll(key, :end) { keep(mail.take_ends(key)) }
+  }
+}
+
+// Drops a finished actor's state, and reports its mail and then its end.
+fn report_end<Role: Owned, State: Owned, Message: Owned, Failure: Owned>(
+  mail: port Shard<Role, State, Message>,
+  actor: Address,
+  report: fn(take Event<Message, Failure>),
+) {
+  var (state, unread) = mail.begin_end(key_of(actor), actor)
+  _ = state.take()
+  report_unread(actor, unread, :finished, report)
+  report(:ended(actor))
+  mail.complete_end(key_of(actor))
+}
+
+fn report_unread<Message: Owned, Failure: Owned>(
+  to: Address,
+  take unread: Mailbox<Message>,
+  reason: Reason,
+  report: fn(take Event<Message, Failure>),
+) {
+  while take unread.pop() is some(message) {
+    report(:undelivered(Undelivered { to, message, reason }))
+  }
+}

@@ -1,0 +1,199 @@
+// These use the actors and helpers of actors.tests.
+
+import sim
+
+with Witness = Record {}
+
+// Runs `plod` in batches of the usual size, with exact times, and shuts down after `body`.
+fn run_plodding<E>(tree: Tree<Role>, body: concurrent fn() fails E)
+    fails E | GaveUp | AlreadyRun | tasks.CancelReason {
+  sim.set_max_delay(0ms)
+  _ = simulate(
+    only: [],
+    () => tasks.all(
+      () => run(Mail, tree, start, plod, Witness.reported),
+      () => {
+        body()
+        shut_down(Mail)
+      },
+    ),
+  )
+}
+
+test "a finished actor completes the message in hand, and the rest are reported before its end" {
+  (tree, actors) = flat_tree(1, capacity: 2)
+  to = actors[0]
+  began = Clock.monotonic()
+  with Mail = Mailboxes<Role, Memory, Letter>.of(tree) {
+    for number in [1, 2] { send(Mail, to, :note(numbered(number))) }
+    run_plodding(tree, () => {
+      _ = tasks.sleep(10ms)
+      for number in [3, 4] { send(Mail, to, :note(numbered(number))) }
+      _ = tasks.sleep(10ms)
+      _ = tasks.all(
+        () => {
+          expect send_when_room(Mail, to, :note(numbered(5)), 1h) fails Undelivered {
+            reason: :finished,
+            message: :note(Note { number: 5, .. }),
+            ..,
+          }
+
+          expect Clock.monotonic() - began == 50ms
+        },
+        () => {
+          _ = tasks.sleep(30ms)
+          expect finish(Mail, to)
+          _ = tasks.sleep(10ms)
+          expect refusal_of(to, 6) == :finished and not finish(Mail, to)
+          _ = tasks.sleep(10ms)
+          expect Witness.so_far().events.is_empty()
+          expect wait_until_idle(Mail) and Clock.monotonic() - began == 100ms
+          expect Witness.so_far().events == [2, 3, 4].map(it => returned(to, it)) + [:ended(to)]
+        },
+      )
+    })
+
+    expect refusal_of(to) == :stopped and Witness.so_far().events.size == 4
+  }
+
+  expect numbers_heard(to) == [1] and times_heard(began) == [(to, 100ms)]
+}
+
+test "an actor that's finished before it begins to start never does" {
+  (tree, actors) = flat_tree(each(1, 2 * block_size + 1))
+  last = actors[actors.size - 1]
+  with Mail = Mailboxes<Role, Memory, Letter>.of(tree) {
+    send(Mail, last, :note(numbered(7)))
+    expect finish(Mail, last)
+    if each(false, true) { tasks.limit_waits(0s, () => shut_down(Mail)) }
+    run_system(tree, () => {})
+  }
+
+  expect start_counts([last]) == [0]
+  expect Witness.so_far().events == [returned(last, 7), :ended(last)]
+}
+
+test "a finish has no effect on an unknown address, or once the system has stopped" {
+  (tree, actors) = flat_tree(2 * block_size + 1)
+  last = actors[actors.size - 1]
+  with Mail = Mailboxes<Role, Memory, Letter>.of(tree) {
+    expect not finish(Mail, flat_tree(99).1[98])
+    Mail.close(0)
+    expect not finish(Mail, last) and refusal_of(last) == :stopped
+    run_system(tree, () => {})
+  }
+
+  expect Witness.so_far().events.is_empty()
+}
+
+test "an actor can finish itself as it starts or in a batch, and a failure then is only reported" {
+  (tree, actors) = flat_tree(2, Policy { strategy: :one_for_all, max_restarts: 0 })
+  (quitter, heard, fails_too) = (actors[0], each(0..3), each(false, true))
+  with Mail = Mailboxes<Role, Memory, Letter>.of(tree) {
+    for number in 0..4 { send(Mail, quitter, :note(numbered(number))) }
+    _ = simulate(
+      only: [],
+      () => tasks.all(
+        () => run(
+          Mail,
+          tree,
+          (me, role) => {
+            memory = start(me, role)
+            if me == quitter and heard == 0 and finish(Mail, me) and fails_too {
+              fail Trouble.cut_off
+            }
+
+            memory
+          },
+          (me, edit memory, take letter) => {
+            receive(me, edit memory, letter)
+            if memory.heard == heard and finish(Mail, me) and fails_too { fail Trouble.cut_off }
+          },
+          Witness.reported,
+        ),
+        () => shut_down(Mail),
+      ),
+    )
+  }
+
+  failures: List<Event<Letter, Trouble>> = if fails_too { [:failed(quitter, :cut_off)] } else { [] }
+  expect numbers_heard(quitter) == counting(0, heard) and start_counts(actors) == [1, 1]
+  expect Witness.so_far().events
+    == failures + counting(heard, 4).map(it => returned(quitter, it)) + [:ended(quitter)]
+}
+
+test "no later restart names a finished actor, and one that's under way doesn't bring it back" {
+  (tree, actors) = flat_tree(4, Policy { strategy: :one_for_all })
+  [a, b, c, d] = actors else panic("there are four")
+  with Mail = Mailboxes<Role, Memory, Letter>.of(tree) {
+    run_with_slow_reports(tree, () => {
+      expect wait_until_idle(Mail) and finish(Mail, b) and wait_until_idle(Mail)
+      send(Mail, a, :poison(0s))
+      _ = tasks.sleep(500ms)
+      expect finish(Mail, c)
+    })
+  }
+
+  expect start_counts(actors) == [2, 1, 1, 2]
+  expect Witness.so_far().events == [
+    :ended(b),
+    :failed(a, :poisoned),
+    :restarted(Restart { supervisor: tree.root(), actors: [a, c, d] }),
+    :ended(c),
+  ]
+}
+
+test "a failure that's still in the queue when its actor is finished spends nothing" {
+  (tree, actors) = flat_tree(2, Policy { max_restarts: 0 })
+  with Mail = Mailboxes<Role, Memory, Letter>.of(tree) {
+    send(Mail, actors[1], :poison(100ms))
+    expect finish(Mail, actors[0])
+    run_with_slow_reports(tree, () => {
+      _ = tasks.sleep(500ms)
+      expect finish(Mail, actors[1])
+    })
+  }
+
+  expect Witness.so_far().events
+    == [:ended(actors[0]), :failed(actors[1], :poisoned), :ended(actors[1])]
+}
+
+test "however a system is stopped, only an actor that was finished has its end reported" {
+  (stop, delay) = (each(Stop.all), each(60ms, 150ms))
+  (tree, actors) = flat_tree(2)
+  (quitter, other) = (actors[0], actors[1])
+  sim.set_max_delay(0ms)
+  with Mail = Mailboxes<Role, Memory, Letter>.of(tree) {
+    for actor in actors {
+      for number in 0..3 { send(Mail, actor, :note(numbered(number))) }
+    }
+
+    _ = simulate(
+      only: [],
+      () => tasks.all(
+        () => stop.bring_about(delay, () => run(Mail, tree, start, plod, Witness.reported)),
+        () => {
+          _ = tasks.sleep(50ms)
+          expect finish(Mail, quitter)
+        },
+      ),
+    )
+  }
+
+  left = counting(numbers_heard(other).size, 3).map(it => returned(other, it, :stopped))
+  expect Witness.so_far().events
+    == [returned(quitter, 1), returned(quitter, 2), :ended(quitter)].list() + left
+}
+
+test "actors that keep failing don't hold up an end" {
+  var tree = Tree<Role>.new(Policy { max_restarts: 99, period: forever })
+  for _ in 0..3 { _ = tree.add_actor(tree.root(), :dud) }
+  quitter = tree.add_actor(tree.root(), :plain)
+  with Mail = Mailboxes<Role, Memory, Letter>.of(tree) {
+    run_with_slow_reports(tree, () => {
+      expect tasks.sleep(500ms) == :woke and finish(Mail, quitter) and tasks.sleep(15s) == :woke
+      expect Witness.so_far().events.has(:ended(quitter))
+      tasks.limit_waits(0s, () => shut_down(Mail))
+    })
+  }
+}

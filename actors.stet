@@ -11,10 +11,10 @@ import ./interruptions
 import ./lines { Lines }
 import ./mailboxes { Mailbox }
 import ./policies
-import ./registers { Register }
+import ./registers { Plan, Register, Ruling }
 import ./shifts { Duty, Roster, Shift }
 import ./slots { Slot, Turn }
-import ./supervision { Verdict }
+import ./supervision
 import ./trees
 
 pub type Period = policies.Period
@@ -184,6 +184,10 @@ pub fn run<Role: Owned, State: Owned, Message: Owned, Failure: Copy + Owned>(
           play(mail, edit turn, interruption_count, tree, start, receive) catch failure {
             // If a cancel caused this, the supervisors have to hear of that first.
             if tasks.is_canceled() { close_all(mail) }
+            if mail.strike_off_if_temporary(0, turn.actor) {
+              mail.finish(key_of(turn.actor), turn.actor)
+            }
+
             Incidents<Failure>.add_fault(Fault {
               actor: turn.actor,
               restarts: turn.restarts,

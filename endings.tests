@@ -197,3 +197,68 @@ test "actors that keep failing don't hold up an end" {
     })
   }
 }
+
+test "a temporary actor is finished by the time its failure is reported, which spends nothing" {
+  var tree = Tree<Role>.new(Policy { strategy: :one_for_all, max_restarts: 0 })
+  steady = tree.add_actor(tree.root(), :plain)
+  is_dud = each(false, true)
+  brief = tree.add_actor(tree.root(), if is_dud { :dud } else { :plain }, is_temporary: true)
+  with Mail = Mailboxes<Role, Memory, Letter>.of(tree) {
+    if not is_dud { send(Mail, brief, :poison(0s)) }
+    send(Mail, brief, :note(numbered(2)))
+    _ = simulate(
+      only: [],
+      () => tasks.all(
+        () => run(Mail, tree, start, receive, (take event) => {
+          expect refusal_of(brief) == :finished and not finish(Mail, brief)
+          Witness.reported(event)
+        }),
+        () => shut_down(Mail),
+      ),
+    )
+  }
+
+  trouble: Trouble = if is_dud { :cannot_start } else { :poisoned }
+  expect Witness.so_far().events == [:failed(brief, trouble), returned(brief, 2), :ended(brief)]
+  expect start_counts([steady, brief]) == [1, 1]
+}
+
+test "a restart finishes the temporary actors that it names, and no others" {
+  var tree = Tree<Role>.new(Policy { strategy: :rest_for_one })
+  root = tree.root()
+  earlier = tree.add_actor(root, :plain, is_temporary: true)
+  flaky = tree.add_actor(root, :plain)
+  later = tree.add_actor(root, :plain, is_temporary: true)
+  with Mail = Mailboxes<Role, Memory, Letter>.of(tree) {
+    for number in 0..3 { send(Mail, later, :note(numbered(number))) }
+    send(Mail, flaky, :poison(150ms))
+    run_plodding(tree, () => {
+      expect wait_until_idle(Mail)
+        and refusal_of(earlier) is none
+        and refusal_of(later) == :finished
+    })
+  }
+
+  expect start_counts([earlier, flaky, later]) == [1, 2, 1]
+  expect Witness.so_far().events == [
+    :failed(flaky, :poisoned),
+    :restarted(Restart { supervisor: root, actors: [flaky] }),
+    returned(later, 2),
+    :ended(later),
+  ]
+}
+
+test "a stop only ends a temporary actor that fails" {
+  var tree = Tree<Role>.new()
+  actors = List.filled_by(2, _ => tree.add_actor(tree.root(), :plain, is_temporary: true))
+  (flaky, steady) = (actors[0], actors[1])
+  with Mail = Mailboxes<Role, Memory, Letter>.of(tree) {
+    send(Mail, flaky, :poison(1s))
+    send(Mail, steady, :slow_note(numbered(0)))
+    for actor in actors { send(Mail, actor, :note(numbered(1))) }
+    run_plodding(tree, () => tasks.limit_waits(500ms, () => shut_down(Mail)))
+  }
+
+  expect Witness.so_far().events
+    == [:failed(flaky, :poisoned), returned(flaky, 1), :ended(flaky), returned(steady, 1, :stopped)]
+}

@@ -1,11 +1,22 @@
 // What the supervisors know while a system runs. It's all under one lock, the first shard's, so
 // each decision is wholly before or after every other. The shards are told of it afterward.
 
-import ./supervision { Supervision, Verdict }
-import ./trees { Address, Tree }
+import ./supervision { Restart, Supervision, Verdict }
+import ./trees { Address, Supervisor, Tree }
 
 // An actor is struck off at the moment that it's decided that it's finished.
-type Standing = permanent | struck_off
+type Standing = permanent | temporary | struck_off
+
+fn Standing.of(is_temporary: Bool) -> Standing {
+  if is_temporary { :temporary } else { :permanent }
+}
+
+// `finished` has the other actors that the restart named, which are temporary or were struck off.
+internal data Plan { restart: Restart, finished: List<Address> }
+
+// `gave_up` lists the supervisors that passed the failure upward, lowest first. `plan` is none if
+// even the root did.
+internal data Ruling { gave_up: List<Supervisor>, plan: Plan? }
 
 internal type Register {
   standings: List<Standing>,  // By the index in each actor's address.
@@ -15,11 +26,19 @@ internal type Register {
 internal fn Register.empty() -> Register { Register { standings: [] } }
 
 internal fn Register.of<Role: Owned>(tree: Tree<Role>) -> Register {
-  Register { standings: List.filled(tree.actors.size, Standing.permanent) }
+  Register { standings: tree.actors.map(entry => Standing.of(entry.is_temporary)) }
 }
 
 // Whether there's such an actor, and it hasn't been struck off.
-internal fn Register.has(self, actor: Address) -> Bool { @standings.get(actor.index) is :permanent }
+internal fn Register.has(self, actor: Address) -> Bool {
+  @standings.get(actor.index) is :permanent | :temporary
+}
+
+fn Register.is_permanent(self, actor: Address) -> Bool { @standings.get(actor.index) is :permanent }
+
+internal fn Register.is_temporary(self, actor: Address) -> Bool {
+  @standings.get(actor.index) is :temporary
+}
 
 internal fn Register.is_struck_off(self, actor: Address) -> Bool {
   @standings.get(actor.index) is :struck_off
@@ -43,15 +62,23 @@ internal fn Register.begin_run<Role: Owned>(edit self, tree: Tree<Role>) {
   @supervision = Supervision.new(tree)
 }
 
-// Decides what an actor's failure leads to, which is nothing if it has been struck off.
+// Decides what an actor's failure leads to, which is nothing if it's temporary or struck off.
 internal fn Register.judge<Role: Owned>(
   edit self,
   tree: Tree<Role>,
   failed: Address,
   now: MonotonicTime,
-) -> Verdict? {
-  if not @has(failed) { return none }
-  var verdict = @supervision.judge(tree, failed, now)
-  if edit verdict.restart is some(restart) { restart.actors.retain(actor => @has(actor)) }
-  verdict
+) -> Ruling? {
+  if not @is_permanent(failed) { return none }
+  Verdict { gave_up, restart } = @supervision.judge(tree, failed, now)
+  named = restart else return Ruling { gave_up, plan: none }
+  Ruling { gave_up, plan: @plan_for(named) }
+}
+
+// Strikes off the temporary actors that a restart names, and leaves just the permanent ones in it.
+fn Register.plan_for(edit self, named: Restart) -> Plan {
+  actors = named.actors.filter(actor => @is_permanent(actor))
+  finished = named.actors.filter(actor => not @is_permanent(actor))
+  for actor in finished { _ = @strike_off(actor) }
+  Plan { restart: Restart { supervisor: named.supervisor, actors }, finished }
 }

@@ -260,14 +260,14 @@ internal fn Shard.judge(
   tree: Tree<Role>,
   failed: Address,
   now: MonotonicTime,
-) -> Verdict? uses tasks {
+) -> Ruling? uses tasks {
   claim if old @is_closed { result is none and identical(self, old self) }
-  claim @is_closed == (old @is_closed or (result is some(verdict) and verdict.restart is none))
+  claim @is_closed == (old @is_closed or (result is some(ruling) and ruling.plan is none))
 
   if @is_closed { return none }
-  verdict = try @register.judge(tree, failed, now)
-  if verdict.restart is none { @close(key) }
-  verdict
+  ruling = try @register.judge(tree, failed, now)
+  if ruling.plan is none { @close(key) }
+  ruling
 }
 
 // Decides that an actor is finished, and returns whether that's new. Its shard has yet to be told.
@@ -276,6 +276,16 @@ internal fn Shard.strike_off(edit self, _key: Int, actor: Address) -> Bool {
   claim if not result { identical(self, old self) }
 
   not @is_closed and @register.strike_off(actor)
+}
+
+// This is for an actor that has failed, so a stop doesn't prevent it. Returns whether the actor is
+// now struck off, whoever did that.
+internal fn Shard.strike_off_if_temporary(edit self, _key: Int, actor: Address) -> Bool {
+  claim result == ((old @register).is_temporary(actor) or (old @register).is_struck_off(actor))
+  claim result == @register.is_struck_off(actor)
+
+  if @register.is_temporary(actor) { _ = @register.strike_off(actor) }
+  @register.is_struck_off(actor)
 }
 
 internal fn Shard.is_struck_off(self, _key: Int, actor: Address) -> Bool {

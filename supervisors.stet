@@ -79,9 +79,9 @@ fn supervise<Role: Owned, State: Owned, Message: Owned, Failure: Owned>(
   news: tasks.Notify,
   report: fn(take Event<Message, Failure>),
 ) fails GaveUp {
-  // Each verdict is carried out once, before the next failure is judged.
-  claim before carry_out(_, verdict, _, _, _) {
-    last judge returned some(latest) and latest == verdict
+  // Each ruling is carried out once, before the next failure is judged.
+  claim before carry_out(_, ruling, _, _, _) {
+    last judge returned some(latest) and latest == ruling
   }
 
   claim before judge {
@@ -89,9 +89,7 @@ fn supervise<Role: Owned, State: Owned, Message: Owned, Failure: Owned>(
   }
 
   claim carry_out.calls.size == judge.calls.count(call => call.result is not none)
-  claim if fails {
-    last judge returned some(verdict) and verdict.restart is none
-  }
+  claim if fails { last judge returned some(ruling) and ruling.plan is none }
 
   // The shards are asked for ends once in each pass over the queue, so failures can't starve those.
   var left_in_pass = 0
@@ -110,8 +108,8 @@ fn supervise<Role: Owned, State: Owned, Message: Owned, Failure: Owned>(
     match take Incidents<Failure>.next() else panic("only this task takes incidents") {
       :end(actor) => report_end(mail, actor, report)
       :fault(Fault { actor, restarts, failure }) => {
-        if judge(mail, tree, actor, restarts) is some(verdict) {
-          carry_out(mail, verdict, actor, failure, report)
+        if judge(mail, tree, actor, restarts) is some(ruling) {
+          carry_out(mail, ruling, actor, failure, report)
         } else {
           report(:failed(actor, failure))
         }
@@ -126,7 +124,7 @@ fn judge<Role: Owned, State: Owned, Message: Owned>(
   tree: Tree<Role>,
   failed: Address,
   restarts: Size,
-) -> Verdict? {
+) -> Ruling? {
   // If two siblings fail together and the first failure restarts both, the second needs nothing.
   if mail.restarts_of(key_of(failed), failed) != restarts { return none }
   mail.judge(0, tree, failed, Clock.monotonic())
@@ -134,43 +132,44 @@ fn judge<Role: Owned, State: Owned, Message: Owned>(
 
 fn carry_out<Role: Owned, State: Owned, Message: Owned, Failure: Owned>(
   mail: port Shard<Role, State, Message>,
-  verdict: Verdict,
+  ruling: Ruling,
   actor: Address,
   take failure: Failure,
   report: fn(take Event<Message, Failure>),
 ) fails GaveUp {
-  // It acts once, on just the actors that the verdict names.
-  claim fails == (verdict.restart is none)
-  claim restart_each.calls.size == Int(succeeds) and pause_each.calls.size == Int(succeeds)
-  claim before pause_each(_, actors) { verdict.restart?.actors == actors }
+  // It acts once, on just the actors that the ruling names.
+  claim fails == (ruling.plan is none)
+  claim restart_each.calls.size == Int(succeeds) and halt_each.calls.size == Int(succeeds)
+  claim before halt_each(_, plan) { ruling.plan == plan }
 
-  // No actor is restarted until all of them are paused. Otherwise one could start and write to a
+  // No actor is restarted until all of them are halted. Otherwise one could start and write to a
   // sibling, whose old state would handle the message and then be dropped.
-  claim before restart_each(_, actors) { pause_each(_, actors) returned _ }
+  claim before restart_each(_, plan) { halt_each(_, plan) returned _ }
 
-  if verdict.restart is some(planned) { pause_each(mail, planned.actors) } else { close_all(mail) }
+  if ruling.plan is some(plan) { halt_each(mail, plan) } else { close_all(mail) }
 
   // The reports come before the restarts, so the system is never idle with them still to come.
   report(:failed(actor, failure))
-  for supervisor in verdict.gave_up { report(:gave_up(supervisor)) }
-  restart = verdict.restart else fail GaveUp { actor }
-  report(:restarted(restart))
-  restart_each(mail, restart.actors)
+  for supervisor in ruling.gave_up { report(:gave_up(supervisor)) }
+  plan = ruling.plan else fail GaveUp { actor }
+  report(:restarted(plan.restart))
+  restart_each(mail, plan)
 }
 
 // A claim can't name a port parameter's operations, so `carry_out` calls them through these two.
-fn pause_each<Role: Owned, State: Owned, Message: Owned>(
+fn halt_each<Role: Owned, State: Owned, Message: Owned>(
   mail: port Shard<Role, State, Message>,
-  actors: [Address],
+  plan: Plan,
 ) {
-  for actor in actors { mail.pause(key_of(actor), actor) }
+  for actor in plan.restart.actors { mail.pause(key_of(actor), actor) }
+  for actor in plan.finished { mail.finish(key_of(actor), actor) }
 }
 
 fn restart_each<Role: Owned, State: Owned, Message: Owned>(
   mail: port Shard<Role, State, Message>,
-  actors: [Address],
+  plan: Plan,
 ) {
-  for actor in actors { mail.restart(key_of(actor), actor) }
+  for actor in plan.restart.actors { mail.restart(key_of(actor), actor) }
 }
 
 // Shards close one at a time, from first to last. So whoever finds one closed calls this before it

@@ -26,7 +26,13 @@ internal type Child = actor(Address) | supervisor(Supervisor)
 // Where a child is among its supervisor's children.
 internal data Place { parent: Supervisor, position: u32 }
 
-internal data ActorEntry<Role: Owned> { role: Role, capacity: Capacity, place: Place }
+internal data ActorEntry<Role: Owned> {
+  role: Role,
+  capacity: Capacity,
+  is_temporary: Bool,
+  place: Place,
+}
+
 internal data SupervisorEntry { policy: Policy, place: Place?, children: List<Child> = [] }
 
 // A Role is whatever the caller needs in order to start an actor, or to start it again.
@@ -78,20 +84,23 @@ pub fn Tree.add_supervisor(edit self, parent: Supervisor, policy: Policy) -> Sup
 }
 
 // Adds an actor as the last child of `parent`. A large capacity costs nothing until it's used.
+// A temporary actor is finished if it fails or a restart names it, and is never restarted.
 pub fn Tree.add_actor(
   edit self,
   parent: Supervisor,
   take role: Role,
   capacity: Capacity = 1024,
+  is_temporary: Bool = false,
 ) -> Address {
   claim @has_grown_from(old self, parent, :actor(result))
   claim identical(@actors[result.index].role, old role)
     and @actors[result.index].capacity == capacity
+    and @actors[result.index].is_temporary == is_temporary
   claim identical(@actors[..result.index], old @actors)
 
   actor = Address { index: u32(@actors.size) }
   place = adopt(edit @supervisors, parent, :actor(actor))
-  @actors.push(ActorEntry { role, capacity, place })
+  @actors.push(ActorEntry { role, capacity, is_temporary, place })
   actor
 }
 

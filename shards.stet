@@ -238,7 +238,7 @@ pub proof fn slots_are_apart(actor_count: Size, a: Address, b: Address) {
 
   claim key_of(a) % shard_count == key_of(a) % max_shards
   claim if key_of(a) % shard_count == key_of(b) % shard_count and position_of(a) == position_of(b) {
-    a == b
+    a.index == b.index
   }
 }
 

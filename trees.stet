@@ -1,17 +1,26 @@
-// The shape of a system: its supervisors, and the actors under them. A tree doesn't change while
+// The shape of a system: its supervisors, and the actors built in. A tree doesn't change while
 // the system runs, so every thread reads it without a lock.
 
 import ./policies { Policy }
 
-// Names an actor, and can be copied into states and messages. Actors are numbered from 0 in the
-// order they're added. Nothing ties an address to its tree, so use it only with that one.
-pub type Address { pub readonly index: u32 }
+// Names an actor, and can be copied into states and messages, or be a key. Nothing ties an address
+// to its tree, so use it only with that one.
+//
+// Built actors are numbered from 0, and their generation is 0. One that's added later may get the
+// index of one that has ended, with a higher generation. So only whole addresses tell those apart.
+pub type Address { pub readonly index: u32, pub readonly generation: u32 = 0 }
+
+internal fn Address.new(index: u32, generation: u32) -> Address { Address { index, generation } }
+
+internal fn Address.is_built(self) -> Bool { @generation == 0 }
 
 // Names a supervisor. They're numbered in the order they're added, and the root is 0.
 pub type Supervisor { pub readonly index: u32 }
 
 pub Address is Shown {
-  fn text(self) -> LogLine { "actor {@index}" }
+  fn text(self) -> LogLine {
+    if @is_built() { "actor {@index}" } else { "actor {@index}.{@generation}" }
+  }
 }
 
 pub Supervisor is Shown {
@@ -48,7 +57,9 @@ pub type Tree<Role: Owned> {
 
   // The links up and the links down agree.
   claim every index, entry in @actors {
-    child_at(@supervisors, entry.place) is some(:actor(actor)) and actor.index == index
+    child_at(@supervisors, entry.place) is some(:actor(actor))
+      and actor.index == index
+      and actor.is_built()
   }
   claim every index, entry in @supervisors {
     if entry.place is some(place) {
@@ -149,7 +160,7 @@ internal fn Tree.address_at(self, index: Size) -> Address {
 // This is none for the root, and for a child that isn't in this tree.
 internal spec fn Tree.place_of(self, child: Child) -> Place? {
   match child {
-    :actor(actor) => @actors.get(actor.index)?.place
+    :actor(actor) => if actor.is_built() { @actors.get(actor.index)?.place } else { none }
     :supervisor(supervisor) => @supervisors.get(supervisor.index)?.place
   }
 }

@@ -8,7 +8,6 @@ import ./trees { Address, Capacity, Supervisor, Tree }
 // Leaving out the largest number keeps an optional one to four bytes.
 type SeatNumber = u32 where it < 0xffff_ffff
 
-// An actor that was added later has a higher rank.
 spec data Rank { value: Int }
 
 internal data Member<Role: Owned> {
@@ -111,4 +110,9 @@ internal fn Members.under(self, parent: Supervisor, first: Address? = none) -> L
 
   found.reverse()
   found
+}
+
+// A member that was added later has a higher rank.
+internal spec fn Members.rank_of(self, actor: Address) -> Int {
+  if @seats.get(actor.index - @built_count) is some(seat) { seat.rank.value } else { 0 }
 }

@@ -1,6 +1,7 @@
 // What the supervisors know while a system runs. It's all under one lock, the first shard's, so
 // each decision is wholly before or after every other. The shards are told of it afterward.
 
+import ./members { Members }
 import ./supervision { Restart, Supervision, Verdict }
 import ./trees { Address, Supervisor, Tree }
 
@@ -18,15 +19,21 @@ internal data Plan { restart: Restart, finished: List<Address> }
 // even the root did.
 internal data Ruling { gave_up: List<Supervisor>, plan: Plan? }
 
-internal type Register {
+internal type Register<Role: Owned> {
   standings: List<Standing>,  // By the index in each actor's address.
+  added: Members<Role>,
   supervision: Supervision = Supervision.empty(),
 }
 
-internal fn Register.empty() -> Register { Register { standings: [] } }
+internal fn Register.empty() -> Register<Role> {
+  Register { standings: [], added: Members.empty() }
+}
 
-internal fn Register.of<Role: Owned>(tree: Tree<Role>) -> Register {
-  Register { standings: tree.actors.map(entry => Standing.of(entry.is_temporary)) }
+internal fn Register.of(tree: Tree<Role>) -> Register<Role> {
+  Register {
+    standings: tree.actors.map(entry => Standing.of(entry.is_temporary)),
+    added: Members.of(tree),
+  }
 }
 
 // Whether there's such an actor, and it hasn't been struck off.
@@ -56,21 +63,21 @@ internal fn Register.strike_off(edit self, actor: Address) -> Bool {
 }
 
 // Gives each of the tree's supervisors its whole allowance.
-internal fn Register.begin_run<Role: Owned>(edit self, tree: Tree<Role>) {
+internal fn Register.begin_run(edit self, tree: Tree<Role>) {
   claim @supervision.is_for(tree)
 
   @supervision = Supervision.new(tree)
 }
 
 // Decides what an actor's failure leads to, which is nothing if it's temporary or struck off.
-internal fn Register.judge<Role: Owned>(
+internal fn Register.judge(
   edit self,
   tree: Tree<Role>,
   failed: Address,
   now: MonotonicTime,
 ) -> Ruling? {
   if not @is_permanent(failed) { return none }
-  Verdict { gave_up, restart } = @supervision.judge(tree, failed, now)
+  Verdict { gave_up, restart } = @supervision.judge(tree, @added, failed, now)
   named = restart else return Ruling { gave_up, plan: none }
   Ruling { gave_up, plan: @plan_for(named) }
 }

@@ -48,7 +48,7 @@ pub port type Shard<Role: Owned, State: Owned, Message: Owned> {
   is_closed: Bool = false,
   is_used: Bool = false,  // Whether a run has begun. Only the first shard is asked.
   lines: Lines<Message>,
-  register: Register,  // Only the first shard's is used.
+  register: Register<Role>,  // Only the first shard's is used.
 }
   // An actor that's ready is in the queue exactly once, and none is there twice.
   claim every actor in @schedule.ready { position_of(actor) < @slots.size }

@@ -1,5 +1,6 @@
 // Decides what a failure leads to. It knows nothing of threads or mailboxes.
 
+import ./members { Members }
 import ./policies { Allowance }
 import ./trees { Address, Child, Place, Supervisor, Tree }
 
@@ -26,6 +27,7 @@ internal fn Supervision.new<Role: Owned>(tree: Tree<Role>) -> Supervision {
 internal fn Supervision.judge<Role: Owned>(
   edit self,
   tree: Tree<Role>,
+  added: Members<Role>,
   failed: Address,
   now: MonotonicTime,
 ) -> Verdict {
@@ -33,18 +35,24 @@ internal fn Supervision.judge<Role: Owned>(
   spec actor = Child.actor(failed)
 
   require @allowances.size == tree.supervisors.size
+  require if failed.is_built() {
+    failed.index < tree.actors.size
+  } else {
+    added.get(failed) is not none
+  }
 
   claim if (old self).is_for(tree) { @is_for(tree) }
 
   // The supervisor that restarts is above the actor, and had a restart left.
   claim if result.restart is some(restart) {
-    tree.is_below(actor, restart.supervisor) and before[restart.supervisor.index].has_some_left(now)
+    is_below(tree, added, actor, restart.supervisor)
+      and before[restart.supervisor.index].has_some_left(now)
   }
 
   // Those that give up are all that come before it on the way up, in order, and they had none left.
   claim every other: Supervisor {
     result.gave_up.has(other)
-      == (tree.is_below(actor, other)
+      == (is_below(tree, added, actor, other)
         and if result.restart is some(restart) { other.index > restart.supervisor.index })
   }
 
@@ -57,7 +65,8 @@ internal fn Supervision.judge<Role: Owned>(
   // It restarts each actor that its strategy names once, and no other.
   claim if result.restart is some(restart) {
     every other: Address {
-      restart.actors.count_of(other) == Int(names(tree, restart.supervisor, actor, :actor(other)))
+      restart.actors.count_of(other)
+        == Int(names(tree, added, restart.supervisor, actor, :actor(other)))
     }
   }
 
@@ -69,7 +78,7 @@ internal fn Supervision.judge<Role: Owned>(
     every other: Supervisor {
       if other == restart.supervisor {
         @allowances[other.index].history == before[other.index].history + [now]
-      } else if names(tree, restart.supervisor, actor, :supervisor(other)) {
+      } else if names(tree, added, restart.supervisor, actor, :supervisor(other)) {
         @allowances[other.index].history.size == 0
       } else {
         identical(@allowances.get(other.index), before.get(other.index))
@@ -79,18 +88,21 @@ internal fn Supervision.judge<Role: Owned>(
     identical(@allowances, before)
   }
 
-  var place = tree.actors[failed.index].place, gave_up = List<Supervisor>()
+  var place = place_of(tree, added, failed), gave_up = List<Supervisor>()
+  var member: Address? = if failed.is_built() { none } else { failed }
   loop {
     invariant identical(@allowances, before)
-    invariant tree.branch_of(actor, place.parent) == Int(place.position)
+    invariant is_child_at(tree, added, place, member)
+    invariant branch_of(tree, added, actor, place.parent) == position_of(added, place, member)
     invariant every other: Supervisor {
       if other.index < place.parent.index {
-        tree.branch_of(actor, other) == tree.branch_of(:supervisor(place.parent), other)
+        branch_of(tree, added, actor, other) == tree.branch_of(:supervisor(place.parent), other)
       }
     }
 
     invariant every other: Supervisor {
-      gave_up.has(other) == (tree.is_below(actor, other) and other.index > place.parent.index)
+      gave_up.has(other)
+        == (is_below(tree, added, actor, other) and other.index > place.parent.index)
     }
 
     invariant every other in gave_up {
@@ -101,26 +113,44 @@ internal fn Supervision.judge<Role: Owned>(
 
     supervisor = tree.supervisors[place.parent.index]
     if @allowances[place.parent.index].spend(now) {
-      return Verdict { gave_up, restart: @restart_for(tree, place) }
+      return Verdict { gave_up, restart: @restart_for(tree, added, place, member) }
     }
 
     gave_up.push(place.parent)
     place = supervisor.place else return Verdict { gave_up, restart: none }
+    member = none
   }
 }
 
-// A supervisor that's among those restarted gets its whole allowance back.
-fn Supervision.restart_for<Role: Owned>(edit self, tree: Tree<Role>, failed: Place) -> Restart {
+// The members that were added under a supervisor all have the place after its built children.
+fn place_of<Role: Owned>(tree: Tree<Role>, added: Members<Role>, actor: Address) -> Place {
+  parent = (added.get(actor) else return tree.actors[actor.index].place).parent
+  Place { parent, position: u32(tree.supervisors[parent.index].children.size) }
+}
+
+// A supervisor that's among those restarted gets its whole allowance back. If the child that failed
+// is a member, `member` says which.
+fn Supervision.restart_for<Role: Owned>(
+  edit self,
+  tree: Tree<Role>,
+  added: Members<Role>,
+  failed: Place,
+  member: Address?,
+) -> Restart {
+  spec position = position_of(added, failed, member)
+
   proved require @allowances.size == tree.supervisors.size
+  proved require is_child_at(tree, added, failed, member)
 
   claim if (old self).is_for(tree) { @is_for(tree) }
   claim result.supervisor == failed.parent
   claim every other: Address {
-    result.actors.count_of(other) == Int(goes_with(tree, failed, :actor(other)))
+    result.actors.count_of(other)
+      == Int(goes_with(tree, added, failed.parent, position, :actor(other)))
   }
 
   claim every other: Supervisor {
-    if goes_with(tree, failed, :supervisor(other)) {
+    if goes_with(tree, added, failed.parent, position, :supervisor(other)) {
       @allowances[other.index].history.size == 0
     } else {
       identical(@allowances.get(other.index), (old @allowances).get(other.index))
@@ -128,16 +158,22 @@ fn Supervision.restart_for<Role: Owned>(edit self, tree: Tree<Role>, failed: Pla
   }
 
   parent = tree.supervisors[failed.parent.index]
-  (first, end) = parent.policy.strategy.span(failed.position, parent.children.size)
+  (first, reach) = parent.policy.strategy.span(failed.position, parent.children.size + 1)
+  end = min(reach, parent.children.size)
   var actors = List<Address>()
   named = tree.with_descendants(parent.children[first..end])
-  prove every node: Child { named.count_of(node) == Int(goes_with(tree, failed, node)) } by {
+  prove every node: Child {
+    named.count_of(node)
+      == Int(tree.branch_of(node, failed.parent) is some(branch) and first <= branch < end)
+  } by {
     trees.siblings_are_apart(tree, node, failed.parent, first, end)
   }
 
   for at, child in named {
     invariant every other: Address {
-      actors.count_of(other) == named[..at].count_of(:actor(other))
+      actors.count_of(other) == named[..at].count_of(
+        if added.get(other) is some(it) { :supervisor(it.parent) } else { :actor(other) }
+      )
     }
 
     invariant every other: Supervisor {
@@ -150,8 +186,17 @@ fn Supervision.restart_for<Role: Owned>(edit self, tree: Tree<Role>, failed: Pla
 
     match child {
       :actor(actor) => actors.push(actor)
-      :supervisor(supervisor) => @allowances[supervisor.index].renew()
+      :supervisor(supervisor) => {
+        @allowances[supervisor.index].renew()
+        actors.append(added.under(supervisor))
+      }
     }
+  }
+
+  match parent.policy.strategy {
+    :one_for_one => if member is some(actor) { actors.push(actor) }
+    :rest_for_one => actors.append(added.under(failed.parent, first: member))
+    :one_for_all => actors.append(added.under(failed.parent))
   }
 
   Restart { supervisor: failed.parent, actors }
@@ -163,20 +208,68 @@ internal spec fn Supervision.is_for<Role: Owned>(self, tree: Tree<Role>) -> Bool
     and every index, entry in tree.supervisors { @allowances[index].policy == entry.policy }
 }
 
-// Whether a supervisor's strategy has it restart `other` when `failed` fails, both being below it.
-spec fn names<Role: Owned>(
+// Returns the position among `above`'s children of the one that `node` is or is below. Members come
+// after the built children, in the order that they were added.
+spec fn branch_of<Role: Owned>(
   tree: Tree<Role>,
+  added: Members<Role>,
+  node: Child,
+  above: Supervisor,
+) -> Int? {
+  :actor(actor) = node else return tree.branch_of(node, above)
+  member = added.get(actor) else return tree.branch_of(node, above)
+  if member.parent != above { return tree.branch_of(:supervisor(member.parent), above) }
+  (try tree.supervisors.get(above.index)).children.size + added.rank_of(actor)
+}
+
+spec fn is_below<Role: Owned>(
+  tree: Tree<Role>,
+  added: Members<Role>,
+  node: Child,
+  above: Supervisor,
+) -> Bool {
+  branch_of(tree, added, node, above) is not none
+}
+
+// Whether a supervisor's strategy has it restart `other` when `failed` fails, both being below it.
+internal spec fn names<Role: Owned>(
+  tree: Tree<Role>,
+  added: Members<Role>,
   supervisor: Supervisor,
   failed: Child,
   other: Child,
 ) -> Bool {
-  tree.branch_of(failed, supervisor) is some(failed_branch)
-    and tree.branch_of(other, supervisor) is some(branch)
-    and tree.supervisors[supervisor.index].policy.strategy.names(failed_branch, branch)
+  branch_of(tree, added, failed, supervisor) is some(failed_branch)
+    and goes_with(tree, added, supervisor, failed_branch, other)
 }
 
-// The same, once a failure has been passed up as far as the child at this place.
-spec fn goes_with<Role: Owned>(tree: Tree<Role>, failed: Place, other: Child) -> Bool {
-  tree.branch_of(other, failed.parent) is some(branch)
-    and tree.supervisors[failed.parent.index].policy.strategy.names(failed.position, branch)
+// The same, once a failure has been passed up as far as the child at this position.
+spec fn goes_with<Role: Owned>(
+  tree: Tree<Role>,
+  added: Members<Role>,
+  supervisor: Supervisor,
+  position: Int,
+  other: Child,
+) -> Bool {
+  branch_of(tree, added, other, supervisor) is some(branch)
+    and tree.supervisors[supervisor.index].policy.strategy.names(position, branch)
+}
+
+// Whether there's a built child at this place, or else `member` is there.
+spec fn is_child_at<Role: Owned>(
+  tree: Tree<Role>,
+  added: Members<Role>,
+  place: Place,
+  member: Address?,
+) -> Bool {
+  tree.supervisors.get(place.parent.index) is some(parent)
+    and if member is some(actor) {
+      added.get(actor)?.parent == place.parent and place.position == parent.children.size
+    } else {
+      place.position < parent.children.size
+    }
+}
+
+spec fn position_of<Role: Owned>(added: Members<Role>, place: Place, member: Address?) -> Int {
+  place.position + if member is some(actor) { added.rank_of(actor) } else { 0 }
 }

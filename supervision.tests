@@ -1,4 +1,5 @@
 import sim
+import ./members { Member }
 import ./policies { Policy, Strategy }
 
 test "a spent allowance passes the failure upward, and a restart from above renews it" {
@@ -18,7 +19,7 @@ test "a spent allowance passes the failure upward, and a restart from above rene
 
   var supervision = Supervision.new(tree)
   for expected in [by_group, by_root, by_group, Verdict { gave_up: [group, root], restart: none }] {
-    expect supervision.judge(tree, flaky, Clock.monotonic()) == expected
+    expect supervision.judge(tree, Members.of(tree), flaky, Clock.monotonic()) == expected
   }
 }
 
@@ -31,7 +32,7 @@ test "a tree can be deeper than the stack" {
   actor = tree.add_actor(lowest, 0)
 
   var supervision = Supervision.new(tree)
-  verdict = supervision.judge(tree, actor, Clock.monotonic())
+  verdict = supervision.judge(tree, Members.of(tree), actor, Clock.monotonic())
   expect verdict.gave_up.size == 100_000
   expect verdict.restart == Restart { supervisor: tree.root(), actors: [actor] }
 }
@@ -49,13 +50,13 @@ data ModelSupervisor {
 
 data Model { supervisors: List<ModelSupervisor>, actors: List<ModelActor> = [] }
 
-fn is_below(path: [Int], above: [Int]) -> Bool {
+fn extends(path: [Int], above: [Int]) -> Bool {
   path.size > above.size and path[..above.size] == above
 }
 
 fn ModelSupervisor.names(self, failed: [Int], other: [Int]) -> Bool {
   depth = @path.size
-  is_below(other, @path) and match @policy.strategy {
+  extends(other, @path) and match @policy.strategy {
     :one_for_one => other[depth] == failed[depth]
     :rest_for_one => other[depth] >= failed[depth]
     :one_for_all => true
@@ -65,7 +66,7 @@ fn ModelSupervisor.names(self, failed: [Int], other: [Int]) -> Bool {
 fn Model.judge(edit self, failed: [Int], now: MonotonicTime) -> Verdict {
   var gave_up = List<Supervisor>()
   for at, judge in reverse copy @supervisors {
-    if not is_below(failed, judge.path) { continue }
+    if not extends(failed, judge.path) { continue }
     if judge.restarts.count(time => time + judge.policy.period > now) >= judge.policy.max_restarts {
       gave_up.push(judge.id)
       continue
@@ -86,6 +87,16 @@ fn Model.judge(edit self, failed: [Int], now: MonotonicTime) -> Verdict {
   Verdict { gave_up, restart: none }
 }
 
+// Adds an actor under any supervisor, and may take away any that was added.
+fn Model.turn_over(edit self, edit added: Members<Int>, node: Int) {
+  parent = @supervisors[Sim.below(@supervisors.size)]
+  address = added.add(Member { role: Frozen.of(node), capacity: 1, parent: parent.id })
+  @actors.push(ModelActor { address, path: parent.path + [node] })
+
+  at = Sim.below(@actors.size)
+  if not @actors[at].address.is_built() { added.remove(@actors.remove(at).address) }
+}
+
 fn any_policy() -> Policy {
   Policy {
     strategy: Strategy.all[Sim.below(3)],
@@ -94,7 +105,10 @@ fn any_policy() -> Policy {
   }
 }
 
-test "any failures in any tree are judged as the model judges them" (_seed: u32) {
+test "any failures in any tree are judged as the model judges them" (
+  _seed: u32,
+  has_turnover: Bool,
+) {
   root_policy = any_policy()
   var tree = Tree<Int>.new(root_policy)
   var model = Model {
@@ -116,10 +130,11 @@ test "any failures in any tree are judged as the model judges them" (_seed: u32)
     }
   }
 
-  var supervision = Supervision.new(tree), now = Clock.monotonic()
-  for _ in 0..40 {
+  var supervision = Supervision.new(tree), now = Clock.monotonic(), added = Members.of(tree)
+  for round in 0..40 {
+    if has_turnover { model.turn_over(edit added, node: 16 + round) }
     now += 1s * Sim.below(3)
     failed = model.actors[Sim.below(model.actors.size)]
-    expect supervision.judge(tree, failed.address, now) == model.judge(failed.path, now)
+    expect supervision.judge(tree, added, failed.address, now) == model.judge(failed.path, now)
   }
 }

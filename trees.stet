@@ -121,11 +121,11 @@ fn adopt(edit supervisors: [SupervisorEntry], parent: Supervisor, child: Child) 
   Place { parent, position: u32(entry.children.size - 1) }
 }
 
-// Returns `children` and everything below them, with each supervisor just before its own children.
+// Returns `children` and everything below them, with each supervisor just after its own children.
 internal fn Tree.with_descendants(self, children: [Child]) -> List<Child> {
   claim every node: Child { result.count_of(node) == @times_within(node, children) }
 
-  var found = List<Child>(), to_visit = children.reversed()
+  var found = List<Child>(), to_visit = copy children
   while to_visit.pop() is some(child) {
     invariant every node: Child {
       found.count_of(node) + @times_within(node, to_visit) == @times_within(node, children)
@@ -141,13 +141,14 @@ internal fn Tree.with_descendants(self, children: [Child]) -> List<Child> {
       }
 
       spec rest = to_visit
-      to_visit.append(below.reversed())
+      to_visit.extend(below)
       prove every node: Child {
         @times_within(node, to_visit) == @times_within(node, rest) + @times_within(node, below)
       }
     }
   }
 
+  found.reverse()
   found
 }
 

@@ -22,11 +22,11 @@ spec fn is_answered(before: Signal, after: Signal) -> Bool {
 }
 
 type Schedule {
-  ready: Deque<Address> = Deque(),  // It may also have actors that were paused as they waited.
-  busy_count: Size = 0,             // How many actors aren't idle.
-  activations: Size = 0,            // How often an actor has stopped being idle.
-  ends: List<Address> = [],         // Those that are due to end, until the supervisors take them.
-  reporting: Size = 0,              // How many are gone, but their ends are still being reported.
+  ready: Deque<u32> = Deque(),  // Slots' positions. Some may have been paused or finished since.
+  busy_count: Size = 0,         // How many actors aren't idle.
+  activations: Size = 0,        // How often an actor has stopped being idle.
+  ends: List<Address> = [],     // Those that are due to end, until the supervisors take them.
+  reporting: Size = 0,          // How many are gone, but their ends are still being reported.
   work: Signal,
   quiet: Signal,
   end: Signal,
@@ -38,10 +38,9 @@ fn Schedule.is_quiet(self) -> Bool { @busy_count == 0 and @reporting == 0 }
 fn Schedule.update<State: Owned, Message: Owned>(
   edit self,
   edit slot: Slot<State, Message>,
-  actor: Address,
   was_idle: Bool,
 ) {
-  if slot.join_queue() { @ready.push_back(actor) }
+  if slot.join_queue() { @ready.push_back(u32(position_of(slot.address))) }
 
   if was_idle and not slot.is_idle() {
     @busy_count += 1
@@ -57,11 +56,10 @@ fn Schedule.take_back<State: Owned, Message: Owned>(
   edit slots: [Slot<State, Message>],
   take turn: Turn<State, Message>,
 ) {
-  actor = turn.actor
-  edit slot = slots[position_of(actor)]
+  edit slot = slots[position_of(turn.actor)]
   slot.end_turn(turn)
-  @update(edit slot, actor, was_idle: false)
-  if slot.is_due_to_end() { @offer_end(actor) }
+  @update(edit slot, was_idle: false)
+  if slot.is_due_to_end() { @offer_end(slot.address) }
 }
 
 fn Schedule.offer_end(edit self, actor: Address) {
@@ -75,7 +73,7 @@ fn Schedule.offer_work(edit self) {
 
 // How often the actor at this position among the shard's slots is in the queue.
 spec fn Schedule.times_queued(self, position: Int) -> Int {
-  @ready.items().count(actor => position_of(actor) == position)
+  @ready.items().count(at => at == position)
 }
 
 // How often it's among those that are due to end.

@@ -50,8 +50,10 @@ pub port type Shard<Role: Owned, State: Owned, Message: Owned> {
   lines: Lines<Message>,
   register: Register<Role>,  // Only the first shard's is used.
 }
+  claim every at, slot in @slots { slot.life is :gone or position_of(slot.address) == at }
+
   // An actor that's ready is in the queue exactly once, and none is there twice.
-  claim every actor in @schedule.ready { position_of(actor) < @slots.size }
+  claim every at in @schedule.ready { at < @slots.size }
   claim every at, slot in @slots { @schedule.times_queued(at) == Int(slot.is_queued) }
   claim every slot in @slots {
     if slot.is_ready() { slot.is_queued }
@@ -85,10 +87,16 @@ pub port type Shard<Role: Owned, State: Owned, Message: Owned> {
   }
 
   // No sender waits for room that's there, and only these methods change the lines.
-  claim every at, slot in @slots {
-    @lines.senders(at).size == 0 or not slot.has_room() or slot.is_finished() or @is_closed
+  claim every slot in @slots {
+    @lines.senders(slot.address).size == 0
+      or not slot.has_room()
+      or slot.is_finished()
+      or @is_closed
   }
-  claim every at: Size { at < @slots.size or @lines.senders(at).size == 0 }
+  claim every to: Address {
+    @lines.senders(to).size == 0
+      or (@slots.get(position_of(to)) is some(slot) and to.generation <= slot.address.generation)
+  }
   claim every method except [deliver_or_join_line, leave_line, next_turn] {
     identical(@lines, old @lines)
   }
@@ -100,15 +108,25 @@ pub port type Shard<Role: Owned, State: Owned, Message: Owned> {
   claim every method except [close, judge] { @is_closed == old @is_closed }
   claim every method except [begin_run] { @is_used == old @is_used }
   claim every method { @layout == old @layout }
-  claim every method except [add] { @slots.size == old @slots.size }
+  claim every method except [add, open] { @slots.size == old @slots.size }
+
+  // A slot only passes from an actor that's gone, and to one with a higher generation.
+  claim every method {
+    @slots.size >= old @slots.size and every at, before in old @slots {
+      @slots[at].address == before.address
+        or (before.life is :gone and @slots[at].address.generation > before.address.generation)
+    }
+  }
 
   // Only `finish` finishes an actor, and nothing brings one back.
   claim every method except [finish] {
-    every at, before in old @slots { @slots[at].is_finished() == before.is_finished() }
+    every at, before in old @slots {
+      @slots[at].address != before.address or @slots[at].is_finished() == before.is_finished()
+    }
   }
 
   // Only `restart` ends a pause, or makes an actor start again.
-  claim every method except [restart, finish] {
+  claim every method except [restart, finish, open] {
     every at, before in old @slots {
       (before.life is not :paused or @slots[at].life is :paused)
         and (before.life is :starting or @slots[at].life is not :starting)
@@ -126,6 +144,7 @@ pub port type Shard<Role: Owned, State: Owned, Message: Owned> {
   // Each of these methods says what it does to the slots.
   claim every method except [
     add,
+    open,
     deliver,
     deliver_or_join_line,
     next_turn,
@@ -187,18 +206,46 @@ pub fn Shard.of<Role: Owned, State: Owned, Message: Owned>(
     }
 
     actor = tree.address_at(index)
-    shards[key_of(actor) % layout.shard_count].add(actor, Slot.new(entry.capacity))
+    shards[key_of(actor) % layout.shard_count].add(Slot.new(actor, entry.capacity))
   }
 
   shards
 }
 
-fn Shard.add(edit self, actor: Address, take slot: Slot<State, Message>) {
-  proved require position_of(actor) == @slots.size and not slot.is_queued
+fn Shard.add(edit self, take slot: Slot<State, Message>) {
+  proved require position_of(slot.address) == @slots.size and not slot.is_queued
   proved require not @schedule.work.is_wanted
 
   @slots.push(slot)
-  @schedule.update(edit @slots[position_of(actor)], actor, was_idle: true)
+  @schedule.update(edit @slots[@slots.size - 1], was_idle: true)
+}
+
+// Gives an added actor its slot, unless it has had it already. Slots may be opened in any order.
+internal fn Shard.open(edit self, _key: Int, actor: Address, capacity: Capacity) uses tasks {
+  spec at = position_of(actor)
+
+  require not actor.is_built()
+
+  claim if (old self).knows(actor) {
+    identical(self, old self)
+  } else {
+    @slots[at].is_new(actor, capacity)
+  }
+
+  claim every other, slot in old @slots { other == at or identical(@slots[other], slot) }
+
+  if @knows(actor) { return }
+  while @slots.size <= position_of(actor) { @slots.push(Slot.vacant()) }
+  edit slot = @slots[position_of(actor)]
+  slot.open(actor, capacity)
+  @schedule.update(edit slot, was_idle: true)
+  @schedule.offer_work()
+}
+
+// Whether this actor has a slot here, or had one once.
+fn Shard.knows(self, actor: Address) -> Bool {
+  if actor.is_built() { return actor.index < @layout.actor_count }
+  @slots.get(position_of(actor)) is some(slot) and actor.generation <= slot.address.generation
 }
 
 // Returns where an actor is among its shard's slots. A system with fewer than `max_shards` shards
@@ -224,10 +271,7 @@ spec fn has_new_slot<Role: Owned, State: Owned, Message: Owned>(
 ) -> Bool {
   shards.get(key_of(actor) % max_shards) is some(shard)
     and shard.slots.get(position_of(actor)) is some(slot)
-    and slot.capacity == capacity
-    and slot.life is :starting
-    and not slot.is_running
-    and slot.waiting().size == 0
+    and slot.is_new(actor, capacity)
 }
 
 // Two of a tree's addresses never share a slot.
@@ -294,15 +338,15 @@ internal fn Shard.is_struck_off(self, _key: Int, actor: Address) -> Bool {
 
 // Returns why a message for this address would be refused however much room there was.
 fn Shard.bar_to(self, to: Address) -> Reason? {
-  claim (result is :no_such_actor) == (to.index >= @layout.actor_count)
+  claim (result is :no_such_actor) == not @knows(to)
   claim (result is :stopped) == (result is not :no_such_actor and @is_closed)
   claim (result is :finished)
-    == (result is not :no_such_actor | :stopped and @slots[position_of(to)].is_finished())
+    == (result is not :no_such_actor | :stopped and not @slots[position_of(to)].serves(to))
   claim result is not :full
 
-  if to.index >= @layout.actor_count { return :no_such_actor }
+  if not @knows(to) { return :no_such_actor }
   if @is_closed { return :stopped }
-  if @slots[position_of(to)].is_finished() { :finished } else { none }
+  if @slots[position_of(to)].serves(to) { none } else { :finished }
 }
 
 // Puts a message in an actor's mailbox, or else returns it.
@@ -324,7 +368,9 @@ internal fn Shard.deliver(
   claim if result is some(refused) {
     refused.reason == (@bar_to(to) else Reason.full)
   } else {
-    @slots[at].life == (old @slots)[at].life and @slots[at].has_state_of((old @slots)[at])
+    @slots[at].address == to
+      and @slots[at].life == (old @slots)[at].life
+      and @slots[at].has_state_of((old @slots)[at])
   }
 
   claim differ_only_at(at, @slots, old @slots)
@@ -335,7 +381,7 @@ internal fn Shard.deliver(
 
   was_idle = slot.is_idle()
   slot.accept(message)
-  @schedule.update(edit slot, to, was_idle)
+  @schedule.update(edit slot, was_idle)
   @schedule.offer_work()
   none
 }
@@ -359,10 +405,10 @@ internal fn Shard.deliver_or_join_line(
       and identical(@lines, old @lines)
     :in_line(ticket) => is_open
       and not @slots[at].has_room()
-      and ticket.at == at
+      and ticket.to == to
       and identical(
-        @lines.senders(at),
-        (old @lines).senders(at) + [lines.Sender { ticket, message: old message }],
+        @lines.senders(to),
+        (old @lines).senders(to) + [lines.Sender { ticket, message: old message }],
       )
       and identical(@slots, old @slots)
     :refused(refused) => not is_open
@@ -372,21 +418,21 @@ internal fn Shard.deliver_or_join_line(
       and identical(self, old self)
   }
 
-  claim differ_only_at(at, @slots, old @slots) and @lines.differs_only_at(at, old @lines)
+  claim differ_only_at(at, @slots, old @slots) and @lines.differs_only_at(to, old @lines)
 
   refused = @deliver(key, to, message) else return :accepted
   if refused.reason is not :full { return :refused(refused) }
-  :in_line(@lines.join(position_of(to), take refused.message))
+  :in_line(@lines.join(to, take refused.message))
 }
 
 // Whether a sender's message has gone into the mailbox, or never will.
 internal fn Shard.is_wait_over(self, _key: Int, ticket: lines.Ticket) -> Bool {
   claim result
     == (@is_closed
-      or @slots[ticket.at].is_finished()
-      or every sender in @lines.senders(ticket.at) { sender.ticket.number > ticket.number })
+      or not @slots[position_of(ticket.to)].serves(ticket.to)
+      or every sender in @lines.senders(ticket.to) { sender.ticket.number > ticket.number })
 
-  @is_closed or @slots[ticket.at].is_finished() or @lines.has_passed(ticket)
+  @is_closed or not @slots[position_of(ticket.to)].serves(ticket.to) or @lines.has_passed(ticket)
 }
 
 // Returns a sender's message, unless it has gone into the mailbox.
@@ -408,6 +454,7 @@ internal fn Shard.next_turn(
   claim if result is some(turn) {
     before = (old @slots)[position_of(turn.actor)]
     (not before.is_running or is_turn_at(position_of(turn.actor), old last))
+      and before.address == turn.actor
       and before.life is :starting | :live
       and not @is_closed
       and turn.must_start == (before.life is :starting)
@@ -418,8 +465,8 @@ internal fn Shard.next_turn(
   // Mail and states only move between an actor's line, its slot and its own turn.
   claim every at, before in old @slots {
     identical(
-      mail_at(at, @slots[at], result) + @lines.messages(at),
-      mail_at(at, before, old last) + (old @lines).messages(at),
+      mail_at(at, @slots[at], result) + @lines.messages(before.address),
+      mail_at(at, before, old last) + (old @lines).messages(before.address),
     )
   }
 
@@ -433,7 +480,10 @@ internal fn Shard.next_turn(
   }
 
   // Each sender that's served is woken.
-  claim every at in 0..@slots.size { @lines.has_served(at, old @lines) }
+  claim every to: Address { @lines.has_served(to, old @lines) }
+  claim every to: Address {
+    result?.actor == to or identical(@lines.senders(to), (old @lines).senders(to))
+  }
 
   // A turn gets a whole batch, if there's that much mail, and never more.
   claim if result is some(turn) {
@@ -447,9 +497,9 @@ internal fn Shard.next_turn(
     every slot in @slots { not slot.is_ready() }
   }
 
-  claim every place, actor in (old @schedule).ready.items() {
-    if (old @slots)[position_of(actor)].is_ready() and not @is_closed {
-      result?.actor == actor or @schedule.ready.items().first_items(place).has(actor)
+  claim every place, at in (old @schedule).ready.items() {
+    if (old @slots)[at].is_ready() and not @is_closed {
+      is_turn_at(at, result) or @schedule.ready.items().first_items(place).has(at)
     }
   }
 
@@ -457,20 +507,20 @@ internal fn Shard.next_turn(
   spec queue = @schedule.ready.items()
   spec slots = @slots
   spec var passed = 0
-  while not @is_closed and @schedule.ready.pop_front() is some(actor) {
+  while not @is_closed and @schedule.ready.pop_front() is some(at) {
     // Only actors that aren't ready are passed over.
     invariant 0 <= passed <= queue.size
       and @schedule.ready.items() == queue[passed..]
-      and every place in 0..passed { not slots[position_of(queue[place])].is_ready() }
+      and every place in 0..passed { not slots[queue[place]].is_ready() }
 
     spec passed += 1
-    edit slot = @slots[position_of(actor)]
+    edit slot = @slots[at]
     slot.leave_queue()
     if not slot.is_ready() { continue }
 
     was_full = not slot.has_room()
-    turn = slot.begin_turn(actor, batch_size)
-    if was_full { @lines.admit(position_of(actor), edit slot) }
+    turn = slot.begin_turn(batch_size)
+    if was_full { @lines.admit(edit slot) }
     @schedule.offer_work()
 
     // The others have all moved up.
@@ -508,34 +558,43 @@ internal fn Shard.restarts_of(self, _key: Int, actor: Address) -> Size {
 internal fn Shard.pause(edit self, _key: Int, actor: Address) uses tasks {
   spec at = position_of(actor)
 
-  claim @slots[at].life is :paused or (old @slots)[at].is_finished()
+  claim if (old @slots)[at].serves(actor) {
+    @slots[at].life is :paused
+  } else {
+    identical(self, old self)
+  }
+
   claim @slots[at].has_state_of((old @slots)[at])
   claim identical(@slots[at].waiting(), (old @slots)[at].waiting())
   claim differ_only_at(at, @slots, old @slots)
 
   edit slot = @slots[position_of(actor)]
-  if slot.is_finished() { return }
+  if not slot.serves(actor) { return }
   was_idle = slot.is_idle()
   if slot.is_running { interruptions.add() }
   slot.pause()
-  @schedule.update(edit slot, actor, was_idle)
+  @schedule.update(edit slot, was_idle)
 }
 
 internal fn Shard.restart(edit self, _key: Int, actor: Address) uses tasks {
   spec at = position_of(actor)
 
-  claim @slots[at].life is :starting or (old @slots)[at].is_finished()
+  claim if (old @slots)[at].serves(actor) {
+    @slots[at].life is :starting
+  } else {
+    identical(self, old self)
+  }
+
   claim @slots[at].has_state_of((old @slots)[at])
-  claim if (old @slots)[at].is_finished() { identical(self, old self) }
   claim identical(@slots[at].waiting(), (old @slots)[at].waiting())
   claim differ_only_at(at, @slots, old @slots)
 
   edit slot = @slots[position_of(actor)]
-  if slot.is_finished() { return }
+  if not slot.serves(actor) { return }
   was_idle = slot.is_idle()
   if slot.is_running { interruptions.add() }
   slot.restart()
-  @schedule.update(edit slot, actor, was_idle)
+  @schedule.update(edit slot, was_idle)
   @schedule.offer_work()
 }
 
@@ -543,22 +602,22 @@ internal fn Shard.restart(edit self, _key: Int, actor: Address) uses tasks {
 internal fn Shard.finish(edit self, _key: Int, actor: Address) uses tasks {
   spec at = position_of(actor)
 
-  claim @slots[at].is_finished() and @slots[at].has_state_of((old @slots)[at])
+  claim not @slots[at].serves(actor) and @slots[at].has_state_of((old @slots)[at])
   claim identical(@slots[at].waiting(), (old @slots)[at].waiting())
   claim differ_only_at(at, @slots, old @slots)
-  claim if (old @slots)[at].is_finished() {
-    identical(self, old self)
+  claim if (old @slots)[at].serves(actor) {
+    every sender in @lines.senders(actor) { lines.was_woken(sender) }
   } else {
-    every sender in @lines.senders(at) { lines.was_woken(sender) }
+    identical(self, old self)
   }
 
   edit slot = @slots[position_of(actor)]
-  if slot.is_finished() { return }
+  if not slot.serves(actor) { return }
   was_idle = slot.is_idle()
   slot.finish()
   if slot.is_running { interruptions.add() } else { @schedule.offer_end(actor) }
-  @schedule.update(edit slot, actor, was_idle)
-  @lines.wake(position_of(actor))
+  @schedule.update(edit slot, was_idle)
+  @lines.wake(actor)
 }
 
 // Returns the actors that have become due to end since the last call.
@@ -582,7 +641,7 @@ internal fn Shard.begin_end(edit self, _key: Int, actor: Address) -> (State?, Ma
   edit slot = @slots[position_of(actor)]
   contents = slot.vacate()
   @schedule.reporting += 1
-  @schedule.update(edit slot, actor, was_idle: false)
+  @schedule.update(edit slot, was_idle: false)
   contents
 }
 
@@ -606,7 +665,7 @@ internal fn Shard.vacate(edit self, _key: Int, actor: Address) -> (State?, Mailb
   edit slot = @slots[position_of(actor)]
   was_idle = slot.is_idle()
   contents = slot.vacate()
-  @schedule.update(edit slot, actor, was_idle)
+  @schedule.update(edit slot, was_idle)
   contents
 }
 
@@ -654,8 +713,8 @@ internal fn Shard.has_closed(self, _key: Int) -> Bool { @is_closed }
 // From now on, no message is accepted and no turn begins.
 internal fn Shard.close(edit self, _key: Int) uses tasks {
   claim @is_closed
-  claim every at: Size {
-    every sender in @lines.senders(at) { lines.was_woken(sender) }
+  claim every to: Address {
+    every sender in @lines.senders(to) { lines.was_woken(sender) }
   }
 
   @is_closed = true

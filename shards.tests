@@ -73,3 +73,29 @@ test "an actor that's paused in the queue gets no turn until it's restarted" {
   shard.restart(0, actors[0])
   expect shard.next_turn(0, none, 1) is some(turn) and turn.must_start and turn.batch.size() == 1
 }
+
+test "a slot's next actor gets nothing that was meant for the last, however late it comes" {
+  var (shard, _) = started(0)
+  (first, second) = (Address.new(1, 1), Address.new(1, 2))
+  expect shard.deliver(0, first, "early")?.reason == :no_such_actor
+  shard.open(0, first, 1)
+  expect shard.deliver(0, first, "a") is none
+  :in_line(ticket) = shard.deliver_or_join_line(0, first, "b") else panic("the mailbox is full")
+
+  // It's still in the queue, and its sender is still in line.
+  shard.finish(0, first)
+  expect shard.take_ends(0) == [first] and shard.begin_end(0, first).1.size() == 1
+  shard.open(0, second, 1)
+  expect shard.deliver(0, second, "c") is none
+
+  shard.open(0, first, 1)
+  shard.pause(0, first)
+  shard.finish(0, first)
+  expect shard.deliver(0, first, "d")?.reason == :finished
+  expect shard.deliver(0, Address.new(1, 3), "e")?.reason == :no_such_actor
+
+  var turn = shard.next_turn(0, none, 9) else panic("it has to start")
+  expect turn.actor == second and turn.must_start and turn.batch.pop() == "c"
+  expect shard.next_turn(0, none, 9) is none
+  expect shard.is_wait_over(0, ticket) and shard.leave_line(0, ticket) == "b"
+}

@@ -9,10 +9,11 @@ import ./trees { Address, Capacity }
 // - `starting`: its next turn drops its state, and makes a new one.
 // - `paused`: it gets no turn until it's restarted. It failed, or a supervisor has named it.
 // - `finished`: it gets no more turns, and its end is still to be reported.
-// - `gone`: it was finished, and its state and mail have been taken away.
+// - `gone`: it was finished, and its state and mail are taken away. The slot is free for another.
 internal type Life = starting | live | paused | finished | gone
 
 internal type Slot<State: Owned, Message: Owned> {
+  pub readonly address: Address,
   pub readonly state: State? = none,
   mailbox: Mailbox<Message>,
   pub readonly capacity: Capacity,
@@ -25,7 +26,7 @@ internal type Slot<State: Owned, Message: Owned> {
   claim if @is_running { @state is none } else if @life is :live { @state is not none }
   claim if @life is :gone { not @is_running and @state is none and @waiting().size == 0 }
 
-  claim every method { @capacity == old @capacity }
+  claim every method except [open] { @address == old @address and @capacity == old @capacity }
   claim every method except [begin_turn, end_turn] { @is_running == old @is_running }
   claim every method except [begin_turn, end_turn, vacate] { identical(@state, old @state) }
   claim every method except [accept, begin_turn, end_turn, vacate] {
@@ -33,16 +34,16 @@ internal type Slot<State: Owned, Message: Owned> {
   }
 
   // Only a restart ends a pause, or makes an actor start again.
-  claim every method except [restart] { @restarts == old @restarts }
+  claim every method except [restart, open] { @restarts == old @restarts }
   claim every method except [restart, finish] {
     if old @life is :paused { @life is :paused }
   }
-  claim every method except [restart] {
+  claim every method except [restart, open] {
     if @life is :starting { old @life is :starting }
   }
 
   // Nothing brings a finished actor back.
-  claim every method except [finish] { @is_finished() == (old self).is_finished() }
+  claim every method except [finish, open] { @is_finished() == (old self).is_finished() }
 
   // An actor that has to start can't become live without a turn.
   claim every method except [begin_turn] {
@@ -58,11 +59,31 @@ internal unique type Turn<State: Owned, Message: Owned> {
   pub batch: Mailbox<Message>,
 }
 
-internal fn Slot.new(capacity: Capacity) -> Slot<State, Message> {
+internal fn Slot.new(address: Address, capacity: Capacity) -> Slot<State, Message> {
+  claim result.address == address
   claim result.life is :starting and result.waiting().size == 0 and result.capacity == capacity
 
-  Slot { mailbox: Mailbox.new(), capacity }
+  Slot { address, mailbox: Mailbox.new(), capacity }
 }
+
+// Returns a slot that no actor has had yet, so any added actor's generation is higher than its own.
+internal fn Slot.vacant() -> Slot<State, Message> {
+  claim result.life is :gone and result.address.is_built() and not result.is_queued
+
+  Slot { address: Address.new(0, 0), mailbox: Mailbox.new(), capacity: 1, life: :gone }
+}
+
+// Gives a free slot to a new actor, which inherits nothing but any place in the queue.
+internal fn Slot.open(edit self, address: Address, capacity: Capacity) {
+  require @life is :gone
+
+  claim @address == address and @capacity == capacity and @life is :starting and @restarts == 0
+
+  (@address, @capacity, @restarts, @life) = (address, capacity, 0, :starting)
+}
+
+// Whether this is that actor's slot, and the actor isn't finished.
+internal fn Slot.serves(self, actor: Address) -> Bool { @address == actor and not @is_finished() }
 
 // Whether the actor is waiting for a thread.
 internal fn Slot.is_ready(self) -> Bool {
@@ -109,7 +130,7 @@ internal fn Slot.join_queue(edit self) -> Bool {
 
 internal fn Slot.leave_queue(edit self) { @is_queued = false }
 
-internal fn Slot.begin_turn(edit self, actor: Address, batch_size: Size) -> Turn<State, Message> {
+internal fn Slot.begin_turn(edit self, batch_size: Size) -> Turn<State, Message> {
   require @is_ready()
   proved require @is_ready()
 
@@ -121,7 +142,7 @@ internal fn Slot.begin_turn(edit self, actor: Address, batch_size: Size) -> Turn
   claim old @life is :starting | :live and @life is :live
   claim result.must_start == (old @life is :starting)
   claim result.must_start or result.state is not none
-  claim result.actor == actor and result.restarts == @restarts
+  claim result.actor == @address and result.restarts == @restarts
 
   claim identical(result.batch.messages() + @waiting(), (old self).waiting())
 
@@ -132,7 +153,7 @@ internal fn Slot.begin_turn(edit self, actor: Address, batch_size: Size) -> Turn
   @life = :live
   @is_running = true
   Turn {
-    actor,
+    actor: @address,
     restarts: @restarts,
     must_start,
     state: @state.take(),
@@ -197,6 +218,15 @@ internal fn Slot.vacate(edit self) -> (State?, Mailbox<Message>) {
 // The messages that haven't been lent to a turn, oldest first.
 internal spec fn Slot.waiting(self) -> [Message] { @mailbox.messages() }
 
+internal spec fn Slot.is_new(self, actor: Address, capacity: Capacity) -> Bool {
+  @address == actor
+    and @capacity == capacity
+    and @life is :starting
+    and not @is_running
+    and @state is none
+    and @waiting().size == 0
+}
+
 // Whether the two hold the same state, or have both lent theirs to a turn.
 internal spec fn Slot.has_state_of(self, other: Slot<State, Message>) -> Bool {
   identical(@state, other.state) and @is_running == other.is_running
@@ -204,6 +234,7 @@ internal spec fn Slot.has_state_of(self, other: Slot<State, Message>) -> Bool {
 
 internal spec fn Slot.differs_only_in_mail(self, other: Slot<State, Message>) -> Bool {
   @has_state_of(other)
+    and @address == other.address
     and @capacity == other.capacity
     and @restarts == other.restarts
     and @life == other.life

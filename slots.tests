@@ -7,18 +7,18 @@ fn some_address() -> Address {
 }
 
 test "what a failure leaves of a batch comes first after the restart" {
-  var slot = Slot<Int, Text>.new(3)
+  var slot = Slot<Int, Text>.new(some_address(), 3)
   for word in ["bad", "second", "third"] { slot.accept(word) }
   expect not slot.has_room()
 
-  var failing = slot.begin_turn(some_address(), 2)
+  var failing = slot.begin_turn(2)
   expect failing.batch.pop() == "bad"
   slot.accept("fourth")
   slot.end_turn(failing)
   expect not slot.is_ready() and not slot.is_idle()
 
   slot.restart()
-  var next = slot.begin_turn(some_address(), 9)
+  var next = slot.begin_turn(9)
   expect next.must_start and next.restarts == 1
   for word in ["second", "third", "fourth"] { expect next.batch.pop() == word }
   expect next.batch.pop() is none
@@ -27,7 +27,7 @@ test "what a failure leaves of a batch comes first after the restart" {
 type Step = send | begin | handle | end | pause | restart
 
 test "a slot agrees with a count of what was sent, lent and handled" (_seed: u32) {
-  var slot = Slot<Int, Int>.new(4), turn: Turn<Int, Int>? = none
+  var slot = Slot<Int, Int>.new(some_address(), 4), turn: Turn<Int, Int>? = none
   var sent = 0, lent = 0, handled = 0, is_down = false, owes_start = true
   for _ in 0..300 {
     match Step.all.get(Sim.below(9)) else :send {
@@ -36,7 +36,7 @@ test "a slot agrees with a count of what was sent, lent and handled" (_seed: u32
         sent += 1
       }
       :begin => if slot.is_ready() {
-        begun = slot.begin_turn(some_address(), 3)
+        begun = slot.begin_turn(3)
         expect begun.must_start == owes_start and (owes_start or begun.state == handled)
         (lent, owes_start) = (min(3, sent - handled), false)
         turn = begun
@@ -71,10 +71,10 @@ test "a slot agrees with a count of what was sent, lent and handled" (_seed: u32
 
 test "however often an actor fails, it holds no more mail than a healthy one can" (_seed: u32) {
   (capacity, batch_size) = (1 + Sim.below(6), 1 + Sim.below(12))
-  var slot = Slot<Int, Int>.new(u32(capacity))
+  var slot = Slot<Int, Int>.new(some_address(), u32(capacity))
   for _ in 0..40 {
     while slot.has_room() { slot.accept(0) }
-    var turn = slot.begin_turn(some_address(), batch_size)
+    var turn = slot.begin_turn(batch_size)
     while slot.has_room() { slot.accept(0) }
 
     // That's a full mailbox, and one batch that came out of it.

@@ -3,13 +3,14 @@
 
 pub module
 
-part endings, schedules, shards, supervisors, workers
+part additions, endings, schedules, shards, supervisors, workers
 
 import cores
 import tasks
 import ./interruptions
 import ./lines { Lines }
 import ./mailboxes { Mailbox }
+import ./members { Member }
 import ./policies
 import ./registers { Plan, Register, Ruling }
 import ./shifts { Duty, Roster, Shift }
@@ -28,8 +29,8 @@ pub type Supervisor = trees.Supervisor
 pub type Capacity = trees.Capacity
 pub type Restart = supervision.Restart
 
-// Holds the actors' states and messages. Make a locked port from it, provide that with `of`,
-// and pass the port to this module's functions.
+// Holds the actors' states and messages, and the roles of added ones. Make a locked port from it,
+// provide that with `of`, and pass the port to this module's functions.
 pub type Mailboxes<Role: Owned, State: Owned, Message: Owned> = Shard<Role, State, Message>
 
 // A program can have 256 threads, and the pool isn't given the caller's or the supervisors'.
@@ -106,9 +107,7 @@ pub fn wait_until_idle<Role: Owned, State: Owned, Message: Owned>(
   var last_total: Int? = none
   loop {
     var total = 0
-    for key in 0..mail.get_layout(0).shard_count {
-      total += wait_for_quiet(mail, key) else return false
-    }
+    for key in 0..shards_in_use(mail) { total += wait_for_quiet(mail, key) else return false }
 
     if last_total == total { return true }
     last_total = total
@@ -164,8 +163,9 @@ pub fn run<Role: Owned, State: Owned, Message: Owned, Failure: Copy + Owned>(
   options: Options = Options {},
 ) fails GaveUp | AlreadyRun | tasks.CancelReason uses tasks, Clock.monotonic {
   if not mail.begin_run(0, tree) { fail AlreadyRun {} }
-  layout = mail.get_layout(0)
-  if layout.actor_count != tree.actors.size { panic("the mailboxes were made from another tree") }
+  if mail.get_built_count(0) != tree.actors.size {
+    panic("the mailboxes were made from another tree")
+  }
 
   (news, workers_left) = (mail.notify_for(0, :end), tasks.Notify.new())
   with Incidents = IncidentQueue<Failure> { added: news } {
@@ -179,15 +179,12 @@ pub fn run<Role: Owned, State: Owned, Message: Owned, Failure: Copy + Owned>(
       }
       1 => as_cleanup(() => supervise(mail, tree, news, report))  // So `report` outlasts a cancel.
       else => {
-        first_key = (core - 2) * layout.shard_count / options.threads
+        first_key = (core - 2) * shards_in_use(mail) / options.threads
         work(mail, first_key, options.batch_size, (edit turn, interruption_count) => {
           play(mail, edit turn, interruption_count, tree, start, receive) catch failure {
             // If a cancel caused this, the supervisors have to hear of that first.
             if tasks.is_canceled() { close_all(mail) }
-            if mail.strike_off_if_temporary(0, turn.actor) {
-              mail.finish(key_of(turn.actor), turn.actor)
-            }
-
+            if mail.strike_off_if_temporary(0, turn.actor) { finish_slot(mail, turn.actor) }
             Incidents<Failure>.add_fault(Fault {
               actor: turn.actor,
               restarts: turn.restarts,
@@ -201,11 +198,11 @@ pub fn run<Role: Owned, State: Owned, Message: Owned, Failure: Copy + Owned>(
         workers_left.wake_all()
       }
     }) catch gave_up {
-      as_cleanup(() => wind_down(mail, tree, report))
+      as_cleanup(() => wind_down(mail, report))
       fail gave_up
     }
 
-    as_cleanup(() => wind_down(mail, tree, report))
+    as_cleanup(() => wind_down(mail, report))
   }
 
   if tasks.cancel_reason() is some(reason) { fail reason }

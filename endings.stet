@@ -14,9 +14,18 @@ pub fn finish<Role: Owned, State: Owned, Message: Owned>(
   took_effect = mail.strike_off(0, actor)
 
   // If another task struck it off, that one may not have told the shard yet.
-  if took_effect or mail.is_struck_off(0, actor) { mail.finish(key_of(actor), actor) }
+  if took_effect or mail.is_struck_off(0, actor) { finish_slot(mail, actor) }
   if not took_effect and mail.has_closed(0) { close_all(mail) }
   took_effect
+}
+
+// Tells its shard that an actor has been struck off.
+fn finish_slot<Role: Owned, State: Owned, Message: Owned>(
+  mail: port Shard<Role, State, Message>,
+  actor: Address,
+) {
+  ensure_slot(mail, actor)
+  mail.finish(key_of(actor), actor)
 }
 
 // Passes on the actors that are due to end. A shard that has none is asked to signal the next.
@@ -24,7 +33,7 @@ fn gather_ends<Role: Owned, State: Owned, Message: Owned>(
   mail: port Shard<Role, State, Message>,
   keep: fn([Address]),
 ) {
-  for key in 0..mail.get_layout(0).shard_count {
+  for key in 0..shards_in_use(mail) {
     if mail.poll(key, :end) { keep(mail.take_ends(key)) }
   }
 }
@@ -38,6 +47,7 @@ fn report_end<Role: Owned, State: Owned, Message: Owned, Failure: Owned>(
   var (state, unread) = mail.begin_end(key_of(actor), actor)
   _ = state.take()
   report_unread(actor, unread, :finished, report)
+  mail.release(0, actor)
   report(:ended(actor))
   mail.complete_end(key_of(actor))
 }

@@ -1,7 +1,7 @@
 // What the supervisors know while a system runs. It's all under one lock, the first shard's, so
 // each decision is wholly before or after every other. The shards are told of it afterward.
 
-import ./members { Members }
+import ./members { Member, Members }
 import ./supervision { Restart, Supervision, Verdict }
 import ./trees { Address, Supervisor, Tree }
 
@@ -20,8 +20,8 @@ internal data Plan { restart: Restart, finished: List<Address> }
 internal data Ruling { gave_up: List<Supervisor>, plan: Plan? }
 
 internal type Register<Role: Owned> {
-  standings: List<Standing>,  // By the index in each actor's address.
-  added: Members<Role>,
+  standings: List<Standing>,  // That of the newest actor with each index.
+  pub readonly added: Members<Role>,
   supervision: Supervision = Supervision.empty(),
 }
 
@@ -36,19 +36,45 @@ internal fn Register.of(tree: Tree<Role>) -> Register<Role> {
   }
 }
 
-// Whether there's such an actor, and it hasn't been struck off.
-internal fn Register.has(self, actor: Address) -> Bool {
-  @standings.get(actor.index) is :permanent | :temporary
+// Returns none if there has never been such an actor.
+fn Register.standing_of(self, actor: Address) -> Standing? {
+  standing = try @standings.get(actor.index)
+  newest = @added.address_at(actor.index)
+  if actor == newest { return standing }
+  if 0 < actor.generation < newest.generation { :struck_off } else { none }
 }
 
-fn Register.is_permanent(self, actor: Address) -> Bool { @standings.get(actor.index) is :permanent }
+// Whether there's such an actor, and it hasn't been struck off.
+internal fn Register.has(self, actor: Address) -> Bool {
+  @standing_of(actor) is :permanent | :temporary
+}
+
+fn Register.is_permanent(self, actor: Address) -> Bool { @standing_of(actor) is :permanent }
 
 internal fn Register.is_temporary(self, actor: Address) -> Bool {
-  @standings.get(actor.index) is :temporary
+  @standing_of(actor) is :temporary
 }
 
 internal fn Register.is_struck_off(self, actor: Address) -> Bool {
-  @standings.get(actor.index) is :struck_off
+  @standing_of(actor) is :struck_off
+}
+
+internal fn Register.enroll(edit self, take member: Member<Role>, is_temporary: Bool) -> Address {
+  actor = @added.add(member)
+  if actor.index == @standings.size {
+    @standings.push(Standing.of(is_temporary))
+  } else {
+    @standings[actor.index] = Standing.of(is_temporary)
+  }
+
+  actor
+}
+
+// Frees the place of an actor that has ended, if it was an added one.
+internal fn Register.release(edit self, actor: Address) {
+  require @is_struck_off(actor)
+
+  if not actor.is_built() { @added.remove(actor) }
 }
 
 // Returns false if there's no such actor, or it was already struck off.

@@ -6,7 +6,8 @@ part of actors
 // Actors that were added together tend to talk to each other, so they're dealt out in blocks.
 const block_size = 16
 
-// A thread that's out of work looks in every shard, so more of them isn't always faster.
+// A thread that's out of work looks in every shard, so more of them isn't always faster. They
+// come into use one at a time, as there are actors to fill them.
 const max_shards = 32
 
 // - `full`: the mailbox had no room.
@@ -38,11 +39,9 @@ internal type Delivery<Message: Owned> =
   | refused(Undelivered<Message>)
   | in_line(lines.Ticket)
 
-internal data Layout { shard_count: Size, actor_count: Size } where shard_count >= 1
-
 // One shard. The first argument of each method is the key that picked it from the port's list.
 pub port type Shard<Role: Owned, State: Owned, Message: Owned> {
-  layout: Layout,
+  built_count: Size,  // How many actors the tree has, in all the shards.
   slots: List<Slot<State, Message>> = [],
   schedule: Schedule,
   is_closed: Bool = false,
@@ -107,7 +106,7 @@ pub port type Shard<Role: Owned, State: Owned, Message: Owned> {
   }
   claim every method except [close, judge] { @is_closed == old @is_closed }
   claim every method except [begin_run] { @is_used == old @is_used }
-  claim every method { @layout == old @layout }
+  claim every method { @built_count == old @built_count }
   claim every method except [add, open] { @slots.size == old @slots.size }
 
   // A slot only passes from an actor that's gone, and to one with a higher generation.
@@ -164,12 +163,9 @@ pub fn Shard.of<Role: Owned, State: Owned, Message: Owned>(
   tree: Tree<Role>,
 ) -> List<Mailboxes<Role, State, Message>> uses tasks {
   // Every actor has a slot where its address leads, with the capacity that it was given.
-  claim result.size == shard_count_for(tree.actors.size)
+  claim result.size == max_shards
   claim every shard in result {
-    shard.layout.shard_count == result.size
-      and shard.layout.actor_count == tree.actors.size
-      and not shard.is_closed
-      and not shard.is_used
+    shard.built_count == tree.actors.size and not shard.is_closed and not shard.is_used
   }
 
   claim every key, shard in result { shard.slots.size == slot_count(tree.actors.size, key) }
@@ -177,27 +173,25 @@ pub fn Shard.of<Role: Owned, State: Owned, Message: Owned>(
     has_new_slot(result, tree.address_at(index), entry.capacity)
   }
 
-  block_count = tree.actors.size.ceil_div(block_size)
-  layout = Layout { shard_count: block_count.clamp(1, max_shards), actor_count: tree.actors.size }
-
   // A thread waits for work in any shard, and the supervisors for an end, so they share those.
-  work = Signal { notify: tasks.Notify.new() }
-  end = Signal { notify: tasks.Notify.new() }
-  var shards = List.filled_by(layout.shard_count, _ => Shard<Role, State, Message> {
-    layout,
+  // They only ask the shards that are in use, so one that comes into use has to signal unasked.
+  work = Signal { notify: tasks.Notify.new(), is_wanted: true }
+  end = Signal { notify: tasks.Notify.new(), is_wanted: true }
+  var shards = List.filled_by(max_shards, _ => Shard<Role, State, Message> {
+    built_count: tree.actors.size,
     schedule: Schedule { work, quiet: Signal { notify: tasks.Notify.new() }, end },
     lines: Lines.new(),
     register: Register.empty(),
   })
 
   shards[0].register = Register.of(tree)
-  for edit shard in shards {
-    shard.slots.reserve(block_count.ceil_div(layout.shard_count) * block_size)
+  for edit shard in shards[..shard_count_for(tree.actors.size)] {
+    shard.slots.reserve(tree.actors.size.ceil_div(block_size * max_shards) * block_size)
   }
 
   for index, entry in tree.actors {
     invariant every shard in shards {
-      shard.layout == layout and not shard.is_closed and not shard.is_used
+      shard.built_count == tree.actors.size and not shard.is_closed and not shard.is_used
     }
 
     invariant every key, shard in shards { shard.slots.size == slot_count(index, key) }
@@ -206,7 +200,7 @@ pub fn Shard.of<Role: Owned, State: Owned, Message: Owned>(
     }
 
     actor = tree.address_at(index)
-    shards[key_of(actor) % layout.shard_count].add(Slot.new(actor, entry.capacity))
+    shards[key_of(actor) % max_shards].add(Slot.new(actor, entry.capacity))
   }
 
   shards
@@ -214,10 +208,10 @@ pub fn Shard.of<Role: Owned, State: Owned, Message: Owned>(
 
 fn Shard.add(edit self, take slot: Slot<State, Message>) {
   proved require position_of(slot.address) == @slots.size and not slot.is_queued
-  proved require not @schedule.work.is_wanted
 
   @slots.push(slot)
   @schedule.update(edit @slots[@slots.size - 1], was_idle: true)
+  @schedule.offer_work()
 }
 
 // Gives an added actor its slot, unless it has had it already. Slots may be opened in any order.
@@ -244,18 +238,24 @@ internal fn Shard.open(edit self, _key: Int, actor: Address, capacity: Capacity)
 
 // Whether this actor has a slot here, or had one once.
 fn Shard.knows(self, actor: Address) -> Bool {
-  if actor.is_built() { return actor.index < @layout.actor_count }
+  if actor.is_built() { return actor.index < @built_count }
   @slots.get(position_of(actor)) is some(slot) and actor.generation <= slot.address.generation
 }
 
-// Returns where an actor is among its shard's slots. A system with fewer than `max_shards` shards
-// has just one block in each.
+// Returns where an actor is among its shard's slots.
 fn position_of(actor: Address) -> Size {
   key_of(actor) / max_shards * block_size + actor.index % block_size
 }
 
-spec fn shard_count_for(actor_count: Int) -> Int {
-  actor_count.ceil_div(block_size).clamp(1, max_shards)
+fn shard_count_for(index_count: Size) -> Size {
+  index_count.ceil_div(block_size).clamp(1, max_shards)
+}
+
+// How many shards are in use, from the first on. It only grows, and not once the first has closed.
+fn shards_in_use<Role: Owned, State: Owned, Message: Owned>(
+  mail: port Shard<Role, State, Message>,
+) -> Size {
+  shard_count_for(mail.index_count(0))
 }
 
 // How many of the first `actor_count` actors are in the shard with this key.
@@ -274,19 +274,53 @@ spec fn has_new_slot<Role: Owned, State: Owned, Message: Owned>(
     and slot.is_new(actor, capacity)
 }
 
-// Two of a tree's addresses never share a slot.
-pub proof fn slots_are_apart(actor_count: Size, a: Address, b: Address) {
-  spec shard_count = shard_count_for(actor_count)
+// Every address leads to a shard that's in use, and two only share a slot if they share an index.
+pub proof fn slots_are_apart(index_count: Size, a: Address, b: Address) {
+  require a.index < index_count, b.index < index_count
 
-  require a.index < actor_count, b.index < actor_count
-
-  claim key_of(a) % shard_count == key_of(a) % max_shards
-  claim if key_of(a) % shard_count == key_of(b) % shard_count and position_of(a) == position_of(b) {
+  claim key_of(a) % max_shards < shard_count_for(index_count)
+  claim if key_of(a) % max_shards == key_of(b) % max_shards and position_of(a) == position_of(b) {
     a.index == b.index
   }
 }
 
-internal fn Shard.get_layout(self, _key: Int) -> Layout { @layout }
+internal fn Shard.get_built_count(self, _key: Int) -> Size { @built_count }
+
+// Every address so far has a smaller index than this.
+internal fn Shard.index_count(self, _key: Int) -> Size { @register.added.index_count() }
+
+internal fn Shard.newest_at(self, _key: Int, index: Size) -> Address {
+  @register.added.address_at(index)
+}
+
+// These two return none unless it's an added actor that has yet to end.
+internal fn Shard.role_of(self, _key: Int, actor: Address) -> Frozen<Role>? {
+  @register.added.get(actor)?.role
+}
+
+internal fn Shard.capacity_of(self, _key: Int, actor: Address) -> Capacity? {
+  @register.added.get(actor)?.capacity
+}
+
+// Decides that an actor is added. Its shard has yet to be told.
+internal fn Shard.enroll(
+  edit self,
+  _key: Int,
+  parent: Supervisor,
+  take role: Role,
+  capacity: Capacity,
+  is_temporary: Bool,
+) -> Address fails NotAdded<Role> {
+  if @refusal_under(parent) is some(reason) { fail NotAdded { parent, role, reason } }
+  @register.enroll(Member { role: Frozen.of(role), capacity, parent }, is_temporary)
+}
+
+fn Shard.refusal_under(self, parent: Supervisor) -> Refusal? {
+  if @register.added.count_under(parent) is none { return :no_such_supervisor }
+  if @is_closed { :stopped } else { none }
+}
+
+internal fn Shard.release(edit self, _key: Int, actor: Address) { @register.release(actor) }
 
 // Returns true the first time, and false ever after.
 internal fn Shard.begin_run(edit self, _key: Int, tree: Tree<Role>) -> Bool {

@@ -161,8 +161,12 @@ fn halt_each<Role: Owned, State: Owned, Message: Owned>(
   mail: port Shard<Role, State, Message>,
   plan: Plan,
 ) {
-  for actor in plan.restart.actors { mail.pause(key_of(actor), actor) }
-  for actor in plan.finished { mail.finish(key_of(actor), actor) }
+  for actor in plan.restart.actors {
+    ensure_slot(mail, actor)
+    mail.pause(key_of(actor), actor)
+  }
+
+  for actor in plan.finished { finish_slot(mail, actor) }
 }
 
 fn restart_each<Role: Owned, State: Owned, Message: Owned>(
@@ -175,22 +179,24 @@ fn restart_each<Role: Owned, State: Owned, Message: Owned>(
 // Shards close one at a time, from first to last. So whoever finds one closed calls this before it
 // says that the system has stopped, or its caller could go on to find another still open.
 fn close_all<Role: Owned, State: Owned, Message: Owned>(mail: port Shard<Role, State, Message>) {
-  shard_count = mail.get_layout(0).shard_count
+  if not mail.has_closed(0) { mail.close(0) }
+  shard_count = shards_in_use(mail)
   if mail.has_closed(shard_count - 1) { return }
-  for key in 0..shard_count { mail.close(key) }
+  for key in 1..shard_count { mail.close(key) }
 }
 
 // Once the threads have ended, this drops the actors' states, and reports whatever was left.
 fn wind_down<Role: Owned, State: Owned, Message: Owned, Failure: Owned>(
   mail: port Shard<Role, State, Message>,
-  tree: Tree<Role>,
   report: fn(take Event<Message, Failure>),
 ) {
   close_all(mail)
 
-  // A finish that came just before the stop may not have reached its shard yet.
-  for index in 0..tree.actors.size {
-    actor = tree.address_at(index)
+  // An add or a finish that came just before the stop may not have reached its shard yet.
+  index_count = mail.index_count(0)
+  for index in 0..index_count {
+    actor = mail.newest_at(0, index)
+    ensure_slot(mail, actor)
     if mail.is_struck_off(0, actor) { mail.finish(key_of(actor), actor) }
   }
 
@@ -202,8 +208,8 @@ fn wind_down<Role: Owned, State: Owned, Message: Owned, Failure: Owned>(
     }
   }
 
-  for index in 0..tree.actors.size {
-    actor = tree.address_at(index)
+  for index in 0..index_count {
+    actor = mail.newest_at(0, index)
     (_, unread) = mail.vacate(key_of(actor), actor)
     report_unread(actor, unread, :stopped, report)
   }

@@ -26,20 +26,21 @@ fn work_shift<Role: Owned, State: Owned, Message: Owned>(
   batch_size: Size,
   play: fn(edit Turn<State, Message>, Int),
 ) {
-  shard_count = mail.get_layout(0).shard_count
   work_arrived = mail.notify_for(0, :work)
   var was_woken_for_nothing = false
   while tasks.yield_now() and not mail.has_closed(0) {
-    var empty_visits = 0
+    var shard_count = shards_in_use(mail), empty_visits = 0
     while empty_visits < shard_count and tasks.yield_now() {
-      had_work = visit(mail, Duty.next_key(shard_count), shift, batch_size, play)
+      key = Duty.next_key(shard_count)
+      if key == 0 { shard_count = shards_in_use(mail) }  // A thread that's kept busy looks too.
+      had_work = visit(mail, key, shift, batch_size, play)
       if not Duty.is_on(shift) { return }
       if had_work { was_woken_for_nothing = false }
       empty_visits = if had_work { 0 } else { empty_visits + 1 }
     }
 
     if was_woken_for_nothing { _ = tasks.sleep(nap) }
-    _ = work_arrived.wait_until(() => any_has_work(mail, shard_count))
+    _ = work_arrived.wait_until(() => any_has_work(mail))
     was_woken_for_nothing = true
   }
 }
@@ -72,9 +73,8 @@ fn visit<Role: Owned, State: Owned, Message: Owned>(
 // If this is false, every shard has been asked to wake the threads when it next has work.
 fn any_has_work<Role: Owned, State: Owned, Message: Owned>(
   mail: port Shard<Role, State, Message>,
-  shard_count: Size,
 ) -> Bool {
-  for key in 0..shard_count {
+  for key in 0..shards_in_use(mail) {
     if mail.poll(key, :work) { return true }
   }
 
@@ -96,7 +96,12 @@ fn play<Role: Owned, State: Owned, Message: Owned, Failure>(
   // An actor that has to start gets a state from its own role. Any other keeps the one it had.
   claim make_state.calls.size == Int(old turn.must_start or old turn.state is none)
   claim before make_state<State, Role>(actor, role, _) {
-    actor == old turn.actor and identical(role, tree.actors[actor.index].role)
+    actor == old turn.actor
+      and if actor.is_built() {
+        identical(role, tree.actors[actor.index].role)
+      } else {
+        last added_role<Role>(_, actor) returned given and identical(role, given.value)
+      }
   }
 
   claim before hand_over<State>(actor, state, _, _) {
@@ -133,8 +138,13 @@ fn play<Role: Owned, State: Owned, Message: Owned, Failure>(
   // The old state goes first, in case it holds something that the new one needs.
   if turn.must_start { turn.state = none }
   var must_ask = turn.state is none  // Otherwise, being given the turn answers for one message.
-  var state =
-    turn.state.take() else make_state(turn.actor, tree.actors[turn.actor.index].role, start)
+  var state = turn.state.take()
+    else if turn.actor.is_built() {
+      make_state(turn.actor, tree.actors[turn.actor.index].role, start)
+    } else {
+      make_state(turn.actor, added_role(mail, turn.actor).value, start)
+    }
+
   while turn.batch.size() > 0
       and (not must_ask or may_go_on(mail, turn.actor, interruption_count))
       and take turn.batch.pop() is some(message) {
@@ -147,6 +157,13 @@ fn play<Role: Owned, State: Owned, Message: Owned, Failure>(
   }
 
   turn.state = state
+}
+
+fn added_role<Role: Owned, State: Owned, Message: Owned>(
+  mail: port Shard<Role, State, Message>,
+  actor: Address,
+) -> Frozen<Role> {
+  mail.role_of(0, actor) else panic("an actor can't end during its turn")
 }
 
 // Whether an actor that's in a turn may begin another message. `interruption_count` has to be from

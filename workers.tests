@@ -121,7 +121,7 @@ fn Wait.take_time(self, time: Duration) {
         send_notes(actors[0], actors[0], 2, time)
       }
     }
-    :wake => _ = tasks.Notify.new().wait(time)
+    :wake => _ = tasks.Notify.new().wait_until(time, () => false)
     :other_tasks => tasks.each_index(2, _ => { _ = tasks.sleep(time) })
   }
 }

@@ -1,0 +1,49 @@
+// How an actor is added to a running system. The register gives it an address and a place under its
+// supervisor, and then its shard opens a slot for it.
+
+part of actors
+
+// - `no_such_supervisor`: it's from another tree, and this one has no supervisor with its number.
+// - `stopped`: the system has stopped.
+pub type Refusal = no_such_supervisor | stopped
+
+// An add that was refused, with the first reason that applies.
+pub data NotAdded<Role: Owned> { parent: Supervisor, role: Role, reason: Refusal }
+
+pub NotAdded<Role> is Shown {
+  fn text(self) -> LogLine {
+    match @reason {
+      :no_such_supervisor => "there is no {@parent}"
+      :stopped => "{@parent} has stopped"
+    }
+  }
+}
+
+// Adds an actor as the last child of `parent`, without waiting, and returns an address that takes
+// mail at once. If it can't, the failure has the role. The other arguments are as in
+// `Tree.add_actor`.
+pub fn add<Role: Owned, State: Owned, Message: Owned>(
+  mail: port Mailboxes<Role, State, Message>,
+  parent: Supervisor,
+  take role: Role,
+  capacity: Capacity = 1024,
+  is_temporary: Bool = false,
+) -> Address fails NotAdded<Role> {
+  actor = mail.enroll(0, parent, role, capacity, is_temporary) catch refused {
+    if refused.reason is :stopped { close_all(mail) }
+    fail refused
+  }
+
+  mail.open(key_of(actor), actor, capacity)
+  actor
+}
+
+// A restart or a stop can come upon an added actor before `add` has opened its slot.
+fn ensure_slot<Role: Owned, State: Owned, Message: Owned>(
+  mail: port Shard<Role, State, Message>,
+  actor: Address,
+) {
+  if not actor.is_built() and mail.capacity_of(0, actor) is some(capacity) {
+    mail.open(key_of(actor), actor, capacity)
+  }
+}

@@ -1,0 +1,169 @@
+// These use the actors and helpers of actors.tests.
+
+import sim
+
+with Witness = Record {}
+
+fn add_plain(parent: Supervisor, is_temporary: Bool = false) -> Address {
+  add(Mail, parent, :plain, is_temporary: is_temporary) catch refused { panic("{refused}") }
+}
+
+fn restarts_reported() -> List<List<Address>> {
+  Witness.so_far().events
+    .filter_map(event => if event is :restarted(it) { some(it.actors) } else { none })
+}
+
+locked port Bank = Mailboxes<Int, Int, Int>
+
+test "an added actor starts from its role and takes mail at once, unless it's finished first" {
+  tree = Tree<Int>.new()
+  with Bank = Mailboxes<Int, Int, Int>.of(tree) {
+    unborn = add(Bank, tree.root(), 0)
+    send(Bank, unborn, 7)
+    expect finish(Bank, unborn)
+    _ = tasks.all(
+      () => run(
+        Bank,
+        tree,
+        (me, opening) => if me == unborn { panic("it was finished") } else { opening },
+        (_, edit balance, take amount) => {
+          balance += amount
+          Console.print("{balance}")
+        },
+        (take event: Event<Int, Trouble>) => Console.print(
+          if event is :undelivered(letter) { "{letter.message}: {letter}" } else { "{event}" }
+        ),
+      ),
+      () => {
+        expect wait_until_idle(Bank)
+        account = add(Bank, tree.root(), 100)
+        for amount in [5, 1] { send(Bank, account, amount) }
+        shut_down(Bank)
+      },
+    )
+  }
+
+  expect Console.print.calls.map(call => call.args.t)
+    == ["7: actor 0.1 is finished", "actor 0.1 ended", "105", "106"]
+}
+
+test "added actors keep their order as their siblings come and go" {
+  (tree, built) = flat_tree(1, Policy { strategy: :rest_for_one })
+  root = tree.root()
+  with Mail = Mailboxes<Role, Memory, Letter>.of(tree) {
+    run_system(tree, () => {
+      (b, c, d) = (add_plain(root), add_plain(root), add_plain(root))
+      expect finish(Mail, c) and wait_until_idle(Mail) and Witness.so_far().events == [:ended(c)]
+      e = add_plain(root)
+      expect e != c and e.index == c.index and wait_until_idle(Mail)
+      for flaky in [b, d] {
+        send(Mail, flaky, :poison(0s))
+        expect wait_until_idle(Mail)
+      }
+
+      expect restarts_reported() == [[b, d, e], [d, e]]
+      expect start_counts([built[0], b, d, e]) == [1, 2, 3, 3]
+      expect refusal_of(c) == :finished and not finish(Mail, c) and refusal_of(e) is none
+    })
+  }
+}
+
+test "a thousand temporary actors fail, and nobody is restarted" {
+  (tree, built) = flat_tree(1, Policy { strategy: :one_for_all, max_restarts: 0 })
+  with Mail = Mailboxes<Role, Memory, Letter>.of(tree) {
+    crowd = List.filled_by(1000, _ => add_plain(tree.root(), is_temporary: true))
+    for actor in crowd {
+      send(Mail, actor, :poison(0s))
+      send(Mail, actor, :note(numbered(2)))
+    }
+
+    _ = tasks.all(() => run(Mail, tree, start, receive, Witness.reported), () => shut_down(Mail))
+    stories = Witness.so_far().events.group_by(event => match event {
+      :failed(actor, _) | :ended(actor) => actor
+      :undelivered(letter) => letter.to
+      else => panic("no supervisor has anything to do")
+    })
+
+    for actor in crowd {
+      expect stories[actor] == [:failed(actor, :poisoned), returned(actor, 2), :ended(actor)]
+    }
+  }
+
+  expect start_counts(built) == [1]
+}
+
+test "a restart of their supervisor restarts the ordinary added actors, and finishes the others" {
+  var (tree, built) = flat_tree(1, Policy { strategy: :one_for_all })
+  group = tree.add_supervisor(tree.root(), Policy {})
+  with Mail = Mailboxes<Role, Memory, Letter>.of(tree) {
+    (a, b, c) = (built[0], add_plain(group), add_plain(group, is_temporary: true))
+    run_system(tree, () => {
+      expect wait_until_idle(Mail)
+      send(Mail, a, :poison(0s))
+    })
+
+    restart = Restart { supervisor: tree.root(), actors: [a, b] }
+    expect Witness.so_far().events == [:failed(a, :poisoned), :restarted(restart), :ended(c)]
+    expect start_counts([a, b, c]) == [2, 2, 1]
+  }
+}
+
+test "a refused add hands back its role, and a stop reports an added actor's mail but no end" {
+  (tree, _) = flat_tree(0)
+  var other = Tree<Role>.new()
+  stranger = other.add_supervisor(other.root(), Policy {})
+  with Mail = Mailboxes<Role, Memory, Letter>.of(tree) {
+    crowd = List.filled_by(2 * block_size + 1, _ => add(Mail, tree.root(), :plain, capacity: 1))
+    for actor in crowd {
+      expect refusal_of(actor) is none and refusal_of(actor) == :full
+    }
+
+    Mail.close(0)
+    expect add(Mail, stranger, :dud) fails NotAdded { role: :dud, reason: :no_such_supervisor, .. }
+    expect add(Mail, tree.root(), :dud) fails NotAdded { role: :dud, reason: :stopped, .. }
+    for actor in reverse crowd { expect refusal_of(actor) == :stopped }
+
+    run_system(tree, () => {})
+    expect Witness.so_far().events == crowd.map(actor => returned(actor, 0, :stopped))
+  }
+}
+
+test "an actor in a shard that has just come into use is started and ended, by busy threads too" {
+  (tree, built) = flat_tree(block_size)
+  is_busy = each(false, true)
+  with Mail = Mailboxes<Role, Memory, Letter>.of(tree) {
+    run_system(tree, threads: each(1, 2), () => {
+      expect wait_until_idle(Mail)
+      if is_busy { send(Mail, built[0], :spin_until_heard(1)) }
+      newcomer = add_plain(tree.root())
+      send(Mail, newcomer, :note(numbered(1)))
+      expect wait_until_idle(Mail) and numbers_heard(newcomer) == [1]
+      expect finish(Mail, newcomer) and wait_until_idle(Mail)
+      expect Witness.so_far().events == [:ended(newcomer)]
+    })
+  }
+}
+
+test "roles can be unique, and an added actor restarts from the same one" {
+  tree = Tree<Ticket>.new()
+  with TicketRoles = Mailboxes<Ticket, Int, Int>.of(tree) {
+    send(TicketRoles, add(TicketRoles, tree.root(), Ticket { number: 7 }), 0)
+    _ = tasks.all(
+      () => run(
+        TicketRoles,
+        tree,
+        (_, ticket) => {
+          Console.print("{ticket.number}")
+          0
+        },
+        (_, edit _state, take _message) => fail Trouble.poisoned,
+        (take _event) => {},
+      ),
+      () => shut_down(TicketRoles),
+    )
+  }
+
+  expect Console.print.calls.map(call => call.args.t) == ["7", "7"]
+}
+
+locked port TicketRoles = Mailboxes<Ticket, Int, Int>

@@ -5,7 +5,8 @@ part of actors
 
 // - `no_such_supervisor`: it's from another tree, and this one has no supervisor with its number.
 // - `stopped`: the system has stopped.
-pub type Refusal = no_such_supervisor | stopped
+// - `at_limit`: the supervisor already has its policy's `max_added`.
+pub type Refusal = no_such_supervisor | stopped | at_limit
 
 // An add that was refused, with the first reason that applies.
 pub data NotAdded<Role: Owned> { parent: Supervisor, role: Role, reason: Refusal }
@@ -15,6 +16,7 @@ pub NotAdded<Role> is Shown {
     match @reason {
       :no_such_supervisor => "there is no {@parent}"
       :stopped => "{@parent} has stopped"
+      :at_limit => "{@parent} has as many added actors as it may"
     }
   }
 }

@@ -167,3 +167,52 @@ test "roles can be unique, and an added actor restarts from the same one" {
 }
 
 locked port TicketRoles = Mailboxes<Ticket, Int, Int>
+
+test "a limit counts only added actors, and a place is free as its actor's end is reported" {
+  var (tree, built) = flat_tree(1, Policy { max_added: 2 })
+  (root, group) = (tree.root(), tree.add_supervisor(tree.root(), Policy {}))
+  with Mail = Mailboxes<Role, Memory, Letter>.of(tree) {
+    (_, quitter, stayer) = (add_plain(group), add_plain(root), add_plain(root))
+    expect add(Mail, root, :dud) fails NotAdded { role: :dud, reason: :at_limit, .. }
+    _ = simulate(
+      only: [],
+      () => tasks.all(
+        () => run(
+          Mail,
+          tree,
+          start,
+          (me, edit _memory, take _letter) => finish(Mail, me),
+          (take event) => {
+            if event == :ended(quitter) { _ = add_plain(root) }
+            expect add(Mail, root, :dud) fails NotAdded { reason: :at_limit, .. }
+            Witness.reported(event)
+          },
+        ),
+        () => {
+          for actor in [built[0], quitter] { send(Mail, actor, :note(numbered(1))) }
+          shut_down(Mail)
+        },
+      ),
+    )
+
+    expect Witness.so_far().events.size == 2 and Witness.so_far().starts.size == 5
+    expect add(Mail, root, :dud) fails NotAdded { role: :dud, reason: :stopped, .. }
+    expect not finish(Mail, stayer)
+  }
+}
+
+test "tasks on several threads that add at once never pass the limit, or leave room unused" {
+  limit = each(0, 1, 3)
+  (tree, _) = flat_tree(block_size - 1, Policy { max_added: limit })
+  with Mail = Mailboxes<Role, Memory, Letter>.of(tree) {
+    simulate(only: [], () => cores.each(4, core => {
+      actor = add(Mail, tree.root(), :plain) catch _ { return }
+      expect refusal_of(actor, core) is none
+    }))
+
+    run_system(tree, () => {})
+  }
+
+  hearers = Witness.so_far().hearings.map(hearing => hearing.actor)
+  expect hearers.size == limit and Set.of(hearers).size == limit
+}

@@ -26,7 +26,7 @@ data Seat<Role: Owned> {
 }
 
 // One supervisor's members.
-data Group { last: SeatNumber? = none, count: Size = 0 }
+data Group { last: SeatNumber? = none, count: Size = 0, limit: Size? }
 
 internal type Members<Role: Owned> {
   pub readonly built_count: Size,  // This is also the index in the first seat's addresses.
@@ -39,7 +39,10 @@ internal type Members<Role: Owned> {
 internal fn Members.empty() -> Members<Role> { Members { built_count: 0, groups: [] } }
 
 internal fn Members.of(tree: Tree<Role>) -> Members<Role> {
-  Members { built_count: tree.actors.size, groups: List.filled(tree.supervisors.size, Group {}) }
+  Members {
+    built_count: tree.actors.size,
+    groups: tree.supervisors.map(entry => Group { limit: entry.policy.max_added }),
+  }
 }
 
 // Every address so far, built or added, has a smaller index than this.
@@ -61,14 +64,18 @@ internal fn Members.get(self, actor: Address) -> read Member<Role>? {
   try seat.member
 }
 
-// How many members a supervisor has, or none if there's no such supervisor.
-internal fn Members.count_under(self, parent: Supervisor) -> Size? {
-  @groups.get(parent.index)?.count
+internal fn Members.has_supervisor(self, parent: Supervisor) -> Bool { parent.index < @groups.size }
+
+internal fn Members.has_room_under(self, parent: Supervisor) -> Bool {
+  require @has_supervisor(parent)
+
+  group = @groups[parent.index]
+  group.count < (group.limit else return true)
 }
 
 // Makes this its supervisor's last member.
 internal fn Members.add(edit self, take member: Member<Role>) -> Address {
-  require member.parent.index < @groups.size
+  require @has_supervisor(member.parent) and @has_room_under(member.parent)
 
   number = @vacant.pop() else SeatNumber(@seats.size)
   if number == @seats.size { @seats.push(Seat {}) }

@@ -11,12 +11,12 @@ test "members come and go as in a plain list, and no address is ever given twice
   steps: List<Step>,
 ) {
   var tree = Tree<Int>.new()
-  parents = [tree.root(), tree.add_supervisor(tree.root(), Policy {})]
+  parents = [tree.root(), tree.add_supervisor(tree.root(), Policy { max_added: 3 })]
   var given: List<Address> = [tree.add_actor(tree.root(), 0)]
   var members = Members.of(tree), present = List<(Address, Supervisor, Int)>(), most = 0
   for role, step in steps {
     match step {
-      :add(is_lower) => {
+      :add(is_lower) => if members.has_room_under(parents[Int(is_lower)]) {
         actor = members.add(member(parents[Int(is_lower)], role))
         expect not given.has(actor)
         given.push(actor)
@@ -33,7 +33,8 @@ test "members come and go as in a plain list, and no address is ever given twice
 
     for parent in parents {
       siblings = present.filter(it => it.1 == parent).map(it => it.0)
-      expect members.under(parent) == siblings and members.count_under(parent) == siblings.size
+      expect members.under(parent) == siblings
+      expect members.has_room_under(parent) == (parent == tree.root() or siblings.size < 3)
       for at, first in siblings { expect members.under(parent, first) == siblings[at..] }
     }
   }

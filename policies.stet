@@ -11,7 +11,15 @@ pub type Period = Duration where it > 0s
 
 // A supervisor restarts at most `max_restarts` times in any `period`, which may be `forever`.
 // Restarting several children for one failure counts once.
-pub data Policy { strategy: Strategy = :one_for_one, max_restarts: Size = 3, period: Period = 5s }
+//
+// `max_added` limits how many actors that were added with `add` it has at once, as its own
+// children.
+pub data Policy {
+  strategy: Strategy = :one_for_one,
+  max_restarts: Size = 3,
+  period: Period = 5s,
+  max_added: Size? = none,
+}
 
 // Returns the positions of the children to restart, as the bounds of a half-open range.
 internal fn Strategy.span(self, failed: Size, child_count: Size) -> (Size, Size) {

@@ -316,8 +316,9 @@ internal fn Shard.enroll(
 }
 
 fn Shard.refusal_under(self, parent: Supervisor) -> Refusal? {
-  if @register.added.count_under(parent) is none { return :no_such_supervisor }
-  if @is_closed { :stopped } else { none }
+  if not @register.added.has_supervisor(parent) { return :no_such_supervisor }
+  if @is_closed { return :stopped }
+  if @register.added.has_room_under(parent) { none } else { :at_limit }
 }
 
 internal fn Shard.release(edit self, _key: Int, actor: Address) { @register.release(actor) }

@@ -187,7 +187,7 @@ pub fn run<Role: Owned, State: Owned, Message: Owned, Failure: Copy + Owned>(
             if mail.strike_off_if_temporary(0, turn.actor) { finish_slot(mail, turn.actor) }
             Incidents<Failure>.add_fault(Fault {
               actor: turn.actor,
-              restarts: turn.restarts,
+              last_restart: turn.last_restart,
               failure,
             })
           }

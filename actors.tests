@@ -135,6 +135,22 @@ fn plod(me: Address, edit memory: Memory, take letter: Letter) {
   receive(me, edit memory, letter)
 }
 
+// Runs `plod` in batches of the usual size, with exact times, and shuts down after `body`.
+fn run_plodding<E>(tree: Tree<Role>, body: concurrent fn() fails E)
+    fails E | GaveUp | AlreadyRun | tasks.CancelReason {
+  sim.set_max_delay(0ms)
+  _ = simulate(
+    only: [],
+    () => tasks.all(
+      () => run(Mail, tree, start, plod, Witness.reported),
+      () => {
+        body()
+        shut_down(Mail)
+      },
+    ),
+  )
+}
+
 fn returned(to: Address, number: Int, reason: Reason = :finished) -> Event<Letter, Trouble> {
   :undelivered(Undelivered { to, message: :note(numbered(number)), reason })
 }

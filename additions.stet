@@ -36,6 +36,7 @@ pub fn add<Role: Owned, State: Owned, Message: Owned>(
     fail refused
   }
 
+  catch_up(mail)
   mail.open(key_of(actor), actor, capacity)
   actor
 }

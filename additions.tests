@@ -216,3 +216,70 @@ test "tasks on several threads that add at once never pass the limit, or leave r
   hearers = Witness.so_far().hearings.map(hearing => hearing.actor)
   expect hearers.size == limit and Set.of(hearers).size == limit
 }
+
+test "adds and finishes that overlap a restart are each wholly before it or wholly after" {
+  (tree, built) = flat_tree(block_size + 2, Policy { strategy: :one_for_all })
+  (flaky, quitter, host) = (built[0], built[1], built[block_size + 1])
+  finishes_first = each(false, true)
+  with Mail = Mailboxes<Role, Memory, Letter>.of(tree) {
+    send(Mail, host, :note(numbered(0)))
+    run_system(tree, threads: 2, () => {
+      expect wait_until_idle(Mail)
+      send(Mail, flaky, :poison(0s))
+
+      // The first step comes about as the restart is decided, and a note to the host follows each.
+      for _ in 0..200 {
+        if not Mail.is_in_service(0, flaky) or Mail.last_restart_of(0, flaky) > 0 { break }
+        _ = tasks.yield_now()
+      }
+
+      var newcomers = List<Address>()
+      for step in 1..=3 {
+        if step == if finishes_first { 1 } else { 2 } {
+          expect finish(Mail, quitter)
+        } else {
+          newcomers.push(add_plain(tree.root()))
+        }
+
+        send(Mail, host, :note(numbered(step)))
+      }
+
+      expect wait_until_idle(Mail)
+      [restarted] = restarts_reported() else panic("there was one failure")
+      var came_before = newcomers.map(actor => restarted.has(actor))
+      came_before.insert(Int(not finishes_first), not restarted.has(quitter))
+      expect came_before.reversed().is_sorted()
+
+      // The old state has heard as many notes as a note's number.
+      for hearing in Witness.so_far().hearings[1..] {
+        expect hearing.remembered < hearing.note.number or came_before[hearing.note.number - 1]
+      }
+
+      expect start_counts([quitter]) == [1] or not came_before[Int(not finishes_first)]
+    })
+  }
+}
+
+// The register's steps are taken by hand here, as if the tasks that took them had then stalled.
+test "a restart or a stop completes an add or a finish that has yet to reach its shard" {
+  (tree, built) = flat_tree(block_size, Policy { strategy: :one_for_all })
+  (flaky, quitter, is_stop) = (built[0], built[1], each(false, true))
+  with Mail = Mailboxes<Role, Memory, Letter>.of(tree) {
+    send(Mail, quitter, :slow_note(numbered(1)))
+    send(Mail, quitter, :note(numbered(2)))
+    run_plodding(tree, () => {
+      _ = tasks.sleep(500ms)
+      newcomer = Mail.enroll(0, tree.root(), :plain, 1, false)
+      expect Mail.strike_off(0, quitter)
+      if is_stop {
+        tasks.limit_waits(0s, () => shut_down(Mail))
+      } else {
+        send(Mail, flaky, :poison(0s))
+        expect wait_until_idle(Mail) and restarts_reported() == [[flaky] + built[2..] + [newcomer]]
+        expect refusal_of(newcomer) is none and refusal_of(newcomer) == :full
+      }
+    })
+  }
+
+  expect Witness.so_far().events.last_items(2) == [returned(quitter, 2), :ended(quitter)]
+}

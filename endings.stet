@@ -12,6 +12,7 @@ pub fn finish<Role: Owned, State: Owned, Message: Owned>(
   actor: Address,
 ) -> ignorable Bool {
   took_effect = mail.strike_off(0, actor)
+  catch_up(mail)
 
   // If another task struck it off, that one may not have told the shard yet.
   if took_effect or mail.is_struck_off(0, actor) { finish_slot(mail, actor) }

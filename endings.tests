@@ -4,22 +4,6 @@ import sim
 
 with Witness = Record {}
 
-// Runs `plod` in batches of the usual size, with exact times, and shuts down after `body`.
-fn run_plodding<E>(tree: Tree<Role>, body: concurrent fn() fails E)
-    fails E | GaveUp | AlreadyRun | tasks.CancelReason {
-  sim.set_max_delay(0ms)
-  _ = simulate(
-    only: [],
-    () => tasks.all(
-      () => run(Mail, tree, start, plod, Witness.reported),
-      () => {
-        body()
-        shut_down(Mail)
-      },
-    ),
-  )
-}
-
 test "a finished actor completes the message in hand, and the rest are reported before its end" {
   (tree, actors) = flat_tree(1, capacity: 2)
   to = actors[0]

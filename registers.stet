@@ -13,16 +13,18 @@ fn Standing.of(is_temporary: Bool) -> Standing {
 }
 
 // `finished` has the other actors that the restart named, which are temporary or were struck off.
-internal data Plan { restart: Restart, finished: List<Address> }
+internal data Plan { number: Size, restart: Restart, finished: List<Address> }
 
 // `gave_up` lists the supervisors that passed the failure upward, lowest first. `plan` is none if
 // even the root did.
-internal data Ruling { gave_up: List<Supervisor>, plan: Plan? }
+internal data Ruling { gave_up: List<Supervisor>, plan: Frozen<Plan>? }
 
 internal type Register<Role: Owned> {
   standings: List<Standing>,  // That of the newest actor with each index.
   pub readonly added: Members<Role>,
   supervision: Supervision = Supervision.empty(),
+  restart_count: Size = 0,
+  pub readonly plan_in_hand: Frozen<Plan>? = none,  // The latest, until all its actors are halted.
 }
 
 internal fn Register.empty() -> Register<Role> {
@@ -105,13 +107,21 @@ internal fn Register.judge(
   if not @is_permanent(failed) { return none }
   Verdict { gave_up, restart } = @supervision.judge(tree, @added, failed, now)
   named = restart else return Ruling { gave_up, plan: none }
-  Ruling { gave_up, plan: @plan_for(named) }
+  @plan_in_hand = Frozen.of(@plan_for(named))
+  Ruling { gave_up, plan: @plan_in_hand }
 }
+
+internal fn Register.put_plan_away(edit self) { @plan_in_hand = none }
 
 // Strikes off the temporary actors that a restart names, and leaves just the permanent ones in it.
 fn Register.plan_for(edit self, named: Restart) -> Plan {
   actors = named.actors.filter(actor => @is_permanent(actor))
   finished = named.actors.filter(actor => not @is_permanent(actor))
   for actor in finished { _ = @strike_off(actor) }
-  Plan { restart: Restart { supervisor: named.supervisor, actors }, finished }
+  @restart_count += 1
+  Plan {
+    number: @restart_count,
+    restart: Restart { supervisor: named.supervisor, actors },
+    finished,
+  }
 }

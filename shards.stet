@@ -349,6 +349,10 @@ internal fn Shard.judge(
   ruling
 }
 
+internal fn Shard.plan_in_hand(self, _key: Int) -> Frozen<Plan>? { @register.plan_in_hand }
+
+internal fn Shard.put_plan_away(edit self, _key: Int) { @register.put_plan_away() }
+
 // Decides that an actor is finished, and returns whether that's new. Its shard has yet to be told.
 internal fn Shard.strike_off(edit self, _key: Int, actor: Address) -> Bool {
   claim result == (not @is_closed and (old @register).has(actor))
@@ -494,7 +498,7 @@ internal fn Shard.next_turn(
       and not @is_closed
       and turn.must_start == (before.life is :starting)
       and (turn.must_start or turn.state is not none)
-      and turn.restarts == before.restarts
+      and turn.last_restart == before.last_restart
   }
 
   // Mail and states only move between an actor's line, its slot and its own turn.
@@ -586,14 +590,15 @@ internal fn Shard.is_in_service(self, _key: Int, actor: Address) -> Bool {
   not @is_closed and @slots[position_of(actor)].life is :live
 }
 
-internal fn Shard.restarts_of(self, _key: Int, actor: Address) -> Size {
-  @slots[position_of(actor)].restarts
+internal fn Shard.last_restart_of(self, _key: Int, actor: Address) -> Size {
+  @slots[position_of(actor)].last_restart
 }
 
-internal fn Shard.pause(edit self, _key: Int, actor: Address) uses tasks {
+// Several tasks may pause an actor for one restart. It's ignored once that restart has been made.
+internal fn Shard.pause(edit self, _key: Int, actor: Address, restart: Size) uses tasks {
   spec at = position_of(actor)
 
-  claim if (old @slots)[at].serves(actor) {
+  claim if (old @slots)[at].serves(actor) and (old @slots)[at].last_restart < restart {
     @slots[at].life is :paused
   } else {
     identical(self, old self)
@@ -604,18 +609,18 @@ internal fn Shard.pause(edit self, _key: Int, actor: Address) uses tasks {
   claim differ_only_at(at, @slots, old @slots)
 
   edit slot = @slots[position_of(actor)]
-  if not slot.serves(actor) { return }
+  if not slot.serves(actor) or slot.last_restart >= restart { return }
   was_idle = slot.is_idle()
   if slot.is_running { interruptions.add() }
   slot.pause()
   @schedule.update(edit slot, was_idle)
 }
 
-internal fn Shard.restart(edit self, _key: Int, actor: Address) uses tasks {
+internal fn Shard.restart(edit self, _key: Int, actor: Address, number: Size) uses tasks {
   spec at = position_of(actor)
 
   claim if (old @slots)[at].serves(actor) {
-    @slots[at].life is :starting
+    @slots[at].life is :starting and @slots[at].last_restart == number
   } else {
     identical(self, old self)
   }
@@ -628,7 +633,7 @@ internal fn Shard.restart(edit self, _key: Int, actor: Address) uses tasks {
   if not slot.serves(actor) { return }
   was_idle = slot.is_idle()
   if slot.is_running { interruptions.add() }
-  slot.restart()
+  slot.restart(number)
   @schedule.update(edit slot, was_idle)
   @schedule.offer_work()
 }

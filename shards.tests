@@ -68,9 +68,9 @@ test "every actor has a slot of its own, however many shards there are" {
 test "an actor that's paused in the queue gets no turn until it's restarted" {
   var (shard, actors) = started(1)
   expect shard.deliver(0, actors[0], "a") is none
-  shard.pause(0, actors[0])
+  shard.pause(0, actors[0], 1)
   expect shard.next_turn(0, none, 1) is none and shard.quiet_stamp(0) is none
-  shard.restart(0, actors[0])
+  shard.restart(0, actors[0], 1)
   expect shard.next_turn(0, none, 1) is some(turn) and turn.must_start and turn.batch.size() == 1
 }
 
@@ -89,7 +89,7 @@ test "a slot's next actor gets nothing that was meant for the last, however late
   expect shard.deliver(0, second, "c") is none
 
   shard.open(0, first, 1)
-  shard.pause(0, first)
+  shard.pause(0, first, 1)
   shard.finish(0, first)
   expect shard.deliver(0, first, "d")?.reason == :finished
   expect shard.deliver(0, Address.new(1, 3), "e")?.reason == :no_such_actor
@@ -98,4 +98,14 @@ test "a slot's next actor gets nothing that was meant for the last, however late
   expect turn.actor == second and turn.must_start and turn.batch.pop() == "c"
   expect shard.next_turn(0, none, 9) is none
   expect shard.is_wait_over(0, ticket) and shard.leave_line(0, ticket) == "b"
+}
+
+test "a pause that comes after its restart does nothing, but the next restart's does" {
+  var (shard, actors) = started(1)
+  shard.pause(0, actors[0], 1)
+  shard.restart(0, actors[0], 1)
+  shard.pause(0, actors[0], 1)
+  expect shard.slots[0].is_ready()
+  shard.pause(0, actors[0], 2)
+  expect not shard.slots[0].is_ready()
 }

@@ -17,7 +17,7 @@ internal type Slot<State: Owned, Message: Owned> {
   pub readonly state: State? = none,
   mailbox: Mailbox<Message>,
   pub readonly capacity: Capacity,
-  pub readonly restarts: Size = 0,
+  pub readonly last_restart: Size = 0,  // The system's restarts are numbered from 1.
   pub readonly life: Life = :starting,
   pub readonly is_running: Bool = false,
   pub readonly is_queued: Bool = false,  // Whether it's in its shard's queue.
@@ -34,7 +34,7 @@ internal type Slot<State: Owned, Message: Owned> {
   }
 
   // Only a restart ends a pause, or makes an actor start again.
-  claim every method except [restart, open] { @restarts == old @restarts }
+  claim every method except [restart, open] { @last_restart == old @last_restart }
   claim every method except [restart, finish] {
     if old @life is :paused { @life is :paused }
   }
@@ -53,7 +53,7 @@ internal type Slot<State: Owned, Message: Owned> {
 // The right to run an actor for one batch. If the actor fails, it comes back with no state.
 internal unique type Turn<State: Owned, Message: Owned> {
   pub readonly actor: Address,
-  pub readonly restarts: Size,
+  pub readonly last_restart: Size,
   pub readonly must_start: Bool,
   pub state: State?,
   pub batch: Mailbox<Message>,
@@ -77,9 +77,9 @@ internal fn Slot.vacant() -> Slot<State, Message> {
 internal fn Slot.open(edit self, address: Address, capacity: Capacity) {
   require @life is :gone
 
-  claim @address == address and @capacity == capacity and @life is :starting and @restarts == 0
+  claim @address == address and @capacity == capacity and @life is :starting and @last_restart == 0
 
-  (@address, @capacity, @restarts, @life) = (address, capacity, 0, :starting)
+  (@address, @capacity, @last_restart, @life) = (address, capacity, 0, :starting)
 }
 
 // Whether this is that actor's slot, and the actor isn't finished.
@@ -142,7 +142,7 @@ internal fn Slot.begin_turn(edit self, batch_size: Size) -> Turn<State, Message>
   claim old @life is :starting | :live and @life is :live
   claim result.must_start == (old @life is :starting)
   claim result.must_start or result.state is not none
-  claim result.actor == @address and result.restarts == @restarts
+  claim result.actor == @address and result.last_restart == @last_restart
 
   claim identical(result.batch.messages() + @waiting(), (old self).waiting())
 
@@ -154,7 +154,7 @@ internal fn Slot.begin_turn(edit self, batch_size: Size) -> Turn<State, Message>
   @is_running = true
   Turn {
     actor: @address,
-    restarts: @restarts,
+    last_restart: @last_restart,
     must_start,
     state: @state.take(),
     batch: @mailbox.take_batch(min(batch_size, @capacity)),
@@ -186,13 +186,13 @@ internal fn Slot.pause(edit self) {
   @life = :paused
 }
 
-internal fn Slot.restart(edit self) {
+internal fn Slot.restart(edit self, number: Size) {
   proved require not @is_finished()
 
-  claim @life is :starting and @restarts == old @restarts + 1
+  claim @life is :starting and @last_restart == number
 
   @life = :starting
-  @restarts += 1
+  @last_restart = number
 }
 
 internal fn Slot.finish(edit self) {
@@ -236,7 +236,7 @@ internal spec fn Slot.differs_only_in_mail(self, other: Slot<State, Message>) ->
   @has_state_of(other)
     and @address == other.address
     and @capacity == other.capacity
-    and @restarts == other.restarts
+    and @last_restart == other.last_restart
     and @life == other.life
     and @is_queued == other.is_queued
 }

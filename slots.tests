@@ -17,9 +17,9 @@ test "what a failure leaves of a batch comes first after the restart" {
   slot.end_turn(failing)
   expect not slot.is_ready() and not slot.is_idle()
 
-  slot.restart()
+  slot.restart(1)
   var next = slot.begin_turn(9)
-  expect next.must_start and next.restarts == 1
+  expect next.must_start and next.last_restart == 1
   for word in ["second", "third", "fourth"] { expect next.batch.pop() == word }
   expect next.batch.pop() is none
 }
@@ -57,7 +57,7 @@ test "a slot agrees with a count of what was sent, lent and handled" (_seed: u32
         is_down = true
       }
       :restart => {
-        slot.restart()
+        slot.restart(1)
         (is_down, owes_start) = (false, true)
       }
     }
@@ -82,6 +82,6 @@ test "however often an actor fails, it holds no more mail than a healthy one can
 
     for _ in 0..Sim.below(3) { _ = turn.batch.pop() }
     slot.end_turn(turn)
-    slot.restart()
+    slot.restart(1)
   }
 }

@@ -37,8 +37,8 @@ pub GaveUp is Shown {
   fn text(self) -> LogLine { "the root supervisor gave up after {@actor} failed" }
 }
 
-// `restarts` is how often the actor had been restarted when the turn that failed began.
-data Fault<Failure: Owned> { actor: Address, restarts: Size, failure: Failure }
+// `last_restart` is the actor's latest as of when the turn that failed began.
+data Fault<Failure: Owned> { actor: Address, last_restart: Size, failure: Failure }
 
 // A fault is queued before its turn is handed back. So it's always ahead of its actor's end.
 type Incident<Failure: Owned> = fault(Fault<Failure>) | end(Address)
@@ -107,8 +107,8 @@ fn supervise<Role: Owned, State: Owned, Message: Owned, Failure: Owned>(
     left_in_pass -= 1
     match take Incidents<Failure>.next() else panic("only this task takes incidents") {
       :end(actor) => report_end(mail, actor, report)
-      :fault(Fault { actor, restarts, failure }) => {
-        if judge(mail, tree, actor, restarts) is some(ruling) {
+      :fault(Fault { actor, last_restart, failure }) => {
+        if judge(mail, tree, actor, last_restart) is some(ruling) {
           carry_out(mail, ruling, actor, failure, report)
         } else {
           report(:failed(actor, failure))
@@ -123,10 +123,10 @@ fn judge<Role: Owned, State: Owned, Message: Owned>(
   mail: port Shard<Role, State, Message>,
   tree: Tree<Role>,
   failed: Address,
-  restarts: Size,
+  last_restart: Size,
 ) -> Ruling? {
   // If two siblings fail together and the first failure restarts both, the second needs nothing.
-  if mail.restarts_of(key_of(failed), failed) != restarts { return none }
+  if mail.last_restart_of(key_of(failed), failed) != last_restart { return none }
   mail.judge(0, tree, failed, Clock.monotonic())
 }
 
@@ -140,13 +140,18 @@ fn carry_out<Role: Owned, State: Owned, Message: Owned, Failure: Owned>(
   // It acts once, on just the actors that the ruling names.
   claim fails == (ruling.plan is none)
   claim restart_each.calls.size == Int(succeeds) and halt_each.calls.size == Int(succeeds)
-  claim before halt_each(_, plan) { ruling.plan == plan }
+  claim before halt_each(_, plan) { ruling.plan?.value == plan }
 
   // No actor is restarted until all of them are halted. Otherwise one could start and write to a
   // sibling, whose old state would handle the message and then be dropped.
   claim before restart_each(_, plan) { halt_each(_, plan) returned _ }
 
-  if ruling.plan is some(plan) { halt_each(mail, plan) } else { close_all(mail) }
+  if ruling.plan is some(plan) {
+    halt_each(mail, plan)
+    mail.put_plan_away(0)
+  } else {
+    close_all(mail)
+  }
 
   // The reports come before the restarts, so the system is never idle with them still to come.
   report(:failed(actor, failure))
@@ -156,6 +161,12 @@ fn carry_out<Role: Owned, State: Owned, Message: Owned, Failure: Owned>(
   restart_each(mail, plan)
 }
 
+// A restart halts its actors one at a time. So an add or a finish that's decided just after it
+// calls this, or its caller could go on to find one of them still running with its old state.
+fn catch_up<Role: Owned, State: Owned, Message: Owned>(mail: port Shard<Role, State, Message>) {
+  if mail.plan_in_hand(0) is some(plan) { halt_each(mail, plan) }
+}
+
 // A claim can't name a port parameter's operations, so `carry_out` calls them through these two.
 fn halt_each<Role: Owned, State: Owned, Message: Owned>(
   mail: port Shard<Role, State, Message>,
@@ -163,7 +174,7 @@ fn halt_each<Role: Owned, State: Owned, Message: Owned>(
 ) {
   for actor in plan.restart.actors {
     ensure_slot(mail, actor)
-    mail.pause(key_of(actor), actor)
+    mail.pause(key_of(actor), actor, plan.number)
   }
 
   for actor in plan.finished { finish_slot(mail, actor) }
@@ -173,7 +184,7 @@ fn restart_each<Role: Owned, State: Owned, Message: Owned>(
   mail: port Shard<Role, State, Message>,
   plan: Plan,
 ) {
-  for actor in plan.restart.actors { mail.restart(key_of(actor), actor) }
+  for actor in plan.restart.actors { mail.restart(key_of(actor), actor, plan.number) }
 }
 
 // Shards close one at a time, from first to last. So whoever finds one closed calls this before it

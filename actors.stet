@@ -10,7 +10,6 @@ import tasks
 import ./interruptions
 import ./lines { Lines }
 import ./mailboxes { Mailbox }
-import ./members { Member }
 import ./policies
 import ./registers { Plan, Register, Ruling }
 import ./shifts { Duty, Roster, Shift }

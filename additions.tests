@@ -144,9 +144,19 @@ test "an actor in a shard that has just come into use is started and ended, by b
   }
 }
 
-test "roles can be unique, and an added actor restarts from the same one" {
+type Counter { count: Int = 0 }
+
+fn Counter.next(edit self) -> Int {
+  @count += 1
+  @count
+}
+
+locked port Attempts = Counter { next }
+locked port TicketRoles = Mailboxes<Ticket, Int, Int>
+
+test "roles can be unique, and an added actor keeps its own whether or not it fails to start" {
   tree = Tree<Ticket>.new()
-  with TicketRoles = Mailboxes<Ticket, Int, Int>.of(tree) {
+  with Attempts = Counter {}, TicketRoles = Mailboxes<Ticket, Int, Int>.of(tree) {
     send(TicketRoles, add(TicketRoles, tree.root(), Ticket { number: 7 }), 0)
     _ = tasks.all(
       () => run(
@@ -154,6 +164,7 @@ test "roles can be unique, and an added actor restarts from the same one" {
         tree,
         (_, ticket) => {
           Console.print("{ticket.number}")
+          if Attempts.next() == 1 { fail Trouble.cannot_start }
           0
         },
         (_, edit _state, take _message) => fail Trouble.poisoned,
@@ -163,10 +174,8 @@ test "roles can be unique, and an added actor restarts from the same one" {
     )
   }
 
-  expect Console.print.calls.map(call => call.args.t) == ["7", "7"]
+  expect Console.print.calls.map(call => call.args.t) == ["7", "7", "7"]
 }
-
-locked port TicketRoles = Mailboxes<Ticket, Int, Int>
 
 test "a limit counts only added actors, and a place is free as its actor's end is reported" {
   var (tree, built) = flat_tree(1, Policy { max_added: 2 })

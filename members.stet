@@ -10,15 +10,12 @@ type SeatNumber = u32 where it < 0xffff_ffff
 
 spec data Rank { value: Int }
 
-internal data Member<Role: Owned> {
-  role: Frozen<Role>,  // It's shared, so that a thread can start the actor without holding a lock.
-  capacity: Capacity,
-  parent: Supervisor,
-}
-
-// The links and the rank only mean something while it has a member.
+// Only the generation means anything unless it's taken.
 data Seat<Role: Owned> {
-  member: Member<Role>? = none,
+  is_taken: Bool = false,
+  role: Role? = none,  // It's lent out while the actor starts.
+  capacity: Capacity = 1,
+  parent: Supervisor,
   generation: u32 = 0,
   previous: SeatNumber? = none,
   next: SeatNumber? = none,
@@ -58,10 +55,25 @@ internal fn Members.address_at(self, index: Size) -> Address {
   )
 }
 
-internal fn Members.get(self, actor: Address) -> read Member<Role>? {
-  seat = try @seats.get(actor.index - @built_count)
-  if seat.generation != actor.generation { return none }
-  try seat.member
+internal fn Members.has(self, actor: Address) -> Bool {
+  @seats.get(actor.index - @built_count) is some(seat)
+    and seat.generation == actor.generation
+    and seat.is_taken
+}
+
+internal fn Members.parent_of(self, actor: Address) -> Supervisor? {
+  if @has(actor) { @seats[actor.index - @built_count].parent } else { none }
+}
+
+internal fn Members.capacity_of(self, actor: Address) -> Capacity? {
+  if @has(actor) { @seats[actor.index - @built_count].capacity } else { none }
+}
+
+// Puts `role` in the place of a member's, and returns what was there.
+internal fn Members.swap_role(edit self, actor: Address, take role: Role?) -> Role? {
+  require @has(actor)
+
+  replace(edit @seats[actor.index - @built_count].role, role)
 }
 
 internal fn Members.has_supervisor(self, parent: Supervisor) -> Bool { parent.index < @groups.size }
@@ -73,29 +85,44 @@ internal fn Members.has_room_under(self, parent: Supervisor) -> Bool {
   group.count < (group.limit else return true)
 }
 
-// Makes this its supervisor's last member.
-internal fn Members.add(edit self, take member: Member<Role>) -> Address {
-  require @has_supervisor(member.parent) and @has_room_under(member.parent)
+// Gives a supervisor a new last member.
+internal fn Members.add(
+  edit self,
+  parent: Supervisor,
+  take role: Role,
+  capacity: Capacity,
+) -> Address {
+  require @has_supervisor(parent) and @has_room_under(parent)
 
   number = @vacant.pop() else SeatNumber(@seats.size)
-  if number == @seats.size { @seats.push(Seat {}) }
+  if number == @seats.size { @seats.push(Seat { parent }) }
 
-  edit group = @groups[member.parent.index]
+  edit group = @groups[parent.index]
   previous = replace(edit group.last, number)
   group.count += 1
   if previous is some(elder) { @seats[elder].next = number }
 
   generation = @seats[number].generation + 1
-  @seats[number] = Seat { member, generation, previous, rank: @next_rank }
+  @seats[number] = Seat {
+    is_taken: true,
+    role,
+    capacity,
+    parent,
+    generation,
+    previous,
+    rank: @next_rank,
+  }
+
   @next_rank = proof_only(Rank { value: @next_rank.value + 1 })
   Address.new(u32(@built_count + number), generation)
 }
 
 internal fn Members.remove(edit self, actor: Address) {
-  parent = (@get(actor) else panic("only a member can leave")).parent
+  parent = @parent_of(actor) else panic("only a member can leave")
   number = SeatNumber(actor.index - @built_count)
   (previous, next) = (@seats[number].previous, @seats[number].next)
-  @seats[number].member = none
+  @seats[number].is_taken = false
+  @seats[number].role = none
 
   edit group = @groups[parent.index]
   group.count -= 1

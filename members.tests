@@ -1,9 +1,5 @@
 import ./policies { Policy }
 
-fn member(parent: Supervisor, role: Int = 0) -> Member<Int> {
-  Member { role: Frozen.of(role), capacity: 1, parent }
-}
-
 type Pick = Int where 0 <= it < 6
 type Step = add(Bool) | remove(Pick)
 
@@ -17,7 +13,7 @@ test "members come and go as in a plain list, and no address is ever given twice
   for role, step in steps {
     match step {
       :add(is_lower) => if members.has_room_under(parents[Int(is_lower)]) {
-        actor = members.add(member(parents[Int(is_lower)], role))
+        actor = members.add(parents[Int(is_lower)], role, u32(role + 1))
         expect not given.has(actor)
         given.push(actor)
         present.push((actor, parents[Int(is_lower)], role))
@@ -28,7 +24,9 @@ test "members come and go as in a plain list, and no address is ever given twice
     most = max(most, present.size)
     expect members.index_count() == 1 + most
     for actor in given {
-      expect members.get(actor)?.role.value == present.first_where(it => it.0 == actor)?.2
+      expected = present.first_where(it => it.0 == actor)?.2
+      expect members.capacity_of(actor) == expected.map(it => u32(it + 1))
+      if members.has(actor) { expect members.swap_role(actor, expected) == expected }
     }
 
     for parent in parents {
@@ -43,11 +41,11 @@ test "members come and go as in a plain list, and no address is ever given twice
 test "a seat's last generation isn't followed by its first" {
   tree = Tree<Int>.new()
   var members = Members.of(tree)
-  first = members.add(member(tree.root()))
+  first = members.add(tree.root(), 0, 1)
   members.remove(first)
   members.seats[0].generation = u32.max_value() - 1
 
-  last = members.add(member(tree.root()))
+  last = members.add(tree.root(), 0, 1)
   members.remove(last)
-  expect last.index == first.index and members.add(member(tree.root())).index != first.index
+  expect last.index == first.index and members.add(tree.root(), 0, 1).index != first.index
 }

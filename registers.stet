@@ -1,9 +1,9 @@
 // What the supervisors know while a system runs. It's all under one lock, the first shard's, so
 // each decision is wholly before or after every other. The shards are told of it afterward.
 
-import ./members { Member, Members }
+import ./members { Members }
 import ./supervision { Restart, Supervision, Verdict }
-import ./trees { Address, Supervisor, Tree }
+import ./trees { Address, Capacity, Supervisor, Tree }
 
 // An actor is struck off at the moment that it's decided that it's finished.
 type Standing = permanent | temporary | struck_off
@@ -61,8 +61,14 @@ internal fn Register.is_struck_off(self, actor: Address) -> Bool {
   @standing_of(actor) is :struck_off
 }
 
-internal fn Register.enroll(edit self, take member: Member<Role>, is_temporary: Bool) -> Address {
-  actor = @added.add(member)
+internal fn Register.enroll(
+  edit self,
+  parent: Supervisor,
+  take role: Role,
+  capacity: Capacity,
+  is_temporary: Bool,
+) -> Address {
+  actor = @added.add(parent, role, capacity)
   if actor.index == @standings.size {
     @standings.push(Standing.of(is_temporary))
   } else {
@@ -70,6 +76,10 @@ internal fn Register.enroll(edit self, take member: Member<Role>, is_temporary: 
   }
 
   actor
+}
+
+internal fn Register.swap_role(edit self, actor: Address, take role: Role?) -> Role? {
+  @added.swap_role(actor, role)
 }
 
 // Frees the place of an actor that has ended, if it was an added one.

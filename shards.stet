@@ -293,13 +293,13 @@ internal fn Shard.newest_at(self, _key: Int, index: Size) -> Address {
   @register.added.address_at(index)
 }
 
-// These two return none unless it's an added actor that has yet to end.
-internal fn Shard.role_of(self, _key: Int, actor: Address) -> Frozen<Role>? {
-  @register.added.get(actor)?.role
+// Returns none unless it's an added actor that has yet to end.
+internal fn Shard.capacity_of(self, _key: Int, actor: Address) -> Capacity? {
+  @register.added.capacity_of(actor)
 }
 
-internal fn Shard.capacity_of(self, _key: Int, actor: Address) -> Capacity? {
-  @register.added.get(actor)?.capacity
+internal fn Shard.swap_role(edit self, _key: Int, actor: Address, take role: Role?) -> Role? {
+  @register.swap_role(actor, role)
 }
 
 // Decides that an actor is added. Its shard has yet to be told.
@@ -312,7 +312,7 @@ internal fn Shard.enroll(
   is_temporary: Bool,
 ) -> Address fails NotAdded<Role> {
   if @refusal_under(parent) is some(reason) { fail NotAdded { parent, role, reason } }
-  @register.enroll(Member { role: Frozen.of(role), capacity, parent }, is_temporary)
+  @register.enroll(parent, role, capacity, is_temporary)
 }
 
 fn Shard.refusal_under(self, parent: Supervisor) -> Refusal? {

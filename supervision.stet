@@ -35,11 +35,7 @@ internal fn Supervision.judge<Role: Owned>(
   spec actor = Child.actor(failed)
 
   require @allowances.size == tree.supervisors.size
-  require if failed.is_built() {
-    failed.index < tree.actors.size
-  } else {
-    added.get(failed) is not none
-  }
+  require if failed.is_built() { failed.index < tree.actors.size } else { added.has(failed) }
 
   claim if (old self).is_for(tree) { @is_for(tree) }
 
@@ -124,7 +120,7 @@ internal fn Supervision.judge<Role: Owned>(
 
 // The members that were added under a supervisor all have the place after its built children.
 fn place_of<Role: Owned>(tree: Tree<Role>, added: Members<Role>, actor: Address) -> Place {
-  parent = (added.get(actor) else return tree.actors[actor.index].place).parent
+  parent = added.parent_of(actor) else return tree.actors[actor.index].place
   Place { parent, position: u32(tree.supervisors[parent.index].children.size) }
 }
 
@@ -172,7 +168,7 @@ fn Supervision.restart_for<Role: Owned>(
   for at, child in named {
     invariant every other: Address {
       actors.count_of(other) == named[..at].count_of(
-        if added.get(other) is some(it) { :supervisor(it.parent) } else { :actor(other) }
+        if added.parent_of(other) is some(it) { :supervisor(it) } else { :actor(other) }
       )
     }
 
@@ -217,8 +213,8 @@ spec fn branch_of<Role: Owned>(
   above: Supervisor,
 ) -> Int? {
   :actor(actor) = node else return tree.branch_of(node, above)
-  member = added.get(actor) else return tree.branch_of(node, above)
-  if member.parent != above { return tree.branch_of(:supervisor(member.parent), above) }
+  parent = added.parent_of(actor) else return tree.branch_of(node, above)
+  if parent != above { return tree.branch_of(:supervisor(parent), above) }
   (try tree.supervisors.get(above.index)).children.size + added.rank_of(actor)
 }
 
@@ -264,7 +260,7 @@ spec fn is_child_at<Role: Owned>(
 ) -> Bool {
   tree.supervisors.get(place.parent.index) is some(parent)
     and if member is some(actor) {
-      added.get(actor)?.parent == place.parent and place.position == parent.children.size
+      added.parent_of(actor) == place.parent and place.position == parent.children.size
     } else {
       place.position < parent.children.size
     }

@@ -1,5 +1,4 @@
 import sim
-import ./members { Member }
 import ./policies { Policy, Strategy }
 
 test "a spent allowance passes the failure upward, and a restart from above renews it" {
@@ -90,7 +89,7 @@ fn Model.judge(edit self, failed: [Int], now: MonotonicTime) -> Verdict {
 // Adds an actor under any supervisor, and may take away any that was added.
 fn Model.turn_over(edit self, edit added: Members<Int>, node: Int) {
   parent = @supervisors[Sim.below(@supervisors.size)]
-  address = added.add(Member { role: Frozen.of(node), capacity: 1, parent: parent.id })
+  address = added.add(parent.id, node, 1)
   @actors.push(ModelActor { address, path: parent.path + [node] })
 
   at = Sim.below(@actors.size)

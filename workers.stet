@@ -94,16 +94,12 @@ fn play<Role: Owned, State: Owned, Message: Owned, Failure>(
   spec batch = (old turn).batch.messages()
 
   // An actor that has to start gets a state from its own role. Any other keeps the one it had.
-  claim make_state.calls.size == Int(old turn.must_start or old turn.state is none)
+  claim starts() == Int(old turn.must_start or old turn.state is none)
   claim before make_state<State, Role>(actor, role, _) {
-    actor == old turn.actor
-      and if actor.is_built() {
-        identical(role, tree.actors[actor.index].role)
-      } else {
-        last added_role<Role>(_, actor) returned given and identical(role, given.value)
-      }
+    actor == old turn.actor and actor.is_built() and identical(role, tree.actors[actor.index].role)
   }
 
+  claim before start_added(_, actor, _) { actor == old turn.actor and not actor.is_built() }
   claim before hand_over<State>(actor, state, _, _) {
     actor == old turn.actor and is_latest(state, old turn)
   }
@@ -123,8 +119,7 @@ fn play<Role: Owned, State: Owned, Message: Owned, Failure>(
 
   // After each start or message it asks before it goes on, and only a no ends the turn early.
   claim before hand_over {
-    may_go_on.calls.size == make_state.calls.size + hand_over.calls.size
-      and not may_go_on returned false
+    may_go_on.calls.size == starts() + hand_over.calls.size and not may_go_on returned false
   }
 
   claim before may_go_on(_, actor, count) {
@@ -142,7 +137,7 @@ fn play<Role: Owned, State: Owned, Message: Owned, Failure>(
     else if turn.actor.is_built() {
       make_state(turn.actor, tree.actors[turn.actor.index].role, start)
     } else {
-      make_state(turn.actor, added_role(mail, turn.actor).value, start)
+      start_added(mail, turn.actor, start)
     }
 
   while turn.batch.size() > 0
@@ -150,7 +145,7 @@ fn play<Role: Owned, State: Owned, Message: Owned, Failure>(
       and take turn.batch.pop() is some(message) {
     invariant turn.state is none and turn.actor == old turn.actor and is_latest(state, old turn)
     invariant identical(turn.batch.messages(), batch[hand_over.calls.size..])
-    invariant may_go_on.calls.size + Int(must_ask) == make_state.calls.size + hand_over.calls.size
+    invariant may_go_on.calls.size + Int(must_ask) == starts() + hand_over.calls.size
 
     hand_over(turn.actor, edit state, message, receive)
     must_ask = true
@@ -159,11 +154,20 @@ fn play<Role: Owned, State: Owned, Message: Owned, Failure>(
   turn.state = state
 }
 
-fn added_role<Role: Owned, State: Owned, Message: Owned>(
+// An added actor's role is moved out of the register for as long as it takes to start.
+fn start_added<State: Owned, Role: Owned, Message: Owned, Failure>(
   mail: port Shard<Role, State, Message>,
   actor: Address,
-) -> Frozen<Role> {
-  mail.role_of(0, actor) else panic("an actor can't end during its turn")
+  start: fn(Address, Role) -> State fails Failure,
+) -> State fails Failure {
+  role = mail.swap_role(0, actor, none) else panic("an actor only starts in one turn at a time")
+  state = start(actor, role) catch failure {
+    _ = mail.swap_role(0, actor, role)
+    fail failure
+  }
+
+  _ = mail.swap_role(0, actor, role)
+  state
 }
 
 // Whether an actor that's in a turn may begin another message. `interruption_count` has to be from
@@ -185,9 +189,12 @@ spec fn is_latest<State: Owned, Message: Owned>(state: State, turn: Turn<State, 
   } else if turn.state is some(kept) and not turn.must_start {
     identical(state, kept)
   } else {
-    any make_state<State> returned fresh { identical(state, fresh) }
+    (any make_state<State> returned fresh { identical(state, fresh) })
+      or any start_added<State> returned fresh { identical(state, fresh) }
   }
 }
+
+spec fn starts() -> Int { make_state.calls.size + start_added.calls.size }
 
 // A claim can't name a parameter's calls, so `play` calls the behavior through these two.
 fn make_state<State: Owned, Role: Owned, Failure>(

@@ -1,13 +1,15 @@
-// Checks what a million idle actors cost, before and after each has had some mail.
+// Checks what a million idle actors cost, built and then added, before and after each has had mail.
 
-import actors { Tree }
+import actors { Address, Tree }
 import runtime
 import tasks
 
 const actor_count = 1_000_000
 
-// Scripts get a development build, whose slots are larger. It takes 104 bytes, and a release 74.
-const max_bytes_each = 112
+// Scripts get a development build, whose slots are larger. A built actor takes 123 bytes there and
+// an added one 134, where in a release they take about 90.
+const max_bytes_built = 127
+const max_bytes_added = 140
 
 locked port Mail = actors.Mailboxes<Int, Int, Int>
 
@@ -16,11 +18,23 @@ fn resident_bytes() -> Int {
   runtime.read(:resident) else panic("a native program knows its memory")
 }
 
-fn check_cost(baseline: Int) {
+fn check_cost(baseline: Int, max_bytes_each: Int) {
   if not actors.wait_until_idle(Mail) { panic("the system stopped") }
   bytes_each = (resident_bytes() - baseline) / actor_count
   Console.print("{bytes_each} bytes for each idle actor")
   if bytes_each > max_bytes_each { panic("idle actors take too much memory") }
+}
+
+fn check_with_mail(baseline: Int, everyone: [Address], max_bytes_each: Int) {
+  check_cost(baseline, max_bytes_each)
+
+  // The mail goes in waves, since memory that was just freed still counts as resident.
+  for wave in everyone.chunks(10_000) {
+    for actor in wave { actors.send(Mail, actor, 1) }
+    _ = actors.wait_until_idle(Mail)
+  }
+
+  check_cost(baseline, max_bytes_each)
 }
 
 fn main() {
@@ -39,15 +53,10 @@ fn main() {
         },
       ),
       () => {
-        check_cost(baseline)
-
-        // The mail goes in waves, since memory that was just freed still counts as resident.
-        for wave in everyone.chunks(10_000) {
-          for actor in wave { actors.send(Mail, actor, 1) }
-          _ = actors.wait_until_idle(Mail)
-        }
-
-        check_cost(baseline)
+        check_with_mail(baseline, everyone, max_bytes_built)
+        with_built = resident_bytes()
+        added = List.filled_by(actor_count, _ => actors.add(Mail, tree.root(), 0))
+        check_with_mail(with_built, added, max_bytes_added)
         actors.shut_down(Mail)
       },
     )

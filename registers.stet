@@ -121,7 +121,9 @@ internal fn Register.judge(
   Ruling { gave_up, plan: @plan_in_hand }
 }
 
-internal fn Register.put_plan_away(edit self) { @plan_in_hand = none }
+internal fn Register.put_plan_away(edit self, number: Size) {
+  if @plan_in_hand?.number == number { @plan_in_hand = none }
+}
 
 // Strikes off the temporary actors that a restart names, and leaves just the permanent ones in it.
 fn Register.plan_for(edit self, named: Restart) -> Plan {

@@ -351,7 +351,9 @@ internal fn Shard.judge(
 
 internal fn Shard.plan_in_hand(self, _key: Int) -> Frozen<Plan>? { @register.plan_in_hand }
 
-internal fn Shard.put_plan_away(edit self, _key: Int) { @register.put_plan_away() }
+internal fn Shard.put_plan_away(edit self, _key: Int, number: Size) {
+  @register.put_plan_away(number)
+}
 
 // Decides that an actor is finished, and returns whether that's new. Its shard has yet to be told.
 internal fn Shard.strike_off(edit self, _key: Int, actor: Address) -> Bool {

@@ -146,12 +146,7 @@ fn carry_out<Role: Owned, State: Owned, Message: Owned, Failure: Owned>(
   // sibling, whose old state would handle the message and then be dropped.
   claim before restart_each(_, plan) { halt_each(_, plan) returned _ }
 
-  if ruling.plan is some(plan) {
-    halt_each(mail, plan)
-    mail.put_plan_away(0)
-  } else {
-    close_all(mail)
-  }
+  if ruling.plan is some(plan) { halt_each(mail, plan) } else { close_all(mail) }
 
   // The reports come before the restarts, so the system is never idle with them still to come.
   report(:failed(actor, failure))
@@ -178,6 +173,7 @@ fn halt_each<Role: Owned, State: Owned, Message: Owned>(
   }
 
   for actor in plan.finished { finish_slot(mail, actor) }
+  mail.put_plan_away(0, plan.number)
 }
 
 fn restart_each<Role: Owned, State: Owned, Message: Owned>(

@@ -69,6 +69,36 @@ fn time(load: Load, threads: actors.ThreadCount) -> Duration {
   Clock.monotonic() - began
 }
 
+const job_count = 1_000_000
+
+// Returns how long it takes to add actors, a thousand at a time, that each finish on one message.
+fn time_jobs(threads: actors.ThreadCount) -> Duration {
+  began = Clock.monotonic()
+  tree = Tree<Bool>.new()
+  with Mail = actors.Mailboxes<Bool, Int, Token>.of(tree) {
+    _ = tasks.all(
+      () => actors.run(
+        Mail,
+        tree,
+        (_, _) => 0,
+        (me, edit _handled, take _token) => actors.finish(Mail, me),
+        (take _event: actors.Event<Token, NoAnswer>) => {},
+        actors.Options { threads },
+      ),
+      () => {
+        for number in 1..=job_count {
+          actors.send(Mail, actors.add(Mail, tree.root(), true), Token { hops_left: 0, seed: 0 })
+          if number % 1000 == 0 { _ = actors.wait_until_idle(Mail) }
+        }
+
+        actors.shut_down(Mail)
+      },
+    )
+  }
+
+  Clock.monotonic() - began
+}
+
 fn main() {
   names = Env.args()
   for load in Load.all {
@@ -77,5 +107,11 @@ fn main() {
       nanos = time(load, threads).micros() * 1000 / (load.tokens * load.hops)
       Console.print("{load.name} on {threads.with_noun("thread", "threads")}: {nanos} ns a message")
     }
+  }
+
+  if not names.is_empty() and not names.any(name => name == "jobs") { return }
+  for threads in [1, 4] {
+    nanos = time_jobs(threads).micros() * 1000 / job_count
+    Console.print("jobs on {threads.with_noun("thread", "threads")}: {nanos} ns an actor")
   }
 }

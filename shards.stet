@@ -184,7 +184,6 @@ pub fn Shard.of<Role: Owned, State: Owned, Message: Owned>(
     register: Register.empty(),
   })
 
-  shards[0].register = Register.of(tree)
   for edit shard in shards[..shard_count_for(tree.actors.size)] {
     shard.slots.reserve(tree.actors.size.ceil_div(block_size * max_shards) * block_size)
   }
@@ -203,6 +202,7 @@ pub fn Shard.of<Role: Owned, State: Owned, Message: Owned>(
     shards[key_of(actor) % max_shards].add(Slot.new(actor, entry.capacity))
   }
 
+  shards[0].register = Register.of(tree)
   shards
 }
 
@@ -311,6 +311,21 @@ internal fn Shard.enroll(
   capacity: Capacity,
   is_temporary: Bool,
 ) -> Address fails NotAdded<Role> {
+  // It's refused for the first reason that applies, and then hands back the role.
+  claim if not (old @register).added.has_supervisor(parent) {
+    fails NotAdded { reason: :no_such_supervisor, .. }
+  } else if @is_closed {
+    fails NotAdded { reason: :stopped, .. }
+  } else if not (old @register).added.has_room_under(parent) {
+    fails NotAdded { reason: :at_limit, .. }
+  } else {
+    succeeds and @register.has(result) and @register.added.parent_of(result) == parent
+  }
+
+  claim if fails NotAdded { role: returned, .. } {
+    identical(returned, old role) and identical(self, old self)
+  }
+
   if @refusal_under(parent) is some(reason) { fail NotAdded { parent, role, reason } }
   @register.enroll(parent, role, capacity, is_temporary)
 }
@@ -505,10 +520,11 @@ internal fn Shard.next_turn(
 
   // Mail and states only move between an actor's line, its slot and its own turn.
   claim every at, before in old @slots {
-    identical(
-      mail_at(at, @slots[at], result) + @lines.messages(before.address),
-      mail_at(at, before, old last) + (old @lines).messages(before.address),
-    )
+    before.life is :gone
+      or identical(
+        mail_at(at, @slots[at], result) + @lines.messages(before.address),
+        mail_at(at, before, old last) + (old @lines).messages(before.address),
+      )
   }
 
   claim every at, before in old @slots {

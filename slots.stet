@@ -210,9 +210,8 @@ internal fn Slot.vacate(edit self) -> (State?, Mailbox<Message>) {
   claim identical(result.1.messages(), (old self).waiting()) and @waiting().size == 0
   claim @life == if (old self).is_finished() { Life.gone } else { Life.paused }
 
-  contents = (@state.take(), replace(edit @mailbox, Mailbox.new()))
   @life = if @is_finished() { :gone } else { :paused }
-  contents
+  (@state.take(), replace(edit @mailbox, Mailbox.new()))
 }
 
 // The messages that haven't been lent to a turn, oldest first.

@@ -85,10 +85,10 @@ fn supervise<Role: Owned, State: Owned, Message: Owned, Failure: Owned>(
   }
 
   claim before judge {
-    carry_out.calls.size == judge.calls.count(call => call.result is not none)
+    carry_out.calls.size == judge.calls.count(call => call.result is some(some(_)))
   }
 
-  claim carry_out.calls.size == judge.calls.count(call => call.result is not none)
+  claim carry_out.calls.size == judge.calls.count(call => call.result is some(some(_)))
   claim if fails { last judge returned some(ruling) and ruling.plan is none }
 
   // The shards are asked for ends once in each pass over the queue, so failures can't starve those.

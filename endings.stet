@@ -29,11 +29,12 @@ fn finish_slot<Role: Owned, State: Owned, Message: Owned>(
   mail.finish(key_of(actor), actor)
 }
 
-// Passes on the actors that are due to end. A shard that has none is asked to signal the next.
+// Passes on the actors that are due to end. Every shard is left asked to signal its next.
 fn gather_ends<Role: Owned, State: Owned, Message: Owned>(
   mail: port Shard<Role, State, Message>,
   keep: fn([Address]),
 ) {
+  if not mail.has_ends_to_come(0) { return }  // This spares each failure a lock for every shard.
   for key in 0..shards_in_use(mail) {
     if mail.poll(key, :end) { keep(mail.take_ends(key)) }
   }

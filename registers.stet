@@ -24,6 +24,7 @@ internal type Register<Role: Owned> {
   pub readonly added: Members<Role>,
   supervision: Supervision = Supervision.empty(),
   restart_count: Size = 0,
+  pub readonly leaving_count: Size = 0,  // How many actors are struck off, but not yet released.
   pub readonly plan_in_hand: Frozen<Plan>? = none,  // The latest, until all its actors are halted.
 }
   claim @standings.size == @added.index_count()
@@ -122,6 +123,7 @@ internal fn Register.release(edit self, actor: Address) {
 
   claim not @added.has(actor)
 
+  @leaving_count -= 1
   if not actor.is_built() { @added.remove(actor) }
 }
 
@@ -135,6 +137,7 @@ internal fn Register.strike_off(edit self, actor: Address) -> Bool {
 
   if not @has(actor) { return false }
   @standings[actor.index] = :struck_off
+  @leaving_count += 1
   true
 }
 

@@ -364,6 +364,8 @@ internal fn Shard.judge(
   ruling
 }
 
+internal fn Shard.has_ends_to_come(self, _key: Int) -> Bool { @register.leaving_count > 0 }
+
 internal fn Shard.plan_in_hand(self, _key: Int) -> Frozen<Plan>? { @register.plan_in_hand }
 
 internal fn Shard.put_plan_away(edit self, _key: Int, number: Size) {
@@ -678,10 +680,12 @@ internal fn Shard.finish(edit self, _key: Int, actor: Address) uses tasks {
   @lines.wake(actor)
 }
 
-// Returns the actors that have become due to end since the last call.
+// Returns the actors that have become due to end since the last call, and asks to hear of the next.
 internal fn Shard.take_ends(edit self, _key: Int) -> List<Address> {
   claim result == (old @schedule).ends and @schedule.ends.size == 0
+  claim @schedule.end.is_wanted or @is_closed
 
+  @schedule.end.is_wanted = not @is_closed
   replace(edit @schedule.ends, [])
 }
 

@@ -3,7 +3,7 @@
 
 pub module
 
-part additions, endings, schedules, shards, supervisors, workers
+part additions, decisions, endings, schedules, shards, supervisors, workers
 
 import cores
 import tasks
@@ -60,6 +60,7 @@ pub fn send<Role: Owned, State: Owned, Message: Owned>(
 // Like `send`, but if the mailbox is full, it waits up to `timeout` for room, which goes to whoever
 // has waited longest. If the time runs out or the task is canceled, it fails with the reason
 // `:full`. A cancel only ends the wait, so a canceled task can still send to a mailbox with room.
+// If the actor is finished meanwhile, it fails at once with the reason `:finished`.
 //
 // Careful: an actor is given no mail while it waits here. So if actors wait for room in each
 // other's mailboxes, nothing makes any until one of them times out.
@@ -145,7 +146,7 @@ pub fn shut_down<Role: Owned, State: Owned, Message: Owned>(
 //
 // - `start` makes an actor's state from its role, at first and after each restart.
 // - `receive` handles one message. If it or `start` fails, the actor's supervisor is told.
-// - `report` is given each Event, one at a time. Restarts wait for it, so keep it quick.
+// - `report` is given each Event, one at a time. Restarts and ends wait for it, so keep it quick.
 //
 // While `start` or `receive` waits, its thread serves other actors.
 //

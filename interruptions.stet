@@ -1,4 +1,4 @@
-// Counts the restarts and stops that may have cut a turn short, in every system in the process.
+// Counts the restarts, finishes and stops that may have cut a turn short, in all of the process.
 //
 // Asking a shard before each message would take its lock, which makes a light one cost 60% more.
 // This count needs no lock, so a turn only asks once the count has moved.

@@ -21,10 +21,11 @@
 - Supervisors are built first, and stay fixed. Actors can be added and finished once the mailboxes exist, which leaves the tree as it was built.
 - A supervisor's limit counts the actors that were added directly under it. A finished one counts until just before its end is reported, so a slow `report` holds up adds.
 - A finish that comes after an actor's failure, but before its supervisor has dealt with that, leaves the failure only reported.
+- A temporary actor's failure finishes it at once, however busy `report` is.
 - A restart is decided before its first report. So an actor that's added during those reports isn't in it, and one that's finished then is still listed, but doesn't start again.
 - A finished actor's failure is reported before its mail and its end. Ends that are still due at a stop are reported once every actor has completed what it had in hand.
 - A sender that was waiting for room when the actor was finished is refused as finished, even if the system stops before it wakes.
-- An address, a supervisor or a set of mailboxes isn't tied to its tree. One from another tree is accepted if its number or size fits.
+- An address, a supervisor or a set of mailboxes isn't tied to its tree. One from another tree is accepted if its numbers or size fit. Capacities, limits and which actors are temporary come from the tree that the mailboxes were made from.
 - An actor that sends `unique` messages has to catch `Undelivered`.
 - The message that an actor fails on counts as delivered, and isn't tried again.
 - Capacity counts the messages that are waiting, and not the batch that's being handled. The rest of a batch goes back after a failure or a restart, so a mailbox can then be over its capacity by at most one batch. A batch is never larger than the capacity.

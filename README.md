@@ -12,7 +12,7 @@ import tasks
 
 data Overdrawn {}
 
-// Each actor's state is a balance, and each message is an amount to add to it.
+// Each actor's role is its opening balance, its state is a balance, and a message is an amount.
 locked port Mail = actors.Mailboxes<Int, Int, i32>
 
 fn receive(_me: Address, edit balance: Int, take amount: i32) {
@@ -45,12 +45,14 @@ It prints 105 and then 101, since the failure in between gave the actor a fresh 
 |-|-|
 | `Tree.new(policy)` | Makes a tree with a root supervisor. |
 | `tree.add_supervisor(parent, policy)` | Adds a supervisor below another. |
-| `tree.add_actor(parent, role, capacity)` | Adds an actor, and returns its address. The role is any value that you can start it from. |
+| `tree.add_actor(parent, role, capacity, is_temporary)` | Builds an actor in, and returns its address. The role is any value that you can start it from. |
 | `Mailboxes<Role, State, Message>.of(tree)` | Makes the mailboxes, to provide your locked port with. |
 | `run(Mail, tree, start, receive, report, options)` | Runs the actors until `shut_down`, by default on 4 threads in batches of 32 messages. The supervisors share one more thread. |
 | `send(Mail, to, message)` | Sends without waiting, from an actor or any other task. |
 | `send_when_room(Mail, to, message, timeout)` | Waits if the mailbox is full. Room goes to whoever has waited longest. |
-| `wait_until_idle(Mail)` | Waits until no actor has anything to do. |
+| `add(Mail, parent, role, capacity, is_temporary)` | Adds an actor once the mailboxes exist, and returns its address. |
+| `finish(Mail, actor)` | Finishes any actor, and returns whether that took effect. |
+| `wait_until_idle(Mail)` | Waits until no actor has anything to do, and every end has been reported. |
 | `shut_down(Mail)` | Does that, and then ends `run`. For a deadline, call it inside `tasks.limit_waits`. |
 
 `run` has to be in main's own task, which includes the first function of a `tasks.all`. The last two calls are for other tasks: in `start`, `receive` or `report` they'd wait for themselves. States and messages are moved, so they may be large or `unique`, but the compiler refuses a type with a `cleanup`. An actor's failure can't be `unique`, so an actor that sends `unique` messages has to catch `Undelivered`.
@@ -58,7 +60,35 @@ It prints 105 and then 101, since the failure in between gave the actor a fresh 
 Three things to watch for:
 - `run` only begins once the functions beside it have waited or ended, and `send` never waits. So to send more than a mailbox holds, use `send_when_room`.
 - While an actor waits, its thread serves others, but the actor itself is given no mail. So if actors wait for room in each other's mailboxes, nobody makes any until one of them times out. Computing keeps the thread, and so does a call that blocks it, as most calls on files do.
-- An address is only a number. One from another tree reaches this tree's actor with that number.
+- An address is only a pair of numbers. One from another tree reaches this tree's actor with those numbers.
+
+## Actors that come and go
+
+Any task can call `add` and `finish`, including an actor and `report`, before or during the run. Neither waits. This gives each job an actor of its own, and a job that fails affects no other:
+
+```stet
+var tree = Tree<Job>.new()
+jobs = tree.add_supervisor(tree.root(), Policy { max_added: 10_000 })
+…
+worker = actors.add(Mail, jobs, job, is_temporary: true) catch refused {
+  Log.line("couldn't take the job: {refused}")  // It's in refused.role.
+  return
+}
+
+actors.send(Mail, worker, :begin)  // When it's done, the worker calls actors.finish(Mail, me).
+```
+
+- **An added actor** is its supervisor's last child, and takes mail at once. A refusal is a `NotAdded`, which has the role and the first reason that applies: `:no_such_supervisor`, `:stopped` or `:at_limit`. By default there's no limit. A place is free again by the time that its actor's end is reported.
+- **A finished actor** completes the start or the message in hand, and begins nothing else. Sends to it are refused as `:finished`, as are those that were waiting for room. Then its state is dropped, and `report` is given its remaining mail and lastly `:ended`, even if the system stops meanwhile. No restart brings it back, and a failure of what it had in hand is only reported.
+- **A temporary actor** is finished if it fails, which spends no allowance and restarts nobody. It's also finished if a restart names it.
+- **An address** never reaches a later actor. Its `index` may be used again, with a higher `generation`, so use the whole address as a key. A built actor prints as `actor 5`, and an added one as `actor 5.1`.
+
+### Edits for a program that was written before these
+
+- Put the role's type first in `Mailboxes<Role, State, Message>`.
+- A `match` that lists every case needs `:ended` for an `Event`, and `:finished` for a `Reason`.
+- A pattern that lists every field needs `max_added` or `..` for a `Policy`, and `generation` or `..` for an `Address`.
+- A role now has to be a type that can cross a port, as a message does. So it can't hold a secret, such as a `settings.Secret`. Have `start` capture that instead.
 
 ## Failures
 
@@ -68,52 +98,64 @@ A supervisor that has made `max_restarts` restarts within `period` passes the fa
 
 A panic ends the program. To have one count as a failure, put the risky part of a behavior in `tasks.isolated`.
 
-An undeliverable message is handed back in an `Undelivered`, with the reason. If it's refused, that's the failure of `send`, so an actor that doesn't catch it is restarted. If it's still in a mailbox when the system stops, it goes to `report`.
+An undeliverable message is handed back in an `Undelivered`, with the reason. If it's refused, that's the failure of `send`, so an actor that doesn't catch it is restarted. If it's still in a mailbox when the system stops or its actor is finished, it goes to `report`.
 
 ## Speed and memory
 
-An idle actor whose role and state are Ints takes 74 bytes, including its place in the tree, whatever its capacity.
+An idle actor whose role and state are Ints takes about 92 bytes, built or added, whatever its capacity. That's measured on a million, and includes its place in the tree and 8 bytes for your copy of its address. While added actors grow in number, the allocator may also keep about 10 MB of the lists that they've outgrown.
+
+An actor that has ended leaves its memory to the next that's added, so two million that came and went under a limit of 1,000 took 1 MB more at the end than after the first 100,000. A built actor's memory isn't used again.
+
+The whole life of an added actor, with one message, takes about 1,900 ns on one thread and 2,700 on four. More threads don't help, since adds and finishes share one lock and ends are reported one at a time. Finishing one and adding another took 2,600 ns among a thousand siblings, and 3,200 among a million. A restart holds that lock while it lists its actors, which holds up the other threads for about 15 ms if there are a million. An add or a finish that comes just then also helps to pause them.
 
 A waiting actor takes about 3.4 KB more, besides what its behavior holds, and that's freed for reuse when its turn ends. It can be about 16 KB for one that goes on waiting while thousands of other waits come and go on its thread. Only memory limits their number, and a million at once took 3.2 GB. But a sender that gives up waiting for room takes time in proportion to those ahead of it. So canceling 10,000 that wait for one mailbox took under 0.1 s, and 100,000 took 5 s.
 
-These are nanoseconds a message on four cores, as the median of nine runs of `stet build bench/main.stet -o tmp/bench && tmp/bench`. A turn that waits costs about 1,500 more.
+These are nanoseconds a message on four cores, as the median of nine runs of `stet build bench/main.stet -o tmp/bench && tmp/bench`. A turn that waits costs about 1,500 more. Side by side with the version before `add` and `finish`, on a noisy machine, one token between two actors is 5 to 25% slower, and the other loads are within 5% or faster.
 
 | Load | 1 thread | 4 threads |
 |-|-:|-:|
-| A thousand actors, with full batches | 82 | 30 |
-| A thousand tokens on a ring | 82 | 39 |
-| Random sends among 100,000 actors | 335 | 198 |
-| Two actors passing one token | 191 | 269 |
-| Messages that take real work | 13,970 | 3,460 |
+| A thousand actors, with full batches | 67 | 30 |
+| A thousand tokens on a ring | 74 | 40 |
+| Random sends among 100,000 actors | 551 | 271 |
+| Two actors passing one token | 149 | 264 |
+| Messages that take real work | 14,040 | 3,560 |
 
 ## What's proved
 
-The proofs are for the message and state types that this repository's programs use. Each is about one thread's work, or one step under a lock. None is about how threads interleave.
+The proofs are for the role, message and state types that this repository's programs use. Each is about one thread's work, or one step under a lock. None is about how threads interleave.
 
-**Supervisors** (policies.stet, trees.stet, supervision.stet, supervisors.stet)
+**Supervisors** (policies.stet, trees.stet, supervision.stet, registers.stet, supervisors.stet)
 - A tree has the parents, the order of children and the policies that it was built with.
-- A failure is dealt with by the lowest supervisor above the actor that has allowance left. Those on the way give up, lowest first, and if none has any left, they all do.
-- That supervisor names exactly the children that its strategy says, and every actor below them, each once. The actor that failed is always among them.
+- A failure of a finished or temporary actor changes nothing for any supervisor. Any other that's judged is dealt with by the lowest supervisor above the actor that has allowance left. Those on the way give up, lowest first, and if none has any left, they all do.
+- That supervisor names exactly the children that its strategy says, and every actor below them, each once, among the built and added ones that it has at that moment. Of those, exactly the ones that are neither finished nor temporary are to be restarted, and the temporary ones are finished. The actor that failed is always to be restarted.
 - That spends one of its restarts, renews the allowances of the supervisors that it names, and leaves all the others alone.
 - A supervisor has allowance left exactly when it has made fewer than `max_restarts` restarts in the last `period`, so no period ever has more. Both count from when it was last restarted itself.
-- The actors that were named are passed on to be paused, and then to be restarted, before the next failure is judged. The two loops that take each one to its shard are only tested.
+- That plan is passed on to halt its actors, and then to restart them, before the next failure is judged. The two loops that take each one to its shard are only tested, and so is that every failure is judged by the tree that `run` was given.
+
+**Adding and finishing** (members.stet, registers.stet, decisions.stet). These are decided in one register, and the actor's shard is told afterward.
+- An add is refused exactly when there's no such supervisor, the system has stopped or the supervisor is at its limit, with the first of those reasons. It then hands back the role, and changes nothing. No supervisor ever has more added actors than its limit. That the register is given the tree's limits and temporary actors is only tested.
+- An added actor gets an address that no actor has had. It's recorded with its supervisor, role and capacity, after all its siblings, and nobody's coming or going changes the others' order.
+- An added actor only gets a new index if none is free. An index is given up for good after 4 billion actors have had it.
+- A finish takes effect exactly when the actor exists and isn't finished, and the system hasn't stopped. A finished actor stays so.
+- Once its shard has been told, a finished actor takes no mail and gets no turn, and its waiting senders have been woken. It's offered for its end once, as soon as it has nothing in hand.
+- A mailbox only passes to another actor once it has been emptied for an end, and only accepts a message that has its own actor's address. Senders that were in line for the last actor are never let in.
 
 **Mail** (mailboxes.stet, lines.stet, slots.stet, shards.stet, workers.stet). Actors are kept in groups called shards, each with its own lock and its own queue.
 - Each of a tree's actors has a mailbox of its own, with the capacity that it was given.
-- A shard accepts a message exactly when the actor exists, the shard hasn't closed and the mailbox has room. The message then goes to the back of the mailbox. Otherwise it's handed back, with the first of those reasons that applies.
-- A message whose sender will wait for room goes to the back of that mailbox's line instead, exactly when it would be refused as full. While the shard is open, nobody is in line for a mailbox that has room.
+- A shard accepts a message exactly when the actor exists, the shard hasn't closed, the actor isn't finished and the mailbox has room. The message then goes to the back of the mailbox. Otherwise it's handed back, with the first of those reasons that applies.
+- A message whose sender will wait for room goes to the back of that mailbox's line instead, exactly when it would be refused as full. While the shard is open, nobody is in line for an unfinished actor's mailbox that has room.
 - A line moves into its mailbox in order, and never past the capacity. Each sender that's served is woken, and closing wakes them all. One that leaves gets its own message back, exactly when that was still in the line.
-- Beginning or ending a turn, pausing an actor, restarting it and emptying its mailbox neither lose, repeat nor reorder any actor's mail.
+- Beginning or ending a turn, pausing an actor, restarting it, finishing it and emptying its mailbox neither lose, repeat nor reorder any actor's mail.
 - A turn hands over its messages once each, in order. If the actor fails or is told to stop, the rest stay in the batch, and nothing else ends a turn early. The two helpers that then call your `start` and `receive` are only tested.
 
 **Turns** (slots.stet, shards.stet, workers.stet)
 - A turn never begins during another of the same actor's, and it takes the actor's only state with it.
 - An actor that has failed or been paused gets no turn until it's restarted.
-- After a `start` or a message, a turn asks whether it may go on before it begins another, and begins none after a no. That the answer is no after a restart, a stop or a cancel is only tested.
-- The first turn after a restart makes a new state from the actor's role. Every other turn but the actor's very first goes on with the state that the last one left.
+- After a `start` or a message, a turn asks whether it may go on before it begins another, and begins none after a no. That the answer is no after a restart, a finish, a stop or a cancel is only tested.
+- The first turn after a restart makes a new state, from the actor's role if it was built. That an added actor gets its own role is only tested. Every other turn but the actor's very first goes on with the state that the last one left.
 - An actor that's ready is in its shard's queue exactly once. Whenever a thread asks an open shard for a turn, that actor gets it or moves up the queue. A turn has at most one batch, and no more messages than the mailbox's capacity.
-- A shard counts as quiet exactly when all of its actors are idle.
-- If a task has asked a shard to signal work or quiet, the step that brings it raises that signal, and so does closing.
+- A shard counts as quiet exactly when all of its actors are idle, and none of their ends is being reported. A finished actor isn't idle until its end begins.
+- If a task has asked a shard to signal work, quiet or an end, the step that brings it raises that signal, and so does closing.
 - A shard agrees to begin a run the first time that it's asked, and never again. That `run` asks is only tested.
 
 ## What's checked at run time
@@ -122,14 +164,17 @@ These panic if they're false.
 - A turn is only handed back for an actor that's running.
 - The clock hasn't gone back since a supervisor's last restart, which the proof of its allowance relies on.
 - `run` is given a tree with as many actors as the mailboxes have.
-- Mailboxes are only emptied once their shard has closed.
+- Mailboxes are only emptied once their shard has closed, or their actor is finished and has nothing in hand.
+- A slot is only opened for an added actor if it's free, and only a finished actor gives up its place under its supervisor.
+- An actor that fails is under one of the supervisors of the tree that `run` was given.
 - The process has a counter to spare, of the 4,096 that Stet allows. All systems share one, to hear of restarts and stops without a lock.
 
 ## What's only tested
 
 - **How the steps fit together across threads,** in simulation. That covers taking each send, pause, restart and finished turn to the right shard, each sender's order, getting a failure to the supervisors, skipping one that a restart has already dealt with or that a stop caused, what `report` is told, and that it can wait during a stop. It also covers going round the shards fairly, that a signal wakes its tasks, finding the whole system idle, stopping all of it, and reporting leftover mail.
+- **That an add or a finish is wholly before or after a restart or a stop,** in simulation, and with one that's stalled halfway. So is the order of a finished actor's reports, that a temporary one is finished before its failure is reported, and that a place is free in time.
 - **That a thread serves other actors while one waits** (shifts.stet). Actors that wait in drawn ways have to keep the times that a thread each would give them, and a cancel or the root giving up has to end every wait. The waits are sleeps, and waits for room, for a wake and for other tasks. No test uses a socket.
 - **The most mail that an actor can hold,** which is a full mailbox and one batch, however often it fails. The proofs only limit what's accepted, and the size of a batch.
-- **The order of the actors in a `Restart`** is compared with a plain model, on random trees, along with the rest of each decision.
-- **On real threads,** test/stress.stet checks exclusion, order, restarts, each actor's state and waiting for room. test/stopping.stet stops a busy system 600 times, by spent allowances or a deadline, while senders are still sending. Every message that was accepted has to be heard or reported, once and in order, and none may be accepted after its sender has found the system stopped. test/interrupting.stet restarts, stops and cancels an actor that never waits, and test/crowds.stet has 10,000 actors wait at once.
-- **Memory.** test/memory.stet measures a million idle actors, and test/crowds.stet measures waiting ones.
+- **The order of the actors in a `Restart`** is compared with a plain model, on random trees whose added actors come and go, along with the rest of each decision.
+- **On real threads,** test/stress.stet checks exclusion, order, restarts, each actor's state and waiting for room. test/stopping.stet stops a busy system 600 times, by spent allowances or a deadline, while senders are still sending. Every message that was accepted has to be heard or reported, once and in order, and none may be accepted after its sender has found the system stopped. test/interrupting.stet restarts, stops and cancels an actor that never waits, and test/crowds.stet has 10,000 actors wait at once. test/churn.stet has actors add, write to and finish one another while some fail, stops them 180 times, and accounts for every message and every end.
+- **Memory.** test/memory.stet measures a million idle actors, built and added, and test/crowds.stet measures waiting ones. test/turnover.stet has two million come and go, and times adds and finishes among a thousand siblings and a million.

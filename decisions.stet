@@ -39,6 +39,11 @@ internal fn Shard.enroll(
     succeeds and @register.has(result) and @register.added.parent_of(result) == parent
   }
 
+  claim if succeeds {
+    @register.is_temporary(result) == is_temporary
+      and @register.added.capacity_of(result) == capacity
+  }
+
   claim if fails NotAdded { role: returned, .. } {
     identical(returned, old role) and identical(self, old self)
   }
@@ -92,7 +97,7 @@ internal fn Shard.put_plan_away(edit self, _key: Int, number: Size) {
 // Decides that an actor is finished, and returns whether that's new. Its shard has yet to be told.
 internal fn Shard.strike_off(edit self, _key: Int, actor: Address) -> Bool {
   claim result == (not @is_closed and (old @register).has(actor))
-  claim if not result { identical(self, old self) }
+  claim if result { @register.is_struck_off(actor) } else { identical(self, old self) }
 
   not @is_closed and @register.strike_off(actor)
 }

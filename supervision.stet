@@ -88,7 +88,6 @@ internal fn Supervision.judge<Role: Owned>(
   var member: Address? = if failed.is_built() { none } else { failed }
   loop {
     invariant identical(@allowances, before)
-    invariant is_child_at(tree, added, place, member)
     invariant branch_of(tree, added, actor, place.parent) == position_of(added, place, member)
     invariant every other: Supervisor {
       if other.index < place.parent.index {

@@ -1,11 +1,12 @@
 # Notes
 
 ## Open questions
-- Does a temporary actor that fails once the system is stopping get an end? The ticket says that it's finished by the time its failure is reported, and also that nothing can be finished in a stopped system. For now it does: its mail is reported as finished, and then its end.
+- What if a delayed message falls due while its mailbox is full? The ticket doesn't say. For now it waits in line for room, with no time limit, so it isn't lost and nothing later overtakes it. It could be reported as `:full` instead.
+- Is a delayed message that isn't due yet part of a finished actor's remaining mail? For now it is, so it's reported as finished before the end, without waiting for its delay. A stop reports it as stopped in the same way.
 
 ## Rules that must always hold
 1. An actor never runs on two threads at once. It handles one message at a time, and never with an old state once it has finished the message that was in hand at its restart.
-2. Messages from one sender arrive in the order they were sent, even across a restart.
+2. Messages from one sender arrive in the order they were sent, even across a restart. A delayed one counts as sent when it falls due, and ties go in the order of the calls.
 3. No message vanishes or arrives twice: each that was accepted is handed to its actor once, or reported as undeliverable.
 4. A mailbox takes a message when it has room, and never when it's full.
 5. A restart covers exactly the children that the policy names, among those that the supervisor has at that moment.
@@ -15,13 +16,15 @@
 9. A finished actor begins nothing after what it has in hand, and no restart brings it back. Its remaining mail is reported in order, and then its end, once, even if the system stops.
 10. An add or a finish that overlaps a restart or a stop counts as wholly before it or wholly after.
 11. Memory follows the most actors that there have been at once, and an add or a finish takes about as long however many siblings there are.
+12. A delayed message is never handled before its delay is over.
+13. A program that sends no delayed message behaves as it would without them, and is as fast.
 
 ## Other rules that a user would notice
 - A panic isn't a reported failure, and ends the program.
 - Supervisors are built first, and stay fixed. Actors can be added and finished once the mailboxes exist, which leaves the tree as it was built.
 - A supervisor's limit counts the actors that were added directly under it. A finished one counts until just before its end is reported, so a slow `report` holds up adds.
 - A finish that comes after an actor's failure, but before its supervisor has dealt with that, leaves the failure only reported.
-- A temporary actor's failure finishes it at once, however busy `report` is.
+- A temporary actor's failure finishes it at once, however busy `report` is. That holds even once the system is stopping, so its mail is reported as finished, and then its end.
 - A restart is decided before its first report. So an actor that's added during those reports isn't in it, and one that's finished then is still listed, but doesn't start again.
 - A finished actor's failure is reported before its mail and its end. Ends that are still due at a stop are reported once every actor has completed what it had in hand.
 - A sender that was waiting for room when the actor was finished is refused as finished, even if the system stops before it wakes.
@@ -43,5 +46,8 @@
 - Once any call has found the system stopped, every later send fails with `:stopped`. A send that overlaps the stop may still be accepted, and its message is then handled or reported like any other. A `wait_until_idle` that returns false because its own task was canceled stops nothing.
 - If `run` is canceled or runs out of time, `report` is still given every failure and all the leftover mail, but its own waits only work for 5 s more, unless it uses `tasks.uncanceled`.
 - Senders that wait for room get it in the order that they began to wait, at the moment that it's made. So while any are waiting, a plain `send` finds the mailbox full.
+- A delayed message that falls due at a full mailbox joins that line. Only memory limits how many are pending or in line.
+- A delayed message is ahead of a plain one that's sent at the very moment that it falls due. From then on it also keeps the system from being idle, even if no thread has got to it.
+- At an end or a stop, an actor's mail is reported in the order that it would have been handled, so delayed messages that weren't due come last.
 - A cancel only ends a wait for room, so a canceled task can still send to a mailbox that has some.
 - Mailboxes serve one run. After it, every send fails with `:stopped`, and another `run` fails with `AlreadyRun`, as does one that's called while the first is still going. A first `run` on mailboxes that were already stopped starts nothing, reports their mail and succeeds.

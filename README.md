@@ -126,11 +126,12 @@ The proofs are for the role, message and state types that this repository's prog
 
 **Supervisors** (policies.stet, trees.stet, supervision.stet, registers.stet, supervisors.stet)
 - A tree has the parents, the order of children and the policies that it was built with.
+- Every failure is judged by the tree that `run` was given. The run first gives each supervisor an allowance under its policy in that tree, no later step changes those policies, and each judgment is passed that same tree.
 - A failure of a finished or temporary actor changes nothing for any supervisor. Any other that's judged is dealt with by the lowest supervisor above the actor that has allowance left. Those on the way give up, lowest first, and if none has any left, they all do.
 - That supervisor names exactly the children that its strategy says, and every actor below them, each once, among the built and added ones that it has at that moment. Of those, exactly the ones that are neither finished nor temporary are to be restarted, and the temporary ones are finished. The actor that failed is always to be restarted.
 - That spends one of its restarts, renews the allowances of the supervisors that it names, and leaves all the others alone.
 - A supervisor has allowance left exactly when it has made fewer than `max_restarts` restarts in the last `period`, so no period ever has more. Both count from when it was last restarted itself.
-- That plan is passed on to halt its actors, and then to restart them, before the next failure is judged. The two loops that take each one to its shard are only tested, and so is that every failure is judged by the tree that `run` was given.
+- That plan is passed on to halt its actors, and then to restart them, before the next failure is judged. The two loops that take each one to its shard are only tested.
 
 **Adding and finishing** (members.stet, registers.stet, decisions.stet). These are decided in one register, and the actor's shard is told afterward.
 - An add is refused exactly when there's no such supervisor, the system has stopped or the supervisor is at its limit, with the first of those reasons. It then hands back the role, and changes nothing. No supervisor ever has more added actors than its limit. That the register is given the tree's limits and temporary actors is only tested.

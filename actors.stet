@@ -14,7 +14,7 @@ import ./policies
 import ./registers { Plan, Register, Ruling }
 import ./shifts { Duty, Roster, Shift }
 import ./slots { Slot, Turn }
-import ./supervision
+import ./supervision { Supervision }
 import ./trees
 
 pub type Period = policies.Period
@@ -162,7 +162,13 @@ pub fn run<Role: Owned, State: Owned, Message: Owned, Failure: Copy + Owned>(
   report: concurrent fn(take Event<Message, Failure>),
   options: Options = Options {},
 ) fails GaveUp | AlreadyRun | tasks.CancelReason uses tasks, Clock.monotonic {
-  if not mail.begin_run(0, tree) { fail AlreadyRun {} }
+  // Every failure is judged by this tree, with the allowances that this call made from it.
+  claim before judge<Role>(_, given, _, _) {
+    identical(given, tree)
+      and any begin_run<Role>(_, first) returned true { identical(first, tree) }
+  }
+
+  if not begin_run(mail, tree) { fail AlreadyRun {} }
   if mail.get_built_count(0) != tree.actors.size {
     panic("the mailboxes were made from another tree")
   }

@@ -63,6 +63,7 @@ internal fn Shard.release(edit self, _key: Int, actor: Address) { @register.rele
 // Returns true the first time, and false ever after.
 internal fn Shard.begin_run(edit self, _key: Int, tree: Tree<Role>) -> Bool {
   claim result == not old @is_used and @is_used
+  claim if result { @register.supervision.is_for(tree) } else { identical(self, old self) }
 
   if replace(edit @is_used, true) { return false }
   @register.begin_run(tree)
@@ -79,6 +80,15 @@ internal fn Shard.judge(
 ) -> Ruling? uses tasks {
   claim if old @is_closed { result is none and identical(self, old self) }
   claim @is_closed == (old @is_closed or (result is some(ruling) and ruling.plan is none))
+
+  // It goes by the tree that it's given, and by allowances that stay under that tree's policies.
+  claim before Supervision.judge<Role>(allowances, given, _, actor, _) {
+    identical(given, tree)
+      and identical(allowances, (old @register).supervision)
+      and actor == failed
+  }
+
+  claim if (old @register).supervision.is_for(tree) { @register.supervision.is_for(tree) }
 
   if @is_closed { return none }
   ruling = try @register.judge(tree, failed, now)

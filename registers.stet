@@ -22,7 +22,7 @@ internal data Ruling { gave_up: List<Supervisor>, plan: Frozen<Plan>? }
 internal type Register<Role: Owned> {
   standings: List<Standing>,  // That of the newest actor with each index.
   pub readonly added: Members<Role>,
-  supervision: Supervision = Supervision.empty(),
+  pub readonly supervision: Supervision = Supervision.empty(),
   restart_count: Size = 0,
   pub readonly leaving_count: Size = 0,  // How many actors are struck off, but not yet released.
   pub readonly plan_in_hand: Frozen<Plan>? = none,  // The latest, until all its actors are halted.
@@ -45,6 +45,9 @@ internal type Register<Role: Owned> {
   claim every method except [strike_off, judge, plan_for] {
     every actor: Address { @is_struck_off(actor) == (old self).is_struck_off(actor) }
   }
+
+  // Only these two change the allowances, and only `begin_run` changes their policies.
+  claim every method except [begin_run, judge] { identical(@supervision, old @supervision) }
 
 internal fn Register.empty() -> Register<Role> {
   Register { standings: [], added: Members.empty() }
@@ -157,6 +160,7 @@ internal fn Register.judge(
 ) -> Ruling? {
   claim (result is none) == not (old self).is_permanent(failed)
   claim if result is none { identical(self, old self) }
+  claim if (old @supervision).is_for(tree) { @supervision.is_for(tree) }
 
   // A restart covers exactly the actors that its policy names, of those that there are now. The
   // permanent ones are restarted, each once, and the temporary ones are struck off.

@@ -106,6 +106,9 @@ pub port type Shard<Role: Owned, State: Owned, Message: Owned> {
   }
   claim every method except [close, judge] { @is_closed == old @is_closed }
   claim every method except [begin_run] { @is_used == old @is_used }
+  claim every method except [begin_run, judge] {
+    identical(@register.supervision, (old @register).supervision)
+  }
   claim every method { @built_count == old @built_count }
   claim every method except [add, open] { @slots.size == old @slots.size }
 

@@ -71,6 +71,19 @@ IncidentQueue<Failure> is Incidents<Failure> {
   fn next(edit self) -> Incident<Failure>? { @waiting.pop_front() }
 }
 
+// Gives the supervisors their allowances, unless the mailboxes have been run before.
+//
+// A claim can't name a port parameter's operations. So this and `judge` claim instead that they
+// have no tree to pass on but the one that they're given.
+fn begin_run<Role: Owned, State: Owned, Message: Owned>(
+  mail: port Shard<Role, State, Message>,
+  tree: Tree<Role>,
+) -> Bool {
+  claim never uses Tree.new
+
+  mail.begin_run(0, tree)
+}
+
 // Deals with incidents until the shards are closed, the task can't wait any more or the root gives
 // up. `news` is woken for each of them, and after the shards are closed.
 fn supervise<Role: Owned, State: Owned, Message: Owned, Failure: Owned>(
@@ -79,6 +92,8 @@ fn supervise<Role: Owned, State: Owned, Message: Owned, Failure: Owned>(
   news: tasks.Notify,
   report: fn(take Event<Message, Failure>),
 ) fails GaveUp {
+  claim before judge<Role>(_, given, _, _) { identical(given, tree) }
+
   // Each ruling is carried out once, before the next failure is judged.
   claim before carry_out(_, ruling, _, _, _) {
     last judge returned some(latest) and latest == ruling
@@ -125,6 +140,8 @@ fn judge<Role: Owned, State: Owned, Message: Owned>(
   failed: Address,
   last_restart: Size,
 ) -> Ruling? {
+  claim never uses Tree.new
+
   // If two siblings fail together and the first failure restarts both, the second needs nothing.
   if mail.last_restart_of(key_of(failed), failed) != last_restart { return none }
   mail.judge(0, tree, failed, Clock.monotonic())

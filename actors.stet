@@ -3,7 +3,7 @@
 
 pub module
 
-part additions, decisions, endings, schedules, shards, supervisors, workers
+part additions, decisions, delays, endings, schedules, shards, supervisors, workers
 
 import cores
 import tasks
@@ -15,6 +15,7 @@ import ./registers { Plan, Register, Ruling }
 import ./shifts { Duty, Roster, Shift }
 import ./slots { Slot, Turn }
 import ./supervision { Supervision }
+import ./timers { Delayed, Timers }
 import ./trees
 
 pub type Period = policies.Period

@@ -3,6 +3,8 @@
 // A sender leaves its message in the line, and is woken once that has gone into the mailbox. So
 // room wakes only those that it serves, and nobody can lose a race for it.
 //
+// A delayed message that falls due at a full mailbox joins the line too, with no task behind it.
+//
 // A line belongs to an address and not to a slot, since a finished actor's senders may still be in
 // it when the slot has gone to another.
 
@@ -11,9 +13,11 @@ import ./slots { Slot }
 import ./trees { Address }
 
 // A sender's place in the line for the mailbox of `to`. Later senders have larger numbers.
-internal data Ticket { to: Address, number: Size, notify: tasks.Notify }
+internal data Ticket { to: Address, number: Size, notify: tasks.Notify, is_delayed: Bool }
 
-fn Ticket.wake(self) { @notify.wake_all() }
+fn Ticket.wake(self) {
+  if not @is_delayed { @notify.wake_all() }
+}
 
 internal data Sender<Message: Owned> { ticket: Ticket, message: Message }
 
@@ -34,14 +38,15 @@ internal fn Lines.new() -> Lines<Message> {
   Lines {}
 }
 
-internal fn Lines.join(edit self, to: Address, take message: Message) -> Ticket uses tasks {
-  claim result.to == to and @differs_only_at(to, old self)
+internal fn Lines.join(edit self, to: Address, take message: Message, is_delayed: Bool) -> Ticket
+    uses tasks {
+  claim result.to == to and result.is_delayed == is_delayed and @differs_only_at(to, old self)
   claim identical(
     @senders(to),
     (old self).senders(to) + [Sender { ticket: result, message: old message }],
   )
 
-  ticket = Ticket { to, number: @ticket_count, notify: tasks.Notify.new() }
+  ticket = Ticket { to, number: @ticket_count, notify: tasks.Notify.new(), is_delayed }
   @ticket_count += 1
   @by_actor.get_or_insert(to, Deque()).push_back(Sender { ticket, message })
   ticket

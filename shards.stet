@@ -47,6 +47,7 @@ pub port type Shard<Role: Owned, State: Owned, Message: Owned> {
   is_closed: Bool = false,
   is_used: Bool = false,  // Whether a run has begun. Only the first shard is asked.
   lines: Lines<Message>,
+  timers: Timers<Message>,
   register: Register<Role>,  // Only the first shard's is used.
 }
   claim every at, slot in @slots { slot.life is :gone or position_of(slot.address) == at }
@@ -184,6 +185,7 @@ pub fn Shard.of<Role: Owned, State: Owned, Message: Owned>(
     built_count: tree.actors.size,
     schedule: Schedule { work, quiet: Signal { notify: tasks.Notify.new() }, end },
     lines: Lines.new(),
+    timers: Timers.new(),
     register: Register.empty(),
   })
 
@@ -375,7 +377,7 @@ internal fn Shard.deliver_or_join_line(
 
   refused = @deliver(key, to, message) else return :accepted
   if refused.reason is not :full { return :refused(refused) }
-  :in_line(@lines.join(to, take refused.message))
+  :in_line(@lines.join(to, take refused.message, is_delayed: false))
 }
 
 // Whether a sender's message has gone into the mailbox, or never will.

@@ -40,7 +40,7 @@ fn work_shift<Role: Owned, State: Owned, Message: Owned>(
     }
 
     if was_woken_for_nothing { _ = tasks.sleep(nap) }
-    _ = work_arrived.wait_until(() => any_has_work(mail))
+    wait_for_work(mail, work_arrived)
     was_woken_for_nothing = true
   }
 }
@@ -55,7 +55,7 @@ fn visit<Role: Owned, State: Owned, Message: Owned>(
   play: fn(edit Turn<State, Message>, Int),
 ) -> Bool {
   interruption_count = interruptions.count()  // Read any later, it could miss one during the turn.
-  var turn = mail.next_turn(key, none, batch_size) else return false
+  var turn = mail.first_turn(key, batch_size) else return false
   var played = 0
   loop {
     played += max(1, turn.batch.size())  // A turn that only starts its actor counts too.
@@ -70,15 +70,21 @@ fn visit<Role: Owned, State: Owned, Message: Owned>(
   true
 }
 
-// If this is false, every shard has been asked to wake the threads when it next has work.
-fn any_has_work<Role: Owned, State: Owned, Message: Owned>(
+// Sleeps until a shard has work or has closed, or the task is canceled. Each shard is asked for a
+// wake, which also comes if a delayed message will be due sooner than the shard said.
+fn wait_for_work<Role: Owned, State: Owned, Message: Owned>(
   mail: port Shard<Role, State, Message>,
-) -> Bool {
-  for key in 0..shards_in_use(mail) {
-    if mail.poll(key, :work) { return true }
-  }
+  work_arrived: tasks.Notify,
+) {
+  loop {
+    var timeout = forever
+    for key in 0..shards_in_use(mail) {
+      timeout = min(timeout, mail.time_to_work(key))
+      if timeout <= 0s { return }
+    }
 
-  false
+    if work_arrived.wait(timeout) is :canceled { return }
+  }
 }
 
 // Runs an actor for one turn, which is left with the messages that the actor didn't get to. If it

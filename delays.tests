@@ -1,0 +1,202 @@
+// These use the actors and helpers of actors.tests.
+
+import sim
+
+with Witness = Record {}
+
+fn send_note_after(to: Address, number: Int, delay: Duration) {
+  send_after(Mail, to, :note(numbered(number)), delay) catch refused { panic("{refused}") }
+}
+
+// Sends a note with a delay, and returns why it was refused, if it was.
+fn refusal_after(to: Address, number: Int, delay: Duration) -> Reason? {
+  send_after(Mail, to, :note(numbered(number)), delay) catch refused {
+    expect refused.to == to and refused.message == :note(numbered(number))
+    return refused.reason
+  }
+
+  none
+}
+
+// Each note's number, and when it was heard.
+fn timeline(began: MonotonicTime) -> List<(Int, Duration)> {
+  Witness.so_far().hearings.map(hearing => (hearing.note.number, hearing.at - began))
+}
+
+// Like `run_system`, but with exact times, and it goes on for a second after `body`.
+fn run_on_time<E>(tree: Tree<Role>, threads: ThreadCount, body: concurrent fn() fails E)
+    fails E | GaveUp | AlreadyRun | tasks.CancelReason {
+  sim.set_max_delay(0ms)
+  run_system(tree, threads, () => {
+    body()
+    _ = tasks.sleep(1s)
+  })
+}
+
+test "delayed messages are handled as they fall due, and hold up neither the caller nor a plain one" {
+  (tree, actors) = flat_tree(each(1, block_size + 1))
+  to = actors[actors.size - 1]
+  began = Clock.monotonic()
+  with Mail = Mailboxes<Role, Memory, Letter>.of(tree) {
+    run_on_time(tree, each(1, 3), () => {
+      expect wait_until_idle(Mail)
+      send_note_after(to, 1, 300ms)
+      send_note_after(to, 2, 100ms)
+      expect refusal_of(to, 3) is none and Clock.monotonic() == began
+    })
+  }
+
+  expect timeline(began) == [(3, 0ms), (2, 100ms), (1, 300ms)]
+}
+
+test "messages that fall due together go in the order of the calls" {
+  (tree, actors) = flat_tree(1)
+  began = Clock.monotonic()
+  with Mail = Mailboxes<Role, Memory, Letter>.of(tree) {
+    run_on_time(tree, each(1, 3), () => {
+      for number in [1, 2] { send_note_after(actors[0], number, 100ms) }
+      _ = tasks.sleep(50ms)
+      send_note_after(actors[0], 3, 50ms)
+    })
+  }
+
+  expect timeline(began) == [(1, 100ms), (2, 100ms), (3, 100ms)]
+}
+
+test "an actor that sends itself ticks hears other mail between them, and is idle" {
+  (tree, _) = flat_tree(each(0, block_size))
+  sim.set_max_delay(0ms)
+  began = Clock.monotonic()
+  with Mail = Mailboxes<Role, Memory, Letter>.of(tree) {
+    _ = simulate(
+      only: [],
+      () => tasks.all(
+        () => run(
+          Mail,
+          tree,
+          (me, role) => {
+            if not me.is_built() { send_note_after(me, 1, 100ms) }
+            start(me, role)
+          },
+          (me, edit memory, take letter) => {
+            if letter is :note(tick) and 1 <= tick.number <= 4 {
+              send_note_after(me, tick.number + 1, 100ms)
+            }
+
+            receive(me, edit memory, letter)
+          },
+          Witness.reported,
+        ),
+        () => {
+          ticker = add(Mail, tree.root(), :plain)
+          _ = tasks.sleep(250ms)
+          expect refusal_of(ticker, 0) is none
+          _ = tasks.sleep(10ms)
+          expect wait_until_idle(Mail) and Clock.monotonic() - began == 260ms
+          _ = tasks.sleep(1s)
+          shut_down(Mail)
+        },
+      ),
+    )
+  }
+
+  expect timeline(began) == [(1, 100ms), (2, 200ms), (0, 250ms), (3, 300ms), (4, 400ms), (5, 500ms)]
+}
+
+test "a restart leaves a delayed message for the new state" {
+  (tree, actors) = flat_tree(1)
+  began = Clock.monotonic()
+  with Mail = Mailboxes<Role, Memory, Letter>.of(tree) {
+    run_on_time(tree, each(1, 3), () => {
+      send_note_after(actors[0], 7, 100ms)
+      expect refusal_of(actors[0], 0) is none
+      _ = tasks.sleep(50ms)
+      send(Mail, actors[0], :poison(0s))
+    })
+  }
+
+  expect timeline(began) == [(0, 0ms), (7, 100ms)] and start_counts(actors) == [2]
+  expect Witness.so_far().hearings[1].remembered == 0
+}
+
+test "a delay counts from the call, even before the run" {
+  (tree, actors) = flat_tree(1)
+  sim.set_max_delay(0ms)
+  began = Clock.monotonic()
+  with Mail = Mailboxes<Role, Memory, Letter>.of(tree) {
+    send_note_after(actors[0], 1, 100ms)
+    send_note_after(actors[0], 2, 300ms)
+    _ = tasks.sleep(200ms)
+    run_on_time(tree, each(1, 3), () => {})
+  }
+
+  expect timeline(began) == [(1, 200ms), (2, 300ms)]
+}
+
+test "a full mailbox refuses a message with no delay, and accepts one that has a delay" {
+  (tree, actors) = flat_tree(1, capacity: 1)
+  to = actors[0]
+  began = Clock.monotonic()
+  with Mail = Mailboxes<Role, Memory, Letter>.of(tree) {
+    run_plodding(tree, () => {
+      for number in [1, 2] {
+        expect refusal_of(to, number) is none and tasks.sleep(10ms) == :woke
+      }
+
+      expect refusal_after(to, 3, each(0s, -1s)) == :full and refusal_after(to, 4, 500ms) is none
+      _ = tasks.sleep(1s)
+    })
+  }
+
+  // A note is heard 100 ms after it's begun.
+  expect timeline(began) == [(1, 100ms), (2, 200ms), (4, 620ms)]
+}
+
+test "a delayed message comes straight back if a plain one would, whatever room there was" {
+  (tree, actors) = flat_tree(block_size + 2)
+  (quitter, last, stranger) = (actors[1], actors[block_size + 1], flat_tree(99).1[98])
+  began = Clock.monotonic()
+  with Mail = Mailboxes<Role, Memory, Letter>.of(tree) {
+    run_plodding(tree, () => {
+      expect finish(Mail, quitter) and refusal_after(quitter, 1, 1m) == :finished
+      expect refusal_after(stranger, 2, 1m) == :no_such_actor
+      expect wait_until_idle(Mail)
+
+      // It's as if a shutdown had stalled after the first shard.
+      Mail.close(0)
+      for to in [actors[0], last] { expect refusal_after(to, 3, 1m) == :stopped }
+    })
+
+    expect refusal_after(last, 4, 1m) == :stopped
+  }
+
+  expect Witness.so_far().events == [:ended(quitter)] and Clock.monotonic() == began
+}
+
+test "a message that falls due at a full mailbox takes its turn among the senders that wait" {
+  (tree, actors) = flat_tree(1, capacity: 1)
+  to = actors[0]
+  began = Clock.monotonic()
+  with Mail = Mailboxes<Role, Memory, Letter>.of(tree) {
+    run_plodding(tree, () => {
+      for number in [1, 2] {
+        expect refusal_of(to, number) is none and tasks.sleep(10ms) == :woke
+      }
+
+      send_note_after(to, 3, 10ms)
+      send_note_after(to, 5, 50ms)
+      _ = tasks.sleep(20ms)
+      expect send_when_room(Mail, to, :note(numbered(9)), 10ms) fails Undelivered {
+        reason: :full,
+        message: :note(Note { number: 9, .. }),
+        ..,
+      }
+
+      send_when_room(Mail, to, :note(numbered(4)), 1h)
+      expect Clock.monotonic() - began == 200ms and refusal_of(to, 9) == :full
+    })
+  }
+
+  expect timeline(began) == [(1, 100ms), (2, 200ms), (3, 300ms), (4, 400ms), (5, 500ms)]
+  expect Witness.so_far().events.is_empty()
+}

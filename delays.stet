@@ -6,7 +6,8 @@ part of actors
 
 // Like `send`, but the message only goes on to the mailbox once `delay` is over, counting from this
 // call. Until then it takes no room there, and doesn't keep the system from being idle. If the
-// mailbox is full by then, the message waits in line for room.
+// mailbox is full by then, the message waits in line for room. If the system stops or the actor is
+// finished first, it's reported with the rest of the actor's mail, whether or not it's due.
 //
 // A delay of zero or less makes this a plain `send`, which is the only way to fail with `:full`.
 pub fn send_after<Role: Owned, State: Owned, Message: Owned>(

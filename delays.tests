@@ -200,3 +200,75 @@ test "a message that falls due at a full mailbox takes its turn among the sender
   expect timeline(began) == [(1, 100ms), (2, 200ms), (3, 300ms), (4, 400ms), (5, 500ms)]
   expect Witness.so_far().events.is_empty()
 }
+
+// The actor is busy with note 1 until 100 ms. This returns at 20 ms, when note 2 has filled its
+// mailbox. Note 3 falls due at 30 ms, note 4 at 70 ms, and the rest much later.
+fn pile_up_notes(to: Address) {
+  for number in [1, 2] {
+    expect refusal_of(to, number) is none and tasks.sleep(10ms) == :woke
+  }
+
+  for (number, delay) in [(6, forever * 99), (4, 50ms), (5, 1h), (3, 10ms)] {
+    send_note_after(to, number, delay)
+  }
+}
+
+test "a finished actor's delayed messages are reported before its end, and reach no later actor" {
+  (tree, _) = flat_tree(0)
+  began = Clock.monotonic()
+  with Mail = Mailboxes<Role, Memory, Letter>.of(tree) {
+    (quitter, sibling) = (add(Mail, tree.root(), :plain, 1), add(Mail, tree.root(), :plain, 1))
+    run_plodding(tree, () => {
+      pile_up_notes(quitter)
+      send_note_after(sibling, 7, 1h)
+      _ = tasks.all(
+        () => {
+          expect send_when_room(Mail, quitter, :note(numbered(9)), 1h) fails Undelivered {
+            reason: :finished,
+            ..,
+          }
+        },
+        () => { expect tasks.sleep(30ms) == :woke and finish(Mail, quitter) },
+      )
+
+      expect wait_until_idle(Mail) and Clock.monotonic() - began == 100ms
+      expect add(Mail, tree.root(), :plain).index == quitter.index
+      _ = tasks.sleep(2h)
+    })
+
+    expect Witness.so_far().events
+      == counting(2, 7).map(it => returned(quitter, it)) + [:ended(quitter)]
+  }
+
+  expect timeline(began) == [(1, 100ms), (7, 1h + 120ms)]
+}
+
+test "however a system is stopped, its delayed messages are reported at once and in order" {
+  (tree, actors) = flat_tree(each(1, block_size + 1), capacity: 1)
+  (to, stop) = (actors[actors.size - 1], each(Stop.all))
+  sim.set_max_delay(0ms)
+  began = Clock.monotonic()
+  with Mail = Mailboxes<Role, Memory, Letter>.of(tree) {
+    _ = simulate(
+      only: [],
+      () => tasks.all(
+        () => stop.bring_about(50ms, () => run(Mail, tree, start, plod, Witness.reported)),
+        () => pile_up_notes(to),
+      ),
+    )
+  }
+
+  expect Witness.so_far().events == counting(2, 7).map(it => returned(to, it, :stopped))
+  expect Clock.monotonic() - began == if stop is :shutdown_deadline { 100ms } else { 50ms }
+}
+
+test "a shutdown doesn't wait for a message that isn't due" {
+  (tree, actors) = flat_tree(1)
+  began = Clock.monotonic()
+  with Mail = Mailboxes<Role, Memory, Letter>.of(tree) {
+    run_plodding(tree, () => send_note_after(actors[0], 1, each(1us, 1m)))
+  }
+
+  expect Witness.so_far().events == [returned(actors[0], 1, :stopped)]
+  expect Clock.monotonic() == began
+}

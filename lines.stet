@@ -9,6 +9,7 @@
 // it when the slot has gone to another.
 
 import tasks
+import ./mailboxes { Mailbox }
 import ./slots { Slot }
 import ./trees { Address }
 
@@ -94,6 +95,22 @@ internal fn Lines.admit<Message: Owned, State: Owned>(edit self, edit slot: Slot
     slot.accept(message)
     ticket.wake()
   }
+}
+
+// Moves a line's delayed messages to the back of `unread`. Any others stay for their senders to
+// take.
+internal fn Lines.take_delayed(edit self, to: Address, edit unread: Mailbox<Message>) {
+  var line = @by_actor.swap_remove(to) else return
+  var others = Deque<Sender<Message>>()
+  while take line.pop_front() is some(sender) {
+    if sender.ticket.is_delayed {
+      unread.push(take sender.message)
+    } else {
+      others.push_back(sender)
+    }
+  }
+
+  if not others.is_empty() { @by_actor[to] = others }
 }
 
 internal fn Lines.wake(self, to: Address) uses tasks {

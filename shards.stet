@@ -586,7 +586,8 @@ internal fn Shard.take_ends(edit self, _key: Int) -> List<Address> {
   replace(edit @schedule.ends, [])
 }
 
-// Takes away a finished actor's state and mail. The shard isn't quiet until `complete_end`.
+// Takes away a finished actor's state and mail, delayed or not. The shard isn't quiet until
+// `complete_end`.
 internal fn Shard.begin_end(edit self, _key: Int, actor: Address) -> (State?, Mailbox<Message>)
     uses tasks {
   spec at = position_of(actor)
@@ -598,10 +599,12 @@ internal fn Shard.begin_end(edit self, _key: Int, actor: Address) -> (State?, Ma
   claim @schedule.reporting == (old @schedule).reporting + 1
 
   edit slot = @slots[position_of(actor)]
-  contents = slot.vacate()
+  var (state, unread) = slot.vacate()
   @schedule.reporting += 1
   @schedule.update(edit slot, was_idle: false)
-  contents
+  @lines.take_delayed(actor, edit unread)
+  @timers.take_all(actor, edit unread)
+  (state, unread)
 }
 
 internal fn Shard.complete_end(edit self, _key: Int) uses tasks {
@@ -623,9 +626,11 @@ internal fn Shard.vacate(edit self, _key: Int, actor: Address) -> (State?, Mailb
 
   edit slot = @slots[position_of(actor)]
   was_idle = slot.is_idle()
-  contents = slot.vacate()
+  var (state, unread) = slot.vacate()
   @schedule.update(edit slot, was_idle)
-  contents
+  @lines.take_delayed(actor, edit unread)
+  @timers.take_all(actor, edit unread)
+  (state, unread)
 }
 
 internal fn Shard.notify_for(self, _key: Int, awaited: Awaited) -> tasks.Notify {

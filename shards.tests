@@ -109,3 +109,17 @@ test "a pause that comes after its restart does nothing, but the next restart's 
   shard.pause(0, actors[0], 2)
   expect not shard.slots[0].is_ready()
 }
+
+test "an end takes the delayed messages from a line, and leaves those whose senders are waiting" {
+  var (shard, actors) = started(1)
+  to = actors[0]
+  for word in ["a", "b", "c"] { expect shard.deliver(0, to, word) is none }
+  :in_line(ticket) = shard.deliver_or_join_line(0, to, "d") else panic("the mailbox is full")
+  expect shard.post_later(0, to, "e", 1s) is none and tasks.sleep(1s) == :woke
+  shard.release_due(0)
+  shard.finish(0, to)
+
+  var unread = shard.begin_end(0, to).1
+  expect List.filled_by(unread.size(), _ => unread.pop()) == ["a", "b", "c", "e"]
+  expect shard.leave_line(0, ticket) == "d"
+}

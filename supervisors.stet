@@ -8,8 +8,8 @@ part of actors
 // - `failed`: an actor failed as it started or handled a message.
 // - `gave_up`: a supervisor had spent its allowance, and passed that failure upward.
 // - `restarted`: a supervisor dealt with the failure.
-// - `undelivered`: a message was still in its mailbox when the system stopped, or when its actor
-//   was finished.
+// - `undelivered`: a message was still in its mailbox or its delay when the system stopped, or when
+//   its actor was finished.
 // - `ended`: a finished actor's state is dropped, and all of its mail has been reported.
 pub type Event<Message: Owned, Failure: Owned> =
   | failed(Address, Failure)

@@ -4,6 +4,7 @@
 // others have.
 
 import sorted { SortedMap }
+import ./mailboxes { Mailbox }
 import ./trees { Address }
 
 // A message's place in time. Numbers go up with each call, so they settle ties.
@@ -48,8 +49,12 @@ internal fn Timers.pop_due(edit self, now: MonotonicTime) -> Delayed<Message>? {
   if timer.due <= now { @remove(timer) } else { none }
 }
 
-// Removes the first of this actor's messages, whether or not it's due.
-internal fn Timers.pop_for(edit self, to: Address) -> Message? {
+// Moves all of an actor's messages to the back of `unread`, in the order that they'd fall due.
+internal fn Timers.take_all(edit self, to: Address, edit unread: Mailbox<Message>) {
+  while take @pop_for(to) is some(message) { unread.push(message) }
+}
+
+fn Timers.pop_for(edit self, to: Address) -> Message? {
   earliest = Listing.of(to, Timer { due: MonotonicTime.distant_past(), number: 0 })
   var listings = @by_actor.iter().at_least(earliest)
   listing = try listings.next()?.key

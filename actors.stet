@@ -53,7 +53,7 @@ pub fn send<Role: Owned, State: Owned, Message: Owned>(
   to: Address,
   take message: Message,
 ) fails Undelivered<Message> {
-  refused = mail.deliver(key_of(to), to, message) else return
+  refused = mail.post(key_of(to), to, message) else return
   if refused.reason is :stopped { close_all(mail) }
   fail refused
 }
@@ -75,7 +75,7 @@ pub fn send_when_room<Role: Owned, State: Owned, Message: Owned>(
   _ = tasks.yield_now()
 
   key = key_of(to)
-  refused = match take mail.deliver_or_join_line(key, to, message) {
+  refused = match take mail.post_or_join_line(key, to, message) {
     :accepted => return
     :refused(letter) => letter
     :in_line(ticket) => {
@@ -98,8 +98,8 @@ pub fn send_when_room<Role: Owned, State: Owned, Message: Owned>(
 }
 
 // Waits for a moment when every actor has started and has no message left to handle, and every end
-// has been reported. Returns false if the system stops first, or the task is canceled. An actor
-// that called it would wait for itself.
+// has been reported. A delayed message only counts once it's due. Returns false if the system stops
+// first, or the task is canceled. An actor that called it would wait for itself.
 pub fn wait_until_idle<Role: Owned, State: Owned, Message: Owned>(
   mail: port Mailboxes<Role, State, Message>,
 ) -> Bool uses tasks {

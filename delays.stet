@@ -1,6 +1,9 @@
 // How a message is sent after a delay. It's kept in its actor's shard, and has no task or thread of
 // its own. A thread releases what has fallen due as it comes to a shard, and one that's out of work
 // sleeps no longer than until the next is due.
+//
+// A send and a test for idleness release those too, under the same lock. So however busy the
+// threads are, nobody can tell that a message didn't move at the moment that it fell due.
 
 part of actors
 
@@ -45,6 +48,27 @@ fn Shard.release_due(edit self, key: Int) uses tasks, Clock.monotonic {
     refused = @deliver(key, to, message) else continue
     _ = @lines.join(to, take refused.message, is_delayed: true)
   }
+}
+
+// Like `deliver`, but behind whatever has fallen due.
+internal fn Shard.post(
+  edit self,
+  key: Int,
+  to: Address,
+  take message: Message,
+) -> Undelivered<Message>? uses tasks, Clock.monotonic {
+  @release_due(key)
+  @deliver(key, to, message)
+}
+
+internal fn Shard.post_or_join_line(
+  edit self,
+  key: Int,
+  to: Address,
+  take message: Message,
+) -> Delivery<Message> uses tasks, Clock.monotonic {
+  @release_due(key)
+  @deliver_or_join_line(key, to, message)
 }
 
 // Begins the first turn of a thread's visit.

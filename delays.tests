@@ -272,3 +272,85 @@ test "a shutdown doesn't wait for a message that isn't due" {
   expect Witness.so_far().events == [returned(actors[0], 1, :stopped)]
   expect Clock.monotonic() == began
 }
+
+test "a message counts as sent once it's due, even if no thread has got to it" {
+  (tree, actors) = flat_tree(1, capacity: 3)
+  (to, waits, lateness) = (actors[0], each(false, true), each(0ms, 50ms))
+  sim.set_max_delay(0ms)
+  with Mail = Mailboxes<Role, Memory, Letter>.of(tree) {
+    send_note_after(to, 1, 100ms)
+    send_note_after(to, 3, 200ms)
+    _ = tasks.sleep(100ms + lateness)
+    note = Letter.note(numbered(2))
+    if waits { send_when_room(Mail, to, note, 0s) } else { send(Mail, to, note) }
+    expect tasks.sleep(100ms) == :woke and refusal_of(to, 4) == :full
+    run_system(tree, () => {})
+  }
+
+  expect numbers_heard(to) == [1, 2, 3]
+}
+
+test "the system isn't idle once a message is due, whichever task wakes first" {
+  (tree, actors) = flat_tree(each(1, block_size + 1))
+  to = actors[actors.size - 1]
+  with Mail = Mailboxes<Role, Memory, Letter>.of(tree) {
+    run_on_time(tree, each(1, 3), () => {
+      send_note_after(to, 1, 100ms)
+      expect tasks.sleep(100ms) == :woke and wait_until_idle(Mail) and numbers_heard(to) == [1]
+    })
+  }
+}
+
+type SmallCapacity = u32 where 1 <= it <= 3
+type OneOfThree = Int where 0 <= it <= 2
+type OneOfTen = Int where 0 <= it <= 9
+
+// After `pause`, a note is sent to an actor with this delay. Both are counted in 40 ms.
+data Sending { pause: OneOfThree, to: OneOfThree, delay: OneOfTen }
+
+test "each actor hears what it accepted in the order that it fell due, and as soon as it can" (
+  sendings: List<Sending>,
+  capacity: SmallCapacity,
+  extra_threads: OneOfThree,
+  run_delay: OneOfTen,
+) {
+  (tree, all) = flat_tree(block_size + 1, capacity: capacity)
+  actors = [all[0], all[1], all[block_size]]
+  sim.set_max_delay(0ms)
+  began = Clock.monotonic()
+  (_, accepted) = with Mail = Mailboxes<Role, Memory, Letter>.of(tree) {
+    tasks.all(
+      () => {
+        _ = tasks.sleep(40ms * run_delay)
+        run(Mail, tree, start, plod, Witness.reported, Options { threads: 1 + extra_threads })
+      },
+      () => {
+        var kept = List<(Address, Int, Duration)>()
+        for number, sending in sendings {
+          if sending.pause > 0 { _ = tasks.sleep(40ms * sending.pause) }
+          (to, delay) = (actors[sending.to], 40ms * sending.delay)
+          if refusal_after(to, number, delay) is some(reason) {
+            expect reason == :full and delay == 0s
+          } else {
+            kept.push((to, number, Clock.monotonic() - began + delay))
+          }
+        }
+
+        _ = tasks.sleep(1s)
+        shut_down(Mail)
+        kept
+      },
+    )
+  }
+
+  expect Witness.so_far().events.is_empty()
+  for actor in actors {
+    var expected = List<(Int, Duration)>(), free_at = 40ms * run_delay
+    for (_, number, due) in accepted.filter(it => it.0 == actor).sorted_by(it => it.2) {
+      free_at = max(free_at, due) + 100ms
+      expected.push((number, free_at))
+    }
+
+    expect timeline(began).filter(it => actors[sendings[it.0].to] == actor) == expected
+  }
+}

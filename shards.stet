@@ -305,12 +305,8 @@ fn Shard.bar_to(self, to: Address) -> Reason? {
 }
 
 // Puts a message in an actor's mailbox, or else returns it.
-internal fn Shard.deliver(
-  edit self,
-  _key: Int,
-  to: Address,
-  take message: Message,
-) -> Undelivered<Message>? uses tasks {
+fn Shard.deliver(edit self, _key: Int, to: Address, take message: Message) -> Undelivered<Message>?
+    uses tasks {
   spec at = position_of(to)
 
   claim (result is none) == ((old self).bar_to(to) is none and (old @slots)[at].has_room())
@@ -342,7 +338,7 @@ internal fn Shard.deliver(
 }
 
 // Like `deliver`, but if the mailbox is full, the message waits in its line.
-internal fn Shard.deliver_or_join_line(
+fn Shard.deliver_or_join_line(
   edit self,
   key: Int,
   to: Address,
@@ -666,9 +662,10 @@ internal fn Shard.poll(edit self, _key: Int, awaited: Awaited) -> Bool {
 }
 
 // Returns a number that grows whenever an idle actor gets work, or none if one has work now.
-internal fn Shard.quiet_stamp(self, _key: Int) -> Size? {
+internal fn Shard.quiet_stamp(edit self, key: Int) -> Size? uses tasks, Clock.monotonic {
   claim (result is not none) == @is_quiet()
 
+  @release_due(key)
   if @schedule.is_quiet() { @schedule.activations } else { none }
 }
 

@@ -99,19 +99,66 @@ fn time_jobs(threads: actors.ThreadCount) -> Duration {
   Clock.monotonic() - began
 }
 
+const delayed_count = 1_000_000
+
+// Returns how long it takes to send messages with drawn delays to 100,000 actors, and then to
+// handle them once they're all due.
+fn time_delays(threads: actors.ThreadCount) -> (Duration, Duration) {
+  var tree = Tree<Bool>.new()
+  everyone = List.filled_by(100_000, _ => tree.add_actor(tree.root(), true))
+  with Mail = actors.Mailboxes<Bool, Int, Token>.of(tree) {
+    began = Clock.monotonic()
+    var seed = u64(0)
+    for number in 0..delayed_count {
+      seed = scrambled(seed)
+      delay = 1s + 1us * (Int(seed >> 33) % 1_000_000)
+      actors.send_after(Mail, everyone[number % everyone.size], Token { hops_left: 0, seed }, delay)
+    }
+
+    sending = Clock.monotonic() - began
+    _ = tasks.sleep(2s)
+    all_due = Clock.monotonic()
+    _ = tasks.all(
+      () => actors.run(
+        Mail,
+        tree,
+        (_, _) => 0,
+        (_, edit handled, take _token) => { handled += 1 },
+        (take _event: actors.Event<Token, NoAnswer>) => Log.line("a message was left over"),
+        actors.Options { threads },
+      ),
+      () => actors.shut_down(Mail),
+    )
+
+    (sending, Clock.monotonic() - all_due)
+  }
+}
+
+fn is_wanted(load: Str) -> Bool {
+  Env.args().is_empty() or Env.args().any(name => name == load)
+}
+
 fn main() {
-  names = Env.args()
-  for load in Load.all {
-    if not names.is_empty() and not names.any(name => name == load.name) { continue }
+  for load in Load.all.filter(load => is_wanted(load.name)) {
     for threads in [1, 4] {
       nanos = time(load, threads).micros() * 1000 / (load.tokens * load.hops)
       Console.print("{load.name} on {threads.with_noun("thread", "threads")}: {nanos} ns a message")
     }
   }
 
-  if not names.is_empty() and not names.any(name => name == "jobs") { return }
-  for threads in [1, 4] {
-    nanos = time_jobs(threads).micros() * 1000 / job_count
-    Console.print("jobs on {threads.with_noun("thread", "threads")}: {nanos} ns an actor")
+  if is_wanted("jobs") {
+    for threads in [1, 4] {
+      nanos = time_jobs(threads).micros() * 1000 / job_count
+      Console.print("jobs on {threads.with_noun("thread", "threads")}: {nanos} ns an actor")
+    }
+  }
+
+  if is_wanted("delays") {
+    for threads in [1, 4] {
+      (sending, handling) = time_delays(threads)
+      Console.print("delays on {threads.with_noun("thread", "threads")}:")
+      Console.print("  {sending.micros() * 1000 / delayed_count} ns to send a message")
+      Console.print("  {handling.micros() * 1000 / delayed_count} ns to release and handle it")
+    }
   }
 }

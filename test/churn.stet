@@ -1,5 +1,6 @@
 // Has actors add, write to and finish one another on four threads while some fail, and stops the
-// system in the middle of that. Every note and every end has to be accounted for, once.
+// system in the middle of that. Every note, delayed or not, and every end has to be accounted for,
+// once.
 
 import actors { Address, Event, Policy, Strategy, Supervisor, Tree }
 import tasks
@@ -11,14 +12,20 @@ const directory_size = 48
 
 type Ending = root_gives_up | shutdown_deadline | run_deadline
 
-// `number` is how many notes the receiver had accepted from the sender, which is none for main.
-data Note { to: Address, sender: Address?, number: Int }
+// The actor is none for main. A sender's delayed notes all have this delay, so they keep their
+// order.
+data Sender { actor: Address?, is_delayed: Bool = false }
+
+const note_delay = 300us
+
+// `number` is how many notes the receiver had accepted from the sender.
+data Note { to: Address, sender: Sender, number: Int }
 data Poisoned {}
 
 // The notes to one actor are counted by sender. A note is settled once it's heard or reported.
 data Account {
-  accepted: Map<Address?, Int> = Map(),
-  settled: Map<Address?, Int> = Map(),
+  accepted: Map<Sender, Int> = Map(),
+  settled: Map<Sender, Int> = Map(),
   is_temporary: Bool? = none,  // This is known once its add has returned.
   was_finished: Bool = false,
   has_failed: Bool = false,
@@ -42,7 +49,7 @@ fn Books.open(edit self, actor: Address, is_temporary: Bool) {
 
 fn Books.pick(self, draw: Size) -> Address { @directory[draw % @directory.size] }
 
-fn Books.next_note(edit self, to: Address, sender: Address?) -> Note {
+fn Books.next_note(edit self, to: Address, sender: Sender) -> Note {
   Note { to, sender, number: @account(to).accepted.get(sender) else 0 }
 }
 
@@ -101,9 +108,14 @@ locked port Mail = actors.Mailboxes<Int, Int, Note>
 fn anyone() -> Address { Ledger.pick(Random.below(directory_size)) }
 
 fn write(to: Address, sender: Address?) {
-  note = Ledger.next_note(to, sender)
-  timeout = if Random.below(8) == 0 { 100us } else { 0s }
-  actors.send_when_room(Mail, to, note, timeout) catch refused {
+  note = Ledger.next_note(to, Sender { actor: sender, is_delayed: Random.below(4) == 0 })
+  {
+    if note.sender.is_delayed {
+      actors.send_after(Mail, to, note, note_delay)
+    } else {
+      actors.send_when_room(Mail, to, note, if Random.below(8) == 0 { 100us } else { 0s })
+    }
+  } catch refused {
     if refused.message != note or refused.reason is :no_such_actor { panic("{refused}") }
     return
   }
@@ -127,7 +139,7 @@ fn add_one(groups: [Supervisor], sender: Address?) -> Bool {
 fn finish_one(actor: Address) {
   if not actors.finish(Mail, actor) { return }
   Ledger.note_finish(actor)
-  actors.send(Mail, actor, Ledger.next_note(actor, none)) catch refused {
+  actors.send(Mail, actor, Ledger.next_note(actor, Sender { actor: none })) catch refused {
     if refused.reason is :finished | :stopped { return }
   }
 

@@ -33,6 +33,18 @@ internal fn Shard.post_later(
   take message: Message,
   delay: Duration,
 ) -> Undelivered<Message>? uses tasks, Clock.monotonic {
+  // Room plays no part, and the delay counts from now.
+  claim result?.reason == (old self).bar_to(to)
+  claim if result is some(refused) {
+    refused.to == to and identical(refused.message, old message) and identical(self, old self)
+  } else {
+    last Clock.monotonic returned now
+      and @timers.has_added(Delayed { to, message: old message }, now + delay, old @timers)
+  }
+
+  // A thread is only left to sleep if nothing is due sooner than it was told.
+  claim if @schedule.work.is_wanted { @timers.next_due() == (old @timers).next_due() }
+
   if @bar_to(to) is some(reason) { return Undelivered { to, message, reason } }
   next_due = @timers.next_due()
   @timers.add(to, message, Clock.monotonic() + delay)
@@ -42,9 +54,25 @@ internal fn Shard.post_later(
 
 // Moves each message that's due into its actor's mailbox, or its line if the mailbox won't take it.
 fn Shard.release_due(edit self, key: Int) uses tasks, Clock.monotonic {
+  spec pending = (old @timers).pending()
+
+  claim @has_released(old self)
+
+  // That's exactly those that are due, and a shard that has none doesn't even read the clock.
+  claim if pending.size == 0 or @is_closed {
+    identical(self, old self) and Clock.monotonic never called
+  } else {
+    last Clock.monotonic returned now and every at, it in pending {
+      (at < pending.size - @timers.pending().size) == (it.key.due <= now)
+    }
+  }
+
   if @timers.is_empty() or @is_closed { return }
   now = Clock.monotonic()
   while take @timers.pop_due(now) is some(Delayed { to, message }) {
+    invariant @has_released(old self) and not @is_closed
+    invariant every at in 0..pending.size - @timers.pending().size { pending[at].key.due <= now }
+
     refused = @deliver(key, to, message) else continue
     _ = @lines.join(to, take refused.message, is_delayed: true)
   }
@@ -57,6 +85,13 @@ internal fn Shard.post(
   to: Address,
   take message: Message,
 ) -> Undelivered<Message>? uses tasks, Clock.monotonic {
+  claim any Shard<Role, State, Message>.release_due(released) returned _ {
+    released.has_released(old self)
+      and @has_delivered(result, to, old message, released)
+      and identical(@lines, released.lines)
+      and identical(@timers, released.timers)
+  }
+
   @release_due(key)
   @deliver(key, to, message)
 }
@@ -67,6 +102,15 @@ internal fn Shard.post_or_join_line(
   to: Address,
   take message: Message,
 ) -> Delivery<Message> uses tasks, Clock.monotonic {
+  claim before Shard<Role, State, Message>.deliver_or_join_line(shard, _, address, given) {
+    shard.has_only_released(old self) and address == to and identical(given, old message)
+  }
+
+  claim Shard.deliver_or_join_line.calls.size == 1
+    and any Shard<Role, State, Message>.deliver_or_join_line(left) returned answer {
+      identical(self, left) and identical(result, answer)
+    }
+
   @release_due(key)
   @deliver_or_join_line(key, to, message)
 }
@@ -74,13 +118,72 @@ internal fn Shard.post_or_join_line(
 // Begins the first turn of a thread's visit.
 internal fn Shard.first_turn(edit self, key: Int, batch_size: Size) -> Turn<State, Message>?
     uses tasks, Clock.monotonic {
+  claim before Shard<Role, State, Message>.next_turn(shard, _, ended, size) {
+    shard.has_only_released(old self) and ended is none and size == batch_size
+  }
+
+  claim Shard.next_turn.calls.size == 1
+    and any Shard<Role, State, Message>.next_turn(left) returned turn {
+      identical(self, left) and identical(result, turn)
+    }
+
   @release_due(key)
   @next_turn(key, none, batch_size)
 }
 
 // Returns how long a thread may sleep. If that's more than zero, it has asked for a wake.
 internal fn Shard.time_to_work(edit self, key: Int) -> Duration uses tasks, Clock.monotonic {
+  claim @has_only_released(old self)
+  claim if result > 0s { @schedule.work.is_wanted }
+  claim every it in @timers.pending() {
+    result <= 0s or (last Clock.monotonic returned now and result <= it.key.due - now)
+  }
+
   @release_due(key)
   if @poll(key, :work) { return 0s }
   if @timers.next_due() is some(due) { due - Clock.monotonic() } else { forever }
+}
+
+// Whether the first few timers, if any, have gone in order to the back of their own actors' mail.
+spec fn Shard.has_released(self, before: Shard<Role, State, Message>) -> Bool {
+  pending = before.timers.pending()
+  count = pending.size - @timers.pending().size
+  count >= 0
+    and identical(@timers.pending(), pending[count..])
+    and @slots.size == before.slots.size
+    and every at, slot in before.slots {
+      @slots[at].is_same_actor_as(slot)
+        and (slot.life is :gone
+          or identical(
+            @slots[at].waiting() + @lines.messages(slot.address),
+            slot.waiting()
+              + before.lines.messages(slot.address)
+              + timers.messages_for(slot.address, pending[..count]),
+          ))
+    }
+}
+
+// Whether what's due has been released, and nothing else has happened to any actor or its mail.
+spec fn Shard.has_only_released(self, before: Shard<Role, State, Message>) -> Bool {
+  Shard.release_due returned _ and @has_released(before)
+}
+
+// Whether `unread` is all that the actor had coming, in order, apart from what waiting senders will
+// take back.
+spec fn Shard.has_given_up(
+  self,
+  unread: Mailbox<Message>,
+  actor: Address,
+  before: Shard<Role, State, Message>,
+) -> Bool {
+  (line, pending) = (before.lines.senders(actor), before.timers.pending())
+  identical(
+    unread.messages(),
+    before.slots[position_of(actor)].waiting()
+      + lines.delayed_among(line)
+      + timers.messages_for(actor, pending),
+  )
+    and identical(@lines.senders(actor), lines.waiting_among(line))
+    and @lines.differs_only_at(actor, before.lines)
+    and identical(@timers.pending(), timers.not_for(actor, pending))
 }

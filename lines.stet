@@ -100,9 +100,25 @@ internal fn Lines.admit<Message: Owned, State: Owned>(edit self, edit slot: Slot
 // Moves a line's delayed messages to the back of `unread`. Any others stay for their senders to
 // take.
 internal fn Lines.take_delayed(edit self, to: Address, edit unread: Mailbox<Message>) {
+  spec whole = (old self).senders(to)
+
+  claim identical(unread.messages(), (old unread).messages() + delayed_among(whole))
+  claim identical(@senders(to), waiting_among(whole)) and @differs_only_at(to, old self)
+
   var line = @by_actor.swap_remove(to) else return
   var others = Deque<Sender<Message>>()
   while take line.pop_front() is some(sender) {
+    invariant line.size <= whole.size and identical(line.items(), whole[whole.size - line.size..])
+    invariant identical(others.items(), waiting_among(whole[..whole.size - line.size]))
+    invariant identical(
+      unread.messages(),
+      (old unread).messages() + delayed_among(whole[..whole.size - line.size]),
+    )
+    invariant is_in_order(others.items()) and every earlier in others {
+      earlier.ticket.number < @ticket_count
+        and every later in line { earlier.ticket.number < later.ticket.number }
+    }
+
     if sender.ticket.is_delayed {
       unread.push(take sender.message)
     } else {
@@ -189,6 +205,14 @@ internal spec fn Lines.has_given_back(
       identical(@senders(ticket.to), line)
         and every sender in line { sender.ticket.number != ticket.number }
     }
+}
+
+internal spec fn delayed_among<Message: Owned>(line: [Sender<Message>]) -> [Message] {
+  line.filter(sender => sender.ticket.is_delayed).map(sender => sender.message)
+}
+
+internal spec fn waiting_among<Message: Owned>(line: [Sender<Message>]) -> [Sender<Message>] {
+  line.filter(sender => not sender.ticket.is_delayed)
 }
 
 internal spec fn was_woken<Message: Owned>(sender: Sender<Message>) -> Bool {

@@ -56,6 +56,11 @@ fn Schedule.take_back<State: Owned, Message: Owned>(
   edit slots: [Slot<State, Message>],
   take turn: Turn<State, Message>,
 ) {
+  claim @work == old @work
+  claim every at, before in old slots {
+    slots[at].address == before.address and (slots[at].life is :gone) == (before.life is :gone)
+  }
+
   edit slot = slots[position_of(turn.actor)]
   slot.end_turn(turn)
   @update(edit slot, was_idle: false)

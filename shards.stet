@@ -97,12 +97,44 @@ pub port type Shard<Role: Owned, State: Owned, Message: Owned> {
     @lines.senders(to).size == 0
       or (@slots.get(position_of(to)) is some(slot) and to.generation <= slot.address.generation)
   }
-  claim every method except [deliver_or_join_line, leave_line, next_turn] {
-    identical(@lines, old @lines)
+  claim every method except [
+    deliver_or_join_line,
+    leave_line,
+    next_turn,
+    begin_end,
+    vacate,
+    release_due,
+    post,
+    post_or_join_line,
+    first_turn,
+    time_to_work,
+    quiet_stamp,
+  ] { identical(@lines, old @lines) }
+
+  // A delayed message is only kept for an actor that's still here.
+  claim every it in @timers.pending() { @holds(it.value.to) }
+
+  // None leaves before it's due, except to be reported, and each of these says which ones do.
+  claim every method except [begin_end, vacate] {
+    every it in (old @timers).pending() {
+      (any kept in @timers.pending() { identical(kept, it) })
+        or any Clock.monotonic returned now { it.key.due <= now }
+    }
   }
+  claim every method except [
+    post_later,
+    begin_end,
+    vacate,
+    release_due,
+    post,
+    post_or_join_line,
+    first_turn,
+    time_to_work,
+    quiet_stamp,
+  ] { identical(@timers, old @timers) }
 
   // Nobody jumps the queue, and a shard that has closed stays so.
-  claim every method except [next_turn] {
+  claim every method except [next_turn, first_turn] {
     (old @schedule).ready.items().is_prefix_of(@schedule.ready.items())
   }
   claim every method except [close, judge] { @is_closed == old @is_closed }
@@ -137,7 +169,7 @@ pub port type Shard<Role: Owned, State: Owned, Message: Owned> {
   }
 
   // A turn can rely on the count of interruptions to tell it when to look.
-  claim every method except [next_turn, end_turn] {
+  claim every method except [next_turn, first_turn, end_turn] {
     interruptions.add called
       or (@is_closed == old @is_closed and every at, before in old @slots {
         not before.is_running or @slots[at].life == before.life
@@ -157,6 +189,12 @@ pub port type Shard<Role: Owned, State: Owned, Message: Owned> {
     finish,
     begin_end,
     vacate,
+    release_due,
+    post,
+    post_or_join_line,
+    first_turn,
+    time_to_work,
+    quiet_stamp,
   ] { identical(@slots, old @slots) }
 
 // Returns the key of an actor's shard. The port takes it modulo the number of shards.
@@ -247,6 +285,14 @@ fn Shard.knows(self, actor: Address) -> Bool {
   @slots.get(position_of(actor)) is some(slot) and actor.generation <= slot.address.generation
 }
 
+// Whether this actor has a slot here now, even if it's finished.
+spec fn Shard.holds(self, actor: Address) -> Bool {
+  @knows(actor)
+    and @slots.get(position_of(actor)) is some(slot)
+    and slot.address == actor
+    and slot.life is not :gone
+}
+
 // Returns where an actor is among its shard's slots.
 fn position_of(actor: Address) -> Size {
   key_of(actor) / max_shards * block_size + actor.index % block_size
@@ -307,24 +353,7 @@ fn Shard.bar_to(self, to: Address) -> Reason? {
 // Puts a message in an actor's mailbox, or else returns it.
 fn Shard.deliver(edit self, _key: Int, to: Address, take message: Message) -> Undelivered<Message>?
     uses tasks {
-  spec at = position_of(to)
-
-  claim (result is none) == ((old self).bar_to(to) is none and (old @slots)[at].has_room())
-  claim if result is some(refused) {
-    refused.to == to and identical(refused.message, old message) and identical(self, old self)
-  } else {
-    identical(@slots[at].waiting(), (old @slots)[at].waiting() + [old message])
-  }
-
-  claim if result is some(refused) {
-    refused.reason == (@bar_to(to) else Reason.full)
-  } else {
-    @slots[at].address == to
-      and @slots[at].life == (old @slots)[at].life
-      and @slots[at].has_state_of((old @slots)[at])
-  }
-
-  claim differ_only_at(at, @slots, old @slots)
+  claim @has_delivered(result, to, old message, old self)
 
   if @bar_to(to) is some(reason) { return Undelivered { to, message, reason } }
   edit slot = @slots[position_of(to)]
@@ -335,6 +364,29 @@ fn Shard.deliver(edit self, _key: Int, to: Address, take message: Message) -> Un
   @schedule.update(edit slot, was_idle)
   @schedule.offer_work()
   none
+}
+
+// Whether the message went to the back of its mailbox if it could, and otherwise came back.
+spec fn Shard.has_delivered(
+  self,
+  answer: Undelivered<Message>?,
+  to: Address,
+  message: Message,
+  before: Shard<Role, State, Message>,
+) -> Bool {
+  at = position_of(to)
+  (answer is none) == (before.bar_to(to) is none and before.slots[at].has_room())
+    and differ_only_at(at, @slots, before.slots)
+    and if answer is some(refused) {
+      refused.to == to
+        and identical(refused.message, message)
+        and refused.reason == (@bar_to(to) else Reason.full)
+        and identical(self, before)
+    } else {
+      identical(@slots[at].waiting(), before.slots[at].waiting() + [message])
+        and @slots[at].address == to
+        and @slots[at].is_same_actor_as(before.slots[at])
+    }
 }
 
 // Like `deliver`, but if the mailbox is full, the message waits in its line.
@@ -357,6 +409,7 @@ fn Shard.deliver_or_join_line(
     :in_line(ticket) => is_open
       and not @slots[at].has_room()
       and ticket.to == to
+      and not ticket.is_delayed
       and identical(
         @lines.senders(to),
         (old @lines).senders(to) + [lines.Sender { ticket, message: old message }],
@@ -483,6 +536,7 @@ internal fn Shard.next_turn(
     return turn
   }
 
+  prove if @is_closed { not @schedule.work.is_wanted } else { @schedule.ready.size == 0 }
   none
 }
 
@@ -588,9 +642,9 @@ internal fn Shard.begin_end(edit self, _key: Int, actor: Address) -> (State?, Ma
     uses tasks {
   spec at = position_of(actor)
 
-  require @slots[position_of(actor)].is_due_to_end()
+  require @slots[position_of(actor)].is_due_to_end() and @slots[position_of(actor)].address == actor
 
-  claim identical(result.1.messages(), (old @slots)[at].waiting()) and @slots[at].life is :gone
+  claim @has_given_up(result.1, actor, old self) and @slots[at].life is :gone
   claim differ_only_at(at, @slots, old @slots)
   claim @schedule.reporting == (old @schedule).reporting + 1
 
@@ -614,10 +668,9 @@ internal fn Shard.vacate(edit self, _key: Int, actor: Address) -> (State?, Mailb
     uses tasks {
   spec at = position_of(actor)
 
-  require @is_closed
+  require @is_closed and @slots[position_of(actor)].address == actor
 
-  claim identical(result.1.messages(), (old @slots)[at].waiting())
-    and @slots[at].waiting().size == 0
+  claim @has_given_up(result.1, actor, old self) and @slots[at].waiting().size == 0
   claim differ_only_at(at, @slots, old @slots)
 
   edit slot = @slots[position_of(actor)]
@@ -663,7 +716,7 @@ internal fn Shard.poll(edit self, _key: Int, awaited: Awaited) -> Bool {
 
 // Returns a number that grows whenever an idle actor gets work, or none if one has work now.
 internal fn Shard.quiet_stamp(edit self, key: Int) -> Size? uses tasks, Clock.monotonic {
-  claim (result is not none) == @is_quiet()
+  claim (result is not none) == @is_quiet() and @has_only_released(old self)
 
   @release_due(key)
   if @schedule.is_quiet() { @schedule.activations } else { none }

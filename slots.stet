@@ -44,6 +44,7 @@ internal type Slot<State: Owned, Message: Owned> {
 
   // Nothing brings a finished actor back.
   claim every method except [finish, open] { @is_finished() == (old self).is_finished() }
+  claim every method except [vacate, open] { (@life is :gone) == (old @life is :gone) }
 
   // An actor that has to start can't become live without a turn.
   claim every method except [begin_turn] {
@@ -232,10 +233,14 @@ internal spec fn Slot.has_state_of(self, other: Slot<State, Message>) -> Bool {
 }
 
 internal spec fn Slot.differs_only_in_mail(self, other: Slot<State, Message>) -> Bool {
+  @is_same_actor_as(other) and @is_queued == other.is_queued
+}
+
+// Whether the two differ at most in their mail, and in whether they're queued.
+internal spec fn Slot.is_same_actor_as(self, other: Slot<State, Message>) -> Bool {
   @has_state_of(other)
     and @address == other.address
     and @capacity == other.capacity
     and @last_restart == other.last_restart
     and @life == other.life
-    and @is_queued == other.is_queued
 }

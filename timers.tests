@@ -4,10 +4,10 @@ type Seconds = Int where 0 <= it <= 4
 // The two numbers are an address's index and generation.
 type Step = add(Few, Few, Seconds) | pop_due(Seconds) | pop_for(Few, Few)
 
-data Pending { due: MonotonicTime, delayed: Delayed<Int> }
+data Expected { due: MonotonicTime, delayed: Delayed<Int> }
 
 // Removes the first that's wanted.
-fn pop_where(edit model: List<Pending>, is_wanted: fn(Pending) -> Bool) -> Delayed<Int>? {
+fn pop_where(edit model: List<Expected>, is_wanted: fn(Expected) -> Bool) -> Delayed<Int>? {
   model.remove(try model.find_where(is_wanted)).delayed
 }
 
@@ -15,13 +15,13 @@ test "timers come out as they would from a list that's sorted by when they're du
   steps: List<Step>,
 ) {
   began = Clock.monotonic()
-  var timers = Timers<Int>.new(), model = List<Pending>()
+  var timers = Timers<Int>.new(), model = List<Expected>()
   for message, step in steps {
     match step {
       :add(index, generation, seconds) => {
         (to, due) = (Address.new(index, generation), began + 1s * seconds)
         timers.add(to, message, due)
-        model.push(Pending { due, delayed: Delayed { to, message } })
+        model.push(Expected { due, delayed: Delayed { to, message } })
         model.sort_by(pending => pending.due)
       }
       :pop_due(seconds) => {

@@ -50,6 +50,7 @@ It prints 105 and then 101, since the failure in between gave the actor a fresh 
 | `run(Mail, tree, start, receive, report, options)` | Runs the actors until `shut_down`, by default on 4 threads in batches of 32 messages. The supervisors share one more thread. |
 | `send(Mail, to, message)` | Sends without waiting, from an actor or any other task. |
 | `send_when_room(Mail, to, message, timeout)` | Waits if the mailbox is full. Room goes to whoever has waited longest. |
+| `send_after(Mail, to, message, delay)` | Sends once the delay is over, without waiting. |
 | `add(Mail, parent, role, capacity, is_temporary)` | Adds an actor once the mailboxes exist, and returns its address. |
 | `finish(Mail, actor)` | Finishes any actor, and returns whether that took effect. |
 | `wait_until_idle(Mail)` | Waits until no actor has anything to do, and every end has been reported. |
@@ -61,6 +62,29 @@ Three things to watch for:
 - `run` only begins once the functions beside it have waited or ended, and `send` never waits. So to send more than a mailbox holds, use `send_when_room`.
 - While an actor waits, its thread serves others, but the actor itself is given no mail. So if actors wait for room in each other's mailboxes, nobody makes any until one of them times out. Computing keeps the thread, and so does a call that blocks it, as most calls on files do.
 - An address is only a pair of numbers. One from another tree reaches this tree's actor with those numbers.
+
+## Delayed messages
+
+Any task can call `send_after`, before or during the run. An actor can use it to try again later, and goes on hearing its other mail meanwhile:
+
+```stet
+actors.send_after(Mail, me, :try_again, 1s)
+```
+
+- **It's refused** as a plain send is, if there's no such actor, the system has stopped or the actor is finished. A delay of zero or less makes it a plain send, which can also be refused as full.
+- **During its delay,** which counts from the call, it takes no room in the mailbox, and doesn't keep the system from being idle. So `shut_down` doesn't wait for it. A restart leaves it for the new state. It can't be canceled, and doesn't repeat.
+- **When it falls due,** it counts as sent at that moment, and ties go in the order of the calls. If the mailbox is full, it joins the line of senders that wait for room, with no time limit.
+- **If its actor is finished or the system stops,** it's reported with the rest of that actor's mail, whether or not it's due.
+
+It's never early. These can make it late:
+- The run hasn't begun, or its actor is starting, restarting, waiting or busy with earlier mail.
+- Every thread is computing or blocked, or other actors are ahead in the queue. The pool's own threads keep the time, so a slow `report` or a busy main task only matters as it would to a plain message.
+- A thread's sleep can last up to a millisecond longer than it asked. On an idle system, messages were about 0.2 ms late.
+- Many fall due together. They're all moved before their shard does anything else, by whichever thread or sender comes to it first. A million for one actor held that up for 0.2 s.
+
+A pending message that's an Int takes 60 to 110 bytes, and the most if the delays vary. That's measured on a million, and only memory limits their number. A larger message adds up to twice its extra size, besides anything that it owns. It has no task or thread, and its memory is freed for reuse when it's handled or reported.
+
+With a million pending, sending one takes about 1,300 ns if the delays vary, and 150 to 300 if they're all the same. Releasing and handling it takes about 550 ns on one thread, and 230 on four. While an actor has one pending, each send to its shard also reads the clock. A program that sends none runs within 1% as many instructions as before on the two-actor and busy-ring loads below, and no load's time differs by more than the machine's noise.
 
 ## Actors that come and go
 
@@ -98,7 +122,7 @@ A supervisor that has made `max_restarts` restarts within `period` passes the fa
 
 A panic ends the program. To have one count as a failure, put the risky part of a behavior in `tasks.isolated`.
 
-An undeliverable message is handed back in an `Undelivered`, with the reason. If it's refused, that's the failure of `send`, so an actor that doesn't catch it is restarted. If it's still in a mailbox when the system stops or its actor is finished, it goes to `report`.
+An undeliverable message is handed back in an `Undelivered`, with the reason. If it's refused, that's the failure of `send`, so an actor that doesn't catch it is restarted. If it's still in a mailbox or its delay when the system stops or its actor is finished, it goes to `report`.
 
 ## Speed and memory
 
@@ -149,6 +173,13 @@ The proofs are for the role, message and state types that this repository's prog
 - Beginning or ending a turn, pausing an actor, restarting it, finishing it and emptying its mailbox neither lose, repeat nor reorder any actor's mail.
 - A turn hands over its messages once each, in order. If the actor fails or is told to stop, the rest stay in the batch, and nothing else ends a turn early. The two helpers that then call your `start` and `receive` are only tested.
 
+**Delayed messages** (timers.stet, delays.stet, lines.stet). Each is kept in its actor's shard.
+- A shard accepts one exactly when the actor exists, the shard hasn't closed and the actor isn't finished, whatever room there is. It's then due at the clock's reading plus its delay, behind all that are due by then and ahead of the rest. Otherwise it's handed back, with the first of those reasons that applies.
+- No step takes one from its delay before the clock says that it's due, except to empty its actor's mailbox for an end or a stop.
+- An open shard releases exactly those that are due, in order. Each goes once to the back of its own actor's mailbox, or of the line for it. That comes first in a send, a test for idleness and a thread's visit, and before a thread sleeps. A shard that has none is left as it was.
+- A shard never lets a thread sleep past its next one, and raises its signal for work if a new one is due sooner. That the threads act on this is only tested.
+- Emptying a mailbox for an end or a stop also takes all of that actor's delayed messages, in order, and no other's. None is ever pending for an actor that has ended.
+
 **Turns** (slots.stet, shards.stet, workers.stet)
 - A turn never begins during another of the same actor's, and it takes the actor's only state with it.
 - An actor that has failed or been paused gets no turn until it's restarted.
@@ -165,7 +196,7 @@ These panic if they're false.
 - A turn is only handed back for an actor that's running.
 - The clock hasn't gone back since a supervisor's last restart, which the proof of its allowance relies on.
 - `run` is given a tree with as many actors as the mailboxes have.
-- Mailboxes are only emptied once their shard has closed, or their actor is finished and has nothing in hand.
+- Mailboxes are only emptied once their shard has closed, or their actor is finished and has nothing in hand, and only under that actor's own address.
 - A slot is only opened for an added actor if it's free, and only a finished actor gives up its place under its supervisor.
 - An actor that fails is under one of the supervisors of the tree that `run` was given.
 - The process has a counter to spare, of the 4,096 that Stet allows. All systems share one, to hear of restarts and stops without a lock.
@@ -175,7 +206,8 @@ These panic if they're false.
 - **How the steps fit together across threads,** in simulation. That covers taking each send, pause, restart and finished turn to the right shard, each sender's order, getting a failure to the supervisors, skipping one that a restart has already dealt with or that a stop caused, what `report` is told, and that it can wait during a stop. It also covers going round the shards fairly, that a signal wakes its tasks, finding the whole system idle, stopping all of it, and reporting leftover mail.
 - **That an add or a finish is wholly before or after a restart or a stop,** in simulation, and with one that's stalled halfway. So is the order of a finished actor's reports, that a temporary one is finished before its failure is reported, and that a place is free in time.
 - **That a thread serves other actors while one waits** (shifts.stet). Actors that wait in drawn ways have to keep the times that a thread each would give them, and a cancel or the root giving up has to end every wait. The waits are sleeps, and waits for room, for a wake and for other tasks. No test uses a socket.
+- **That a delayed message is handled on time,** from the call to `receive`. Drawn sends, with and without delays, have to keep the exact times and order of a plain model in simulation. On real threads, test/punctuality.stet sends a million to 100,000 actors and a million to one, and none may be early or lost. It also measures pending ones, and that an ended actor's take no memory.
 - **The most mail that an actor can hold,** which is a full mailbox and one batch, however often it fails. The proofs only limit what's accepted, and the size of a batch.
 - **The order of the actors in a `Restart`** is compared with a plain model, on random trees whose added actors come and go, along with the rest of each decision.
-- **On real threads,** test/stress.stet checks exclusion, order, restarts, each actor's state and waiting for room. test/stopping.stet stops a busy system 600 times, by spent allowances or a deadline, while senders are still sending. Every message that was accepted has to be heard or reported, once and in order, and none may be accepted after its sender has found the system stopped. test/interrupting.stet restarts, stops and cancels an actor that never waits, and test/crowds.stet has 10,000 actors wait at once. test/churn.stet has actors add, write to and finish one another while some fail, stops them 180 times, and accounts for every message and every end.
+- **On real threads,** test/stress.stet checks exclusion, order, restarts, each actor's state and waiting for room. test/stopping.stet stops a busy system 600 times, by spent allowances or a deadline, while senders are still sending. Every message that was accepted has to be heard or reported, once and in order, and none may be accepted after its sender has found the system stopped. test/interrupting.stet restarts, stops and cancels an actor that never waits, and test/crowds.stet has 10,000 actors wait at once. test/churn.stet has actors add, write to and finish one another while some fail, stops them 180 times, and accounts for every message, delayed or not, and every end.
 - **Memory.** test/memory.stet measures a million idle actors, built and added, and test/crowds.stet measures waiting ones. test/turnover.stet has two million come and go, and times adds and finishes among a thousand siblings and a million.

@@ -84,7 +84,7 @@ It's never early. These can make it late:
 
 A pending message that's an Int takes 60 to 110 bytes, and the most if the delays vary. That's measured on a million, and only memory limits their number. A larger message adds up to twice its extra size, besides anything that it owns. It has no task or thread, and its memory is freed for reuse when it's handled or reported.
 
-With a million pending, sending one takes about 1,300 ns if the delays vary, and 150 to 300 if they're all the same. Releasing and handling it takes about 550 ns on one thread, and 230 on four. While an actor has one pending, each send to its shard also reads the clock. A program that sends none runs within 1% as many instructions as before on the two-actor and busy-ring loads below, and no load's time differs by more than the machine's noise.
+With a million pending, sending one takes about 1,300 ns if the delays vary, and 150 to 300 if they're all the same. Releasing and handling it takes about 550 ns on one thread, and 230 on four. While an actor has one pending, each send to its shard, which is the group of actors that share its lock, also reads the clock. A program that sends none is as fast as before: passing tokens takes the same number of instructions to within 1%, and no difference in time showed through the machine's noise.
 
 ## Actors that come and go
 

@@ -536,6 +536,7 @@ internal fn Shard.next_turn(
     return turn
   }
 
+  // The loop ends in one of two ways, and neither leaves a request for work standing wrongly.
   prove if @is_closed { not @schedule.work.is_wanted } else { @schedule.ready.size == 0 }
   none
 }

@@ -63,25 +63,21 @@ internal fn Timers.add(edit self, to: Address, take message: Message, due: Monot
   claim @has_added(Delayed { to, message: old message }, due, old self)
 
   timer = Timer { due, number: @count }
-  spec place = sorted.count_below(@pending(), timer)
+  spec before = @pending()
+  spec place = sorted.count_below(before, timer)
+  spec entry = Entry { key: timer, value: Delayed { to, message } }
   proof splits_at(@by_time, timer)
+
   @count += 1
   _ = @by_time.put(timer, Delayed { to, message })
   _ = @by_actor.put(Listing.of(to, timer), ())
-  prove identical(
-    @by_time.entries(),
-    (old self).pending()[..place]
-      + [Entry { key: timer, value: Delayed { to, message: old message } }]
-      + (old self).pending()[place..],
-  ) by {
-    unfold sorted.with_entry((old self).pending(), Entry {
-      key: timer,
-      value: Delayed { to, message: old message },
-    })
+
+  prove identical(@by_time.entries(), before[..place] + [entry] + before[place..]) by {
+    unfold sorted.with_entry(before, entry)
   }
 
   prove @by_time.entries()[place].key == timer
-    and identical(@by_time.entries().without(place), (old self).pending())
+    and identical(@by_time.entries().without(place), before)
 }
 
 // Removes the first message to fall due, unless that's after `now`.
@@ -201,7 +197,6 @@ proof fn takes_the_first<Message: Owned>(to: Address, all: [Pending<Message>], p
   claim identical(not_for(to, all.without(place)), not_for(to, all))
 
   prove identical(all, all[..place] + [all[place]] + all[place + 1..])
-  prove identical(all.without(place), all[..place] + all[place + 1..])
 
   filter_none(all[..place], it => it.value.to == to)
 }
@@ -220,19 +215,10 @@ proof fn splits_at<Message: Owned>(by_time: SortedMap<Timer, Delayed<Message>>, 
   claim identical(sorted.entries_below(all, timer), all[..place])
   claim identical(sorted.entries_above(all, timer), all[place + Int(by_time.has(timer))..])
 
-  by_time.is_ascending_when_valid()
-  prove every j in 0..all.size {
-    every i in 0..j { all[i].key < all[j].key }
-  } by {
-    unfold sorted.is_ascending(all)
-  }
-
   sorted.ranges_split_at_key(all, sorted.WrappedKey { key: timer })
   prove identical(sorted.entries_below(all, timer), all[..place]) by {
     unfold sorted.entries_below(all, timer)
   }
 
-  prove identical(sorted.entries_above(all, timer), all[sorted.count_up_to(all, timer)..]) by {
-    unfold sorted.entries_above(all, timer)
-  }
+  prove identical(sorted.entries_above(all, timer), all[sorted.count_up_to(all, timer)..])
 }

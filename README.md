@@ -146,18 +146,27 @@ These are nanoseconds a message on four cores, as the median of nine runs of `st
 
 ## What's proved
 
-The proofs are for the role, message and state types that this repository's programs use. Each is about one thread's work, or one step under a lock. None is about how threads interleave.
+Actors are kept in groups called shards, each with its own lock and its own queue. Adds, finishes and restarts are decided in one place, the register, and the shards are told afterward. A thread runs an actor for one batch at a time, which is a turn.
+
+These limits apply to all of the rules below:
+- Each proof is about one thread's work, or one step under a lock. None is about how threads interleave, or follows a call such as `send` from start to end.
+- Where a task is woken or a signal is raised, it's proved that the wake is asked for. That the task then wakes is only tested.
+- The proofs are for the role, message and state types that this repository's programs use.
 
 **Supervisors** (policies.stet, trees.stet, supervision.stet, registers.stet, supervisors.stet)
 - A tree has the parents, the order of children and the policies that it was built with.
 - Every failure is judged by the tree that `run` was given. The run first gives each supervisor an allowance under its policy in that tree, no later step changes those policies, and each judgment is passed that same tree.
-- A failure of a finished or temporary actor changes nothing for any supervisor. Any other that's judged is dealt with by the lowest supervisor above the actor that has allowance left. Those on the way give up, lowest first, and if none has any left, they all do.
-- That supervisor names exactly the children that its strategy says, and every actor below them, each once, among the built and added ones that it has at that moment. Of those, exactly the ones that are neither finished nor temporary are to be restarted, and the temporary ones are finished. The actor that failed is always to be restarted.
-- That spends one of its restarts, renews the allowances of the supervisors that it names, and leaves all the others alone.
-- A supervisor has allowance left exactly when it has made fewer than `max_restarts` restarts in the last `period`, so no period ever has more. Both count from when it was last restarted itself.
-- That plan is passed on to halt its actors, and then to restart them, before the next failure is judged. The two loops that take each one to its shard are only tested.
+- A failure of a finished or temporary actor changes nothing for any supervisor.
+- Judging any other failure picks the lowest supervisor above the actor that has allowance left. Those on the way give up, lowest first, and if none has any left, they all do.
+- The supervisor that's picked names exactly the children that its strategy says, and every actor below them, each once. It goes by the built and added actors that it has at that moment.
+- Of the actors that are named, the temporary ones are finished, the finished ones stay so, and the rest are to be restarted. The actor that failed is always among the rest.
+- That spends one of the supervisor's restarts, renews the allowances of the supervisors that it names, and leaves all the others alone.
+- A supervisor has allowance left exactly when it has made fewer than `max_restarts` restarts in the last `period`, so no period ever has more. Restarts from before it was last restarted itself don't count.
+- A restart halts its actors, and then restarts them, before the next failure is judged. The two loops that take each one to its shard are only tested.
 
-**Adding and finishing** (members.stet, registers.stet, decisions.stet). These are decided in one register, and the actor's shard is told afterward.
+The rules on allowances and giving up are proved of the function that judges one failure. It's only tested that the register gives that function the right time, passes on who restarts or gives up, and keeps the count of restarts for the next failure.
+
+**Adding and finishing** (members.stet, registers.stet, decisions.stet)
 - An add is refused exactly when there's no such supervisor, the system has stopped or the supervisor is at its limit, with the first of those reasons. It then hands back the role, and changes nothing. No supervisor ever has more added actors than its limit. That the register is given the tree's limits and temporary actors is only tested.
 - An added actor gets an address that no actor has had. It's recorded with its supervisor, role and capacity, after all its siblings, and nobody's coming or going changes the others' order.
 - An added actor only gets a new index if none is free. An index is given up for good after 4 billion actors have had it.
@@ -165,7 +174,7 @@ The proofs are for the role, message and state types that this repository's prog
 - Once its shard has been told, a finished actor takes no mail and gets no turn, and its waiting senders have been woken. It's offered for its end once, as soon as it has nothing in hand.
 - A mailbox only passes to another actor once it has been emptied for an end, and only accepts a message that has its own actor's address. Senders that were in line for the last actor are never let in.
 
-**Mail** (mailboxes.stet, lines.stet, slots.stet, shards.stet, workers.stet). Actors are kept in groups called shards, each with its own lock and its own queue.
+**Mail** (mailboxes.stet, lines.stet, slots.stet, shards.stet, workers.stet)
 - Each of a tree's actors has a mailbox of its own, with the capacity that it was given.
 - A shard accepts a message exactly when the actor exists, the shard hasn't closed, the actor isn't finished and the mailbox has room. The message then goes to the back of the mailbox. Otherwise it's handed back, with the first of those reasons that applies.
 - A message whose sender will wait for room goes to the back of that mailbox's line instead, exactly when it would be refused as full. While the shard is open, nobody is in line for an unfinished actor's mailbox that has room.
@@ -174,11 +183,14 @@ The proofs are for the role, message and state types that this repository's prog
 - A turn hands over its messages once each, in order. If the actor fails or is told to stop, the rest stay in the batch, and nothing else ends a turn early. The two helpers that then call your `start` and `receive` are only tested.
 
 **Delayed messages** (timers.stet, delays.stet, lines.stet). Each is kept in its actor's shard.
-- A shard accepts one exactly when the actor exists, the shard hasn't closed and the actor isn't finished, whatever room there is. It's then due at the clock's reading plus its delay, behind all that are due by then and ahead of the rest. Otherwise it's handed back, with the first of those reasons that applies.
-- No step takes one from its delay before the clock says that it's due, except to empty its actor's mailbox for an end or a stop.
-- An open shard releases exactly those that are due, in order. Each goes once to the back of its own actor's mailbox, or of the line for it. That comes first in a send, a test for idleness and a thread's visit, and before a thread sleeps. A shard that has none is left as it was.
-- A shard never lets a thread sleep past its next one, and raises its signal for work if a new one is due sooner. That the threads act on this is only tested.
-- Emptying a mailbox for an end or a stop also takes all of that actor's delayed messages, in order, and no other's. None is ever pending for an actor that has ended.
+- A shard accepts one exactly when the actor exists, the shard hasn't closed and the actor isn't finished, whatever room there is. Otherwise it's handed back, with the first of those reasons that applies.
+- It's due at the clock's reading plus its delay. Messages are kept in the order that they fall due, with ties in the order that they were accepted.
+- None leaves its delay before the clock says that it's due, except to be reported at an end or a stop.
+- An open shard releases exactly those that are due, in order. Each goes once to the back of its own actor's mailbox, or of the line for it. If none is pending, releasing changes nothing.
+- A shard does that before it takes a plain or waiting send, says whether it's idle, gives a thread that has just come to it a turn, or tells a thread how long to sleep.
+- A shard never tells a thread to sleep past its next delayed message, and raises its signal for work if a new one is due sooner. That the threads act on this is only tested.
+- Emptying a mailbox for an end or a stop takes all of that actor's delayed messages, in order, and no other actor's. That's proved for those that are still in their delay or have reached the mailbox. For those that fell due at a full mailbox and are in its line, it's only tested.
+- No message is ever still in its delay for an actor that has ended.
 
 **Turns** (slots.stet, shards.stet, workers.stet)
 - A turn never begins during another of the same actor's, and it takes the actor's only state with it.
@@ -186,7 +198,7 @@ The proofs are for the role, message and state types that this repository's prog
 - After a `start` or a message, a turn asks whether it may go on before it begins another, and begins none after a no. That the answer is no after a restart, a finish, a stop or a cancel is only tested.
 - The first turn after a restart makes a new state, from the actor's role if it was built. That an added actor gets its own role is only tested. Every other turn but the actor's very first goes on with the state that the last one left.
 - An actor that's ready is in its shard's queue exactly once. Whenever a thread asks an open shard for a turn, that actor gets it or moves up the queue. A turn has at most one batch, and no more messages than the mailbox's capacity.
-- A shard counts as quiet exactly when all of its actors are idle, and none of their ends is being reported. A finished actor isn't idle until its end begins.
+- A shard counts as quiet, which is what `wait_until_idle` waits for, exactly when all of its actors are idle, and none of their ends is being reported. A finished actor isn't idle until its end begins.
 - If a task has asked a shard to signal work, quiet or an end, the step that brings it raises that signal, and so does closing.
 - A shard agrees to begin a run the first time that it's asked, and never again. That `run` asks is only tested.
 
@@ -203,7 +215,7 @@ These panic if they're false.
 
 ## What's only tested
 
-- **How the steps fit together across threads,** in simulation. That covers taking each send, pause, restart and finished turn to the right shard, each sender's order, getting a failure to the supervisors, skipping one that a restart has already dealt with or that a stop caused, what `report` is told, and that it can wait during a stop. It also covers going round the shards fairly, that a signal wakes its tasks, finding the whole system idle, stopping all of it, and reporting leftover mail.
+- **How the steps fit together across threads,** in simulation. That covers taking each send, pause, restart and finished turn to the right shard, each sender's order, getting a failure to the supervisors, skipping one that a restart has already dealt with or that a stop caused, what `report` is told, and that it can wait during a stop. It also covers going round the shards fairly, that tasks wake, finding the whole system idle, stopping all of it, and reporting leftover mail.
 - **That an add or a finish is wholly before or after a restart or a stop,** in simulation, and with one that's stalled halfway. So is the order of a finished actor's reports, that a temporary one is finished before its failure is reported, and that a place is free in time.
 - **That a thread serves other actors while one waits** (shifts.stet). Actors that wait in drawn ways have to keep the times that a thread each would give them, and a cancel or the root giving up has to end every wait. The waits are sleeps, and waits for room, for a wake and for other tasks. No test uses a socket.
 - **That a delayed message is handled on time,** from the call to `receive`. Drawn sends, with and without delays, have to keep the exact times and order of a plain model in simulation. On real threads, test/punctuality.stet sends a million to 100,000 actors and a million to one, and none may be early or lost. It also measures pending ones, and that an ended actor's take no memory.

@@ -52,3 +52,57 @@ With all three of these slips in a copy, all 340 claims were still proved. The t
 - A delayed message that falls due at a full mailbox joins the line as if a sender were waiting for it, so an end or a stop never reports it.
 - The register renews every allowance at each restart, so a supervisor that allows any restarts never gives up.
 - A sender that's waiting for room is never woken.
+
+## 2027-01-07, at d09d12a
+
+A second look at the same code, so the bug above is still open. This one found another, in a program with no delayed messages.
+
+### Bug: with 8 short jobs at a time, memory grows without limit, and a restart takes up to 40 s
+
+**Input.** A build by `stet build`, with the default options and policies, on four cores. The root has one built actor, `service`, and a supervisor, `jobs`. Each job is a temporary actor that finishes itself and then adds the next, so there are never more than 8 that are unfinished.
+
+```stet
+// This is `receive`.
+if message is :bad { fail Oops {} }
+actors.finish(Mail, me)
+next = actors.add(Mail, jobs, 0, is_temporary: true) catch _ { return }
+actors.send(Mail, next, :job) catch _ {}
+```
+
+1. Add 8 such actors under `jobs`, and send each `:job`.
+2. After 60 s, send `service` `:bad`, and time how long it is until its `start` is called again.
+3. Then call `shut_down` with a deadline of 100 ms.
+
+**The right answer.** Memory stays at a few MB, and `service` restarts at once. Rule 11 in NOTES.md says that memory follows the most actors that there have been at once, and README.md says that an actor that has ended leaves its memory to the next. An actor for each job is README.md's own example. It warns of a slow `report`, but this happens with one that does nothing.
+
+**What it did.** Memory rose steadily, by 10 MB a second or more, and `service` was down for seconds.
+
+| Jobs at a time | `report` | Memory at 20, 40 and 60 s | The restart took | `run` returned after the stop in |
+|-:|-|-|-:|-:|
+| 0 | does nothing | 2 MB, in a run of 3 s | 0.3 ms | 0.2 ms |
+| 1 | does nothing | 3 MB, in a run of 30 s | 0.1 ms | 0.4 ms |
+| 8 | does nothing | 223, 451 and 697 MB | 23 s, and 21 and 7 s in two more runs | 2 s |
+| 100 | does nothing | 246, 480 and 749 MB | 4 s | 1.5 s |
+| 8 | logs each event, as in README.md | 414, 806 and 1,303 MB | 40 s, by which time it had 2,280 MB | 16 s |
+
+- With the `report` that logs, it also happens on one thread, and with one job at a time (82 MB in 30 s).
+- It takes very short jobs. With a few microseconds of work in each, it still grew if `report` logged, but not if it did nothing. With five times that work, it didn't grow even with logging.
+- `max_added: 10_000`, as in README.md, keeps the memory down. But then each of the 8 had an add refused as `:at_limit` within a second, with a `report` that does nothing.
+
+### For the owner to decide
+
+These follow from the rules as they're written. I tried each, and it could hurt a user.
+- **A slow `report` can keep a supervisor from ever giving up.** With the default allowance, and 0.9 s for each event, an actor whose `start` always failed was restarted 12 times in 20 s, until I stopped it. The restarts were too far apart to spend the allowance.
+- **Neither `finish` nor a restart ends an actor's wait.** An actor that was finished 0.1 s into a 3 s sleep ended at 3 s. Under `:one_for_all` it restarted at 3 s, while its sibling's new state had begun at 0.1 s. So `finish` can't be used to drop an actor that's waiting for a silent peer.
+- **A program can run only one system at a time.** A second `run` beside the first, on other mailboxes, doesn't compile. README.md says where `run` has to be, but not that this follows.
+
+### What else was tried, and held
+
+All of it was on real threads, from a separate project that added this one with `stet add`.
+- README.md's first example printed the right answer 200 times, and passed `stet release`. One actor's 300,000 printed lines came through a pipe in order.
+- Roles, states and messages that are optionals or `()`. Timeouts of zero, below zero, and both ends of an Int.
+- A state, a role and a message of 100 MB, which weren't copied at each turn. 20,000 restarts were as quick beside a million other actors as beside none.
+- Sockets, which no test uses: 2,000 added actors each kept a connection as its state and echoed on it, with idle threads and with busy ones. A failure closed its connection, and a deadline ended every read.
+- An HTTP server beside `run`, whose handlers made 16,000 waiting and delayed sends to a mailbox of 2. All were heard. It stopped at once on SIGTERM, and when the root gave up.
+- SIGTERM during a sleep, with mail left and a `report` that took 8 s in `tasks.uncanceled`. Every message was reported, and no wait was cut off.
+- A million senders that wait for one mailbox got through in 5 s. Also 100,000 actors waiting inside `tasks.isolated`, `cores.compute` in 1,000 actors, recursion 10,000 deep, and four threads on one processor.

@@ -292,3 +292,91 @@ test "a restart or a stop completes an add or a finish that has yet to reach its
 
   expect Witness.so_far().events.last_items(2) == [returned(quitter, 2), :ended(quitter)]
 }
+
+// How a job comes to be finished. In each case, the next is added at about that moment.
+type JobEnd = as_it_starts | by_itself | by_failing | by_its_successor | by_a_foreman
+type StreamCount = Int where 1 <= it <= 20
+type FewThreads = Int where 1 <= it <= 3
+type Millis = Int where 1 <= it <= 5
+
+const job_count = 400
+
+// The actors that aren't jobs are built. A message is the address of whoever sent it.
+locked port Jobs = Mailboxes<Bool, Bool, Address>
+
+// Adds a job and writes to it, unless there have been enough.
+fn add_job(parent: Supervisor, sender: Address) {
+  if Attempts.next() > job_count { return }
+  job = add(Jobs, parent, true, is_temporary: true) catch refused { panic("{refused}") }
+  send(Jobs, job, sender) catch refused { expect refused.reason == :finished }
+}
+
+fn JobEnd.receive(self, me: Address, sender: Address, parent: Supervisor, foreman: Address) {
+  match self {
+    :as_it_starts => panic("it's finished by now")
+    :by_itself => finish(Jobs, me)
+    :by_failing => {}
+    :by_its_successor => if not sender.is_built() { finish(Jobs, sender) }
+    :by_a_foreman => if me == foreman {
+      finish(Jobs, sender)
+    } else {
+      return send(Jobs, foreman, me) catch refused { panic("{refused}") }
+    }
+  }
+
+  add_job(parent, me)
+  if self is :by_failing { fail Trouble.poisoned }
+}
+
+test "however jobs end and however slowly that's reported, they hold up no memory and no restart" (
+  job_end: JobEnd,
+  stream_count: StreamCount,
+  threads: FewThreads,
+  report_time: Millis,
+  failure_time: Millis,
+) {
+  var tree = Tree<Bool>.new()
+  parent = tree.add_supervisor(tree.root(), Policy {})
+  (foreman, flaky) = (tree.add_actor(tree.root(), false), tree.add_actor(tree.root(), false))
+  most_actors = 70 + 4 * stream_count
+  sim.set_max_delay(0ms)
+  with Attempts = Counter {}, Jobs = Mailboxes<Bool, Bool, Address>.of(tree) {
+    for _ in 0..stream_count { add_job(parent, foreman) }
+    _ = tasks.all(
+      () => run(
+        Jobs,
+        tree,
+        (me, is_job) => {
+          if me == flaky { Witness.started(me) }
+          if is_job and job_end is :as_it_starts and finish(Jobs, me) { add_job(parent, me) }
+          is_job
+        },
+        (me, edit _is_job, take sender) => {
+          if me == flaky { fail Trouble.cut_off }
+          job_end.receive(me, sender, parent, foreman)
+        },
+        (take event) => {
+          _ = tasks.sleep(1ms * report_time)
+          if event is :ended(actor) { Witness.reported(:ended(actor)) }
+        },
+        Options { threads },
+      ),
+      () => {
+        _ = tasks.sleep(20ms * failure_time)
+        send(Jobs, flaky, flaky)
+
+        // A job has at most two reports, as does the restart.
+        _ = tasks.sleep(2ms * report_time * (most_actors + 1))
+        expect start_counts([flaky]) == [2]
+        shut_down(Jobs)
+      },
+    )
+
+    // Each index is a seat, a slot and a standing, which are kept for the next actor.
+    expect Jobs.index_count(0) <= most_actors
+  }
+
+  ends = Witness.so_far().events
+  expect ends.size == job_count - if job_end is :by_its_successor { stream_count } else { 0 }
+  expect Set.of(ends.map(end => "{end}")).size == ends.size
+}

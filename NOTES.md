@@ -15,7 +15,7 @@
 8. An address never reaches any actor but its own, and no two actors of one system ever have equal ones.
 9. A finished actor begins nothing after what it has in hand, and no restart brings it back. Its remaining mail is reported in order, and then its end, once, even if the system stops.
 10. An add or a finish that overlaps a restart or a stop counts as wholly before it or wholly after.
-11. Memory follows the most actors that there have been at once, and an add or a finish takes about as long however many siblings there are.
+11. Memory follows the most unfinished actors that there have been at once, however short their jobs are, apart from the two uses that README.md names. An add or a finish never waits, and takes about as long however many siblings there are.
 12. A delayed message is never handled before its delay is over.
 13. A program that sends no delayed message behaves as it would without them, and is as fast.
 
@@ -23,6 +23,7 @@
 - A panic isn't a reported failure, and ends the program.
 - Supervisors are built first, and stay fixed. Actors can be added and finished once the mailboxes exist, which leaves the tree as it was built.
 - A supervisor's limit counts the actors that were added directly under it. A finished one counts until just before its end is reported, so a slow `report` holds up adds.
+- An actor that's held back behind ends may also wait for other reports, including ones that come due soon after its add. It isn't idle meanwhile. A restart that names it starts it, and a finish ends it unstarted.
 - A finish that comes after an actor's failure, but before its supervisor has dealt with that, leaves the failure only reported.
 - A temporary actor's failure finishes it at once, however busy `report` is. That holds even once the system is stopping, so its mail is reported as finished, and then its end.
 - A restart is decided before its first report. So an actor that's added during those reports isn't in it, and one that's finished then is still listed, but doesn't start again.

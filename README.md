@@ -107,6 +107,18 @@ actors.send(Mail, worker, :begin)  // When it's done, the worker calls actors.fi
 - **A temporary actor** is finished if it fails, which spends no allowance and restarts nobody. It's also finished if a restart names it.
 - **An address** never reaches a later actor. Its `index` may be used again, with a higher `generation`, so use the whole address as a key. A built actor prints as `actor 5`, and an added one as `actor 5.1`.
 
+### Jobs keep to the pace of their reports
+
+An actor takes memory until its end is reported, and ends are reported one at a time. So there's one rule that keeps short jobs from outrunning `report`:
+
+**If more than 64 finished actors have yet to have their ends reported, an actor that's added doesn't start until the ends that are already due have been.**
+
+It takes mail meanwhile, and neither `add` nor `finish` waits. Built actors, restarts and actors that have started are never held back. A stream of jobs then has room for about 64 actors plus three for each job that's going at once, so allow that much in `max_added`. A restart waits behind no more ends than that.
+
+The rule can't bound these two uses:
+- **Finishing actors that haven't started.** A loop that adds actors and finishes them itself, without waiting to hear from them, isn't slowed. Set `max_added`, or call `wait_until_idle` now and then.
+- **Going on after a finish.** An end isn't due until the message in hand is done. So jobs that finish themselves, add the next and then sleep take memory for as long as they sleep.
+
 ### Edits for a program that was written before these
 
 - Put the role's type first in `Mailboxes<Role, State, Message>`.

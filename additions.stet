@@ -24,6 +24,9 @@ pub NotAdded<Role> is Shown {
 // Adds an actor as the last child of `parent`, without waiting, and returns an address that takes
 // mail at once. If it can't, the failure has the role. The other arguments are as in
 // `Tree.add_actor`.
+//
+// If more than 64 finished actors have yet to have their ends reported, the new one doesn't start
+// until the ends that are already due have been.
 pub fn add<Role: Owned, State: Owned, Message: Owned>(
   mail: port Mailboxes<Role, State, Message>,
   parent: Supervisor,
@@ -31,22 +34,32 @@ pub fn add<Role: Owned, State: Owned, Message: Owned>(
   capacity: Capacity = 1024,
   is_temporary: Bool = false,
 ) -> Address fails NotAdded<Role> {
-  actor = mail.enroll(0, parent, role, capacity, is_temporary) catch refused {
+  (actor, is_held) = mail.enroll(0, parent, role, capacity, is_temporary) catch refused {
     if refused.reason is :stopped { close_all(mail) }
     fail refused
   }
 
   catch_up(mail)
-  mail.open(key_of(actor), actor, capacity)
+  mail.open(key_of(actor), actor, capacity, is_held)
   actor
 }
 
-// A restart or a stop can come upon an added actor before `add` has opened its slot.
+// Lets an actor start if it's still held back.
+fn let_start<Role: Owned, State: Owned, Message: Owned>(
+  mail: port Shard<Role, State, Message>,
+  actor: Address,
+) {
+  ensure_slot(mail, actor)
+  mail.let_start(key_of(actor), actor)
+}
+
+// A restart, a stop or the end of a hold can come upon an added actor before `add` has opened its
+// slot. None of those leaves it held.
 fn ensure_slot<Role: Owned, State: Owned, Message: Owned>(
   mail: port Shard<Role, State, Message>,
   actor: Address,
 ) {
   if not actor.is_built() and mail.capacity_of(0, actor) is some(capacity) {
-    mail.open(key_of(actor), actor, capacity)
+    mail.open(key_of(actor), actor, capacity, false)
   }
 }

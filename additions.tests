@@ -278,7 +278,7 @@ test "a restart or a stop completes an add or a finish that has yet to reach its
     send(Mail, quitter, :note(numbered(2)))
     run_plodding(tree, () => {
       _ = tasks.sleep(500ms)
-      newcomer = Mail.enroll(0, tree.root(), :plain, 1, false)
+      (newcomer, _) = Mail.enroll(0, tree.root(), :plain, 1, false)
       expect Mail.strike_off(0, quitter)
       if is_stop {
         tasks.limit_waits(0s, () => shut_down(Mail))
@@ -379,4 +379,92 @@ test "however jobs end and however slowly that's reported, they hold up no memor
   ends = Witness.so_far().events
   expect ends.size == job_count - if job_end is :by_its_successor { stream_count } else { 0 }
   expect Set.of(ends.map(end => "{end}")).size == ends.size
+}
+
+// Adds this many actors, and finishes them.
+fn add_ends(parent: Supervisor, count: Size) {
+  for actor in List.filled_by(count, _ => add_plain(parent)) { expect finish(Mail, actor) }
+}
+
+// Adds an actor with one note, which it hears as soon as it has started.
+fn add_hearer(parent: Supervisor) -> Address {
+  actor = add_plain(parent)
+  expect refusal_of(actor) is none
+  actor
+}
+
+test "an actor that's added behind more than 64 ends waits for those, and no other actor does" {
+  (tree, _) = flat_tree(each(0, block_size))
+  (root, end_count, began) = (tree.root(), each(64, 65), Clock.monotonic())
+  with Mail = Mailboxes<Role, Memory, Letter>.of(tree) {
+    early = add_hearer(root)
+    add_ends(root, end_count)
+    late = add_hearer(root)
+    run_with_slow_reports(tree, () => {
+      expect tasks.sleep(500ms) == :woke and refusal_of(early) is none
+      add_ends(root, 100)
+    })
+
+    late_time = if end_count > 64 { 1s * end_count } else { 0s }
+    expect times_heard(began).sorted_by(it => it.0 == late)
+      == [(early, 0s), (early, 500ms), (late, late_time)]
+  }
+}
+
+test "finished actors that are still waiting don't keep a new one from starting" {
+  (tree, sleepers) = flat_tree(100)
+  began = Clock.monotonic()
+  with Mail = Mailboxes<Role, Memory, Letter>.of(tree) {
+    for actor in sleepers { send(Mail, actor, :slow_note(numbered(1))) }
+    run_plodding(tree, () => {
+      _ = tasks.sleep(100ms)
+      for actor in sleepers { expect finish(Mail, actor) }
+      for _ in 0..2 {
+        _ = tasks.sleep(100ms)
+        tasks.each_index(2, _ => { _ = add_hearer(tree.root()) })
+      }
+    })
+  }
+
+  expect times_heard(began)[..5].map(it => it.1) == [300ms, 300ms, 400ms, 400ms, 1s]
+}
+
+test "an actor that's held back can be finished, restarted or stopped like any other" {
+  var (tree, built) = flat_tree(1, Policy { strategy: :one_for_all })
+  root = tree.root()
+  with Mail = Mailboxes<Role, Memory, Letter>.of(tree) {
+    add_ends(root, 65)
+    (quitter, stayer) = (add_hearer(root), add_hearer(root))
+    expect finish(Mail, quitter)
+    is_stop = each(false, true)
+    if is_stop {
+      tasks.limit_waits(0s, () => shut_down(Mail))
+    } else {
+      pass_on(built[0], :poison(0s))
+    }
+
+    run_with_slow_reports(tree, () => {})
+
+    events = Witness.so_far().events
+    expect events.has(returned(quitter, 0)) and events.count(event => event is :ended(_)) == 66
+    expect events.has(returned(stayer, 0, :stopped)) == is_stop
+    expect start_counts([quitter]) == [0] and numbers_heard(stayer).size == Int(not is_stop)
+    expect is_stop or restarts_reported() == [[built[0], stayer]]
+  }
+}
+
+test "a restart starts an actor that's held back, and the end of its hold doesn't start it again" {
+  (tree, built) = flat_tree(1, Policy { strategy: :one_for_all })
+  began = Clock.monotonic()
+  with Mail = Mailboxes<Role, Memory, Letter>.of(tree) {
+    add_ends(tree.root(), 1)
+    send(Mail, built[0], :poison(100ms))
+    run_with_slow_reports(tree, () => {
+      _ = tasks.sleep(500ms)
+      add_ends(tree.root(), 65)
+      newcomer = add_hearer(tree.root())
+      expect wait_until_idle(Mail) and start_counts([newcomer]) == [1]
+      expect times_heard(began) == [(newcomer, 3s)]
+    })
+  }
 }

@@ -19,7 +19,7 @@ internal fn Shard.swap_role(edit self, _key: Int, actor: Address, take role: Rol
   @register.swap_role(actor, role)
 }
 
-// Decides that an actor is added. Its shard has yet to be told.
+// Decides that an actor is added, and whether it's held back. Its shard has yet to be told.
 internal fn Shard.enroll(
   edit self,
   _key: Int,
@@ -27,7 +27,7 @@ internal fn Shard.enroll(
   take role: Role,
   capacity: Capacity,
   is_temporary: Bool,
-) -> Address fails NotAdded<Role> {
+) -> (Address, Bool) fails NotAdded<Role> uses tasks {
   // It's refused for the first reason that applies, and then hands back the role.
   claim if not (old @register).added.has_supervisor(parent) {
     fails NotAdded { reason: :no_such_supervisor, .. }
@@ -36,12 +36,18 @@ internal fn Shard.enroll(
   } else if not (old @register).added.has_room_under(parent) {
     fails NotAdded { reason: :at_limit, .. }
   } else {
-    succeeds and @register.has(result) and @register.added.parent_of(result) == parent
+    succeeds and @register.has(result.0) and @register.added.parent_of(result.0) == parent
   }
 
   claim if succeeds {
-    @register.is_temporary(result) == is_temporary
-      and @register.added.capacity_of(result) == capacity
+    @register.is_temporary(result.0) == is_temporary
+      and @register.added.capacity_of(result.0) == capacity
+  }
+
+  // It's held back exactly when too many are leaving, and then it's listed for the supervisors.
+  claim if succeeds {
+    result.1 == ((old @register).leaving_count > registers.max_leaving)
+      and @register.held == (old @register).held + if result.1 { [result.0] } else { [] }
   }
 
   claim if fails NotAdded { role: returned, .. } {
@@ -49,7 +55,19 @@ internal fn Shard.enroll(
   }
 
   if @refusal_under(parent) is some(reason) { fail NotAdded { parent, role, reason } }
-  @register.enroll(parent, role, capacity, is_temporary)
+  actor = @register.enroll(parent, role, capacity, is_temporary)
+  is_held = @register.hold_if_behind(actor)
+
+  // The supervisors may be asleep, if all that are leaving still have something in hand.
+  if is_held and @register.held.size == 1 { @schedule.end.notify.wake_all() }
+  (actor, is_held)
+}
+
+// Returns the actors that have been held back since the last call.
+internal fn Shard.take_held(edit self, _key: Int) -> List<Address> {
+  claim result == (old @register).held and @register.held.size == 0
+
+  @register.take_held()
 }
 
 fn Shard.refusal_under(self, parent: Supervisor) -> Refusal? {

@@ -164,8 +164,13 @@ pub port type Shard<Role: Owned, State: Owned, Message: Owned> {
   claim every method except [restart, finish, open] {
     every at, before in old @slots {
       (before.life is not :paused or @slots[at].life is :paused)
-        and (before.life is :starting or @slots[at].life is not :starting)
+        and (before.life is :held | :starting or @slots[at].life is not :starting)
     }
+  }
+
+  // An actor is only held back as it's added, so never once it has started.
+  claim every method except [open] {
+    every at, before in old @slots { before.life is :held or @slots[at].life is not :held }
   }
 
   // A turn can rely on the count of interruptions to tell it when to look.
@@ -180,6 +185,7 @@ pub port type Shard<Role: Owned, State: Owned, Message: Owned> {
   claim every method except [
     add,
     open,
+    let_start,
     deliver,
     deliver_or_join_line,
     next_turn,
@@ -258,7 +264,8 @@ fn Shard.add(edit self, take slot: Slot<State, Message>) {
 }
 
 // Gives an added actor its slot, unless it has had it already. Slots may be opened in any order.
-internal fn Shard.open(edit self, _key: Int, actor: Address, capacity: Capacity) uses tasks {
+internal fn Shard.open(edit self, _key: Int, actor: Address, capacity: Capacity, is_held: Bool)
+    uses tasks {
   spec at = position_of(actor)
 
   require not actor.is_built()
@@ -266,7 +273,7 @@ internal fn Shard.open(edit self, _key: Int, actor: Address, capacity: Capacity)
   claim if (old self).knows(actor) {
     identical(self, old self)
   } else {
-    @slots[at].is_new(actor, capacity)
+    @slots[at].is_new(actor, capacity, is_held)
   }
 
   claim every other, slot in old @slots { other == at or identical(@slots[other], slot) }
@@ -274,8 +281,29 @@ internal fn Shard.open(edit self, _key: Int, actor: Address, capacity: Capacity)
   if @knows(actor) { return }
   while @slots.size <= position_of(actor) { @slots.push(Slot.vacant()) }
   edit slot = @slots[position_of(actor)]
-  slot.open(actor, capacity)
+  slot.open(actor, capacity, is_held)
   @schedule.update(edit slot, was_idle: true)
+  @schedule.offer_work()
+}
+
+// This does nothing if a finish or a restart has come to the actor first.
+internal fn Shard.let_start(edit self, _key: Int, actor: Address) uses tasks {
+  spec at = position_of(actor)
+
+  claim if (old @slots)[at].address == actor and (old @slots)[at].life is :held {
+    @slots[at].is_ready() and @slots[at].life is :starting
+  } else {
+    identical(self, old self)
+  }
+
+  claim @slots[at].has_state_of((old @slots)[at])
+  claim identical(@slots[at].waiting(), (old @slots)[at].waiting())
+  claim differ_only_at(at, @slots, old @slots)
+
+  edit slot = @slots[position_of(actor)]
+  if slot.address != actor or slot.life is not :held { return }
+  slot.let_start()
+  @schedule.update(edit slot, was_idle: false)
   @schedule.offer_work()
 }
 
@@ -322,7 +350,7 @@ spec fn has_new_slot<Role: Owned, State: Owned, Message: Owned>(
 ) -> Bool {
   shards.get(key_of(actor) % max_shards) is some(shard)
     and shard.slots.get(position_of(actor)) is some(slot)
-    and slot.is_new(actor, capacity)
+    and slot.is_new(actor, capacity, is_held: false)
 }
 
 // Every address leads to a shard that's in use, and two only share a slot if they share an index.

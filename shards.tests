@@ -78,17 +78,17 @@ test "a slot's next actor gets nothing that was meant for the last, however late
   var (shard, _) = started(0)
   (first, second) = (Address.new(1, 1), Address.new(1, 2))
   expect shard.deliver(0, first, "early")?.reason == :no_such_actor
-  shard.open(0, first, 1)
+  shard.open(0, first, 1, is_held: false)
   expect shard.deliver(0, first, "a") is none
   :in_line(ticket) = shard.deliver_or_join_line(0, first, "b") else panic("the mailbox is full")
 
   // It's still in the queue, and its sender is still in line.
   shard.finish(0, first)
   expect shard.take_ends(0) == [first] and shard.begin_end(0, first).1.size() == 1
-  shard.open(0, second, 1)
+  shard.open(0, second, 1, is_held: false)
   expect shard.deliver(0, second, "c") is none
 
-  shard.open(0, first, 1)
+  shard.open(0, first, 1, is_held: false)
   shard.pause(0, first, 1)
   shard.finish(0, first)
   expect shard.deliver(0, first, "d")?.reason == :finished

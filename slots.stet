@@ -6,11 +6,12 @@
 import ./mailboxes { Mailbox }
 import ./trees { Address, Capacity }
 
+// - `held`: it has just been added, and gets no turn until some earlier ends have been reported.
 // - `starting`: its next turn drops its state, and makes a new one.
 // - `paused`: it gets no turn until it's restarted. It failed, or a supervisor has named it.
 // - `finished`: it gets no more turns, and its end is still to be reported.
 // - `gone`: it was finished, and its state and mail are taken away. The slot is free for another.
-internal type Life = starting | live | paused | finished | gone
+internal type Life = held | starting | live | paused | finished | gone
 
 internal type Slot<State: Owned, Message: Owned> {
   pub readonly address: Address,
@@ -24,6 +25,7 @@ internal type Slot<State: Owned, Message: Owned> {
 }
   // While an actor runs, there's no state here to run it with. Between turns, a live one has one.
   claim if @is_running { @state is none } else if @life is :live { @state is not none }
+  claim if @life is :held { not @is_running }
   claim if @life is :gone { not @is_running and @state is none and @waiting().size == 0 }
 
   claim every method except [open] { @address == old @address and @capacity == old @capacity }
@@ -38,8 +40,13 @@ internal type Slot<State: Owned, Message: Owned> {
   claim every method except [restart, finish] {
     if old @life is :paused { @life is :paused }
   }
-  claim every method except [restart, open] {
+  claim every method except [restart, open, let_start] {
     if @life is :starting { old @life is :starting }
+  }
+
+  // An actor is only held as it's added, so never once it has started.
+  claim every method except [open] {
+    if @life is :held { old @life is :held }
   }
 
   // Nothing brings a finished actor back.
@@ -75,12 +82,21 @@ internal fn Slot.vacant() -> Slot<State, Message> {
 }
 
 // Gives a free slot to a new actor, which inherits nothing but any place in the queue.
-internal fn Slot.open(edit self, address: Address, capacity: Capacity) {
+internal fn Slot.open(edit self, address: Address, capacity: Capacity, is_held: Bool) {
   require @life is :gone
 
-  claim @address == address and @capacity == capacity and @life is :starting and @last_restart == 0
+  claim @is_new(address, capacity, is_held) and @last_restart == 0
 
-  (@address, @capacity, @last_restart, @life) = (address, capacity, 0, :starting)
+  (@address, @capacity, @last_restart) = (address, capacity, 0)
+  @life = if is_held { :held } else { :starting }
+}
+
+internal fn Slot.let_start(edit self) {
+  proved require @life is :held
+
+  claim @life is :starting
+
+  @life = :starting
 }
 
 // Whether this is that actor's slot, and the actor isn't finished.
@@ -88,7 +104,7 @@ internal fn Slot.serves(self, actor: Address) -> Bool { @address == actor and no
 
 // Whether the actor is waiting for a thread.
 internal fn Slot.is_ready(self) -> Bool {
-  claim result == not (@is_running or @life is :paused or @is_finished() or @is_idle())
+  claim result == not (@is_running or @life is :held | :paused or @is_finished() or @is_idle())
 
   not @is_running and (@life is :starting or (@life is :live and @mailbox.size() > 0))
 }
@@ -218,10 +234,10 @@ internal fn Slot.vacate(edit self) -> (State?, Mailbox<Message>) {
 // The messages that haven't been lent to a turn, oldest first.
 internal spec fn Slot.waiting(self) -> [Message] { @mailbox.messages() }
 
-internal spec fn Slot.is_new(self, actor: Address, capacity: Capacity) -> Bool {
+internal spec fn Slot.is_new(self, actor: Address, capacity: Capacity, is_held: Bool) -> Bool {
   @address == actor
     and @capacity == capacity
-    and @life is :starting
+    and @life == (if is_held { Life.held } else { Life.starting })
     and not @is_running
     and @state is none
     and @waiting().size == 0

@@ -107,15 +107,18 @@ fn supervise<Role: Owned, State: Owned, Message: Owned, Failure: Owned>(
   claim if fails { last judge returned some(ruling) and ruling.plan is none }
 
   // The shards are asked for ends once in each pass over the queue, so failures can't starve those.
-  var left_in_pass = 0
+  // The actors that were held back before a pass start after it, so jobs can't outrun their ends.
+  var left_in_pass = 0, held = List<Address>()
   while tasks.may_wait() and not mail.has_closed(0) {
     if left_in_pass == 0 {
+      for actor in held { let_start(mail, actor) }
+      held = mail.take_held(0)
       gather_ends(mail, Incidents<Failure>.add_ends)
       left_in_pass = Incidents<Failure>.count()
     }
 
     if left_in_pass == 0 {
-      _ = news.wait()
+      if held.is_empty() { _ = news.wait() }
       continue
     }
 

@@ -115,6 +115,8 @@ An actor takes memory until its end is reported, and ends are reported one at a 
 
 It takes mail meanwhile, and neither `add` nor `finish` waits. Built actors, restarts and actors that have started are never held back. A stream of jobs then has room for about 64 actors plus three for each job that's going at once, so allow that much in `max_added`. A restart waits behind no more ends than that.
 
+If `report` waits for room at an actor that's held back, that actor starts at once. But `report` mustn't wait for one in any other way, such as through an actor that's waiting for room there, since neither would go on until a timeout.
+
 The rule can't bound these two uses:
 - **Finishing actors that haven't started.** A loop that adds actors and finishes them itself, without waiting to hear from them, isn't slowed. Set `max_added`, or call `wait_until_idle` now and then.
 - **Going on after a finish.** An end isn't due until the message in hand is done. So jobs that finish themselves, add the next and then sleep take memory for as long as they sleep.

@@ -6,6 +6,7 @@ pub module
 part additions, decisions, delays, endings, schedules, shards, supervisors, workers
 
 import cores
+import runtime
 import tasks
 import ./interruptions
 import ./lines { Lines }
@@ -32,6 +33,8 @@ pub type Restart = supervision.Restart
 // Holds the actors' states and messages, and the roles of added ones. Make a locked port from it,
 // provide that with `of`, and pass the port to this module's functions.
 pub type Mailboxes<Role: Owned, State: Owned, Message: Owned> = Shard<Role, State, Message>
+
+const supervisors_core = 1
 
 // A program can have 256 threads, and the pool isn't given the caller's or the supervisors'.
 pub type ThreadCount = Int where 1 <= it <= 254
@@ -79,6 +82,8 @@ pub fn send_when_room<Role: Owned, State: Owned, Message: Owned>(
     :accepted => return
     :refused(letter) => letter
     :in_line(ticket) => {
+      // An actor that's held back is waiting for `report`, so `report` mustn't wait for it in turn.
+      if runtime.read(:core) == supervisors_core { mail.let_start(key, to) }
       in_time = ticket.notify.wait_until(timeout, () => mail.is_wait_over(key, ticket))
       unsent = mail.leave_line(key, ticket) else return
       reason: Reason = if not in_time {
@@ -184,7 +189,8 @@ pub fn run<Role: Owned, State: Owned, Message: Owned, Failure: Copy + Owned>(
         close_all(mail)
         news.wake_all()
       }
-      1 => as_cleanup(() => supervise(mail, tree, news, report))  // So `report` outlasts a cancel.
+      // This is a cleanup so that `report` outlasts a cancel.
+      actors.supervisors_core => as_cleanup(() => supervise(mail, tree, news, report))
       else => {
         first_key = (core - 2) * shards_in_use(mail) / options.threads
         work(mail, first_key, options.batch_size, (edit turn, interruption_count) => {

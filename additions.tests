@@ -468,3 +468,36 @@ test "a restart starts an actor that's held back, and the end of its hold doesn'
     })
   }
 }
+
+test "a report that waits for room is served, even by an actor that was added behind its own end" {
+  (tree, _) = flat_tree(each(0, block_size))
+  began = Clock.monotonic()
+  sim.set_max_delay(0ms)
+  with Mail = Mailboxes<Role, Memory, Letter>.of(tree) {
+    early = add(Mail, tree.root(), :plain, capacity: 1)
+    add_ends(tree.root(), 100)
+    late = add(Mail, tree.root(), :plain, capacity: 1)
+    listener = each(early, late)
+    _ = tasks.all(
+      () => run(Mail, tree, start, receive, (take _event) => {
+        send_when_room(Mail, listener, :note(numbered(0)), 1m) catch refused { panic("{refused}") }
+      }),
+      () => shut_down(Mail),
+    )
+
+    expect numbers_heard(listener).size == 100 and Clock.monotonic() - began < 1s
+  }
+}
+
+test "no other sender that waits for room makes an actor start before its turn" {
+  (tree, _) = flat_tree(0)
+  began = Clock.monotonic()
+  with Mail = Mailboxes<Role, Memory, Letter>.of(tree) {
+    add_ends(tree.root(), 65)
+    late = add(Mail, tree.root(), :plain, capacity: 1)
+    run_with_slow_reports(tree, () => {
+      for number in 0..2 { send_when_room(Mail, late, :note(numbered(number)), forever) }
+      expect Clock.monotonic() - began == 65s
+    })
+  }
+}

@@ -112,13 +112,61 @@ fn Check.run(self) {
       () => @drive(slow, senders, other),
     )
 
-    taken = Clock.monotonic() - (Witness.so_far().canceled_at else panic("the run ended by itself"))
+    taken = time_since_cancel()
     Console.print("{@name}: the run returned {taken} after the cancel")
     if taken > max_stop_time { panic("the senders held up the end of the run") }
     if Witness.so_far().settled != @delayed { panic("a message vanished") }
   }
 }
 
+// How a wait for room can end without any. A timeout ends it as a cancel does.
+type Ending = cancel | finish | stop
+
+const quitter_count = 5000
+const max_gap = 200
+
+// A cost that grew with the line, which has about 500,000, would make this take seconds.
+const max_time_to_quit = 500ms
+
+// Senders join a line at drawn places among delayed messages, and then all of them give up.
+fn Ending.check_quitters(self) {
+  var tree = Tree<Int>.new()
+  to = tree.add_actor(tree.root(), sink, capacity: 1)
+  with Witness = Tally {}, Mail = actors.Mailboxes<Int, Int, Int>.of(tree) {
+    post(to, 0, 0s)
+    tasks.cancel_when(
+      () => tasks.each_index(quitter_count, number => {
+        for _ in 0..Random.below(max_gap) { post(to, 0, 1us) }
+        Witness.begin_wait()
+        actors.send_when_room(Mail, to, number, forever) catch refused {
+          if refused.message == number { Witness.refuse(0s) }
+        }
+      }),
+      () => {
+        while Witness.so_far().waiting < quitter_count and tasks.sleep(1ms) is :woke {}
+        Witness.cancel(Clock.monotonic())
+        match self {
+          :cancel => return
+          :finish => actors.finish(Mail, to)
+          :stop => tasks.limit_waits(0s, () => actors.shut_down(Mail))
+        }
+
+        _ = tasks.sleep(1m)
+      },
+    )
+
+    taken = time_since_cancel()
+    Console.print("{quitter_count} senders gave up in {taken}, after a {@name}")
+    if Witness.so_far().refused != quitter_count { panic("a sender didn't get its message back") }
+    if taken > max_time_to_quit { panic("giving up takes longer in a long line") }
+  }
+}
+
+fn time_since_cancel() -> Duration {
+  Clock.monotonic() - (Witness.so_far().canceled_at else panic("nothing was canceled"))
+}
+
 fn main() {
+  for ending in Ending.all { ending.check_quitters() }
   for check in Check.all { check.run() }
 }

@@ -18,6 +18,7 @@
 11. Memory follows the most unfinished actors that there have been at once, however short their jobs are, apart from the two uses that README.md names. An add or a finish never waits, and takes about as long however many siblings there are.
 12. A delayed message is never handled before its delay is over.
 13. A program that sends no delayed message behaves as it would without them, and is as fast.
+14. Giving up a wait for room takes about as long however many are in line.
 
 ## Other rules that a user would notice
 - A panic isn't a reported failure, and ends the program.

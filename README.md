@@ -146,7 +146,7 @@ An actor that has ended leaves its memory to the next that's added, so two milli
 
 The whole life of an added actor, with one message, takes about 1,900 ns on one thread and 2,700 on four. More threads don't help, since adds and finishes share one lock and ends are reported one at a time. Finishing one and adding another took 2,600 ns among a thousand siblings, and 3,200 among a million. A restart holds that lock while it lists its actors, which holds up the other threads for about 15 ms if there are a million. An add or a finish that comes just then also helps to pause them.
 
-A waiting actor takes about 3.4 KB more, besides what its behavior holds, and that's freed for reuse when its turn ends. It can be about 16 KB for one that goes on waiting while thousands of other waits come and go on its thread. Only memory limits their number, and a million at once took 3.2 GB. But a sender that gives up waiting for room takes time in proportion to those ahead of it. So canceling 10,000 that wait for one mailbox took under 0.1 s, and 100,000 took 5 s.
+A waiting actor takes about 3.4 KB more, besides what its behavior holds, and that's freed for reuse when its turn ends. It can be about 16 KB for one that goes on waiting while thousands of other waits come and go on its thread. Only memory limits their number, and a million at once took 3.2 GB. Giving up a wait for room takes about as long however many are in line, which was 2,000 ns among half a million. A canceled run with 100,000 senders in one line returned in 0.15 s.
 
 These are nanoseconds a message on four cores, as the median of nine runs of `stet build bench/main.stet -o tmp/bench && tmp/bench`. A turn that waits costs about 1,500 more. Side by side with the version before `add` and `finish`, on a noisy machine, one token between two actors is 5 to 25% slower, and the other loads are within 5% or faster.
 

@@ -8,6 +8,7 @@
 // A line belongs to an address and not to a slot, since a finished actor's senders may still be in
 // it when the slot has gone to another.
 
+import sorted { Entry, SortedMap }
 import tasks
 import ./mailboxes { Mailbox }
 import ./slots { Slot }
@@ -22,16 +23,78 @@ fn Ticket.wake(self) {
 
 internal data Sender<Message: Owned> { ticket: Ticket, message: Message }
 
+// One mailbox's senders, by ticket number. So one can leave however many are ahead or behind.
+type Line<Message: Owned> { by_number: SortedMap<Int, Sender<Message>> = SortedMap.new() }
+  claim @by_number.is_valid()
+  claim every it in @by_number.entries() { it.key == it.value.ticket.number }
+
+fn Line.is_empty(self) -> Bool {
+  claim result == (@senders().size == 0)
+
+  @by_number.is_empty()
+}
+
+fn Line.first_number(self) -> Int? {
+  claim (result is none) == (@senders().size == 0)
+  claim if result is some(number) { number == @senders()[0].ticket.number }
+  claim every sender in @senders() { result is some(number) and number <= sender.ticket.number }
+
+  @by_number.first()?.key
+}
+
+fn Line.push(edit self, take sender: Sender<Message>) {
+  proved require every earlier in @senders() { earlier.ticket.number < sender.ticket.number }
+
+  claim identical(@senders(), (old self).senders() + [old sender])
+
+  _ = @by_number.put(sender.ticket.number, sender)
+}
+
+fn Line.pop(edit self) -> Sender<Message>? {
+  spec before = (old self).senders()
+
+  claim if result is some(sender) {
+    before.size > 0 and identical(sender, before[0]) and identical(@senders(), before[1..])
+  } else {
+    before.size == 0 and @senders().size == 0
+  }
+
+  take (try @by_number.pop_first()).value
+}
+
+fn Line.remove(edit self, number: Int) -> Sender<Message>? {
+  spec before = (old self).senders()
+
+  claim if result is some(gone) {
+    any place, sender in before {
+      sender.ticket.number == number
+        and identical(sender, gone)
+        and identical(@senders(), before.without(place))
+    }
+  } else {
+    identical(@senders(), before) and every sender in before { sender.ticket.number != number }
+  }
+
+  @by_number.remove(number)
+}
+
+fn Line.wake(self) {
+  claim every sender in @senders() { was_woken(sender) }
+
+  for it in @by_number.iter() { it.value.ticket.wake() }
+}
+
+spec fn Line.senders(self) -> [Sender<Message>] { @by_number.entries().map(it => it.value) }
+
 // A mailbox has no entry while nobody is waiting for it.
 internal type Lines<Message: Owned> {
-  by_actor: Map<Address, Deque<Sender<Message>>> = Map(),
+  by_actor: Map<Address, Line<Message>> = Map(),
   ticket_count: Size = 0,
 }
-  claim every _, line in @by_actor { line.size > 0 }
+  claim every _, line in @by_actor { line.senders().size > 0 }
   claim every _, line in @by_actor {
-    every sender in line { sender.ticket.number < @ticket_count }
+    every sender in line.senders() { sender.ticket.number < @ticket_count }
   }
-  claim every _, line in @by_actor { is_in_order(line.items()) }
 
 internal fn Lines.new() -> Lines<Message> {
   claim every to: Address { result.senders(to).size == 0 }
@@ -49,7 +112,7 @@ internal fn Lines.join(edit self, to: Address, take message: Message, is_delayed
 
   ticket = Ticket { to, number: @ticket_count, notify: tasks.Notify.new(), is_delayed }
   @ticket_count += 1
-  @by_actor.get_or_insert(to, Deque()).push_back(Sender { ticket, message })
+  @by_actor.get_or_insert(to, Line {}).push(Sender { ticket, message })
   ticket
 }
 
@@ -57,21 +120,18 @@ internal fn Lines.join(edit self, to: Address, take message: Message, is_delayed
 internal fn Lines.has_passed(self, ticket: Ticket) -> Bool {
   claim result == every sender in @senders(ticket.to) { sender.ticket.number > ticket.number }
 
-  first = (@by_actor.get(ticket.to) else return true).first() else return true
-  first.ticket.number > ticket.number
+  first = (@by_actor.get(ticket.to) else return true).first_number() else return true
+  first > ticket.number
 }
 
 // Takes a sender's message back, unless it has gone into the mailbox.
 internal fn Lines.leave(edit self, ticket: Ticket) -> Message? {
   claim @has_given_back(result, ticket, old self)
 
-  if @has_passed(ticket) { return none }
-  line = try @by_actor.get(ticket.to)
-  for place, sender in line {
-    if sender.ticket.number == ticket.number { return @remove(ticket.to, place).message }
-  }
-
-  none
+  edit line = try @by_actor.get(ticket.to)
+  sender = try line.remove(ticket.number)
+  if line.is_empty() { _ = @by_actor.swap_remove(ticket.to) }
+  take sender.message
 }
 
 // Moves messages from the front of a slot's line into its mailbox, for as long as there's room.
@@ -86,12 +146,11 @@ internal fn Lines.admit<Message: Owned, State: Owned>(edit self, edit slot: Slot
   claim identical(slot.waiting() + @messages(to), mail) and slot.differs_only_in_mail(old slot)
   claim @senders(to).size == 0 or not slot.has_room()
 
-  while slot.has_room() and @by_actor.has(slot.address) {
+  while slot.has_room() and take @pop(slot.address) is some(Sender { ticket, message }) {
     // Each pass only moves the boundary between the mailbox and its line.
     invariant identical(slot.waiting() + @messages(to), mail)
       and slot.differs_only_in_mail(old slot)
 
-    Sender { ticket, message } = @remove(slot.address, 0)
     slot.accept(message)
     ticket.wake()
   }
@@ -106,24 +165,19 @@ internal fn Lines.take_delayed(edit self, to: Address, edit unread: Mailbox<Mess
   claim identical(@senders(to), waiting_among(whole)) and @differs_only_at(to, old self)
 
   var line = @by_actor.swap_remove(to) else return
-  var others = Deque<Sender<Message>>()
-  while take line.pop_front() is some(sender) {
-    invariant line.size <= whole.size and identical(line.items(), whole[whole.size - line.size..])
-    invariant identical(others.items(), waiting_among(whole[..whole.size - line.size]))
-    invariant identical(
-      unread.messages(),
-      (old unread).messages() + delayed_among(whole[..whole.size - line.size]),
-    )
-    invariant is_in_order(others.items()) and every earlier in others {
+  var others = Line<Message> {}
+  spec var done = 0
+  while take line.pop() is some(sender) {
+    invariant 0 <= done <= whole.size and identical(line.senders(), whole[done..])
+    invariant identical(others.senders(), waiting_among(whole[..done]))
+    invariant identical(unread.messages(), (old unread).messages() + delayed_among(whole[..done]))
+    invariant every earlier in others.senders() {
       earlier.ticket.number < @ticket_count
-        and every later in line { earlier.ticket.number < later.ticket.number }
+        and every later in line.senders() { earlier.ticket.number < later.ticket.number }
     }
 
-    if sender.ticket.is_delayed {
-      unread.push(take sender.message)
-    } else {
-      others.push_back(sender)
-    }
+    spec done += 1
+    if sender.ticket.is_delayed { unread.push(take sender.message) } else { others.push(sender) }
   }
 
   if not others.is_empty() { @by_actor[to] = others }
@@ -132,7 +186,7 @@ internal fn Lines.take_delayed(edit self, to: Address, edit unread: Mailbox<Mess
 internal fn Lines.wake(self, to: Address) uses tasks {
   claim every sender in @senders(to) { was_woken(sender) }
 
-  if @by_actor.get(to) is some(line) { wake_each(line) }
+  if @by_actor.get(to) is some(line) { line.wake() }
 }
 
 internal fn Lines.wake_all(self) uses tasks {
@@ -140,32 +194,29 @@ internal fn Lines.wake_all(self) uses tasks {
     every sender in @senders(to) { was_woken(sender) }
   }
 
-  for _, line in @by_actor { wake_each(line) }
+  for _, line in @by_actor { line.wake() }
 }
 
-fn wake_each<Message: Owned>(line: Deque<Sender<Message>>) {
-  claim every sender in line { was_woken(sender) }
+fn Lines.pop(edit self, to: Address) -> Sender<Message>? {
+  spec before = (old self).senders(to)
 
-  for sender in line { sender.ticket.wake() }
-}
+  claim if result is some(sender) {
+    before.size > 0 and identical(sender, before[0]) and identical(@senders(to), before[1..])
+  } else {
+    before.size == 0 and @senders(to).size == 0
+  }
 
-fn Lines.remove(edit self, to: Address, place: Size) -> Sender<Message> {
-  proved require place < @senders(to).size
-
-  claim identical(result, (old self).senders(to)[place])
-  claim identical(@senders(to), (old self).senders(to).without(place))
   claim @differs_only_at(to, old self)
 
-  edit line = @by_actor[to]
-  proof stays_in_order(line.items(), place)
-  sender = line.remove(place)
+  edit line = try @by_actor.get(to)
+  sender = line.pop()
   if line.is_empty() { _ = @by_actor.swap_remove(to) }
   sender
 }
 
 // The line for this actor's mailbox, from its front.
 internal spec fn Lines.senders(self, to: Address) -> [Sender<Message>] {
-  if @by_actor.get(to) is some(line) { line.items() } else { [] }
+  if @by_actor.get(to) is some(line) { line.senders() } else { [] }
 }
 
 internal spec fn Lines.messages(self, to: Address) -> [Message] {
@@ -217,16 +268,4 @@ internal spec fn waiting_among<Message: Owned>(line: [Sender<Message>]) -> [Send
 
 internal spec fn was_woken<Message: Owned>(sender: Sender<Message>) -> Bool {
   Ticket.wake(sender.ticket) called
-}
-
-spec fn is_in_order<Message: Owned>(line: [Sender<Message>]) -> Bool {
-  every later in 0..line.size {
-    every earlier in 0..later { line[earlier].ticket.number < line[later].ticket.number }
-  }
-}
-
-proof fn stays_in_order<Message: Owned>(line: [Sender<Message>], place: Int) {
-  require is_in_order(line), 0 <= place < line.size
-
-  claim is_in_order(line.without(place))
 }

@@ -354,3 +354,107 @@ test "each actor hears what it accepted in the order that it fell due, and as so
     expect timeline(began).filter(it => actors[sendings[it.0].to] == actor) == expected
   }
 }
+
+// Runs a system with exact times, and returns how long it took.
+fn time_run(tree: Tree<Role>, act: concurrent fn(Address, Int), body: concurrent fn()) -> Duration {
+  sim.set_max_delay(0ms)
+  began = Clock.monotonic()
+  _ = tasks.all(
+    () => run(
+      Mail,
+      tree,
+      start,
+      (me, edit memory, take letter) => if letter is :note(note) {
+        hear(me, edit memory, note)
+        act(me, note.number)
+      },
+      Witness.reported,
+    ),
+    body,
+  )
+
+  Clock.monotonic() - began
+}
+
+fn shut_down_after(pause: Duration) {
+  _ = tasks.sleep(pause)
+  shut_down(Mail)
+}
+
+test "a tick that's due when a shutdown is called is handled, and the next is reported" {
+  (called_at, last, taken) = each((220ms, 3, 300ms), (250ms, 4, 400ms), (260ms, 4, 400ms))
+  (tree, actors) = flat_tree(each(1, block_size + 1))
+  to = actors[actors.size - 1]
+  with Mail = Mailboxes<Role, Memory, Letter>.of(tree) {
+    pass_on(to, :note(numbered(1)))
+    expect taken == simulate(
+      only: [],
+      () => time_run(
+        tree,
+        (me, number) => {
+          if number < 9 { send_note_after(me, number + 1, 50ms) }
+          _ = tasks.sleep(100ms)
+        },
+        () => shut_down_after(called_at),
+      ),
+    )
+  }
+
+  expect numbers_heard(to) == counting(1, last + 1)
+  expect Witness.so_far().events == [returned(to, last + 1, :stopped)]
+}
+
+test "a shutdown stops only messages that have a delay, and a wait for idleness stops none" {
+  (tree, actors) = flat_tree(1, capacity: 16)
+  (to, is_shutdown, began) = (actors[0], each(true, false), Clock.monotonic())
+  with Mail = Mailboxes<Role, Memory, Letter>.of(tree) {
+    for number in 1..=3 { pass_on(to, :note(numbered(number))) }
+    send_note_after(to, 9, 150ms)
+    taken = simulate(
+      only: [],
+      () => time_run(
+        tree,
+        (me, number) => {
+          if number == 2 { send_note_after(me, 4, 0s) }
+          _ = tasks.sleep(100ms)
+        },
+        () => {
+          _ = tasks.sleep(50ms)
+          if not is_shutdown {
+            expect wait_until_idle(Mail) and Clock.monotonic() - began == 500ms
+          }
+
+          shut_down(Mail)
+        },
+      ),
+    )
+
+    if is_shutdown {
+      expect numbers_heard(to) == [1, 2, 3, 4] and taken == 400ms
+      expect Witness.so_far().events == [returned(to, 9, :stopped)]
+    } else {
+      expect numbers_heard(to) == [1, 2, 3, 4, 9] and Witness.so_far().events.is_empty()
+    }
+  }
+}
+
+test "a thousand heartbeats only hold up a shutdown for those that are in hand" {
+  (tree, actors) = flat_tree(1000)
+  with Mail = Mailboxes<Role, Memory, Letter>.of(tree) {
+    for at, actor in actors { send_note_after(actor, 0, 1050us * at) }
+    taken = time_run(
+      tree,
+      (me, number) => {
+        _ = tasks.sleep(50ms)
+        if number < 9 { send_note_after(me, number + 1, 1s) }
+      },
+      () => shut_down_after(1500ms),
+    )
+
+    expect 1500ms <= taken <= 1550ms
+  }
+
+  Record { hearings, events, .. } = Witness.so_far()
+  ticks = hearings.group_by(hearing => hearing.actor)
+  expect events == actors.map(actor => returned(actor, ticks[actor].size, :stopped))
+}

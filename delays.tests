@@ -308,51 +308,84 @@ type OneOfTen = Int where 0 <= it <= 9
 // After `pause`, a note is sent to an actor with this delay. Both are counted in 40 ms.
 data Sending { pause: OneOfThree, to: OneOfThree, delay: OneOfTen }
 
+// Sends each in turn, and returns those that were accepted, with when each is due.
+fn send_each(sendings: [Sending], actors: [Address]) -> List<(Address, Int, Duration)> {
+  began = Clock.monotonic()
+  var kept = List<(Address, Int, Duration)>()
+  for number, sending in sendings {
+    if sending.pause > 0 { _ = tasks.sleep(40ms * sending.pause) }
+    (to, delay) = (actors[sending.to], 40ms * sending.delay)
+    if refusal_after(to, number, delay) is some(reason) {
+      expect (reason == :full and delay == 0s) or (reason == :stopped and Mail.has_closed(0))
+    } else {
+      kept.push((to, number, Clock.monotonic() - began + delay))
+    }
+  }
+
+  kept
+}
+
+// Compares a run with a plain model. Without a `shutdown_at`, it goes on until everything is due.
+fn check_sendings(
+  sendings: [Sending],
+  capacity: Capacity,
+  threads: ThreadCount,
+  run_at: Duration,
+  shutdown_at: Duration?,
+) {
+  (tree, all) = flat_tree(block_size + 1, capacity: capacity)
+  actors = [all[0], all[1], all[block_size]]
+  cutoff = shutdown_at else (80ms * sendings.size + 1s)
+  sim.set_max_delay(0ms)
+  began = Clock.monotonic()
+  (ended_at, accepted, _) = with Mail = Mailboxes<Role, Memory, Letter>.of(tree) {
+    tasks.all(
+      () => {
+        _ = tasks.sleep(run_at)
+        run(Mail, tree, start, plod, Witness.reported, Options { threads })
+        Clock.monotonic() - began
+      },
+      () => send_each(sendings, actors),
+      () => shut_down_after(cutoff),
+    )
+  }
+
+  var left = List<Event<Letter, Trouble>>(), idle_at = cutoff
+  for actor in actors {
+    var expected = List<(Int, Duration)>(), free_at = run_at
+    for (_, number, due) in accepted.filter(it => it.0 == actor).sorted_by(it => it.2) {
+      if due > cutoff and sendings[number].delay > 0 {
+        left.push(returned(actor, number, :stopped))
+      } else {
+        free_at = max(free_at, due) + 100ms
+        expected.push((number, free_at))
+      }
+    }
+
+    expect timeline(began).filter(it => actors[sendings[it.0].to] == actor) == expected
+    idle_at = max(idle_at, free_at)
+  }
+
+  expect Witness.so_far().events == left and ended_at == idle_at
+}
+
 test "each actor hears what it accepted in the order that it fell due, and as soon as it can" (
   sendings: List<Sending>,
   capacity: SmallCapacity,
   extra_threads: OneOfThree,
   run_delay: OneOfTen,
 ) {
-  (tree, all) = flat_tree(block_size + 1, capacity: capacity)
-  actors = [all[0], all[1], all[block_size]]
-  sim.set_max_delay(0ms)
-  began = Clock.monotonic()
-  (_, accepted) = with Mail = Mailboxes<Role, Memory, Letter>.of(tree) {
-    tasks.all(
-      () => {
-        _ = tasks.sleep(40ms * run_delay)
-        run(Mail, tree, start, plod, Witness.reported, Options { threads: 1 + extra_threads })
-      },
-      () => {
-        var kept = List<(Address, Int, Duration)>()
-        for number, sending in sendings {
-          if sending.pause > 0 { _ = tasks.sleep(40ms * sending.pause) }
-          (to, delay) = (actors[sending.to], 40ms * sending.delay)
-          if refusal_after(to, number, delay) is some(reason) {
-            expect reason == :full and delay == 0s
-          } else {
-            kept.push((to, number, Clock.monotonic() - began + delay))
-          }
-        }
+  check_sendings(sendings, capacity, 1 + extra_threads, 40ms * run_delay, none)
+}
 
-        _ = tasks.sleep(1s)
-        shut_down(Mail)
-        kept
-      },
-    )
-  }
-
-  expect Witness.so_far().events.is_empty()
-  for actor in actors {
-    var expected = List<(Int, Duration)>(), free_at = 40ms * run_delay
-    for (_, number, due) in accepted.filter(it => it.0 == actor).sorted_by(it => it.2) {
-      free_at = max(free_at, due) + 100ms
-      expected.push((number, free_at))
-    }
-
-    expect timeline(began).filter(it => actors[sendings[it.0].to] == actor) == expected
-  }
+test "whenever a shutdown is called, it waits for just what was due by then, and for plain mail" (
+  sendings: List<Sending>,
+  capacity: SmallCapacity,
+  extra_threads: OneOfThree,
+  run_delay: OneOfTen,
+  shutdown_delay: OneOfTen,
+) {
+  check_sendings(sendings, capacity, 1 + extra_threads, 40ms * run_delay, 60ms * shutdown_delay)
 }
 
 // Runs a system with exact times, and returns how long it took.

@@ -16,7 +16,7 @@
 9. A finished actor begins nothing after what it has in hand, and no restart brings it back. Its remaining mail is reported in order, and then its end, once, even if the system stops.
 10. An add or a finish that overlaps a restart or a stop counts as wholly before it or wholly after.
 11. Memory follows the most unfinished actors that there have been at once, however short their jobs are, apart from the two uses that README.md names. An add or a finish never waits, and takes about as long however many siblings there are.
-12. A delayed message is never handled before its delay is over.
+12. A delayed message is never handled before its delay is over, or at all if that's after `shut_down` was first called.
 13. A program that sends no delayed message behaves as it would without them, and is as fast.
 14. Giving up a wait for room takes about as long however many are in line.
 
@@ -51,5 +51,6 @@
 - A delayed message that falls due at a full mailbox joins that line. Only memory limits how many are pending or in line.
 - A delayed message is ahead of a plain one that's sent at the very moment that it falls due. From then on it also keeps the system from being idle, even if no thread has got to it.
 - At an end or a stop, an actor's mail is reported in the order that it would have been handled, so delayed messages that weren't due come last.
+- `shut_down` takes its moment at the first shard, and then tells the others one at a time, which usually takes microseconds. A message that a shard releases before it's told is still handled.
 - A cancel only ends a wait for room, so a canceled task can still send to a mailbox that has some.
 - Mailboxes serve one run. After it, every send fails with `:stopped`, and another `run` fails with `AlreadyRun`, as does one that's called while the first is still going. A first `run` on mailboxes that were already stopped starts nothing, reports their mail and succeeds.

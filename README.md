@@ -54,7 +54,7 @@ It prints 105 and then 101, since the failure in between gave the actor a fresh 
 | `add(Mail, parent, role, capacity, is_temporary)` | Adds an actor once the mailboxes exist, and returns its address. |
 | `finish(Mail, actor)` | Finishes any actor, and returns whether that took effect. |
 | `wait_until_idle(Mail)` | Waits until no actor has anything to do, and every end has been reported. |
-| `shut_down(Mail)` | Does that, and then ends `run`. For a deadline, call it inside `tasks.limit_waits`. |
+| `shut_down(Mail)` | Stops delayed messages from falling due, waits in the same way, and then ends `run`. For a deadline, call it inside `tasks.limit_waits`. |
 
 `run` has to be in main's own task, which includes the first function of a `tasks.all`. The last two calls are for other tasks: in `start`, `receive` or `report` they'd wait for themselves. States and messages are moved, so they may be large or `unique`, but the compiler refuses a type with a `cleanup`. An actor's failure can't be `unique`, so an actor that sends `unique` messages has to catch `Undelivered`.
 
@@ -72,8 +72,9 @@ actors.send_after(Mail, me, :try_again, 1s)
 ```
 
 - **It's refused** as a plain send is, if there's no such actor, the system has stopped or the actor is finished. A delay of zero or less makes it a plain send, which can also be refused as full.
-- **During its delay,** which counts from the call, it takes no room in the mailbox, and doesn't keep the system from being idle. So `shut_down` doesn't wait for it. A restart leaves it for the new state. It can't be canceled, and doesn't repeat.
+- **During its delay,** which counts from the call, it takes no room in the mailbox, and doesn't keep the system from being idle. A restart leaves it for the new state. It can't be canceled, and doesn't repeat.
 - **When it falls due,** it counts as sent at that moment, and ties go in the order of the calls. If the mailbox is full, it joins the line of senders that wait for room, with no time limit.
+- **Once `shut_down` has been called,** no more fall due, so repeating timers don't keep it waiting. Those that were due by then are handled. The rest stay accepted, as do any that are sent later, until they're reported. Plain sends and `wait_until_idle` work as before.
 - **If its actor is finished or the system stops,** it's reported with the rest of that actor's mail, whether or not it's due.
 
 It's never early. These can make it late:

@@ -140,9 +140,13 @@ fn wait_for_quiet<Role: Owned, State: Owned, Message: Owned>(
 
 // Waits until the actors are idle, and then ends `run`. If that wait is canceled or runs out of
 // time, each running actor just finishes the message in hand, and the rest are reported.
+//
+// From the moment that this is first called, no more delayed messages fall due. They're still
+// accepted, and are reported with the rest of their actor's mail.
 pub fn shut_down<Role: Owned, State: Owned, Message: Owned>(
   mail: port Mailboxes<Role, State, Message>,
 ) uses tasks {
+  cut_off_delays(mail)
   _ = wait_until_idle(mail)
   close_all(mail)
 }

@@ -10,7 +10,8 @@ part of actors
 // Like `send`, but the message only goes on to the mailbox once `delay` is over, counting from this
 // call. Until then it takes no room there, and doesn't keep the system from being idle. If the
 // mailbox is full by then, the message waits in line for room. If the system stops or the actor is
-// finished first, it's reported with the rest of the actor's mail, whether or not it's due.
+// finished first, it's reported with the rest of the actor's mail, whether or not it's due. It
+// never falls due once `shut_down` has been called.
 //
 // A delay of zero or less makes this a plain `send`, which is the only way to fail with `:full`.
 pub fn send_after<Role: Owned, State: Owned, Message: Owned>(
@@ -52,6 +53,25 @@ internal fn Shard.post_later(
   none
 }
 
+// Keeps any more messages from falling due. That includes the shards that aren't in use yet, since
+// actors can still be added.
+fn cut_off_delays<Role: Owned, State: Owned, Message: Owned>(
+  mail: port Shard<Role, State, Message>,
+) {
+  var cutoff = MonotonicTime.distant_future()
+  for key in 0..max_shards { cutoff = mail.cut_off(key, cutoff) }
+}
+
+// Brings the cutoff forward to now, or to `latest` if that's sooner, and returns it.
+internal fn Shard.cut_off(edit self, _key: Int, latest: MonotonicTime) -> MonotonicTime
+    uses Clock.monotonic {
+  claim last Clock.monotonic returned now and @cutoff == min(old @cutoff, min(latest, now))
+  claim result == @cutoff
+
+  @cutoff = min(@cutoff, min(latest, Clock.monotonic()))
+  @cutoff
+}
+
 // Moves each message that's due into its actor's mailbox, or its line if the mailbox won't take it.
 fn Shard.release_due(edit self, key: Int) uses tasks, Clock.monotonic {
   spec pending = (old @timers).pending()
@@ -63,12 +83,12 @@ fn Shard.release_due(edit self, key: Int) uses tasks, Clock.monotonic {
     identical(self, old self) and Clock.monotonic never called
   } else {
     last Clock.monotonic returned now and every at, it in pending {
-      (at < pending.size - @timers.pending().size) == (it.key.due <= now)
+      (at < pending.size - @timers.pending().size) == (it.key.due <= min(now, @cutoff))
     }
   }
 
   if @timers.is_empty() or @is_closed { return }
-  now = Clock.monotonic()
+  now = min(Clock.monotonic(), @cutoff)
   while take @timers.pop_due(now) is some(Delayed { to, message }) {
     invariant @has_released(old self) and not @is_closed
     invariant every at in 0..pending.size - @timers.pending().size { pending[at].key.due <= now }
@@ -136,12 +156,19 @@ internal fn Shard.time_to_work(edit self, key: Int) -> Duration uses tasks, Cloc
   claim @has_only_released(old self)
   claim if result > 0s { @schedule.work.is_wanted }
   claim every it in @timers.pending() {
-    result <= 0s or (last Clock.monotonic returned now and result <= it.key.due - now)
+    result <= 0s
+      or it.key.due > @cutoff
+      or (last Clock.monotonic returned now and result <= it.key.due - now)
+  }
+
+  // A message that will never fall due doesn't keep a thread awake.
+  claim if @schedule.work.is_wanted and every it in @timers.pending() { it.key.due > @cutoff } {
+    result == forever
   }
 
   @release_due(key)
   if @poll(key, :work) { return 0s }
-  if @timers.next_due() is some(due) { due - Clock.monotonic() } else { forever }
+  if @timers.next_due() is some(due) and due <= @cutoff { due - Clock.monotonic() } else { forever }
 }
 
 // Whether the first few timers, if any, have gone in order to the back of their own actors' mail.

@@ -473,6 +473,7 @@ test "a shutdown stops only messages that have a delay, and a wait for idleness 
 
 test "a thousand heartbeats only hold up a shutdown for those that are in hand" {
   (tree, actors) = flat_tree(1000)
+  began = Clock.monotonic()
   with Mail = Mailboxes<Role, Memory, Letter>.of(tree) {
     for at, actor in actors { send_note_after(actor, 0, 1050us * at) }
     taken = time_run(
@@ -481,13 +482,50 @@ test "a thousand heartbeats only hold up a shutdown for those that are in hand" 
         _ = tasks.sleep(50ms)
         if number < 9 { send_note_after(me, number + 1, 1s) }
       },
-      () => shut_down_after(1500ms),
+      () => {
+        shut_down_after(1500ms)
+        expect Clock.monotonic() - began == 1550ms
+      },
     )
 
-    expect 1500ms <= taken <= 1550ms
+    // The simulator counts a millisecond for each thousand locks, and the stop takes five for each
+    // actor as it reports their mail.
+    expect taken <= 1550ms + 5ms
   }
 
   Record { hearings, events, .. } = Witness.so_far()
   ticks = hearings.group_by(hearing => hearing.actor)
   expect events == actors.map(actor => returned(actor, ticks[actor].size, :stopped))
+}
+
+test "the first shutdown's moment holds for an actor that's added later, until its end or the stop" {
+  (tree, actors) = flat_tree(block_size)
+  (is_finished, began) = (each(false, true), Clock.monotonic())
+  with Mail = Mailboxes<Role, Memory, Letter>.of(tree) {
+    pass_on(actors[0], :slow_note(numbered(0)))
+    run_plodding(tree, () => {
+      _ = tasks.all(
+        () => shut_down_after(100ms),
+        () => {
+          _ = tasks.sleep(200ms)
+          newcomer = add(Mail, tree.root(), :plain)
+          send_note_after(newcomer, 1, 10ms)
+          expect tasks.sleep(100ms) == :woke and refusal_of(newcomer, 2) is none
+          _ = tasks.all(
+            () => shut_down(Mail),
+            () => {
+              _ = tasks.sleep(200ms)
+              if is_finished { expect finish(Mail, newcomer) }
+            },
+          )
+
+          expect timeline(began) == [(2, 400ms), (0, 1s)]
+          left = returned(newcomer, 1, if is_finished { :finished } else { :stopped })
+          expect tasks.sleep(1ms) == :woke and Witness.so_far().events[0] == left
+        },
+      )
+    })
+  }
+
+  expect Witness.so_far().events.size == 1 + Int(is_finished)
 }

@@ -48,7 +48,8 @@ pub port type Shard<Role: Owned, State: Owned, Message: Owned> {
   is_used: Bool = false,  // Whether a run has begun. Only the first shard is asked.
   lines: Lines<Message>,
   timers: Timers<Message>,
-  register: Register<Role>,  // Only the first shard's is used.
+  cutoff: MonotonicTime = MonotonicTime.distant_future(),  // Nothing falls due after this.
+  register: Register<Role>,                                // Only the first shard's is used.
 }
   claim every at, slot in @slots { slot.life is :gone or position_of(slot.address) == at }
 
@@ -114,13 +115,15 @@ pub port type Shard<Role: Owned, State: Owned, Message: Owned> {
   // A delayed message is only kept for an actor that's still here.
   claim every it in @timers.pending() { @holds(it.value.to) }
 
-  // None leaves before it's due, except to be reported, and each of these says which ones do.
+  // None leaves before it's due, or at all if that's after the cutoff, except to be reported. Each
+  // of these says which ones do.
   claim every method except [begin_end, vacate] {
     every it in (old @timers).pending() {
       (any kept in @timers.pending() { identical(kept, it) })
-        or any Clock.monotonic returned now { it.key.due <= now }
+        or any Clock.monotonic returned now { it.key.due <= min(now, @cutoff) }
     }
   }
+  claim every method except [cut_off] { @cutoff == old @cutoff }
   claim every method except [
     post_later,
     begin_end,

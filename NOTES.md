@@ -1,8 +1,7 @@
 # Notes
 
 ## Open questions
-- What if a delayed message falls due while its mailbox is full? The ticket doesn't say. For now it waits in line for room, with no time limit, so it isn't lost and nothing later overtakes it. It could be reported as `:full` instead.
-- Is a delayed message that isn't due yet part of a finished actor's remaining mail? For now it is, so it's reported as finished before the end, without waiting for its delay. A stop reports it as stopped in the same way.
+- Should a report be served by a running actor that is itself waiting for a job to start? The job may be held back until that report is done, so for now both wait until one times out. Letting such a job start would leave memory unbounded whenever jobs are sent more than their mailboxes hold. README.md warns of it.
 
 ## Rules that must always hold
 1. An actor never runs on two threads at once. It handles one message at a time, and never with an old state once it has finished the message that was in hand at its restart.
@@ -19,6 +18,7 @@
 12. A delayed message is never handled before its delay is over, or at all if that's after `shut_down` was first called.
 13. A program that sends no delayed message behaves as it would without them, and is as fast.
 14. Giving up a wait for room takes about as long however many are in line.
+15. An actor that has started is never held back behind ends, so it still serves a `report` that writes to it.
 
 ## Other rules that a user would notice
 - A panic isn't a reported failure, and ends the program.
@@ -48,9 +48,9 @@
 - Once any call has found the system stopped, every later send fails with `:stopped`. A send that overlaps the stop may still be accepted, and its message is then handled or reported like any other. A `wait_until_idle` that returns false because its own task was canceled stops nothing.
 - If `run` is canceled or runs out of time, `report` is still given every failure and all the leftover mail, but its own waits only work for 5 s more, unless it uses `tasks.uncanceled`.
 - Senders that wait for room get it in the order that they began to wait, at the moment that it's made. So while any are waiting, a plain `send` finds the mailbox full.
-- A delayed message that falls due at a full mailbox joins that line. Only memory limits how many are pending or in line.
+- A delayed message that falls due at a full mailbox waits in that line, with no time limit. Only memory limits how many are pending or in line.
 - A delayed message is ahead of a plain one that's sent at the very moment that it falls due. From then on it also keeps the system from being idle, even if no thread has got to it.
-- At an end or a stop, an actor's mail is reported in the order that it would have been handled, so delayed messages that weren't due come last.
+- At an end or a stop, an actor's mail is reported in the order that it would have been handled. So delayed messages that aren't due come last, and are reported at once, without waiting for their delays.
 - `shut_down` takes its moment at the first shard, and then tells the others one at a time, which usually takes microseconds. A message that a shard releases before it's told is still handled.
 - A cancel only ends a wait for room, so a canceled task can still send to a mailbox that has some.
 - Mailboxes serve one run. After it, every send fails with `:stopped`, and another `run` fails with `AlreadyRun`, as does one that's called while the first is still going. A first `run` on mailboxes that were already stopped starts nothing, reports their mail and succeeds.

@@ -162,8 +162,8 @@ internal fn Shard.time_to_work(edit self, key: Int) -> Duration uses tasks, Cloc
   }
 
   // A message that will never fall due doesn't keep a thread awake.
-  claim if @schedule.work.is_wanted and every it in @timers.pending() { it.key.due > @cutoff } {
-    result == forever
+  claim if every it in @timers.pending() { it.key.due > @cutoff } {
+    result == if @is_closed or @schedule.ready.size > 0 { 0s } else { forever }
   }
 
   @release_due(key)

@@ -117,12 +117,22 @@ fn check_busy(spinner: Address, other: Address) {
   wait_until_heard(2)
 }
 
+fn add_one(parent: actors.Supervisor) -> Address {
+  actors.add(Mail, parent, 0) catch refused { panic("{refused}") }
+}
+
 // Each actor is finished long before its timeout, while the others have theirs pending.
 fn check_turnover(root: actors.Supervisor, everyone: [Address]) {
   for actor in everyone { post(actor, 1h) }
+
+  // Up to a thousand may be waiting for their ends, so the baseline has to have room for those.
+  crowd = List.filled_by(1000, _ => add_one(root))
+  for actor in crowd { actors.finish(Mail, actor) }
+  if not actors.wait_until_idle(Mail) { panic("ends took too long") }
+
   var baseline = 0
   for number in 1..=message_count {
-    actor = actors.add(Mail, root, 0) catch refused { panic("{refused}") }
+    actor = add_one(root)
     post(actor, 1h)
     actors.finish(Mail, actor)
     if number % 1000 == 0 and not actors.wait_until_idle(Mail) { panic("ends took too long") }

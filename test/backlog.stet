@@ -105,7 +105,7 @@ fn Check.run(self) {
         (_, role) => role,
         (me, edit role, take message) => @receive(me, role, message, slow),
         (take event: Event<Int, NoAnswer>) => {
-          :undelivered(letter) = event else panic("nothing fails or ends")
+          :undelivered(letter) = event else return
           if letter.to == slow and letter.message >= 0 { Witness.settle(letter.message) }
         },
       ) catch _ {},

@@ -188,7 +188,7 @@ The rules on allowances and giving up are proved of the function that judges one
 **Adding and finishing** (members.stet, registers.stet, decisions.stet)
 - An add is refused exactly when there's no such supervisor, the system has stopped or the supervisor is at its limit, with the first of those reasons. It then hands back the role, and changes nothing. No supervisor ever has more added actors than its limit. That the register is given the tree's limits and temporary actors is only tested.
 - An added actor gets an address that no actor has had. It's recorded with its supervisor, role and capacity, after all its siblings, and nobody's coming or going changes the others' order.
-- An add is held back exactly when the register counts more than 64 actors as finished but not yet ended, and it's then listed for the supervisors. A held actor gets no turn, and no actor is ever held once it has started. The keeping of that count, and that the supervisors let it start after the right ends, are only tested.
+- The register decides to hold an added actor back exactly when it counts more than 64 as finished but not yet ended, and then lists it for the supervisors. A held actor gets no turn, and no actor is ever held once it has started. It's only tested that the count is right, that the actor's shard is told, and that the supervisors let it start after the right ends.
 - An added actor only gets a new index if none is free. An index is given up for good after 4 billion actors have had it.
 - A finish takes effect exactly when the actor exists and isn't finished, and the system hasn't stopped. A finished actor stays so.
 - Once its shard has been told, a finished actor takes no mail and gets no turn, and its waiting senders have been woken. It's offered for its end once, as soon as it has nothing in hand.
@@ -206,10 +206,10 @@ The rules on allowances and giving up are proved of the function that judges one
 - A shard accepts one exactly when the actor exists, the shard hasn't closed and the actor isn't finished, whatever room there is. Otherwise it's handed back, with the first of those reasons that applies.
 - It's due at the clock's reading plus its delay. Messages are kept in the order that they fall due, with ties in the order that they were accepted.
 - None leaves its delay before the clock says that it's due, or at all if that's after the shard's cutoff, except to be reported at an end or a stop.
-- A shard's cutoff only changes when it's told of a shutdown, and then only moves earlier, to that moment at the latest. That `shut_down` tells every shard is only tested.
+- A shard has no cutoff until it's told of a shutdown. That sets it to the moment that it's given, or to now if that's sooner, and never puts it back. That `shut_down` gives every shard the moment of its call is only tested.
 - An open shard releases exactly those that are due by now and by its cutoff, in order. Each goes once to the back of its own actor's mailbox, or of the line for it. If none is pending, releasing changes nothing.
 - A shard does that before it takes a plain or waiting send, says whether it's idle, gives a thread that has just come to it a turn, or tells a thread how long to sleep.
-- A shard never tells a thread to sleep past its next delayed message, or to wake for one that's past the cutoff, and raises its signal for work if a new one is due sooner. That the threads act on this is only tested.
+- A shard never tells a thread to sleep past its next delayed message, and raises its signal for work if a new one is due sooner. Once all are past the cutoff, none keeps a thread awake. That the threads act on this is only tested.
 - Emptying a mailbox for an end or a stop takes all of that actor's delayed messages, in order, and no other actor's. That's proved for those that are still in their delay or have reached the mailbox. For those that fell due at a full mailbox and are in its line, it's only tested.
 - No message is ever still in its delay for an actor that has ended.
 

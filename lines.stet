@@ -8,7 +8,7 @@
 // A line belongs to an address and not to a slot, since a finished actor's senders may still be in
 // it when the slot has gone to another.
 
-import sorted { Entry, SortedMap }
+import sorted { SortedMap }
 import tasks
 import ./mailboxes { Mailbox }
 import ./slots { Slot }

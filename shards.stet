@@ -219,6 +219,7 @@ pub fn Shard.of<Role: Owned, State: Owned, Message: Owned>(
     shard.built_count == tree.actors.size and not shard.is_closed and not shard.is_used
   }
 
+  claim every shard in result { shard.cutoff == MonotonicTime.distant_future() }
   claim every key, shard in result { shard.slots.size == slot_count(tree.actors.size, key) }
   claim every index, entry in tree.actors {
     has_new_slot(result, tree.address_at(index), entry.capacity)
@@ -245,6 +246,7 @@ pub fn Shard.of<Role: Owned, State: Owned, Message: Owned>(
       shard.built_count == tree.actors.size and not shard.is_closed and not shard.is_used
     }
 
+    invariant every shard in shards { shard.cutoff == MonotonicTime.distant_future() }
     invariant every key, shard in shards { shard.slots.size == slot_count(index, key) }
     invariant every done in 0..index {
       has_new_slot(shards, tree.address_at(done), tree.actors[done].capacity)

@@ -149,9 +149,7 @@ fn Timers.remove(edit self, timer: Timer) -> Delayed<Message> {
   proof splits_at(@by_time, timer)
   prove place == sorted.count_below(@pending(), timer)
   delayed = @by_time.remove(timer) else panic("both lists have the same timers")
-  prove identical(@by_time.entries(), (old self).pending().without(place)) by {
-    unfold sorted.without_key((old self).pending(), timer)
-  }
+  prove identical(@by_time.entries(), (old self).pending().without(place))
 
   _ = @by_actor.remove(Listing.of(delayed.to, timer))
   delayed
@@ -216,9 +214,7 @@ proof fn splits_at<Message: Owned>(by_time: SortedMap<Timer, Delayed<Message>>, 
   claim identical(sorted.entries_above(all, timer), all[place + Int(by_time.has(timer))..])
 
   sorted.ranges_split_at_key(all, sorted.WrappedKey { key: timer })
-  prove identical(sorted.entries_below(all, timer), all[..place]) by {
-    unfold sorted.entries_below(all, timer)
-  }
+  prove identical(sorted.entries_below(all, timer), all[..place])
 
   prove identical(sorted.entries_above(all, timer), all[sorted.count_up_to(all, timer)..])
 }

@@ -501,3 +501,53 @@ test "no other sender that waits for room makes an actor start before its turn" 
     })
   }
 }
+
+fn pass_on_when_room(to: Address, take letter: Letter) {
+  send_when_room(Mail, to, letter, forever) catch _ { panic("a wait for room wasn't served") }
+}
+
+// Calls `system` beside a shutdown, and cancels both if they take more than `limit`.
+fn shut_down_within(limit: Duration, system: fn() fails GaveUp | AlreadyRun | tasks.CancelReason) {
+  sim.set_max_delay(0ms)
+  _ = simulate(
+    only: [],
+    () => tasks.limit_waits(limit, () => tasks.all(system, () => shut_down(Mail))),
+  )
+}
+
+type Sleeper = nobody | first_report | dispatcher
+
+test "a dispatcher that waits for room at its job still serves the reports that wait for it" {
+  (sleeper, relay_count, threads) = (each(Sleeper.all), each(0, 2), each(1, 4))
+  (tree, route) = flat_tree(1 + relay_count, capacity: 1)
+  dispatcher = route[0]
+  with Attempts = Counter {}, Mail = Mailboxes<Role, Memory, Letter>.of(tree) {
+    add_ends(tree.root(), 100)
+    send(Mail, dispatcher, :deal(3, []))
+    shut_down_within(
+      1s,
+      () => run(
+        Mail,
+        tree,
+        start,
+        (me, edit memory, take letter) => if letter is :deal(count, _) {
+          if sleeper is :dispatcher { _ = tasks.sleep(10ms) }
+          job = add(Mail, tree.root(), :plain, capacity: 1)
+          for number in 1..=count { pass_on_when_room(job, :note(numbered(number))) }
+        } else if me.is_built() and me != dispatcher {
+          pass_on_when_room(route[me.index - 1], letter)
+        } else {
+          receive(me, edit memory, letter)
+        },
+        (take _event) => {
+          if sleeper is :first_report and Attempts.next() == 1 { _ = tasks.sleep(10ms) }
+          pass_on_when_room(route[relay_count], :note(numbered(0)))
+        },
+        Options { threads },
+      ),
+    )
+  }
+
+  by_job = Witness.so_far().hearings.filter(it => it.actor != dispatcher)
+  expect by_job.map(it => it.note.number) == [1, 2, 3] and numbers_heard(dispatcher).size == 100
+}

@@ -551,3 +551,145 @@ test "a dispatcher that waits for room at its job still serves the reports that 
   by_job = Witness.so_far().hearings.filter(it => it.actor != dispatcher)
   expect by_job.map(it => it.note.number) == [1, 2, 3] and numbers_heard(dispatcher).size == 100
 }
+
+type Tens = Int where 0 <= it <= 6
+type FewPlaces = u32 where 1 <= it <= 3
+
+// An actor in a chain. It first sleeps, and sends a burst of notes of its own to the next.
+data Link { is_held: Bool, capacity: FewPlaces, sleep: Tens, burst: Tens }
+type Chain = List<Link> where 1 <= it.size <= 5
+
+test "reports get through any chain of waits for room, whichever of its actors are held back" (
+  chain: Chain,
+  first_report_sleep: Tens,
+  threads: FewThreads,
+) {
+  (tree, _) = flat_tree(0)
+  with Attempts = Counter {}, Mail = Mailboxes<Role, Memory, Letter>.of(tree) {
+    early = chain.map(link => add(Mail, tree.root(), :plain, link.capacity))
+    add_ends(tree.root(), 65)
+    route = List.filled_by(chain.size, at => if chain[at].is_held {
+      add(Mail, tree.root(), :plain, chain[at].capacity)
+    } else {
+      early[at]
+    })
+
+    for at, actor in route { send(Mail, actor, :deal(chain[at].burst, [])) }
+
+    // Nothing but the sleeps takes any time.
+    shut_down_within(
+      10ms * (first_report_sleep + chain.sum(link => link.sleep) + 5),
+      () => run(
+        Mail,
+        tree,
+        start,
+        (me, edit memory, take letter) => {
+          at = route.find(me) else panic("no other actor has mail")
+          next = route.get(at + 1) else return hear(me, edit memory, numbered(0))
+          :deal(burst, _) = letter else return pass_on_when_room(next, letter)
+          _ = tasks.sleep(10ms * chain[at].sleep)
+          for _ in 0..burst { pass_on_when_room(next, :note(numbered(0))) }
+        },
+        (take _event) => {
+          if Attempts.next() == 1 { _ = tasks.sleep(10ms * first_report_sleep) }
+          pass_on_when_room(route[0], :note(numbered(0)))
+        },
+        Options { threads },
+      ),
+    )
+  }
+
+  // The last actor also hears its own first message.
+  expect Witness.so_far().hearings.size == 65 + chain[..chain.size - 1].sum(link => link.burst) + 1
+}
+
+// A wait for room that begins and ends at these many tens of milliseconds.
+data Span { from: Tens, extra: Tens }
+
+fn Span.length(self) -> Duration { 10ms * (@extra + 1) }
+
+type WaitEnding = timeout | cancel | panic_beside
+
+// Waits for room at an actor that has none, for the whole of `length`.
+fn WaitEnding.wait(self, to: Address, length: Duration) {
+  match self {
+    :timeout => try_to_pass_on(to, length)
+    :cancel => tasks.cancel_when(() => try_to_pass_on(to), () => { _ = tasks.sleep(length) })
+    :panic_beside => tasks.isolated(() => {
+      _ = tasks.all(
+        () => try_to_pass_on(to),
+        () => if tasks.sleep(length) is :woke { panic("on purpose") },
+      )
+    }) catch _ {}
+  }
+}
+
+fn try_to_pass_on(to: Address, timeout: Duration = forever) {
+  send_when_room(Mail, to, :note(numbered(1)), timeout) catch refused {
+    expect refused.reason == :full
+  }
+}
+
+type ReportWaits = List<(Span, WaitEnding)> where it.size <= 3
+type JobWaits = List<Span> where it.size <= 3
+
+test "a job starts early just when a sender waits for room there while a report waits for room" (
+  by_report: ReportWaits,
+  at_jobs: [JobWaits; 3],
+) {
+  (tree, built) = flat_tree(1, capacity: 1)
+  (sleeper, began) = (built[0], Clock.monotonic())
+  sim.set_max_delay(0ms)
+  sim.allow_panics(by_report.count(it => it.1 is :panic_beside))
+  with Attempts = Counter {}, Mail = Mailboxes<Role, Memory, Letter>.of(tree) {
+    // The sleeper has no room for a second, and the first report takes that long.
+    send(Mail, sleeper, :slow_note(numbered(0)))
+    send_after(Mail, sleeper, :note(numbered(0)), 1us)
+    add_ends(tree.root(), 65)
+    jobs = List.filled_by(at_jobs.size, _ => add(Mail, tree.root(), :plain, capacity: 1))
+    for job in jobs {
+      send(Mail, job, :note(numbered(0)))
+      send_after(Mail, job, :note(numbered(0)), 1us)  // This is in line, but no sender is waiting.
+    }
+
+    _ = tasks.all(
+      () => run(Mail, tree, start, receive, (take _event) => if Attempts.next() == 1 {
+        _ = tasks.all(
+          () => tasks.sleep(1s),
+          () => tasks.map(by_report, ((span, ending)) => {
+            _ = tasks.sleep(10ms * span.from + 10ms)
+            ending.wait(sleeper, span.length())
+          }),
+        )
+      }),
+      () => {
+        // These come halfway between the report's moments, so that there are no ties.
+        tasks.each_index(jobs.size, at => {
+          _ = tasks.map(at_jobs[at], span => {
+            _ = tasks.sleep(10ms * span.from + 5ms)
+            try_to_pass_on(jobs[at], span.length())
+          })
+        })
+
+        shut_down(Mail)
+      },
+    )
+
+    for at, job in jobs {
+      var expected = 1s
+      for (report_span, _) in by_report {
+        for span in at_jobs[at] {
+          (report_from, from) = (10ms * report_span.from + 10ms, 10ms * span.from + 5ms)
+          if max(report_from, from)
+              < min(report_from + report_span.length(), from + span.length()) {
+            expected = min(expected, max(report_from, from))
+          }
+        }
+      }
+
+      // The simulator charges a little time for locks.
+      expect times_heard(began).first_where(it => it.0 == job) is some((_, started))
+        and expected <= started < expected + 5ms
+    }
+  }
+}

@@ -1,7 +1,7 @@
 # Notes
 
 ## Open questions
-- Should a report be served by a running actor that is itself waiting for a job to start? The job may be held back until that report is done, so for now both wait until one times out. Letting such a job start would leave memory unbounded whenever jobs are sent more than their mailboxes hold. README.md warns of it.
+- Should a restart let a job that was held back start before the restart's own reports? For now it waits for them, like every actor that the restart names. So if one of them waits for room at a dispatcher that's waiting at that job, both wait until one times out. A job that was never held does the same if its dispatcher is still sending, but a hold makes that last longer. README.md warns of it.
 
 ## Rules that must always hold
 1. An actor never runs on two threads at once. It handles one message at a time, and never with an old state once it has finished the message that was in hand at its restart.
@@ -14,17 +14,19 @@
 8. An address never reaches any actor but its own, and no two actors of one system ever have equal ones.
 9. A finished actor begins nothing after what it has in hand, and no restart brings it back. Its remaining mail is reported in order, and then its end, once, even if the system stops.
 10. An add or a finish that overlaps a restart or a stop counts as wholly before it or wholly after.
-11. Memory follows the most unfinished actors that there have been at once, however short their jobs are, apart from the two uses that README.md names. An add or a finish never waits, and takes about as long however many siblings there are.
+11. Memory follows the most unfinished actors that there have been at once, however short their jobs are, apart from the three uses that README.md names. An add or a finish never waits, and takes about as long however many siblings there are.
 12. A delayed message is never handled before its delay is over, or at all if that's after `shut_down` was first called.
 13. A program that sends no delayed message behaves as it would without them, and is as fast.
 14. Giving up a wait for room takes about as long however many are in line.
 15. An actor that has started is never held back behind ends, so it still serves a `report` that writes to it.
+16. A `report` that waits for room is never stuck because an actor is held back, so long as each wait between the two is a wait for room. That holds whichever wait began first, and through any number of actors, and it outranks rule 11.
 
 ## Other rules that a user would notice
 - A panic isn't a reported failure, and ends the program.
 - Supervisors are built first, and stay fixed. Actors can be added and finished once the mailboxes exist, which leaves the tree as it was built.
 - A supervisor's limit counts the actors that were added directly under it. A finished one counts until just before its end is reported, so a slow `report` holds up adds.
 - An actor that's held back behind ends may also wait for other reports, including ones that come due soon after its add. It isn't idle meanwhile. A restart that names it starts it, and a finish ends it unstarted.
+- For ending a hold early, a sender or a report waits for room from when it finds the mailbox full until its `send_when_room` returns, however short its timeout. Any task counts as a sender, but a delayed message that's in line doesn't.
 - A finish that comes after an actor's failure, but before its supervisor has dealt with that, leaves the failure only reported.
 - A temporary actor's failure finishes it at once, however busy `report` is. That holds even once the system is stopping, so its mail is reported as finished, and then its end.
 - A restart is decided before its first report. So an actor that's added during those reports isn't in it, and one that's finished then is still listed, but doesn't start again.

@@ -64,7 +64,7 @@ Things to watch for:
 - An address is only a pair of numbers. One from another tree reaches this tree's actor with those numbers.
 - A finish, a restart or a shutdown's deadline doesn't end an actor's sleep or read. To bound a stop, cancel the run.
 - While delayed messages are in line for an actor, plain sends to it are refused as full.
-- Restarts wait for `report`. So slow reports can space them so far apart that an allowance is never spent.
+- Restarts wait for `report`. So slow reports can space them so far apart that an allowance is never spent. And if `report` waits for room at an actor that has failed or is being restarted, even through other actors, it waits until a timeout.
 - A program runs one system at a time.
 
 ## Delayed messages
@@ -116,15 +116,16 @@ actors.send(Mail, worker, :begin)  // When it's done, the worker calls actors.fi
 
 An actor takes memory until its end is reported, and ends are reported one at a time. So there's one rule that keeps short jobs from outrunning `report`:
 
-**If more than 64 finished actors have yet to have their ends reported, an actor that's added doesn't start until the ends that are already due have been.**
+**If more than 64 finished actors have yet to have their ends reported, an actor that's added doesn't start until the ends that are already due have been. But it starts at once if a sender waits for room in its mailbox while `report` waits for room in any.**
 
 It takes mail meanwhile, and neither `add` nor `finish` waits. Built actors, restarts and actors that have started are never held back. A stream of jobs then needs room for about 64 actors, plus up to four for each job that's going at once, so allow that much in `max_added`. A restart waits behind no more ends than that. Eight at a time did 7 million jobs in 20 s, in 3 MB, and another actor's restart took about 1 ms.
 
-If `report` waits for room at an actor that's held back, that actor starts at once. But `report` mustn't wait for one in any other way, such as through an actor that's waiting for room there, since neither would go on until a timeout.
+It doesn't matter which of those two waits began first, and the sender may be `report` itself. So a hold never blocks a `report` that waits for room, through any number of actors that do the same, such as a dispatcher that's writing to its new job. But `report` mustn't wait for a held-back job in any other way, or through an actor that does, since neither would go on until a timeout. Waiting for the job's reply is one such way, and so is retrying a plain `send` to it.
 
-The rule can't bound these two uses:
+The rule can't bound these three uses:
 - **Finishing actors that haven't started.** A loop that adds actors and finishes them itself, without waiting to hear from them, isn't slowed. Set `max_added`, or call `wait_until_idle` now and then.
 - **Going on after a finish.** An end isn't due until the message in hand is done. So jobs that finish themselves, add the next and then sleep take memory for as long as they sleep.
+- **Waiting for room at jobs while `report` waits for room.** Those jobs start at once, even if the report isn't waiting for them. Jobs that each waited at the next, beside a `report` that waited for a slow logger, grew by 20 MB a second. Set `max_added`, give each job room for all of its mail, or only begin a job when another's end is reported. A dispatcher that kept 200 going in that way stayed under 6 MB.
 
 ### Edits for a program that was written before these
 
@@ -185,10 +186,11 @@ These limits apply to all of the rules below:
 
 The rules on allowances and giving up are proved of the function that judges one failure. It's only tested that the register gives that function the right time, passes on who restarts or gives up, and keeps the count of restarts for the next failure.
 
-**Adding and finishing** (members.stet, registers.stet, decisions.stet)
+**Adding and finishing** (members.stet, registers.stet, decisions.stet, waits.stet)
 - An add is refused exactly when there's no such supervisor, the system has stopped or the supervisor is at its limit, with the first of those reasons. It then hands back the role, and changes nothing. No supervisor ever has more added actors than its limit. That the register is given the tree's limits and temporary actors is only tested.
 - An added actor gets an address that no actor has had. It's recorded with its supervisor, role and capacity, after all its siblings, and nobody's coming or going changes the others' order.
 - The register decides to hold an added actor back exactly when it counts more than 64 as finished but not yet ended, and then lists it for the supervisors. A held actor gets no turn, and no actor is ever held once it has started. It's only tested that the count is right, that the actor's shard is told, and that the supervisors let it start after the right ends.
+- The first shard lists the waits for room that are a report's, or are at a held actor. It never has both kinds at once: a wait at a held actor stays listed until it ends or that actor is picked to start. An actor is only picked if it has such a wait while a report's is listed. It's only tested that the right waits are listed, that a report's stays so for as long as it lasts, and that a picked actor then starts.
 - An added actor only gets a new index if none is free. An index is given up for good after 4 billion actors have had it.
 - A finish takes effect exactly when the actor exists and isn't finished, and the system hasn't stopped. A finished actor stays so.
 - Once its shard has been told, a finished actor takes no mail and gets no turn, and its waiting senders have been woken. It's offered for its end once, as soon as it has nothing in hand.
@@ -241,6 +243,7 @@ These panic if they're false.
 - **That a thread serves other actors while one waits** (shifts.stet). Actors that wait in drawn ways have to keep the times that a thread each would give them, and a cancel or the root giving up has to end every wait. The waits are sleeps, and waits for room, for a wake and for other tasks. No test uses a socket.
 - **That a delayed message is handled on time,** from the call to `receive`. Drawn sends, with and without delays, have to keep the exact times and order of a plain model in simulation, which also says what a shutdown at a drawn moment waits for and reports. On real threads, test/punctuality.stet sends a million to 100,000 actors and a million to one, and none may be early or lost. It also measures pending ones, and that an ended actor's take no memory.
 - **That jobs keep to the pace of their reports.** In simulation, jobs that end in drawn ways have to fit in a fixed number of actors, and not hold up a restart. On real threads, test/jobs.stet checks memory, a restart and a stop beside six streams of jobs, for 2 s each. slow/jobs.sh runs them for up to 20 s.
+- **That a hold never blocks a report's wait for room.** In simulation, reports have to get through drawn chains of actors, any of which may be held back. With drawn waits by a report and at jobs, each job has to start exactly when the rule says. On real threads, test/dispatch.stet runs dispatchers that are told of each end, and checks that jobs still keep to the pace of reports that only sleep.
 - **That giving up a wait is quick.** test/backlog.stet times it from drawn places in a long line, and behind a million delayed messages.
 - **The most mail that an actor can hold,** which is a full mailbox and one batch, however often it fails. The proofs only limit what's accepted, and the size of a batch.
 - **The order of the actors in a `Restart`** is compared with a plain model, on random trees whose added actors come and go, along with the rest of each decision.

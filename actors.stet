@@ -18,6 +18,7 @@ import ./slots { Slot, Turn }
 import ./supervision { Supervision }
 import ./timers { Delayed, Timers }
 import ./trees
+import ./waits { Waits }
 
 pub type Period = policies.Period
 
@@ -82,9 +83,7 @@ pub fn send_when_room<Role: Owned, State: Owned, Message: Owned>(
     :accepted => return
     :refused(letter) => letter
     :in_line(ticket) => {
-      // An actor that's held back is waiting for `report`, so `report` mustn't wait for it in turn.
-      if runtime.read(:core) == supervisors_core { mail.let_start(key, to) }
-      in_time = ticket.notify.wait_until(timeout, () => mail.is_wait_over(key, ticket))
+      in_time = wait_in_line(mail, ticket, timeout)
       unsent = mail.leave_line(key, ticket) else return
       reason: Reason = if not in_time {
         :full
@@ -100,6 +99,25 @@ pub fn send_when_room<Role: Owned, State: Owned, Message: Owned>(
 
   if refused.reason is :stopped { close_all(mail) }
   fail refused
+}
+
+// Returns false if the time runs out or the task is canceled first.
+fn wait_in_line<Role: Owned, State: Owned, Message: Owned>(
+  mail: port Mailboxes<Role, State, Message>,
+  ticket: lines.Ticket,
+  timeout: Duration,
+) -> Bool uses tasks {
+  // No other wait can end a hold, so the rest leave the first shard's lock alone.
+  key = key_of(ticket.to)
+  is_report = runtime.read(:core) == supervisors_core
+  is_at_held = mail.is_held(key, ticket.to)
+  if is_report or is_at_held {
+    for actor in mail.begin_wait(0, ticket, is_report, is_at_held) { let_start(mail, actor) }
+  }
+
+  in_time = ticket.notify.wait_until(timeout, () => mail.is_wait_over(key, ticket))
+  if is_report or is_at_held { mail.end_wait(0, ticket) }
+  in_time
 }
 
 // Waits for a moment when every actor has started and has no message left to handle, and every end

@@ -26,7 +26,8 @@ pub NotAdded<Role> is Shown {
 // `Tree.add_actor`.
 //
 // If more than 64 finished actors have yet to have their ends reported, the new one doesn't start
-// until the ends that are already due have been, or `report` waits for room in its mailbox.
+// until the ends that are already due have been. But it starts at once if a sender waits for room
+// in its mailbox while `report` waits for room in any.
 pub fn add<Role: Owned, State: Owned, Message: Owned>(
   mail: port Mailboxes<Role, State, Message>,
   parent: Supervisor,

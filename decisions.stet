@@ -70,6 +70,19 @@ internal fn Shard.take_held(edit self, _key: Int) -> List<Address> {
   @register.take_held()
 }
 
+// Returns the actors whose holds this wait for room ends. Their shards have yet to be told.
+internal fn Shard.begin_wait(
+  edit self,
+  _key: Int,
+  ticket: lines.Ticket,
+  is_report: Bool,
+  is_at_held: Bool,
+) -> List<Address> uses tasks {
+  @waits.begin(ticket, is_report, is_at_held)
+}
+
+internal fn Shard.end_wait(edit self, _key: Int, ticket: lines.Ticket) { @waits.end(ticket) }
+
 fn Shard.refusal_under(self, parent: Supervisor) -> Refusal? {
   if not @register.added.has_supervisor(parent) { return :no_such_supervisor }
   if @is_closed { return :stopped }

@@ -50,6 +50,7 @@ pub port type Shard<Role: Owned, State: Owned, Message: Owned> {
   timers: Timers<Message>,
   cutoff: MonotonicTime = MonotonicTime.distant_future(),  // Nothing falls due after this.
   register: Register<Role>,                                // Only the first shard's is used.
+  waits: Waits,                                            // The same goes for these.
 }
   claim every at, slot in @slots { slot.life is :gone or position_of(slot.address) == at }
 
@@ -235,6 +236,7 @@ pub fn Shard.of<Role: Owned, State: Owned, Message: Owned>(
     lines: Lines.new(),
     timers: Timers.new(),
     register: Register.empty(),
+    waits: Waits.new(),
   })
 
   for edit shard in shards[..shard_count_for(tree.actors.size)] {
@@ -289,6 +291,11 @@ internal fn Shard.open(edit self, _key: Int, actor: Address, capacity: Capacity,
   slot.open(actor, capacity, is_held)
   @schedule.update(edit slot, was_idle: true)
   @schedule.offer_work()
+}
+
+internal fn Shard.is_held(self, _key: Int, actor: Address) -> Bool {
+  slot = @slots[position_of(actor)]
+  slot.address == actor and slot.life is :held
 }
 
 // This does nothing if a finish or a restart has come to the actor first.

@@ -83,11 +83,13 @@ fn check_memory() {
   if resident > max_resident { panic("jobs that are over still take memory") }
 }
 
+// In the last of these, each report waits inside `tasks.isolated`.
 table Setting | report_sleep: Duration | dispatcher_sleep: Duration | relays: Size {
   at_once     | 0s                     | 0s                         | 0
   late_report | 10ms                   | 0s                         | 0
   late_job    | 0s                     | 10ms                       | 0
   through_two | 0s                     | 0s                         | 2
+  isolated    | 0s                     | 10ms                       | 0
 }
 
 // A dispatcher adds one job behind 100 ends, whose reports it has to count.
@@ -129,7 +131,8 @@ fn check_one_job(setting: Setting, options: Options) {
             :ended(actor) = event else panic("a report wasn't served in time: {event}")
             is_first = Witness.end(actor) == 1
             if is_first and setting.report_sleep > 0s { _ = tasks.sleep(setting.report_sleep) }
-            pass_on(front, count)
+            if setting is not :isolated { return pass_on(front, count) }
+            tasks.isolated(() => pass_on(front, count)) catch why { panic("{why}") }
           },
           options,
         ),

@@ -118,9 +118,9 @@ An actor takes memory until its end is reported, and ends are reported one at a 
 
 **If more than 64 finished actors have yet to have their ends reported, an actor that's added doesn't start until the ends that are already due have been. But it starts at once if a sender waits for room in its mailbox while `report` waits for room in any.**
 
-It takes mail meanwhile, and neither `add` nor `finish` waits. Built actors, restarts and actors that have started are never held back. A stream of jobs then needs room for about 64 actors, plus up to four for each job that's going at once, so allow that much in `max_added`. A restart waits behind no more ends than that. Eight at a time did 7 million jobs in 20 s, in 3 MB, and another actor's restart took about 1 ms.
+A held actor takes mail, and neither `add` nor `finish` waits. Built actors, restarts and actors that have started are never held back. A stream of jobs then needs room for about 64 actors, plus up to four for each job that's going at once, so allow that much in `max_added`. A restart waits behind no more ends than that. Eight at a time did 7 million jobs in 20 s, in 3 MB, and another actor's restart took about 1 ms.
 
-It doesn't matter which of those two waits began first, and the sender may be `report` itself. So a hold never blocks a `report` that waits for room, through any number of actors that do the same, such as a dispatcher that's writing to its new job. But `report` mustn't wait for a held-back job in any other way, or through an actor that does, since neither would go on until a timeout. Waiting for the job's reply is one such way, and so is retrying a plain `send` to it.
+It doesn't matter whether the sender or `report` began to wait first, and the sender may be `report` itself. So a hold never blocks a `report` that waits for room, through any number of actors that do the same, such as a dispatcher that's writing to its new job. But `report` mustn't wait for a held-back job in any other way, or through an actor that does, since neither would go on until a timeout. Waiting for the job's reply is one such way, and so is retrying a plain `send` to it.
 
 The rule can't bound these three uses:
 - **Finishing actors that haven't started.** A loop that adds actors and finishes them itself, without waiting to hear from them, isn't slowed. Set `max_added`, or call `wait_until_idle` now and then.

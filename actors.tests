@@ -9,6 +9,7 @@ type Letter =
   | relay(Note, List<Address>)  // It goes on to each of these actors, from last to first.
   | deal(Int, List<Address>)  // The actor sends this many notes to each of these.
   | spin_until_heard(Int)  // The actor sends this to itself until that many notes have been heard.
+  | chore  // The test says what the actor does on this one.
 
 // A greeter sends a note as it starts, and a dud fails to start.
 type Role = plain | greeter(Address) | dud
@@ -56,6 +57,13 @@ fn receive(me: Address, edit memory: Memory, take letter: Letter) {
   if letter is :poison(_) { fail Trouble.poisoned }
 }
 
+fn report(take event: Event<Letter, Trouble>) { Witness.reported(event) }
+
+// Each report takes a second, so that a test can act partway through one.
+fn report_slowly(take event: Event<Letter, Trouble>) {
+  if tasks.sleep(1s) is :woke { report(event) }
+}
+
 fn pass_on(to: Address, letter: Letter) {
   send(Mail, to, letter) catch _ { panic("these tests leave room for what actors send") }
 }
@@ -77,6 +85,7 @@ fn act_on(me: Address, edit memory: Memory, letter: Letter) {
       for number in 0..count { pass_on(actor, :note(numbered(number))) }
     }
     :spin_until_heard(count) => if Witness.so_far().hearings.size < count { pass_on(me, letter) }
+    :chore => panic("a test that sends this handles it")
   }
 }
 
@@ -105,19 +114,59 @@ fn flat_tree(
   (tree, actors)
 }
 
-// Runs a system whose threads interleave differently in each run of the test.
-fn run_system<E>(tree: Tree<Role>, threads: ThreadCount = 3, body: concurrent fn() fails E)
-    fails E | GaveUp | AlreadyRun | tasks.CancelReason {
-  _ = simulate(
-    only: [],
-    () => tasks.all(
-      () => run(Mail, tree, start, receive, Witness.reported, Options { threads, batch_size: 2 }),
+// How a test's system is run.
+data Setup {
+  threads: ThreadCount = 4,
+  batch_size: BatchSize = 32,
+  is_exact: Bool = true,     // Otherwise the simulator may resume a task a little late.
+  is_shuffled: Bool = true,  // Whether the test is run again with its tasks in other orders.
+}
+
+const exact = Setup {}
+const exact_once = Setup { is_shuffled: false }
+const inexact = Setup { is_exact: false }
+const inexact_once = Setup { is_exact: false, is_shuffled: false }
+
+// Turns this short give the threads the most chances to interleave.
+const short_turns = Setup { threads: 3, batch_size: 2, is_exact: false }
+
+// Runs a system beside `body`, and then shuts it down.
+fn Setup.run_beside<AnyRole: Owned, State: Owned, Message: Owned, E>(
+  self,
+  mail: port Mailboxes<AnyRole, State, Message>,
+  tree: Tree<AnyRole>,
+  on_start: concurrent fn(Address, AnyRole) -> State fails Trouble,
+  on_message: concurrent fn(Address, edit State, take Message) fails Trouble,
+  on_event: concurrent fn(take Event<Message, Trouble>),
+  body: concurrent fn() fails E,
+) fails E | GaveUp | AlreadyRun | tasks.CancelReason {
+  options = Options { threads: @threads, batch_size: @batch_size }
+  @schedule(() => {
+    _ = tasks.all(
+      () => run(mail, tree, on_start, on_message, on_event, options),
       () => {
         body()
-        shut_down(Mail)
+        shut_down(mail)
       },
-    ),
-  )
+    )
+  })
+}
+
+fn Setup.schedule<E>(self, system: fn() fails E) fails E {
+  if @is_exact { sim.set_max_delay(0ms) }
+  if @is_shuffled { simulate(only: [], system) } else { system() }
+}
+
+// The same for `Mail`, where a test only gives the functions that it does differently.
+fn run_system<E>(
+  tree: Tree<Role>,
+  setup: Setup = short_turns,
+  on_start: concurrent fn(Address, Role) -> Memory fails Trouble = start,
+  on_message: concurrent fn(Address, edit Memory, take Letter) fails Trouble = receive,
+  on_event: concurrent fn(take Event<Letter, Trouble>) = report,
+  body: concurrent fn() fails E,
+) fails E | GaveUp | AlreadyRun | tasks.CancelReason {
+  setup.run_beside(Mail, tree, on_start, on_message, on_event, body)
 }
 
 fn start_counts(actors: [Address]) -> List<Int> {
@@ -135,22 +184,6 @@ fn plod(me: Address, edit memory: Memory, take letter: Letter) {
   receive(me, edit memory, letter)
 }
 
-// Runs `plod` in batches of the usual size, with exact times, and shuts down after `body`.
-fn run_plodding<E>(tree: Tree<Role>, body: concurrent fn() fails E)
-    fails E | GaveUp | AlreadyRun | tasks.CancelReason {
-  sim.set_max_delay(0ms)
-  _ = simulate(
-    only: [],
-    () => tasks.all(
-      () => run(Mail, tree, start, plod, Witness.reported),
-      () => {
-        body()
-        shut_down(Mail)
-      },
-    ),
-  )
-}
-
 fn returned(to: Address, number: Int, reason: Reason = :finished) -> Event<Letter, Trouble> {
   :undelivered(Undelivered { to, message: :note(numbered(number)), reason })
 }
@@ -159,21 +192,6 @@ fn returned(to: Address, number: Int, reason: Reason = :finished) -> Event<Lette
 fn refusal_of(to: Address, number: Int = 0) -> Reason? {
   send(Mail, to, :note(numbered(number))) catch refused { return refused.reason }
   none
-}
-
-// Like `run_system`, but each report takes a second, so that a test can act partway through one.
-fn run_with_slow_reports<E>(tree: Tree<Role>, body: concurrent fn() fails E)
-    fails E | GaveUp | AlreadyRun | tasks.CancelReason {
-  sim.set_max_delay(0ms)
-  _ = tasks.all(
-    () => run(Mail, tree, start, receive, (take event) => {
-      if tasks.sleep(1s) is :woke { Witness.reported(event) }
-    }),
-    () => {
-      body()
-      shut_down(Mail)
-    },
-  )
 }
 
 type Stop = cancel | deadline | shutdown_deadline
@@ -254,7 +272,7 @@ test "an actor that always has mail doesn't starve its own shard or another" {
   with Mail = Mailboxes<Role, Memory, Letter>.of(tree) {
     send(Mail, actors[0], :spin_until_heard(2))
     for at in [1, 16] { send(Mail, actors[at], :note(numbered(1))) }
-    run_system(tree, threads: 1, () => {})
+    run_system(tree, Setup { ..short_turns, threads: 1 }, () => {})
   }
 
   expect Witness.so_far().hearings.size == 2
@@ -265,7 +283,7 @@ test "two busy actors take a batch each in turn, in one shard or in two" {
   pair = [actors[0], actors[each(1, 16)]]
   with Mail = Mailboxes<Role, Memory, Letter>.of(tree) {
     sim.set_max_delay(0ms)
-    run_system(tree, threads: 1, () => {
+    run_system(tree, Setup { ..short_turns, threads: 1 }, () => {
       expect wait_until_idle(Mail)  // Otherwise the turns that start actors would come between.
 
       // An actor sends the mail, so that the only thread is busy while it piles up.
@@ -407,21 +425,15 @@ test "room goes to the sender that has waited longest, and the others keep their
 test "mail for the last shard wakes a thread, and then every task that waits for it to be handled" {
   (tree, actors) = flat_tree(block_size * max_shards)
   last = actors[actors.size - 1]
-  sim.set_max_delay(0ms)
   with Mail = Mailboxes<Role, Memory, Letter>.of(tree) {
-    _ = tasks.all(
-      () => run(Mail, tree, start, receive, Witness.reported),
-      () => {
-        _ = tasks.sleep(1m)
-        sent_at = Clock.monotonic()
-        send(Mail, last, :slow_note(numbered(1)))
-        tasks.each_index(3, _ => {
-          expect wait_until_idle(Mail) and Clock.monotonic() - sent_at == 1s
-        })
-
-        shut_down(Mail)
-      },
-    )
+    run_system(tree, exact_once, () => {
+      _ = tasks.sleep(1m)
+      sent_at = Clock.monotonic()
+      send(Mail, last, :slow_note(numbered(1)))
+      tasks.each_index(3, _ => {
+        expect wait_until_idle(Mail) and Clock.monotonic() - sent_at == 1s
+      })
+    })
   }
 
   expect numbers_heard(last) == [1]
@@ -430,7 +442,7 @@ test "mail for the last shard wakes a thread, and then every task that waits for
 test "a shard whose actors are starting doesn't hold up another" {
   (tree, actors) = flat_tree(block_size + 1)
   with Mail = Mailboxes<Role, Memory, Letter>.of(tree) {
-    run_system(tree, threads: 1, () => {})
+    run_system(tree, Setup { ..short_turns, threads: 1 }, () => {})
   }
 
   expect Witness.so_far().starts[..3] == [actors[0], actors[1], actors[block_size]]
@@ -470,22 +482,20 @@ test "states and messages can be unique" {
   (holder, last) = (tree.add_actor(tree.root(), :plain), tree.add_actor(tree.root(), :plain))
   with TicketMail = Mailboxes<Role, Ticket?, Ticket>.of(tree) {
     for number in 0..3 { send(TicketMail, holder, Ticket { number }) }
-    _ = tasks.all(
-      () => run(
-        TicketMail,
-        tree,
-        (_, _) => none,
-        (me, edit held, take ticket) => {
-          if me == holder {
-            hold_ticket(last, edit held, ticket)
-          } else {
-            var memory = Memory {}
-            hear(me, edit memory, numbered(ticket.number))
-          }
-        },
-        (take _event: Event<Ticket, Trouble>) => panic("nothing fails or is left over"),
-      ),
-      () => shut_down(TicketMail),
+    inexact_once.run_beside(
+      TicketMail,
+      tree,
+      (_, _) => none,
+      (me, edit held, take ticket) => {
+        if me == holder {
+          hold_ticket(last, edit held, ticket)
+        } else {
+          var memory = Memory {}
+          hear(me, edit memory, numbered(ticket.number))
+        }
+      },
+      (take _event: Event<Ticket, Trouble>) => panic("nothing fails or is left over"),
+      () => {},
     )
   }
 

@@ -4,8 +4,8 @@ import sim
 
 with Witness = Record {}
 
-fn add_plain(parent: Supervisor, is_temporary: Bool = false) -> Address {
-  add(Mail, parent, :plain, is_temporary: is_temporary) catch refused { panic("{refused}") }
+fn add_plain(parent: Supervisor, capacity: Capacity = 1024, is_temporary: Bool = false) -> Address {
+  add(Mail, parent, :plain, capacity, is_temporary) catch refused { panic("{refused}") }
 }
 
 fn restarts_reported() -> List<List<Address>> {
@@ -21,24 +21,21 @@ test "an added actor starts from its role and takes mail at once, unless it's fi
     unborn = add(Bank, tree.root(), 0)
     send(Bank, unborn, 7)
     expect finish(Bank, unborn)
-    _ = tasks.all(
-      () => run(
-        Bank,
-        tree,
-        (me, opening) => if me == unborn { panic("it was finished") } else { opening },
-        (_, edit balance, take amount) => {
-          balance += amount
-          Console.print("{balance}")
-        },
-        (take event: Event<Int, Trouble>) => Console.print(
-          if event is :undelivered(letter) { "{letter.message}: {letter}" } else { "{event}" }
-        ),
+    inexact_once.run_beside(
+      Bank,
+      tree,
+      (me, opening) => if me == unborn { panic("it was finished") } else { opening },
+      (_, edit balance, take amount) => {
+        balance += amount
+        Console.print("{balance}")
+      },
+      (take event: Event<Int, Trouble>) => Console.print(
+        if event is :undelivered(letter) { "{letter.message}: {letter}" } else { "{event}" }
       ),
       () => {
         expect wait_until_idle(Bank)
         account = add(Bank, tree.root(), 100)
         for amount in [5, 1] { send(Bank, account, amount) }
-        shut_down(Bank)
       },
     )
   }
@@ -77,7 +74,7 @@ test "a thousand temporary actors fail, and nobody is restarted" {
       send(Mail, actor, :note(numbered(2)))
     }
 
-    _ = tasks.all(() => run(Mail, tree, start, receive, Witness.reported), () => shut_down(Mail))
+    run_system(tree, inexact_once, () => {})
     stories = Witness.so_far().events.group_by(event => match event {
       :failed(actor, _) | :ended(actor) => actor
       :undelivered(letter) => letter.to
@@ -132,7 +129,7 @@ test "an actor in a shard that has just come into use is started and ended, by b
   (tree, built) = flat_tree(block_size)
   is_busy = each(false, true)
   with Mail = Mailboxes<Role, Memory, Letter>.of(tree) {
-    run_system(tree, threads: each(1, 2), () => {
+    run_system(tree, Setup { ..short_turns, threads: each(1, 2) }, () => {
       expect wait_until_idle(Mail)
       if is_busy { send(Mail, built[0], :spin_until_heard(1)) }
       newcomer = add_plain(tree.root())
@@ -158,19 +155,17 @@ test "roles can be unique, and an added actor keeps its own whether or not it fa
   tree = Tree<Ticket>.new()
   with Attempts = Counter {}, TicketRoles = Mailboxes<Ticket, Int, Int>.of(tree) {
     send(TicketRoles, add(TicketRoles, tree.root(), Ticket { number: 7 }), 0)
-    _ = tasks.all(
-      () => run(
-        TicketRoles,
-        tree,
-        (_, ticket) => {
-          Console.print("{ticket.number}")
-          if Attempts.next() == 1 { fail Trouble.cannot_start }
-          0
-        },
-        (_, edit _state, take _message) => fail Trouble.poisoned,
-        (take _event) => {},
-      ),
-      () => shut_down(TicketRoles),
+    inexact_once.run_beside(
+      TicketRoles,
+      tree,
+      (_, ticket) => {
+        Console.print("{ticket.number}")
+        if Attempts.next() == 1 { fail Trouble.cannot_start }
+        0
+      },
+      (_, edit _state, take _message) => fail Trouble.poisoned,
+      (take _event) => {},
+      () => {},
     )
   }
 
@@ -183,25 +178,16 @@ test "a limit counts only added actors, and a place is free as its actor's end i
   with Mail = Mailboxes<Role, Memory, Letter>.of(tree) {
     (_, quitter, stayer) = (add_plain(group), add_plain(root), add_plain(root))
     expect add(Mail, root, :dud) fails NotAdded { role: :dud, reason: :at_limit, .. }
-    _ = simulate(
-      only: [],
-      () => tasks.all(
-        () => run(
-          Mail,
-          tree,
-          start,
-          (me, edit _memory, take _letter) => finish(Mail, me),
-          (take event) => {
-            if event == :ended(quitter) { _ = add_plain(root) }
-            expect add(Mail, root, :dud) fails NotAdded { reason: :at_limit, .. }
-            Witness.reported(event)
-          },
-        ),
-        () => {
-          for actor in [built[0], quitter] { send(Mail, actor, :note(numbered(1))) }
-          shut_down(Mail)
-        },
-      ),
+    run_system(
+      tree,
+      inexact,
+      on_message: (me, edit _memory, take _letter) => finish(Mail, me),
+      on_event: (take event) => {
+        if event == :ended(quitter) { _ = add_plain(root) }
+        expect add(Mail, root, :dud) fails NotAdded { reason: :at_limit, .. }
+        report(event)
+      },
+      () => for actor in [built[0], quitter] { send(Mail, actor, :note(numbered(1))) },
     )
 
     expect Witness.so_far().events.size == 2 and Witness.so_far().starts.size == 5
@@ -232,7 +218,7 @@ test "adds and finishes that overlap a restart are each wholly before it or whol
   finishes_first = each(false, true)
   with Mail = Mailboxes<Role, Memory, Letter>.of(tree) {
     send(Mail, host, :note(numbered(0)))
-    run_system(tree, threads: 2, () => {
+    run_system(tree, Setup { ..short_turns, threads: 2 }, () => {
       expect wait_until_idle(Mail)
       send(Mail, flaky, :poison(0s))
 
@@ -276,7 +262,7 @@ test "a restart or a stop completes an add or a finish that has yet to reach its
   with Mail = Mailboxes<Role, Memory, Letter>.of(tree) {
     send(Mail, quitter, :slow_note(numbered(1)))
     send(Mail, quitter, :note(numbered(2)))
-    run_plodding(tree, () => {
+    run_system(tree, exact, on_message: plod, () => {
       _ = tasks.sleep(500ms)
       (newcomer, _) = Mail.enroll(0, tree.root(), :plain, 1, false)
       expect Mail.strike_off(0, quitter)
@@ -339,28 +325,24 @@ test "however jobs end and however slowly that's reported, they hold up no memor
   parent = tree.add_supervisor(tree.root(), Policy {})
   (foreman, flaky) = (tree.add_actor(tree.root(), false), tree.add_actor(tree.root(), false))
   most_actors = 70 + 4 * stream_count
-  sim.set_max_delay(0ms)
   with Attempts = Counter {}, Jobs = Mailboxes<Bool, Bool, Address>.of(tree) {
     for _ in 0..stream_count { add_job(parent, foreman) }
-    _ = tasks.all(
-      () => run(
-        Jobs,
-        tree,
-        (me, is_job) => {
-          if me == flaky { Witness.started(me) }
-          if is_job and job_end is :as_it_starts and finish(Jobs, me) { add_job(parent, me) }
-          is_job
-        },
-        (me, edit _is_job, take sender) => {
-          if me == flaky { fail Trouble.cut_off }
-          job_end.receive(me, sender, parent, foreman)
-        },
-        (take event) => {
-          _ = tasks.sleep(1ms * report_time)
-          if event is :ended(actor) { Witness.reported(:ended(actor)) }
-        },
-        Options { threads },
-      ),
+    Setup { ..exact_once, threads }.run_beside(
+      Jobs,
+      tree,
+      (me, is_job) => {
+        if me == flaky { Witness.started(me) }
+        if is_job and job_end is :as_it_starts and finish(Jobs, me) { add_job(parent, me) }
+        is_job
+      },
+      (me, edit _is_job, take sender) => {
+        if me == flaky { fail Trouble.cut_off }
+        job_end.receive(me, sender, parent, foreman)
+      },
+      (take event) => {
+        _ = tasks.sleep(1ms * report_time)
+        if event is :ended(actor) { report(:ended(actor)) }
+      },
       () => {
         _ = tasks.sleep(20ms * failure_time)
         send(Jobs, flaky, flaky)
@@ -368,7 +350,6 @@ test "however jobs end and however slowly that's reported, they hold up no memor
         // A job has at most two reports, as does the restart.
         _ = tasks.sleep(2ms * report_time * (most_actors + 1))
         expect start_counts([flaky]) == [2]
-        shut_down(Jobs)
       },
     )
 
@@ -400,7 +381,7 @@ test "an actor that's added behind more than 64 ends waits for those, and no oth
     early = add_hearer(root)
     add_ends(root, end_count)
     late = add_hearer(root)
-    run_with_slow_reports(tree, () => {
+    run_system(tree, exact_once, on_event: report_slowly, () => {
       expect tasks.sleep(500ms) == :woke and refusal_of(early) is none
       add_ends(root, 100)
     })
@@ -416,7 +397,7 @@ test "finished actors that are still waiting don't keep a new one from starting"
   began = Clock.monotonic()
   with Mail = Mailboxes<Role, Memory, Letter>.of(tree) {
     for actor in sleepers { send(Mail, actor, :slow_note(numbered(1))) }
-    run_plodding(tree, () => {
+    run_system(tree, exact, on_message: plod, () => {
       _ = tasks.sleep(100ms)
       for actor in sleepers { expect finish(Mail, actor) }
       for _ in 0..2 {
@@ -443,7 +424,7 @@ test "an actor that's held back can be finished, restarted or stopped like any o
       pass_on(built[0], :poison(0s))
     }
 
-    run_with_slow_reports(tree, () => {})
+    run_system(tree, exact_once, on_event: report_slowly, () => {})
 
     events = Witness.so_far().events
     expect events.has(returned(quitter, 0)) and events.count(event => event is :ended(_)) == 66
@@ -459,7 +440,7 @@ test "a restart starts an actor that's held back, and the end of its hold doesn'
   with Mail = Mailboxes<Role, Memory, Letter>.of(tree) {
     add_ends(tree.root(), 1)
     send(Mail, built[0], :poison(100ms))
-    run_with_slow_reports(tree, () => {
+    run_system(tree, exact_once, on_event: report_slowly, () => {
       _ = tasks.sleep(500ms)
       add_ends(tree.root(), 65)
       newcomer = add_hearer(tree.root())
@@ -472,17 +453,18 @@ test "a restart starts an actor that's held back, and the end of its hold doesn'
 test "a report that waits for room is served, even by an actor that was added behind its own end" {
   (tree, _) = flat_tree(each(0, block_size))
   began = Clock.monotonic()
-  sim.set_max_delay(0ms)
   with Mail = Mailboxes<Role, Memory, Letter>.of(tree) {
     early = add(Mail, tree.root(), :plain, capacity: 1)
     add_ends(tree.root(), 100)
     late = add(Mail, tree.root(), :plain, capacity: 1)
     listener = each(early, late)
-    _ = tasks.all(
-      () => run(Mail, tree, start, receive, (take _event) => {
+    run_system(
+      tree,
+      exact_once,
+      on_event: (take _event) => {
         send_when_room(Mail, listener, :note(numbered(0)), 1m) catch refused { panic("{refused}") }
-      }),
-      () => shut_down(Mail),
+      },
+      () => {},
     )
 
     expect numbers_heard(listener).size == 100 and Clock.monotonic() - began < 1s
@@ -495,7 +477,7 @@ test "no other sender that waits for room makes an actor start before its turn" 
   with Mail = Mailboxes<Role, Memory, Letter>.of(tree) {
     add_ends(tree.root(), 65)
     late = add(Mail, tree.root(), :plain, capacity: 1)
-    run_with_slow_reports(tree, () => {
+    run_system(tree, exact_once, on_event: report_slowly, () => {
       for number in 0..2 { send_when_room(Mail, late, :note(numbered(number)), forever) }
       expect Clock.monotonic() - began == 65s
     })
@@ -504,15 +486,6 @@ test "no other sender that waits for room makes an actor start before its turn" 
 
 fn pass_on_when_room(to: Address, take letter: Letter) {
   send_when_room(Mail, to, letter, forever) catch _ { panic("a wait for room wasn't served") }
-}
-
-// Calls `system` beside a shutdown, and cancels both if they take more than `limit`.
-fn shut_down_within(limit: Duration, system: fn() fails GaveUp | AlreadyRun | tasks.CancelReason) {
-  sim.set_max_delay(0ms)
-  _ = simulate(
-    only: [],
-    () => tasks.limit_waits(limit, () => tasks.all(system, () => shut_down(Mail))),
-  )
 }
 
 type Sleeper = nobody | first_report | dispatcher
@@ -524,26 +497,25 @@ test "a dispatcher that waits for room at its job still serves the reports that 
   with Attempts = Counter {}, Mail = Mailboxes<Role, Memory, Letter>.of(tree) {
     add_ends(tree.root(), 100)
     send(Mail, dispatcher, :deal(3, []))
-    shut_down_within(
+    tasks.limit_waits(
       1s,
-      () => run(
-        Mail,
+      () => run_system(
         tree,
-        start,
-        (me, edit memory, take letter) => if letter is :deal(count, _) {
+        Setup { ..exact, threads },
+        on_message: (me, edit memory, take letter) => if letter is :deal(count, _) {
           if sleeper is :dispatcher { _ = tasks.sleep(10ms) }
-          job = add(Mail, tree.root(), :plain, capacity: 1)
+          job = add_plain(tree.root(), capacity: 1)
           for number in 1..=count { pass_on_when_room(job, :note(numbered(number))) }
         } else if me.is_built() and me != dispatcher {
           pass_on_when_room(route[me.index - 1], letter)
         } else {
           receive(me, edit memory, letter)
         },
-        (take _event) => {
+        on_event: (take _event) => {
           if sleeper is :first_report and Attempts.next() == 1 { _ = tasks.sleep(10ms) }
           pass_on_when_room(route[relay_count], :note(numbered(0)))
         },
-        Options { threads },
+        () => {},
       ),
     )
   }
@@ -577,24 +549,24 @@ test "reports get through any chain of waits for room, whichever of its actors a
     for at, actor in route { send(Mail, actor, :deal(chain[at].burst, [])) }
 
     // Nothing but the sleeps takes any time.
-    shut_down_within(
-      10ms * (first_report_sleep + chain.sum(link => link.sleep) + 5),
-      () => run(
-        Mail,
+    time_limit = 10ms * (first_report_sleep + chain.sum(link => link.sleep) + 5)
+    tasks.limit_waits(
+      time_limit,
+      () => run_system(
         tree,
-        start,
-        (me, edit memory, take letter) => {
+        Setup { ..exact, threads },
+        on_message: (me, edit memory, take letter) => {
           at = route.find(me) else panic("no other actor has mail")
           next = route.get(at + 1) else return hear(me, edit memory, numbered(0))
           :deal(burst, _) = letter else return pass_on_when_room(next, letter)
           _ = tasks.sleep(10ms * chain[at].sleep)
           for _ in 0..burst { pass_on_when_room(next, :note(numbered(0))) }
         },
-        (take _event) => {
+        on_event: (take _event) => {
           if Attempts.next() == 1 { _ = tasks.sleep(10ms * first_report_sleep) }
           pass_on_when_room(route[0], :note(numbered(0)))
         },
-        Options { threads },
+        () => {},
       ),
     )
   }
@@ -639,7 +611,6 @@ test "a job starts early just when a sender waits for room there while a report 
 ) {
   (tree, built) = flat_tree(1, capacity: 1)
   (sleeper, began) = (built[0], Clock.monotonic())
-  sim.set_max_delay(0ms)
   sim.allow_panics(by_report.count(it => it.1 is :panic_beside))
   with Attempts = Counter {}, Mail = Mailboxes<Role, Memory, Letter>.of(tree) {
     // The sleeper has no room for a second, and the first report takes that long.
@@ -652,8 +623,10 @@ test "a job starts early just when a sender waits for room there while a report 
       send_after(Mail, job, :note(numbered(0)), 1us)  // This is in line, but no sender is waiting.
     }
 
-    _ = tasks.all(
-      () => run(Mail, tree, start, receive, (take _event) => if Attempts.next() == 1 {
+    run_system(
+      tree,
+      exact_once,
+      on_event: (take _event) => if Attempts.next() == 1 {
         _ = tasks.all(
           () => tasks.sleep(1s),
           () => tasks.map(by_report, ((span, ending)) => {
@@ -661,18 +634,15 @@ test "a job starts early just when a sender waits for room there while a report 
             ending.wait(sleeper, span.length())
           }),
         )
-      }),
-      () => {
-        // These come halfway between the report's moments, so that there are no ties.
-        tasks.each_index(jobs.size, at => {
-          _ = tasks.map(at_jobs[at], span => {
-            _ = tasks.sleep(10ms * span.from + 5ms)
-            try_to_pass_on(jobs[at], span.length())
-          })
-        })
-
-        shut_down(Mail)
       },
+
+      // These come halfway between the report's moments, so that there are no ties.
+      () => tasks.each_index(jobs.size, at => {
+        _ = tasks.map(at_jobs[at], span => {
+          _ = tasks.sleep(10ms * span.from + 5ms)
+          try_to_pass_on(jobs[at], span.length())
+        })
+      }),
     )
 
     for at, job in jobs {

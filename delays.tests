@@ -23,26 +23,17 @@ fn timeline(began: MonotonicTime) -> List<(Int, Duration)> {
   Witness.so_far().hearings.map(hearing => (hearing.note.number, hearing.at - began))
 }
 
-// Like `run_system`, but with exact times, and it goes on for a second after `body`.
-fn run_on_time<E>(tree: Tree<Role>, threads: ThreadCount, body: concurrent fn() fails E)
-    fails E | GaveUp | AlreadyRun | tasks.CancelReason {
-  sim.set_max_delay(0ms)
-  run_system(tree, threads, () => {
-    body()
-    _ = tasks.sleep(1s)
-  })
-}
-
 test "delayed messages are handled as they fall due, and hold up neither the caller nor a plain one" {
   (tree, actors) = flat_tree(each(1, block_size + 1))
   to = actors[actors.size - 1]
   began = Clock.monotonic()
   with Mail = Mailboxes<Role, Memory, Letter>.of(tree) {
-    run_on_time(tree, each(1, 3), () => {
+    run_system(tree, Setup { threads: each(1, 3), batch_size: 2 }, () => {
       expect wait_until_idle(Mail)
       send_note_after(to, 1, 300ms)
       send_note_after(to, 2, 100ms)
       expect refusal_of(to, 3) is none and Clock.monotonic() == began
+      _ = tasks.sleep(1s)
     })
   }
 
@@ -53,10 +44,11 @@ test "messages that fall due together go in the order of the calls" {
   (tree, actors) = flat_tree(1)
   began = Clock.monotonic()
   with Mail = Mailboxes<Role, Memory, Letter>.of(tree) {
-    run_on_time(tree, each(1, 3), () => {
+    run_system(tree, Setup { threads: each(1, 3), batch_size: 2 }, () => {
       for number in [1, 2] { send_note_after(actors[0], number, 100ms) }
       _ = tasks.sleep(50ms)
       send_note_after(actors[0], 3, 50ms)
+      _ = tasks.sleep(1s)
     })
   }
 
@@ -65,38 +57,30 @@ test "messages that fall due together go in the order of the calls" {
 
 test "an actor that sends itself ticks hears other mail between them, and is idle" {
   (tree, _) = flat_tree(each(0, block_size))
-  sim.set_max_delay(0ms)
   began = Clock.monotonic()
   with Mail = Mailboxes<Role, Memory, Letter>.of(tree) {
-    _ = simulate(
-      only: [],
-      () => tasks.all(
-        () => run(
-          Mail,
-          tree,
-          (me, role) => {
-            if not me.is_built() { send_note_after(me, 1, 100ms) }
-            start(me, role)
-          },
-          (me, edit memory, take letter) => {
-            if letter is :note(tick) and 1 <= tick.number <= 4 {
-              send_note_after(me, tick.number + 1, 100ms)
-            }
+    run_system(
+      tree,
+      exact,
+      on_start: (me, role) => {
+        if not me.is_built() { send_note_after(me, 1, 100ms) }
+        start(me, role)
+      },
+      on_message: (me, edit memory, take letter) => {
+        if letter is :note(tick) and 1 <= tick.number <= 4 {
+          send_note_after(me, tick.number + 1, 100ms)
+        }
 
-            receive(me, edit memory, letter)
-          },
-          Witness.reported,
-        ),
-        () => {
-          ticker = add(Mail, tree.root(), :plain)
-          _ = tasks.sleep(250ms)
-          expect refusal_of(ticker, 0) is none
-          _ = tasks.sleep(10ms)
-          expect wait_until_idle(Mail) and Clock.monotonic() - began == 260ms
-          _ = tasks.sleep(1s)
-          shut_down(Mail)
-        },
-      ),
+        receive(me, edit memory, letter)
+      },
+      () => {
+        ticker = add(Mail, tree.root(), :plain)
+        _ = tasks.sleep(250ms)
+        expect refusal_of(ticker, 0) is none
+        _ = tasks.sleep(10ms)
+        expect wait_until_idle(Mail) and Clock.monotonic() - began == 260ms
+        _ = tasks.sleep(1s)
+      },
     )
   }
 
@@ -107,11 +91,12 @@ test "a restart leaves a delayed message for the new state" {
   (tree, actors) = flat_tree(1)
   began = Clock.monotonic()
   with Mail = Mailboxes<Role, Memory, Letter>.of(tree) {
-    run_on_time(tree, each(1, 3), () => {
+    run_system(tree, Setup { threads: each(1, 3), batch_size: 2 }, () => {
       send_note_after(actors[0], 7, 100ms)
       expect refusal_of(actors[0], 0) is none
       _ = tasks.sleep(50ms)
       send(Mail, actors[0], :poison(0s))
+      _ = tasks.sleep(1s)
     })
   }
 
@@ -127,7 +112,7 @@ test "a delay counts from the call, even before the run" {
     send_note_after(actors[0], 1, 100ms)
     send_note_after(actors[0], 2, 300ms)
     _ = tasks.sleep(200ms)
-    run_on_time(tree, each(1, 3), () => {})
+    run_system(tree, Setup { threads: each(1, 3), batch_size: 2 }, () => { _ = tasks.sleep(1s) })
   }
 
   expect timeline(began) == [(1, 200ms), (2, 300ms)]
@@ -138,7 +123,7 @@ test "a full mailbox refuses a message with no delay, and accepts one that has a
   to = actors[0]
   began = Clock.monotonic()
   with Mail = Mailboxes<Role, Memory, Letter>.of(tree) {
-    run_plodding(tree, () => {
+    run_system(tree, exact, on_message: plod, () => {
       for number in [1, 2] {
         expect refusal_of(to, number) is none and tasks.sleep(10ms) == :woke
       }
@@ -157,7 +142,7 @@ test "a delayed message comes straight back if a plain one would, whatever room 
   (quitter, last, stranger) = (actors[1], actors[block_size + 1], flat_tree(99).1[98])
   began = Clock.monotonic()
   with Mail = Mailboxes<Role, Memory, Letter>.of(tree) {
-    run_plodding(tree, () => {
+    run_system(tree, exact, on_message: plod, () => {
       expect finish(Mail, quitter) and refusal_after(quitter, 1, 1m) == :finished
       expect refusal_after(stranger, 2, 1m) == :no_such_actor
       expect wait_until_idle(Mail)
@@ -178,7 +163,7 @@ test "a message that falls due at a full mailbox takes its turn among the sender
   to = actors[0]
   began = Clock.monotonic()
   with Mail = Mailboxes<Role, Memory, Letter>.of(tree) {
-    run_plodding(tree, () => {
+    run_system(tree, exact, on_message: plod, () => {
       for number in [1, 2] {
         expect refusal_of(to, number) is none and tasks.sleep(10ms) == :woke
       }
@@ -218,7 +203,7 @@ test "a finished actor's delayed messages are reported before its end, and reach
   began = Clock.monotonic()
   with Mail = Mailboxes<Role, Memory, Letter>.of(tree) {
     (quitter, sibling) = (add(Mail, tree.root(), :plain, 1), add(Mail, tree.root(), :plain, 1))
-    run_plodding(tree, () => {
+    run_system(tree, exact, on_message: plod, () => {
       pile_up_notes(quitter)
       send_note_after(sibling, 7, 1h)
       _ = tasks.all(
@@ -252,7 +237,7 @@ test "however a system is stopped, its delayed messages are reported at once and
     _ = simulate(
       only: [],
       () => tasks.all(
-        () => stop.bring_about(50ms, () => run(Mail, tree, start, plod, Witness.reported)),
+        () => stop.bring_about(50ms, () => run(Mail, tree, start, plod, report)),
         () => pile_up_notes(to),
       ),
     )
@@ -266,7 +251,7 @@ test "a shutdown doesn't wait for a message that isn't due" {
   (tree, actors) = flat_tree(1)
   began = Clock.monotonic()
   with Mail = Mailboxes<Role, Memory, Letter>.of(tree) {
-    run_plodding(tree, () => send_note_after(actors[0], 1, each(1us, 1m)))
+    run_system(tree, exact, on_message: plod, () => send_note_after(actors[0], 1, each(1us, 1m)))
   }
 
   expect Witness.so_far().events == [returned(actors[0], 1, :stopped)]
@@ -294,9 +279,10 @@ test "the system isn't idle once a message is due, whichever task wakes first" {
   (tree, actors) = flat_tree(each(1, block_size + 1))
   to = actors[actors.size - 1]
   with Mail = Mailboxes<Role, Memory, Letter>.of(tree) {
-    run_on_time(tree, each(1, 3), () => {
+    run_system(tree, Setup { threads: each(1, 3), batch_size: 2 }, () => {
       send_note_after(to, 1, 100ms)
       expect tasks.sleep(100ms) == :woke and wait_until_idle(Mail) and numbers_heard(to) == [1]
+      _ = tasks.sleep(1s)
     })
   }
 }
@@ -342,7 +328,7 @@ fn check_sendings(
     tasks.all(
       () => {
         _ = tasks.sleep(run_at)
-        run(Mail, tree, start, plod, Witness.reported, Options { threads })
+        run(Mail, tree, start, plod, report, Options { threads })
         Clock.monotonic() - began
       },
       () => send_each(sendings, actors),
@@ -388,27 +374,6 @@ test "whenever a shutdown is called, it waits for just what was due by then, and
   check_sendings(sendings, capacity, 1 + extra_threads, 40ms * run_delay, 60ms * shutdown_delay)
 }
 
-// Runs a system with exact times, and returns how long it took.
-fn time_run(tree: Tree<Role>, act: concurrent fn(Address, Int), body: concurrent fn()) -> Duration {
-  sim.set_max_delay(0ms)
-  began = Clock.monotonic()
-  _ = tasks.all(
-    () => run(
-      Mail,
-      tree,
-      start,
-      (me, edit memory, take letter) => if letter is :note(note) {
-        hear(me, edit memory, note)
-        act(me, note.number)
-      },
-      Witness.reported,
-    ),
-    body,
-  )
-
-  Clock.monotonic() - began
-}
-
 fn shut_down_after(pause: Duration) {
   _ = tasks.sleep(pause)
   shut_down(Mail)
@@ -417,22 +382,22 @@ fn shut_down_after(pause: Duration) {
 test "a tick that's due when a shutdown is called is handled, and the next is reported" {
   (called_at, last, taken) = each((220ms, 3, 300ms), (250ms, 4, 400ms), (260ms, 4, 400ms))
   (tree, actors) = flat_tree(each(1, block_size + 1))
-  to = actors[actors.size - 1]
+  (to, began) = (actors[actors.size - 1], Clock.monotonic())
   with Mail = Mailboxes<Role, Memory, Letter>.of(tree) {
     pass_on(to, :note(numbered(1)))
-    expect taken == simulate(
-      only: [],
-      () => time_run(
-        tree,
-        (me, number) => {
-          if number < 9 { send_note_after(me, number + 1, 50ms) }
-          _ = tasks.sleep(100ms)
-        },
-        () => shut_down_after(called_at),
-      ),
+    run_system(
+      tree,
+      exact,
+      on_message: (me, edit memory, take letter) => if letter is :note(tick) {
+        hear(me, edit memory, tick)
+        if tick.number < 9 { send_note_after(me, tick.number + 1, 50ms) }
+        _ = tasks.sleep(100ms)
+      },
+      () => { _ = tasks.sleep(called_at) },
     )
   }
 
+  expect Clock.monotonic() - began == taken
   expect numbers_heard(to) == counting(1, last + 1)
   expect Witness.so_far().events == [returned(to, last + 1, :stopped)]
 }
@@ -443,27 +408,24 @@ test "a shutdown stops only messages that have a delay, and a wait for idleness 
   with Mail = Mailboxes<Role, Memory, Letter>.of(tree) {
     for number in 1..=3 { pass_on(to, :note(numbered(number))) }
     send_note_after(to, 9, 150ms)
-    taken = simulate(
-      only: [],
-      () => time_run(
-        tree,
-        (me, number) => {
-          if number == 2 { send_note_after(me, 4, 0s) }
-          _ = tasks.sleep(100ms)
-        },
-        () => {
-          _ = tasks.sleep(50ms)
-          if not is_shutdown {
-            expect wait_until_idle(Mail) and Clock.monotonic() - began == 500ms
-          }
-
-          shut_down(Mail)
-        },
-      ),
+    run_system(
+      tree,
+      exact,
+      on_message: (me, edit memory, take letter) => if letter is :note(note) {
+        hear(me, edit memory, note)
+        if note.number == 2 { send_note_after(me, 4, 0s) }
+        _ = tasks.sleep(100ms)
+      },
+      () => {
+        _ = tasks.sleep(50ms)
+        if not is_shutdown {
+          expect wait_until_idle(Mail) and Clock.monotonic() - began == 500ms
+        }
+      },
     )
 
     if is_shutdown {
-      expect numbers_heard(to) == [1, 2, 3, 4] and taken == 400ms
+      expect numbers_heard(to) == [1, 2, 3, 4] and Clock.monotonic() - began == 400ms
       expect Witness.so_far().events == [returned(to, 9, :stopped)]
     } else {
       expect numbers_heard(to) == [1, 2, 3, 4, 9] and Witness.so_far().events.is_empty()
@@ -476,11 +438,13 @@ test "a thousand heartbeats only hold up a shutdown for those that are in hand" 
   began = Clock.monotonic()
   with Mail = Mailboxes<Role, Memory, Letter>.of(tree) {
     for at, actor in actors { send_note_after(actor, 0, 1050us * at) }
-    taken = time_run(
+    run_system(
       tree,
-      (me, number) => {
+      exact_once,
+      on_message: (me, edit memory, take letter) => if letter is :note(tick) {
+        hear(me, edit memory, tick)
         _ = tasks.sleep(50ms)
-        if number < 9 { send_note_after(me, number + 1, 1s) }
+        if tick.number < 9 { send_note_after(me, tick.number + 1, 1s) }
       },
       () => {
         shut_down_after(1500ms)
@@ -490,7 +454,7 @@ test "a thousand heartbeats only hold up a shutdown for those that are in hand" 
 
     // The simulator counts a millisecond for each thousand locks, and the stop takes five for each
     // actor as it reports their mail.
-    expect taken <= 1550ms + 5ms
+    expect Clock.monotonic() - began <= 1550ms + 5ms
   }
 
   Record { hearings, events, .. } = Witness.so_far()
@@ -503,7 +467,7 @@ test "the first shutdown's moment holds for an actor that's added later, until i
   (is_finished, began) = (each(false, true), Clock.monotonic())
   with Mail = Mailboxes<Role, Memory, Letter>.of(tree) {
     pass_on(actors[0], :slow_note(numbered(0)))
-    run_plodding(tree, () => {
+    run_system(tree, exact, on_message: plod, () => {
       _ = tasks.all(
         () => shut_down_after(100ms),
         () => {

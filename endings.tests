@@ -10,7 +10,7 @@ test "a finished actor completes the message in hand, and the rest are reported 
   began = Clock.monotonic()
   with Mail = Mailboxes<Role, Memory, Letter>.of(tree) {
     for number in [1, 2] { send(Mail, to, :note(numbered(number))) }
-    run_plodding(tree, () => {
+    run_system(tree, exact, on_message: plod, () => {
       _ = tasks.sleep(10ms)
       for number in [3, 4] { send(Mail, to, :note(numbered(number))) }
       _ = tasks.sleep(10ms)
@@ -75,28 +75,19 @@ test "an actor can finish itself as it starts or in a batch, and a failure then 
   (quitter, heard, fails_too) = (actors[0], each(0..3), each(false, true))
   with Mail = Mailboxes<Role, Memory, Letter>.of(tree) {
     for number in 0..4 { send(Mail, quitter, :note(numbered(number))) }
-    _ = simulate(
-      only: [],
-      () => tasks.all(
-        () => run(
-          Mail,
-          tree,
-          (me, role) => {
-            memory = start(me, role)
-            if me == quitter and heard == 0 and finish(Mail, me) and fails_too {
-              fail Trouble.cut_off
-            }
-
-            memory
-          },
-          (me, edit memory, take letter) => {
-            receive(me, edit memory, letter)
-            if memory.heard == heard and finish(Mail, me) and fails_too { fail Trouble.cut_off }
-          },
-          Witness.reported,
-        ),
-        () => shut_down(Mail),
-      ),
+    run_system(
+      tree,
+      inexact,
+      on_start: (me, role) => {
+        memory = start(me, role)
+        if me == quitter and heard == 0 and finish(Mail, me) and fails_too { fail Trouble.cut_off }
+        memory
+      },
+      on_message: (me, edit memory, take letter) => {
+        receive(me, edit memory, letter)
+        if memory.heard == heard and finish(Mail, me) and fails_too { fail Trouble.cut_off }
+      },
+      () => {},
     )
   }
 
@@ -110,7 +101,7 @@ test "no later restart names a finished actor, and one that's under way doesn't 
   (tree, actors) = flat_tree(4, Policy { strategy: :one_for_all })
   [a, b, c, d] = actors else panic("there are four")
   with Mail = Mailboxes<Role, Memory, Letter>.of(tree) {
-    run_with_slow_reports(tree, () => {
+    run_system(tree, exact_once, on_event: report_slowly, () => {
       expect wait_until_idle(Mail) and finish(Mail, b) and wait_until_idle(Mail)
       send(Mail, a, :poison(0s))
       _ = tasks.sleep(500ms)
@@ -132,7 +123,7 @@ test "a failure that's still in the queue when its actor is finished spends noth
   with Mail = Mailboxes<Role, Memory, Letter>.of(tree) {
     send(Mail, actors[1], :poison(100ms))
     expect finish(Mail, actors[0])
-    run_with_slow_reports(tree, () => {
+    run_system(tree, exact_once, on_event: report_slowly, () => {
       _ = tasks.sleep(500ms)
       expect finish(Mail, actors[1])
     })
@@ -155,7 +146,7 @@ test "however a system is stopped, only an actor that was finished has its end r
     _ = simulate(
       only: [],
       () => tasks.all(
-        () => stop.bring_about(delay, () => run(Mail, tree, start, plod, Witness.reported)),
+        () => stop.bring_about(delay, () => run(Mail, tree, start, plod, report)),
         () => {
           _ = tasks.sleep(50ms)
           expect finish(Mail, quitter)
@@ -174,7 +165,7 @@ test "actors that keep failing don't hold up an end" {
   for _ in 0..3 { _ = tree.add_actor(tree.root(), :dud) }
   quitter = tree.add_actor(tree.root(), :plain)
   with Mail = Mailboxes<Role, Memory, Letter>.of(tree) {
-    run_with_slow_reports(tree, () => {
+    run_system(tree, exact_once, on_event: report_slowly, () => {
       expect tasks.sleep(500ms) == :woke and finish(Mail, quitter) and tasks.sleep(15s) == :woke
       expect Witness.so_far().events.has(:ended(quitter))
       tasks.limit_waits(0s, () => shut_down(Mail))
@@ -190,15 +181,14 @@ test "a temporary actor is finished by the time its failure is reported, which s
   with Mail = Mailboxes<Role, Memory, Letter>.of(tree) {
     if not is_dud { send(Mail, brief, :poison(0s)) }
     send(Mail, brief, :note(numbered(2)))
-    _ = simulate(
-      only: [],
-      () => tasks.all(
-        () => run(Mail, tree, start, receive, (take event) => {
-          expect refusal_of(brief) == :finished and not finish(Mail, brief)
-          Witness.reported(event)
-        }),
-        () => shut_down(Mail),
-      ),
+    run_system(
+      tree,
+      inexact,
+      on_event: (take event) => {
+        expect refusal_of(brief) == :finished and not finish(Mail, brief)
+        report(event)
+      },
+      () => {},
     )
   }
 
@@ -216,7 +206,7 @@ test "a restart finishes the temporary actors that it names, and no others" {
   with Mail = Mailboxes<Role, Memory, Letter>.of(tree) {
     for number in 0..3 { send(Mail, later, :note(numbered(number))) }
     send(Mail, flaky, :poison(150ms))
-    run_plodding(tree, () => {
+    run_system(tree, exact, on_message: plod, () => {
       expect wait_until_idle(Mail)
         and refusal_of(earlier) is none
         and refusal_of(later) == :finished
@@ -240,7 +230,7 @@ test "a stop only ends a temporary actor that fails" {
     send(Mail, flaky, :poison(1s))
     send(Mail, steady, :slow_note(numbered(0)))
     for actor in actors { send(Mail, actor, :note(numbered(1))) }
-    run_plodding(tree, () => tasks.limit_waits(500ms, () => shut_down(Mail)))
+    run_system(tree, exact, on_message: plod, () => tasks.limit_waits(500ms, () => shut_down(Mail)))
   }
 
   expect Witness.so_far().events

@@ -122,7 +122,7 @@ test "a mailbox of one doesn't keep growing while its actor fails to start" {
       () => run(Mail, tree, (me, role) => {
         _ = tasks.sleep(10ms)
         start(me, role)
-      }, receive, Witness.reported),
+      }, receive, report),
       () => loop {
         send_when_room(Mail, dud, :note(numbered(0)), forever) catch _ { break }
       },
@@ -165,7 +165,7 @@ test "once any caller is told that the system has stopped, every shard refuses m
   message = Letter.note(numbered(0))
   learns_by_sending = each(false, true)
   with Mail = Mailboxes<Role, Memory, Letter>.of(tree) {
-    expect run_system(tree, threads: 1, () => as_cleanup(() => {
+    expect run_system(tree, Setup { ..short_turns, threads: 1 }, () => as_cleanup(() => {
       send(Mail, first, :poison(0s))
       if learns_by_sending {
         loop {
@@ -209,7 +209,7 @@ test "mail that's sent to any shard as the root gives up is heard, reported or h
       only: [],
       () => tasks.all(
         () => {
-          expect run(Mail, tree, start, receive, Witness.reported) fails GaveUp { .. }
+          expect run(Mail, tree, start, receive, report) fails GaveUp { .. }
         },
         () => {
           expect wait_until_idle(Mail)
@@ -268,16 +268,10 @@ test "a send that a shutdown refuses doesn't make the root give up" {
   (tree, actors) = flat_tree(1, Policy { max_restarts: 0 })
   with Mail = Mailboxes<Role, Memory, Letter>.of(tree) {
     send(Mail, actors[0], :note(numbered(0)))
-    _ = simulate(
-      only: [],
-      () => tasks.all(
-        () => run(Mail, tree, start, echo, Witness.reported, Options { threads: 1 }),
-        () => {
-          _ = tasks.sleep(0s)
-          tasks.limit_waits(0s, () => shut_down(Mail))
-        },
-      ),
-    )
+    run_system(tree, Setup { ..inexact, threads: 1 }, on_message: echo, () => {
+      _ = tasks.sleep(0s)
+      tasks.limit_waits(0s, () => shut_down(Mail))
+    })
   }
 
   expect not Witness.so_far().events.has(:gave_up(tree.root()))
@@ -308,7 +302,7 @@ test "however a system is stopped, no supervisor acts on the failures that the s
         tree,
         start,
         (me, edit memory, take letter) => errand.run(me, edit memory, letter),
-        Witness.reported,
+        report,
         Options { threads: 1 },
       )
     }))
@@ -322,11 +316,10 @@ fn memories() -> List<Int> { Witness.so_far().hearings.map(hearing => hearing.re
 
 test "a sibling's failure leaves the rest of a batch to the new state" {
   (tree, actors) = flat_tree(2, Policy { strategy: :one_for_all })
-  sim.set_max_delay(0ms)
   with Mail = Mailboxes<Role, Memory, Letter>.of(tree) {
     for number in 1..=40 { send(Mail, actors[0], :note(numbered(number))) }
     send(Mail, actors[1], :poison(250ms))
-    _ = tasks.all(() => run(Mail, tree, start, plod, Witness.reported), () => shut_down(Mail))
+    run_system(tree, exact_once, on_message: plod, () => {})
   }
 
   expect numbers_heard(actors[0]) == counting(1, 41)
@@ -336,14 +329,12 @@ test "a sibling's failure leaves the rest of a batch to the new state" {
 
 test "a shutdown's deadline only waits for the message in hand" {
   (tree, actors) = flat_tree(1)
-  sim.set_max_delay(0ms)
   began = Clock.monotonic()
   with Mail = Mailboxes<Role, Memory, Letter>.of(tree) {
     for number in 1..=40 { send(Mail, actors[0], :note(numbered(number))) }
-    _ = tasks.all(
-      () => run(Mail, tree, start, plod, Witness.reported),
-      () => tasks.limit_waits(250ms, () => shut_down(Mail)),
-    )
+    run_system(tree, exact_once, on_message: plod, () => {
+      tasks.limit_waits(250ms, () => shut_down(Mail))
+    })
   }
 
   expect numbers_heard(actors[0]) == [1, 2, 3] and numbers_returned() == counting(4, 41)
@@ -362,23 +353,18 @@ test "whenever an actor is named for a restart, its old state begins nothing mor
   flaky = tree.add_actor(tree.root(), :plain)
   busy = tree.add_actor(tree.add_supervisor(tree.root(), Policy {}), :plain)
   report_time = each(0ms, 200ms)  // With a slow report, it's still paused when its message ends.
-  sim.set_max_delay(0ms)
   with Mail = Mailboxes<Role, Memory, Letter>.of(tree) {
     for number in 0..6 { send(Mail, busy, :note(numbered(number))) }
     send(Mail, flaky, :poison(100ms * begun + 50ms))
-    _ = tasks.all(
-      () => run(
-        Mail,
-        tree,
-        (me, role) => if me == busy { start_slowly(me, role) } else { start(me, role) },
-        plod,
-        (take _event) => { _ = tasks.sleep(report_time) },
-        Options { batch_size },
-      ),
+    run_system(
+      tree,
+      Setup { ..exact_once, batch_size },
+      on_start: (me, role) => if me == busy { start_slowly(me, role) } else { start(me, role) },
+      on_message: plod,
+      on_event: (take _event) => { _ = tasks.sleep(report_time) },
       () => {
         _ = tasks.sleep(100ms * begun + 25ms)
         send(Mail, busy, :note(numbered(6)))
-        shut_down(Mail)
       },
     )
   }
@@ -394,7 +380,7 @@ test "whenever and however a system is stopped, an actor begins nothing more" {
   with Mail = Mailboxes<Role, Memory, Letter>.of(tree) {
     for number in 0..6 { send(Mail, actors[0], :note(numbered(number))) }
     stop.bring_about(100ms * begun + 50ms, () => {
-      run(Mail, tree, start_slowly, plod, Witness.reported, Options { batch_size })
+      run(Mail, tree, start_slowly, plod, report, Options { batch_size })
     })
   }
 
@@ -409,7 +395,7 @@ test "an actor begins nothing more once the root gives up, though `report` is st
     send(Mail, actors[1], :poison(250ms))
     expect run(Mail, tree, start, plod, (take event) => {
       if event is :gave_up(_) { _ = tasks.sleep(1s) }
-      Witness.reported(event)
+      report(event)
     }) fails GaveUp { .. }
   }
 
@@ -425,7 +411,7 @@ test "mail that's sent during a restart reaches the new states, in every shard" 
   (tree, actors) = flat_tree(2 * block_size + 1, Policy { strategy })
   trio = [0, block_size, 2 * block_size].map(at => actors[at])
   with Mail = Mailboxes<Role, Memory, Letter>.of(tree) {
-    simulate(only: [], () => run_with_slow_reports(tree, () => {
+    run_system(tree, exact, on_event: report_slowly, () => {
       // This failure leaves the actors with different counts of restarts.
       send(Mail, trio[1], :poison(0s))
       expect wait_until_idle(Mail)
@@ -433,7 +419,7 @@ test "mail that's sent during a restart reaches the new states, in every shard" 
       send(Mail, trio[1], :poison(1s))
       _ = tasks.sleep(1500ms)
       for actor in trio { send(Mail, actor, :note(numbered(2))) }
-    }))
+    })
   }
 
   second_notes = Witness.so_far().hearings[3..].sorted_by(hearing => hearing.actor.index)
@@ -444,7 +430,7 @@ test "failures that pile up are dealt with in the order that they happened" {
   (tree, actors) = flat_tree(3)
   with Mail = Mailboxes<Role, Memory, Letter>.of(tree) {
     for at, actor in actors { send(Mail, actor, :poison(100ms * at)) }
-    run_with_slow_reports(tree, () => {})
+    run_system(tree, exact_once, on_event: report_slowly, () => {})
   }
 
   for at, actor in actors {
@@ -456,7 +442,7 @@ test "the system stops as the root gives up, without waiting for the reports" {
   (tree, actors) = flat_tree(2, Policy { max_restarts: 0 })
   with Mail = Mailboxes<Role, Memory, Letter>.of(tree) {
     send(Mail, actors[0], :poison(0s))
-    expect run_with_slow_reports(tree, () => {
+    expect run_system(tree, exact_once, on_event: report_slowly, () => {
       expect tasks.sleep(500ms) == :woke
       expect send(Mail, actors[1], :note(numbered(0))) fails Undelivered { reason: :stopped, .. }
     }) fails GaveUp { .. }
@@ -467,7 +453,7 @@ test "a slow `report` learns why the root gave up, though a sender's failure can
   (tree, actors) = flat_tree(1, Policy { max_restarts: 0 })
   with Mail = Mailboxes<Role, Memory, Letter>.of(tree) {
     send(Mail, actors[0], :poison(0s))
-    expect run_with_slow_reports(tree, () => {
+    expect run_system(tree, exact_once, on_event: report_slowly, () => {
       _ = tasks.sleep(500ms)
       send(Mail, actors[0], :note(numbered(0)))
     }) fails Undelivered { reason: :stopped, .. }
@@ -498,7 +484,7 @@ test "whenever and however a system is stopped, `report` can wait to record ever
       }
 
       expect tasks.sleep(220ms) == :woke
-      Witness.reported(event)
+      report(event)
     }))
   }
 
@@ -509,14 +495,17 @@ test "a run that's out of time begins no more turns, lets `report` wait, and the
   (tree, actors) = flat_tree(1)
   with Mail = Mailboxes<Role, Memory, Letter>.of(tree) {
     send(Mail, actors[0], :slow_note(numbered(0)))
-    expect tasks.limit_waits(500ms, () => run_with_slow_reports(tree, () => {
-      _ = tasks.sleep(100ms)
-      send(Mail, actors[0], :note(numbered(1)))
+    expect tasks.limit_waits(
+      500ms,
+      () => run_system(tree, exact_once, on_event: report_slowly, () => {
+        _ = tasks.sleep(100ms)
+        send(Mail, actors[0], :note(numbered(1)))
 
-      // Until this returns, nothing but `run` can have closed the shards.
-      as_cleanup(() => { _ = tasks.sleep(2s) })
-      expect send(Mail, actors[0], :note(numbered(2))) fails Undelivered { reason: :stopped, .. }
-    })) fails :timed_out
+        // Until this returns, nothing but `run` can have closed the shards.
+        as_cleanup(() => { _ = tasks.sleep(2s) })
+        expect send(Mail, actors[0], :note(numbered(2))) fails Undelivered { reason: :stopped, .. }
+      }),
+    ) fails :timed_out
   }
 
   expect numbers_heard(actors[0]) == [0] and numbers_returned() == [1]
@@ -527,7 +516,10 @@ test "a slow `report` gets the leftover mail when the root gives up just before 
   with Mail = Mailboxes<Role, Memory, Letter>.of(tree) {
     send(Mail, actors[0], :poison(0s))
     send(Mail, actors[0], :note(numbered(1)))
-    expect tasks.limit_waits(500ms, () => run_with_slow_reports(tree, () => {})) fails GaveUp { .. }
+    expect tasks.limit_waits(
+      500ms,
+      () => run_system(tree, exact_once, on_event: report_slowly, () => {}),
+    ) fails GaveUp { .. }
   }
 
   expect numbers_returned() == [1]
@@ -538,7 +530,7 @@ test "the mail of every actor in a large tree is reported once, even if `run` is
   with Mail = Mailboxes<Role, Memory, Letter>.of(tree) {
     for at, actor in actors { send(Mail, actor, :note(numbered(at))) }
     tasks.limit_waits(0s, () => shut_down(Mail))
-    run(Mail, tree, start, receive, Witness.reported)
+    run(Mail, tree, start, receive, report)
     expect_run_refused(tree)
   }
 
@@ -550,7 +542,7 @@ test "a retry after the root gave up fails, and one on fresh mailboxes works" {
   (tree, actors) = flat_tree(1, Policy { max_restarts: 0 })
   with Mail = Mailboxes<Role, Memory, Letter>.of(tree) {
     send(Mail, actors[0], :poison(0s))
-    expect run(Mail, tree, start, receive, Witness.reported) fails GaveUp { .. }
+    expect run(Mail, tree, start, receive, report) fails GaveUp { .. }
     expect_run_refused(tree)
   }
 
@@ -564,7 +556,7 @@ test "a retry after the root gave up fails, and one on fresh mailboxes works" {
 // Expects a `run` to fail without waiting, and without calling any of its functions.
 fn expect_run_refused(tree: Tree<Role>) {
   (record, began) = (Witness.so_far(), Clock.monotonic())
-  expect run(Mail, tree, start, receive, Witness.reported) fails AlreadyRun {}
+  expect run(Mail, tree, start, receive, report) fails AlreadyRun {}
   expect Witness.so_far() == record and Clock.monotonic() == began
 }
 
@@ -575,7 +567,7 @@ test "however a run ends, no later one can use its mailboxes" {
   with Mail = Mailboxes<Role, Memory, Letter>.of(tree) {
     for actor in actors { send(Mail, actor, :slow_note(numbered(1))) }
     if stop is some(early) {
-      early.bring_about(each(0s, 500ms), () => run(Mail, tree, start, receive, Witness.reported))
+      early.bring_about(each(0s, 500ms), () => run(Mail, tree, start, receive, report))
     } else {
       run_system(tree, () => {})
     }

@@ -1,40 +1,6 @@
 // These use the actors and helpers of actors.tests.
 
-import sim
-
 with Witness = Record {}
-
-// An actor that's sent this does the chore that `run_chores` was given.
-const cue = Letter.poison(0s)
-
-// Like `run_system`, but with batches of the usual size, and exact times.
-fn run_chores<E>(
-  tree: Tree<Role>,
-  threads: ThreadCount,
-  chore: concurrent fn(Address),
-  body: concurrent fn() fails E,
-) fails E | GaveUp | AlreadyRun | tasks.CancelReason {
-  sim.set_max_delay(0ms)
-  _ = simulate(
-    only: [],
-    () => tasks.all(
-      () => run(
-        Mail,
-        tree,
-        start,
-        (me, edit memory, take letter) => {
-          if letter == cue { chore(me) } else { receive(me, edit memory, letter) }
-        },
-        Witness.reported,
-        Options { threads },
-      ),
-      () => {
-        body()
-        shut_down(Mail)
-      },
-    ),
-  )
-}
 
 fn send_notes(me: Address, to: Address, count: Int, timeout: Duration) {
   for number in 0..count {
@@ -47,8 +13,16 @@ test "actors that wait for room don't keep the receiver from making it" {
   (tree, actors) = flat_tree(1 + sender_count, capacity: u32(capacity))
   began = Clock.monotonic()
   with Mail = Mailboxes<Role, Memory, Letter>.of(tree) {
-    for sender in actors[1..] { send(Mail, sender, cue) }
-    run_chores(tree, threads, me => send_notes(me, actors[0], count, timeout), () => {})
+    for sender in actors[1..] { send(Mail, sender, :chore) }
+    run_system(
+      tree,
+      Setup { ..exact, threads },
+      on_message: (me, edit memory, take letter) => match letter {
+        :chore => send_notes(me, actors[0], count, timeout)
+        else => receive(me, edit memory, letter)
+      },
+      () => {},
+    )
   }
 
   for sender in actors[1..] {
@@ -62,11 +36,14 @@ test "sleeping actors hold up only their own mail, and aren't idle" {
   (tree, actors) = flat_tree(17)
   began = Clock.monotonic()
   with Mail = Mailboxes<Role, Memory, Letter>.of(tree) {
-    for sleeper in actors[..16] { send(Mail, sleeper, cue) }
-    run_chores(
+    for sleeper in actors[..16] { send(Mail, sleeper, :chore) }
+    run_system(
       tree,
-      1,
-      _ => { _ = tasks.sleep(1s) },
+      Setup { ..exact, threads: 1 },
+      on_message: (me, edit memory, take letter) => match letter {
+        :chore => _ = tasks.sleep(1s)
+        else => receive(me, edit memory, letter)
+      },
       () => {
         _ = tasks.sleep(100ms)
         for at in [16, 0] { send(Mail, actors[at], :note(numbered(1))) }
@@ -84,11 +61,12 @@ test "of two actors that wait for room in each other's mailboxes, the first time
   (a, b) = (actors[0], actors[1])
   began = Clock.monotonic()
   with Mail = Mailboxes<Role, Memory, Letter>.of(tree) {
-    for actor in actors { send(Mail, actor, cue) }
-    run_chores(
+    for actor in actors { send(Mail, actor, :chore) }
+    run_system(
       tree,
-      1,
-      me => {
+      Setup { ..exact, threads: 1 },
+      on_message: (me, edit memory, take letter) => {
+        if letter is not :chore { return receive(me, edit memory, letter) }
         pass_on(me, :note(numbered(1)))
         _ = tasks.sleep(10ms)
         if me == a {
@@ -150,32 +128,23 @@ test "however actors wait, each keeps the times that a thread of its own would" 
     expected.push((actors[job.to], free_at[job.to]))
   }
 
-  sim.set_max_delay(0ms)
   with Mail = Mailboxes<Role, Memory, Letter>.of(tree) {
-    _ = tasks.all(
-      () => run(
-        Mail,
-        tree,
-        (me, role) => {
-          start_wait.take_time(100ms * start_length)
-          start(me, role)
-        },
-        (me, edit memory, take letter) => if letter is :note(note) {
-          Witness.enter(me)
-          jobs[note.number].wait.take_time(100ms * jobs[note.number].length)
-          hear(me, edit memory, note)
-          Witness.leave(me)
-        },
-        Witness.reported,
-        Options { threads },
-      ),
-      () => {
-        for number, job in jobs {
-          if job.pause > 0 { _ = tasks.sleep(10ms * job.pause) }
-          send(Mail, actors[job.to], :note(numbered(number)))
-        }
-
-        shut_down(Mail)
+    run_system(
+      tree,
+      Setup { ..exact_once, threads },
+      on_start: (me, role) => {
+        start_wait.take_time(100ms * start_length)
+        start(me, role)
+      },
+      on_message: (me, edit memory, take letter) => if letter is :note(note) {
+        Witness.enter(me)
+        jobs[note.number].wait.take_time(100ms * jobs[note.number].length)
+        hear(me, edit memory, note)
+        Witness.leave(me)
+      },
+      () => for number, job in jobs {
+        if job.pause > 0 { _ = tasks.sleep(10ms * job.pause) }
+        send(Mail, actors[job.to], :note(numbered(number)))
       },
     )
   }
@@ -189,16 +158,16 @@ test "a cancel, or the root giving up, ends every actor's wait" {
   (tree, actors) = flat_tree(40, Policy { max_restarts: 0 }, capacity: 2)
   began = Clock.monotonic()
   with Mail = Mailboxes<Role, Memory, Letter>.of(tree) {
-    for actor in actors[1..] { send(Mail, actor, cue) }
+    for actor in actors[1..] { send(Mail, actor, :chore) }
     if gives_up { send(Mail, actors[0], :poison(1s)) }
     outcome = tasks.limit_waits(2s, () => {
-      run_chores(
+      run_system(
         tree,
-        threads,
-        me => {
+        Setup { ..exact, threads },
+        on_message: (me, edit memory, take letter) => {
+          if letter is not :chore { return receive(me, edit memory, letter) }
           for _ in 0..2 { pass_on(me, :note(numbered(1))) }
           wait.take_time(1h)
-          var memory = Memory {}
           hear(me, edit memory, numbered(0))
         },
         () => { _ = tasks.sleep(1h) },
@@ -225,19 +194,19 @@ test "no sender waits for room longer than one message from each of the others t
   (sender_count, capacity, threads) = (each(2, 7, 20), each(1, 4), each(1, 3))
   (tree, actors) = flat_tree(1 + sender_count, capacity: u32(capacity))
   with Mail = Mailboxes<Role, Memory, Letter>.of(tree) {
-    for sender in actors[1..] { send(Mail, sender, cue) }
-    run_chores(
+    for sender in actors[1..] { send(Mail, sender, :chore) }
+    run_system(
       tree,
-      threads,
-      me => for number in 0..12 {
+      Setup { ..exact, threads },
+      on_message: (me, edit memory, take letter) => {
+        if letter is not :chore { return receive(me, edit memory, letter) }
+
         // Each takes a second, and room only comes once the batch in hand is done.
         timeout = 1s * (sender_count + capacity)
-        send_when_room(
-          Mail,
-          actors[0],
-          :slow_note(Note { sender: me.index, number }),
-          timeout,
-        ) catch _ {}
+        for number in 0..12 {
+          note = Note { sender: me.index, number }
+          send_when_room(Mail, actors[0], :slow_note(note), timeout) catch _ {}
+        }
       },
       () => {},
     )

@@ -194,6 +194,12 @@ fn refusal_of(to: Address, number: Int = 0) -> Reason? {
   none
 }
 
+// The same, for a note that waits for room.
+fn refusal_when_room(to: Address, number: Int, timeout: Duration) -> Reason? {
+  send_when_room(Mail, to, :note(numbered(number)), timeout) catch refused { return refused.reason }
+  none
+}
+
 type Stop = cancel | deadline | shutdown_deadline
 
 // Calls `system`, stops it in this way after `delay`, and expects it to end as that calls for.
@@ -366,6 +372,26 @@ test "a sender that always finds room doesn't keep another task from shutting do
 
     expect refusal == :stopped
   }
+}
+
+test "a canceled task can send to a mailbox that has room, but doesn't wait for any" {
+  (tree, actors) = flat_tree(1, capacity: 1)
+  (to, began) = (actors[0], Clock.monotonic())
+  sim.set_max_delay(0ms)
+  with Mail = Mailboxes<Role, Memory, Letter>.of(tree) {
+    tasks.cancel_when(
+      () => {
+        expect tasks.sleep(forever) == :canceled
+        expect refusal_when_room(to, 1, 1h) is none and refusal_when_room(to, 2, 1h) == :full
+      },
+      () => {},
+    )
+
+    expect Clock.monotonic() == began
+    run_system(tree, () => {})
+  }
+
+  expect numbers_heard(to) == [1] and Witness.so_far().events.is_empty()
 }
 
 test "a sender doesn't wait for an actor that has stopped, or that doesn't exist" {

@@ -488,6 +488,86 @@ fn pass_on_when_room(to: Address, take letter: Letter) {
   send_when_room(Mail, to, letter, forever) catch _ { panic("a wait for room wasn't served") }
 }
 
+// Adds a job with room for one note, and sends it three.
+fn dispatch_job(parent: Supervisor) {
+  job = add_plain(parent, capacity: 1)
+  for number in 1..=3 { pass_on_when_room(job, :note(numbered(number))) }
+}
+
+// Each note that an added actor heard, and when.
+fn heard_by_jobs(began: MonotonicTime) -> List<(Int, Duration)> {
+  Witness.so_far().hearings
+    .filter(it => not it.actor.is_built())
+    .map(it => (it.note.number, it.at - began))
+}
+
+test "a report's wait for room ends a hold even if its timeout is zero" {
+  (tree, built) = flat_tree(1, capacity: 1)
+  (dispatcher, began) = (built[0], Clock.monotonic())
+  with Attempts = Counter {}, Mail = Mailboxes<Role, Memory, Letter>.of(tree) {
+    // The first report is of this actor's note, so all 65 still count when the job is added.
+    // Without the note, the count can fall to 64 first, and then the job isn't held at all.
+    expect finish(Mail, add_hearer(tree.root()))
+    add_ends(tree.root(), 64)
+    send(Mail, dispatcher, :chore)
+    run_system(
+      tree,
+      exact,
+      on_message: (me, edit memory, take letter) => match letter {
+        :chore => dispatch_job(tree.root())
+        else => receive(me, edit memory, letter)
+      },
+      on_event: (take _event) => if Attempts.next() == 1 {
+        _ = tasks.sleep(100ms)
+        expect refusal_when_room(dispatcher, 99, 0s) == :full
+        _ = tasks.sleep(100ms)
+      },
+      () => {
+        expect tasks.sleep(20ms) == :woke and refusal_of(dispatcher) is none
+      },
+    )
+  }
+
+  expect heard_by_jobs(began) == [(1, 100ms), (2, 100ms), (3, 100ms)]
+}
+
+test "a held job that a restart names starts after its reports, even if one waits for room" {
+  var (tree, built) = flat_tree(1, capacity: 1)
+  group = tree.add_supervisor(tree.root(), Policy { strategy: :one_for_all })
+  (dispatcher, flaky, began) = (built[0], tree.add_actor(group, :plain), Clock.monotonic())
+  with Attempts = Counter {}, Mail = Mailboxes<Role, Memory, Letter>.of(tree) {
+    add_ends(tree.root(), 1)
+    send(Mail, flaky, :poison(20ms))
+    run_system(
+      tree,
+      exact,
+      on_message: (me, edit memory, take letter) => match letter {
+        :chore => dispatch_job(group)
+        else => receive(me, edit memory, letter)
+      },
+      on_event: (take event) => {
+        if Attempts.next() == 1 { _ = tasks.sleep(100ms) }
+        if event is :failed(_, _) {
+          expect refusal_when_room(dispatcher, 99, 200ms) == :full
+          expect Clock.monotonic() - began == 300ms
+        }
+
+        report(event)
+      },
+      () => {
+        _ = tasks.sleep(40ms)
+        add_ends(tree.root(), 65)
+        send(Mail, dispatcher, :chore)
+        expect tasks.sleep(20ms) == :woke and refusal_of(dispatcher) is none
+      },
+    )
+  }
+
+  job = Witness.so_far().hearings[0].actor
+  expect restarts_reported() == [[flaky, job]] and numbers_heard(dispatcher) == [0]
+  expect heard_by_jobs(began) == [(1, 300ms), (2, 300ms), (3, 300ms)]
+}
+
 type Sleeper = nobody | first_report | dispatcher
 
 test "a dispatcher that waits for room at its job still serves the reports that wait for it" {
@@ -496,16 +576,15 @@ test "a dispatcher that waits for room at its job still serves the reports that 
   dispatcher = route[0]
   with Attempts = Counter {}, Mail = Mailboxes<Role, Memory, Letter>.of(tree) {
     add_ends(tree.root(), 100)
-    send(Mail, dispatcher, :deal(3, []))
+    send(Mail, dispatcher, :chore)
     tasks.limit_waits(
       1s,
       () => run_system(
         tree,
         Setup { ..exact, threads },
-        on_message: (me, edit memory, take letter) => if letter is :deal(count, _) {
+        on_message: (me, edit memory, take letter) => if letter is :chore {
           if sleeper is :dispatcher { _ = tasks.sleep(10ms) }
-          job = add_plain(tree.root(), capacity: 1)
-          for number in 1..=count { pass_on_when_room(job, :note(numbered(number))) }
+          dispatch_job(tree.root())
         } else if me.is_built() and me != dispatcher {
           pass_on_when_room(route[me.index - 1], letter)
         } else {

@@ -438,6 +438,33 @@ test "failures that pile up are dealt with in the order that they happened" {
   }
 }
 
+test "a report that waits for room at the actor that failed holds up its restart until a timeout" {
+  (tree, actors) = flat_tree(1, capacity: 1)
+  (flaky, began) = (actors[0], Clock.monotonic())
+  with Mail = Mailboxes<Role, Memory, Letter>.of(tree) {
+    send(Mail, flaky, :poison(0s))
+    run_system(
+      tree,
+      exact,
+      on_message: (me, edit memory, take letter) => {
+        if letter is :poison(_) { pass_on(me, :note(numbered(2))) }
+        receive(me, edit memory, letter)
+      },
+      on_event: (take event) => {
+        if event is :failed(_, _) { expect refusal_when_room(flaky, 99, 200ms) == :full }
+        expect Clock.monotonic() - began == 200ms
+        report(event)
+      },
+      () => {},
+    )
+  }
+
+  expect Witness.so_far().events
+    == [:failed(flaky, :poisoned), :restarted(Restart { supervisor: tree.root(), actors })]
+  expect numbers_heard(flaky) == [2] and times_heard(began) == [(flaky, 200ms)]
+  expect start_counts(actors) == [2]
+}
+
 test "the system stops as the root gives up, without waiting for the reports" {
   (tree, actors) = flat_tree(2, Policy { max_restarts: 0 })
   with Mail = Mailboxes<Role, Memory, Letter>.of(tree) {
@@ -609,4 +636,40 @@ test "events can be logged as they are, and leave out what a message says" {
     "a message wasn't delivered: actor 0 is finished",
     "actor 0 ended",
   ]
+}
+
+test "capacities come from the mailboxes' tree, and policies from the one that's run" {
+  (first, _) = flat_tree(1, capacity: 1)
+  (second, actors) = flat_tree(1, Policy { max_restarts: 0 }, capacity: 5)
+  with Mail = Mailboxes<Role, Memory, Letter>.of(first) {
+    send(Mail, actors[0], :poison(0s))
+    expect refusal_of(actors[0]) == :full
+    expect run_system(second, () => {}) fails GaveUp { actor: Address { index: 0, generation: 0 } }
+  }
+}
+
+fn failure_text<E: Shown>(attempt: fn() fails E) -> Text {
+  attempt() catch failure { return "{failure}" }
+  panic("it was meant to fail")
+}
+
+test "each failure prints as a sentence that names its actor or supervisor" {
+  var (tree, actors) = flat_tree(1, Policy { max_restarts: 0 }, capacity: 1)
+  group = tree.add_supervisor(tree.root(), Policy { max_added: 0 })
+  var other = copy tree
+  stranger = other.add_supervisor(other.root(), Policy {})
+  with Mail = Mailboxes<Role, Memory, Letter>.of(tree) {
+    expect failure_text(() => { _ = add(Mail, group, :plain) })
+      == "supervisor 1 has as many added actors as it may"
+    expect failure_text(() => { _ = add(Mail, stranger, :plain) }) == "there is no supervisor 2"
+
+    send(Mail, actors[0], :poison(0s))
+    expect failure_text(() => send(Mail, actors[0], :poison(0s)))
+      == "the mailbox of actor 0 is full"
+    expect failure_text(() => run(Mail, tree, start, receive, report))
+      == "the root supervisor gave up after actor 0 failed"
+    expect failure_text(() => run(Mail, tree, start, receive, report))
+      == "these mailboxes have already been run"
+    expect failure_text(() => { _ = add(Mail, group, :plain) }) == "supervisor 1 has stopped"
+  }
 }

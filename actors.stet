@@ -3,7 +3,7 @@
 
 pub module
 
-part additions, decisions, delays, endings, schedules, shards, supervisors, workers
+part additions, delays, endings, schedules, shards, supervisors, systems, workers
 
 import cores
 import runtime
@@ -87,7 +87,7 @@ pub fn send_when_room<Role: Owned, State: Owned, Message: Owned>(
       unsent = mail.leave_line(key, ticket) else return
       reason: Reason = if not in_time {
         :full
-      } else if mail.is_struck_off(0, to) {
+      } else if mail.is_struck_off(system_key, to) {
         :finished
       } else {
         :stopped
@@ -112,11 +112,13 @@ fn wait_in_line<Role: Owned, State: Owned, Message: Owned>(
   is_report = runtime.read(:core) == supervisors_core
   is_at_held = mail.is_held(key, ticket.to)
   if is_report or is_at_held {
-    for actor in mail.begin_wait(0, ticket, is_report, is_at_held) { let_start(mail, actor) }
+    for actor in mail.begin_wait(system_key, ticket, is_report, is_at_held) {
+      let_start(mail, actor)
+    }
   }
 
   in_time = ticket.notify.wait_until(timeout, () => mail.is_wait_over(key, ticket))
-  if is_report or is_at_held { mail.end_wait(0, ticket) }
+  if is_report or is_at_held { mail.end_wait(system_key, ticket) }
   in_time
 }
 
@@ -197,17 +199,17 @@ pub fn run<Role: Owned, State: Owned, Message: Owned, Failure: Copy + Owned>(
   }
 
   if not begin_run(mail, tree) { fail AlreadyRun {} }
-  if mail.get_built_count(0) != tree.actors.size {
+  if mail.get_built_count(system_key) != tree.actors.size {
     panic("the mailboxes were made from another tree")
   }
 
-  (news, workers_left) = (mail.notify_for(0, :end), tasks.Notify.new())
+  (news, workers_left) = (mail.notify_for(system_key, :end), tasks.Notify.new())
   with Incidents = IncidentQueue<Failure> { added: news } {
     cores.each(2 + options.threads, core => match core {
       // This is the caller's thread, which is left to its other tasks. A thread that's computing
       // doesn't hear of a cancel, so this one closes the shards for it.
       0 => {
-        _ = workers_left.wait_until(() => mail.has_closed(0))
+        _ = workers_left.wait_until(() => mail.has_stopped(system_key))
         close_all(mail)
         news.wake_all()
       }
@@ -219,7 +221,10 @@ pub fn run<Role: Owned, State: Owned, Message: Owned, Failure: Copy + Owned>(
           play(mail, edit turn, interruption_count, tree, start, receive) catch failure {
             // If a cancel caused this, the supervisors have to hear of that first.
             if tasks.is_canceled() { close_all(mail) }
-            if mail.strike_off_if_temporary(0, turn.actor) { finish_slot(mail, turn.actor) }
+            if mail.strike_off_if_temporary(system_key, turn.actor) {
+              finish_slot(mail, turn.actor)
+            }
+
             Incidents<Failure>.add_fault(Fault {
               actor: turn.actor,
               last_restart: turn.last_restart,

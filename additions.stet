@@ -35,7 +35,7 @@ pub fn add<Role: Owned, State: Owned, Message: Owned>(
   capacity: Capacity = 1024,
   is_temporary: Bool = false,
 ) -> Address fails NotAdded<Role> {
-  (actor, is_held) = mail.enroll(0, parent, role, capacity, is_temporary) catch refused {
+  (actor, is_held) = mail.enroll(system_key, parent, role, capacity, is_temporary) catch refused {
     if refused.reason is :stopped { close_all(mail) }
     fail refused
   }
@@ -60,7 +60,7 @@ fn ensure_slot<Role: Owned, State: Owned, Message: Owned>(
   mail: port Shard<Role, State, Message>,
   actor: Address,
 ) {
-  if not actor.is_built() and mail.capacity_of(0, actor) is some(capacity) {
+  if not actor.is_built() and mail.capacity_of(system_key, actor) is some(capacity) {
     mail.open(key_of(actor), actor, capacity, false)
   }
 }

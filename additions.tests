@@ -115,7 +115,7 @@ test "a refused add hands back its role, and a stop reports an added actor's mai
       expect refusal_of(actor) is none and refusal_of(actor) == :full
     }
 
-    Mail.close(0)
+    Mail.close(system_key)
     expect add(Mail, stranger, :dud) fails NotAdded { role: :dud, reason: :no_such_supervisor, .. }
     expect add(Mail, tree.root(), :dud) fails NotAdded { role: :dud, reason: :stopped, .. }
     for actor in reverse crowd { expect refusal_of(actor) == :stopped }
@@ -224,7 +224,8 @@ test "adds and finishes that overlap a restart are each wholly before it or whol
 
       // The first step comes about as the restart is decided, and a note to the host follows each.
       for _ in 0..200 {
-        if not Mail.is_in_service(0, flaky) or Mail.last_restart_of(0, flaky) > 0 { break }
+        key = key_of(flaky)
+        if not Mail.is_in_service(key, flaky) or Mail.last_restart_of(key, flaky) > 0 { break }
         _ = tasks.yield_now()
       }
 
@@ -264,8 +265,8 @@ test "a restart or a stop completes an add or a finish that has yet to reach its
     send(Mail, quitter, :note(numbered(2)))
     run_system(tree, exact, on_message: plod, () => {
       _ = tasks.sleep(500ms)
-      (newcomer, _) = Mail.enroll(0, tree.root(), :plain, 1, false)
-      expect Mail.strike_off(0, quitter)
+      (newcomer, _) = Mail.enroll(system_key, tree.root(), :plain, 1, false)
+      expect Mail.strike_off(system_key, quitter)
       if is_stop {
         tasks.limit_waits(0s, () => shut_down(Mail))
       } else {
@@ -354,7 +355,7 @@ test "however jobs end and however slowly that's reported, they hold up no memor
     )
 
     // Each index is a seat, a slot and a standing, which are kept for the next actor.
-    expect Jobs.index_count(0) <= most_actors
+    expect Jobs.index_count(system_key) <= most_actors
   }
 
   ends = Witness.so_far().events

@@ -148,7 +148,7 @@ test "a delayed message comes straight back if a plain one would, whatever room 
       expect wait_until_idle(Mail)
 
       // It's as if a shutdown had stalled after the first shard.
-      Mail.close(0)
+      Mail.close(system_key)
       for to in [actors[0], last] { expect refusal_after(to, 3, 1m) == :stopped }
     })
 
@@ -302,7 +302,8 @@ fn send_each(sendings: [Sending], actors: [Address]) -> List<(Address, Int, Dura
     if sending.pause > 0 { _ = tasks.sleep(40ms * sending.pause) }
     (to, delay) = (actors[sending.to], 40ms * sending.delay)
     if refusal_after(to, number, delay) is some(reason) {
-      expect (reason == :full and delay == 0s) or (reason == :stopped and Mail.has_closed(0))
+      expect (reason == :full and delay == 0s)
+        or (reason == :stopped and Mail.has_stopped(system_key))
     } else {
       kept.push((to, number, Clock.monotonic() - began + delay))
     }

@@ -11,12 +11,12 @@ pub fn finish<Role: Owned, State: Owned, Message: Owned>(
   mail: port Mailboxes<Role, State, Message>,
   actor: Address,
 ) -> ignorable Bool {
-  took_effect = mail.strike_off(0, actor)
+  took_effect = mail.strike_off(system_key, actor)
   catch_up(mail)
 
   // If another task struck it off, that one may not have told the shard yet.
-  if took_effect or mail.is_struck_off(0, actor) { finish_slot(mail, actor) }
-  if not took_effect and mail.has_closed(0) { close_all(mail) }
+  if took_effect or mail.is_struck_off(system_key, actor) { finish_slot(mail, actor) }
+  if not took_effect and mail.has_stopped(system_key) { close_all(mail) }
   took_effect
 }
 
@@ -34,7 +34,8 @@ fn gather_ends<Role: Owned, State: Owned, Message: Owned>(
   mail: port Shard<Role, State, Message>,
   keep: fn([Address]),
 ) {
-  if not mail.has_ends_to_come(0) { return }  // This spares each failure a lock for every shard.
+  // This spares each failure a lock for every shard.
+  if not mail.has_ends_to_come(system_key) { return }
   for key in 0..shards_in_use(mail) {
     if mail.poll(key, :end) { keep(mail.take_ends(key)) }
   }
@@ -49,7 +50,7 @@ fn report_end<Role: Owned, State: Owned, Message: Owned, Failure: Owned>(
   var (state, unread) = mail.begin_end(key_of(actor), actor)
   _ = state.take()
   report_unread(actor, unread, :finished, report)
-  mail.release(0, actor)
+  mail.release(system_key, actor)
   report(:ended(actor))
   mail.complete_end(key_of(actor))
 }

@@ -62,7 +62,7 @@ test "a finish has no effect on an unknown address, or once the system has stopp
   last = actors[actors.size - 1]
   with Mail = Mailboxes<Role, Memory, Letter>.of(tree) {
     expect not finish(Mail, flat_tree(99).1[98])
-    Mail.close(0)
+    Mail.close(system_key)
     expect not finish(Mail, last) and refusal_of(last) == :stopped
     run_system(tree, () => {})
   }

@@ -1,4 +1,4 @@
-// What the supervisors know while a system runs. It's all under one lock, the first shard's, so
+// What the supervisors know while a system runs. It's all under one lock, the system's, so
 // each decision is wholly before or after every other. The shards are told of it afterward.
 
 import ./members { Members }

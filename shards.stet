@@ -1,5 +1,5 @@
-// The state that threads share. Actors are dealt out to shards, each of which has its own lock and
-// its own queue of actors that are ready. So a send takes one lock, and so does a change of turn.
+// What belongs to one shard. Actors are dealt out to shards, each of which has its own lock and its
+// own queue of actors that are ready. So a send takes one lock, and so does a change of turn.
 
 part of actors
 
@@ -39,18 +39,18 @@ internal type Delivery<Message: Owned> =
   | refused(Undelivered<Message>)
   | in_line(lines.Ticket)
 
-// One shard. The first argument of each method is the key that picked it from the port's list.
+// One shard. The first argument of each operation is the key that picked it from the port's list.
 pub port type Shard<Role: Owned, State: Owned, Message: Owned> {
   built_count: Size,  // How many actors the tree has, in all the shards.
   slots: List<Slot<State, Message>> = [],
   schedule: Schedule,
   is_closed: Bool = false,
-  is_used: Bool = false,  // Whether a run has begun. Only the first shard is asked.
   lines: Lines<Message>,
   timers: Timers<Message>,
   cutoff: MonotonicTime = MonotonicTime.distant_future(),  // Nothing falls due after this.
-  register: Register<Role>,                                // Only the first shard's is used.
-  waits: Waits,                                            // The same goes for these.
+
+  // All of the above is the shard's own. This isn't, and systems.stet says why it's here.
+  system: System<Role>,
 }
   claim every at, slot in @slots { slot.life is :gone or position_of(slot.address) == at }
 
@@ -142,10 +142,6 @@ pub port type Shard<Role: Owned, State: Owned, Message: Owned> {
     (old @schedule).ready.items().is_prefix_of(@schedule.ready.items())
   }
   claim every method except [close, judge] { @is_closed == old @is_closed }
-  claim every method except [begin_run] { @is_used == old @is_used }
-  claim every method except [begin_run, judge] {
-    identical(@register.supervision, (old @register).supervision)
-  }
   claim every method { @built_count == old @built_count }
   claim every method except [add, open] { @slots.size == old @slots.size }
 
@@ -207,6 +203,12 @@ pub port type Shard<Role: Owned, State: Owned, Message: Owned> {
     quiet_stamp,
   ] { identical(@slots, old @slots) }
 
+  // Only a run uses up the system, and only a run or a failure changes its allowances.
+  claim every method except [begin_run] { @system.is_used == (old @system).is_used }
+  claim every method except [begin_run, judge] {
+    identical(@system.register.supervision, (old @system).register.supervision)
+  }
+
 // Returns the key of an actor's shard. The port takes it modulo the number of shards.
 fn key_of(actor: Address) -> Int { actor.index / block_size }
 
@@ -217,7 +219,7 @@ pub fn Shard.of<Role: Owned, State: Owned, Message: Owned>(
   // Every actor has a slot where its address leads, with the capacity that it was given.
   claim result.size == max_shards
   claim every shard in result {
-    shard.built_count == tree.actors.size and not shard.is_closed and not shard.is_used
+    shard.built_count == tree.actors.size and not shard.is_closed and not shard.system.is_used
   }
 
   claim every shard in result { shard.cutoff == MonotonicTime.distant_future() }
@@ -235,8 +237,7 @@ pub fn Shard.of<Role: Owned, State: Owned, Message: Owned>(
     schedule: Schedule { work, quiet: Signal { notify: tasks.Notify.new() }, end },
     lines: Lines.new(),
     timers: Timers.new(),
-    register: Register.empty(),
-    waits: Waits.new(),
+    system: System.empty(),
   })
 
   for edit shard in shards[..shard_count_for(tree.actors.size)] {
@@ -245,7 +246,7 @@ pub fn Shard.of<Role: Owned, State: Owned, Message: Owned>(
 
   for index, entry in tree.actors {
     invariant every shard in shards {
-      shard.built_count == tree.actors.size and not shard.is_closed and not shard.is_used
+      shard.built_count == tree.actors.size and not shard.is_closed and not shard.system.is_used
     }
 
     invariant every shard in shards { shard.cutoff == MonotonicTime.distant_future() }
@@ -258,7 +259,7 @@ pub fn Shard.of<Role: Owned, State: Owned, Message: Owned>(
     shards[key_of(actor) % max_shards].add(Slot.new(actor, entry.capacity))
   }
 
-  shards[0].register = Register.of(tree)
+  shards[system_key].system.register = Register.of(tree)
   shards
 }
 
@@ -342,13 +343,6 @@ fn shard_count_for(index_count: Size) -> Size {
   index_count.ceil_div(block_size).clamp(1, max_shards)
 }
 
-// How many shards are in use, from the first on. It only grows, and not once the first has closed.
-fn shards_in_use<Role: Owned, State: Owned, Message: Owned>(
-  mail: port Shard<Role, State, Message>,
-) -> Size {
-  shard_count_for(mail.index_count(0))
-}
-
 // How many of the first `actor_count` actors are in the shard with this key.
 spec fn slot_count(actor_count: Int, key: Int) -> Int {
   round = block_size * max_shards
@@ -374,8 +368,6 @@ pub proof fn slots_are_apart(index_count: Size, a: Address, b: Address) {
     a.index == b.index
   }
 }
-
-internal fn Shard.get_built_count(self, _key: Int) -> Size { @built_count }
 
 // Returns why a message for this address would be refused however much room there was.
 fn Shard.bar_to(self, to: Address) -> Reason? {
@@ -723,6 +715,7 @@ internal fn Shard.vacate(edit self, _key: Int, actor: Address) -> (State?, Mailb
   (state, unread)
 }
 
+// All the shards have the same one for work, and for ends.
 internal fn Shard.notify_for(self, _key: Int, awaited: Awaited) -> tasks.Notify {
   claim result == @signal_for(awaited).notify
 

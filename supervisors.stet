@@ -81,7 +81,7 @@ fn begin_run<Role: Owned, State: Owned, Message: Owned>(
 ) -> Bool {
   claim never uses Tree.new
 
-  mail.begin_run(0, tree)
+  mail.begin_run(system_key, tree)
 }
 
 // Deals with incidents until the shards are closed, the task can't wait any more or the root gives
@@ -109,10 +109,10 @@ fn supervise<Role: Owned, State: Owned, Message: Owned, Failure: Owned>(
   // The shards are asked for ends once in each pass over the queue, so failures can't starve those.
   // The actors that were held back before a pass start after it, so jobs can't outrun their ends.
   var left_in_pass = 0, held = List<Address>()
-  while tasks.may_wait() and not mail.has_closed(0) {
+  while tasks.may_wait() and not mail.has_stopped(system_key) {
     if left_in_pass == 0 {
       for actor in held { let_start(mail, actor) }
-      held = mail.take_held(0)
+      held = mail.take_held(system_key)
       gather_ends(mail, Incidents<Failure>.add_ends)
       left_in_pass = Incidents<Failure>.count()
     }
@@ -147,7 +147,7 @@ fn judge<Role: Owned, State: Owned, Message: Owned>(
 
   // If two siblings fail together and the first failure restarts both, the second needs nothing.
   if mail.last_restart_of(key_of(failed), failed) != last_restart { return none }
-  mail.judge(0, tree, failed, Clock.monotonic())
+  mail.judge(system_key, tree, failed, Clock.monotonic())
 }
 
 fn carry_out<Role: Owned, State: Owned, Message: Owned, Failure: Owned>(
@@ -179,7 +179,7 @@ fn carry_out<Role: Owned, State: Owned, Message: Owned, Failure: Owned>(
 // A restart halts its actors one at a time. So an add or a finish that's decided just after it
 // calls this, or its caller could go on to find one of them still running with its old state.
 fn catch_up<Role: Owned, State: Owned, Message: Owned>(mail: port Shard<Role, State, Message>) {
-  if mail.plan_in_hand(0) is some(plan) { halt_each(mail, plan) }
+  if mail.plan_in_hand(system_key) is some(plan) { halt_each(mail, plan) }
 }
 
 // A claim can't name a port parameter's operations, so `carry_out` calls them through these two.
@@ -193,7 +193,7 @@ fn halt_each<Role: Owned, State: Owned, Message: Owned>(
   }
 
   for actor in plan.finished { finish_slot(mail, actor) }
-  mail.put_plan_away(0, plan.number)
+  mail.put_plan_away(system_key, plan.number)
 }
 
 fn restart_each<Role: Owned, State: Owned, Message: Owned>(
@@ -201,15 +201,6 @@ fn restart_each<Role: Owned, State: Owned, Message: Owned>(
   plan: Plan,
 ) {
   for actor in plan.restart.actors { mail.restart(key_of(actor), actor, plan.number) }
-}
-
-// Shards close one at a time, from first to last. So whoever finds one closed calls this before it
-// says that the system has stopped, or its caller could go on to find another still open.
-fn close_all<Role: Owned, State: Owned, Message: Owned>(mail: port Shard<Role, State, Message>) {
-  if not mail.has_closed(0) { mail.close(0) }
-  shard_count = shards_in_use(mail)
-  if mail.has_closed(shard_count - 1) { return }
-  for key in 1..shard_count { mail.close(key) }
 }
 
 // Once the threads have ended, this drops the actors' states, and reports whatever was left.
@@ -220,11 +211,11 @@ fn wind_down<Role: Owned, State: Owned, Message: Owned, Failure: Owned>(
   close_all(mail)
 
   // An add or a finish that came just before the stop may not have reached its shard yet.
-  index_count = mail.index_count(0)
+  index_count = mail.index_count(system_key)
   for index in 0..index_count {
-    actor = mail.newest_at(0, index)
+    actor = mail.newest_at(system_key, index)
     ensure_slot(mail, actor)
-    if mail.is_struck_off(0, actor) { mail.finish(key_of(actor), actor) }
+    if mail.is_struck_off(system_key, actor) { mail.finish(key_of(actor), actor) }
   }
 
   gather_ends(mail, Incidents<Failure>.add_ends)
@@ -236,7 +227,7 @@ fn wind_down<Role: Owned, State: Owned, Message: Owned, Failure: Owned>(
   }
 
   for index in 0..index_count {
-    actor = mail.newest_at(0, index)
+    actor = mail.newest_at(system_key, index)
     (_, unread) = mail.vacate(key_of(actor), actor)
     report_unread(actor, unread, :stopped, report)
   }

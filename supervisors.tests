@@ -183,7 +183,7 @@ test "once any caller is told that the system has stopped, every shard refuses m
 test "a send that finds the shards half closed closes the rest" {
   (tree, actors) = flat_tree(2 * block_size + 1)
   with Mail = Mailboxes<Role, Memory, Letter>.of(tree) {
-    Mail.close(0)
+    Mail.close(system_key)
     for actor in actors {
       expect send(Mail, actor, :note(numbered(0))) fails Undelivered { reason: :stopped, .. }
     }

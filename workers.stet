@@ -26,9 +26,9 @@ fn work_shift<Role: Owned, State: Owned, Message: Owned>(
   batch_size: Size,
   play: fn(edit Turn<State, Message>, Int),
 ) {
-  work_arrived = mail.notify_for(0, :work)
+  work_arrived = mail.notify_for(system_key, :work)
   var was_woken_for_nothing = false
-  while tasks.yield_now() and not mail.has_closed(0) {
+  while tasks.yield_now() and not mail.has_stopped(system_key) {
     var shard_count = shards_in_use(mail), empty_visits = 0
     while empty_visits < shard_count and tasks.yield_now() {
       key = Duty.next_key(shard_count)
@@ -166,13 +166,14 @@ fn start_added<State: Owned, Role: Owned, Message: Owned, Failure>(
   actor: Address,
   start: fn(Address, Role) -> State fails Failure,
 ) -> State fails Failure {
-  role = mail.swap_role(0, actor, none) else panic("an actor only starts in one turn at a time")
+  role =
+    mail.swap_role(system_key, actor, none) else panic("an actor only starts in one turn at a time")
   state = start(actor, role) catch failure {
-    _ = mail.swap_role(0, actor, role)
+    _ = mail.swap_role(system_key, actor, role)
     fail failure
   }
 
-  _ = mail.swap_role(0, actor, role)
+  _ = mail.swap_role(system_key, actor, role)
   state
 }
 

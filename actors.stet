@@ -3,7 +3,7 @@
 
 pub module
 
-part additions, delays, endings, schedules, shards, supervisors, systems, workers
+part additions, delays, endings, schedules, sending, shards, supervisors, systems, workers
 
 import cores
 import runtime
@@ -49,77 +49,6 @@ pub data AlreadyRun {}
 
 pub AlreadyRun is Shown {
   fn text(self) -> LogLine { "these mailboxes have already been run" }
-}
-
-// Puts a message in an actor's mailbox, without waiting. If it can't, the failure has the message.
-pub fn send<Role: Owned, State: Owned, Message: Owned>(
-  mail: port Mailboxes<Role, State, Message>,
-  to: Address,
-  take message: Message,
-) fails Undelivered<Message> {
-  refused = mail.post(key_of(to), to, message) else return
-  if refused.reason is :stopped { close_all(mail) }
-  fail refused
-}
-
-// Like `send`, but if the mailbox is full, it waits up to `timeout` for room, which goes to whoever
-// has waited longest. If the time runs out or the task is canceled, it fails with the reason
-// `:full`. A cancel only ends the wait, so a canceled task can still send to a mailbox with room.
-// If the actor is finished meanwhile, it fails at once with the reason `:finished`.
-//
-// Careful: an actor is given no mail while it waits here. So if actors wait for room in each
-// other's mailboxes, nothing makes any until one of them times out.
-pub fn send_when_room<Role: Owned, State: Owned, Message: Owned>(
-  mail: port Mailboxes<Role, State, Message>,
-  to: Address,
-  take message: Message,
-  timeout: Duration,
-) fails Undelivered<Message> uses tasks {
-  // Otherwise a loop of these would keep the thread's other tasks waiting while there's room.
-  _ = tasks.yield_now()
-
-  key = key_of(to)
-  refused = match take mail.post_or_join_line(key, to, message) {
-    :accepted => return
-    :refused(letter) => letter
-    :in_line(ticket) => {
-      in_time = wait_in_line(mail, ticket, timeout)
-      unsent = mail.leave_line(key, ticket) else return
-      reason: Reason = if not in_time {
-        :full
-      } else if mail.is_struck_off(system_key, to) {
-        :finished
-      } else {
-        :stopped
-      }
-
-      Undelivered { to, message: unsent, reason }
-    }
-  }
-
-  if refused.reason is :stopped { close_all(mail) }
-  fail refused
-}
-
-// Returns false if the time runs out or the task is canceled first.
-fn wait_in_line<Role: Owned, State: Owned, Message: Owned>(
-  mail: port Mailboxes<Role, State, Message>,
-  ticket: lines.Ticket,
-  timeout: Duration,
-) -> Bool uses tasks {
-  // No other wait can end a hold, so the rest leave the first shard's lock alone.
-  key = key_of(ticket.to)
-  is_report = runtime.read(:core) == supervisors_core
-  is_at_held = mail.is_held(key, ticket.to)
-  if is_report or is_at_held {
-    for actor in mail.begin_wait(system_key, ticket, is_report, is_at_held) {
-      let_start(mail, actor)
-    }
-  }
-
-  in_time = ticket.notify.wait_until(timeout, () => mail.is_wait_over(key, ticket))
-  if is_report or is_at_held { mail.end_wait(system_key, ticket) }
-  in_time
 }
 
 // Waits for a moment when every actor has started and has no message left to handle, and every end

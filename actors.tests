@@ -15,6 +15,9 @@ type Letter =
 type Role = plain | greeter(Address) | dud
 type Trouble = poisoned | cannot_start | cut_off
 
+// A role, a state or a message that can't be copied.
+unique type Voucher { number: Int }
+
 type Memory { heard: Int = 0 }
 data Hearing { actor: Address, note: Note, remembered: Int, at: MonotonicTime }
 
@@ -313,141 +316,6 @@ test "sleeping threads wake to share out slow work" {
   }
 }
 
-test "senders that wait for room all get through a mailbox of one, in order" {
-  (tree, actors) = flat_tree(1, capacity: 1)
-  with Mail = Mailboxes<Role, Memory, Letter>.of(tree) {
-    run_system(tree, () => tasks.each_index(3, sender => {
-      for number in 0..3 {
-        send_when_room(Mail, actors[0], :note(Note { sender, number }), 1h)
-      }
-    }))
-  }
-
-  for sender in 0..3 { expect numbers_heard(actors[0], sender) == [0, 1, 2] }
-}
-
-test "a waiting sender goes on as soon as there's room, or gets its message back" {
-  (tree, actors) = flat_tree(each(1, block_size + 1), capacity: 1)
-  to = actors[actors.size - 1]
-  message = Letter.slow_note(numbered(1))
-  sim.set_max_delay(0ms)
-  with Mail = Mailboxes<Role, Memory, Letter>.of(tree) {
-    run_system(tree, () => {
-      began = Clock.monotonic()
-      for _ in 0..2 { send_when_room(Mail, to, message, 1h) }
-      expect send(Mail, to, message) fails Undelivered { reason: :full, message: :slow_note(_), .. }
-      expect send_when_room(Mail, to, message, 300ms) fails Undelivered {
-        reason: :full,
-        message: :slow_note(_),
-        ..,
-      }
-
-      expect Clock.monotonic() - began == 300ms
-      send_when_room(Mail, to, message, 1h)
-      expect Clock.monotonic() - began == 1s
-    })
-  }
-
-  expect numbers_heard(to).size == 3
-}
-
-test "a sender that always finds room doesn't keep another task from shutting down" {
-  (tree, actors) = flat_tree(1, capacity: 100_000)
-  with Mail = Mailboxes<Role, Memory, Letter>.of(tree) {
-    (refusal, _) = tasks.all(
-      () => {
-        for number in 0..100_000 {
-          send_when_room(Mail, actors[0], :note(numbered(number)), 1h) catch refused {
-            return some(refused.reason)
-          }
-        }
-
-        none
-      },
-      () => {
-        _ = tasks.sleep(0s)
-        tasks.limit_waits(0s, () => shut_down(Mail))
-      },
-    )
-
-    expect refusal == :stopped
-  }
-}
-
-test "a canceled task can send to a mailbox that has room, but doesn't wait for any" {
-  (tree, actors) = flat_tree(1, capacity: 1)
-  (to, began) = (actors[0], Clock.monotonic())
-  sim.set_max_delay(0ms)
-  with Mail = Mailboxes<Role, Memory, Letter>.of(tree) {
-    tasks.cancel_when(
-      () => {
-        expect tasks.sleep(forever) == :canceled
-        expect refusal_when_room(to, 1, 1h) is none and refusal_when_room(to, 2, 1h) == :full
-      },
-      () => {},
-    )
-
-    expect Clock.monotonic() == began
-    run_system(tree, () => {})
-  }
-
-  expect numbers_heard(to) == [1] and Witness.so_far().events.is_empty()
-}
-
-test "a sender doesn't wait for an actor that has stopped, or that doesn't exist" {
-  (tree, actors) = flat_tree(1, capacity: 1)
-  stranger = flat_tree(99).1[98]
-  message = Letter.note(numbered(1))
-  sim.set_max_delay(0ms)
-  began = Clock.monotonic()
-  with Mail = Mailboxes<Role, Memory, Letter>.of(tree) {
-    expect send_when_room(Mail, stranger, message, 1h) fails Undelivered {
-      reason: :no_such_actor,
-      ..,
-    }
-
-    send(Mail, actors[0], message)
-    _ = tasks.all(
-      () => {
-        expect send_when_room(Mail, actors[0], message, 1h) fails Undelivered {
-          reason: :stopped,
-          ..,
-        }
-      },
-      () => tasks.limit_waits(1s, () => shut_down(Mail)),
-    )
-  }
-
-  expect Clock.monotonic() - began == 1s
-}
-
-test "room goes to the sender that has waited longest, and the others keep their deadlines" {
-  (tree, actors) = flat_tree(1, capacity: 1)
-  to = actors[0]
-  sim.set_max_delay(0ms)
-  began = Clock.monotonic()
-  with Mail = Mailboxes<Role, Memory, Letter>.of(tree) {
-    send(Mail, to, :slow_note(numbered(0)))
-    run_system(tree, () => {
-      // Room comes each second. Senders 3 and 5 give up, from the middle and the front of the line.
-      deadlines = [1h, 1h, 500ms, 1h, 2500ms, 1h]
-      outcomes = tasks.map_index(deadlines.size, at => {
-        _ = tasks.sleep(10ms * (at + 1))
-        timeout = deadlines[at] - 10ms * (at + 1)
-        send_when_room(Mail, to, :slow_note(numbered(at + 1)), timeout) catch refused {
-          expect refused.reason == :full and refused.message == :slow_note(numbered(at + 1))
-        }
-
-        Clock.monotonic() - began
-      })
-
-      expect outcomes == [10ms, 1s, 500ms, 2s, 2500ms, 3s]
-    })
-  }
-
-  expect numbers_heard(to) == [0, 1, 2, 4, 6]
-}
-
 test "mail for the last shard wakes a thread, and then every task that waits for it to be handled" {
   (tree, actors) = flat_tree(block_size * max_shards)
   last = actors[actors.size - 1]
@@ -472,58 +340,4 @@ test "a shard whose actors are starting doesn't hold up another" {
   }
 
   expect Witness.so_far().starts[..3] == [actors[0], actors[1], actors[block_size]]
-}
-
-test "room in one mailbox wakes its sender, though others in the shard have waited longer" {
-  (tree, actors) = flat_tree(3, capacity: 1)
-  message = Letter.note(numbered(1))
-  sim.set_max_delay(0ms)
-  with Mail = Mailboxes<Role, Memory, Letter>.of(tree) {
-    // These go before the run, so that none of them has to wait for a thread's nap to end.
-    busy_for = [3s, 1s, 2s]
-    for at, actor in actors { send(Mail, actor, :poison(busy_for[at])) }
-    run_system(tree, () => {
-      began = Clock.monotonic()
-      tasks.each_index(3, at => {
-        _ = tasks.sleep(100ms * (at + 1))
-        for _ in 0..2 { send_when_room(Mail, actors[at], message, 1h) }
-        expect Clock.monotonic() - began == busy_for[at]
-      })
-    })
-  }
-}
-
-unique type Ticket { number: Int }
-
-locked port TicketMail = Mailboxes<Role, Ticket?, Ticket>
-
-// It keeps each ticket until the next comes, and then passes it on.
-fn hold_ticket(to: Address, edit held: Ticket?, take ticket: Ticket) {
-  earlier = replace(edit held, ticket) else return
-  send(TicketMail, to, earlier) catch _ { fail Trouble.cut_off }
-}
-
-test "states and messages can be unique" {
-  var tree = Tree<Role>.new()
-  (holder, last) = (tree.add_actor(tree.root(), :plain), tree.add_actor(tree.root(), :plain))
-  with TicketMail = Mailboxes<Role, Ticket?, Ticket>.of(tree) {
-    for number in 0..3 { send(TicketMail, holder, Ticket { number }) }
-    inexact_once.run_beside(
-      TicketMail,
-      tree,
-      (_, _) => none,
-      (me, edit held, take ticket) => {
-        if me == holder {
-          hold_ticket(last, edit held, ticket)
-        } else {
-          var memory = Memory {}
-          hear(me, edit memory, numbered(ticket.number))
-        }
-      },
-      (take _event: Event<Ticket, Trouble>) => panic("nothing fails or is left over"),
-      () => {},
-    )
-  }
-
-  expect numbers_heard(last) == [0, 1]
 }

@@ -21,6 +21,10 @@ pub NotAdded<Role> is Shown {
   }
 }
 
+NotAdded<Role> is Refused {
+  fn is_for_stop(self) -> Bool { @reason is :stopped }
+}
+
 // Adds an actor as the last child of `parent`, without waiting, and returns an address that takes
 // mail at once. If it can't, the failure has the role. The other arguments are as in
 // `Tree.add_actor`.
@@ -36,8 +40,7 @@ pub fn add<Role: Owned, State: Owned, Message: Owned>(
   is_temporary: Bool = false,
 ) -> Address fails NotAdded<Role> {
   (actor, is_held) = mail.enroll(system_key, parent, role, capacity, is_temporary) catch refused {
-    if refused.reason is :stopped { close_all(mail) }
-    fail refused
+    fail confirmed(mail, refused)
   }
 
   catch_up(mail)

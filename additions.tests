@@ -149,17 +149,17 @@ fn Counter.next(edit self) -> Int {
 }
 
 locked port Attempts = Counter { next }
-locked port TicketRoles = Mailboxes<Ticket, Int, Int>
+locked port VoucherRoles = Mailboxes<Voucher, Int, Int>
 
 test "roles can be unique, and an added actor keeps its own whether or not it fails to start" {
-  tree = Tree<Ticket>.new()
-  with Attempts = Counter {}, TicketRoles = Mailboxes<Ticket, Int, Int>.of(tree) {
-    send(TicketRoles, add(TicketRoles, tree.root(), Ticket { number: 7 }), 0)
+  tree = Tree<Voucher>.new()
+  with Attempts = Counter {}, VoucherRoles = Mailboxes<Voucher, Int, Int>.of(tree) {
+    send(VoucherRoles, add(VoucherRoles, tree.root(), Voucher { number: 7 }), 0)
     inexact_once.run_beside(
-      TicketRoles,
+      VoucherRoles,
       tree,
-      (_, ticket) => {
-        Console.print("{ticket.number}")
+      (_, voucher) => {
+        Console.print("{voucher.number}")
         if Attempts.next() == 1 { fail Trouble.cannot_start }
         0
       },

@@ -1,57 +1,11 @@
-// How a message is sent after a delay. It's kept in its actor's shard, and has no task or thread of
-// its own. A thread releases what has fallen due as it comes to a shard, and one that's out of work
-// sleeps no longer than until the next is due.
+// What becomes of a message that has a delay. It's kept in its actor's shard, and has no task or
+// thread of its own. A thread releases what has fallen due as it comes to a shard, and one that's
+// out of work sleeps no longer than until the next is due.
 //
 // A send and a test for idleness release those too, under the same lock. So however busy the
 // threads are, nobody can tell that a message didn't move at the moment that it fell due.
 
 part of actors
-
-// Like `send`, but the message only goes on to the mailbox once `delay` is over, counting from this
-// call. Until then it takes no room there, and doesn't keep the system from being idle. If the
-// mailbox is full by then, the message waits in line for room. If the system stops or the actor is
-// finished first, it's reported with the rest of the actor's mail, whether or not it's due. It
-// never falls due once `shut_down` has been called.
-//
-// A delay of zero or less makes this a plain `send`, which is the only way to fail with `:full`.
-pub fn send_after<Role: Owned, State: Owned, Message: Owned>(
-  mail: port Mailboxes<Role, State, Message>,
-  to: Address,
-  take message: Message,
-  delay: Duration,
-) fails Undelivered<Message> {
-  if delay <= 0s { return send(mail, to, message) }
-  refused = mail.post_later(key_of(to), to, message, delay) else return
-  if refused.reason is :stopped { close_all(mail) }
-  fail refused
-}
-
-// Keeps a message until its delay is over, or else returns it.
-internal fn Shard.post_later(
-  edit self,
-  _key: Int,
-  to: Address,
-  take message: Message,
-  delay: Duration,
-) -> Undelivered<Message>? uses tasks, Clock.monotonic {
-  // Room plays no part, and the delay counts from now.
-  claim result?.reason == (old self).bar_to(to)
-  claim if result is some(refused) {
-    refused.to == to and identical(refused.message, old message) and identical(self, old self)
-  } else {
-    last Clock.monotonic returned now
-      and @timers.has_added(Delayed { to, message: old message }, now + delay, old @timers)
-  }
-
-  // A thread is only left to sleep if nothing is due sooner than it was told.
-  claim if @schedule.work.is_wanted { @timers.next_due() == (old @timers).next_due() }
-
-  if @bar_to(to) is some(reason) { return Undelivered { to, message, reason } }
-  next_due = @timers.next_due()
-  @timers.add(to, message, Clock.monotonic() + delay)
-  if @timers.next_due() != next_due { @schedule.work.raise() }  // Or the threads would oversleep.
-  none
-}
 
 // Keeps any more messages from falling due. That includes the shards that aren't in use yet, since
 // actors can still be added.
@@ -96,59 +50,6 @@ fn Shard.release_due(edit self, key: Int) uses tasks, Clock.monotonic {
     refused = @deliver(key, to, message) else continue
     _ = @lines.join(to, take refused.message, is_delayed: true)
   }
-}
-
-// Like `deliver`, but behind whatever has fallen due.
-internal fn Shard.post(
-  edit self,
-  key: Int,
-  to: Address,
-  take message: Message,
-) -> Undelivered<Message>? uses tasks, Clock.monotonic {
-  claim any Shard<Role, State, Message>.release_due(released) returned _ {
-    released.has_released(old self)
-      and @has_delivered(result, to, old message, released)
-      and identical(@lines, released.lines)
-      and identical(@timers, released.timers)
-  }
-
-  @release_due(key)
-  @deliver(key, to, message)
-}
-
-internal fn Shard.post_or_join_line(
-  edit self,
-  key: Int,
-  to: Address,
-  take message: Message,
-) -> Delivery<Message> uses tasks, Clock.monotonic {
-  claim before Shard<Role, State, Message>.deliver_or_join_line(shard, _, address, given) {
-    shard.has_only_released(old self) and address == to and identical(given, old message)
-  }
-
-  claim Shard.deliver_or_join_line.calls.size == 1
-    and any Shard<Role, State, Message>.deliver_or_join_line(left) returned answer {
-      identical(self, left) and identical(result, answer)
-    }
-
-  @release_due(key)
-  @deliver_or_join_line(key, to, message)
-}
-
-// Begins the first turn of a thread's visit.
-internal fn Shard.first_turn(edit self, key: Int, batch_size: Size) -> Turn<State, Message>?
-    uses tasks, Clock.monotonic {
-  claim before Shard<Role, State, Message>.next_turn(shard, _, ended, size) {
-    shard.has_only_released(old self) and ended is none and size == batch_size
-  }
-
-  claim Shard.next_turn.calls.size == 1
-    and any Shard<Role, State, Message>.next_turn(left) returned turn {
-      identical(self, left) and identical(result, turn)
-    }
-
-  @release_due(key)
-  @next_turn(key, none, batch_size)
 }
 
 // Returns how long a thread may sleep. If that's more than zero, it has asked for a wake.

@@ -10,34 +10,8 @@ const block_size = 16
 // come into use one at a time, as there are actors to fill them.
 const max_shards = 32
 
-// - `full`: the mailbox had no room.
-// - `stopped`: the system stopped before the actor got to the message.
-// - `no_such_actor`: the address is from another tree, and this one has no actor with its number.
-// - `finished`: the actor was finished before it got to the message.
-pub type Reason = full | stopped | no_such_actor | finished
-
-// A message that its actor will never get.
-pub data Undelivered<Message: Owned> { to: Address, message: Message, reason: Reason }
-
-pub Undelivered<Message> is Shown {
-  fn text(self) -> LogLine {
-    match @reason {
-      :full => "the mailbox of {@to} is full"
-      :stopped => "{@to} has stopped"
-      :no_such_actor => "there is no {@to}"
-      :finished => "{@to} is finished"
-    }
-  }
-}
-
 // What a task can wait for in a shard: an actor to run, all to be idle, or an end to report.
 internal type Awaited = work | quiet | end
-
-// What became of a message whose sender is willing to wait for room.
-internal type Delivery<Message: Owned> =
-  | accepted
-  | refused(Undelivered<Message>)
-  | in_line(lines.Ticket)
 
 // One shard. The first argument of each operation is the key that picked it from the port's list.
 pub port type Shard<Role: Owned, State: Owned, Message: Owned> {
@@ -106,9 +80,9 @@ pub port type Shard<Role: Owned, State: Owned, Message: Owned> {
     begin_end,
     vacate,
     release_due,
-    post,
-    post_or_join_line,
-    first_turn,
+    release_and_deliver,
+    release_and_deliver_or_join_line,
+    release_and_next_turn,
     time_to_work,
     quiet_stamp,
   ] { identical(@lines, old @lines) }
@@ -126,19 +100,19 @@ pub port type Shard<Role: Owned, State: Owned, Message: Owned> {
   }
   claim every method except [cut_off] { @cutoff == old @cutoff }
   claim every method except [
-    post_later,
+    deliver_later,
     begin_end,
     vacate,
     release_due,
-    post,
-    post_or_join_line,
-    first_turn,
+    release_and_deliver,
+    release_and_deliver_or_join_line,
+    release_and_next_turn,
     time_to_work,
     quiet_stamp,
   ] { identical(@timers, old @timers) }
 
   // Nobody jumps the queue, and a shard that has closed stays so.
-  claim every method except [next_turn, first_turn] {
+  claim every method except [next_turn, release_and_next_turn] {
     (old @schedule).ready.items().is_prefix_of(@schedule.ready.items())
   }
   claim every method except [close, judge] { @is_closed == old @is_closed }
@@ -174,7 +148,7 @@ pub port type Shard<Role: Owned, State: Owned, Message: Owned> {
   }
 
   // A turn can rely on the count of interruptions to tell it when to look.
-  claim every method except [next_turn, first_turn, end_turn] {
+  claim every method except [next_turn, release_and_next_turn, end_turn] {
     interruptions.add called
       or (@is_closed == old @is_closed and every at, before in old @slots {
         not before.is_running or @slots[at].life == before.life
@@ -196,9 +170,9 @@ pub port type Shard<Role: Owned, State: Owned, Message: Owned> {
     begin_end,
     vacate,
     release_due,
-    post,
-    post_or_join_line,
-    first_turn,
+    release_and_deliver,
+    release_and_deliver_or_join_line,
+    release_and_next_turn,
     time_to_work,
     quiet_stamp,
   ] { identical(@slots, old @slots) }
@@ -369,113 +343,23 @@ pub proof fn slots_are_apart(index_count: Size, a: Address, b: Address) {
   }
 }
 
-// Returns why a message for this address would be refused however much room there was.
-fn Shard.bar_to(self, to: Address) -> Reason? {
-  claim (result is :no_such_actor) == not @knows(to)
-  claim (result is :stopped) == (result is not :no_such_actor and @is_closed)
-  claim (result is :finished)
-    == (result is not :no_such_actor | :stopped and not @slots[position_of(to)].serves(to))
-  claim result is not :full
-
-  if not @knows(to) { return :no_such_actor }
-  if @is_closed { return :stopped }
-  if @slots[position_of(to)].serves(to) { none } else { :finished }
-}
-
-// Puts a message in an actor's mailbox, or else returns it.
-fn Shard.deliver(edit self, _key: Int, to: Address, take message: Message) -> Undelivered<Message>?
-    uses tasks {
-  claim @has_delivered(result, to, old message, old self)
-
-  if @bar_to(to) is some(reason) { return Undelivered { to, message, reason } }
-  edit slot = @slots[position_of(to)]
-  if not slot.has_room() { return Undelivered { to, message, reason: :full } }
-
-  was_idle = slot.is_idle()
-  slot.accept(message)
-  @schedule.update(edit slot, was_idle)
-  @schedule.offer_work()
-  none
-}
-
-// Whether the message went to the back of its mailbox if it could, and otherwise came back.
-spec fn Shard.has_delivered(
-  self,
-  answer: Undelivered<Message>?,
-  to: Address,
-  message: Message,
-  before: Shard<Role, State, Message>,
-) -> Bool {
-  at = position_of(to)
-  (answer is none) == (before.bar_to(to) is none and before.slots[at].has_room())
-    and differ_only_at(at, @slots, before.slots)
-    and if answer is some(refused) {
-      refused.to == to
-        and identical(refused.message, message)
-        and refused.reason == (@bar_to(to) else Reason.full)
-        and identical(self, before)
-    } else {
-      identical(@slots[at].waiting(), before.slots[at].waiting() + [message])
-        and @slots[at].address == to
-        and @slots[at].is_same_actor_as(before.slots[at])
-    }
-}
-
-// Like `deliver`, but if the mailbox is full, the message waits in its line.
-fn Shard.deliver_or_join_line(
+// Begins the first turn of a thread's visit, once the delayed messages that are due have gone in.
+internal fn Shard.release_and_next_turn(
   edit self,
   key: Int,
-  to: Address,
-  take message: Message,
-) -> Delivery<Message> uses tasks {
-  spec at = position_of(to)
-  spec is_open = (old self).bar_to(to) is none
-
-  claim match result {
-    :accepted => is_open
-      and (old @slots)[at].has_room()
-      and identical(@slots[at].waiting(), (old @slots)[at].waiting() + [old message])
-      and @slots[at].life == (old @slots)[at].life
-      and @slots[at].has_state_of((old @slots)[at])
-      and identical(@lines, old @lines)
-    :in_line(ticket) => is_open
-      and not @slots[at].has_room()
-      and ticket.to == to
-      and not ticket.is_delayed
-      and identical(
-        @lines.senders(to),
-        (old @lines).senders(to) + [lines.Sender { ticket, message: old message }],
-      )
-      and identical(@slots, old @slots)
-    :refused(refused) => not is_open
-      and refused.to == to
-      and identical(refused.message, old message)
-      and @bar_to(to) == refused.reason
-      and identical(self, old self)
+  batch_size: Size,
+) -> Turn<State, Message>? uses tasks, Clock.monotonic {
+  claim before Shard<Role, State, Message>.next_turn(shard, _, ended, size) {
+    shard.has_only_released(old self) and ended is none and size == batch_size
   }
 
-  claim differ_only_at(at, @slots, old @slots) and @lines.differs_only_at(to, old @lines)
+  claim Shard.next_turn.calls.size == 1
+    and any Shard<Role, State, Message>.next_turn(left) returned turn {
+      identical(self, left) and identical(result, turn)
+    }
 
-  refused = @deliver(key, to, message) else return :accepted
-  if refused.reason is not :full { return :refused(refused) }
-  :in_line(@lines.join(to, take refused.message, is_delayed: false))
-}
-
-// Whether a sender's message has gone into the mailbox, or never will.
-internal fn Shard.is_wait_over(self, _key: Int, ticket: lines.Ticket) -> Bool {
-  claim result
-    == (@is_closed
-      or not @slots[position_of(ticket.to)].serves(ticket.to)
-      or every sender in @lines.senders(ticket.to) { sender.ticket.number > ticket.number })
-
-  @is_closed or not @slots[position_of(ticket.to)].serves(ticket.to) or @lines.has_passed(ticket)
-}
-
-// Returns a sender's message, unless it has gone into the mailbox.
-internal fn Shard.leave_line(edit self, _key: Int, ticket: lines.Ticket) -> Message? {
-  claim @lines.has_given_back(result, ticket, old @lines)
-
-  @lines.leave(ticket)
+  @release_due(key)
+  @next_turn(key, none, batch_size)
 }
 
 // Ends the caller's last turn, if it has one, and begins that of the actor that has waited longest.

@@ -115,7 +115,7 @@ test "an end takes the delayed messages from a line, and leaves those whose send
   to = actors[0]
   for word in ["a", "b", "c"] { expect shard.deliver(0, to, word) is none }
   :in_line(ticket) = shard.deliver_or_join_line(0, to, "d") else panic("the mailbox is full")
-  expect shard.post_later(0, to, "e", 1s) is none and tasks.sleep(1s) == :woke
+  expect shard.deliver_later(0, to, "e", 1s) is none and tasks.sleep(1s) == :woke
   shard.release_due(0)
   shard.finish(0, to)
 

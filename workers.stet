@@ -55,7 +55,7 @@ fn visit<Role: Owned, State: Owned, Message: Owned>(
   play: fn(edit Turn<State, Message>, Int),
 ) -> Bool {
   interruption_count = interruptions.count()  // Read any later, it could miss one during the turn.
-  var turn = mail.first_turn(key, batch_size) else return false
+  var turn = mail.release_and_next_turn(key, batch_size) else return false
   var played = 0
   loop {
     played += max(1, turn.batch.size())  // A turn that only starts its actor counts too.

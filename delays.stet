@@ -48,7 +48,7 @@ fn Shard.release_due(edit self, key: Int) uses tasks, Clock.monotonic {
     invariant every at in 0..pending.size - @timers.pending().size { pending[at].key.due <= now }
 
     refused = @deliver(key, to, message) else continue
-    _ = @lines.join(to, take refused.message, is_delayed: true)
+    _ = @lines.push(to, :delay, take refused.message)
   }
 }
 
@@ -104,14 +104,14 @@ spec fn Shard.has_given_up(
   actor: Address,
   before: Shard<Role, State, Message>,
 ) -> Bool {
-  (line, pending) = (before.lines.senders(actor), before.timers.pending())
+  (line, pending) = (before.lines.entries(actor), before.timers.pending())
   identical(
     unread.messages(),
     before.slots[position_of(actor)].waiting()
       + lines.delayed_among(line)
       + timers.messages_for(actor, pending),
   )
-    and identical(@lines.senders(actor), lines.waiting_among(line))
+    and identical(@lines.entries(actor), lines.waiting_among(line))
     and @lines.differs_only_at(actor, before.lines)
     and identical(@timers.pending(), timers.not_for(actor, pending))
 }

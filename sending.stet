@@ -272,11 +272,7 @@ fn Shard.deliver_or_join_line(
     :in_line(ticket) => is_open
       and not @slots[at].has_room()
       and ticket.to == to
-      and not ticket.is_delayed
-      and identical(
-        @lines.senders(to),
-        (old @lines).senders(to) + [lines.Sender { ticket, message: old message }],
-      )
+      and identical(@lines.entries(to), (old @lines).entries(to) + [ticket.entry_for(old message)])
       and identical(@slots, old @slots)
     :refused(refused) => not is_open
       and refused.to == to
@@ -289,7 +285,7 @@ fn Shard.deliver_or_join_line(
 
   refused = @deliver(key, to, message) else return :accepted
   if refused.reason is not :full { return :refused(refused) }
-  :in_line(@lines.join(to, take refused.message, is_delayed: false))
+  :in_line(@lines.join(to, take refused.message))
 }
 
 // Whether a sender's message has gone into the mailbox, or never will.
@@ -297,7 +293,7 @@ internal fn Shard.is_wait_over(self, _key: Int, ticket: lines.Ticket) -> Bool {
   claim result
     == (@is_closed
       or not @slots[position_of(ticket.to)].serves(ticket.to)
-      or every sender in @lines.senders(ticket.to) { sender.ticket.number > ticket.number })
+      or every entry in @lines.entries(ticket.to) { entry.number > ticket.number })
 
   @is_closed or not @slots[position_of(ticket.to)].serves(ticket.to) or @lines.has_passed(ticket)
 }

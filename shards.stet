@@ -64,13 +64,13 @@ pub port type Shard<Role: Owned, State: Owned, Message: Owned> {
 
   // No sender waits for room that's there, and only these methods change the lines.
   claim every slot in @slots {
-    @lines.senders(slot.address).size == 0
+    @lines.entries(slot.address).size == 0
       or not slot.has_room()
       or slot.is_finished()
       or @is_closed
   }
   claim every to: Address {
-    @lines.senders(to).size == 0
+    @lines.entries(to).size == 0
       or (@slots.get(position_of(to)) is some(slot) and to.generation <= slot.address.generation)
   }
   claim every method except [
@@ -403,7 +403,7 @@ internal fn Shard.next_turn(
   // Each sender that's served is woken.
   claim every to: Address { @lines.has_served(to, old @lines) }
   claim every to: Address {
-    result?.actor == to or identical(@lines.senders(to), (old @lines).senders(to))
+    result?.actor == to or identical(@lines.entries(to), (old @lines).entries(to))
   }
 
   // A turn gets a whole batch, if there's that much mail, and never more.
@@ -530,7 +530,7 @@ internal fn Shard.finish(edit self, _key: Int, actor: Address) uses tasks {
   claim identical(@slots[at].waiting(), (old @slots)[at].waiting())
   claim differ_only_at(at, @slots, old @slots)
   claim if (old @slots)[at].serves(actor) {
-    every sender in @lines.senders(actor) { lines.was_woken(sender) }
+    every entry in @lines.entries(actor) { lines.was_woken(entry) }
   } else {
     identical(self, old self)
   }
@@ -646,7 +646,7 @@ internal fn Shard.has_closed(self, _key: Int) -> Bool { @is_closed }
 internal fn Shard.close(edit self, _key: Int) uses tasks {
   claim @is_closed
   claim every to: Address {
-    every sender in @lines.senders(to) { lines.was_woken(sender) }
+    every entry in @lines.entries(to) { lines.was_woken(entry) }
   }
 
   @is_closed = true

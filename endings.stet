@@ -50,7 +50,7 @@ fn report_end<Role: Owned, State: Owned, Message: Owned, Failure: Owned>(
   var (state, unread) = mail.begin_end(key_of(actor), actor)
   _ = state.take()
   report_unread(actor, unread, :finished, report)
-  mail.release(system_key, actor)
+  mail.free_place(system_key, actor)
   report(:ended(actor))
   mail.complete_end(key_of(actor))
 }

@@ -29,7 +29,7 @@ internal type Register<Role: Owned> {
   pub readonly added: Members<Role>,
   pub readonly supervision: Supervision = Supervision.empty(),
   restart_count: Size = 0,
-  pub readonly leaving_count: Size = 0,  // How many actors are struck off, but not yet released.
+  pub readonly leaving_count: Size = 0,  // How many actors are struck off, but have yet to end.
   // Those that are held back, until the supervisors take them.
   pub readonly held: List<Address> = [],
   pub readonly plan_in_hand: Frozen<Plan>? = none,  // The latest, until all its actors are halted.
@@ -137,7 +137,7 @@ internal fn Register.swap_role(edit self, actor: Address, take role: Role?) -> R
 }
 
 // Frees the place of an actor that has ended, if it was an added one.
-internal fn Register.release(edit self, actor: Address) {
+internal fn Register.free_place(edit self, actor: Address) {
   require @is_struck_off(actor)
 
   claim not @added.has(actor)

@@ -62,7 +62,18 @@ pub port type Shard<Role: Owned, State: Owned, Message: Owned> {
     @schedule.reporting == (old @schedule).reporting
   }
 
-  // No sender waits for room that's there, and only these methods change the lines.
+  // These release the delayed messages that are due, since their answers depend on those. A release
+  // moves mail from the timers to the slots and the lines. So the claims below that those three are
+  // left alone each let it off, and its own claim says what it does to them.
+  claim every method except [
+    release_and_deliver,
+    release_and_deliver_or_join_line,
+    release_and_next_turn,
+    time_to_work,
+    quiet_stamp,
+  ] { Shard.release_due never called }
+
+  // Nothing waits for room that's there.
   claim every slot in @slots {
     @lines.entries(slot.address).size == 0
       or not slot.has_room()
@@ -73,19 +84,17 @@ pub port type Shard<Role: Owned, State: Owned, Message: Owned> {
     @lines.entries(to).size == 0
       or (@slots.get(position_of(to)) is some(slot) and to.generation <= slot.address.generation)
   }
+
+  // A line only changes as a message joins it, is taken back, gets the room that a turn makes, or
+  // is taken away to be reported.
   claim every method except [
+    release_due,
     deliver_or_join_line,
     leave_line,
     next_turn,
     begin_end,
     vacate,
-    release_due,
-    release_and_deliver,
-    release_and_deliver_or_join_line,
-    release_and_next_turn,
-    time_to_work,
-    quiet_stamp,
-  ] { identical(@lines, old @lines) }
+  ] { Shard.release_due called or identical(@lines, old @lines) }
 
   // A delayed message is only kept for an actor that's still here.
   claim every it in @timers.pending() { @holds(it.value.to) }
@@ -99,17 +108,11 @@ pub port type Shard<Role: Owned, State: Owned, Message: Owned> {
     }
   }
   claim every method except [cut_off] { @cutoff == old @cutoff }
-  claim every method except [
-    deliver_later,
-    begin_end,
-    vacate,
-    release_due,
-    release_and_deliver,
-    release_and_deliver_or_join_line,
-    release_and_next_turn,
-    time_to_work,
-    quiet_stamp,
-  ] { identical(@timers, old @timers) }
+
+  // The timers only change as a message is given its delay, or is taken away to be reported.
+  claim every method except [release_due, deliver_later, begin_end, vacate] {
+    Shard.release_due called or identical(@timers, old @timers)
+  }
 
   // Nobody jumps the queue, and a shard that has closed stays so.
   claim every method except [next_turn, release_and_next_turn] {
@@ -117,7 +120,7 @@ pub port type Shard<Role: Owned, State: Owned, Message: Owned> {
   }
   claim every method except [close, judge] { @is_closed == old @is_closed }
   claim every method { @built_count == old @built_count }
-  claim every method except [add, open] { @slots.size == old @slots.size }
+  claim every method except [push_built_slot, open] { @slots.size == old @slots.size }
 
   // A slot only passes from an actor that's gone, and to one with a higher generation.
   claim every method {
@@ -155,11 +158,12 @@ pub port type Shard<Role: Owned, State: Owned, Message: Owned> {
       })
   }
 
-  // Each of these methods says what it does to the slots.
+  // These are the steps of an actor's life, and each says what it does to the slots.
   claim every method except [
-    add,
+    push_built_slot,
     open,
     let_start,
+    release_due,
     deliver,
     deliver_or_join_line,
     next_turn,
@@ -169,13 +173,7 @@ pub port type Shard<Role: Owned, State: Owned, Message: Owned> {
     finish,
     begin_end,
     vacate,
-    release_due,
-    release_and_deliver,
-    release_and_deliver_or_join_line,
-    release_and_next_turn,
-    time_to_work,
-    quiet_stamp,
-  ] { identical(@slots, old @slots) }
+  ] { Shard.release_due called or identical(@slots, old @slots) }
 
   // Only a run uses up the system, and only a run or a failure changes its allowances.
   claim every method except [begin_run] { @system.is_used == (old @system).is_used }
@@ -230,14 +228,15 @@ pub fn Shard.of<Role: Owned, State: Owned, Message: Owned>(
     }
 
     actor = tree.address_at(index)
-    shards[key_of(actor) % max_shards].add(Slot.new(actor, entry.capacity))
+    shards[key_of(actor) % max_shards].push_built_slot(Slot.new(actor, entry.capacity))
   }
 
   shards[system_key].system.register = Register.of(tree)
   shards
 }
 
-fn Shard.add(edit self, take slot: Slot<State, Message>) {
+// Built actors get their slots in order, as the mailboxes are made.
+fn Shard.push_built_slot(edit self, take slot: Slot<State, Message>) {
   proved require position_of(slot.address) == @slots.size and not slot.is_queued
 
   @slots.push(slot)
@@ -553,9 +552,8 @@ internal fn Shard.take_ends(edit self, _key: Int) -> List<Address> {
   replace(edit @schedule.ends, [])
 }
 
-// Takes away a finished actor's state and mail, delayed or not. The shard isn't quiet until
-// `complete_end`.
-internal fn Shard.begin_end(edit self, _key: Int, actor: Address) -> (State?, Mailbox<Message>)
+// Vacates a finished actor's slot. The shard isn't quiet until `complete_end`.
+internal fn Shard.begin_end(edit self, key: Int, actor: Address) -> (State?, Mailbox<Message>)
     uses tasks {
   spec at = position_of(actor)
 
@@ -565,13 +563,8 @@ internal fn Shard.begin_end(edit self, _key: Int, actor: Address) -> (State?, Ma
   claim differ_only_at(at, @slots, old @slots)
   claim @schedule.reporting == (old @schedule).reporting + 1
 
-  edit slot = @slots[position_of(actor)]
-  var (state, unread) = slot.vacate()
   @schedule.reporting += 1
-  @schedule.update(edit slot, was_idle: false)
-  @lines.take_delayed(actor, edit unread)
-  @timers.take_all(actor, edit unread)
-  (state, unread)
+  @vacate(key, actor)
 }
 
 internal fn Shard.complete_end(edit self, _key: Int) uses tasks {
@@ -581,13 +574,17 @@ internal fn Shard.complete_end(edit self, _key: Int) uses tasks {
   if @schedule.is_quiet() { @schedule.quiet.raise() }
 }
 
+// Takes away an actor's state and mail, delayed or not. That's done at a stop, or once its end has
+// begun.
 internal fn Shard.vacate(edit self, _key: Int, actor: Address) -> (State?, Mailbox<Message>)
     uses tasks {
   spec at = position_of(actor)
 
-  require @is_closed and @slots[position_of(actor)].address == actor
+  require @slots[position_of(actor)].address == actor
+  require @is_closed or (@slots[position_of(actor)].is_due_to_end() and @schedule.reporting > 0)
 
   claim @has_given_up(result.1, actor, old self) and @slots[at].waiting().size == 0
+  claim (@slots[at].life is :gone) == (old @slots)[at].is_finished()
   claim differ_only_at(at, @slots, old @slots)
 
   edit slot = @slots[position_of(actor)]

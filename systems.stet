@@ -128,7 +128,9 @@ fn Shard.refusal_under(self, parent: Supervisor) -> Refusal? {
   if @system.register.added.has_room_under(parent) { none } else { :at_limit }
 }
 
-internal fn Shard.release(edit self, _key: Int, actor: Address) { @system.register.release(actor) }
+internal fn Shard.free_place(edit self, _key: Int, actor: Address) {
+  @system.register.free_place(actor)
+}
 
 // Returns true the first time, and false ever after.
 internal fn Shard.begin_run(edit self, _key: Int, tree: Tree<Role>) -> Bool {

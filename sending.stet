@@ -150,7 +150,13 @@ internal fn Shard.release_and_deliver(
   }
 
   @release_due(key)
-  @deliver(key, to, message)
+  spec after_release = self
+  answer = @deliver(key, to, message)
+
+  // These show the prover which release the claim is about, which spares it a long search.
+  prove @has_delivered(answer, to, old message, after_release)
+  prove identical(@lines, after_release.lines) and identical(@timers, after_release.timers)
+  answer
 }
 
 // The shard's part in `send_when_room`.

@@ -3,7 +3,7 @@
 
 pub module
 
-part additions, delays, endings, schedules, sending, shards, supervisors, systems, workers
+part additions, delays, endings, holds, schedules, sending, shards, supervisors, systems, workers
 
 import cores
 import runtime
@@ -18,7 +18,6 @@ import ./slots { Slot, Turn }
 import ./supervision { Supervision }
 import ./timers { Delayed, Timers }
 import ./trees
-import ./waits { Waits }
 
 pub type Period = policies.Period
 

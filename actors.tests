@@ -44,6 +44,15 @@ fn Record.so_far(self) -> Record { self }
 locked port Witness = Record { enter, leave, started, heard, reported, so_far }
 locked port Mail = Mailboxes<Role, Memory, Letter>
 
+type Counter { count: Int = 0 }
+
+fn Counter.next(edit self) -> Int {
+  @count += 1
+  @count
+}
+
+locked port Attempts = Counter { next }
+
 fn start(me: Address, role: Role) -> Memory {
   Witness.enter(me)
   Witness.started(me)
@@ -115,6 +124,15 @@ fn flat_tree(
   var tree = Tree<Role>.new(policy)
   actors = List.filled_by(count, _ => tree.add_actor(tree.root(), :plain, capacity))
   (tree, actors)
+}
+
+fn add_plain(parent: Supervisor, capacity: Capacity = 1024, is_temporary: Bool = false) -> Address {
+  add(Mail, parent, :plain, capacity, is_temporary) catch refused { panic("{refused}") }
+}
+
+fn restarts_reported() -> List<List<Address>> {
+  Witness.so_far().events
+    .filter_map(event => if event is :restarted(it) { some(it.actors) } else { none })
 }
 
 // How a test's system is run.

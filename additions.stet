@@ -39,22 +39,14 @@ pub fn add<Role: Owned, State: Owned, Message: Owned>(
   capacity: Capacity = 1024,
   is_temporary: Bool = false,
 ) -> Address fails NotAdded<Role> {
-  (actor, is_held) = mail.enroll(system_key, parent, role, capacity, is_temporary) catch refused {
+  enrollment = mail.enroll(system_key, parent, role, capacity, is_temporary) catch refused {
     fail confirmed(mail, refused)
   }
 
+  Enrollment { actor, is_held } = enrollment
   catch_up(mail)
   mail.open(key_of(actor), actor, capacity, is_held)
   actor
-}
-
-// Lets an actor start if it's still held back.
-fn let_start<Role: Owned, State: Owned, Message: Owned>(
-  mail: port Shard<Role, State, Message>,
-  actor: Address,
-) {
-  ensure_slot(mail, actor)
-  mail.let_start(key_of(actor), actor)
 }
 
 // A restart, a stop or the end of a hold can come upon an added actor before `add` has opened its

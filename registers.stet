@@ -5,11 +5,6 @@ import ./members { Members }
 import ./supervision { Restart, Supervision, Verdict }
 import ./trees { Address, Capacity, Supervisor, Tree }
 
-// Ends are reported by one thread, and jobs are done by several. So an actor that's added while
-// more than this many are leaving is held back, until the ends that are due have been reported.
-// With fewer, threads would wait for each other more, and with more, restarts would wait longer.
-internal const max_leaving = 64
-
 // An actor is struck off at the moment that it's decided that it's finished.
 type Standing = permanent | temporary | struck_off
 
@@ -30,8 +25,6 @@ internal type Register<Role: Owned> {
   pub readonly supervision: Supervision = Supervision.empty(),
   restart_count: Size = 0,
   pub readonly leaving_count: Size = 0,  // How many actors are struck off, but have yet to end.
-  // Those that are held back, until the supervisors take them.
-  pub readonly held: List<Address> = [],
   pub readonly plan_in_hand: Frozen<Plan>? = none,  // The latest, until all its actors are halted.
 }
   claim @standings.size == @added.index_count()
@@ -122,15 +115,6 @@ internal fn Register.enroll(
 
   actor
 }
-
-// Decides whether an actor that has just been added is held back.
-internal fn Register.hold_if_behind(edit self, actor: Address) -> Bool {
-  if @leaving_count <= max_leaving { return false }
-  @held.push(actor)
-  true
-}
-
-internal fn Register.take_held(edit self) -> List<Address> { replace(edit @held, []) }
 
 internal fn Register.swap_role(edit self, actor: Address, take role: Role?) -> Role? {
   @added.swap_role(actor, role)

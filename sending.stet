@@ -103,18 +103,10 @@ fn wait_in_line<Role: Owned, State: Owned, Message: Owned>(
   ticket: lines.Ticket,
   timeout: Duration,
 ) -> Bool uses tasks {
-  // No other wait can end a hold, so the rest leave the first shard's lock alone.
   key = key_of(ticket.to)
-  is_report = runtime.read(:core) == supervisors_core
-  is_at_held = mail.is_held(key, ticket.to)
-  if is_report or is_at_held {
-    for actor in mail.begin_wait(system_key, ticket, is_report, is_at_held) {
-      let_start(mail, actor)
-    }
-  }
-
+  is_listed = announce_wait(mail, ticket)
   in_time = ticket.notify.wait_until(timeout, () => mail.is_wait_over(key, ticket))
-  if is_report or is_at_held { mail.end_wait(system_key, ticket) }
+  if is_listed { mail.unlist_wait(system_key, ticket) }
   in_time
 }
 

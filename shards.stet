@@ -97,7 +97,7 @@ pub port type Shard<Role: Owned, State: Owned, Message: Owned> {
   ] { Shard.release_due called or identical(@lines, old @lines) }
 
   // A delayed message is only kept for an actor that's still here.
-  claim every it in @timers.pending() { @holds(it.value.to) }
+  claim every it in @timers.pending() { @has_slot_for(it.value.to) }
 
   // None leaves before it's due, or at all if that's after the cutoff, except to be reported. Each
   // of these says which ones do.
@@ -162,7 +162,7 @@ pub port type Shard<Role: Owned, State: Owned, Message: Owned> {
   claim every method except [
     push_built_slot,
     open,
-    let_start,
+    start_if_held,
     release_due,
     deliver,
     deliver_or_join_line,
@@ -267,32 +267,6 @@ internal fn Shard.open(edit self, _key: Int, actor: Address, capacity: Capacity,
   @schedule.offer_work()
 }
 
-internal fn Shard.is_held(self, _key: Int, actor: Address) -> Bool {
-  slot = @slots[position_of(actor)]
-  slot.address == actor and slot.life is :held
-}
-
-// This does nothing if a finish or a restart has come to the actor first.
-internal fn Shard.let_start(edit self, _key: Int, actor: Address) uses tasks {
-  spec at = position_of(actor)
-
-  claim if (old @slots)[at].address == actor and (old @slots)[at].life is :held {
-    @slots[at].is_ready() and @slots[at].life is :starting
-  } else {
-    identical(self, old self)
-  }
-
-  claim @slots[at].has_state_of((old @slots)[at])
-  claim identical(@slots[at].waiting(), (old @slots)[at].waiting())
-  claim differ_only_at(at, @slots, old @slots)
-
-  edit slot = @slots[position_of(actor)]
-  if slot.address != actor or slot.life is not :held { return }
-  slot.let_start()
-  @schedule.update(edit slot, was_idle: false)
-  @schedule.offer_work()
-}
-
 // Whether this actor has a slot here, or had one once.
 fn Shard.knows(self, actor: Address) -> Bool {
   if actor.is_built() { return actor.index < @built_count }
@@ -300,7 +274,7 @@ fn Shard.knows(self, actor: Address) -> Bool {
 }
 
 // Whether this actor has a slot here now, even if it's finished.
-spec fn Shard.holds(self, actor: Address) -> Bool {
+spec fn Shard.has_slot_for(self, actor: Address) -> Bool {
   @knows(actor)
     and @slots.get(position_of(actor)) is some(slot)
     and slot.address == actor

@@ -40,7 +40,7 @@ internal type Slot<State: Owned, Message: Owned> {
   claim every method except [restart, finish] {
     if old @life is :paused { @life is :paused }
   }
-  claim every method except [restart, open, let_start] {
+  claim every method except [restart, open, lift_hold] {
     if @life is :starting { old @life is :starting }
   }
 
@@ -91,7 +91,7 @@ internal fn Slot.open(edit self, address: Address, capacity: Capacity, is_held: 
   @life = if is_held { :held } else { :starting }
 }
 
-internal fn Slot.let_start(edit self) {
+internal fn Slot.lift_hold(edit self) {
   proved require @life is :held
 
   claim @life is :starting

@@ -107,30 +107,39 @@ fn supervise<Role: Owned, State: Owned, Message: Owned, Failure: Owned>(
   claim if fails { last judge returned some(ruling) and ruling.plan is none }
 
   // The shards are asked for ends once in each pass over the queue, so failures can't starve those.
-  // The actors that were held back before a pass start after it, so jobs can't outrun their ends.
-  var left_in_pass = 0, held = List<Address>()
-  while tasks.may_wait() and not mail.has_stopped(system_key) {
-    if left_in_pass == 0 {
-      for actor in held { let_start(mail, actor) }
-      held = mail.take_held(system_key)
-      gather_ends(mail, Incidents<Failure>.add_ends)
-      left_in_pass = Incidents<Failure>.count()
-    }
+  var held = List<Address>()
+  while may_supervise(mail) {
+    held = advance_holds(mail, held)
+    gather_ends(mail, Incidents<Failure>.add_ends)
+    count = Incidents<Failure>.count()
+    if count == 0 and held.is_empty() { _ = news.wait() }
 
-    if left_in_pass == 0 {
-      if held.is_empty() { _ = news.wait() }
-      continue
+    for done in 0..count {
+      if done > 0 and not may_supervise(mail) { return }
+      deal_with_next(mail, tree, report)
     }
+  }
+}
 
-    left_in_pass -= 1
-    match take Incidents<Failure>.next() else panic("only this task takes incidents") {
-      :end(actor) => report_end(mail, actor, report)
-      :fault(Fault { actor, last_restart, failure }) => {
-        if judge(mail, tree, actor, last_restart) is some(ruling) {
-          carry_out(mail, ruling, actor, failure, report)
-        } else {
-          report(:failed(actor, failure))
-        }
+fn may_supervise<Role: Owned, State: Owned, Message: Owned>(
+  mail: port Shard<Role, State, Message>,
+) -> Bool {
+  tasks.may_wait() and not mail.has_stopped(system_key)
+}
+
+// Deals with the incident at the front of the queue.
+fn deal_with_next<Role: Owned, State: Owned, Message: Owned, Failure: Owned>(
+  mail: port Shard<Role, State, Message>,
+  tree: Tree<Role>,
+  report: fn(take Event<Message, Failure>),
+) fails GaveUp {
+  match take Incidents<Failure>.next() else panic("only this task takes incidents") {
+    :end(actor) => report_end(mail, actor, report)
+    :fault(Fault { actor, last_restart, failure }) => {
+      if judge(mail, tree, actor, last_restart) is some(ruling) {
+        carry_out(mail, ruling, actor, failure, report)
+      } else {
+        report(:failed(actor, failure))
       }
     }
   }

@@ -6,17 +6,17 @@
 
 part of actors
 
-// The key for every operation in this file. Any other key picks a shard for its own sake.
+// The key for an operation on the whole system, as all of those in this file are.
 const system_key = 0
 
 // A list's items all have one type, so the other shards have an empty one, which is never read.
 type System<Role: Owned> {
   register: Register<Role>,
-  waits: Waits,
+  holds: Holds = Holds {},
   is_used: Bool = false,  // Whether a run has begun.
 }
 
-fn System.empty() -> System<Role> { System { register: Register.empty(), waits: Waits.new() } }
+fn System.empty() -> System<Role> { System { register: Register.empty() } }
 
 // The other shards may still be open when this is first true. See `close_all`.
 internal fn Shard.has_stopped(self, _key: Int) -> Bool { @is_closed }
@@ -55,6 +55,9 @@ internal fn Shard.swap_role(edit self, _key: Int, actor: Address, take role: Rol
   @system.register.swap_role(actor, role)
 }
 
+// An actor that has just been added, and whether it's held back.
+internal data Enrollment { actor: Address, is_held: Bool }
+
 // Decides that an actor is added, and whether it's held back. Its shard has yet to be told.
 internal fn Shard.enroll(
   edit self,
@@ -63,7 +66,7 @@ internal fn Shard.enroll(
   take role: Role,
   capacity: Capacity,
   is_temporary: Bool,
-) -> (Address, Bool) fails NotAdded<Role> uses tasks {
+) -> Enrollment fails NotAdded<Role> uses tasks {
   // It's refused for the first reason that applies, and then hands back the role.
   claim if not (old @system).register.added.has_supervisor(parent) {
     fails NotAdded { reason: :no_such_supervisor, .. }
@@ -73,20 +76,20 @@ internal fn Shard.enroll(
     fails NotAdded { reason: :at_limit, .. }
   } else {
     succeeds
-      and @system.register.has(result.0)
-      and @system.register.added.parent_of(result.0) == parent
+      and @system.register.has(result.actor)
+      and @system.register.added.parent_of(result.actor) == parent
   }
 
   claim if succeeds {
-    @system.register.is_temporary(result.0) == is_temporary
-      and @system.register.added.capacity_of(result.0) == capacity
+    @system.register.is_temporary(result.actor) == is_temporary
+      and @system.register.added.capacity_of(result.actor) == capacity
   }
 
   // It's held back exactly when too many are leaving, and then it's listed for the supervisors.
   claim if succeeds {
-    result.1 == ((old @system).register.leaving_count > registers.max_leaving)
-      and @system.register.held
-        == (old @system).register.held + if result.1 { [result.0] } else { [] }
+    result.is_held == ((old @system).register.leaving_count > max_leaving)
+      and @system.holds.fresh
+        == (old @system).holds.fresh + if result.is_held { [result.actor] } else { [] }
   }
 
   claim if fails NotAdded { role: returned, .. } {
@@ -95,32 +98,8 @@ internal fn Shard.enroll(
 
   if @refusal_under(parent) is some(reason) { fail NotAdded { parent, role, reason } }
   actor = @system.register.enroll(parent, role, capacity, is_temporary)
-  is_held = @system.register.hold_if_behind(actor)
-
-  // The supervisors may be asleep, if all that are leaving still have something in hand.
-  if is_held and @system.register.held.size == 1 { @schedule.end.notify.wake_all() }
-  (actor, is_held)
+  Enrollment { actor, is_held: @hold_if_behind(actor) }
 }
-
-// Returns the actors that have been held back since the last call.
-internal fn Shard.take_held(edit self, _key: Int) -> List<Address> {
-  claim result == (old @system).register.held and @system.register.held.size == 0
-
-  @system.register.take_held()
-}
-
-// Returns the actors whose holds this wait for room ends. Their shards have yet to be told.
-internal fn Shard.begin_wait(
-  edit self,
-  _key: Int,
-  ticket: lines.Ticket,
-  is_report: Bool,
-  is_at_held: Bool,
-) -> List<Address> uses tasks {
-  @system.waits.begin(ticket, is_report, is_at_held)
-}
-
-internal fn Shard.end_wait(edit self, _key: Int, ticket: lines.Ticket) { @system.waits.end(ticket) }
 
 fn Shard.refusal_under(self, parent: Supervisor) -> Refusal? {
   if not @system.register.added.has_supervisor(parent) { return :no_such_supervisor }

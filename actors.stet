@@ -3,7 +3,17 @@
 
 pub module
 
-part additions, delays, endings, holds, schedules, sending, shards, supervisors, systems, workers
+part additions
+part delays
+part endings
+part holds
+part schedules
+part sending
+part shards
+part supervisors
+part systems
+part threads
+part workers
 
 import cores
 import runtime
@@ -33,8 +43,6 @@ pub type Restart = supervision.Restart
 // Holds the actors' states and messages, and the roles of added ones. Make a locked port from it,
 // provide that with `of`, and pass the port to this module's functions.
 pub type Mailboxes<Role: Owned, State: Owned, Message: Owned> = Shard<Role, State, Message>
-
-const supervisors_core = 1
 
 // A program can have 256 threads, and the pool isn't given the caller's or the supervisors'.
 pub type ThreadCount = Int where 1 <= it <= 254
@@ -133,36 +141,14 @@ pub fn run<Role: Owned, State: Owned, Message: Owned, Failure: Copy + Owned>(
 
   (news, workers_left) = (mail.notify_for(system_key, :end), tasks.Notify.new())
   with Incidents = IncidentQueue<Failure> { added: news } {
-    cores.each(2 + options.threads, core => match core {
-      // This is the caller's thread, which is left to its other tasks. A thread that's computing
-      // doesn't hear of a cancel, so this one closes the shards for it.
-      0 => {
-        _ = workers_left.wait_until(() => mail.has_stopped(system_key))
-        close_all(mail)
-        news.wake_all()
-      }
+    cores.each(Core.count_for(options.threads), number => match Core.numbered(number) {
+      :caller => watch_for_cancel(mail, news, workers_left)
+
       // This is a cleanup so that `report` outlasts a cancel.
-      actors.supervisors_core => as_cleanup(() => supervise(mail, tree, news, report))
-      else => {
-        first_key = (core - 2) * shards_in_use(mail) / options.threads
-        work(mail, first_key, options.batch_size, (edit turn, interruption_count) => {
-          play(mail, edit turn, interruption_count, tree, start, receive) catch failure {
-            // If a cancel caused this, the supervisors have to hear of that first.
-            if tasks.is_canceled() { close_all(mail) }
-            if mail.strike_off_if_temporary(system_key, turn.actor) {
-              finish_slot(mail, turn.actor)
-            }
-
-            Incidents<Failure>.add_fault(Fault {
-              actor: turn.actor,
-              last_restart: turn.last_restart,
-              failure,
-            })
-          }
-        })
-
-        close_all(mail)
-        news.wake_all()
+      :supervisors => as_cleanup(() => supervise(mail, tree, news, report))
+      :pool(place) => {
+        work_in_pool(mail, place, options, tree, start, receive)
+        announce_stop(mail, news)
         workers_left.wake_all()
       }
     }) catch gave_up {

@@ -74,7 +74,9 @@ fn announce_wait<Role: Owned, State: Owned, Message: Owned>(
 // The supervisors have a core to themselves, where `report` is the only code of the program's that
 // runs. A task that it starts stays on that core, so that counts too. The last reports come from
 // another core, but by then the system has stopped, and nobody waits for room.
-fn is_in_report() -> Bool uses tasks { runtime.read(:core) == supervisors_core }
+fn is_in_report() -> Bool uses tasks {
+  runtime.read(:core) is some(number) and Core.numbered(number) is :supervisors
+}
 
 // Returns the actors whose holds this wait ends. Their shards have yet to be told.
 internal fn Shard.list_wait(

@@ -6,6 +6,36 @@ part of actors
 // others are evidently keeping up, and it would only fight them for their locks.
 const nap = 50us
 
+// Runs actors until the system stops or the task is canceled. The pool's threads each begin at a
+// different shard, by their `place`.
+fn work_in_pool<Role: Owned, State: Owned, Message: Owned, Failure: Owned>(
+  mail: port Shard<Role, State, Message>,
+  place: Int,
+  options: Options,
+  tree: Tree<Role>,
+  start: concurrent fn(Address, Role) -> State fails Failure,
+  receive: concurrent fn(Address, edit State, take Message) fails Failure,
+) {
+  first_key = place * shards_in_use(mail) / options.threads
+  work(mail, first_key, options.batch_size, (edit turn, interruption_count) => {
+    play(mail, edit turn, interruption_count, tree, start, receive) catch failure {
+      raise_fault(mail, Fault { actor: turn.actor, last_restart: turn.last_restart, failure })
+    }
+  })
+}
+
+// Passes a turn's failure to the supervisors. A temporary actor is finished first, so that doesn't
+// wait for them.
+fn raise_fault<Role: Owned, State: Owned, Message: Owned, Failure: Owned>(
+  mail: port Shard<Role, State, Message>,
+  take fault: Fault<Failure>,
+) {
+  // If a cancel caused this, the supervisors have to hear of that first.
+  if tasks.is_canceled() { close_all(mail) }
+  if mail.strike_off_if_temporary(system_key, fault.actor) { finish_slot(mail, fault.actor) }
+  Incidents<Failure>.add_fault(fault)
+}
+
 // Goes round the shards, from `first_key` on, and passes each turn to `play`. It sleeps while there
 // are none. Once the shards are closed or the task is canceled, it returns as its last turn ends.
 fn work<Role: Owned, State: Owned, Message: Owned>(

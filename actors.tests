@@ -135,6 +135,9 @@ fn restarts_reported() -> List<List<Address>> {
     .filter_map(event => if event is :restarted(it) { some(it.actors) } else { none })
 }
 
+type FewThreads = Int where 1 <= it <= 3
+type SmallCapacity = u32 where 1 <= it <= 3
+
 // How a test's system is run.
 data Setup {
   threads: ThreadCount = 4,
@@ -194,10 +197,16 @@ fn start_counts(actors: [Address]) -> List<Int> {
   actors.map(actor => Witness.so_far().starts.count(started => started == actor))
 }
 
-// When each note was heard, and by whom.
-fn times_heard(began: MonotonicTime) -> List<(Address, Duration)> {
-  Witness.so_far().hearings.map(hearing => (hearing.actor, hearing.at - began))
+// When each note was heard, beside its number or another label.
+fn timeline<Label: Owned>(
+  began: MonotonicTime,
+  label_of: fn(Hearing) -> Label = by_number,
+) -> List<(Label, Duration)> {
+  Witness.so_far().hearings.map(hearing => (label_of(hearing), hearing.at - began))
 }
+
+fn by_number(hearing: Hearing) -> Int { hearing.note.number }
+fn by_actor(hearing: Hearing) -> Address { hearing.actor }
 
 // Like `receive`, but each note takes 100 ms.
 fn plod(me: Address, edit memory: Memory, take letter: Letter) {
@@ -209,15 +218,23 @@ fn returned(to: Address, number: Int, reason: Reason = :finished) -> Event<Lette
   :undelivered(Undelivered { to, message: :note(numbered(number)), reason })
 }
 
-// Sends a note, and returns why it was refused, if it was.
-fn refusal_of(to: Address, number: Int = 0) -> Reason? {
-  send(Mail, to, :note(numbered(number))) catch refused { return refused.reason }
-  none
-}
+// Which call sends a note: `send`, `send_when_room` with a timeout, or `send_after` with a delay.
+type Way = at_once | when_room(Duration) | after(Duration)
 
-// The same, for a note that waits for room.
-fn refusal_when_room(to: Address, number: Int, timeout: Duration) -> Reason? {
-  send_when_room(Mail, to, :note(numbered(number)), timeout) catch refused { return refused.reason }
+// Sends a note, and returns why it was refused, if it was.
+fn refusal_of(to: Address, number: Int = 0, way: Way = :at_once) -> Reason? {
+  note = Letter.note(numbered(number))
+  {
+    match way {
+      :at_once => send(Mail, to, note)
+      :when_room(timeout) => send_when_room(Mail, to, note, timeout)
+      :after(delay) => send_after(Mail, to, note, delay)
+    }
+  } catch refused {
+    expect refused.to == to and refused.message == note
+    return refused.reason
+  }
+
   none
 }
 

@@ -8,21 +8,6 @@ fn send_note_after(to: Address, number: Int, delay: Duration) {
   send_after(Mail, to, :note(numbered(number)), delay) catch refused { panic("{refused}") }
 }
 
-// Sends a note with a delay, and returns why it was refused, if it was.
-fn refusal_after(to: Address, number: Int, delay: Duration) -> Reason? {
-  send_after(Mail, to, :note(numbered(number)), delay) catch refused {
-    expect refused.to == to and refused.message == :note(numbered(number))
-    return refused.reason
-  }
-
-  none
-}
-
-// Each note's number, and when it was heard.
-fn timeline(began: MonotonicTime) -> List<(Int, Duration)> {
-  Witness.so_far().hearings.map(hearing => (hearing.note.number, hearing.at - began))
-}
-
 test "delayed messages are handled as they fall due, and hold up neither the caller nor a plain one" {
   (tree, actors) = flat_tree(each(1, block_size + 1))
   to = actors[actors.size - 1]
@@ -128,7 +113,8 @@ test "a full mailbox refuses a message with no delay, and accepts one that has a
         expect refusal_of(to, number) is none and tasks.sleep(10ms) == :woke
       }
 
-      expect refusal_after(to, 3, each(0s, -1s)) == :full and refusal_after(to, 4, 500ms) is none
+      expect refusal_of(to, 3, :after(each(0s, -1s))) == :full
+        and refusal_of(to, 4, :after(500ms)) is none
       _ = tasks.sleep(1s)
     })
   }
@@ -143,16 +129,16 @@ test "a delayed message comes straight back if a plain one would, whatever room 
   began = Clock.monotonic()
   with Mail = Mailboxes<Role, Memory, Letter>.of(tree) {
     run_system(tree, exact, on_message: plod, () => {
-      expect finish(Mail, quitter) and refusal_after(quitter, 1, 1m) == :finished
-      expect refusal_after(stranger, 2, 1m) == :no_such_actor
+      expect finish(Mail, quitter) and refusal_of(quitter, 1, :after(1m)) == :finished
+      expect refusal_of(stranger, 2, :after(1m)) == :no_such_actor
       expect wait_until_idle(Mail)
 
       // It's as if a shutdown had stalled after the first shard.
       Mail.close(system_key)
-      for to in [actors[0], last] { expect refusal_after(to, 3, 1m) == :stopped }
+      for to in [actors[0], last] { expect refusal_of(to, 3, :after(1m)) == :stopped }
     })
 
-    expect refusal_after(last, 4, 1m) == :stopped
+    expect refusal_of(last, 4, :after(1m)) == :stopped
   }
 
   expect Witness.so_far().events == [:ended(quitter)] and Clock.monotonic() == began
@@ -287,7 +273,6 @@ test "the system isn't idle once a message is due, whichever task wakes first" {
   }
 }
 
-type SmallCapacity = u32 where 1 <= it <= 3
 type OneOfThree = Int where 0 <= it <= 2
 type OneOfTen = Int where 0 <= it <= 9
 
@@ -301,7 +286,7 @@ fn send_each(sendings: [Sending], actors: [Address]) -> List<(Address, Int, Dura
   for number, sending in sendings {
     if sending.pause > 0 { _ = tasks.sleep(40ms * sending.pause) }
     (to, delay) = (actors[sending.to], 40ms * sending.delay)
-    if refusal_after(to, number, delay) is some(reason) {
+    if refusal_of(to, number, :after(delay)) is some(reason) {
       expect (reason == :full and delay == 0s)
         or (reason == :stopped and Mail.has_stopped(system_key))
     } else {

@@ -40,7 +40,7 @@ test "a finished actor completes the message in hand, and the rest are reported 
     expect refusal_of(to) == :stopped and Witness.so_far().events.size == 4
   }
 
-  expect numbers_heard(to) == [1] and times_heard(began) == [(to, 100ms)]
+  expect numbers_heard(to) == [1] and timeline(began, by_actor) == [(to, 100ms)]
 }
 
 test "an actor that's finished before it begins to start never does" {

@@ -7,7 +7,6 @@ with Witness = Record {}
 // How a job comes to be finished. In each case, the next is added at about that moment.
 type JobEnd = as_it_starts | by_itself | by_failing | by_its_successor | by_a_foreman
 type StreamCount = Int where 1 <= it <= 20
-type FewThreads = Int where 1 <= it <= 3
 type Millis = Int where 1 <= it <= 5
 
 const job_count = 400
@@ -112,7 +111,7 @@ test "an actor that's added behind more than 64 ends waits for those, and no oth
     })
 
     late_time = if end_count > 64 { 1s * end_count } else { 0s }
-    expect times_heard(began).sorted_by(it => it.0 == late)
+    expect timeline(began, by_actor).sorted_by(it => it.0 == late)
       == [(early, 0s), (early, 500ms), (late, late_time)]
   }
 }
@@ -132,7 +131,7 @@ test "finished actors that are still waiting don't keep a new one from starting"
     })
   }
 
-  expect times_heard(began)[..5].map(it => it.1) == [300ms, 300ms, 400ms, 400ms, 1s]
+  expect timeline(began, by_actor)[..5].map(it => it.1) == [300ms, 300ms, 400ms, 400ms, 1s]
 }
 
 test "an actor that's held back can be finished, restarted or stopped like any other" {
@@ -170,7 +169,7 @@ test "a restart starts an actor that's held back, and the end of its hold doesn'
       add_ends(tree.root(), 65)
       newcomer = add_hearer(tree.root())
       expect wait_until_idle(Mail) and start_counts([newcomer]) == [1]
-      expect times_heard(began) == [(newcomer, 3s)]
+      expect timeline(began, by_actor) == [(newcomer, 3s)]
     })
   }
 }
@@ -219,13 +218,6 @@ fn dispatch_job(parent: Supervisor) {
   for number in 1..=3 { pass_on_when_room(job, :note(numbered(number))) }
 }
 
-// Each note that an added actor heard, and when.
-fn heard_by_jobs(began: MonotonicTime) -> List<(Int, Duration)> {
-  Witness.so_far().hearings
-    .filter(it => not it.actor.is_built())
-    .map(it => (it.note.number, it.at - began))
-}
-
 test "a report's wait for room ends a hold even if its timeout is zero" {
   (tree, built) = flat_tree(1, capacity: 1)
   (dispatcher, began) = (built[0], Clock.monotonic())
@@ -244,7 +236,7 @@ test "a report's wait for room ends a hold even if its timeout is zero" {
       },
       on_event: (take _event) => if Attempts.next() == 1 {
         _ = tasks.sleep(100ms)
-        expect refusal_when_room(dispatcher, 99, 0s) == :full
+        expect refusal_of(dispatcher, 99, :when_room(0s)) == :full
         _ = tasks.sleep(100ms)
       },
       () => {
@@ -253,7 +245,8 @@ test "a report's wait for room ends a hold even if its timeout is zero" {
     )
   }
 
-  expect heard_by_jobs(began) == [(1, 100ms), (2, 100ms), (3, 100ms)]
+  expect numbers_heard(dispatcher) == [0]
+  expect timeline(began).filter(it => it.0 > 0) == [(1, 100ms), (2, 100ms), (3, 100ms)]
 }
 
 test "a held job that a restart names starts after its reports, even if one waits for room" {
@@ -273,7 +266,7 @@ test "a held job that a restart names starts after its reports, even if one wait
       on_event: (take event) => {
         if Attempts.next() == 1 { _ = tasks.sleep(100ms) }
         if event is :failed(_, _) {
-          expect refusal_when_room(dispatcher, 99, 200ms) == :full
+          expect refusal_of(dispatcher, 99, :when_room(200ms)) == :full
           expect Clock.monotonic() - began == 300ms
         }
 
@@ -290,7 +283,7 @@ test "a held job that a restart names starts after its reports, even if one wait
 
   job = Witness.so_far().hearings[0].actor
   expect restarts_reported() == [[flaky, job]] and numbers_heard(dispatcher) == [0]
-  expect heard_by_jobs(began) == [(1, 300ms), (2, 300ms), (3, 300ms)]
+  expect timeline(began).filter(it => it.0 > 0) == [(1, 300ms), (2, 300ms), (3, 300ms)]
 }
 
 type Sleeper = nobody | first_report | dispatcher
@@ -329,10 +322,9 @@ test "a dispatcher that waits for room at its job still serves the reports that 
 }
 
 type Tens = Int where 0 <= it <= 6
-type FewPlaces = u32 where 1 <= it <= 3
 
 // An actor in a chain. It first sleeps, and sends a burst of notes of its own to the next.
-data Link { is_held: Bool, capacity: FewPlaces, sleep: Tens, burst: Tens }
+data Link { is_held: Bool, capacity: SmallCapacity, sleep: Tens, burst: Tens }
 type Chain = List<Link> where 1 <= it.size <= 5
 
 test "reports get through any chain of waits for room, whichever of its actors are held back" (
@@ -401,9 +393,7 @@ fn WaitEnding.wait(self, to: Address, length: Duration) {
 }
 
 fn try_to_pass_on(to: Address, timeout: Duration = forever) {
-  send_when_room(Mail, to, :note(numbered(1)), timeout) catch refused {
-    expect refused.reason == :full
-  }
+  expect refusal_of(to, 1, :when_room(timeout)) is none | some(:full)
 }
 
 type ReportWaits = List<(Span, WaitEnding)> where it.size <= 3
@@ -462,7 +452,7 @@ test "a job starts early just when a sender waits for room there while a report 
       }
 
       // The simulator charges a little time for locks.
-      expect times_heard(began).first_where(it => it.0 == job) is some((_, started))
+      expect timeline(began, by_actor).first_where(it => it.0 == job) is some((_, started))
         and expected <= started < expected + 5ms
     }
   }

@@ -73,7 +73,8 @@ test "a canceled task can send to a mailbox that has room, but doesn't wait for 
     tasks.cancel_when(
       () => {
         expect tasks.sleep(forever) == :canceled
-        expect refusal_when_room(to, 1, 1h) is none and refusal_when_room(to, 2, 1h) == :full
+        expect refusal_of(to, 1, :when_room(1h)) is none
+          and refusal_of(to, 2, :when_room(1h)) == :full
       },
       () => {},
     )

@@ -451,7 +451,7 @@ test "a report that waits for room at the actor that failed holds up its restart
         receive(me, edit memory, letter)
       },
       on_event: (take event) => {
-        if event is :failed(_, _) { expect refusal_when_room(flaky, 99, 200ms) == :full }
+        if event is :failed(_, _) { expect refusal_of(flaky, 99, :when_room(200ms)) == :full }
         expect Clock.monotonic() - began == 200ms
         report(event)
       },
@@ -461,7 +461,7 @@ test "a report that waits for room at the actor that failed holds up its restart
 
   expect Witness.so_far().events
     == [:failed(flaky, :poisoned), :restarted(Restart { supervisor: tree.root(), actors })]
-  expect numbers_heard(flaky) == [2] and times_heard(began) == [(flaky, 200ms)]
+  expect numbers_heard(flaky) == [2] and timeline(began, by_actor) == [(flaky, 200ms)]
   expect start_counts(actors) == [2]
 }
 

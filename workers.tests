@@ -53,7 +53,7 @@ test "sleeping actors hold up only their own mail, and aren't idle" {
     )
   }
 
-  expect times_heard(began) == [(actors[16], 100ms), (actors[0], 1s)]
+  expect timeline(began, by_actor) == [(actors[16], 100ms), (actors[0], 1s)]
 }
 
 test "of two actors that wait for room in each other's mailboxes, the first times out" {
@@ -106,7 +106,6 @@ fn Wait.take_time(self, time: Duration) {
 
 type Tenths = Int where 0 <= it <= 9
 type Pick = Int where 0 <= it < 2 * block_size + 2
-type FewThreads = Int where 1 <= it <= 3
 
 // After `pause`, a note is sent to an actor, which waits for `length` before it hears it.
 data Job { pause: Tenths, to: Pick, wait: Wait, length: Tenths }
@@ -150,7 +149,8 @@ test "however actors wait, each keeps the times that a thread of its own would" 
   }
 
   expect Witness.so_far().overlaps == 0
-  expect times_heard(began).sorted_by(it => it.0.index) == expected.sorted_by(it => it.0.index)
+  expect timeline(began, by_actor).sorted_by(it => it.0.index)
+    == expected.sorted_by(it => it.0.index)
 }
 
 test "a cancel, or the root giving up, ends every actor's wait" {
@@ -186,7 +186,8 @@ test "a cancel, or the root giving up, ends every actor's wait" {
   }
 
   stopped_at = if gives_up { 1s } else { 2s }
-  expect times_heard(began).sorted_by(it => it.0.index) == actors[1..].map(it => (it, stopped_at))
+  expect timeline(began, by_actor).sorted_by(it => it.0.index)
+    == actors[1..].map(it => (it, stopped_at))
   expect Witness.so_far().events.count(event => event is :undelivered(_)) == 2 * 39
 }
 

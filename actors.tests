@@ -1,3 +1,5 @@
+// The actors and helpers that the tests of every part share. The tests are beside those parts.
+
 import sim
 
 data Note { sender: Int, number: Int }
@@ -44,6 +46,7 @@ fn Record.so_far(self) -> Record { self }
 locked port Witness = Record { enter, leave, started, heard, reported, so_far }
 locked port Mail = Mailboxes<Role, Memory, Letter>
 
+// Lets a behavior or a report do something only the first time, or a set number of times.
 type Counter { count: Int = 0 }
 
 fn Counter.next(edit self) -> Int {
@@ -67,6 +70,12 @@ fn receive(me: Address, edit memory: Memory, take letter: Letter) {
   act_on(me, edit memory, letter)
   Witness.leave(me)
   if letter is :poison(_) { fail Trouble.poisoned }
+}
+
+// Like `receive`, but each note takes 100 ms.
+fn plod(me: Address, edit memory: Memory, take letter: Letter) {
+  if letter is :note(_) { _ = tasks.sleep(100ms) }
+  receive(me, edit memory, letter)
 }
 
 fn report(take event: Event<Letter, Trouble>) { Witness.reported(event) }
@@ -110,12 +119,6 @@ fn numbered(number: Int) -> Note { Note { sender: 0, number } }
 
 fn counting(from: Int, end: Int) -> List<Int> { List.filled_by(end - from, at => from + at) }
 
-fn numbers_heard(actor: Address, sender: Int = 0) -> List<Int> {
-  Witness.so_far().hearings
-    .filter(it => it.actor == actor and it.note.sender == sender)
-    .map(it => it.note.number)
-}
-
 fn flat_tree(
   count: Size,
   policy: Policy = Policy {},
@@ -128,11 +131,6 @@ fn flat_tree(
 
 fn add_plain(parent: Supervisor, capacity: Capacity = 1024, is_temporary: Bool = false) -> Address {
   add(Mail, parent, :plain, capacity, is_temporary) catch refused { panic("{refused}") }
-}
-
-fn restarts_reported() -> List<List<Address>> {
-  Witness.so_far().events
-    .filter_map(event => if event is :restarted(it) { some(it.actors) } else { none })
 }
 
 type FewThreads = Int where 1 <= it <= 3
@@ -193,31 +191,6 @@ fn run_system<E>(
   setup.run_beside(Mail, tree, on_start, on_message, on_event, body)
 }
 
-fn start_counts(actors: [Address]) -> List<Int> {
-  actors.map(actor => Witness.so_far().starts.count(started => started == actor))
-}
-
-// When each note was heard, beside its number or another label.
-fn timeline<Label: Owned>(
-  began: MonotonicTime,
-  label_of: fn(Hearing) -> Label = by_number,
-) -> List<(Label, Duration)> {
-  Witness.so_far().hearings.map(hearing => (label_of(hearing), hearing.at - began))
-}
-
-fn by_number(hearing: Hearing) -> Int { hearing.note.number }
-fn by_actor(hearing: Hearing) -> Address { hearing.actor }
-
-// Like `receive`, but each note takes 100 ms.
-fn plod(me: Address, edit memory: Memory, take letter: Letter) {
-  if letter is :note(_) { _ = tasks.sleep(100ms) }
-  receive(me, edit memory, letter)
-}
-
-fn returned(to: Address, number: Int, reason: Reason = :finished) -> Event<Letter, Trouble> {
-  :undelivered(Undelivered { to, message: :note(numbered(number)), reason })
-}
-
 // Which call sends a note: `send`, `send_when_room` with a timeout, or `send_after` with a delay.
 type Way = at_once | when_room(Duration) | after(Duration)
 
@@ -258,121 +231,34 @@ fn Stop.bring_about(
   }
 }
 
-with Witness = Record {}
-
-test "a run starts every actor, and handles all the mail before it shuts down" {
-  (tree, actors) = flat_tree(each(0, 1, 40))
-  with Mail = Mailboxes<Role, Memory, Letter>.of(tree) {
-    for actor in actors { send(Mail, actor, :note(numbered(1))) }
-    run_system(tree, () => {
-      for actor in actors { send(Mail, actor, :note(numbered(2))) }
-    })
-
-    expect Witness.so_far().starts.sorted_by(actor => actor.index) == actors
-    for actor in actors {
-      expect numbers_heard(actor) == [1, 2]
-      expect send(Mail, actor, :note(numbered(3))) fails Undelivered { reason: :stopped, .. }
-    }
-  }
+fn numbers_heard(actor: Address, sender: Int = 0) -> List<Int> {
+  Witness.so_far().hearings
+    .filter(it => it.actor == actor and it.note.sender == sender)
+    .map(it => it.note.number)
 }
 
-test "an actor runs on one thread at a time, and hears each sender in order" {
-  (tree, actors) = flat_tree(18)
-  target = actors[0]
-  with Mail = Mailboxes<Role, Memory, Letter>.of(tree) {
-    // Sender 0 writes to the target itself, and the others are actors in two shards.
-    run_system(tree, () => tasks.each_index(3, sender => {
-      for number in 0..4 {
-        note = Note { sender, number }
-        if sender == 0 {
-          send(Mail, target, :slow_note(note))
-        } else {
-          send(Mail, actors[14 + sender], :relay(note, [target]))
-        }
-
-        _ = tasks.sleep(300ms * number)
-      }
-    }))
-  }
-
-  expect Witness.so_far().overlaps == 0
-  for sender in 0..3 { expect numbers_heard(target, sender) == [0, 1, 2, 3] }
+// How often each of these actors has started.
+fn start_counts(actors: [Address]) -> List<Int> {
+  actors.map(actor => Witness.so_far().starts.count(started => started == actor))
 }
 
-test "the system isn't idle while a message is passing between shards" {
-  (tree, actors) = flat_tree(33)
-  route = [0, 32, 0, 16, 0, 16].map(at => actors[at])
-  with Mail = Mailboxes<Role, Memory, Letter>.of(tree) {
-    run_system(tree, () => {
-      expect wait_until_idle(Mail)
-      send(Mail, actors[32], :relay(numbered(1), route))
-      expect wait_until_idle(Mail) and numbers_heard(actors[0]) == [1]
-    })
-  }
+fn restarts_reported() -> List<List<Address>> {
+  Witness.so_far().events
+    .filter_map(event => if event is :restarted(it) { some(it.actors) } else { none })
 }
 
-test "an actor that always has mail doesn't starve its own shard or another" {
-  (tree, actors) = flat_tree(17)
-  with Mail = Mailboxes<Role, Memory, Letter>.of(tree) {
-    send(Mail, actors[0], :spin_until_heard(2))
-    for at in [1, 16] { send(Mail, actors[at], :note(numbered(1))) }
-    run_system(tree, Setup { ..short_turns, threads: 1 }, () => {})
-  }
-
-  expect Witness.so_far().hearings.size == 2
+// When each note was heard, beside its number or another label.
+fn timeline<Label: Owned>(
+  began: MonotonicTime,
+  label_of: fn(Hearing) -> Label = by_number,
+) -> List<(Label, Duration)> {
+  Witness.so_far().hearings.map(hearing => (label_of(hearing), hearing.at - began))
 }
 
-test "two busy actors take a batch each in turn, in one shard or in two" {
-  (tree, actors) = flat_tree(17)
-  pair = [actors[0], actors[each(1, 16)]]
-  with Mail = Mailboxes<Role, Memory, Letter>.of(tree) {
-    sim.set_max_delay(0ms)
-    run_system(tree, Setup { ..short_turns, threads: 1 }, () => {
-      expect wait_until_idle(Mail)  // Otherwise the turns that start actors would come between.
+fn by_number(hearing: Hearing) -> Int { hearing.note.number }
+fn by_actor(hearing: Hearing) -> Address { hearing.actor }
 
-      // An actor sends the mail, so that the only thread is busy while it piles up.
-      send(Mail, actors[2], :deal(4, pair))
-    })
-  }
-
-  numbers = Witness.so_far().hearings.map(hearing => hearing.note.number)
-  expect numbers == [0, 1, 0, 1, 2, 3, 2, 3]
-}
-
-test "sleeping threads wake to share out slow work" {
-  (tree, actors) = flat_tree(3)
-  sim.set_max_delay(0ms)
-  with Mail = Mailboxes<Role, Memory, Letter>.of(tree) {
-    run_system(tree, () => {
-      _ = tasks.sleep(1m)
-      for actor in actors { send(Mail, actor, :slow_note(numbered(1))) }
-      expect tasks.limit_waits(1500ms, () => wait_until_idle(Mail))
-    })
-  }
-}
-
-test "mail for the last shard wakes a thread, and then every task that waits for it to be handled" {
-  (tree, actors) = flat_tree(block_size * max_shards)
-  last = actors[actors.size - 1]
-  with Mail = Mailboxes<Role, Memory, Letter>.of(tree) {
-    run_system(tree, exact_once, () => {
-      _ = tasks.sleep(1m)
-      sent_at = Clock.monotonic()
-      send(Mail, last, :slow_note(numbered(1)))
-      tasks.each_index(3, _ => {
-        expect wait_until_idle(Mail) and Clock.monotonic() - sent_at == 1s
-      })
-    })
-  }
-
-  expect numbers_heard(last) == [1]
-}
-
-test "a shard whose actors are starting doesn't hold up another" {
-  (tree, actors) = flat_tree(block_size + 1)
-  with Mail = Mailboxes<Role, Memory, Letter>.of(tree) {
-    run_system(tree, Setup { ..short_turns, threads: 1 }, () => {})
-  }
-
-  expect Witness.so_far().starts[..3] == [actors[0], actors[1], actors[block_size]]
+// The report of a note that its actor never got.
+fn returned(to: Address, number: Int, reason: Reason = :finished) -> Event<Letter, Trouble> {
+  :undelivered(Undelivered { to, message: :note(numbered(number)), reason })
 }

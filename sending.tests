@@ -4,6 +4,29 @@ import sim
 
 with Witness = Record {}
 
+test "an actor runs on one thread at a time, and hears each sender in order" {
+  (tree, actors) = flat_tree(18)
+  target = actors[0]
+  with Mail = Mailboxes<Role, Memory, Letter>.of(tree) {
+    // Sender 0 writes to the target itself, and the others are actors in two shards.
+    run_system(tree, () => tasks.each_index(3, sender => {
+      for number in 0..4 {
+        note = Note { sender, number }
+        if sender == 0 {
+          send(Mail, target, :slow_note(note))
+        } else {
+          send(Mail, actors[14 + sender], :relay(note, [target]))
+        }
+
+        _ = tasks.sleep(300ms * number)
+      }
+    }))
+  }
+
+  expect Witness.so_far().overlaps == 0
+  for sender in 0..3 { expect numbers_heard(target, sender) == [0, 1, 2, 3] }
+}
+
 test "senders that wait for room all get through a mailbox of one, in order" {
   (tree, actors) = flat_tree(1, capacity: 1)
   with Mail = Mailboxes<Role, Memory, Letter>.of(tree) {

@@ -1,6 +1,102 @@
 // These use the actors and helpers of actors.tests.
 
+import sim
+
 with Witness = Record {}
+
+test "a run starts every actor, and handles all the mail before it shuts down" {
+  (tree, actors) = flat_tree(each(0, 1, 40))
+  with Mail = Mailboxes<Role, Memory, Letter>.of(tree) {
+    for actor in actors { send(Mail, actor, :note(numbered(1))) }
+    run_system(tree, () => {
+      for actor in actors { send(Mail, actor, :note(numbered(2))) }
+    })
+
+    expect Witness.so_far().starts.sorted_by(actor => actor.index) == actors
+    for actor in actors {
+      expect numbers_heard(actor) == [1, 2]
+      expect send(Mail, actor, :note(numbered(3))) fails Undelivered { reason: :stopped, .. }
+    }
+  }
+}
+
+test "the system isn't idle while a message is passing between shards" {
+  (tree, actors) = flat_tree(33)
+  route = [0, 32, 0, 16, 0, 16].map(at => actors[at])
+  with Mail = Mailboxes<Role, Memory, Letter>.of(tree) {
+    run_system(tree, () => {
+      expect wait_until_idle(Mail)
+      send(Mail, actors[32], :relay(numbered(1), route))
+      expect wait_until_idle(Mail) and numbers_heard(actors[0]) == [1]
+    })
+  }
+}
+
+test "an actor that always has mail doesn't starve its own shard or another" {
+  (tree, actors) = flat_tree(17)
+  with Mail = Mailboxes<Role, Memory, Letter>.of(tree) {
+    send(Mail, actors[0], :spin_until_heard(2))
+    for at in [1, 16] { send(Mail, actors[at], :note(numbered(1))) }
+    run_system(tree, Setup { ..short_turns, threads: 1 }, () => {})
+  }
+
+  expect Witness.so_far().hearings.size == 2
+}
+
+test "two busy actors take a batch each in turn, in one shard or in two" {
+  (tree, actors) = flat_tree(17)
+  pair = [actors[0], actors[each(1, 16)]]
+  with Mail = Mailboxes<Role, Memory, Letter>.of(tree) {
+    sim.set_max_delay(0ms)
+    run_system(tree, Setup { ..short_turns, threads: 1 }, () => {
+      expect wait_until_idle(Mail)  // Otherwise the turns that start actors would come between.
+
+      // An actor sends the mail, so that the only thread is busy while it piles up.
+      send(Mail, actors[2], :deal(4, pair))
+    })
+  }
+
+  numbers = Witness.so_far().hearings.map(hearing => hearing.note.number)
+  expect numbers == [0, 1, 0, 1, 2, 3, 2, 3]
+}
+
+test "sleeping threads wake to share out slow work" {
+  (tree, actors) = flat_tree(3)
+  sim.set_max_delay(0ms)
+  with Mail = Mailboxes<Role, Memory, Letter>.of(tree) {
+    run_system(tree, () => {
+      _ = tasks.sleep(1m)
+      for actor in actors { send(Mail, actor, :slow_note(numbered(1))) }
+      expect tasks.limit_waits(1500ms, () => wait_until_idle(Mail))
+    })
+  }
+}
+
+test "mail for the last shard wakes a thread, and then every task that waits for it to be handled" {
+  (tree, actors) = flat_tree(block_size * max_shards)
+  last = actors[actors.size - 1]
+  with Mail = Mailboxes<Role, Memory, Letter>.of(tree) {
+    run_system(tree, exact_once, () => {
+      _ = tasks.sleep(1m)
+      sent_at = Clock.monotonic()
+      send(Mail, last, :slow_note(numbered(1)))
+      tasks.each_index(3, _ => {
+        expect wait_until_idle(Mail) and Clock.monotonic() - sent_at == 1s
+      })
+    })
+  }
+
+  expect numbers_heard(last) == [1]
+}
+
+test "a shard whose actors are starting doesn't hold up another" {
+  (tree, actors) = flat_tree(block_size + 1)
+  with Mail = Mailboxes<Role, Memory, Letter>.of(tree) {
+    run_system(tree, Setup { ..short_turns, threads: 1 }, () => {})
+  }
+
+  expect Witness.so_far().starts[..3] == [actors[0], actors[1], actors[block_size]]
+}
 
 fn send_notes(me: Address, to: Address, count: Int, timeout: Duration) {
   for number in 0..count {

@@ -3,6 +3,7 @@
 
 import actors { Address, Event, Tree }
 import tasks
+import ./common/posting { post }
 
 const max_wait = 500ms
 const max_lateness = 100ms
@@ -65,19 +66,15 @@ fn Check.receive(self, me: Address, role: Int, message: Int, slow: Address) {
   _ = tasks.sleep(1ms)
 }
 
-fn post(to: Address, message: Int, delay: Duration) {
-  actors.send_after(Mail, to, message, delay) catch refused { panic("{refused}") }
-}
-
 // The run is canceled as this returns.
 fn Check.drive(self, slow: Address, senders: [Address], other: Address) {
   _ = actors.wait_until_idle(Mail)
-  for number in 0..@delayed { post(slow, number, 1s) }
+  for number in 0..@delayed { post(Mail, slow, number, 1s) }
   if @delayed > 0 { _ = tasks.sleep(1500ms) }
 
   due = Clock.monotonic() + 500ms
-  post(other, 0, 500ms)
-  for actor in senders { post(actor, 0, 0s) }
+  post(Mail, other, 0, 500ms)
+  for actor in senders { post(Mail, actor, 0) }
   while Witness.so_far().waiting < senders.size and tasks.sleep(1ms) is :woke {}
   _ = tasks.sleep(1s)
 
@@ -133,10 +130,10 @@ fn Ending.check_quitters(self) {
   var tree = Tree<Int>.new()
   to = tree.add_actor(tree.root(), sink, capacity: 1)
   with Witness = Tally {}, Mail = actors.Mailboxes<Int, Int, Int>.of(tree) {
-    post(to, 0, 0s)
+    post(Mail, to, 0)
     tasks.cancel_when(
       () => tasks.each_index(quitter_count, number => {
-        for _ in 0..Random.below(max_gap) { post(to, 0, 1us) }
+        for _ in 0..Random.below(max_gap) { post(Mail, to, 0, 1us) }
         Witness.begin_wait()
         actors.send_when_room(Mail, to, number, forever) catch refused {
           if refused.message == number { Witness.refuse(0s) }

@@ -1,8 +1,9 @@
 // Has ten thousand actors wait at once on real threads, for room and in a sleep.
 
 import actors { Address, Event, Policy, Tree }
-import runtime
 import tasks
+import ./common/memory { resident_bytes }
+import ./common/posting { post }
 
 const crowd_size = 10_000
 const notes_each = 10
@@ -45,7 +46,7 @@ fn receive(me: Address, edit _state: Int, message: Message) {
     }
     :doze(times) => {
       _ = tasks.sleep(0s)
-      if times > 1 { post(me, :doze(times - 1)) }
+      if times > 1 { post(Mail, me, :doze(times - 1)) }
     }
   }
 }
@@ -54,18 +55,9 @@ fn report(take event: Event<Message, Refused>) {
   if event is :undelivered(_) { panic("mail was left over") }
 }
 
-fn resident_bytes() -> Int {
-  _ = tasks.sleep(50ms)  // The runtime only samples this.
-  runtime.read(:resident) else panic("a native program knows its memory")
-}
-
-fn post(to: Address, message: Message) {
-  actors.send(Mail, to, message) catch _ { panic("the mailbox was empty") }
-}
-
 fn check_sleepers(crowd: [Address], receiver: Address) {
   baseline = resident_bytes()
-  for actor in crowd { post(actor, :sleep) }
+  for actor in crowd { post(Mail, actor, :sleep) }
   while Witness.sleeper_count() < crowd_size {
     if tasks.sleep(1ms) is not :woke { panic("some actors never got a turn") }
   }
@@ -74,7 +66,7 @@ fn check_sleepers(crowd: [Address], receiver: Address) {
   Console.print("{bytes_each} bytes for each waiting actor")
   if bytes_each > max_bytes_each { panic("waiting actors take too much memory") }
 
-  post(receiver, :note(0, 0))
+  post(Mail, receiver, :note(0, 0))
   while Witness.note_count() == 0 {
     if tasks.sleep(1ms) is not :woke { panic("the sleepers kept an actor from its mail") }
   }
@@ -82,7 +74,7 @@ fn check_sleepers(crowd: [Address], receiver: Address) {
 
 fn check_senders(crowd: [Address], receiver: Address) {
   began = Clock.monotonic()
-  for actor in crowd { post(actor, :send_notes(receiver)) }
+  for actor in crowd { post(Mail, actor, :send_notes(receiver)) }
   if not actors.wait_until_idle(Mail) { panic("a send was refused, or they took too long") }
   if Witness.note_count() != crowd_size * notes_each { panic("some messages never arrived") }
   Console.print("the senders took {Clock.monotonic() - began}")
@@ -91,7 +83,7 @@ fn check_senders(crowd: [Address], receiver: Address) {
 // Some actor is always waiting, so this fails if a wait that has ended is kept for a later one.
 fn check_dozers(dozers: [Address]) {
   baseline = resident_bytes()
-  for actor in dozers { post(actor, :doze(doze_count / dozers.size)) }
+  for actor in dozers { post(Mail, actor, :doze(doze_count / dozers.size)) }
   if not actors.wait_until_idle(Mail) { panic("the dozers took too long") }
   bytes_each = (resident_bytes() - baseline) / doze_count
   if bytes_each > max_bytes_each / 20 { panic("waits that have ended still take memory") }

@@ -2,8 +2,9 @@
 // has to be served, and jobs whose reports wait for nobody still have to keep to their pace.
 
 import actors { Address, Event, Options, Policy, Supervisor, Tree }
-import runtime
 import tasks
+import ./common/memory { last_resident_bytes }
+import ./common/posting { post, post_when_room }
 
 const max_resident = 20_000_000
 const max_restart_time = 100ms
@@ -55,7 +56,7 @@ fn Jobs.begin(self) {
   }
 
   Witness.add()
-  for number in 1..=@length { pass_on(job, number, @timeout) }
+  for number in 1..=@length { post_when_room(Mail, job, number, @timeout) }
 }
 
 // Returns whether that was the job's last message.
@@ -66,19 +67,13 @@ fn Jobs.hear(self, edit state: State, number: Int) -> Bool {
   number == @length
 }
 
-fn pass_on(to: Address, number: Int, timeout: Duration = forever) {
-  actors.send_when_room(Mail, to, number, timeout) catch refused {
-    if refused.reason is not :stopped { panic("a wait for room wasn't served: {refused}") }
-  }
-}
-
 fn start(role: Role) -> State {
   if role is :service { Witness.start_service() }
   State { role }
 }
 
 fn check_memory() {
-  resident = runtime.read(:resident) else panic("a native program knows its memory")
+  resident = last_resident_bytes()
   Console.print("  {Witness.so_far().done} jobs took {resident} bytes")
   if resident > max_resident { panic("jobs that are over still take memory") }
 }
@@ -119,7 +114,7 @@ fn check_one_job(setting: Setting, options: Options) {
           tree,
           (_, role) => start(role),
           (_, edit state, take number) => match state.role {
-            :relay(next) => pass_on(next, number)
+            :relay(next) => post_when_room(Mail, next, number)
             :dispatcher if number == count => Witness.count()
             :dispatcher => {
               if setting.dispatcher_sleep > 0s { _ = tasks.sleep(setting.dispatcher_sleep) }
@@ -131,8 +126,8 @@ fn check_one_job(setting: Setting, options: Options) {
             :ended(actor) = event else panic("a report wasn't served in time: {event}")
             is_first = Witness.end(actor) == 1
             if is_first and setting.report_sleep > 0s { _ = tasks.sleep(setting.report_sleep) }
-            if setting is not :isolated { return pass_on(front, count) }
-            tasks.isolated(() => pass_on(front, count)) catch why { panic("{why}") }
+            if setting is not :isolated { return post_when_room(Mail, front, count) }
+            tasks.isolated(() => post_when_room(Mail, front, count)) catch why { panic("{why}") }
           },
           options,
         ),
@@ -175,13 +170,13 @@ fn check_dispatcher(load: Load, timeout: Duration, options: Options) {
           },
           (take event: Event<Int, NoAnswer>) => if event is :ended(actor) {
             _ = Witness.end(actor)
-            pass_on(dispatcher, 0, timeout)
+            post_when_room(Mail, dispatcher, 0, timeout)
           },
           options,
         ),
         () => {
           _ = tasks.all(
-            () => for _ in 0..load.jobs { pass_on(dispatcher, 0, timeout) },
+            () => for _ in 0..load.jobs { post_when_room(Mail, dispatcher, 0, timeout) },
             () => if load is :small { check_progress(flaky) },
           )
 
@@ -199,7 +194,7 @@ fn check_dispatcher(load: Load, timeout: Duration, options: Options) {
 fn check_progress(flaky: Address) {
   _ = tasks.sleep(2s)
   (began, earlier) = (Clock.monotonic(), Witness.so_far().done)
-  actors.send(Mail, flaky, 0) catch refused { panic("{refused}") }
+  post(Mail, flaky, 0)
   while Witness.so_far().service_starts < 2 and tasks.sleep(1ms) is :woke {}
   taken = Clock.monotonic() - began
   Console.print("  a restart took {taken}")

@@ -3,6 +3,7 @@
 
 import actors { Address, Event, Policy, Tree }
 import tasks
+import ./common/posting { post }
 
 const message_count = 10
 
@@ -50,7 +51,7 @@ fn Interruption.bring_about(self, flaky: Address) {
   Witness.interrupt()
   match self {
     :restart | :root_gives_up => {
-      actors.send(Mail, flaky, :poison) catch _ { panic("its mailbox is empty") }
+      post(Mail, flaky, :poison)
       actors.shut_down(Mail)
     }
     :shutdown => tasks.limit_waits(0s, () => actors.shut_down(Mail))

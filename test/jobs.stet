@@ -4,8 +4,9 @@
 // Each check runs for two seconds, or for its `full_time` if the program is given `full`.
 
 import actors { Address, Event, Policy, Supervisor, Tree }
-import runtime
 import tasks
+import ./common/memory { last_resident_bytes }
+import ./common/posting { post, post_when_room }
 
 const max_resident = 20_000_000
 const max_restart_time = 100ms
@@ -62,12 +63,6 @@ fn receive(me: Address, role: Int, jobs: Supervisor) {
   begin_job(jobs)
 }
 
-fn pass_on(to: Address) {
-  actors.send_when_room(Mail, to, 0, 1m) catch refused {
-    if refused.reason is not :stopped { panic("a report wasn't served: {refused}") }
-  }
-}
-
 table Check  | jobs: Size | threads: actors.ThreadCount | limit: Size? | full_time: Duration {
   quiet      | 8          | 4                           | none         | 20s
   crowded    | 100        | 4                           | none         | 20s
@@ -83,14 +78,14 @@ fn check_stream(time: Duration) {
   _ = tasks.sleep(1s)
   if Witness.so_far().finished == earlier { panic("no job was done in the last second") }
 
-  resident = runtime.read(:resident) else panic("a native program knows its memory")
+  resident = last_resident_bytes()
   Console.print("  {Witness.so_far().finished} jobs took {resident} bytes")
   if resident > max_resident { panic("jobs that are over still take memory") }
 }
 
 fn check_restart(flaky: Address) {
   began = Clock.monotonic()
-  actors.send(Mail, flaky, 0) catch refused { panic("{refused}") }
+  post(Mail, flaky, 0)
   while Witness.so_far().service_starts < 2 and tasks.sleep(1ms) is :woke {}
   taken = Clock.monotonic() - began
   Console.print("  a restart took {taken}")
@@ -115,7 +110,7 @@ fn Check.run(self, time: Duration) {
           if self is :logged { Log.line("{event}") }
           :ended(actor) = event else return
           Witness.end(actor)
-          if self is :passed_on { pass_on(sink) }
+          if self is :passed_on { post_when_room(Mail, sink, 0, 1m) }
         },
         actors.Options { threads: @threads },
       ),

@@ -1,8 +1,8 @@
 // Checks what a million idle actors cost, built and then added, before and after each has had mail.
 
 import actors { Address, Tree }
-import runtime
 import tasks
+import ./common/memory { resident_bytes }
 
 const actor_count = 1_000_000
 
@@ -12,11 +12,6 @@ const max_bytes_built = 127
 const max_bytes_added = 140
 
 locked port Mail = actors.Mailboxes<Int, Int, Int>
-
-fn resident_bytes() -> Int {
-  _ = tasks.sleep(50ms)  // The runtime only samples this.
-  runtime.read(:resident) else panic("a native program knows its memory")
-}
 
 fn check_cost(baseline: Int, max_bytes_each: Int) {
   if not actors.wait_until_idle(Mail) { panic("the system stopped") }

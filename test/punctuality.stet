@@ -2,8 +2,9 @@
 // mustn't take much memory, or keep any once their actor has ended.
 
 import actors { Address, Event, Tree }
-import runtime
 import tasks
+import ./common/memory { resident_bytes }
+import ./common/posting { post }
 
 const message_count = 1_000_000
 const actor_count = 100_000
@@ -45,21 +46,12 @@ fn receive(me: Address, edit heard: Int, message: Message) {
       heard += 1
       Witness.hear(lateness)
     }
-    :spin => if heard == 0 {
-      actors.send(Mail, me, :spin) catch refused { panic("{refused}") }
-    }
+    :spin => if heard == 0 { post(Mail, me, :spin) }
   }
 }
 
-fn post(to: Address, delay: Duration, number: Int? = none) {
-  actors.send_after(Mail, to, :note(Clock.monotonic() + delay, number), delay) catch refused {
-    panic("{refused}")
-  }
-}
-
-fn resident_bytes() -> Int {
-  _ = tasks.sleep(50ms)  // The runtime only samples this.
-  runtime.read(:resident) else panic("a native program knows its memory")
+fn post_note(to: Address, delay: Duration, number: Int? = none) {
+  post(Mail, to, :note(Clock.monotonic() + delay, number), delay)
 }
 
 // It doesn't wait for idleness, since that would release what the threads had overlooked.
@@ -72,7 +64,7 @@ fn wait_until_heard(count: Int) {
 fn check_pending(everyone: [Address]) {
   baseline = resident_bytes()
   for at in 0..message_count {
-    post(everyone[at % everyone.size], 1h + 1ms * Random.below(2000))
+    post_note(everyone[at % everyone.size], 1h + 1ms * Random.below(2000))
   }
 
   bytes_each = (resident_bytes() - baseline) / message_count
@@ -82,7 +74,7 @@ fn check_pending(everyone: [Address]) {
 
 fn check_drawn(everyone: [Address]) {
   for at in 0..message_count {
-    post(everyone[at % everyone.size], 1us * Random.below(2_000_001))
+    post_note(everyone[at % everyone.size], 1us * Random.below(2_000_001))
   }
 
   wait_until_heard(message_count)
@@ -90,17 +82,17 @@ fn check_drawn(everyone: [Address]) {
 
 // They fall due faster than the actor can hear them, so most have to wait in line.
 fn check_flood(to: Address) {
-  for number in 0..message_count { post(to, 100ms, number) }
+  for number in 0..message_count { post_note(to, 100ms, number) }
   wait_until_heard(message_count)
 }
 
 // A message that's due much later mustn't make a thread oversleep.
 fn check_ticks(to: Address) {
-  post(to, 1h)
+  post_note(to, 1h)
   var latenesses = List<Duration>()
   for number in 0..21 {
     earlier = Witness.so_far().lateness
-    post(to, 10ms, number)
+    post_note(to, 10ms, number)
     wait_until_heard(number + 1)
     latenesses.push(Witness.so_far().lateness - earlier)
   }
@@ -110,10 +102,10 @@ fn check_ticks(to: Address) {
 
 // The only thread never runs out of work until the note is heard, and nobody else sends anything.
 fn check_busy(spinner: Address, other: Address) {
-  post(other, 20ms)
-  actors.send(Mail, spinner, :spin) catch refused { panic("{refused}") }
+  post_note(other, 20ms)
+  post(Mail, spinner, :spin)
   wait_until_heard(1)
-  post(spinner, 20ms)
+  post_note(spinner, 20ms)
   wait_until_heard(2)
 }
 
@@ -123,7 +115,7 @@ fn add_one(parent: actors.Supervisor) -> Address {
 
 // Each actor is finished long before its timeout, while the others have theirs pending.
 fn check_turnover(root: actors.Supervisor, everyone: [Address]) {
-  for actor in everyone { post(actor, 1h) }
+  for actor in everyone { post_note(actor, 1h) }
 
   // Up to a thousand may be waiting for their ends, so the baseline has to have room for those.
   crowd = List.filled_by(1000, _ => add_one(root))
@@ -133,7 +125,7 @@ fn check_turnover(root: actors.Supervisor, everyone: [Address]) {
   var baseline = 0
   for number in 1..=message_count {
     actor = add_one(root)
-    post(actor, 1h)
+    post_note(actor, 1h)
     actors.finish(Mail, actor)
     if number % 1000 == 0 and not actors.wait_until_idle(Mail) { panic("ends took too long") }
     if number == message_count / 10 { baseline = resident_bytes() }

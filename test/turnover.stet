@@ -2,8 +2,9 @@
 // or more time among more siblings, and an old address must never reach a new actor.
 
 import actors { Address, Event, Policy, Tree }
-import runtime
 import tasks
+import ./common/memory { resident_bytes }
+import ./common/posting { post }
 
 const actor_count = 2_000_000
 const warm_up_count = 100_000
@@ -39,11 +40,6 @@ fn receive(me: Address, number: Int, message: Int) {
 fn report(take event: Event<Int, NoAnswer>, first: Address) {
   :ended(actor) = event else panic("nothing fails or is left over")
   Witness.end(actor == first)
-}
-
-fn resident_bytes() -> Int {
-  _ = tasks.sleep(50ms)  // The runtime only samples this.
-  runtime.read(:resident) else panic("a native program knows its memory")
 }
 
 fn add_when_room(tree: Tree<Int>, number: Int) -> Address {
@@ -82,20 +78,16 @@ fn run_beside<T: Owned>(tree: Tree<Int>, first: Address, body: concurrent fn() -
   ).1
 }
 
-fn post(to: Address, number: Int) {
-  actors.send(Mail, to, number) catch refused { panic("{refused}") }
-}
-
 fn check_memory() {
   tree = Tree<Int>.new(Policy { max_restarts: 0, max_added: limit })
   with Witness = Tally {}, Mail = actors.Mailboxes<Int, Int, Int>.of(tree) {
     first = add_when_room(tree, 0)
-    post(first, 0)
+    post(Mail, first, 0)
     run_beside(tree, first, () => {
       var baseline = 0
       for number in 1..actor_count {
         if number == warm_up_count { baseline = resident_bytes() }
-        post(add_when_room(tree, number), number)
+        post(Mail, add_when_room(tree, number), number)
         if Witness.so_far().has_first_ended { expect_finished(first) }
       }
 

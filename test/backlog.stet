@@ -9,11 +9,8 @@ const max_wait = 500ms
 const max_lateness = 100ms
 const max_stop_time = 1500ms
 
-// An actor's role and state are one of these. The delayed messages are numbered from 0, and each
-// sender's is its own index, negated.
-const sink = 0
-const sender = 1
-const bystander = 2
+// The sink's delayed messages are numbered from 0, and each sender's is its own index, negated.
+type Role = sink | sender | bystander
 
 data Tally {
   settled: Int = 0,  // How many delayed messages have been handled or reported.
@@ -41,7 +38,7 @@ fn Tally.cancel(edit self, now: MonotonicTime) { @canceled_at = now }
 fn Tally.so_far(self) -> Tally { self }
 
 locked port Witness = Tally { settle, begin_wait, refuse, hear, cancel, so_far }
-locked port Mail = actors.Mailboxes<Int, Int, Int>
+locked port Mail = actors.Mailboxes<Role, Role, Int>
 
 table Check | delayed: Size | senders: Size | timeout: Duration {
   timeouts  | 1_000_000     | 10_000        | 100ms
@@ -59,11 +56,15 @@ fn Check.wait_for_room(self, me: Address, to: Address) {
   }
 }
 
-fn Check.receive(self, me: Address, role: Int, message: Int, slow: Address) {
-  if role == sender { return @wait_for_room(me, slow) }
-  if role == bystander { return Witness.hear(Clock.monotonic()) }
-  if message >= 0 { Witness.settle(message) }
-  _ = tasks.sleep(1ms)
+fn Check.receive(self, me: Address, role: Role, message: Int, slow: Address) {
+  match role {
+    :sink => {
+      if message >= 0 { Witness.settle(message) }
+      _ = tasks.sleep(1ms)
+    }
+    :sender => @wait_for_room(me, slow)
+    :bystander => Witness.hear(Clock.monotonic())
+  }
 }
 
 // The run is canceled as this returns.
@@ -90,11 +91,11 @@ fn Check.drive(self, slow: Address, senders: [Address], other: Address) {
 }
 
 fn Check.run(self) {
-  var tree = Tree<Int>.new()
-  slow = tree.add_actor(tree.root(), sink, capacity: 16)
-  senders = List.filled_by(@senders, _ => tree.add_actor(tree.root(), sender))
-  other = tree.add_actor(tree.root(), bystander)
-  with Witness = Tally {}, Mail = actors.Mailboxes<Int, Int, Int>.of(tree) {
+  var tree = Tree<Role>.new()
+  slow = tree.add_actor(tree.root(), :sink, capacity: 16)
+  senders = List.filled_by(@senders, _ => tree.add_actor(tree.root(), :sender))
+  other = tree.add_actor(tree.root(), :bystander)
+  with Witness = Tally {}, Mail = actors.Mailboxes<Role, Role, Int>.of(tree) {
     tasks.cancel_when(
       () => actors.run(
         Mail,
@@ -127,9 +128,9 @@ const max_time_to_quit = 500ms
 
 // Senders join a line at drawn places among delayed messages, and then all of them give up.
 fn Ending.check_quitters(self) {
-  var tree = Tree<Int>.new()
-  to = tree.add_actor(tree.root(), sink, capacity: 1)
-  with Witness = Tally {}, Mail = actors.Mailboxes<Int, Int, Int>.of(tree) {
+  var tree = Tree<Role>.new()
+  to = tree.add_actor(tree.root(), :sink, capacity: 1)
+  with Witness = Tally {}, Mail = actors.Mailboxes<Role, Role, Int>.of(tree) {
     post(Mail, to, 0)
     tasks.cancel_when(
       () => tasks.each_index(quitter_count, number => {

@@ -3,12 +3,8 @@
 
 import actors { Address, Event, Options, Policy, Supervisor, Tree }
 import tasks
-import ./common/memory { last_resident_bytes }
-import ./common/posting { post, post_when_room }
-
-const max_resident = 20_000_000
-const max_restart_time = 100ms
-const max_stop_time = 500ms
+import ./common/pace { Ends }
+import ./common/posting { post_when_room }
 
 // A relay passes each message on, and a service fails on its first.
 type Role = dispatcher | job | relay(Address) | service
@@ -17,10 +13,9 @@ type State { role: Role, heard: Int = 0 }
 data Tally {
   added: Int = 0,
   done: Int = 0,  // How many jobs have heard all of their messages.
-  ended: Int = 0,
+  ends: Ends = Ends.new(),
   counted: Int = 0,
   service_starts: Int = 0,
-  generations: Map<u32, u32> = Map(),  // For each index, that of the last actor to end.
 }
 
 fn Tally.add(edit self) { @added += 1 }
@@ -31,11 +26,8 @@ fn Tally.so_far(self) -> Tally { self }
 
 // Returns how many have ended.
 fn Tally.end(edit self, actor: Address) -> Int {
-  edit generation = @generations.get_or_insert(actor.index, 0)
-  generation += 1
-  if actor.generation != generation { panic("an end was lost or repeated") }
-  @ended += 1
-  @ended
+  @ends.add(actor)
+  @ends.count
 }
 
 locked port Witness = Tally { add, complete, count, start_service, so_far, end }
@@ -70,12 +62,6 @@ fn Jobs.hear(self, edit state: State, number: Int) -> Bool {
 fn start(role: Role) -> State {
   if role is :service { Witness.start_service() }
   State { role }
-}
-
-fn check_memory() {
-  resident = last_resident_bytes()
-  Console.print("  {Witness.so_far().done} jobs took {resident} bytes")
-  if resident > max_resident { panic("jobs that are over still take memory") }
 }
 
 // In the last of these, each report waits inside `tasks.isolated`.
@@ -185,24 +171,21 @@ fn check_dispatcher(load: Load, timeout: Duration, options: Options) {
       ),
     )
 
-    Tally { added, done, ended, .. } = Witness.so_far()
+    Tally { added, done, ends, .. } = Witness.so_far()
     Console.print("  {added} were added")
-    if done != added or ended != added { panic("a job wasn't done, or its end wasn't reported") }
+    if done != added or ends.count != added {
+      panic("a job wasn't done, or its end wasn't reported")
+    }
   }
 }
 
 fn check_progress(flaky: Address) {
   _ = tasks.sleep(2s)
   (began, earlier) = (Clock.monotonic(), Witness.so_far().done)
-  post(Mail, flaky, 0)
-  while Witness.so_far().service_starts < 2 and tasks.sleep(1ms) is :woke {}
-  taken = Clock.monotonic() - began
-  Console.print("  a restart took {taken}")
-  if taken > max_restart_time { panic("the jobs held up a restart") }
-
-  _ = tasks.sleep(1s - taken)
+  pace.check_restart(Mail, flaky, () => Witness.so_far().service_starts)
+  _ = tasks.sleep(began + 1s - Clock.monotonic())
   if Witness.so_far().done == earlier { panic("no job was done in the last second") }
-  check_memory()
+  pace.check_memory(Witness.so_far().done)
 }
 
 // For 5 s, each of eight jobs adds the next and waits for room there, while reports only sleep.
@@ -211,7 +194,8 @@ fn check_slow_reports(options: Options) {
   tree = Tree<Role>.new()
   jobs = Jobs { parent: tree.root(), capacity: 1, length: 3 }
   with Witness = Tally {}, Mail = actors.Mailboxes<Role, State, Int>.of(tree) {
-    (_, stopped_at) = tasks.all(
+    pace.check_stop(
+      Mail,
       () => actors.run(
         Mail,
         tree,
@@ -226,16 +210,9 @@ fn check_slow_reports(options: Options) {
       () => {
         tasks.each_index(8, _ => jobs.begin())
         _ = tasks.sleep(5s)
-        check_memory()
-        called_at = Clock.monotonic()
-        tasks.limit_waits(100ms, () => actors.shut_down(Mail))
-        called_at
+        pace.check_memory(Witness.so_far().done)
       },
     )
-
-    taken = Clock.monotonic() - stopped_at
-    Console.print("  the stop took {taken}")
-    if taken > max_stop_time { panic("the jobs held up the stop") }
   }
 }
 

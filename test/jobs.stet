@@ -5,43 +5,30 @@
 
 import actors { Address, Event, Policy, Supervisor, Tree }
 import tasks
-import ./common/memory { last_resident_bytes }
-import ./common/posting { post, post_when_room }
+import ./common/pace { Ends }
+import ./common/posting { post_when_room }
 
-const max_resident = 20_000_000
-const max_restart_time = 100ms
-const max_stop_time = 500ms
-
-// An actor's role and state are one of these.
-const job = 0
-const service = 1
-const listener = 2
+// A service fails on its first message, and a listener counts the reports that are passed to it.
+type Role = job | service | listener
 
 data Tally {
   finished: Int = 0,
-  ended: Int = 0,
+  ends: Ends = Ends.new(),
   passed_on: Int = 0,
   service_starts: Int = 0,
-  generations: Map<u32, u32> = Map(),  // For each index, that of the last actor to end.
 }
 
 fn Tally.finish(edit self) { @finished += 1 }
+fn Tally.end(edit self, actor: Address) { @ends.add(actor) }
 fn Tally.hear(edit self) { @passed_on += 1 }
 fn Tally.start_service(edit self) { @service_starts += 1 }
 fn Tally.so_far(self) -> Tally { self }
 
-fn Tally.end(edit self, actor: Address) {
-  edit generation = @generations.get_or_insert(actor.index, 0)
-  generation += 1
-  if actor.generation != generation { panic("an end was lost or repeated") }
-  @ended += 1
-}
-
 locked port Witness = Tally { finish, hear, start_service, so_far, end }
-locked port Mail = actors.Mailboxes<Int, Int, Int>
+locked port Mail = actors.Mailboxes<Role, Role, Int>
 
 fn begin_job(jobs: Supervisor) {
-  next = actors.add(Mail, jobs, job, is_temporary: true) catch refused {
+  next = actors.add(Mail, jobs, :job, is_temporary: true) catch refused {
     if refused.reason is :stopped { return }
     panic("{refused}")
   }
@@ -51,16 +38,20 @@ fn begin_job(jobs: Supervisor) {
   }
 }
 
-fn start(role: Int) -> Int {
-  if role == service { Witness.start_service() }
+fn start(role: Role) -> Role {
+  if role is :service { Witness.start_service() }
   role
 }
 
-fn receive(me: Address, role: Int, jobs: Supervisor) {
-  if role == service { fail NoAnswer {} }
-  if role == listener { return Witness.hear() }
-  if actors.finish(Mail, me) { Witness.finish() }
-  begin_job(jobs)
+fn receive(me: Address, role: Role, jobs: Supervisor) {
+  match role {
+    :job => {
+      if actors.finish(Mail, me) { Witness.finish() }
+      begin_job(jobs)
+    }
+    :service => fail NoAnswer {}
+    :listener => Witness.hear()
+  }
 }
 
 table Check  | jobs: Size | threads: actors.ThreadCount | limit: Size? | full_time: Duration {
@@ -77,30 +68,19 @@ fn check_stream(time: Duration) {
   earlier = Witness.so_far().finished
   _ = tasks.sleep(1s)
   if Witness.so_far().finished == earlier { panic("no job was done in the last second") }
-
-  resident = last_resident_bytes()
-  Console.print("  {Witness.so_far().finished} jobs took {resident} bytes")
-  if resident > max_resident { panic("jobs that are over still take memory") }
-}
-
-fn check_restart(flaky: Address) {
-  began = Clock.monotonic()
-  post(Mail, flaky, 0)
-  while Witness.so_far().service_starts < 2 and tasks.sleep(1ms) is :woke {}
-  taken = Clock.monotonic() - began
-  Console.print("  a restart took {taken}")
-  if taken > max_restart_time { panic("the jobs held up a restart") }
+  pace.check_memory(Witness.so_far().finished)
 }
 
 fn Check.run(self, time: Duration) {
   Console.print(@name)
-  var tree = Tree<Int>.new()
+  var tree = Tree<Role>.new()
   jobs = tree.add_supervisor(tree.root(), Policy { max_added: @limit })
-  flaky = tree.add_actor(tree.add_supervisor(tree.root(), Policy {}), service)
-  sink = tree.add_actor(tree.root(), listener, capacity: 1)
-  with Witness = Tally {}, Mail = actors.Mailboxes<Int, Int, Int>.of(tree) {
+  flaky = tree.add_actor(tree.add_supervisor(tree.root(), Policy {}), :service)
+  sink = tree.add_actor(tree.root(), :listener, capacity: 1)
+  with Witness = Tally {}, Mail = actors.Mailboxes<Role, Role, Int>.of(tree) {
     for _ in 0..@jobs { begin_job(jobs) }
-    (_, stopped_at) = tasks.all(
+    pace.check_stop(
+      Mail,
       () => actors.run(
         Mail,
         tree,
@@ -116,19 +96,12 @@ fn Check.run(self, time: Duration) {
       ),
       () => {
         check_stream(time)
-        check_restart(flaky)
-        called_at = Clock.monotonic()
-        tasks.limit_waits(100ms, () => actors.shut_down(Mail))
-        called_at
+        pace.check_restart(Mail, flaky, () => Witness.so_far().service_starts)
       },
     )
 
-    taken = Clock.monotonic() - stopped_at
-    Console.print("  the stop took {taken}")
-    if taken > max_stop_time { panic("the jobs held up the stop") }
-
-    Tally { finished, ended, passed_on, .. } = Witness.so_far()
-    if ended != finished { panic("an end was never reported") }
+    Tally { finished, ends, passed_on, .. } = Witness.so_far()
+    if ends.count != finished { panic("an end was never reported") }
     if (passed_on > 0) != (self is :passed_on) { panic("the reports went astray") }
   }
 }

@@ -15,7 +15,7 @@ internal type Awaited = work | quiet | end
 
 // One shard. The first argument of each operation is the key that picked it from the port's list.
 pub port type Shard<Role: Owned, State: Owned, Message: Owned> {
-  built_count: Size,  // How many actors the tree has, in all the shards.
+  built_count: Size,  // The shard's copy of how many actors the tree has.
   slots: List<Slot<State, Message>> = [],
   schedule: Schedule,
   is_closed: Bool = false,
@@ -62,9 +62,9 @@ pub port type Shard<Role: Owned, State: Owned, Message: Owned> {
     @schedule.reporting == (old @schedule).reporting
   }
 
-  // These release the delayed messages that are due, since their answers depend on those. A release
-  // moves mail from the timers to the slots and the lines. So the claims below that those three are
-  // left alone each let it off, and its own claim says what it does to them.
+  // Only these release the delayed messages that are due, since their answers depend on those. A
+  // release moves mail from the timers to the slots and the lines, so the three claims below that
+  // list what may change those also allow for one. `release_due` says exactly what it moves.
   claim every method except [
     release_and_deliver,
     release_and_deliver_or_join_line,

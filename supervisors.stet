@@ -115,7 +115,7 @@ fn supervise<Role: Owned, State: Owned, Message: Owned, Failure: Owned>(
     if count == 0 and held.is_empty() { _ = news.wait() }
 
     for done in 0..count {
-      if done > 0 and not may_supervise(mail) { return }
+      if done > 0 and not may_supervise(mail) { return }  // A stop doesn't wait for the pass.
       deal_with_next(mail, tree, report)
     }
   }

@@ -19,7 +19,7 @@
 ## Other rules that a user would notice
 
 ### Mail
-- Capacity counts the messages that are waiting, and not the batch that's being handled. The rest of a batch goes back after a failure or a restart, so a mailbox can then be over its capacity by at most one batch.
+- Capacity counts the messages that are waiting, and not the batch that's being handled. The rest of a batch goes back after a failure or a restart, so a mailbox can then be over its capacity by at most one batch. A batch is never larger than the capacity.
 - Room goes to a waiting sender at the moment that it's made. So while any are waiting, a plain `send` finds the mailbox full.
 - A cancel only ends a wait for room, so a canceled task can still send to a mailbox that has some.
 - A sender that was waiting for room when the actor was finished is refused as finished, even if the system stops before it wakes.
@@ -54,4 +54,4 @@
 - If `run` is canceled or runs out of time, `report` is still given every failure and all the leftover mail, but its own waits only work for 5 s more, unless it uses `tasks.uncanceled`.
 - Ends that are still due at a stop are reported once every actor has completed what it had in hand.
 - `shut_down` takes its moment at the first shard, and then tells the others one at a time, which usually takes microseconds. A delayed message that a shard releases before it's told is still handled.
-- A `run` that's called while the first is still going fails with `AlreadyRun` too. A first `run` on mailboxes that were already stopped starts nothing, reports their mail and succeeds.
+- After a run, every send fails with `:stopped`. A `run` that's called while the first is still going fails with `AlreadyRun` too. A first `run` on mailboxes that were already stopped starts nothing, reports their mail and succeeds.

@@ -140,19 +140,17 @@ type SmallCapacity = u32 where 1 <= it <= 3
 data Setup {
   threads: ThreadCount = 4,
   batch_size: BatchSize = 32,
-  is_exact: Bool = true,     // Otherwise the simulator may resume a task a little late.
-  is_shuffled: Bool = true,  // Whether the test is run again with its tasks in other orders.
+  is_exact: Bool = true,  // Otherwise the simulator may resume a task a little late.
 }
 
 const exact = Setup {}
-const exact_once = Setup { is_shuffled: false }
 const inexact = Setup { is_exact: false }
-const inexact_once = Setup { is_exact: false, is_shuffled: false }
 
 // Turns this short give the threads the most chances to interleave.
 const short_turns = Setup { threads: 3, batch_size: 2, is_exact: false }
 
-// Runs a system beside `body`, and then shuts it down.
+// Runs a system beside `body`, and then shuts it down. Its threads interleave differently in each
+// run of the test.
 fn Setup.run_beside<AnyRole: Owned, State: Owned, Message: Owned, E>(
   self,
   mail: port Mailboxes<AnyRole, State, Message>,
@@ -163,20 +161,17 @@ fn Setup.run_beside<AnyRole: Owned, State: Owned, Message: Owned, E>(
   body: concurrent fn() fails E,
 ) fails E | GaveUp | AlreadyRun | tasks.CancelReason {
   options = Options { threads: @threads, batch_size: @batch_size }
-  @schedule(() => {
-    _ = tasks.all(
+  if @is_exact { sim.set_max_delay(0ms) }
+  _ = simulate(
+    only: [],
+    () => tasks.all(
       () => run(mail, tree, on_start, on_message, on_event, options),
       () => {
         body()
         shut_down(mail)
       },
-    )
-  })
-}
-
-fn Setup.schedule<E>(self, system: fn() fails E) fails E {
-  if @is_exact { sim.set_max_delay(0ms) }
-  if @is_shuffled { simulate(only: [], system) } else { system() }
+    ),
+  )
 }
 
 // The same for `Mail`, where a test only gives the functions that it does differently.

@@ -10,7 +10,7 @@ test "an added actor starts from its role and takes mail at once, unless it's fi
     unborn = add(Bank, tree.root(), 0)
     send(Bank, unborn, 7)
     expect finish(Bank, unborn)
-    inexact_once.run_beside(
+    inexact.run_beside(
       Bank,
       tree,
       (me, opening) => if me == unborn { panic("it was finished") } else { opening },
@@ -63,7 +63,7 @@ test "a thousand temporary actors fail, and nobody is restarted" {
       send(Mail, actor, :note(numbered(2)))
     }
 
-    run_system(tree, inexact_once, () => {})
+    run_system(tree, inexact, () => {})
     stories = Witness.so_far().events.group_by(event => match event {
       :failed(actor, _) | :ended(actor) => actor
       :undelivered(letter) => letter.to
@@ -136,7 +136,7 @@ test "roles can be unique, and an added actor keeps its own whether or not it fa
   tree = Tree<Voucher>.new()
   with Attempts = Counter {}, VoucherRoles = Mailboxes<Voucher, Int, Int>.of(tree) {
     send(VoucherRoles, add(VoucherRoles, tree.root(), Voucher { number: 7 }), 0)
-    inexact_once.run_beside(
+    inexact.run_beside(
       VoucherRoles,
       tree,
       (_, voucher) => {

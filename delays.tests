@@ -426,7 +426,7 @@ test "a thousand heartbeats only hold up a shutdown for those that are in hand" 
     for at, actor in actors { send_note_after(actor, 0, 1050us * at) }
     run_system(
       tree,
-      exact_once,
+      exact,
       on_message: (me, edit memory, take letter) => if letter is :note(tick) {
         hear(me, edit memory, tick)
         _ = tasks.sleep(50ms)

@@ -101,7 +101,7 @@ test "no later restart names a finished actor, and one that's under way doesn't 
   (tree, actors) = flat_tree(4, Policy { strategy: :one_for_all })
   [a, b, c, d] = actors else panic("there are four")
   with Mail = Mailboxes<Role, Memory, Letter>.of(tree) {
-    run_system(tree, exact_once, on_event: report_slowly, () => {
+    run_system(tree, exact, on_event: report_slowly, () => {
       expect wait_until_idle(Mail) and finish(Mail, b) and wait_until_idle(Mail)
       send(Mail, a, :poison(0s))
       _ = tasks.sleep(500ms)
@@ -123,7 +123,7 @@ test "a failure that's still in the queue when its actor is finished spends noth
   with Mail = Mailboxes<Role, Memory, Letter>.of(tree) {
     send(Mail, actors[1], :poison(100ms))
     expect finish(Mail, actors[0])
-    run_system(tree, exact_once, on_event: report_slowly, () => {
+    run_system(tree, exact, on_event: report_slowly, () => {
       _ = tasks.sleep(500ms)
       expect finish(Mail, actors[1])
     })
@@ -165,7 +165,7 @@ test "actors that keep failing don't hold up an end" {
   for _ in 0..3 { _ = tree.add_actor(tree.root(), :dud) }
   quitter = tree.add_actor(tree.root(), :plain)
   with Mail = Mailboxes<Role, Memory, Letter>.of(tree) {
-    run_system(tree, exact_once, on_event: report_slowly, () => {
+    run_system(tree, exact, on_event: report_slowly, () => {
       expect tasks.sleep(500ms) == :woke and finish(Mail, quitter) and tasks.sleep(15s) == :woke
       expect Witness.so_far().events.has(:ended(quitter))
       tasks.limit_waits(0s, () => shut_down(Mail))

@@ -51,7 +51,7 @@ test "however jobs end and however slowly that's reported, they hold up no memor
   most_actors = 70 + 4 * stream_count
   with Attempts = Counter {}, Jobs = Mailboxes<Bool, Bool, Address>.of(tree) {
     for _ in 0..stream_count { add_job(parent, foreman) }
-    Setup { ..exact_once, threads }.run_beside(
+    Setup { ..exact, threads }.run_beside(
       Jobs,
       tree,
       (me, is_job) => {
@@ -105,7 +105,7 @@ test "an actor that's added behind more than 64 ends waits for those, and no oth
     early = add_hearer(root)
     add_ends(root, end_count)
     late = add_hearer(root)
-    run_system(tree, exact_once, on_event: report_slowly, () => {
+    run_system(tree, exact, on_event: report_slowly, () => {
       expect tasks.sleep(500ms) == :woke and refusal_of(early) is none
       add_ends(root, 100)
     })
@@ -148,7 +148,7 @@ test "an actor that's held back can be finished, restarted or stopped like any o
       pass_on(built[0], :poison(0s))
     }
 
-    run_system(tree, exact_once, on_event: report_slowly, () => {})
+    run_system(tree, exact, on_event: report_slowly, () => {})
 
     events = Witness.so_far().events
     expect events.has(returned(quitter, 0)) and events.count(event => event is :ended(_)) == 66
@@ -164,7 +164,7 @@ test "a restart starts an actor that's held back, and the end of its hold doesn'
   with Mail = Mailboxes<Role, Memory, Letter>.of(tree) {
     add_ends(tree.root(), 1)
     send(Mail, built[0], :poison(100ms))
-    run_system(tree, exact_once, on_event: report_slowly, () => {
+    run_system(tree, exact, on_event: report_slowly, () => {
       _ = tasks.sleep(500ms)
       add_ends(tree.root(), 65)
       newcomer = add_hearer(tree.root())
@@ -184,7 +184,7 @@ test "a report that waits for room is served, even by an actor that was added be
     listener = each(early, late)
     run_system(
       tree,
-      exact_once,
+      exact,
       on_event: (take _event) => {
         send_when_room(Mail, listener, :note(numbered(0)), 1m) catch refused { panic("{refused}") }
       },
@@ -201,7 +201,7 @@ test "no other sender that waits for room makes an actor start before its turn" 
   with Mail = Mailboxes<Role, Memory, Letter>.of(tree) {
     add_ends(tree.root(), 65)
     late = add(Mail, tree.root(), :plain, capacity: 1)
-    run_system(tree, exact_once, on_event: report_slowly, () => {
+    run_system(tree, exact, on_event: report_slowly, () => {
       for number in 0..2 { send_when_room(Mail, late, :note(numbered(number)), forever) }
       expect Clock.monotonic() - began == 65s
     })
@@ -419,7 +419,7 @@ test "a job starts early just when a sender waits for room there while a report 
 
     run_system(
       tree,
-      exact_once,
+      exact,
       on_event: (take _event) => if Attempts.next() == 1 {
         _ = tasks.all(
           () => tasks.sleep(1s),

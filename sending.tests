@@ -195,7 +195,7 @@ test "states and messages can be unique" {
   (holder, last) = (tree.add_actor(tree.root(), :plain), tree.add_actor(tree.root(), :plain))
   with VoucherMail = Mailboxes<Role, Voucher?, Voucher>.of(tree) {
     for number in 0..3 { send(VoucherMail, holder, Voucher { number }) }
-    inexact_once.run_beside(
+    inexact.run_beside(
       VoucherMail,
       tree,
       (_, _) => none,

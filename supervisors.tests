@@ -319,7 +319,7 @@ test "a sibling's failure leaves the rest of a batch to the new state" {
   with Mail = Mailboxes<Role, Memory, Letter>.of(tree) {
     for number in 1..=40 { send(Mail, actors[0], :note(numbered(number))) }
     send(Mail, actors[1], :poison(250ms))
-    run_system(tree, exact_once, on_message: plod, () => {})
+    run_system(tree, exact, on_message: plod, () => {})
   }
 
   expect numbers_heard(actors[0]) == counting(1, 41)
@@ -332,7 +332,7 @@ test "a shutdown's deadline only waits for the message in hand" {
   began = Clock.monotonic()
   with Mail = Mailboxes<Role, Memory, Letter>.of(tree) {
     for number in 1..=40 { send(Mail, actors[0], :note(numbered(number))) }
-    run_system(tree, exact_once, on_message: plod, () => {
+    run_system(tree, exact, on_message: plod, () => {
       tasks.limit_waits(250ms, () => shut_down(Mail))
     })
   }
@@ -358,7 +358,7 @@ test "whenever an actor is named for a restart, its old state begins nothing mor
     send(Mail, flaky, :poison(100ms * begun + 50ms))
     run_system(
       tree,
-      Setup { ..exact_once, batch_size },
+      Setup { ..exact, batch_size },
       on_start: (me, role) => if me == busy { start_slowly(me, role) } else { start(me, role) },
       on_message: plod,
       on_event: (take _event) => { _ = tasks.sleep(report_time) },
@@ -430,7 +430,7 @@ test "failures that pile up are dealt with in the order that they happened" {
   (tree, actors) = flat_tree(3)
   with Mail = Mailboxes<Role, Memory, Letter>.of(tree) {
     for at, actor in actors { send(Mail, actor, :poison(100ms * at)) }
-    run_system(tree, exact_once, on_event: report_slowly, () => {})
+    run_system(tree, exact, on_event: report_slowly, () => {})
   }
 
   for at, actor in actors {
@@ -469,7 +469,7 @@ test "the system stops as the root gives up, without waiting for the reports" {
   (tree, actors) = flat_tree(2, Policy { max_restarts: 0 })
   with Mail = Mailboxes<Role, Memory, Letter>.of(tree) {
     send(Mail, actors[0], :poison(0s))
-    expect run_system(tree, exact_once, on_event: report_slowly, () => {
+    expect run_system(tree, exact, on_event: report_slowly, () => {
       expect tasks.sleep(500ms) == :woke
       expect send(Mail, actors[1], :note(numbered(0))) fails Undelivered { reason: :stopped, .. }
     }) fails GaveUp { .. }
@@ -480,7 +480,7 @@ test "a slow `report` learns why the root gave up, though a sender's failure can
   (tree, actors) = flat_tree(1, Policy { max_restarts: 0 })
   with Mail = Mailboxes<Role, Memory, Letter>.of(tree) {
     send(Mail, actors[0], :poison(0s))
-    expect run_system(tree, exact_once, on_event: report_slowly, () => {
+    expect run_system(tree, exact, on_event: report_slowly, () => {
       _ = tasks.sleep(500ms)
       send(Mail, actors[0], :note(numbered(0)))
     }) fails Undelivered { reason: :stopped, .. }
@@ -522,17 +522,14 @@ test "a run that's out of time begins no more turns, lets `report` wait, and the
   (tree, actors) = flat_tree(1)
   with Mail = Mailboxes<Role, Memory, Letter>.of(tree) {
     send(Mail, actors[0], :slow_note(numbered(0)))
-    expect tasks.limit_waits(
-      500ms,
-      () => run_system(tree, exact_once, on_event: report_slowly, () => {
-        _ = tasks.sleep(100ms)
-        send(Mail, actors[0], :note(numbered(1)))
+    expect tasks.limit_waits(500ms, () => run_system(tree, exact, on_event: report_slowly, () => {
+      _ = tasks.sleep(100ms)
+      send(Mail, actors[0], :note(numbered(1)))
 
-        // Until this returns, nothing but `run` can have closed the shards.
-        as_cleanup(() => { _ = tasks.sleep(2s) })
-        expect send(Mail, actors[0], :note(numbered(2))) fails Undelivered { reason: :stopped, .. }
-      }),
-    ) fails :timed_out
+      // Until this returns, nothing but `run` can have closed the shards.
+      as_cleanup(() => { _ = tasks.sleep(2s) })
+      expect send(Mail, actors[0], :note(numbered(2))) fails Undelivered { reason: :stopped, .. }
+    })) fails :timed_out
   }
 
   expect numbers_heard(actors[0]) == [0] and numbers_returned() == [1]
@@ -545,7 +542,7 @@ test "a slow `report` gets the leftover mail when the root gives up just before 
     send(Mail, actors[0], :note(numbered(1)))
     expect tasks.limit_waits(
       500ms,
-      () => run_system(tree, exact_once, on_event: report_slowly, () => {}),
+      () => run_system(tree, exact, on_event: report_slowly, () => {}),
     ) fails GaveUp { .. }
   }
 

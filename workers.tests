@@ -76,7 +76,7 @@ test "mail for the last shard wakes a thread, and then every task that waits for
   (tree, actors) = flat_tree(block_size * max_shards)
   last = actors[actors.size - 1]
   with Mail = Mailboxes<Role, Memory, Letter>.of(tree) {
-    run_system(tree, exact_once, () => {
+    run_system(tree, exact, () => {
       _ = tasks.sleep(1m)
       sent_at = Clock.monotonic()
       send(Mail, last, :slow_note(numbered(1)))
@@ -226,7 +226,7 @@ test "however actors wait, each keeps the times that a thread of its own would" 
   with Mail = Mailboxes<Role, Memory, Letter>.of(tree) {
     run_system(
       tree,
-      Setup { ..exact_once, threads },
+      Setup { ..exact, threads },
       on_start: (me, role) => {
         start_wait.take_time(100ms * start_length)
         start(me, role)
